@@ -1,0 +1,49 @@
+// headway [--route FILE]
+//
+// Shows a bus route on the terminal until the controller quits.
+import cli
+import io
+import screen_io { ScreenIo }
+import terminal
+import extra/term_ui as ui
+import ./route { Route }
+import ./view
+
+// Spots buses closing into bunches, and recommends holds.
+data Options {
+  route: cli.File?,  // the route, as JSON (default: a built-in loop)
+}
+
+Options is cli.Cli { route as "--route FILE" }
+
+// How long the program has to finish after a signal such as SIGTERM.
+const time_to_stop = 5s
+
+type Failure { message: LogLine }
+
+fn load_route(file: cli.File?) -> Route {
+  path = file?.path() else return route.built_in()
+  route.parse(io.read(path)) catch e { fail Failure { message: "can't read the route: {e}" } }
+}
+
+fn run(options: Options) -> ui.Ending {
+  loaded = load_route(options.route)
+  (ending, received) = terminal.full_screen(time_to_stop, screen => with ScreenIo = screen.io() {
+    ui.run_without_undo((edit provider) => with ui.View = edit provider { view.show(loaded) })
+  }) catch e {
+    fail Failure { message: "can't use the terminal: {e}" }
+  }
+
+  // If a signal stopped the program, it exits by that signal once main has returned.
+  if received is some(signal) { Signals.exit_with_signal(signal) }
+  ending
+}
+
+fn main() -> u8 {
+  options = cli.read<Options>("headway") catch e { return cli.report(e) }
+  ending = run(options) catch failure { return io.report(1, "headway: {failure.message}") }
+  match ending {
+    :quit => 0
+    :interrupted => 130  // as a shell reports Ctrl-C
+  }
+}

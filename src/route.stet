@@ -1,0 +1,63 @@
+// The route: its stops in order, how busy they are, and where and how long buses may be held.
+//
+// A route is a loop, so the first stop follows the last. A line that runs out and back lists the
+// stops of both directions. A stop is known everywhere else by its position in `stops`.
+import json { Json }
+
+// The upper limits are far beyond any frequent route. They catch a number in the wrong unit.
+pub type Seconds = Int where 0 <= it <= 3600
+pub type RunSeconds = Int where 1 <= it <= 3600
+pub type RidersPerHour = Int where 0 <= it <= 100_000
+pub type Percent = Int where 0 <= it <= 100
+pub type SecondsPerRider = F64 where 0.0 <= it <= 60.0, "must be 0 to 60"
+pub type Name = Text where not it.is_empty(), "can't be blank"
+
+pub data Stop {
+  // What the arrival records call this stop.
+  id: Name,
+  name: Name,
+  // The usual time from leaving this stop to reaching the next.
+  run_seconds: RunSeconds,
+  riders_per_hour: RidersPerHour,
+  // The share of those aboard who get off here.
+  alighting_percent: Percent,
+  is_approved: Bool = false,
+}
+
+pub type Stops = List<Stop> where it.size >= 2, "needs at least two stops"
+
+pub data Route {
+  name: Name,
+  // The most that one trip's holds may add up to.
+  hold_limit_seconds: Seconds,
+  // The time that a bus spends at a stop even if nobody boards.
+  door_seconds: Seconds,
+  boarding_seconds: SecondsPerRider,
+  stops: Stops,
+} where has_distinct_ids(stops), "two stops have the same id"
+
+pub Route is Json
+
+fn has_distinct_ids(stops: [Stop]) -> Bool { Set.of(stops.map(stop => stop.id)).size == stops.size }
+
+// Unknown fields are refused, so that a misspelled one can't pass for a default.
+pub fn parse(source: [u8]) -> Route { json.decode_strict<Route>(source) }
+
+const harbor_loop: [u8] = embed "../routes/harbor.json"
+
+pub fn built_in() -> Route {
+  parse(harbor_loop) catch _ { panic("the built-in route is valid") }
+}
+
+pub fn Route.find_stop(self, id: Str) -> Size? { @stops.find_where(stop => stop.id == id) }
+
+pub fn Route.stop_after(self, stop: Size) -> Size { (stop + 1) % @stops.size }
+
+// Returns the seconds that a bus spends at a stop while this many riders board.
+pub fn Route.dwell(self, boarders: F64) -> F64 { F64(@door_seconds) + @boarding_seconds * boarders }
+
+// Returns how many riders are expected to gather in a gap of this many seconds.
+pub fn Stop.gathered(self, gap: F64) -> F64 { F64(@riders_per_hour) * gap / 3600.0 }
+
+// Returns how many of the riders who arrive aboard are expected to stay on.
+pub fn Stop.staying(self, aboard: F64) -> F64 { aboard * F64(100 - @alighting_percent) / 100.0 }
