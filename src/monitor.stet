@@ -1,0 +1,102 @@
+// What the arrival records have shown so far: where each bus last was, and who has called at each
+// stop.
+import ./route { Name, Route }
+import ./score { Score }
+import ./visits { Time, Visit, Visits }
+
+// A longer silence than this ends the day's service, so that the night doesn't count as a gap.
+pub const service_break = 3600
+
+// A bus is out of service once it's been silent for this much longer than its run and a full hold.
+const patience = 600
+
+pub type Riders = Int where 0 <= it <= 1000
+
+// `aboard` counts the riders as the bus pulls in.
+pub data Arrival { time: Time, bus: Name, trip: Name, stop: Size, aboard: Riders }
+
+// Why a record was left out.
+pub table Skip | message: Str {
+  superseded   | "that bus has a later record"
+  repeated     | "that trip has already reached that stop"
+  too_old      | "it's more than an hour old"
+}
+
+// The times of a service's first and latest records.
+pub data Span { first: Time, latest: Time }
+
+pub type Monitor {
+  pub readonly route: Route,
+  // The latest record of each bus.
+  buses: Map<Text, Arrival> = Map(),
+  // One for each of the route's stops.
+  pub readonly visits: List<Visits>,
+  pub readonly span: Span? = none,
+}
+
+pub fn Monitor.new(take route: Route) -> Monitor {
+  Monitor { visits: List.filled(route.stops.size, Visits.new()), route }
+}
+
+pub fn Monitor.record(edit self, take arrival: Arrival) {
+  require arrival.stop < @route.stops.size
+
+  if @span is some(span) and arrival.time - span.latest > service_break {
+    self = Monitor.new(@route)
+  }
+
+  if @reason_to_skip(arrival) is some(reason) { fail reason }
+
+  previous = @buses.get(arrival.bus)
+  if previous is some(last) and @is_in_service(last, arrival.time) {
+    // A bus that starts a new trip where it stands hasn't come again.
+    if last.stop == arrival.stop {
+      @buses[arrival.bus] = Arrival { ..arrival, time: last.time }
+      return
+    }
+
+    @fill_in_missed_stops(last, arrival)
+  }
+
+  @visits[arrival.stop].add(Visit { time: arrival.time, bus: arrival.bus })
+  span = @span else Span { first: arrival.time, latest: arrival.time }
+  @span = Span { first: min(span.first, arrival.time), latest: max(span.latest, arrival.time) }
+  @buses[arrival.bus] = arrival
+}
+
+fn Monitor.reason_to_skip(self, arrival: Arrival) -> Skip? {
+  if @span is some(span) and span.latest - arrival.time > service_break { return :too_old }
+  last = try @buses.get(arrival.bus)
+  if arrival.time < last.time { return :superseded }
+  if arrival.trip == last.trip and arrival.stop <= last.stop { :repeated } else { none }
+}
+
+// A stop with no record was most likely passed, and leaving it out would double a gap there. But a
+// bus that came in under half the usual time took a shortcut, and served none of them.
+fn Monitor.fill_in_missed_stops(edit self, from: Arrival, to: Arrival) {
+  var missed = List<(Size, Int)>(), usual = 0, stop = from.stop
+  while stop != to.stop {
+    if stop != from.stop { missed.push((stop, usual)) }
+    usual += @route.stops[stop].run_seconds
+    stop = @route.stop_after(stop)
+  }
+
+  elapsed = to.time - from.time
+  if 2 * elapsed < usual { return }
+  for (position, usual_so_far) in missed {
+    @visits[position].add(Visit { time: from.time + elapsed * usual_so_far / usual, bus: to.bus })
+  }
+}
+
+fn Monitor.is_in_service(self, last: Arrival, now: Time) -> Bool {
+  now - last.time <= @route.stops[last.stop].run_seconds + @route.hold_limit_seconds + patience
+}
+
+// Returns the latest record of each bus that's still running.
+pub fn Monitor.buses_in_service(self, now: Time) -> List<Arrival> {
+  @buses.values().filter(last => @is_in_service(last, now))
+}
+
+pub fn Monitor.score(self, since: Time = Int.min_value()) -> Score? {
+  score.score(@route.stops, @visits, since)
+}

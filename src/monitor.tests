@@ -1,0 +1,61 @@
+import ./samples { arrival, ring, watching }
+
+fn Monitor.calls_at(self, stop: Size) -> Text {
+  @visits[stop].all.map(visit => "{visit.bus}@{visit.time}").join(" ")
+}
+
+test "after one bus overtakes another, the gaps follow the new order" {
+  monitor = watching(ring(), [
+    arrival(0, "A", 0),
+    arrival(30, "B", 0),
+    arrival(120, "B", 1),
+    arrival(160, "A", 1),
+    arrival(400, "C", 1),
+  ])
+
+  expect monitor.visits[0].latest_gap("B") == 30
+  expect monitor.visits[1].latest_gap("A") == 40 and monitor.visits[1].latest_gap("C") == 240
+}
+
+test "stops with no record are filled in, even past the end of the loop" {
+  monitor = watching(ring(), [arrival(0, "A", 10), arrival(360, "A", 1, lap: 2)])
+  expect monitor.calls_at(11) == "A@120" and monitor.calls_at(0) == "A@240"
+  expect monitor.calls_at(1) == "A@360" and monitor.calls_at(2) == ""
+}
+
+test "a bus that took a shortcut, or left service, didn't serve the stops between" {
+  monitor = watching(ring(), [arrival(0, "A", 0), arrival(each(299, 821), "A", 6)])
+  expect monitor.calls_at(3) == "" and monitor.visits[6].all.size == 1
+}
+
+test "a record that can't be a new arrival changes nothing" {
+  var monitor = watching(ring(), [arrival(5000, "A", 4)])
+  expect monitor.record(arrival(4900, "A", 3)) fails :superseded
+  expect monitor.record(arrival(5000, "A", 4)) fails :repeated
+  expect monitor.record(arrival(5050, "A", 3)) fails :repeated
+  expect monitor.record(arrival(1399, "B", 4)) fails :too_old
+  expect monitor == watching(ring(), [arrival(5000, "A", 4)])
+}
+
+test "a new trip at the same stop isn't a second visit" {
+  monitor = watching(ring(), [arrival(0, "A", 0), arrival(40, "A", 0, lap: 2)])
+  expect monitor.calls_at(0) == "A@0" and monitor.buses_in_service(40)[0].trip == "A2"
+}
+
+test "a silent bus leaves service, and comes back with its next record" {
+  var monitor = watching(ring(), [arrival(0, "A", 0)])
+  expect monitor.buses_in_service(820).size == 1 and monitor.buses_in_service(821).is_empty()
+  monitor.record(arrival(2000, "A", 0, lap: 2))
+  expect monitor.buses_in_service(2000).size == 1
+}
+
+test "the night isn't scored as a gap" {
+  monitor = watching(ring(), [
+    arrival(0, "A", 0),
+    arrival(900, "B", 0),
+    arrival(30_000, "A", 0, lap: 2),
+    arrival(30_200, "B", 0, lap: 2),
+  ])
+
+  expect monitor.score() == Score { actual: 100, even: 100 }
+}

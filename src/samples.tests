@@ -1,0 +1,30 @@
+// Small routes and records for the other tests.
+import ./monitor { Arrival, Monitor, Riders }
+import ./route { Route, Stop }
+import ./visits { Time }
+
+// Twelve stops, S0 to S11, which are 100 s apart. At each, a rider comes every minute and a tenth
+// of those aboard get off. S2 and S8 are approved.
+pub fn ring(boarding_seconds: route.SecondsPerRider = 0.0) -> Route {
+  stops = List.filled_by(12, position => Stop {
+    id: "S{position}",
+    name: "Stop {position}",
+    run_seconds: 100,
+    riders_per_hour: 60,
+    alighting_percent: 10,
+    is_approved: position is 2 | 8,
+  })
+
+  Route { name: "Ring", hold_limit_seconds: 120, door_seconds: 0, boarding_seconds, stops }
+}
+
+// Bus A's first trip is A1.
+pub fn arrival(time: Time, bus: Str, stop: Size, lap: Int = 1, aboard: Riders = 10) -> Arrival {
+  Arrival { time, bus, trip: "{bus}{lap}", stop, aboard }
+}
+
+pub fn watching(take route: Route, arrivals: [Arrival]) -> Monitor {
+  var monitor = Monitor.new(route)
+  for each_arrival in arrivals { monitor.record(each_arrival) }
+  monitor
+}
