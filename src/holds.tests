@@ -1,0 +1,28 @@
+import ./samples { ring }
+
+fn hold(trip: Name, stop: Size, seconds: Int) -> Hold { Hold { bus: "A", trip, stop, seconds } }
+
+test "a trip's holds share its limit, and the next trip starts afresh" {
+  var ledger = Ledger.new(ring())
+  ledger.add(hold("A1", 2, 90))
+  expect ledger.add(hold("A1", 8, 31)) fails :over_limit
+  ledger.add(hold("A1", 8, 30))
+  expect ledger.allowance("A1") == 0
+  ledger.add(hold("A2", 2, 120))
+}
+
+test "changing the bus doesn't renew a trip's limit" {
+  var ledger = Ledger.new(ring())
+  ledger.add(hold("A1", 2, 120))
+  expect ledger.add(Hold { ..hold("A1", 8, 1), bus: "B" }) fails :over_limit
+}
+
+test "each bad hold is refused for its own reason" {
+  var ledger = Ledger.new(ring())
+  ledger.add(hold("A1", 2, 10))
+  expect ledger.add(hold("A1", each(3, 12), 10)) fails :not_approved
+  expect ledger.add(hold("A1", 8, each(0, -30))) fails :no_length
+  expect ledger.add(hold("A1", 8, Int.max_value())) fails :over_limit
+  expect ledger.add(hold("A1", 2, 10)) fails :already_held
+  expect ledger.holds.size == 1
+}
