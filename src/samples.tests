@@ -28,3 +28,23 @@ pub fn watching(take route: Route, arrivals: [Arrival]) -> Monitor {
   for each_arrival in arrivals { monitor.record(each_arrival) }
   monitor
 }
+
+// Returns the records of buses that run around the ring at 100 s a stop, up to time 0. Each is
+// given as its name and the time at which it reaches S0 to start its second trip.
+pub fn steady(buses: [(Str, Time)], aboard: Riders = 10) -> List<Arrival> {
+  var arrivals = List<Arrival>()
+  for (bus, start) in buses {
+    for step in 0..24 {
+      time = start + 100 * (step - 12)
+      if time <= 0 {
+        arrivals.push(arrival(time, bus, step % 12, 1 + step / 12, aboard))
+      }
+    }
+  }
+
+  arrivals.sorted_by(record => record.time)
+}
+
+// B has closed to a minute behind A, and is just past S1. C is 540 s behind B.
+pub const bunched: [(Str, Time)] = [("A", -170), ("B", -110), ("C", -770)]
+pub const even: [(Str, Time)] = [("A", -110), ("B", -510), ("C", -910)]

@@ -1,0 +1,87 @@
+// The route at one moment, as far as the records and the holds show it. Projections start from
+// here. Times are in seconds from that moment, so those in the past are negative.
+import ./holds { Hold, Ledger }
+import ./monitor { Arrival, Monitor }
+import ./route { Name, Route }
+import ./visits { Time }
+
+// A bus that's later than this to its next stop may have broken down, or gone off the route.
+const overdue_after = 120.0
+
+pub data Bus {
+  name: Name,
+  trip: Name,
+  // The stop that it last reached.
+  stop: Size,
+  // When boarding ends at that stop, and how many are aboard then.
+  ready: F64,
+  aboard: F64,
+  // The holds that it's been given on this trip.
+  holds: List<Hold>,
+}
+
+// When a stop was last served. `bus` is a position in `Situation.buses`, if that bus still runs.
+pub data Served { time: F64, bus: Size? }
+
+pub data Situation {
+  // In order of name.
+  buses: List<Bus>,
+  // One for each of the route's stops.
+  served: List<Served>,
+  // A stop that no bus has been seen at, whose gap is therefore a guess.
+  unseen_stop: Size?,
+}
+
+pub fn Situation.of(monitor: Monitor, ledger: Ledger, now: Time) -> Situation {
+  // Riders at a stop that has had no bus are taken to have gathered since the first record.
+  began = monitor.span?.first else now
+  running = monitor.buses_in_service(now).sorted_by(last => last.bus[..])
+  served = monitor.visits.map(visits => {
+    last = visits.all.last() else return Served { time: F64(began - now), bus: none }
+    Served { time: F64(last.time - now), bus: running.find_where(bus => bus.bus == last.bus) }
+  })
+
+  Situation {
+    buses: running.map(last => estimate(monitor, ledger, last, began, now)),
+    served,
+    unseen_stop: monitor.visits.find_where(visits => visits.all.is_empty()),
+  }
+}
+
+// A record only says when a bus pulled in, so its boarding is worked out from the gap before it.
+fn estimate(monitor: Monitor, ledger: Ledger, last: Arrival, began: Time, now: Time) -> Bus {
+  stop = monitor.route.stops[last.stop]
+  gap = monitor.visits[last.stop].latest_gap(last.bus) else (last.time - began)
+  boarders = stop.gathered(F64(gap))
+  Bus {
+    name: last.bus,
+    trip: last.trip,
+    stop: last.stop,
+    ready: F64(last.time - now) + monitor.route.dwell(boarders),
+    aboard: stop.staying(F64(last.aboard)) + boarders,
+    holds: ledger.holds.filter(hold => hold.trip == last.trip and hold.bus == last.bus),
+  }
+}
+
+// Returns the situation as it would be if this bus were given one more hold.
+pub fn Situation.with_hold(self, bus: Size, hold: Hold) -> Situation {
+  var changed = copy self
+  changed.buses[bus].holds.push(hold)
+  changed
+}
+
+pub fn Bus.held_at(self, stop: Size) -> F64 {
+  F64(@holds.sum(hold => if hold.stop == stop { hold.seconds } else { 0 }))
+}
+
+pub fn Bus.leaves(self) -> F64 { @ready + @held_at(@stop) }
+
+// Returns when it should reach its next stop, which is in the past if it's running late.
+pub fn Bus.due(self, route: Route) -> F64 { @leaves() + F64(route.stops[@stop].run_seconds) }
+
+pub fn Bus.is_overdue(self, route: Route) -> Bool { @due(route) < -overdue_after }
+
+// Returns a hold that it's serving now, or has yet to reach.
+pub fn Bus.open_hold(self) -> read Hold? {
+  @holds.first_where(hold => hold.stop > @stop or (hold.stop == @stop and @leaves() > 0.0))
+}

@@ -1,0 +1,37 @@
+import ./samples { arrival, ring, watching }
+
+fn situation_at(now: Time, holds: [Hold] = []) -> Situation {
+  route = ring(boarding_seconds: 4.0)
+  var ledger = Ledger.new(route)
+  for hold in holds { ledger.add(hold) }
+  Situation.of(watching(route, [arrival(0, "B", 2), arrival(300, "A", 2)]), ledger, now)
+}
+
+test "a bus's boarding and load follow from the gap before it" {
+  bus = situation_at(305).buses[0]
+  expect bus.name == "A" and bus.ready == 15.0 and bus.aboard == 14.0
+  expect bus.due(ring()) == 115.0
+}
+
+test "a stop knows which bus served it last, or that none has" {
+  situation = situation_at(305)
+  expect situation.served[2] == Served { time: -5.0, bus: 0 }
+  expect situation.served[3] == Served { time: -305.0, bus: none } and situation.unseen_stop == 0
+}
+
+test "a hold begins when boarding ends, and is open until the bus leaves" {
+  holds = [Hold { bus: "A", trip: "A1", stop: 2, seconds: 60 }]
+  expect situation_at(379, holds).buses[0].open_hold() is not none
+  expect situation_at(380, holds).buses[0].open_hold() is none
+  expect situation_at(380, holds).buses[0].due(ring()) == 100.0
+}
+
+test "a hold on another trip doesn't count" {
+  holds = [Hold { bus: "A", trip: "A0", stop: 8, seconds: 60 }]
+  expect situation_at(305, holds).buses[0].open_hold() is none
+}
+
+test "a bus is overdue two minutes after it should have arrived" {
+  expect not situation_at(540).buses[0].is_overdue(ring())
+  expect situation_at(541).buses[0].is_overdue(ring())
+}
