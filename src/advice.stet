@@ -1,0 +1,124 @@
+// Decides which holds to offer. Each candidate is tried in a projection of its own, and the waiting
+// that it saves is weighed against the delay to the riders aboard.
+import ./forecast { Forecast, project }
+import ./holds { Hold, Ledger }
+import ./route { Route }
+import ./situation { Situation }
+
+// A hold is offered only this many seconds ahead, since a forecast is better nearer the time.
+const notice = 240.0
+
+// Holds are tried in steps of this many seconds, or in larger ones if there would be too many.
+const length_step = 15
+const max_lengths = 12
+
+// A hold that's shorter than this isn't worth a call to the driver.
+const shortest_hold = 30
+
+// `bus` is a position in `Situation.buses`, and `saved` is in seconds, summed over riders.
+pub type Offer {
+  pub readonly bus: Size,
+  pub readonly hold: Hold,
+  pub readonly aboard: Int,
+  pub readonly saved: Int,
+}
+  // No offer exists unless it saves more waiting than it delays the riders aboard.
+  claim @saved > @aboard * @hold.seconds
+  // So none leaves those at the stops worse off, even if the bus is empty.
+  claim @aboard >= 0 and @saved > 0
+
+pub fn Offer.delay(self) -> Int { @aboard * @hold.seconds }
+
+pub fn Offer.gain(self) -> Int { @saved - @delay() }
+
+// An approved stop where a bus could be held soon, and the riders who would be aboard.
+data Chance { bus: Size, stop: Size, aboard: Size }
+
+spec fn is_sound(offer: Offer, ledger: Ledger, situation: Situation) -> Bool {
+  without = project(ledger.route, situation)
+  held = project(ledger.route, situation.with_hold(offer.bus, offer.hold))
+  ledger.refusal(offer.hold) is none and offer.saved == without.waiting - held.waiting
+}
+
+// Returns the best hold for each bus that's worth holding, with the greatest gain first. Each is
+// weighed as if none of the others were given.
+pub fn offers(ledger: Ledger, situation: Situation) -> List<Offer> {
+  // The ledger would accept each offer, and its saving is the difference between two forecasts.
+  claim every offer in result { is_sound(offer, ledger, situation) }
+
+  if situation.unseen_stop is not none { return [] }
+  baseline = project(ledger.route, situation)
+  var found = List<Offer>()
+  for bus in 0..situation.buses.size {
+    if best_offer(ledger, situation, baseline, bus) is some(offer) { found.push(offer) }
+  }
+
+  found.sorted_by(offer => -offer.gain())
+}
+
+fn best_offer(ledger: Ledger, situation: Situation, baseline: Forecast, bus: Size) -> Offer? {
+  proved require baseline.waiting == project(ledger.route, situation).waiting
+  claim if result is some(offer) { is_sound(offer, ledger, situation) }
+
+  var best: Offer? = none
+  for chance in chances(ledger.route, situation, baseline, bus) {
+    for seconds in lengths(ledger.allowance(situation.buses[bus].trip)) {
+      offer = weigh(ledger, situation, baseline, chance, seconds) else continue
+      if best is some(other) and other.gain() >= offer.gain() { continue }
+      best = offer
+    }
+  }
+
+  best
+}
+
+fn weigh(
+  ledger: Ledger,
+  situation: Situation,
+  baseline: Forecast,
+  chance: Chance,
+  seconds: Int,
+) -> Offer? {
+  proved require baseline.waiting == project(ledger.route, situation).waiting
+  claim if result is some(offer) { is_sound(offer, ledger, situation) }
+
+  bus = situation.buses[chance.bus]
+  hold = Hold { bus: bus.name, trip: bus.trip, stop: chance.stop, seconds }
+  if ledger.refusal(hold) is not none { return none }
+
+  saved = baseline.waiting - project(ledger.route, situation.with_hold(chance.bus, hold)).waiting
+  if saved <= chance.aboard * seconds { return none }
+  Offer { bus: chance.bus, hold, aboard: chance.aboard, saved }
+}
+
+// The next trip has no id yet, so a hold on it couldn't be counted against its limit.
+fn chances(route: Route, situation: Situation, baseline: Forecast, position: Size) -> List<Chance> {
+  bus = situation.buses[position]
+  if bus.is_overdue(route) or bus.open_hold() is not none { return [] }
+
+  var found = List<Chance>()
+  if bus.ready > 0.0 {
+    found.push(Chance { bus: position, stop: bus.stop, aboard: whole(bus.aboard) })
+  }
+
+  for call in baseline.calls_of(position) {
+    if not call.is_on_this_trip or call.arrives > notice { break }
+    found.push(Chance { bus: position, stop: call.stop, aboard: whole(call.aboard) })
+  }
+
+  found.filter(chance => route.stops[chance.stop].is_approved)
+}
+
+// Rounds up, so that the delay to those aboard is never understated.
+fn whole(riders: F64) -> Size {
+  Size(riders.ceil().to_int() else panic("a route's numbers are bounded"))
+}
+
+// The last length is all that's left of the trip's allowance.
+fn lengths(allowance: Int) -> List<Int> {
+  step = max(allowance.ceil_div(max_lengths), 1).round_up(length_step)
+  var found = List<Int>()
+  for seconds in shortest_hold..allowance by step { found.push(seconds) }
+  if allowance > 0 { found.push(allowance) }
+  found
+}

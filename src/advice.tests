@@ -1,0 +1,112 @@
+import ./monitor { Arrival }
+import ./samples { arrival, bunched, even, ring, steady, watching }
+
+fn offers_for(
+  arrivals: [Arrival],
+  ledger: Ledger = Ledger.new(ring()),
+  now: Int = 0,
+) -> List<Offer> {
+  offers(ledger, Situation.of(watching(ledger.route, arrivals), ledger, now))
+}
+
+fn holds_for(arrivals: [Arrival], ledger: Ledger = Ledger.new(ring()), now: Int = 0) -> List<Hold> {
+  offers_for(arrivals, ledger, now).map(offer => offer.hold)
+}
+
+fn ledger_with(hold: Hold) -> Ledger {
+  var ledger = Ledger.new(ring())
+  ledger.add(hold)
+  ledger
+}
+
+test "the bus that has caught up is held, and not the late one in front" {
+  expect holds_for(steady(bunched)) == [Hold { bus: "B", trip: "B2", stop: 2, seconds: 120 }]
+}
+
+test "evenly spaced buses are left alone, even if they're empty" {
+  expect holds_for(steady(even, aboard: 0)).is_empty()
+}
+
+test "the fuller the bus, the shorter the hold, until none is offered" {
+  expect holds_for(steady(bunched, aboard: 90))[0].seconds < 120
+  expect holds_for(steady(bunched, aboard: 200)).is_empty()
+}
+
+test "the delay counts those who stay on and those who board" {
+  // Of 50, 45 stay on at S1 and one boards. Of those 46, 41.4 stay on at S2 and one boards.
+  offer = offers_for(steady(bunched, aboard: 50))[0]
+  expect offer.aboard == 43 and offer.delay() == 43 * offer.hold.seconds
+}
+
+test "a hold that only breaks even isn't offered" {
+  ledger = Ledger.new(ring())
+  situation = Situation.of(watching(ring(), steady(bunched)), ledger, 0)
+  baseline = project(ring(), situation)
+  saved = weigh(ledger, situation, baseline, Chance { bus: 1, stop: 2, aboard: 0 }, 1)?.saved
+    else panic("holding an empty bus saves something")
+  expect weigh(ledger, situation, baseline, Chance { bus: 1, stop: 2, aboard: Size(saved) }, 1)
+    is none
+  expect weigh(ledger, situation, baseline, Chance { bus: 1, stop: 2, aboard: Size(saved - 1) }, 1)
+    is not none
+}
+
+test "a hold goes to the stop where the bus has emptied" {
+  var route = ring()
+  route.stops[3].is_approved = true
+  expect holds_for(steady(bunched, aboard: 200), Ledger.new(route)).is_empty()
+  route.stops[3].alighting_percent = 95
+  expect holds_for(steady(bunched, aboard: 200), Ledger.new(route)).map(hold => hold.stop) == [3]
+}
+
+test "an offer uses only what's left of the trip's limit" {
+  // B has just passed S7, a minute behind A.
+  arrivals = steady([("A", -770), ("B", -710), ("C", -170)])
+  earlier = Hold { bus: "B", trip: "B2", stop: 2, seconds: 80 }
+  expect holds_for(arrivals, ledger_with(earlier)) == [Hold { ..earlier, stop: 8, seconds: 40 }]
+  expect holds_for(arrivals, ledger_with(Hold { ..earlier, seconds: 120 })).is_empty()
+}
+
+test "a bus that has a hold to come isn't offered another" {
+  ledger = ledger_with(Hold { bus: "B", trip: "B2", stop: each(2, 8), seconds: 30 })
+  expect holds_for(steady(bunched), ledger).all(hold => hold.bus != "B")
+}
+
+test "nothing is offered for a stop that's far off, or on the next trip" {
+  expect holds_for(steady([("A", -470), ("B", -410), ("C", -1070)])).is_empty()
+  var route = ring()
+  route.stops[0].is_approved = true
+  expect holds_for(steady([("A", -1170), ("B", -1110), ("C", -570)]), Ledger.new(route)).is_empty()
+}
+
+test "a bus can be held where it stands, until it has left" {
+  ledger = Ledger.new(Route { ..ring(), door_seconds: 20 })
+  arrivals = steady([("A", -260), ("B", -200), ("C", -860)])
+  expect holds_for(arrivals, ledger, now: 19).map(hold => (hold.bus, hold.stop)) == [("B", 2)]
+  expect holds_for(arrivals, ledger, now: 20).is_empty()
+}
+
+test "nothing is offered on a guess" {
+  expect holds_for([arrival(-70, "A", 1), arrival(-10, "B", 1)]).is_empty()
+  expect holds_for(steady(bunched), now: 300).is_empty()
+}
+
+test "the lengths that are tried end at the allowance" {
+  expect lengths(0).is_empty() and lengths(20) == [20] and lengths(70) == [30, 45, 60, 70]
+  expect lengths(3600).size <= max_lengths + 1 and lengths(3600).last() == 3600
+}
+
+test "no hold to the second gains much more than the one offered" (gap: u8, aboard: u8) {
+  ledger = Ledger.new(ring(boarding_seconds: 3.0))
+  arrivals = steady([("A", -110 - Int(gap)), ("B", -110), ("C", -770)], aboard: Int(aboard) / 2)
+  situation = Situation.of(watching(ledger.route, arrivals), ledger, 0)
+  baseline = project(ledger.route, situation)
+  riders = baseline.calls_of(1)[0].aboard.ceil()
+  offered = offers(ledger, situation).first_where(offer => offer.bus == 1)?.gain() else 0
+  for seconds in 30..=120 {
+    hold = Hold { bus: "B", trip: "B2", stop: 2, seconds }
+    saved = baseline.waiting - project(ledger.route, situation.with_hold(1, hold)).waiting
+
+    // The margin is what 15 s steps can miss: three minutes, shared among all of the riders.
+    expect F64(saved) - riders * F64(seconds) <= F64(offered + 180)
+  }
+}
