@@ -1,0 +1,72 @@
+// All that the screen says about one moment: the forecast, the bunches in it, the offers and the
+// score. It's worked out once for each change, and not for each frame.
+import ./advice { Offer }
+import ./forecast { Call, Forecast }
+import ./holds { Ledger }
+import ./monitor { Monitor }
+import ./route { Route }
+import ./score { Score }
+import ./situation { Bus, Situation }
+import ./visits { Time }
+
+const recent = 3600
+
+pub type Spacing = bunched | close | even | wide
+
+pub data Outlook {
+  situation: Situation,
+  forecast: Forecast,
+  offers: List<Offer>,
+  // The average projected gap, or 0 if there are none.
+  usual_gap: F64,
+  score: Score?,
+  recent_score: Score?,
+}
+
+pub fn Outlook.of(monitor: Monitor, ledger: Ledger, now: Time) -> Outlook {
+  present = Situation.of(monitor, ledger, now)
+  ahead = forecast.project(ledger.route, present)
+  Outlook {
+    offers: advice.offers(ledger, present),
+    usual_gap: ahead.calls.sum(call => call.gap) / F64(max(ahead.calls.size, 1)),
+    score: monitor.score(),
+    recent_score: monitor.score(since: now - recent),
+    situation: present,
+    forecast: ahead,
+  }
+}
+
+pub fn Outlook.spacing(self, gap: F64) -> Spacing {
+  if gap < @usual_gap * 0.25 { return :bunched }
+  if gap < @usual_gap * 0.6 { return :close }
+  if gap > @usual_gap * 1.5 { :wide } else { :even }
+}
+
+pub fn Outlook.next_call(self, bus: Size) -> Call? {
+  @forecast.calls.first_where(call => call.bus == bus)
+}
+
+// Returns the first call at which this bus is projected to be bunched with the one in front.
+pub fn Outlook.first_bunching(self, bus: Size) -> Call? {
+  @forecast.calls.first_where(call => call.bus == bus and @spacing(call.gap) is :bunched)
+}
+
+pub fn Outlook.offer_for(self, bus: Size) -> read Offer? {
+  @offers.first_where(offer => offer.bus == bus)
+}
+
+// Returns the buses' positions in `situation.buses`, starting with the one that's furthest around
+// the loop. Between two stops, the one that's due sooner is in front, as it is in the forecast.
+pub fn Outlook.running_order(self, route: Route) -> List<Size> {
+  buses = @situation.buses
+  List.filled_by(buses.size, position => Size(position)).sorted_by(position => {
+    (-buses[position].stop, max(buses[position].due(route), 0.0))
+  })
+}
+
+// Returns how far a bus is around the loop, in stops. It never quite reaches the next stop, since
+// only a record can say that it has.
+pub fn progress(route: Route, bus: Bus) -> F64 {
+  share = -bus.leaves() / F64(route.stops[bus.stop].run_seconds)
+  F64(bus.stop) + share.clamp(0.0, 0.9)
+}

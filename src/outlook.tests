@@ -1,0 +1,47 @@
+import ./monitor { Arrival }
+import ./samples { arrival, bunched, even, ring, steady, watching }
+
+fn outlook_of(arrivals: [Arrival], route: Route = ring(), now: Time = 0) -> Outlook {
+  Outlook.of(watching(route, arrivals), Ledger.new(route), now)
+}
+
+fn Outlook.spacings(self) -> List<Spacing?> {
+  List.filled_by(@situation.buses.size, bus => @next_call(bus).map(call => @spacing(call.gap)))
+}
+
+test "each gap is judged against the usual one" {
+  expect outlook_of(steady(even)).spacings() == [:even, :even, :even]
+  expect outlook_of(steady([("A", -170), ("B", -110), ("C", -800)])).spacings()
+    == [:wide, :bunched, :even]
+}
+
+test "a bunch is spotted before it forms" {
+  outlook = outlook_of(steady([("A", -290), ("B", -110), ("C", -800)]), ring(boarding_seconds: 3.0))
+  expect outlook.spacings()[1] == :close
+  expect outlook.first_bunching(1) is some(call) and call.arrives > 120.0
+  expect outlook.first_bunching(2) is none
+
+  // B then overtakes A, which is bunched behind it in turn.
+  expect outlook.first_bunching(0)?.leader == 1
+}
+
+test "the running order changes when a bus overtakes" {
+  before = [arrival(-130, "A", 3), arrival(-100, "B", 3), arrival(-50, "C", 7)]
+  expect outlook_of(before[..], now: -40).running_order(ring()) == [2, 0, 1]
+  expect outlook_of(before + [arrival(-5, "B", 4)]).running_order(ring()) == [2, 1, 0]
+}
+
+test "a bus moves between stops, and stops short of one that hasn't reported it" {
+  positions = [0, 50, 300].map(now => {
+    progress(ring(), outlook_of([arrival(0, "A", 3)], now: now).situation.buses[0])
+  })
+
+  expect positions == [3.0, 3.5, 3.9]
+}
+
+test "the recent score forgets a bunch from over an hour ago" {
+  times = [0, 10, 2000, 4000, 6000]
+  outlook = outlook_of(List.filled_by(5, i => arrival(times[i], "bus {i}", 0)), now: 6000)
+  expect outlook.recent_score == Score { actual: 1000, even: 1000 }
+  expect outlook.score == Score { actual: 996, even: 750 }
+}
