@@ -1,18 +1,20 @@
 // Draws the route as a loop. Buses run right along the top, and back left along the bottom.
 import extra/tui { Frame, Style }
+import ./display { holding, muted }
 import ./route { Route }
 
 pub const height = 6
 
 // The space between the edge of the frame and the nearest stop.
 const margin = 6
-const line_style = Style { dim: true }
-const approved_style = Style { color: :cyan }
 
-table Side | line_row: Int | name_row: Int {
-  top      | 1             | 2
-  bottom   | 4             | 3
+table Side | bus_row: Int | line_row: Int | name_row: Int | arrow: Str {
+  top      | 0            | 1             | 2             | "►"
+  bottom   | 5            | 4             | 3             | "◄"
 }
+
+// A bus to draw. `progress` is how far it is around the loop, in stops.
+pub data Marker { name: Text, progress: F64, style: Style, is_selected: Bool = false }
 
 // The stops are evenly spread, with the first half of them on the top.
 data Layout { stops: Size, columns: Size }
@@ -24,36 +26,41 @@ fn Layout.pitch(self) -> F64 {
   F64(max(@columns - 1 - 2 * margin, 0)) / F64(max(@top_stops() - 1, 1))
 }
 
-fn Layout.place(self, stop: Size) -> (Side, Int) {
-  is_on_top = stop < @top_stops()
-  slot = if is_on_top { stop } else { 2 * @top_stops() - 1 - stop }
-  column = (F64(margin) + F64(slot) * @pitch()).round().to_int_clamped(0, @columns)
+// Returns the side and the column of a point that's this many stops around the loop.
+fn Layout.place(self, progress: F64) -> (Side, Int) {
+  // The last half of the last run is drawn before the first stop.
+  along = if progress >= F64(@stops) - 0.5 { progress - F64(@stops) } else { progress }
+  is_on_top = along < F64(@top_stops()) - 0.5
+  slot = if is_on_top { along } else { F64(2 * @top_stops() - 1) - along }
+  column = (F64(margin) + slot * @pitch()).round().to_int_clamped(0, max(@columns - 1, 0))
   (if is_on_top { :top } else { :bottom }, column)
 }
 
-pub fn draw(edit frame: Frame, route: Route) {
+// The markers come in running order, with the leading bus first.
+pub fn draw(edit frame: Frame, route: Route, markers: [Marker]) {
   layout = Layout { stops: route.stops.size, columns: frame.columns }
   draw_road(edit frame)
   draw_stops(edit frame, route, layout)
+  for side in Side.all { draw_buses(edit frame, markers, layout, side) }
 }
 
 fn draw_road(edit frame: Frame) {
   road = "─".repeat(max(frame.columns - 2, 0))
-  frame.put(0, Side.top.line_row, "╭{road}╮", line_style)
-  frame.put(0, Side.bottom.line_row, "╰{road}╯", line_style)
+  frame.put(0, Side.top.line_row, "╭{road}╮", muted)
+  frame.put(0, Side.bottom.line_row, "╰{road}╯", muted)
   for side in Side.all {
-    frame.put(0, side.name_row, "│", line_style)
-    frame.put(frame.columns - 1, side.name_row, "│", line_style)
+    frame.put(0, side.name_row, "│", muted)
+    frame.put(frame.columns - 1, side.name_row, "│", muted)
   }
 }
 
 fn draw_stops(edit frame: Frame, route: Route, layout: Layout) {
   // Approved stops are drawn last, so that they show even where stops share a cell.
   for is_approved in [false, true] {
-    style = if is_approved { approved_style } else { line_style }
+    style = if is_approved { holding } else { muted }
     for position, stop in route.stops {
       if stop.is_approved != is_approved { continue }
-      (side, column) = layout.place(position)
+      (side, column) = layout.place(F64(position))
       frame.put(column, side.line_row, if is_approved { "◆" } else { "○" }, style)
       if stop_label(stop, layout) is some(label) {
         frame.put(column - tui.display_width(label) / 2, side.name_row, label, style)
@@ -67,4 +74,40 @@ fn stop_label(stop: route.Stop, layout: Layout) -> Text? {
   room = (layout.pitch() - 1.0).to_int_clamped(0, 2 * margin - 2)
   if room >= 6 { return tui.truncate(stop.name, room) }
   if tui.display_width(stop.id) <= room { stop.id } else { none }
+}
+
+fn draw_buses(edit frame: Frame, markers: [Marker], layout: Layout, side: Side) {
+  // A stable sort then leaves buses that share a cell in their order along the road.
+  left_to_right = if side is :top { markers.reversed() } else { copy markers }
+  placed = left_to_right
+    .filter(marker => layout.place(marker.progress).0 == side)
+    .map(marker => (layout.place(marker.progress).1, marker))
+    .sorted_by(((column, _)) => column)
+
+  spans = placed.map(((column, marker)) => (column, Int(tui.display_width(marker.name))))
+  starts = spread_out(spans, frame.columns)
+  for position, (column, marker) in placed {
+    frame.put(column, side.line_row, side.arrow, Style { ..marker.style, bold: true })
+    name_style = Style { ..marker.style, reverse: marker.is_selected }
+    frame.put(starts[position], side.bus_row, marker.name, name_style)
+  }
+}
+
+// Takes each label's center and width, from left to right, and returns where each should start so
+// that none overlaps another. If there are too many for the row, the first ones fall off it.
+fn spread_out(labels: [(Int, Int)], columns: Int) -> List<Int> {
+  var starts = List<Int>(), free_from = 0
+  for (center, width) in labels {
+    start = max(center - width / 2, free_from)
+    starts.push(start)
+    free_from = start + width + 1
+  }
+
+  var free_until = columns
+  for position, (_, width) in reverse labels {
+    starts[position] = min(starts[position], free_until - width)
+    free_until = starts[position] - 1
+  }
+
+  starts
 }

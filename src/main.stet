@@ -1,20 +1,22 @@
-// headway [--route FILE]
+// headway [--route FILE] [--seed N]
 //
-// Shows a bus route on the terminal until the controller quits.
+// Shows the buses on a route until the controller quits.
 import cli
 import io
 import screen_io { ScreenIo }
 import terminal
 import extra/term_ui as ui
+import ./desk { Desk }
 import ./route { Route }
-import ./view
+import ./view { App }
 
 // Spots buses closing into bunches, and recommends holds.
 data Options {
   route: cli.File?,  // the route, as JSON (default: a built-in loop)
+  seed: Int?,        // repeat the same practice riders and traffic
 }
 
-Options is cli.Cli { route as "--route FILE" }
+Options is cli.Cli { route as "--route FILE", seed as "--seed N" }
 
 // How long the program has to finish after a signal such as SIGTERM.
 const time_to_stop = 5s
@@ -27,9 +29,10 @@ fn load_route(file: cli.File?) -> Route {
 }
 
 fn run(options: Options) -> ui.Ending {
-  loaded = load_route(options.route)
+  seed = options.seed else Random.below(1_000_000)
+  var app = App.new(Desk.for_practice(load_route(options.route), seed))
   (ending, received) = terminal.full_screen(time_to_stop, screen => with ScreenIo = screen.io() {
-    ui.run_without_undo((edit provider) => with ui.View = edit provider { view.show(loaded) })
+    ui.run_without_undo((edit provider) => with ui.View = edit provider { view.show(edit app) })
   }) catch e {
     fail Failure { message: "can't use the terminal: {e}" }
   }

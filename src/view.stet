@@ -1,13 +1,82 @@
 // What the screen shows, and what each key does.
 import extra/term_ui as ui
-import extra/tui { Style }
-import ./diagram
-import ./route { Route }
+import extra/tui { Run }
+import ./desk { Desk }
+import ./diagram { Marker }
+import ./display { clock, gap_style, minutes, muted, strong }
+import ./outlook
+import ./score { Score }
 
-pub fn show(route: Route) {
-  ui.label(route.name, style: Style { bold: true })
-  ui.canvas(height: :fixed(diagram.height), (edit frame) => diagram.draw(edit frame, route))
+// The clock moves on by `step` seconds in each `period`.
+table Speed | title: Str | period: Duration | step: Int {
+  real_time | "×1"       | 1s               | 1
+  slow      | "×5"       | 200ms            | 1
+  brisk     | "×10"      | 200ms            | 2
+  fast      | "×30"      | 200ms            | 6
+  fastest   | "×120"     | 200ms            | 24
+}
+
+pub type App { desk: Desk, speed: Speed = :brisk, is_paused: Bool = false }
+
+pub fn App.new(take desk: Desk) -> App { App { desk } }
+
+pub fn show(edit app: App) {
+  run_clock(edit app)
+  header(app)
+  ui.canvas(height: :fixed(diagram.height), (edit frame) => {
+    diagram.draw(edit frame, app.desk.route(), markers(app))
+  })
+
   ui.spacer()
+  ui.separator()
+  score_line("Last hour", app.desk.outlook.recent_score)
+  score_line("All day  ", app.desk.outlook.score)
   if ui.is_pressed(:char('q'), help: "quit") { ui.quit() }
   ui.key_help()
+}
+
+fn run_clock(edit app: App) {
+  if ui.is_pressed(:char(' '), help: if app.is_paused { "go on" } else { "pause" }) {
+    app.is_paused = not app.is_paused
+  }
+
+  if ui.is_pressed(:char('+'), help: "faster") or ui.is_pressed(:char('=')) {
+    app.speed = Speed.all[min(Int(app.speed) + 1, Speed.all.size - 1)]
+  }
+
+  if ui.is_pressed(:char('-'), help: "slower") { app.speed = Speed.all[max(Int(app.speed) - 1, 0)] }
+  if not app.is_paused and ui.every("clock", app.speed.period) {
+    app.desk.advance_to(app.desk.now + app.speed.step)
+  }
+}
+
+fn header(app: App) {
+  ui.row(gap: 2, () => {
+    ui.label(app.desk.route().name, style: strong, width: :fill)
+    ui.label("Practice {if app.is_paused { "paused" } else { app.speed.title }}", style: muted)
+    ui.label(clock(app.desk.now), style: strong)
+  })
+}
+
+fn markers(app: App) -> List<Marker> {
+  buses = app.desk.outlook.situation.buses
+  app.desk.outlook.running_order(app.desk.route()).map(bus => Marker {
+    name: buses[bus].name,
+    progress: outlook.progress(app.desk.route(), buses[bus]),
+    style: gap_style(app.desk.outlook, bus),
+  })
+}
+
+fn score_line(title: Str, score: Score?) {
+  waits = score else return ui.label("{title}  no gaps to score yet", style: muted)
+  runs: List<Run> = [
+    Run { text: "{title}  average wait ", style: muted },
+    Run { text: minutes(waits.actual), style: strong },
+    Run { text: "   if evenly spaced ", style: muted },
+    Run { text: minutes(waits.even) },
+    Run { text: "   lost to uneven gaps ", style: muted },
+    Run { text: minutes(waits.actual - waits.even), style: strong },
+  ]
+
+  ui.styled_text(runs, wraps: false)
 }

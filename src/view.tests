@@ -1,0 +1,55 @@
+// A Session runs the view with no terminal.
+
+import ./route
+
+type Screen { app: App, session: ui.Session }
+
+fn Screen.of(take desk: Desk, size: (Int, Int) = (80, 24)) -> Screen {
+  var screen = Screen { app: App.new(desk), session: ui.Session.new(size) }
+  _ = screen.text()
+  screen
+}
+
+fn practice() -> Screen { Screen.of(Desk.for_practice(route.built_in(), 1)) }
+
+fn Screen.text(edit self) -> Text {
+  @session.render((edit provider) => with ui.View = edit provider { show(edit @app) }).text()
+}
+
+fn Screen.press(edit self, keys: Str) {
+  @session.send_keys(keys)
+  _ = @text()
+}
+
+fn Screen.wait(edit self, seconds: Int) {
+  for _ in 0..5 * seconds {
+    @session.advance(200ms)
+    _ = @text()
+  }
+}
+
+test "practice opens with every bus, and a score" {
+  var screen = practice()
+  text = screen.text()
+  expect text.contains("07:00:00") and text.contains("if evenly spaced")
+  for name in 101..=107 { expect text.contains("{name}") }
+}
+
+test "the clock can be sped up, slowed down and paused" {
+  var screen = practice()
+  screen.wait(1)
+  expect screen.text().contains("×10  07:00:10")
+  screen.press("++++")
+  screen.wait(1)
+  expect screen.text().contains("×120  07:02:10")
+  screen.press(" ")
+  screen.wait(1)
+  expect screen.text().contains("paused  07:02:10")
+  screen.press("------ ")
+  screen.wait(2)
+  expect screen.text().contains("×1  07:02:12")
+}
+
+test "a screen of any size can be drawn" (columns: u8, rows: u8) {
+  _ = Screen.of(Desk.for_practice(route.built_in(), 1), (Int(columns), Int(rows)))
+}
