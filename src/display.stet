@@ -1,5 +1,6 @@
 // How times and gaps look, wherever they are on the screen.
-import extra/tui { Style }
+import extra/tui { Run, Style }
+import ./forecast { Call, horizon }
 import ./outlook { Outlook, Spacing }
 import ./visits { Time }
 
@@ -8,6 +9,10 @@ pub const strong = Style { bold: true }
 
 // The color of approved stops, and of holds.
 pub const holding = Style { color: :cyan }
+
+// A gap's chart has a cell for every two minutes of the forecast.
+pub const chart_width = 15
+const bars: [Str; 7] = ["▁", "▂", "▃", "▄", "▅", "▆", "▇"]
 
 pub table spacing_style(spacing: Spacing) -> Style {
   :bunched => Style { color: :red }
@@ -18,8 +23,24 @@ pub table spacing_style(spacing: Spacing) -> Style {
 
 // Returns the color of the gap in front of a bus.
 pub fn gap_style(outlook: Outlook, bus: Size) -> Style {
-  call = outlook.next_call(bus) else return Style {}
-  spacing_style(outlook.spacing(call.gap))
+  spacing_style(outlook.present_spacing(bus) else return Style {})
+}
+
+// Charts one bus's gap from now to the horizon. A bar is half height at the usual gap. Buses in
+// a bunch take turns in front, so their bars go up and down, but stay red.
+pub fn gap_chart(outlook: Outlook, calls: [Call]) -> List<Run> {
+  last = calls.last() else return []
+  List.filled_by(chart_width, cell => {
+    time = horizon * F64(cell) / F64(chart_width)
+    call = calls.first_where(next => next.arrives >= time) else last
+    bar = bars[(3.5 * call.gap / outlook.usual_gap).to_int_clamped(0, bars.size - 1)]
+    spacing: Spacing = if outlook.is_in_bunch(call) { :bunched } else { outlook.spacing(call.gap) }
+    Run { text: bar, style: spacing_style(spacing) }
+  })
+}
+
+pub fn rounded(amount: F64) -> Int {
+  amount.round().to_int() else panic("a route's numbers are bounded")
 }
 
 pub fn minutes(seconds: Int) -> Text { "{seconds / 60}:{(seconds % 60).zero_pad(2)}" }

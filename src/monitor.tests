@@ -13,8 +13,11 @@ test "after one bus overtakes another, the gaps follow the new order" {
     arrival(400, "C", 1),
   ])
 
-  expect monitor.visits[0].latest_gap("B") == 30
-  expect monitor.visits[1].latest_gap("A") == 40 and monitor.visits[1].latest_gap("C") == 240
+  expect monitor.visits[0].latest_gap("B")?.seconds == 30
+  expect monitor.visits[1].latest_gap("A")?.seconds == 40
+    and monitor.visits[1].latest_gap("C")?.seconds == 240
+  expect monitor.visits[1].latest_gap("A")?.leader == "B"
+  expect monitor.visits[1].latest_gap("C")?.leader == "A"
 }
 
 test "stops with no record are filled in, even past the end of the loop" {

@@ -42,8 +42,16 @@ pub fn Outlook.spacing(self, gap: F64) -> Spacing {
   if gap > @usual_gap * 1.5 { :wide } else { :even }
 }
 
-pub fn Outlook.next_call(self, bus: Size) -> Call? {
-  @forecast.calls.first_where(call => call.bus == bus)
+// Judges the gap that a bus had at the last stop it reached.
+pub fn Outlook.present_spacing(self, bus: Size) -> Spacing? {
+  @situation.buses[bus].gap.map(gap => @spacing(F64(gap.seconds)))
+}
+
+// Returns whether a bus is projected to be in a bunch at this call, even if it's at the front.
+pub fn Outlook.is_in_bunch(self, call: Call) -> Bool {
+  next =
+    @forecast.calls.first_where(other => other.stop == call.stop and other.arrives > call.arrives)
+  @spacing(call.gap) is :bunched or (next is some(follower) and @spacing(follower.gap) is :bunched)
 }
 
 // Returns the first call at which this bus is projected to be bunched with the one in front.

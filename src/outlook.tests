@@ -6,7 +6,7 @@ fn outlook_of(arrivals: [Arrival], route: Route = ring(), now: Time = 0) -> Outl
 }
 
 fn Outlook.spacings(self) -> List<Spacing?> {
-  List.filled_by(@situation.buses.size, bus => @next_call(bus).map(call => @spacing(call.gap)))
+  List.filled_by(@situation.buses.size, bus => @present_spacing(bus))
 }
 
 test "each gap is judged against the usual one" {
@@ -23,6 +23,12 @@ test "a bunch is spotted before it forms" {
 
   // B then overtakes A, which is bunched behind it in turn.
   expect outlook.first_bunching(0)?.leader == 1
+}
+
+test "the bus at the front of a bunch is in it too" {
+  outlook = outlook_of(steady(bunched))
+  expect [0, 1, 2].map(bus => outlook.is_in_bunch(outlook.forecast.calls_of(bus)[0]))
+    == [true, true, false]
 }
 
 test "the running order changes when a bus overtakes" {

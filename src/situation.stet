@@ -3,7 +3,7 @@
 import ./holds { Hold, Ledger }
 import ./monitor { Arrival, Monitor }
 import ./route { Name, Route }
-import ./visits { Time }
+import ./visits { Gap, Time }
 
 // A bus that's later than this to its next stop may have broken down, or gone off the route.
 const overdue_after = 120.0
@@ -11,8 +11,9 @@ const overdue_after = 120.0
 pub data Bus {
   name: Name,
   trip: Name,
-  // The stop that it last reached.
+  // The stop that it last reached, and its gap there.
   stop: Size,
+  gap: Gap?,
   // When boarding ends at that stop, and how many are aboard then.
   ready: F64,
   aboard: F64,
@@ -51,12 +52,13 @@ pub fn Situation.of(monitor: Monitor, ledger: Ledger, now: Time) -> Situation {
 // A record only says when a bus pulled in, so its boarding is worked out from the gap before it.
 fn estimate(monitor: Monitor, ledger: Ledger, last: Arrival, began: Time, now: Time) -> Bus {
   stop = monitor.route.stops[last.stop]
-  gap = monitor.visits[last.stop].latest_gap(last.bus) else (last.time - began)
-  boarders = stop.gathered(F64(gap))
+  gap = monitor.visits[last.stop].latest_gap(last.bus)
+  boarders = stop.gathered(F64(gap?.seconds else (last.time - began)))
   Bus {
     name: last.bus,
     trip: last.trip,
     stop: last.stop,
+    gap,
     ready: F64(last.time - now) + monitor.route.dwell(boarders),
     aboard: stop.staying(F64(last.aboard)) + boarders,
     holds: ledger.holds.filter(hold => hold.trip == last.trip and hold.bus == last.bus),

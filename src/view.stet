@@ -1,6 +1,7 @@
 // What the screen shows, and what each key does.
 import extra/term_ui as ui
 import extra/tui { Run }
+import ./bus_table
 import ./desk { Desk }
 import ./diagram { Marker }
 import ./display { clock, gap_style, minutes, muted, strong }
@@ -16,9 +17,22 @@ table Speed | title: Str | period: Duration | step: Int {
   fastest   | "×120"     | 200ms            | 24
 }
 
-pub type App { desk: Desk, speed: Speed = :brisk, is_paused: Bool = false }
+pub type App {
+  desk: Desk,
+  speed: Speed = :brisk,
+  is_paused: Bool = false,
+  // A name and not a row, since the rows move as the buses do.
+  selected_name: Text = "",
+}
 
 pub fn App.new(take desk: Desk) -> App { App { desk } }
+
+// Returns the selected bus's position in the situation.
+fn App.selected(self) -> Size? {
+  @desk.outlook.situation.buses.find_where(bus => bus.name == @selected_name)
+}
+
+fn App.select(edit self, bus: Size) { @selected_name = @desk.outlook.situation.buses[bus].name }
 
 pub fn show(edit app: App) {
   run_clock(edit app)
@@ -27,7 +41,7 @@ pub fn show(edit app: App) {
     diagram.draw(edit frame, app.desk.route(), markers(app))
   })
 
-  ui.spacer()
+  if bus_table.show(app.desk, app.selected()) is some(bus) { app.select(bus) }
   ui.separator()
   score_line("Last hour", app.desk.outlook.recent_score)
   score_line("All day  ", app.desk.outlook.score)
@@ -64,6 +78,7 @@ fn markers(app: App) -> List<Marker> {
     name: buses[bus].name,
     progress: outlook.progress(app.desk.route(), buses[bus]),
     style: gap_style(app.desk.outlook, bus),
+    is_selected: app.selected() == bus,
   })
 }
 

@@ -6,6 +6,9 @@ pub type Time = Int
 
 pub data Visit { time: Time, bus: Text }
 
+// The seconds between a bus and the one that came before it.
+pub data Gap { seconds: Int, leader: Text }
+
 pub type Visits { pub readonly all: List<Visit> = [] }
   // The visits are in order of time, so two neighbors have no bus between them.
   claim every i in 0..@all.size, j in i..@all.size { @all[i].time <= @all[j].time }
@@ -43,7 +46,8 @@ pub fn Visits.gap_before(self, position: Size) -> Int {
 }
 
 // Returns the gap before this bus's latest visit, or none if no bus had come before it.
-pub fn Visits.latest_gap(self, bus: Str) -> Int? {
+pub fn Visits.latest_gap(self, bus: Str) -> Gap? {
   position = try @all.find_last_where(visit => visit.bus == bus)
-  if position == 0 { none } else { @gap_before(position) }
+  if position == 0 { return none }
+  Gap { seconds: @gap_before(position), leader: @all[position - 1].bus }
 }
