@@ -12,7 +12,7 @@ const notice = 240.0
 const length_step = 15
 const max_lengths = 12
 
-// A hold that's shorter than this isn't worth a call to the driver.
+// A hold that's shorter than this is only tried if it's all that the trip has left.
 const shortest_hold = 30
 
 // `bus` is a position in `Situation.buses`, and `saved` is in seconds, summed over riders.
@@ -32,9 +32,10 @@ pub fn Offer.delay(self) -> Int { @aboard * @hold.seconds }
 pub fn Offer.gain(self) -> Int { @saved - @delay() }
 
 // An approved stop where a bus could be held soon, and the riders who would be aboard.
-data Chance { bus: Size, stop: Size, aboard: Size }
+pub data Chance { bus: Size, stop: Size, aboard: Size }
 
-spec fn is_sound(offer: Offer, ledger: Ledger, situation: Situation) -> Bool {
+// The ledger would accept the offer, and its saving is the difference between two forecasts.
+pub spec fn is_sound(offer: Offer, ledger: Ledger, situation: Situation) -> Bool {
   without = project(ledger.route, situation)
   held = project(ledger.route, situation.with_hold(offer.bus, offer.hold))
   ledger.refusal(offer.hold) is none and offer.saved == without.waiting - held.waiting
@@ -43,7 +44,6 @@ spec fn is_sound(offer: Offer, ledger: Ledger, situation: Situation) -> Bool {
 // Returns the best hold for each bus that's worth holding, with the greatest gain first. Each is
 // weighed as if none of the others were given.
 pub fn offers(ledger: Ledger, situation: Situation) -> List<Offer> {
-  // The ledger would accept each offer, and its saving is the difference between two forecasts.
   claim every offer in result { is_sound(offer, ledger, situation) }
 
   if situation.unseen_stop is not none { return [] }
@@ -92,7 +92,12 @@ fn weigh(
 }
 
 // The next trip has no id yet, so a hold on it couldn't be counted against its limit.
-fn chances(route: Route, situation: Situation, baseline: Forecast, position: Size) -> List<Chance> {
+pub fn chances(
+  route: Route,
+  situation: Situation,
+  baseline: Forecast,
+  position: Size,
+) -> List<Chance> {
   bus = situation.buses[position]
   if bus.is_overdue(route) or bus.open_hold() is not none { return [] }
 

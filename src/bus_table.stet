@@ -1,8 +1,8 @@
 // The table of buses in running order, with each one's gap now and over the forecast.
 import extra/term_ui as ui
-import extra/tui { Run }
+import extra/tui { Run, Style }
 import ./desk { Desk }
-import ./display { gap_chart, gap_style, minutes, rounded, spacing_style, strong }
+import ./display { gap_chart, gap_style, holding, minutes, rounded, spacing_style, strong }
 import ./outlook { Spacing }
 
 table Column | title: Str        | width: ui.Length            | align: ui.Align {
@@ -49,7 +49,7 @@ fn cell(desk: Desk, position: Size, column: Column) -> List<Run> {
       gap = bus.gap else return []
       [Run { text: minutes(gap.seconds), style: gap_style(desk.outlook, position) }]
     }
-    :chart => gap_chart(desk.outlook, desk.outlook.forecast.calls_of(position))
+    :chart => gap_chart(desk.outlook, desk.outlook.forecast, position)
     :status => [status(desk, position)]
   }
 }
@@ -58,6 +58,20 @@ fn cell(desk: Desk, position: Size, column: Column) -> List<Run> {
 fn status(desk: Desk, position: Size) -> Run {
   bus = desk.outlook.situation.buses[position]
   if bus.is_overdue(desk.route()) { return Run { text: "overdue", style: strong } }
+
+  stops = desk.route().stops
+  if bus.open_hold() is some(hold) {
+    if hold.stop == bus.stop {
+      return Run { text: "held, leaves in {minutes(rounded(bus.leaves()))}", style: holding }
+    }
+
+    return Run { text: "will hold at {stops[hold.stop].name}", style: holding }
+  }
+
+  if desk.outlook.offer_for(position)?.hold is some(hold) {
+    text = "HOLD {minutes(hold.seconds)} at {stops[hold.stop].name}?"
+    return Run { text, style: Style { ..holding, bold: true } }
+  }
 
   spacing = desk.outlook.present_spacing(position) else return Run { text: "" }
   if spacing is :close | :even and desk.outlook.first_bunching(position) is some(call) {

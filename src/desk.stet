@@ -1,5 +1,6 @@
 // The controller's desk: the clock, where the records come from, and what's known so far.
-import ./holds { Ledger }
+import ./advice
+import ./holds { Hold, Ledger }
 import ./monitor { Monitor }
 import ./outlook { Outlook }
 import ./practice { Service }
@@ -19,6 +20,8 @@ pub type Desk {
   pub readonly ledger: Ledger,
   pub readonly outlook: Outlook,
 }
+  // No offer on the screen is left over from before a hold was given.
+  claim every offer in @outlook.offers { advice.is_sound(offer, @ledger, @outlook.situation) }
 
 fn Desk.new(take source: Source, take ledger: Ledger, now: Time) -> Desk {
   monitor = Monitor.new(ledger.route)
@@ -46,7 +49,13 @@ pub fn Desk.advance_to(edit self, time: Time) {
   }
 
   @now = max(@now, time)
-  @refresh()
+  @outlook = Outlook.of(@monitor, @ledger, @now)
 }
 
-fn Desk.refresh(edit self) { @outlook = Outlook.of(@monitor, @ledger, @now) }
+// Gives the hold that's offered for this bus and returns it, or returns none if there's no offer.
+pub fn Desk.give(edit self, bus: Size) -> Hold? {
+  hold = (try @outlook.offer_for(bus)).hold
+  @ledger.add(hold) catch _ { panic("an offer is one that the ledger accepts") }
+  @outlook = Outlook.of(@monitor, @ledger, @now)
+  hold
+}

@@ -1,6 +1,6 @@
 // How times and gaps look, wherever they are on the screen.
 import extra/tui { Run, Style }
-import ./forecast { Call, horizon }
+import ./forecast { Forecast, horizon }
 import ./outlook { Outlook, Spacing }
 import ./visits { Time }
 
@@ -28,14 +28,14 @@ pub fn gap_style(outlook: Outlook, bus: Size) -> Style {
 
 // Charts one bus's gap from now to the horizon. A bar is half height at the usual gap. Buses in
 // a bunch take turns in front, so their bars go up and down, but stay red.
-pub fn gap_chart(outlook: Outlook, calls: [Call]) -> List<Run> {
+pub fn gap_chart(outlook: Outlook, ahead: Forecast, bus: Size) -> List<Run> {
+  calls = ahead.calls_of(bus)
   last = calls.last() else return []
   List.filled_by(chart_width, cell => {
     time = horizon * F64(cell) / F64(chart_width)
     call = calls.first_where(next => next.arrives >= time) else last
     bar = bars[(3.5 * call.gap / outlook.usual_gap).to_int_clamped(0, bars.size - 1)]
-    spacing: Spacing = if outlook.is_in_bunch(call) { :bunched } else { outlook.spacing(call.gap) }
-    Run { text: bar, style: spacing_style(spacing) }
+    Run { text: bar, style: spacing_style(outlook.spacing_at(ahead, call)) }
   })
 }
 

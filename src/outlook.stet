@@ -24,6 +24,8 @@ pub data Outlook {
 }
 
 pub fn Outlook.of(monitor: Monitor, ledger: Ledger, now: Time) -> Outlook {
+  claim every offer in result.offers { advice.is_sound(offer, ledger, result.situation) }
+
   present = Situation.of(monitor, ledger, now)
   ahead = forecast.project(ledger.route, present)
   Outlook {
@@ -47,11 +49,11 @@ pub fn Outlook.present_spacing(self, bus: Size) -> Spacing? {
   @situation.buses[bus].gap.map(gap => @spacing(F64(gap.seconds)))
 }
 
-// Returns whether a bus is projected to be in a bunch at this call, even if it's at the front.
-pub fn Outlook.is_in_bunch(self, call: Call) -> Bool {
-  next =
-    @forecast.calls.first_where(other => other.stop == call.stop and other.arrives > call.arrives)
-  @spacing(call.gap) is :bunched or (next is some(follower) and @spacing(follower.gap) is :bunched)
+// Judges a projected gap. A bus at the front of a bunch counts as bunched too.
+pub fn Outlook.spacing_at(self, ahead: Forecast, call: Call) -> Spacing {
+  next = ahead.calls.first_where(other => other.stop == call.stop and other.arrives > call.arrives)
+  if next is some(follower) and @spacing(follower.gap) is :bunched { return :bunched }
+  @spacing(call.gap)
 }
 
 // Returns the first call at which this bus is projected to be bunched with the one in front.

@@ -27,8 +27,9 @@ test "a bunch is spotted before it forms" {
 
 test "the bus at the front of a bunch is in it too" {
   outlook = outlook_of(steady(bunched))
-  expect [0, 1, 2].map(bus => outlook.is_in_bunch(outlook.forecast.calls_of(bus)[0]))
-    == [true, true, false]
+  spacings =
+    [0, 1, 2].map(bus => outlook.spacing_at(outlook.forecast, outlook.forecast.calls_of(bus)[0]))
+  expect spacings == [:bunched, :bunched, :even]
 }
 
 test "the running order changes when a bus overtakes" {

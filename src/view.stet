@@ -1,12 +1,15 @@
 // What the screen shows, and what each key does.
 import extra/term_ui as ui
 import extra/tui { Run }
+import ./bus_detail
 import ./bus_table
 import ./desk { Desk }
 import ./diagram { Marker }
 import ./display { clock, gap_style, minutes, muted, strong }
 import ./outlook
 import ./score { Score }
+
+const notice_time = 6s
 
 // The clock moves on by `step` seconds in each `period`.
 table Speed | title: Str | period: Duration | step: Int {
@@ -23,6 +26,8 @@ pub type App {
   is_paused: Bool = false,
   // A name and not a row, since the rows move as the buses do.
   selected_name: Text = "",
+  // What the last key did.
+  notice: Text = "",
 }
 
 pub fn App.new(take desk: Desk) -> App { App { desk } }
@@ -35,6 +40,7 @@ fn App.selected(self) -> Size? {
 fn App.select(edit self, bus: Size) { @selected_name = @desk.outlook.situation.buses[bus].name }
 
 pub fn show(edit app: App) {
+  hold_keys(edit app)
   run_clock(edit app)
   header(app)
   ui.canvas(height: :fixed(diagram.height), (edit frame) => {
@@ -43,10 +49,52 @@ pub fn show(edit app: App) {
 
   if bus_table.show(app.desk, app.selected()) is some(bus) { app.select(bus) }
   ui.separator()
+  bus_detail.show(app.desk, app.selected())
+  ui.separator()
   score_line("Last hour", app.desk.outlook.recent_score)
   score_line("All day  ", app.desk.outlook.score)
+  notice_line(edit app)
   if ui.is_pressed(:char('q'), help: "quit") { ui.quit() }
   ui.key_help()
+}
+
+fn hold_keys(edit app: App) {
+  if ui.is_pressed(:enter, help: "give hold") { app.give_hold() }
+  if ui.is_pressed(:char('n'), help: "next offer") { app.select_next_offer() }
+}
+
+fn App.give_hold(edit self) {
+  bus = @selected() else return
+  @notice = if @desk.give(bus) is some(hold) {
+    "Tell {hold.bus} to hold at {@desk.route().stops[hold.stop].name} for {minutes(hold.seconds)}."
+  } else {
+    "No hold is offered for {@selected_name}."
+  }
+}
+
+// Goes to the best offer, and from there through the others.
+fn App.select_next_offer(edit self) {
+  offers = @desk.outlook.offers
+  if offers.is_empty() {
+    @notice = "No holds are offered just now."
+    return
+  }
+
+  current = offers.find_where(offer => @selected() == offer.bus)
+  @select(offers[if current is some(position) { (position + 1) % offers.size } else { 0 }].bus)
+}
+
+fn notice_line(edit app: App) {
+  if app.notice.is_empty() {
+    holds = app.desk.ledger.holds
+    total = minutes(holds.sum(hold => hold.seconds))
+    return ui.label("{holds.size.with_noun("hold", "holds")} given, {total} in all", style: muted)
+  }
+
+  ui.label(app.notice, style: strong)
+
+  // The timer is named after the notice, so a new notice gets its full time.
+  if ui.after(app.notice, notice_time) { app.notice.clear() }
 }
 
 fn run_clock(edit app: App) {

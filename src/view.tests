@@ -75,6 +75,62 @@ test "the selection stays on its bus as the rows move" {
   expect second != first and screen.app.selected_name == second
 }
 
+test "n goes to an offer and makes its case, and Enter gives it once" {
+  var screen = Screen.of(Desk.for_practice(route.built_in(), 3))
+  screen.press("n")
+  expect screen.row_of("106").ends_with("HOLD 1:00 at College?")
+  expect screen.text().contains("Hold 106 at College for 1:00. It's due in 1:45.")
+  expect screen.text()
+    .contains("Saves 49.2 rider-minutes of waiting, and costs the 17 aboard 17.0.")
+
+  screen.press("\r")
+  expect screen.text().contains("Tell 106 to hold at College for 1:00.")
+  expect screen.text().contains("Trip 106-1 has 2:00 of holding left.")
+  expect screen.row_of("106").ends_with("will hold at College")
+  screen.press("\r")
+  expect screen.text().contains("No hold is offered for 106.")
+
+  screen.wait(13)
+  expect screen.row_of("106").contains("held, leaves in")
+  expect screen.text().contains("1 hold given, 1:00 in all")
+}
+
+test "a bus with no offer says why" {
+  var screen = Screen.of(Desk.for_practice(route.built_in(), 3))
+  expect screen.text().contains("Holding 105 now wouldn't save more waiting than it costs")
+  screen.press(down.repeat(3))
+  expect screen.text().contains("102 isn't near an approved stop on this trip.")
+  expect screen.text().contains("It's projected to be 0:")
+}
+
+test "a controller who gives every offer breaks no rule" {
+  var screen = practice()
+  screen.press("++")
+  for _ in 0..60 {
+    screen.wait(1)
+    screen.press("n\rn\r")
+  }
+
+  var by_trip = Map<Text, Int>()
+  for hold in screen.app.desk.ledger.holds {
+    expect hold.stop is 3 | 7 | 10 | 13 | 15
+    by_trip.get_or_insert(hold.trip, 0) += hold.seconds
+  }
+
+  expect by_trip.values().max() == 180
+}
+
+test "any keys and clicks can be handled" (choices: List<u8>) {
+  var screen = practice()
+  for choice in choices.first_items(30) {
+    events = screen.session.active_events()
+    screen.session.send_event(events[choice % events.size])
+    screen.session.advance(200ms)
+    _ = screen.text()
+    expect screen.app.selected() is not none
+  }
+}
+
 test "a screen of any size can be drawn" (columns: u8, rows: u8) {
   _ = Screen.of(Desk.for_practice(route.built_in(), 1), (Int(columns), Int(rows)))
 }

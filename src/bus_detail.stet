@@ -1,0 +1,88 @@
+// Three lines about the selected bus: the hold that's offered and its case, or why there's none.
+import extra/term_ui as ui
+import extra/tui { Run, Style }
+import ./advice { Offer }
+import ./desk { Desk }
+import ./display { gap_chart, holding, minutes, muted, rounded }
+import ./forecast
+
+pub fn show(desk: Desk, selected: Size?) {
+  ui.column(height: :fixed(3), () => {
+    bus = selected else return ui.label("No buses are reporting.", style: muted)
+    if desk.outlook.offer_for(bus) is some(offer) { return show_offer(desk, offer) }
+    ui.label(why_no_offer(desk, bus))
+    ui.label(prospect(desk, bus))
+    trip = desk.outlook.situation.buses[bus].trip
+    ui.label(
+      "Trip {trip} has {minutes(desk.ledger.allowance(trip))} of holding left.",
+      style: muted,
+    )
+  })
+}
+
+fn show_offer(desk: Desk, offer: Offer) {
+  route = desk.route()
+  hold = offer.hold
+  calls = desk.outlook.forecast.calls_of(offer.bus)
+  call = calls.first_where(next => next.is_on_this_trip and next.stop == hold.stop)
+  timing = if call is some(due) {
+    "It's due in {minutes(rounded(due.arrives))}"
+  } else {
+    "It's there now"
+  }
+
+  ui.label(
+    "Hold {hold.bus} at {route.stops[hold.stop].name} for {minutes(hold.seconds)}. {timing}.",
+    style: Style { ..holding, bold: true },
+  )
+
+  saved = rider_minutes(offer.saved)
+  delay = rider_minutes(offer.delay())
+  ui.label("Saves {saved} rider-minutes of waiting, and costs the {offer.aboard} aboard {delay}.")
+
+  held = forecast.project(route, desk.outlook.situation.with_hold(offer.bus, hold))
+  var charts: List<Run> = [Run { text: "Its gap if left ", style: muted }]
+  charts.append(gap_chart(desk.outlook, desk.outlook.forecast, offer.bus))
+  charts.push(Run { text: "   if held ", style: muted })
+  charts.append(gap_chart(desk.outlook, held, offer.bus))
+  ui.styled_text(charts, wraps: false)
+}
+
+fn rider_minutes(seconds: Int) -> Text { (F64(seconds) / 60.0).to_fixed(1) }
+
+fn why_no_offer(desk: Desk, position: Size) -> Text {
+  stops = desk.route().stops
+  bus = desk.outlook.situation.buses[position]
+  if bus.open_hold() is some(hold) {
+    return "{bus.name} has been given a hold of {minutes(hold.seconds)} at {stops[hold.stop].name}."
+  }
+
+  if bus.is_overdue(desk.route()) {
+    return "{bus.name} has sent nothing since {stops[bus.stop].name}, so no hold is offered."
+  }
+
+  if desk.outlook.situation.unseen_stop is some(stop) {
+    return "No holds are offered until a bus has been seen at {stops[stop].name}."
+  }
+
+  if desk.ledger.allowance(bus.trip) == 0 { return "{bus.name} can't be held again on this trip." }
+  if advice.chances(desk.route(), desk.outlook.situation, desk.outlook.forecast, position)
+      .is_empty() {
+    return "{bus.name} isn't near an approved stop on this trip."
+  }
+
+  "Holding {bus.name} now wouldn't save more waiting than it costs those aboard."
+}
+
+fn prospect(desk: Desk, bus: Size) -> Text {
+  call =
+    desk.outlook.first_bunching(bus) else return "It's projected to keep clear of the bus in front."
+  leader = if call.leader is some(ahead) {
+    desk.outlook.situation.buses[ahead].name
+  } else {
+    "another"
+  }
+
+  place = desk.route().stops[call.stop].name
+  "It's projected to be {minutes(rounded(call.gap))} behind {leader} at {place}, in {minutes(rounded(call.arrives))}."
+}
