@@ -1,0 +1,60 @@
+import ./samples { ring }
+
+const header = "time,bus,trip,stop,aboard\n"
+const first_record = "1970-01-01T00:01:00Z,A,A1,S0,5\n"
+const second_record = "1970-01-01T00:03:00Z,A,A1,S1,7\n"
+
+fn fed(pieces: [[u8]], now: Time = 1000) -> (Feed, Monitor) {
+  var feed = Feed.new(), monitor = Monitor.new(ring())
+  for piece in pieces { feed.add(ring(), piece) }
+  feed.deliver(edit monitor, now)
+  (feed, monitor)
+}
+
+test "records are used in order of time, and not before it" {
+  (feed, monitor) = fed([header, second_record, first_record], now: 179)
+  expect feed.used == 1 and feed.skipped == 0 and feed.next_time() == 180
+  expect monitor.buses_in_service(179)
+    == [Arrival { time: 60, bus: "A", trip: "A1", stop: 0, aboard: 5 }]
+}
+
+test "columns are found by name, in a file from a spreadsheet" {
+  text = "\u{feff}stop,aboard,driver,bus,trip,time\r\n\r\nS3,9,\"Ng, Al\",B,B1,1970-01-01T01:02:00+01:00\r\n"
+  (feed, monitor) = fed([text])
+  expect feed.skipped == 0 and feed.utc_offset == 3600
+  expect monitor.buses_in_service(120)
+    == [Arrival { time: 120, bus: "B", trip: "B1", stop: 3, aboard: 9 }]
+}
+
+test "a line isn't read until it's finished, wherever the writer paused" {
+  text = header + first_record + second_record
+  cut = each(0..text.size)
+  expect fed([text.bytes[..cut]]).0.skipped == 0
+  expect fed([text.bytes[..cut], text.bytes[cut..]]).1 == fed([text]).1
+}
+
+test "a bad record is reported, and costs no other" {
+  (bad, problem) = each(
+    ("07:02,B,B1,S0,5", "the time isn't like"),
+    ("1970-01-01T00:02:00Z,B,B1,S99,5", "there's no stop S99"),
+    ("1970-01-01T00:02:00Z,B,B1,S0,-1", "aboard"),
+    ("1970-01-01T00:02:00Z,B,B1,S0,", "aboard"),
+    ("1970-01-01T00:02:00Z,B,,S0,5", "trip"),
+    ("1970-01-01T00:02:00Z,\"B,B1,S0,5", "quote"),
+    ("1970-01-01T00:02:00Z,B", "cells"),
+    ("1970-01-01T00:02:00Z,A,A1,S0,5", "already reached"),
+  )
+  (feed, _) = fed([header, first_record, "{bad}\n", second_record])
+  expect feed.used == 2 and feed.skipped == 1
+  expect feed.last_problem is some(text) and text.starts_with("line 3: ") and text.contains(problem)
+}
+
+test "a record from the far future holds up no other" {
+  (feed, _) = fed([header, "9999-01-01T00:00:00Z,A,A1,S5,5\n", first_record, second_record])
+  expect feed.used == 2
+}
+
+test "no bytes stop the records after them" (noise: List<u8>) {
+  (feed, _) = fed([header, noise, "\n", first_record])
+  expect feed.used == 1
+}
