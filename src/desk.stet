@@ -1,5 +1,6 @@
 // The controller's desk: the clock, where the records come from, and what's known so far.
 import ./advice
+import ./feed { Feed }
 import ./holds { Hold, Ledger }
 import ./monitor { Monitor }
 import ./outlook { Outlook }
@@ -11,7 +12,10 @@ import ./visits { Time }
 const practice_start = 7 * 3600
 const warm_up = 3000
 
-pub type Source = practice(Service)
+pub type Source = practice(Service) | replay(Feed)
+
+pub data NoRecords { last_problem: Text? }
+pub data NotGiven { reason: Text }
 
 pub type Desk {
   pub readonly source: Source,
@@ -36,25 +40,57 @@ pub fn Desk.for_practice(take route: Route, seed: Int) -> Desk {
   desk
 }
 
+// The clock starts at the earliest record.
+pub fn Desk.for_replay(take route: Route, recording: [u8]) -> Desk {
+  var feed = Feed.new()
+  feed.add(route, recording)
+  feed.add(route, "\n")
+  start = feed.next_time() else fail NoRecords { last_problem: feed.last_problem }
+  var desk = Desk.new(:replay(feed), Ledger.new(route), start)
+  desk.advance_to(start)
+  desk
+}
+
+pub fn Desk.feed(self) -> read Feed? {
+  match @source {
+    :practice(_) => none
+    :replay(feed) => feed
+  }
+}
+
+pub fn Desk.has_ended(self) -> Bool { @source is :replay(feed) and feed.next_time() is none }
+
+// Runs the clock of a practice or a replay. A replay skips the time in which no bus is running.
+pub fn Desk.play(edit self, seconds: Int) {
+  if @has_ended() { return }
+  if @outlook.situation.buses.is_empty() and @feed()?.next_time() is some(next) {
+    return @advance_to(next)
+  }
+
+  @advance_to(@now + seconds)
+}
+
 pub fn Desk.route(self) -> read Route { @ledger.route }
 
 // Moves the clock on, and takes in the records up to then.
-pub fn Desk.advance_to(edit self, time: Time) {
+fn Desk.advance_to(edit self, time: Time) {
   match edit @source {
     :practice(service) => for second in @now + 1..=time {
       for arrival in service.step(second, @ledger) {
         @monitor.record(arrival) catch _ { panic("a simulated record is always in order") }
       }
     }
+    :replay(feed) => feed.deliver(edit @monitor, time)
   }
 
   @now = max(@now, time)
   @outlook = Outlook.of(@monitor, @ledger, @now)
 }
 
-// Gives the hold that's offered for this bus and returns it, or returns none if there's no offer.
-pub fn Desk.give(edit self, bus: Size) -> Hold? {
-  hold = (try @outlook.offer_for(bus)).hold
+// Gives the hold that's offered for this bus, and returns it.
+pub fn Desk.give(edit self, bus: Size) -> Hold {
+  if @source is :replay(_) { fail NotGiven { reason: "recorded buses can't be held" } }
+  hold = @outlook.offer_for(bus)?.hold else fail NotGiven { reason: "none is offered for it" }
   @ledger.add(hold) catch _ { panic("an offer is one that the ledger accepts") }
   @outlook = Outlook.of(@monitor, @ledger, @now)
   hold

@@ -1,9 +1,10 @@
-// headway [--route FILE] [--seed N]
+// headway [--route FILE] [--seed N | --replay FILE]
 //
 // Shows the buses on a route until the controller quits.
 import cli
 import io
 import screen_io { ScreenIo }
+import system
 import terminal
 import extra/term_ui as ui
 import ./desk { Desk }
@@ -12,11 +13,14 @@ import ./view { App }
 
 // Spots buses closing into bunches, and recommends holds.
 data Options {
-  route: cli.File?,  // the route, as JSON (default: a built-in loop)
-  seed: Int?,        // repeat the same practice riders and traffic
-}
+  route: cli.File?,   // the route, as JSON (default: a built-in loop)
+  seed: Int?,         // practice with the same riders and traffic each time
+  replay: cli.File?,  // play back these arrival records
+} where seed is none or replay is none, "--seed is only for practice"
 
-Options is cli.Cli { route as "--route FILE", seed as "--seed N" }
+Options is cli.Cli {
+  route as "--route FILE", seed as "--seed N", replay as "--replay FILE"
+}
 
 // How long the program has to finish after a signal such as SIGTERM.
 const time_to_stop = 5s
@@ -28,9 +32,22 @@ fn load_route(file: cli.File?) -> Route {
   route.parse(io.read(path)) catch e { fail Failure { message: "can't read the route: {e}" } }
 }
 
+fn open_replay(take loaded: Route, path: Path) -> Desk {
+  recording = io.read(path) catch e { fail Failure { message: "can't read the records: {e}" } }
+  Desk.for_replay(loaded, recording) catch e {
+    problem = e.last_problem else "the file has none"
+    fail Failure { message: "no usable records: {system.unquoted_line(problem)}" }
+  }
+}
+
+fn open_desk(options: Options) -> Desk {
+  loaded = load_route(options.route)
+  if options.replay is some(file) { return open_replay(loaded, file.path()) }
+  Desk.for_practice(loaded, options.seed else Random.below(1_000_000))
+}
+
 fn run(options: Options) -> ui.Ending {
-  seed = options.seed else Random.below(1_000_000)
-  var app = App.new(Desk.for_practice(load_route(options.route), seed))
+  var app = App.new(open_desk(options))
   (ending, received) = terminal.full_screen(time_to_stop, screen => with ScreenIo = screen.io() {
     ui.run_without_undo((edit provider) => with ui.View = edit provider { view.show(edit app) })
   }) catch e {

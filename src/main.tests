@@ -43,3 +43,10 @@ test "a route that can't be read is reported before the screen opens" {
   Fs.files["bad.json"] = copy `{"name": "9"}`.bytes
   expect main() == 1 and Log.lines.any(line => line.contains("can't read the route"))
 }
+
+test "a recording with no usable record is reported" {
+  run_as_written()
+  Env.arguments = ["--replay", "day.csv"]
+  Fs.files["day.csv"] = copy "time,bus,trip,stop,aboard\n2027-01-08T07:00:00Z,1,1,XYZ,0\n".bytes
+  expect main() == 1 and Log.lines.any(line => line.contains("line 2: there's no stop XYZ"))
+}

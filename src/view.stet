@@ -1,6 +1,6 @@
 // What the screen shows, and what each key does.
 import extra/term_ui as ui
-import extra/tui { Run }
+import extra/tui { Run, Style }
 import ./bus_detail
 import ./bus_table
 import ./desk { Desk }
@@ -65,11 +65,13 @@ fn hold_keys(edit app: App) {
 
 fn App.give_hold(edit self) {
   bus = @selected() else return
-  @notice = if @desk.give(bus) is some(hold) {
-    "Tell {hold.bus} to hold at {@desk.route().stops[hold.stop].name} for {minutes(hold.seconds)}."
-  } else {
-    "No hold is offered for {@selected_name}."
+  hold = @desk.give(bus) catch e {
+    @notice = "No hold given to {@selected_name}: {e.reason}."
+    return
   }
+
+  place = @desk.route().stops[hold.stop].name
+  @notice = "Tell {hold.bus} to hold at {place} for {minutes(hold.seconds)}."
 }
 
 // Goes to the best offer, and from there through the others.
@@ -85,16 +87,34 @@ fn App.select_next_offer(edit self) {
 }
 
 fn notice_line(edit app: App) {
-  if app.notice.is_empty() {
-    holds = app.desk.ledger.holds
-    total = minutes(holds.sum(hold => hold.seconds))
-    return ui.label("{holds.size.with_noun("hold", "holds")} given, {total} in all", style: muted)
-  }
-
+  if app.notice.is_empty() { return ui.styled_text(totals(app.desk), wraps: false) }
   ui.label(app.notice, style: strong)
 
   // The timer is named after the notice, so a new notice gets its full time.
   if ui.after(app.notice, notice_time) { app.notice.clear() }
+}
+
+fn totals(desk: Desk) -> List<Run> {
+  var runs = List<Run>()
+  if desk.source is not :replay(_) {
+    holds = desk.ledger.holds
+    total = minutes(holds.sum(hold => hold.seconds))
+    runs.push(Run {
+      text: "{holds.size.with_noun("hold", "holds")} given, {total} in all. ",
+      style: muted,
+    })
+  }
+
+  feed = desk.feed() else return runs
+  runs.push(Run { text: "{feed.used.with_noun("record", "records")}. ", style: muted })
+  if feed.last_problem is some(problem) {
+    runs.push(Run {
+      text: "Skipped {feed.skipped}, last {problem}",
+      style: Style { color: :yellow },
+    })
+  }
+
+  runs
 }
 
 fn run_clock(edit app: App) {
@@ -107,17 +127,30 @@ fn run_clock(edit app: App) {
   }
 
   if ui.is_pressed(:char('-'), help: "slower") { app.speed = Speed.all[max(Int(app.speed) - 1, 0)] }
-  if not app.is_paused and ui.every("clock", app.speed.period) {
-    app.desk.advance_to(app.desk.now + app.speed.step)
-  }
+  if not app.is_paused and ui.every("clock", app.speed.period) { app.desk.play(app.speed.step) }
 }
 
 fn header(app: App) {
   ui.row(gap: 2, () => {
     ui.label(app.desk.route().name, style: strong, width: :fill)
-    ui.label("Practice {if app.is_paused { "paused" } else { app.speed.title }}", style: muted)
-    ui.label(clock(app.desk.now), style: strong)
+    ui.label(mode(app), style: muted)
+    ui.label(clock(app.desk.now + (app.desk.feed()?.utc_offset else 0)), style: strong)
   })
+}
+
+fn mode(app: App) -> Text {
+  pace = if app.desk.has_ended() {
+    "ended"
+  } else if app.is_paused {
+    "paused"
+  } else {
+    app.speed.title
+  }
+
+  match app.desk.source {
+    :practice(_) => "Practice {pace}"
+    :replay(_) => "Replay {pace}"
+  }
 }
 
 fn markers(app: App) -> List<Marker> {

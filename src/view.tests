@@ -1,6 +1,7 @@
 // A Session runs the view with no terminal.
 
 import ./route
+import ./samples
 
 const down = "\x1b[B"
 
@@ -88,7 +89,7 @@ test "n goes to an offer and makes its case, and Enter gives it once" {
   expect screen.text().contains("Trip 106-1 has 2:00 of holding left.")
   expect screen.row_of("106").ends_with("will hold at College")
   screen.press("\r")
-  expect screen.text().contains("No hold is offered for 106.")
+  expect screen.text().contains("No hold given to 106: none is offered for it.")
 
   screen.wait(13)
   expect screen.row_of("106").contains("held, leaves in")
@@ -118,6 +119,41 @@ test "a controller who gives every offer breaks no rule" {
   }
 
   expect by_trip.values().max() == 180
+}
+
+fn replay(records: [Str]) -> Screen {
+  Screen.of(Desk.for_replay(samples.ring(), "time,bus,trip,stop,aboard\n{records.join("\n")}"))
+}
+
+test "a replay shows an overtaking as it happened, and stops at its last record" {
+  var screen = replay([
+    "2027-01-08T08:00:00+01:00,A,A1,S0,5",
+    "2027-01-08T08:00:30+01:00,B,B1,S0,5",
+    "2027-01-08T08:02:00+01:00,B,B1,S1,5",
+    "2027-01-08T08:02:40+01:00,A,A1,S1,5",
+  ])
+
+  expect screen.text().contains("Replay ×10  08:00:00")
+  expect screen.text().contains("No holds are offered until a bus has been seen at Stop 1.")
+  screen.wait(4)
+  expect screen.row_of("B").starts_with("B Stop 1 5 A 0:30")
+  screen.wait(20)
+  expect screen.row_of("A").starts_with("A Stop 2 5 B 0:40")
+  expect screen.text().contains("Replay ended  08:02:40") and screen.text().contains("4 records.")
+  screen.press("\r")
+  expect screen.text().contains("recorded buses can't be held")
+}
+
+test "a replay shows a silent bus as overdue, skips the night and reports a bad record" {
+  var screen = replay(["2027-01-08T22:00:00Z,A,A1,S0,5", "oops", "2027-01-09T06:00:00Z,B,B1,S0,5"])
+  expect screen.text().contains("Skipped 1, last line 3")
+  screen.press("++")
+  screen.wait(3)
+  expect screen.row_of("A").ends_with("overdue")
+  screen.wait(5)
+  expect screen.text().contains("06:00:00")
+    and screen.row_of("A") == ""
+    and screen.row_of("B") != ""
 }
 
 test "any keys and clicks can be handled" (choices: List<u8>) {
