@@ -1,0 +1,69 @@
+import sim
+import system { FakeDisk }
+import tasks
+import ./samples { ring }
+
+with Fs, Disk, FileInfo, FileControl = FakeDisk.new()
+
+const first_line = "time,bus,trip,stop,seconds\n"
+
+fn give(stop: Size, seconds: Int, trip: Name = "A1") -> Ledger {
+  add("holds.csv", ring(), Hold { bus: "A", trip, stop, seconds }, 60)
+}
+
+test "a hold is saved as a line, and still counts after a restart" {
+  expect load("holds.csv", ring()).holds.is_empty()
+  _ = give(2, 90)
+  expect Fs.files["holds.csv"] == first_line + "1970-01-01T00:01:00Z,A,A1,S2,90\n"
+  expect load("holds.csv", ring()).allowance("A1") == 30
+  expect give(8, 31) fails holds.Refusal.over_limit
+  expect give(8, 30).holds.size == 2
+}
+
+test "any trip's id reads back as it was" (trip: Name) {
+  expect give(2, 90, trip).holds == load("holds.csv", ring()).holds
+}
+
+test "a log that was edited by hand is added to" {
+  Fs.files["holds.csv"] = concat([first_line, "earlier,B,B1,S2,45"])
+  _ = give(2, 90)
+  expect load("holds.csv", ring()).holds.map(hold => hold.seconds) == [45, 90]
+}
+
+test "a file that isn't a valid log is refused, and left alone" {
+  contents = each(
+    "time,bus,trip,stop,aboard\n",
+    "{first_line}t,B,B1,S3,45\n",
+    "{first_line}t,B,B1,S99,45\n",
+    "{first_line}t,B,B1,S2,soon\n",
+    "{first_line}t,B,B1,S2,100\nt,B,B1,S8,100\n",
+  )
+  Fs.files["holds.csv"] = copy contents.bytes
+  expect load("holds.csv", ring()) fails BadLog { .. }
+  expect give(2, 30) fails BadLog { .. }
+  expect Fs.files["holds.csv"] == contents
+}
+
+// Returns whether the controller was told that the hold is given.
+fn tries(stop: Size, seconds: Int) -> Bool {
+  _ = give(stop, seconds) catch _ { return false }
+  true
+}
+
+test "of two controllers who hold one trip at once, only one succeeds" {
+  stops: List<Size> = [2, 8]
+  given = tasks.map(stops, stop => tries(stop, 90))
+  expect given.count(is_given => is_given) == 1
+  expect load("holds.csv", ring()).allowance("A1") == 30
+}
+
+test "whatever the disk does, a hold that was confirmed is kept, and the limit holds" {
+  stops: List<Size> = [2, 8]
+  var confirmed = 0
+  simulate(() => {
+    confirmed = tasks.map(stops, stop => tries(stop, 90)).count(is_given => is_given)
+  })
+
+  Disk.restart(Sim.below(9))
+  expect confirmed <= load("holds.csv", ring()).holds.size <= 1
+}
