@@ -2,6 +2,7 @@
 import ./advice
 import ./feed { Feed }
 import ./holds { Hold, Ledger }
+import ./live { Live }
 import ./monitor { Monitor }
 import ./outlook { Outlook }
 import ./practice { Service }
@@ -12,7 +13,7 @@ import ./visits { Time }
 const practice_start = 7 * 3600
 const warm_up = 3000
 
-pub type Source = practice(Service) | replay(Feed)
+pub type Source = practice(Service) | replay(Feed) | live(Live)
 
 pub data NoRecords { last_problem: Text? }
 pub data NotGiven { reason: Text }
@@ -23,6 +24,8 @@ pub type Desk {
   monitor: Monitor,
   pub readonly ledger: Ledger,
   pub readonly outlook: Outlook,
+  // Why a live route's files couldn't be read the last time that they were tried.
+  pub readonly trouble: Text? = none,
 }
   // No offer on the screen is left over from before a hold was given.
   claim every offer in @outlook.offers { advice.is_sound(offer, @ledger, @outlook.situation) }
@@ -51,10 +54,40 @@ pub fn Desk.for_replay(take route: Route, recording: [u8]) -> Desk {
   desk
 }
 
+// Fails if either file can't be read now, since that's most likely a mistake in the command.
+pub fn Desk.for_live(take route: Route, take live: Live, now: Time) -> Desk {
+  live.read_records(route)
+  ledger = live.changed_holds(route) else Ledger.new(route)
+  var desk = Desk.new(:live(live), ledger, now)
+  desk.advance_to(now)
+  desk
+}
+
+// Brings a live route up to the time. If a file can't be read, the desk carries on with what it
+// has.
+pub fn Desk.catch_up(edit self, now: Time) {
+  @trouble = none
+  if edit @source is :live(live) {
+    live.read_records(@ledger.route) catch e { @trouble = "Can't read the records: {e}" }
+    changed = live.changed_holds(@ledger.route) catch e {
+      @trouble = "Can't read the holds: {e}"
+      none
+    }
+
+    if changed is some(ledger) {
+      @ledger = ledger
+      @outlook = Outlook.of(@monitor, @ledger, @now)
+    }
+  }
+
+  @advance_to(now)
+}
+
 pub fn Desk.feed(self) -> read Feed? {
   match @source {
     :practice(_) => none
     :replay(feed) => feed
+    :live(live) => live.feed
   }
 }
 
@@ -81,6 +114,7 @@ fn Desk.advance_to(edit self, time: Time) {
       }
     }
     :replay(feed) => feed.deliver(edit @monitor, time)
+    :live(live) => live.feed.deliver(edit @monitor, time)
   }
 
   @now = max(@now, time)
@@ -89,9 +123,17 @@ fn Desk.advance_to(edit self, time: Time) {
 
 // Gives the hold that's offered for this bus, and returns it.
 pub fn Desk.give(edit self, bus: Size) -> Hold {
-  if @source is :replay(_) { fail NotGiven { reason: "recorded buses can't be held" } }
   hold = @outlook.offer_for(bus)?.hold else fail NotGiven { reason: "none is offered for it" }
-  @ledger.add(hold) catch _ { panic("an offer is one that the ledger accepts") }
+  match @source {
+    :practice(_) => @ledger.add(hold) catch _ { panic("an offer is one that the ledger accepts") }
+    :replay(_) => fail NotGiven { reason: "recorded buses can't be held" }
+    :live(live) => {
+      @ledger = live.save_hold(@ledger.route, hold, @now) catch e {
+        fail NotGiven { reason: "{e}" }
+      }
+    }
+  }
+
   @outlook = Outlook.of(@monitor, @ledger, @now)
   hold
 }

@@ -35,6 +35,13 @@ pub fn Feed.new() -> Feed {
   Feed { rows: csv.named_line_reader(','), pending: Heap<Pending>() }
 }
 
+// Expects a new file, which begins with its own header.
+pub fn Feed.restart(edit self) {
+  @rows = csv.named_line_reader(',')
+  @line = 0
+  @unfinished.clear()
+}
+
 pub fn Feed.add(edit self, route: Route, bytes: [u8]) {
   (whole_lines, some(rest)) = bytes.cut_last('\n') else return @unfinished.extend(bytes)
   var lines = replace(edit @unfinished, copy rest)
@@ -81,6 +88,8 @@ fn Feed.skip(edit self, line: Int, reason: Str) {
 
 // Returns the time of the earliest record that hasn't been delivered.
 pub fn Feed.next_time(self) -> Time? { @pending.peek()?.arrival.time }
+
+pub fn Feed.waiting(self) -> Size { @pending.size }
 
 // Gives the monitor the records up to `now`, in order of time.
 pub fn Feed.deliver(edit self, edit monitor: Monitor, now: Time) {

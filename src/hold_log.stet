@@ -2,6 +2,7 @@
 // limit after a restart, or when two controllers share the route.
 import csv
 import io
+import system
 import time
 import ./holds { Hold, Ledger }
 import ./route { Name, Route }
@@ -13,6 +14,10 @@ data Row { bus: Name, trip: Name, stop: Text, seconds: Int }
 Row is csv.Csv
 
 pub data BadLog { reason: Text }
+
+pub BadLog is Shown {
+  fn text(self) -> LogLine { "the hold log is invalid: {system.unquoted_line(@reason)}" }
+}
 
 // Every hold goes through the ledger's own check, so a log that breaks a rule is refused.
 fn parse(route: Route, contents: [u8]) -> Ledger {
@@ -53,7 +58,7 @@ pub fn load(path: Path, route: Route) -> Ledger {
 // Saves a hold, if the file as it stands allows it, and returns all of the holds in the file. The
 // file is replaced whole, so that a crash can't leave half a line.
 pub fn add(path: Path, route: Route, hold: Hold, now: Time) -> Ledger {
-  var saved = Ledger.new(route)
+  var saved = Ledger.new(copy route)
   io.update(path, wait: 2s, f: had => {
     contents = had else []
     saved = parse(route, contents)

@@ -11,6 +11,10 @@ pub table Refusal | message: Str {
   already_held    | "that trip already has a hold at that stop"
 }
 
+pub Refusal is Shown {
+  fn text(self) -> Text { "{@message}" }
+}
+
 pub type Ledger { pub readonly route: Route, pub readonly holds: List<Hold> = [] }
   // A bus is only ever held at an approved stop.
   claim every hold in @holds {

@@ -1,4 +1,4 @@
-// headway [--route FILE] [--seed N | --replay FILE]
+// headway [--route FILE] [--seed N | --replay FILE | --live FILE --holds FILE]
 //
 // Shows the buses on a route until the controller quits.
 import cli
@@ -8,6 +8,7 @@ import system
 import terminal
 import extra/term_ui as ui
 import ./desk { Desk }
+import ./live { Live }
 import ./route { Route }
 import ./view { App }
 
@@ -16,10 +17,19 @@ data Options {
   route: cli.File?,   // the route, as JSON (default: a built-in loop)
   seed: Int?,         // practice with the same riders and traffic each time
   replay: cli.File?,  // play back these arrival records
-} where seed is none or replay is none, "--seed is only for practice"
+  live: cli.File?,    // follow these arrival records as they're added
+  holds: cli.File?,   // with --live, the log that holds are saved in
+}
+  where [seed is not none, replay is not none, live is not none].count(is_given => is_given) <= 1,
+    "give only one of --seed, --replay and --live",
+    (live is none) == (holds is none), "--live and --holds go together"
 
 Options is cli.Cli {
-  route as "--route FILE", seed as "--seed N", replay as "--replay FILE"
+  route as "--route FILE",
+  seed as "--seed N",
+  replay as "--replay FILE",
+  live as "--live FILE",
+  holds as "--holds FILE"
 }
 
 // How long the program has to finish after a signal such as SIGTERM.
@@ -43,6 +53,16 @@ fn open_replay(take loaded: Route, path: Path) -> Desk {
 fn open_desk(options: Options) -> Desk {
   loaded = load_route(options.route)
   if options.replay is some(file) { return open_replay(loaded, file.path()) }
+  if options.live is some(records) and options.holds is some(log) {
+    return Desk.for_live(
+      loaded,
+      Live.new(records.path(), log.path()),
+      Clock.now().seconds(),
+    ) catch e {
+      fail Failure { message: "can't follow the route: {e}" }
+    }
+  }
+
   Desk.for_practice(loaded, options.seed else Random.below(1_000_000))
 }
 

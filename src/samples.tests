@@ -1,4 +1,5 @@
 // Small routes and records for the other tests.
+import time
 import ./monitor { Arrival, Monitor, Riders }
 import ./route { Route, Stop }
 import ./visits { Time }
@@ -19,8 +20,8 @@ pub fn ring(boarding_seconds: route.SecondsPerRider = 0.0) -> Route {
 }
 
 // Bus A's first trip is A1.
-pub fn arrival(time: Time, bus: Str, stop: Size, lap: Int = 1, aboard: Riders = 10) -> Arrival {
-  Arrival { time, bus, trip: "{bus}{lap}", stop, aboard }
+pub fn arrival(at: Time, bus: Str, stop: Size, lap: Int = 1, aboard: Riders = 10) -> Arrival {
+  Arrival { time: at, bus, trip: "{bus}{lap}", stop, aboard }
 }
 
 pub fn watching(take route: Route, arrivals: [Arrival]) -> Monitor {
@@ -35,9 +36,9 @@ pub fn steady(buses: [(Str, Time)], aboard: Riders = 10) -> List<Arrival> {
   var arrivals = List<Arrival>()
   for (bus, start) in buses {
     for step in 0..24 {
-      time = start + 100 * (step - 12)
-      if time <= 0 {
-        arrivals.push(arrival(time, bus, step % 12, 1 + step / 12, aboard))
+      at = start + 100 * (step - 12)
+      if at <= 0 {
+        arrivals.push(arrival(at, bus, step % 12, 1 + step / 12, aboard))
       }
     }
   }
@@ -48,3 +49,13 @@ pub fn steady(buses: [(Str, Time)], aboard: Riders = 10) -> List<Arrival> {
 // B has closed to a minute behind A, and is just past S1. C is 540 s behind B.
 pub const bunched: [(Str, Time)] = [("A", -170), ("B", -110), ("C", -770)]
 pub const even: [(Str, Time)] = [("A", -110), ("B", -510), ("C", -910)]
+
+// Writes the records of the ring as a feed does, with time 0 at `origin`.
+pub fn as_csv(arrivals: [Arrival], origin: Time = 0) -> Text {
+  lines = arrivals.map(record => {
+    stamp = time.format(Moment.from_seconds(origin + record.time))
+    "{stamp},{record.bus},{record.trip},S{record.stop},{record.aboard}\n"
+  })
+
+  "time,bus,trip,stop,aboard\n{lines.join("")}"
+}

@@ -10,6 +10,7 @@ import ./outlook
 import ./score { Score }
 
 const notice_time = 6s
+const poll_interval = 1s
 
 // The clock moves on by `step` seconds in each `period`.
 table Speed | title: Str | period: Duration | step: Int {
@@ -41,7 +42,12 @@ fn App.select(edit self, bus: Size) { @selected_name = @desk.outlook.situation.b
 
 pub fn show(edit app: App) {
   hold_keys(edit app)
-  run_clock(edit app)
+  if app.desk.source is not :live(_) {
+    run_clock(edit app)
+  } else if ui.every("poll", poll_interval) {
+    app.desk.catch_up(Clock.now().seconds())
+  }
+
   header(app)
   ui.canvas(height: :fixed(diagram.height), (edit frame) => {
     diagram.draw(edit frame, app.desk.route(), markers(app))
@@ -53,13 +59,15 @@ pub fn show(edit app: App) {
   ui.separator()
   score_line("Last hour", app.desk.outlook.recent_score)
   score_line("All day  ", app.desk.outlook.score)
+  warnings(app.desk)
   notice_line(edit app)
   if ui.is_pressed(:char('q'), help: "quit") { ui.quit() }
   ui.key_help()
 }
 
 fn hold_keys(edit app: App) {
-  if ui.is_pressed(:enter, help: "give hold") { app.give_hold() }
+  help = if app.desk.source is :replay(_) { "" } else { "give hold" }
+  if ui.is_pressed(:enter, help: help) { app.give_hold() }
   if ui.is_pressed(:char('n'), help: "next offer") { app.select_next_offer() }
 }
 
@@ -87,34 +95,36 @@ fn App.select_next_offer(edit self) {
 }
 
 fn notice_line(edit app: App) {
-  if app.notice.is_empty() { return ui.styled_text(totals(app.desk), wraps: false) }
+  if app.notice.is_empty() { return ui.label(totals(app.desk), style: muted) }
   ui.label(app.notice, style: strong)
 
   // The timer is named after the notice, so a new notice gets its full time.
   if ui.after(app.notice, notice_time) { app.notice.clear() }
 }
 
-fn totals(desk: Desk) -> List<Run> {
-  var runs = List<Run>()
+fn totals(desk: Desk) -> Text {
+  var parts = List<Text>()
   if desk.source is not :replay(_) {
     holds = desk.ledger.holds
     total = minutes(holds.sum(hold => hold.seconds))
-    runs.push(Run {
-      text: "{holds.size.with_noun("hold", "holds")} given, {total} in all. ",
-      style: muted,
-    })
+    parts.push("{holds.size.with_noun("hold", "holds")} given, {total} in all.")
   }
 
-  feed = desk.feed() else return runs
-  runs.push(Run { text: "{feed.used.with_noun("record", "records")}. ", style: muted })
-  if feed.last_problem is some(problem) {
-    runs.push(Run {
-      text: "Skipped {feed.skipped}, last {problem}",
-      style: Style { color: :yellow },
-    })
+  if desk.feed() is some(feed) { parts.push("{feed.used.with_noun("record", "records")}.") }
+
+  // A feed whose clock or time zone is wrong would otherwise look like one with no buses.
+  if desk.source is :live(live) and live.feed.waiting() > 0 {
+    parts.push("{live.feed.waiting()} dated in the future.")
   }
 
-  runs
+  parts.join(" ")
+}
+
+fn warnings(desk: Desk) {
+  if desk.trouble is some(trouble) { ui.label(trouble, style: Style { color: :red, bold: true }) }
+  if desk.feed() is some(feed) and feed.last_problem is some(problem) {
+    ui.label("Skipped {feed.skipped}, last {problem}", style: Style { color: :yellow })
+  }
 }
 
 fn run_clock(edit app: App) {
@@ -150,6 +160,7 @@ fn mode(app: App) -> Text {
   match app.desk.source {
     :practice(_) => "Practice {pace}"
     :replay(_) => "Replay {pace}"
+    :live(_) => "Live"
   }
 }
 

@@ -1,7 +1,10 @@
 // A Session runs the view with no terminal.
 
+import system { FakeDisk }
 import ./route
 import ./samples
+
+with Fs, Disk, FileInfo, FileControl = FakeDisk.new()
 
 const down = "\x1b[B"
 
@@ -140,7 +143,14 @@ test "a replay shows an overtaking as it happened, and stops at its last record"
   screen.wait(20)
   expect screen.row_of("A").starts_with("A Stop 2 5 B 0:40")
   expect screen.text().contains("Replay ended  08:02:40") and screen.text().contains("4 records.")
-  screen.press("\r")
+}
+
+test "a replay offers holds, but can't give them" {
+  var screen = replay(samples.as_csv(samples.steady(samples.bunched)).lines()[1..])
+  screen.press("++")
+  screen.wait(17)
+  screen.press("n\r")
+  expect screen.row_of("B").ends_with("HOLD 2:00 at Stop 2?")
   expect screen.text().contains("recorded buses can't be held")
 }
 

@@ -1,0 +1,51 @@
+// The two files of a live route: the arrival records, which another system adds to, and the hold
+// log, which other controllers may.
+import io
+import ./feed { Feed }
+import ./hold_log
+import ./holds { Hold, Ledger }
+import ./route { Route }
+import ./visits { Time }
+
+pub type Live {
+  records_path: Path,
+  log_path: Path,
+  pub feed: Feed,
+  // The file of records that's being read, and how far.
+  records_file: io.Stat? = none,
+  bytes_read: Size = 0,
+  // The log as it was when it was last loaded.
+  log_file: io.Stat? = none,
+}
+
+pub fn Live.new(take records_path: Path, take log_path: Path) -> Live {
+  Live { records_path, log_path, feed: Feed.new() }
+}
+
+// Reads what has been added to the records. A file that's been replaced or cut short is read from
+// its start, and the monitor skips any records that it has had already.
+pub fn Live.read_records(edit self, route: Route) {
+  file = io.open(@records_path)
+  stat = file.stat()
+  if stat.kind is not :file { fail file.error(:not_file) }
+  if @records_file is some(known) and (not known.is_same_file(stat) or stat.size < @bytes_read) {
+    @feed.restart()
+    @bytes_read = 0
+  }
+
+  @records_file = stat
+  while file.next_at(edit @bytes_read) is some(chunk) { @feed.add(route, chunk) }
+}
+
+// Returns the holds in the log, or none if it hasn't changed since the last call.
+pub fn Live.changed_holds(edit self, route: Route) -> Ledger? {
+  stat = io.stat(@log_path)
+  if stat == @log_file { return none }
+  ledger = hold_log.load(@log_path, route)
+  @log_file = stat
+  ledger
+}
+
+pub fn Live.save_hold(self, route: Route, hold: Hold, now: Time) -> Ledger {
+  hold_log.add(@log_path, route, hold, now)
+}
