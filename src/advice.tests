@@ -78,6 +78,15 @@ test "nothing is offered for a stop that's far off, or on the next trip" {
   expect holds_for(steady([("A", -1170), ("B", -1110), ("C", -570)]), Ledger.new(route)).is_empty()
 }
 
+test "nothing is offered past the far end of a line, where the next trip starts" {
+  var route = ring()
+  route.stops[2].is_approved = false
+  route.stops[3].is_approved = true
+  expect holds_for(steady(bunched), Ledger.new(route)).map(hold => hold.stop) == [3]
+  route.stops[each(2, 3)].starts_trip = true
+  expect holds_for(steady(bunched), Ledger.new(route)).is_empty()
+}
+
 test "a bus can be held where it stands, until it has left" {
   ledger = Ledger.new(Route { ..ring(), door_seconds: 20 })
   arrivals = steady([("A", -260), ("B", -200), ("C", -860)])

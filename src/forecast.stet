@@ -63,7 +63,7 @@ pub fn project(route: Route, situation: Situation) -> Forecast {
       stop: following,
       arrives: next.arrives + route.dwell(boarders) + held + F64(stop.run_seconds),
       aboard,
-      is_on_this_trip: next.is_on_this_trip and following > 0,
+      is_on_this_trip: next.is_on_this_trip and not route.starts_trip(following),
     }
 
     approaches.push(onward, is_sooner)
@@ -83,7 +83,13 @@ fn first_approaches(route: Route, situation: Situation) -> List<Approach> {
     bus = situation.buses[position]
     stop = route.stop_after(bus.stop)
     arrives = max(bus.due(route), 0.0)
-    Approach { bus: position, stop, arrives, aboard: bus.aboard, is_on_this_trip: stop > 0 }
+    Approach {
+      bus: position,
+      stop,
+      arrives,
+      aboard: bus.aboard,
+      is_on_this_trip: not route.starts_trip(stop),
+    }
   })
 }
 

@@ -93,7 +93,7 @@ fn Vehicle.leave(edit self, route: Route, now: Time) {
   @phase = :running
   @phase_ends = now + rounded_by_chance(run, edit @traffic) + jam
   @stop = route.stop_after(@stop)
-  if @stop == 0 { @trip_number += 1 }
+  if route.starts_trip(@stop) { @trip_number += 1 }
 }
 
 // Rounds up or down at random, so as to be right on average.

@@ -22,6 +22,8 @@ pub data Stop {
   // The share of those aboard who get off here.
   alighting_percent: Percent,
   is_approved: Bool = false,
+  // Whether buses take a new trip id here, as at the far end of a line.
+  starts_trip: Bool = false,
 }
 
 pub type Stops = List<Stop> where it.size >= 2, "needs at least two stops"
@@ -52,6 +54,8 @@ pub fn built_in() -> Route {
 pub fn Route.find_stop(self, id: Str) -> Size? { @stops.find_where(stop => stop.id == id) }
 
 pub fn Route.stop_after(self, stop: Size) -> Size { (stop + 1) % @stops.size }
+
+pub fn Route.starts_trip(self, stop: Size) -> Bool { stop == 0 or @stops[stop].starts_trip }
 
 // Returns the seconds that a bus spends at a stop while this many riders board.
 pub fn Route.dwell(self, boarders: F64) -> F64 { F64(@door_seconds) + @boarding_seconds * boarders }
