@@ -25,8 +25,17 @@ table spacing_word(spacing: Spacing) -> Str {
 // Takes and returns the selected bus, as a position in the situation. If none is, the first row is.
 pub fn show(desk: Desk, selected: Size?) -> Size? {
   order = desk.outlook.running_order(desk.route())
-  columns = Column.all.map(column => {
-    ui.TableColumn { title: column.title, width: column.width, align: column.align }
+
+  // Names often differ only at their ends, so they're never cut short.
+  name_width = desk.outlook.situation.buses.map(bus => tui.display_width(bus.name)).max() else 0
+  columns = Column.all.map(column => ui.TableColumn {
+    title: column.title,
+    width: if column is :bus | :leader and name_width > 6 {
+      :fixed(name_width)
+    } else {
+      column.width
+    },
+    align: column.align,
   })
 
   selected_row = order.find_where(bus => selected == bus) else 0

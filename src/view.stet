@@ -5,7 +5,7 @@ import ./bus_detail
 import ./bus_table
 import ./desk { Desk }
 import ./diagram { Marker }
-import ./display { clock, gap_style, minutes, muted, strong }
+import ./display { clock, gap_style, holding, minutes, muted, strong }
 import ./outlook
 import ./score { Score }
 
@@ -143,6 +143,11 @@ fn run_clock(edit app: App) {
 fn header(app: App) {
   ui.row(gap: 2, () => {
     ui.label(app.desk.route().name, style: strong, width: :fill)
+    offers = app.desk.outlook.offers.size
+    if offers > 0 {
+      ui.label(offers.with_noun("offer", "offers"), style: Style { ..holding, bold: true })
+    }
+
     ui.label(mode(app), style: muted)
     ui.label(clock(app.desk.now + (app.desk.feed()?.utc_offset else 0)), style: strong)
   })

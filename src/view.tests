@@ -145,6 +145,17 @@ test "a replay shows an overtaking as it happened, and stops at its last record"
   expect screen.text().contains("Replay ended  08:02:40") and screen.text().contains("4 records.")
 }
 
+test "long names are shown whole" {
+  var screen =
+    replay(["2027-01-08T08:00:00Z,FLEET-0001,1,S0,5", "2027-01-08T08:00:00Z,FLEET-0002,2,S0,5"])
+  expect screen.row_of("FLEET-0002").starts_with("FLEET-0002 Stop 1 5 FLEET-0001 0:00")
+}
+
+test "offers are counted at the top, even if their rows are out of sight" {
+  var screen = Screen.of(Desk.for_practice(route.built_in(), 3), (80, 18))
+  expect screen.row_of("106") == "" and screen.text().contains("1 offer  Practice")
+}
+
 test "a replay offers holds, but can't give them" {
   var screen = replay(samples.as_csv(samples.steady(samples.bunched)).lines()[1..])
   screen.press("++")
