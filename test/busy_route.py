@@ -1,0 +1,78 @@
+#!/usr/bin/env python3
+"""Runs the built program, $PROGRAM, live on a route of 200 stops and 60 buses with a day of records,
+gives a hold, and checks the log."""
+import csv
+import datetime
+import fcntl
+import json
+import os
+import pty
+import select
+import struct
+import subprocess
+import termios
+import time
+
+STOPS, BUSES, RUN, HOURS, LIMIT = 200, 60, 60, 24, 300
+LAP = STOPS * RUN
+
+stops = [
+    {
+        "id": f"S{number}",
+        "name": f"Stop {number}",
+        "run_seconds": RUN - 10,
+        "riders_per_hour": 60,
+        "alighting_percent": 20,
+        "is_approved": number % 3 == 0,
+    }
+    for number in range(STOPS)
+]
+with open("route.json", "w") as file:
+    times = {"hold_limit_seconds": LIMIT, "door_seconds": 5, "boarding_seconds": 1.5}
+    json.dump({"name": "Orbital", "stops": stops, **times}, file)
+
+# Every third bus runs 20 s behind the one in front. The file is in order of bus, and not of time.
+now = int(time.time())
+with open("feed.csv", "w") as file:
+    file.write("time,bus,trip,stop,aboard\n")
+    for bus in range(BUSES):
+        start = now - HOURS * 3600 + bus * LAP // BUSES - (180 if bus % 3 == 0 else 0)
+        for call, second in enumerate(range(start, now, RUN)):
+            stamp = datetime.datetime.fromtimestamp(second, datetime.timezone.utc).isoformat()
+            file.write(f"{stamp},{bus},{bus}-{call // STOPS},S{call % STOPS},12\n")
+
+keyboard, terminal = pty.openpty()
+fcntl.ioctl(terminal, termios.TIOCSWINSZ, struct.pack("4H", 60, 200, 0, 0))
+options = ["--route", "route.json", "--live", "feed.csv", "--holds", "holds.csv"]
+program = subprocess.Popen([os.environ["PROGRAM"], *options], stdin=terminal, stdout=terminal)
+os.close(terminal)
+
+
+def wait_for(text):
+    output, began = b"", time.monotonic()
+    while text not in output:
+        assert time.monotonic() - began < 40, f"it didn't show {text}"
+        if select.select([keyboard], [], [], 1)[0]:
+            output += os.read(keyboard, 65536)
+    print(f"{text.decode()} after {time.monotonic() - began:.2f} s")
+
+
+try:
+    wait_for(b"offers")
+    os.write(keyboard, b"n\r")
+    wait_for(b"Tell")
+    os.write(keyboard, b"q")
+    try:
+        while os.read(keyboard, 65536):
+            pass
+    except OSError:
+        pass  # On Linux, this is how a read says that the program has closed the terminal.
+    assert program.wait() == 0
+finally:
+    program.kill()
+
+with open("holds.csv") as file:
+    [hold] = csv.DictReader(file)
+# Either bus of a bunched pair may be held, since the other can pass it.
+assert int(hold["bus"]) % 3 != 1, "a bus with a long gap in front was held"
+assert int(hold["stop"][1:]) % 3 == 0 and 0 < int(hold["seconds"]) <= LIMIT, hold
