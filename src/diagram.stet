@@ -8,6 +8,10 @@ pub const height = 6
 // The space between the edge of the frame and the nearest stop.
 const margin = 6
 
+// A stop's name is cut to the room between stops, within these widths.
+const shortest_name = 7
+const longest_name = 2 * margin - 2
+
 table Side | bus_row: Int | line_row: Int | name_row: Int | arrow: Str {
   top      | 0            | 1             | 2             | "►"
   bottom   | 5            | 4             | 3             | "◄"
@@ -41,6 +45,7 @@ pub fn draw(edit frame: Frame, route: Route, markers: [Marker]) {
   layout = Layout { stops: route.stops.size, columns: frame.columns }
   draw_road(edit frame)
   draw_stops(edit frame, route, layout)
+  draw_names(edit frame, route, layout)
   for side in Side.all { draw_buses(edit frame, markers, layout, side) }
 }
 
@@ -62,18 +67,29 @@ fn draw_stops(edit frame: Frame, route: Route, layout: Layout) {
       if stop.is_approved != is_approved { continue }
       (side, column) = layout.place(F64(position))
       frame.put(column, side.line_row, if is_approved { "◆" } else { "○" }, style)
-      if stop_label(stop, layout) is some(label) {
-        frame.put(column - tui.display_width(label) / 2, side.name_row, label, style)
-      }
     }
   }
 }
 
-// Returns as much as there's room for: the stop's name, or else its id, or else nothing.
-fn stop_label(stop: route.Stop, layout: Layout) -> Text? {
-  room = (layout.pitch() - 1.0).to_int_clamped(0, 2 * margin - 2)
-  if room >= 6 { return tui.truncate(stop.name, room) }
-  if tui.display_width(stop.id) <= room { stop.id } else { none }
+// On a crowded diagram, only the names that fit are shown, and approved stops get theirs first.
+fn draw_names(edit frame: Frame, route: Route, layout: Layout) {
+  room = (layout.pitch() - 1.0).to_int_clamped(shortest_name, longest_name)
+  var taken = List<(Side, Int, Int)>()
+  for is_approved in [true, false] {
+    for position, stop in route.stops {
+      if stop.is_approved != is_approved { continue }
+      (side, column) = layout.place(F64(position))
+      name = tui.truncate(stop.name, room)
+      start = column - tui.display_width(name) / 2
+      end = start + tui.display_width(name)
+      if taken.any(((other, from, to)) => other == side and start <= to and from <= end) {
+        continue
+      }
+
+      taken.push((side, start, end))
+      frame.put(start, side.name_row, name, if is_approved { holding } else { muted })
+    }
+  }
 }
 
 fn draw_buses(edit frame: Frame, markers: [Marker], layout: Layout, side: Side) {

@@ -14,8 +14,8 @@ test "the stops run clockwise, and the approved ones stand out" {
   ]
 }
 
-test "a narrow diagram shows ids in place of names" {
-  expect drawn(50)[2].contains("DEP") and not drawn(50)[2].contains("Depot")
+test "a narrow diagram names the approved stops, and what others fit" {
+  expect drawn(40)[2].trim_chars(" ") == "│   Depot      School Market  Station  │"
 }
 
 test "a diagram of any width can be drawn" (columns: u8) { _ = drawn(Int(columns)) }
