@@ -34,11 +34,16 @@ pub fn Offer.gain(self) -> Int { @saved - @delay() }
 // An approved stop where a bus could be held soon, and the riders who would be aboard.
 pub data Chance { bus: Size, stop: Size, aboard: Size }
 
-// The ledger would accept the offer, and its saving is the difference between two forecasts.
+// The offer is charged to its bus's own trip, the ledger would accept it, and its saving is the
+// difference between two forecasts.
 pub spec fn is_sound(offer: Offer, ledger: Ledger, situation: Situation) -> Bool {
+  bus = situation.buses.get(offer.bus) else return false
   without = project(ledger.route, situation)
   held = project(ledger.route, situation.with_hold(offer.bus, offer.hold))
-  ledger.refusal(offer.hold) is none and offer.saved == without.waiting - held.waiting
+  offer.hold.bus == bus.name
+    and offer.hold.trip == bus.trip
+    and ledger.refusal(offer.hold) is none
+    and offer.saved == without.waiting - held.waiting
 }
 
 // Returns the best hold for each bus that's worth holding, with the greatest gain first. Each is
