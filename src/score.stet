@@ -28,8 +28,6 @@ proof fn one_more_gap(count: Int, total: Int, squares: Int, gap: Int) {
   claim (total + gap) * (total + gap) <= (count + 1) * (squares + gap * gap)
 
   prove (total - count * gap) * (total - count * gap) >= 0
-  prove count * (squares + count * gap * gap - 2 * total * gap) >= 0
-  prove squares + count * gap * gap - 2 * total * gap >= 0
 }
 
 // Returns what `squares` would be if the gaps were all the same.
