@@ -54,9 +54,10 @@ pub fn Desk.for_replay(take route: Route, recording: [u8]) -> Desk {
   desk
 }
 
-// Fails if either file can't be read now, since that's most likely a mistake in the command.
+// Fails if either file can't be used now, since that's most likely a mistake in the command.
 pub fn Desk.for_live(take route: Route, take live: Live, now: Time) -> Desk {
   live.read_records(route)
+  live.create_log()
   ledger = live.changed_holds(route) else Ledger.new(route)
   var desk = Desk.new(:live(live), ledger, now)
   desk.advance_to(now)

@@ -51,6 +51,11 @@ fn with_row(contents: [u8], route: Route, hold: Hold, now: Time) -> List<u8> {
   concat([contents, separator, writer.take_text()])
 }
 
+// Makes the log if it's missing, so that a path that can't be written shows before the first hold.
+pub fn create(path: Path) {
+  io.update(path, wait: 2s, f: had => copy (had else "{header.join(",")}\n".bytes))
+}
+
 pub fn load(path: Path, route: Route) -> Ledger {
   parse(route, io.read(path) catch io.Error { reason: :missing, .. } { [] })
 }

@@ -46,6 +46,8 @@ pub fn Live.changed_holds(edit self, route: Route) -> Ledger? {
   ledger
 }
 
+pub fn Live.create_log(self) { hold_log.create(@log_path) }
+
 pub fn Live.save_hold(self, route: Route, hold: Hold, now: Time) -> Ledger {
   hold_log.add(@log_path, route, hold, now)
 }

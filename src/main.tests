@@ -113,6 +113,7 @@ test "a command that can't work says why, before the screen opens" with scenario
       ("--route bad.json", 1, "can't read the route"),
       ("--replay feed.csv", 1, "there's no stop S"),
       ("--live missing.csv --holds holds.csv", 1, "no such file"),
+      ("--live feed.csv --holds missing/holds.csv", 1, "no such file"),
       ("--live feed.csv --holds feed.csv", 1, "the hold log is invalid"),
       ("--live feed.csv", 2, "--live and --holds go together"),
       ("--seed 1 --replay feed.csv", 2, "give only one"),
