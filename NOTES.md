@@ -4,7 +4,8 @@
 - **Where do the arrival records come from?** The spec gives no format. They are read from a CSV file that another system adds to. With no file, a simulated service makes them, for practice.
 - **Is "the limit for one trip" for each hold, or for all of a trip's holds together?** It's taken as the total, which is the safer reading. A trip is whatever the records give one trip id.
 - **Does a second aboard count the same as a second at a stop?** It does here. Many planners count waiting double, which would offer more holds.
-- **How does a hold reach the driver?** The controller passes it on. The program only records it.
+- **How does a hold reach the driver?** The controller passes it on. The program only records it, and assumes that it's served. It can't be taken back, except by removing its line from the hold log.
+- **Do full buses matter?** The forecast assumes that everyone waiting can board, and that each stop is as busy all day.
 
 ## Rules that must always hold
 1. A bus is only ever held at an approved stop.
@@ -13,3 +14,26 @@
 4. A gap is measured to the bus that really came before, whichever bus set out first, and in whatever order the records came in.
 5. A longer gap is projected to mean longer boarding, so a late bus is shown getting later.
 6. The score is honest: it never shows the service as better than evenly spaced buses.
+
+## Other rules
+**Offers**
+- A hold is offered for a stop that the bus is boarding at, or is due at within four minutes on its present trip. So at a stop that starts a trip, it's only offered once the bus is there.
+- A hold starts when boarding ends. It's at least 30 seconds, unless the trip has less than that left.
+- The saving is the waiting at all stops over the next 30 minutes. The riders aboard are rounded up, and a tie isn't offered.
+- A bus has one offer and one open hold at a time, and a trip is held at most once at a stop.
+- Each offer is weighed as if no other were given, and giving one works the others out again.
+- Either bus of a bunch may be offered a hold, since the other can pass it.
+- Nothing is offered until every stop has had a bus, or for a bus that's more than two minutes overdue at its next stop.
+
+**Gaps and the score**
+- Gaps run from one arrival to the next. Against the average projected gap, under 25% is bunched, under 60% is close, and over 150% is long.
+- "Evenly spaced" means the same number of arrivals at each stop, spread evenly over the same time. The score leaves out the delay to riders aboard.
+- More than an hour with no record ends the day. The next record starts a new score.
+
+**Records**
+- A record waits until the clock reaches its time. The clock is shown at the UTC offset of the last record that was read.
+- A record is skipped, counted and reported if it's malformed, names an unknown stop, is older than its bus's latest, doesn't move its trip on, or is more than an hour behind the latest.
+- Stops that a bus didn't report are taken as served, unless it got past them in under half the usual running time, or had left service.
+- A bus leaves service once it's been silent for its run, the hold limit and ten minutes more. So a longer break in the feed is scored as a gap.
+- If a live file can't be read, the screen says so and carries on. A file of records that's replaced or cut short is read again from its start.
+- The hold log is the only memory of holds, so removing it renews every trip's limit. A log that breaks the route's rules is refused, and no hold can be given until it's mended.
