@@ -59,3 +59,18 @@ pub fn as_csv(arrivals: [Arrival], origin: Time = 0) -> Text {
 
   "time,bus,trip,stop,aboard\n{lines.join("")}"
 }
+
+// A line that runs out from W and back from Y, with 100 s between its four stops.
+pub fn out_and_back(approved: [Str] = ["Z"]) -> Route {
+  stops = ["W", "X", "Y", "Z"][..].map(id => Stop {
+    id,
+    name: id,
+    run_seconds: 100,
+    riders_per_hour: 90,
+    alighting_percent: 30,
+    is_approved: approved.has(id),
+    starts_trip: id == "Y",
+  })
+
+  Route { name: "Line", hold_limit_seconds: 120, door_seconds: 10, boarding_seconds: 2.0, stops }
+}

@@ -1,8 +1,10 @@
 // A Session runs the view with no terminal.
 
+import io
 import system { FakeDisk }
-import ./route
-import ./samples
+import ./live { Live }
+import ./route { Route }
+import ./samples { out_and_back }
 
 with Fs, Disk, FileInfo, FileControl = FakeDisk.new()
 
@@ -175,6 +177,121 @@ test "a replay shows a silent bus as overdue, skips the night and reports a bad 
   expect screen.text().contains("06:00:00")
     and screen.row_of("A") == ""
     and screen.row_of("B") != ""
+}
+
+// 2027-01-08T08:00:00Z
+const eight_o_clock = 1_799_395_200
+
+// B reaches the far end at 08:00:00, ten seconds behind A. Neither has reported its next trip.
+const to_far_end: List<Text> = [
+  "2027-01-08T07:53:50Z,A,A0,Z,4",
+  "2027-01-08T07:54:00Z,B,B0,Z,4",
+  "2027-01-08T07:55:50Z,A,A1,W,4",
+  "2027-01-08T07:56:00Z,B,B1,W,4",
+  "2027-01-08T07:57:50Z,A,A1,X,4",
+  "2027-01-08T07:58:00Z,B,B1,X,4",
+  "2027-01-08T07:59:50Z,A,A1,Y,4",
+  "2027-01-08T08:00:00Z,B,B1,Y,4",
+]
+
+const b_turns = "2027-01-08T08:00:05Z,B,B2,Y,4"
+const b_is_waiting = "B is waiting for its next trip to be reported."
+
+// Follows these records live from 08:00:00, with B selected.
+fn follow(records: [Text], line: Route = out_and_back(), holds: Str = "") -> Screen {
+  io.save("feed.csv", "time,bus,trip,stop,aboard\n{records.join("\n")}\n")
+  io.save("holds.csv", "time,bus,trip,stop,seconds\n{holds}")
+  var screen = Screen.of(Desk.for_live(line, Live.new("feed.csv", "holds.csv"), eight_o_clock))
+  screen.app.selected_name = "B"
+  screen
+}
+
+// Adds a record to the feed, and moves the clock to this many seconds after 08:00:00.
+fn Screen.report(edit self, record: Str, at: Int) {
+  io.append_lines("feed.csv", "{record}\n")
+  @app.desk.catch_up(eight_o_clock + at)
+}
+
+fn Screen.offers(self) -> List<Text> {
+  @app.desk.outlook.offers.map(offer => {
+    hold = offer.hold
+    "{hold.bus},{hold.trip},{@app.desk.route().stops[hold.stop].id},{hold.seconds}"
+  })
+}
+
+fn logged_holds() -> List<Text> {
+  log = io.read_text("holds.csv")
+  log.lines()[1..].map(line => "{line.cut(',').1 else ""}")
+}
+
+test "a bus that has finished its trip at the far end waits for its next, with no offer" {
+  var screen = follow(to_far_end)
+  expect screen.offers().is_empty()
+  expect screen.row_of("B").starts_with("B Z 3 A 0:10")
+  expect screen.text().contains("8 records.") and not screen.text().contains("Skipped")
+  expect screen.text().contains(b_is_waiting)
+  screen.press("\r")
+  expect logged_holds().is_empty()
+}
+
+test "a bus that turns at the far end is held once, on its new trip" {
+  var screen = follow(to_far_end)
+  screen.press("\r")
+  screen.report(b_turns, at: 5)
+  expect screen.row_of("B").starts_with("B Z 3 A 0:10")
+  expect screen.text().contains("Hold B at Z for 2:00.")
+  expect screen.text()
+    .contains("Saves 54.0 rider-minutes of waiting, and costs the 14 aboard 28.0.")
+
+  screen.press("\r")
+  expect logged_holds() == ["B,B2,Z,120"]
+  expect screen.offers().is_empty() and screen.row_of("B").ends_with("will hold at Z")
+}
+
+test "a hold at the far end itself waits for the new trip too" {
+  var screen = follow(to_far_end, out_and_back(approved: ["Y"]))
+  expect screen.offers().is_empty()
+  screen.report(b_turns, at: 5)
+  expect screen.offers() == ["B,B2,Y,120"] and screen.text().contains("costs the 4 aboard 8.0.")
+}
+
+test "a bus that reaches the far end under its new trip doesn't wait, even if that's said twice" {
+  arrives = "2027-01-08T08:00:00Z,B,B2,Y,4"
+  var screen = follow(to_far_end[..7] + [arrives])
+  expect screen.offers() == ["B,B2,Z,120"] and screen.text().contains("Saves 53.5 rider-minutes")
+  screen.report(arrives, at: 0)
+  expect screen.offers() == ["B,B2,Z,120"] and screen.text().contains("Skipped 1")
+}
+
+test "a trip is finished at the far end even if the stop before wasn't reported" {
+  var screen = follow(to_far_end.filter(record => not record.contains("B1,X")))
+  expect screen.offers().is_empty() and screen.text().contains(b_is_waiting)
+}
+
+test "a bus's first record names the trip that it's about to run" {
+  var screen = follow(to_far_end.filter(record => record.contains(",A,")) + to_far_end[7..])
+  expect screen.offers() == ["B,B1,Z,120"] and screen.text().contains("Saves 52.6 rider-minutes")
+}
+
+test "a hold on the way out takes nothing from the way back" {
+  line = out_and_back(approved: ["X", "Z"])
+  var screen = follow(to_far_end, line, holds: "2027-01-08T07:58:00Z,B,B1,X,120\n")
+  expect screen.text().contains(b_is_waiting)
+  screen.report(b_turns, at: 5)
+  expect screen.offers() == ["B,B2,Z,120"]
+}
+
+test "a record further on ends the wait, even under the old trip" {
+  var screen = follow(to_far_end)
+  screen.report("2027-01-08T08:02:00Z,B,B1,Z,4", at: 120)
+  expect screen.text().contains("9 records.") and not screen.text().contains("Skipped")
+  expect screen.app.selected_name == "B" and not screen.text().contains(b_is_waiting)
+}
+
+test "a log with a hold past the far end under the trip before still opens" {
+  holds = "2027-01-08T08:00:00Z,B,B1,Z,120\n2027-01-08T08:00:05Z,B,B2,Z,120\n"
+  var screen = follow(to_far_end, holds: holds)
+  expect screen.text().contains("2 holds given") and screen.row_of("B").ends_with("will hold at Z")
 }
 
 test "any keys and clicks can be handled" (choices: List<u8>) {
