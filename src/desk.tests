@@ -1,0 +1,118 @@
+// Checks the holds against the trips that the buses really ran, however the feed told of them.
+import io
+import system { FakeDisk }
+import ./monitor { Arrival }
+import ./route { Stop }
+import ./samples { as_csv, ring }
+
+with Fs, Disk, FileInfo, FileControl = FakeDisk.new()
+
+const stop_count = 6
+const calls_per_bus = 15
+
+type FarEnd = Size where 2 <= it <= 4
+type Delay = Int where 0 <= it < 100
+
+// How the feed reports a call at a stop that starts a trip.
+type Turn = new_trip_only | old_trip_only | old_then_new(Delay)
+
+// A bus's real call at a stop, on the trip that it leaves that stop on.
+data Call { bus: Text, number: Size, trip: Text, stop: Size }
+
+// A record, and the call that it tells of.
+data Report { arrival: Arrival, call: Call }
+
+// Six approved stops, 100 s apart.
+fn line_to(far_end: FarEnd) -> Route {
+  stops = List.filled_by(stop_count, position => {
+    Stop { ..ring().stops[position], is_approved: true, starts_trip: position == far_end }
+  })
+
+  Route { ..ring(), door_seconds: 20, stops }
+}
+
+fn call_of(bus: Str, number: Size, far_end: FarEnd) -> Call {
+  stop = number % stop_count
+  way = if stop < far_end { "out" } else { "back" }
+  Call { bus, number, trip: "{bus}{number / stop_count}-{way}", stop }
+}
+
+// Returns the records of two buses that run 10 s apart, taking each way of turning in rotation.
+fn reports(far_end: FarEnd, turns: [Turn]) -> List<Report> {
+  var found = List<Report>(), turns_taken = 0
+  for (bus, start) in [("A", 0), ("B", 10)] {
+    for number in 0..calls_per_bus {
+      call = call_of(bus, number, far_end)
+      arrival = Arrival {
+        time: start + 100 * number,
+        bus,
+        trip: call.trip,
+        stop: call.stop,
+        aboard: 2,
+      }
+
+      before = call_of(bus, max(number - 1, 0), far_end)
+      if before.trip == call.trip {
+        found.push(Report { arrival, call })
+        continue
+      }
+
+      turn = turns[turns_taken % turns.size]
+      turns_taken += 1
+      if turn is not :new_trip_only {
+        found.push(Report { arrival: Arrival { ..arrival, trip: before.trip }, call })
+      }
+
+      delay = match turn {
+        :new_trip_only => 0
+        :old_trip_only => continue
+        :old_then_new(seconds) => seconds
+      }
+
+      found.push(Report { arrival: Arrival { ..arrival, time: arrival.time + delay }, call })
+    }
+  }
+
+  found.sorted_by(report => report.arrival.time)
+}
+
+// Returns the call at which a bus serves a hold that it's given once it has made this one.
+fn serving_call(latest: Call, stop: Size, far_end: FarEnd) -> Call {
+  call_of(latest.bus, latest.number + (stop - latest.stop).floor_mod(stop_count), far_end)
+}
+
+test "a hold is charged to the trip that serves it, and is shown until then" (
+  far_end: FarEnd,
+  turns: [Turn; 4],
+  gives_from: Size,
+) {
+  io.save("feed.csv", as_csv([]))
+  io.remove("holds.csv")
+  var desk = Desk.for_live(line_to(far_end), Live.new("feed.csv", "holds.csv"), 0)
+  var latest = Map<Text, Call>(), given = List<(Hold, Call)>()
+  all_reports = reports(far_end, turns)
+  for position, report in all_reports {
+    io.append_lines("feed.csv", as_csv([report.arrival]).cut('\n').1 else "")
+    desk.catch_up(report.arrival.time)
+    latest[report.call.bus] = report.call
+
+    for offer in desk.outlook.offers {
+      hold = offer.hold
+      expect hold.trip == serving_call(latest[hold.bus], hold.stop, far_end).trip
+    }
+
+    // The controller comes on duty partway through, and then gives the best offer at each record.
+    if position >= gives_from % all_reports.size and desk.outlook.offers.first()?.bus is some(bus) {
+      hold = desk.give(bus)
+      given.push((hold, serving_call(latest[hold.bus], hold.stop, far_end)))
+    }
+
+    for (hold, call) in given {
+      on_this_run = given.sum(((other, at)) => if at.trip == call.trip { other.seconds } else { 0 })
+      expect on_this_run <= 120
+      if latest[hold.bus].number <= call.number {
+        expect desk.outlook.situation.buses.any(bus => bus.holds.has(hold))
+      }
+    }
+  }
+}
