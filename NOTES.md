@@ -14,10 +14,12 @@
 4. A gap is measured to the bus that really came before, whichever bus set out first, and in whatever order the records came in.
 5. A longer gap is projected to mean longer boarding, so a late bus is shown getting later.
 6. The score is honest: it never shows the service as better than evenly spaced buses.
+7. A hold is charged to the trip on which the bus serves it, so no run is held beyond the limit.
+8. A hold that's been given doesn't vanish because the bus has turned around.
 
 ## Other rules
 **Offers**
-- A hold is offered for a stop that the bus is boarding at, or is due at within four minutes on its present trip. So at a stop that starts a trip, it's only offered once the bus is there.
+- A hold is offered for a stop that the bus is boarding at, or is due at within four minutes on its present trip. So at a stop that starts a trip, it's only offered once the bus is there, under its new trip.
 - A hold starts when boarding ends. It's at least 30 seconds, unless the trip has less than that left.
 - The saving is the waiting at all stops over the next 30 minutes. The riders aboard are rounded up, and a tie isn't offered.
 - A bus has one offer and one open hold at a time, and a trip is held at most once at a stop.
@@ -28,11 +30,13 @@
 **Gaps and the score**
 - Gaps run from one arrival to the next. Against the average projected gap, under 25% is bunched, under 60% is close, and over 150% is long.
 - "Evenly spaced" means the same number of arrivals at each stop, spread evenly over the same time. The score leaves out the delay to riders aboard.
-- More than an hour with no record ends the day. The next record starts a new score.
+- More than an hour with no record ends the day. The next record starts a new score, and each bus's next record counts as its first.
 
 **Records**
 - A record waits until the clock reaches its time. The clock is shown at the UTC offset of the last record that was read.
 - A record is skipped, counted and reported if it's malformed, names an unknown stop, is older than its bus's latest, doesn't move its trip on, or is more than an hour behind the latest.
+- A bus that's waiting for its next trip says so before any other reason for having no offer. Any later record that's used ends the wait, even one further on under the old id, and holds are charged to that record's trip.
+- At the first stop, a record under the trip that brought the bus is skipped, and the one with the new trip is its arrival.
 - Stops that a bus didn't report are taken as served, unless it got past them in under half the usual running time, or had left service.
 - A bus leaves service once it's been silent for its run, the hold limit and ten minutes more. So a longer break in the feed is scored as a gap.
 - If a live file can't be read, the screen says so and carries on. A file of records that's replaced or cut short is read again from its start.

@@ -104,7 +104,7 @@ pub fn chances(
   position: Size,
 ) -> List<Chance> {
   bus = situation.buses[position]
-  if bus.is_overdue(route) or bus.open_hold() is not none { return [] }
+  if bus.has_finished_trip or bus.is_overdue(route) or bus.open_hold() is not none { return [] }
 
   var found = List<Chance>()
   if bus.ready > 0.0 {

@@ -53,6 +53,10 @@ fn rider_minutes(seconds: Int) -> Text { (F64(seconds) / 60.0).to_fixed(1) }
 fn why_no_offer(desk: Desk, position: Size) -> Text {
   stops = desk.route().stops
   bus = desk.outlook.situation.buses[position]
+  if bus.has_finished_trip {
+    return "{bus.name} is waiting for its next trip to be reported."
+  }
+
   if bus.open_hold() is some(hold) {
     return "{bus.name} has been given a hold of {minutes(hold.seconds)} at {stops[hold.stop].name}."
   }

@@ -25,10 +25,12 @@ pub table Skip | message: Str {
 // The times of a service's first and latest records.
 pub data Span { first: Time, latest: Time }
 
+// A bus's latest record. If that's at a far end, `inbound_trip` is the trip that brought it there.
+data Place { latest: Arrival, inbound_trip: Name? }
+
 pub type Monitor {
   pub readonly route: Route,
-  // The latest record of each bus.
-  buses: Map<Text, Arrival> = Map(),
+  buses: Map<Text, Place> = Map(),
   // One for each of the route's stops.
   pub readonly visits: List<Visits>,
   pub readonly span: Span? = none,
@@ -47,11 +49,12 @@ pub fn Monitor.record(edit self, take arrival: Arrival) {
 
   if @reason_to_skip(arrival) is some(reason) { fail reason }
 
+  inbound_trip = @inbound_trip(arrival)
   previous = @buses.get(arrival.bus)
-  if previous is some(last) and @is_in_service(last, arrival.time) {
+  if previous?.latest is some(last) and @is_in_service(last, arrival.time) {
     // A bus that starts a new trip where it stands hasn't come again.
     if last.stop == arrival.stop {
-      @buses[arrival.bus] = Arrival { ..arrival, time: last.time }
+      @buses[arrival.bus] = Place { latest: Arrival { ..arrival, time: last.time }, inbound_trip }
       return
     }
 
@@ -61,12 +64,22 @@ pub fn Monitor.record(edit self, take arrival: Arrival) {
   @visits[arrival.stop].add(Visit { time: arrival.time, bus: arrival.bus })
   span = @span else Span { first: arrival.time, latest: arrival.time }
   @span = Span { first: min(span.first, arrival.time), latest: max(span.latest, arrival.time) }
-  @buses[arrival.bus] = arrival
+  @buses[arrival.bus] = Place { latest: arrival, inbound_trip }
+}
+
+fn Monitor.inbound_trip(self, arrival: Arrival) -> Name? {
+  if not @route.is_far_end(arrival.stop) { return none }
+  @buses.get(arrival.bus)?.latest.trip
+}
+
+// Returns whether a bus has reached a far end, and its next trip has yet to be reported.
+pub fn Monitor.has_finished_trip(self, bus: Str) -> Bool {
+  @buses.get(bus) is some(place) and place.inbound_trip == place.latest.trip
 }
 
 fn Monitor.reason_to_skip(self, arrival: Arrival) -> Skip? {
   if @span is some(span) and span.latest - arrival.time > service_break { return :too_old }
-  last = try @buses.get(arrival.bus)
+  last = try @buses.get(arrival.bus)?.latest
   if arrival.time < last.time { return :superseded }
   if arrival.trip == last.trip and arrival.stop <= last.stop { :repeated } else { none }
 }
@@ -94,7 +107,7 @@ fn Monitor.is_in_service(self, last: Arrival, now: Time) -> Bool {
 
 // Returns the latest record of each bus that's still running.
 pub fn Monitor.buses_in_service(self, now: Time) -> List<Arrival> {
-  @buses.values().filter(last => @is_in_service(last, now))
+  @buses.map((_, place) => place.latest).filter(last => @is_in_service(last, now))
 }
 
 pub fn Monitor.score(self, since: Time = Int.min_value()) -> Score? {

@@ -1,4 +1,4 @@
-import ./samples { arrival, ring, watching }
+import ./samples { arrival, out_and_back, ring, watching }
 
 fn Monitor.calls_at(self, stop: Size) -> Text {
   @visits[stop].all.map(visit => "{visit.bus}@{visit.time}").join(" ")
@@ -43,6 +43,33 @@ test "a record that can't be a new arrival changes nothing" {
 test "a new trip at the same stop isn't a second visit" {
   monitor = watching(ring(), [arrival(0, "A", 0), arrival(40, "A", 0, lap: 2)])
   expect monitor.calls_at(0) == "A@0" and monitor.buses_in_service(40)[0].trip == "A2"
+}
+
+test "a bus that turns at the far end has called there once" {
+  var monitor = watching(out_and_back(), [arrival(0, "A", 1), arrival(100, "A", 2)])
+  expect monitor.has_finished_trip("A") and monitor.calls_at(2) == "A@100"
+  monitor.record(arrival(140, "A", 2, lap: 2))
+  expect not monitor.has_finished_trip("A") and monitor.calls_at(2) == "A@100"
+}
+
+test "a record that's skipped doesn't end the wait at the far end" {
+  var monitor = watching(out_and_back(), [arrival(0, "A", 1), arrival(100, "A", 2)])
+  expect monitor.record(arrival(110, "A", 2)) fails :repeated
+  expect monitor.record(arrival(90, "A", 2, lap: 2)) fails :superseded
+  expect monitor.has_finished_trip("A")
+}
+
+test "a trip is finished at the far end even if its bus had left service" {
+  expect watching(out_and_back(), [arrival(0, "A", 1), arrival(900, "A", 2)]).has_finished_trip("A")
+}
+
+test "the first stop takes only the new trip, even if it's marked" {
+  var line = out_and_back()
+  line.stops[0].starts_trip = each(false, true)
+  var monitor = watching(line, [arrival(0, "A", 3)])
+  expect monitor.record(arrival(100, "A", 0)) fails :repeated
+  monitor.record(arrival(105, "A", 0, lap: 2))
+  expect not monitor.has_finished_trip("A") and monitor.calls_at(0) == "A@105"
 }
 
 test "a silent bus leaves service, and comes back with its next record" {

@@ -57,6 +57,8 @@ pub fn Route.stop_after(self, stop: Size) -> Size { (stop + 1) % @stops.size }
 
 pub fn Route.starts_trip(self, stop: Size) -> Bool { stop == 0 or @stops[stop].starts_trip }
 
+pub fn Route.is_far_end(self, stop: Size) -> Bool { stop != 0 and @stops[stop].starts_trip }
+
 // Returns the seconds that a bus spends at a stop while this many riders board.
 pub fn Route.dwell(self, boarders: F64) -> F64 { F64(@door_seconds) + @boarding_seconds * boarders }
 

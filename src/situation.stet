@@ -11,6 +11,8 @@ const overdue_after = 120.0
 pub data Bus {
   name: Name,
   trip: Name,
+  // Whether that trip ended at the stop that it last reached. If so, its next has no id yet.
+  has_finished_trip: Bool,
   // The stop that it last reached, and its gap there.
   stop: Size,
   gap: Gap?,
@@ -57,6 +59,7 @@ fn estimate(monitor: Monitor, ledger: Ledger, last: Arrival, began: Time, now: T
   Bus {
     name: last.bus,
     trip: last.trip,
+    has_finished_trip: monitor.has_finished_trip(last.bus),
     stop: last.stop,
     gap,
     ready: F64(last.time - now) + monitor.route.dwell(boarders),
