@@ -288,6 +288,16 @@ test "a record further on ends the wait, even under the old trip" {
   expect screen.app.selected_name == "B" and not screen.text().contains(b_is_waiting)
 }
 
+test "a hold stays when the old trip's record comes again after the turn" {
+  var screen = follow(to_far_end)
+  screen.report(b_turns, at: 5)
+  screen.press("\r")
+  screen.report(each("2027-01-08T08:00:00Z,B,B1,Y,4", "2027-01-08T08:00:08Z,B,B1,Y,4"), at: 8)
+  screen.press("\r")
+  expect logged_holds() == ["B,B2,Z,120"]
+  expect screen.row_of("B").ends_with("will hold at Z") and screen.text().contains("Skipped 1")
+}
+
 test "a log with a hold past the far end under the trip before still opens" {
   holds = "2027-01-08T08:00:00Z,B,B1,Z,120\n2027-01-08T08:00:05Z,B,B2,Z,120\n"
   var screen = follow(to_far_end, holds: holds)
