@@ -1,6 +1,7 @@
 # Notes
 
 ## Open questions about the spec
+- **Should the first stop also refuse to go back to the trip that brought a bus?** Records there were to be treated as before. So if a record under the old trip comes after the one under the new, and isn't dated before the arrival, the bus goes back to its old trip until its next record. That can break rules 7 and 8.
 - **Where do the arrival records come from?** The spec gives no format. They are read from a CSV file that another system adds to. With no file, a simulated service makes them, for practice.
 - **Is "the limit for one trip" for each hold, or for all of a trip's holds together?** It's taken as the total, which is the safer reading. A trip is whatever the records give one trip id.
 - **Does a second aboard count the same as a second at a stop?** It does here. Many planners count waiting double, which would offer more holds.

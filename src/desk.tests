@@ -11,6 +11,7 @@ const stop_count = 6
 const calls_per_bus = 15
 
 type FarEnd = Size where 2 <= it <= 4
+type Lag = Int where 0 <= it <= 4
 type Delay = Int where 0 <= it < 100
 
 // How the feed reports a call at a stop that starts a trip.
@@ -76,6 +77,19 @@ fn reports(far_end: FarEnd, turns: [Turn]) -> List<Report> {
   found.sorted_by(report => report.arrival.time)
 }
 
+// Sends a copy of the record that's each of these many places back, in rotation, after each record.
+// The first stop's aren't copied, which is an open question in NOTES.md.
+fn with_repeats(originals: [Report], lags: [Lag]) -> List<Report> {
+  var found = List<Report>()
+  for position, report in originals {
+    found.push(report)
+    earlier = originals.get(position - lags[position % lags.size]) else continue
+    if earlier.call.stop != 0 { found.push(earlier) }
+  }
+
+  found
+}
+
 // Returns the call at which a bus serves a hold that it's given once it has made this one.
 fn serving_call(latest: Call, stop: Size, far_end: FarEnd) -> Call {
   call_of(latest.bus, latest.number + (stop - latest.stop).floor_mod(stop_count), far_end)
@@ -84,17 +98,20 @@ fn serving_call(latest: Call, stop: Size, far_end: FarEnd) -> Call {
 test "a hold is charged to the trip that serves it, and is shown until then" (
   far_end: FarEnd,
   turns: [Turn; 4],
+  lags: [Lag; 3],
   gives_from: Size,
 ) {
   io.save("feed.csv", as_csv([]))
   io.remove("holds.csv")
   var desk = Desk.for_live(line_to(far_end), Live.new("feed.csv", "holds.csv"), 0)
   var latest = Map<Text, Call>(), given = List<(Hold, Call)>()
-  all_reports = reports(far_end, turns)
+  all_reports = with_repeats(reports(far_end, turns), lags)
   for position, report in all_reports {
     io.append_lines("feed.csv", as_csv([report.arrival]).cut('\n').1 else "")
     desk.catch_up(report.arrival.time)
-    latest[report.call.bus] = report.call
+    if report.call.number >= (latest.get(report.call.bus)?.number else 0) {
+      latest[report.call.bus] = report.call
+    }
 
     for offer in desk.outlook.offers {
       hold = offer.hold
