@@ -37,6 +37,7 @@
 - A record waits until the clock reaches its time. The clock is shown at the UTC offset of the last record that was read.
 - A record is skipped, counted and reported if it's malformed, names an unknown stop, is older than its bus's latest, doesn't move its trip on, or is more than an hour behind the latest.
 - A bus that's waiting for its next trip says so before any other reason for having no offer. Any later record that's used ends the wait, even one further on under the old id, and holds are charged to that record's trip.
+- Once a bus has its new trip at the far end, a record there under the trip that brought it is skipped, whatever its time.
 - At the first stop, a record under the trip that brought the bus is skipped, and the one with the new trip is its arrival.
 - Stops that a bus didn't report are taken as served, unless it got past them in under half the usual running time, or had left service.
 - A bus leaves service once it's been silent for its run, the hold limit and ten minutes more. So a longer break in the feed is scored as a gap.

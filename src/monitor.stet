@@ -19,6 +19,7 @@ pub data Arrival { time: Time, bus: Name, trip: Name, stop: Size, aboard: Riders
 pub table Skip | message: Str {
   superseded   | "that bus has a later record"
   repeated     | "that trip has already reached that stop"
+  turned       | "that bus has already started its next trip"
   too_old      | "it's more than an hour old"
 }
 
@@ -69,7 +70,9 @@ pub fn Monitor.record(edit self, take arrival: Arrival) {
 
 fn Monitor.inbound_trip(self, arrival: Arrival) -> Name? {
   if not @route.is_far_end(arrival.stop) { return none }
-  @buses.get(arrival.bus)?.latest.trip
+  place = try @buses.get(arrival.bus)
+  if place.latest.stop == arrival.stop and place.inbound_trip is some(trip) { return trip }
+  place.latest.trip
 }
 
 // Returns whether a bus has reached a far end, and its next trip has yet to be reported.
@@ -79,9 +82,11 @@ pub fn Monitor.has_finished_trip(self, bus: Str) -> Bool {
 
 fn Monitor.reason_to_skip(self, arrival: Arrival) -> Skip? {
   if @span is some(span) and span.latest - arrival.time > service_break { return :too_old }
-  last = try @buses.get(arrival.bus)?.latest
+  place = try @buses.get(arrival.bus)
+  last = place.latest
   if arrival.time < last.time { return :superseded }
-  if arrival.trip == last.trip and arrival.stop <= last.stop { :repeated } else { none }
+  if arrival.trip == last.trip and arrival.stop <= last.stop { return :repeated }
+  if arrival.stop == last.stop and place.inbound_trip == arrival.trip { :turned } else { none }
 }
 
 // A stop with no record was most likely passed, and leaving it out would double a gap there. But a

@@ -59,6 +59,18 @@ test "a record that's skipped doesn't end the wait at the far end" {
   expect monitor.has_finished_trip("A")
 }
 
+test "a bus that has turned can't go back to the trip that brought it" {
+  way_out = [arrival(0, "A", 1), arrival(100, "A", 2)]
+  turns = [arrival(100, "A", 2, lap: 2), arrival(100, "A", 2, lap: 3)]
+
+  // It may have reported either stop or both, and its new trip may have been changed since.
+  (from, to) = each((0, 2), (0, 1), (1, 2))
+  records = way_out[from..to] + turns[..each(1, 2)]
+  var monitor = watching(out_and_back(), records)
+  expect monitor.record(arrival(each(100, 130), "A", 2)) fails :turned
+  expect monitor == watching(out_and_back(), records)
+}
+
 test "a trip is finished at the far end even if its bus had left service" {
   expect watching(out_and_back(), [arrival(0, "A", 1), arrival(900, "A", 2)]).has_finished_trip("A")
 }
