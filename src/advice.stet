@@ -34,14 +34,15 @@ pub fn Offer.gain(self) -> Int { @saved - @delay() }
 // An approved stop where a bus could be held soon, and the riders who would be aboard.
 pub data Chance { bus: Size, stop: Size, aboard: Size }
 
-// The offer is charged to its bus's own trip, the ledger would accept it, and its saving is the
-// difference between two forecasts.
+// The offer is charged to its bus's own trip, which isn't finished, the ledger would accept it, and
+// its saving is the difference between two forecasts.
 pub spec fn is_sound(offer: Offer, ledger: Ledger, situation: Situation) -> Bool {
   bus = situation.buses.get(offer.bus) else return false
   without = project(ledger.route, situation)
   held = project(ledger.route, situation.with_hold(offer.bus, offer.hold))
   offer.hold.bus == bus.name
     and offer.hold.trip == bus.trip
+    and not bus.has_finished_trip
     and ledger.refusal(offer.hold) is none
     and offer.saved == without.waiting - held.waiting
 }
@@ -84,6 +85,8 @@ fn weigh(
   chance: Chance,
   seconds: Int,
 ) -> Offer? {
+  proved require chance.bus < situation.buses.size
+    and not situation.buses[chance.bus].has_finished_trip
   proved require baseline.waiting == project(ledger.route, situation).waiting
   claim if result is some(offer) { is_sound(offer, ledger, situation) }
 
@@ -103,6 +106,9 @@ pub fn chances(
   baseline: Forecast,
   position: Size,
 ) -> List<Chance> {
+  claim every chance in result { chance.bus == position }
+  claim result.is_empty() or not situation.buses[position].has_finished_trip
+
   bus = situation.buses[position]
   if bus.has_finished_trip or bus.is_overdue(route) or bus.open_hold() is not none { return [] }
 

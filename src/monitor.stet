@@ -41,8 +41,34 @@ pub fn Monitor.new(take route: Route) -> Monitor {
   Monitor { visits: List.filled(route.stops.size, Visits.new()), route }
 }
 
+spec fn Monitor.is_same_day(self, time: Time) -> Bool {
+  span = @span else return true
+  time - span.latest <= service_break
+}
+
+// The record is at a later stop that starts a trip, under the id of its bus's previous record.
+spec fn Monitor.finishes_trip(self, arrival: Arrival) -> Bool {
+  arrival.stop != 0
+    and @route.stops.get(arrival.stop)?.starts_trip == true
+    and @is_same_day(arrival.time)
+    and @buses.get(arrival.bus)?.latest.trip == arrival.trip
+}
+
 pub fn Monitor.record(edit self, take arrival: Arrival) {
   require arrival.stop < @route.stops.size
+
+  // A record that's used gives its bus's trip, and says whether that's finished.
+  claim if succeeds {
+    @buses.get(old arrival.bus)?.latest.trip == old arrival.trip
+      and @has_finished_trip(old arrival.bus) == (old self).finishes_trip(old arrival)
+  }
+
+  // Nothing else changes that, until the day ends.
+  claim every bus: Text {
+    if (old self).is_same_day(old arrival.time) and (fails or bus != old arrival.bus) {
+      @buses.get(bus) == (old @buses).get(bus)
+    }
+  }
 
   if @span is some(span) and arrival.time - span.latest > service_break {
     self = Monitor.new(@route)

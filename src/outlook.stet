@@ -25,6 +25,7 @@ pub data Outlook {
 
 pub fn Outlook.of(monitor: Monitor, ledger: Ledger, now: Time) -> Outlook {
   claim every offer in result.offers { advice.is_sound(offer, ledger, result.situation) }
+  claim every offer in result.offers { not monitor.has_finished_trip(offer.hold.bus) }
 
   present = Situation.of(monitor, ledger, now)
   ahead = forecast.project(ledger.route, present)
