@@ -2,15 +2,10 @@
 
 ## Open questions about the spec
 - **Should the first stop also refuse to go back to the trip that brought a bus?** Records there were to be treated as before. So if a record under the old trip comes after the one under the new, and isn't dated before the arrival, the bus goes back to its old trip until its next record. That can break rules 7 and 8.
-- **Where do the arrival records come from?** The spec gives no format. They are read from a CSV file that another system adds to. With no file, a simulated service makes them, for practice.
-- **Is "the limit for one trip" for each hold, or for all of a trip's holds together?** It's taken as the total, which is the safer reading. A trip is whatever the records give one trip id.
-- **Does a second aboard count the same as a second at a stop?** It does here. Many planners count waiting double, which would offer more holds.
-- **How does a hold reach the driver?** The controller passes it on. The program only records it, and assumes that it's served. It can't be taken back, except by removing its line from the hold log.
-- **Do full buses matter?** The forecast assumes that everyone waiting can board, and that each stop is as busy all day.
 
 ## Rules that must always hold
 1. A bus is only ever held at an approved stop.
-2. The holds on one trip never add up to more than the limit.
+2. The holds on one trip never add up to more than the limit. A trip is whatever the records give one trip id.
 3. A hold is only offered when the waiting that it's predicted to save is more than the delay to the riders aboard.
 4. A gap is measured to the bus that really came before, whichever bus set out first, and in whatever order the records came in.
 5. A longer gap is projected to mean longer boarding, so a late bus is shown getting later.
@@ -22,7 +17,9 @@
 **Offers**
 - A hold is offered for a stop that the bus is boarding at, or is due at within four minutes on its present trip. So at a stop that starts a trip, it's only offered once the bus is there, under its new trip.
 - A hold starts when boarding ends. It's at least 30 seconds, unless the trip has less than that left.
-- The saving is the waiting at all stops over the next 30 minutes. The riders aboard are rounded up, and a tie isn't offered.
+- The saving is the waiting at all stops over the next 30 minutes. A second aboard counts the same as a second at a stop. The riders aboard are rounded up, and a tie isn't offered.
+- The forecast lets everyone who is waiting board, and takes each stop to be as busy all day.
+- The controller passes a hold on to the driver. The program only records it, and assumes that it's served. It can't be taken back, except by removing its line from the hold log.
 - A bus has one offer and one open hold at a time, and a trip is held at most once at a stop.
 - Each offer is weighed as if no other were given, and giving one works the others out again.
 - Either bus of a bunch may be offered a hold, since the other can pass it.
@@ -34,6 +31,7 @@
 - More than an hour with no record ends the day. The next record starts a new score, and each bus's next record counts as its first.
 
 **Records**
+- Records come from a CSV file that another system adds to, in the format that README.md gives. With no file, a simulated service makes them, for practice.
 - A record waits until the clock reaches its time. The clock is shown at the UTC offset of the last record that was read.
 - A record is skipped, counted and reported if it's malformed, names an unknown stop, is older than its bus's latest, doesn't move its trip on, or is more than an hour behind the latest.
 - A bus that's waiting for its next trip says so before any other reason for having no offer. Any later record that's used ends the wait, even one further on under the old id, and holds are charged to that record's trip.
