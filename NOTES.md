@@ -1,7 +1,7 @@
 # Notes
 
 ## Open questions about the spec
-- **Should the first stop also refuse to go back to the trip that brought a bus?** Records there were to be treated as before. So if a record under the old trip comes after the one under the new, and isn't dated before the arrival, the bus goes back to its old trip until its next record. That can break rules 7 and 8.
+None.
 
 ## Rules that must always hold
 1. A bus is only ever held at an approved stop.
@@ -35,7 +35,7 @@
 - A record waits until the clock reaches its time. The clock is shown at the UTC offset of the last record that was read.
 - A record is skipped, counted and reported if it's malformed, names an unknown stop, is older than its bus's latest, doesn't move its trip on, or is more than an hour behind the latest.
 - A bus that's waiting for its next trip says so before any other reason for having no offer. Any later record that's used ends the wait, even one further on under the old id, and holds are charged to that record's trip.
-- Once a bus has its new trip at the far end, a record there under the trip that brought it is skipped, whatever its time.
+- A record under a trip that its bus has just left is skipped if it's at the stop where the bus stands, whatever its time, or if it's dated no later than the bus's latest record. That goes for every stop. A later record at another stop can put the bus back on that trip, as when a wrong id is corrected.
 - At the first stop, a record under the trip that brought the bus is skipped, and the one with the new trip is its arrival.
 - Stops that a bus didn't report are taken as served, unless it got past them in under half the usual running time, or had left service.
 - A bus leaves service once it's been silent for its run, the hold limit and ten minutes more. So a longer break in the feed is scored as a gap.

@@ -78,13 +78,11 @@ fn reports(far_end: FarEnd, turns: [Turn]) -> List<Report> {
 }
 
 // Sends a copy of the record that's each of these many places back, in rotation, after each record.
-// The first stop's aren't copied, which is an open question in NOTES.md.
 fn with_repeats(originals: [Report], lags: [Lag]) -> List<Report> {
   var found = List<Report>()
   for position, report in originals {
     found.push(report)
-    earlier = originals.get(position - lags[position % lags.size]) else continue
-    if earlier.call.stop != 0 { found.push(earlier) }
+    if originals.get(position - lags[position % lags.size]) is some(earlier) { found.push(earlier) }
   }
 
   found

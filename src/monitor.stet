@@ -26,8 +26,21 @@ pub table Skip | message: Str {
 // The times of a service's first and latest records.
 pub data Span { first: Time, latest: Time }
 
-// A bus's latest record. If that's at a far end, `inbound_trip` is the trip that brought it there.
-data Place { latest: Arrival, inbound_trip: Name? }
+// What's known of one bus.
+data Place {
+  // Its latest record, with the time at which it reached that stop.
+  latest: Arrival,
+  // The latest time on any of its records, which is later than that if it turned as it stood there.
+  reported: Time,
+  has_finished_trip: Bool,
+  // The trips that it has left since it last moved on, including the one that brought it.
+  former_trips: List<Name>,
+}
+
+// A record at the same stop, or in the same second, may be an old one that has come again.
+fn Place.is_left_behind_by(self, arrival: Arrival) -> Bool {
+  arrival.stop != @latest.stop and arrival.time > @reported
+}
 
 pub type Monitor {
   pub readonly route: Route,
@@ -76,12 +89,11 @@ pub fn Monitor.record(edit self, take arrival: Arrival) {
 
   if @reason_to_skip(arrival) is some(reason) { fail reason }
 
-  inbound_trip = @inbound_trip(arrival)
-  previous = @buses.get(arrival.bus)
-  if previous?.latest is some(last) and @is_in_service(last, arrival.time) {
+  place = @place_after(arrival)
+  if @buses.get(arrival.bus)?.latest is some(last) and @is_in_service(last, arrival.time) {
     // A bus that starts a new trip where it stands hasn't come again.
     if last.stop == arrival.stop {
-      @buses[arrival.bus] = Place { latest: Arrival { ..arrival, time: last.time }, inbound_trip }
+      @buses[arrival.bus] = Place { ..place, latest: Arrival { ..arrival, time: last.time } }
       return
     }
 
@@ -91,19 +103,32 @@ pub fn Monitor.record(edit self, take arrival: Arrival) {
   @visits[arrival.stop].add(Visit { time: arrival.time, bus: arrival.bus })
   span = @span else Span { first: arrival.time, latest: arrival.time }
   @span = Span { first: min(span.first, arrival.time), latest: max(span.latest, arrival.time) }
-  @buses[arrival.bus] = Place { latest: arrival, inbound_trip }
+  @buses[arrival.bus] = place
 }
 
-fn Monitor.inbound_trip(self, arrival: Arrival) -> Name? {
-  if not @route.is_far_end(arrival.stop) { return none }
-  place = try @buses.get(arrival.bus)
-  if place.latest.stop == arrival.stop and place.inbound_trip is some(trip) { return trip }
-  place.latest.trip
+fn Monitor.place_after(self, arrival: Arrival) -> Place {
+  before = @buses.get(arrival.bus) else return Place {
+    latest: arrival,
+    reported: arrival.time,
+    has_finished_trip: false,
+    former_trips: [],
+  }
+
+  is_same_trip = arrival.trip == before.latest.trip
+  var former_trips = List<Name>()
+  if not before.is_left_behind_by(arrival) { former_trips.extend(before.former_trips) }
+  if not is_same_trip { former_trips.push(before.latest.trip) }
+  Place {
+    latest: arrival,
+    reported: max(before.reported, arrival.time),
+    has_finished_trip: is_same_trip and @route.is_far_end(arrival.stop),
+    former_trips,
+  }
 }
 
 // Returns whether a bus has reached a far end, and its next trip has yet to be reported.
 pub fn Monitor.has_finished_trip(self, bus: Str) -> Bool {
-  @buses.get(bus) is some(place) and place.inbound_trip == place.latest.trip
+  @buses.get(bus) is some(place) and place.has_finished_trip
 }
 
 fn Monitor.reason_to_skip(self, arrival: Arrival) -> Skip? {
@@ -112,7 +137,8 @@ fn Monitor.reason_to_skip(self, arrival: Arrival) -> Skip? {
   last = place.latest
   if arrival.time < last.time { return :superseded }
   if arrival.trip == last.trip and arrival.stop <= last.stop { return :repeated }
-  if arrival.stop == last.stop and place.inbound_trip == arrival.trip { :turned } else { none }
+  if place.is_left_behind_by(arrival) { return none }
+  if place.former_trips.has(arrival.trip) { :turned } else { none }
 }
 
 // A stop with no record was most likely passed, and leaving it out would double a gap there. But a

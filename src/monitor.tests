@@ -71,6 +71,33 @@ test "a bus that has turned can't go back to the trip that brought it" {
   expect monitor == watching(out_and_back(), records)
 }
 
+test "a bus can't go back to any trip that it had where it stands, whichever stop that is" {
+  stop = each(0, 1, 2)
+  records = [
+    arrival(0, "A", (stop + 3) % 4),
+    arrival(100, "A", stop, lap: 2),
+    arrival(110, "A", stop, lap: 3),
+    arrival(120, "A", stop, lap: 4),
+  ]
+
+  var monitor = watching(out_and_back(), records)
+  expect monitor.record(arrival(each(100, 130), "A", stop, lap: each(1..=3))) fails :turned
+  expect monitor == watching(out_and_back(), records)
+}
+
+test "a record that comes again is skipped, even if the feed gives several stops one time" {
+  records = [arrival(60, "A", 3), arrival(60, "A", 0, lap: 2), arrival(60, "A", 1, lap: 2)]
+  var monitor = watching(out_and_back(), records[..each(2, 3)])
+  expect monitor.record(records[0]) fails :turned
+  expect monitor.record(arrival(60, "A", 0)) fails :turned
+}
+
+test "a bus can go back to a trip at a later stop, as when its id is corrected" {
+  monitor =
+    watching(ring(), [arrival(0, "A", 1), arrival(100, "A", 2, lap: 2), arrival(200, "A", 3)])
+  expect monitor.buses_in_service(200)[0].trip == "A1"
+}
+
 test "a trip is finished at the far end even if its bus had left service" {
   expect watching(out_and_back(), [arrival(0, "A", 1), arrival(900, "A", 2)]).has_finished_trip("A")
 }

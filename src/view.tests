@@ -298,6 +298,29 @@ test "a hold stays when the old trip's record comes again after the turn" {
   expect screen.row_of("B").ends_with("will hold at Z") and screen.text().contains("Skipped 1")
 }
 
+test "a hold stays when the old trip's record comes again at the first stop" {
+  (old_trip, new_trip) = ("2027-01-08T08:00:00Z,B,B1,W,4", "2027-01-08T08:00:00Z,B,B2,W,4")
+  records: List<Text> = [
+    "2027-01-08T07:53:50Z,A,A1,X,4",
+    "2027-01-08T07:54:00Z,B,B1,X,4",
+    "2027-01-08T07:55:50Z,A,A1,Y,4",
+    "2027-01-08T07:56:00Z,B,B1,Y,4",
+    "2027-01-08T07:57:50Z,A,A1,Z,4",
+    "2027-01-08T07:58:00Z,B,B1,Z,4",
+    "2027-01-08T07:59:50Z,A,A2,W,4",
+    old_trip,
+    new_trip,
+  ]
+
+  var screen = follow(records, out_and_back(approved: ["X"]))
+  screen.press("\r")
+  expect logged_holds() == ["B,B2,X,120"]
+  screen.report(each(old_trip, "2027-01-08T08:00:08Z,B,B1,W,4"), at: 8)
+  screen.press("\r")
+  expect logged_holds() == ["B,B2,X,120"]
+  expect screen.row_of("B").ends_with("will hold at X") and screen.text().contains("Skipped 2")
+}
+
 test "a log with a hold past the far end under the trip before still opens" {
   holds = "2027-01-08T08:00:00Z,B,B1,Z,120\n2027-01-08T08:00:05Z,B,B2,Z,120\n"
   var screen = follow(to_far_end, holds: holds)
