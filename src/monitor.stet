@@ -67,21 +67,71 @@ spec fn Monitor.finishes_trip(self, arrival: Arrival) -> Bool {
     and @buses.get(arrival.bus)?.latest.trip == arrival.trip
 }
 
+// The bus has got at least as far as this record says.
+spec fn Monitor.has_passed(self, record: Arrival) -> Bool {
+  place = @buses.get(record.bus) else return false
+  is_on_the_way = record.trip == place.latest.trip and record.stop <= place.latest.stop
+  record.time <= place.reported
+    and (record.time < place.latest.time or is_on_the_way or place.former_trips.has(record.trip))
+}
+
+// The bus is at the record's stop, and has left the record's trip for another.
+spec fn Monitor.has_turned_from(self, record: Arrival) -> Bool {
+  @buses.get(record.bus) is some(place)
+    and place.latest.stop == record.stop
+    and place.former_trips.has(record.trip)
+}
+
+spec fn Monitor.is_newest(self, arrival: Arrival) -> Bool {
+  (if @span is some(span) { arrival.time >= span.latest })
+    and if @buses.get(arrival.bus) is some(place) {
+      arrival.time > max(place.reported, place.latest.time)
+    }
+}
+
+spec fn Monitor.moves_bus_on(self, arrival: Arrival) -> Bool {
+  last = @buses.get(arrival.bus)?.latest else return true
+  if arrival.trip == last.trip { arrival.stop > last.stop } else { arrival.stop != last.stop }
+}
+
 pub fn Monitor.record(edit self, take arrival: Arrival) {
   require arrival.stop < @route.stops.size
 
+  spec given = old arrival
+  spec is_same_day = (old self).is_same_day(given.time)
+  spec known = (old @buses).get(given.bus)
+
   // A record that's used gives its bus's trip, and says whether that's finished.
   claim if succeeds {
-    @buses.get(old arrival.bus)?.latest.trip == old arrival.trip
-      and @has_finished_trip(old arrival.bus) == (old self).finishes_trip(old arrival)
+    @buses.get(given.bus)?.latest.trip == given.trip
+      and @has_finished_trip(given.bus) == (old self).finishes_trip(given)
   }
 
   // Nothing else changes that, until the day ends.
   claim every bus: Text {
-    if (old self).is_same_day(old arrival.time) and (fails or bus != old arrival.bus) {
-      @buses.get(bus) == (old @buses).get(bus)
+    if is_same_day and (fails or bus != given.bus) { @buses.get(bus) == (old @buses).get(bus) }
+  }
+
+  // Together, these say that no record is used twice in a day, whatever comes between.
+  claim if succeeds { @has_passed(given) }
+  claim every earlier: Arrival {
+    if is_same_day and (old self).has_passed(earlier) { @has_passed(earlier) }
+  }
+
+  claim if is_same_day and (old self).has_passed(given) { fails }
+
+  // And these, that a bus can't go back to a trip at the stop where it left it for another.
+  claim every again: Arrival {
+    is_left_now = known?.latest.trip == again.trip and again.trip != given.trip
+    if succeeds and is_same_day and again.bus == given.bus and again.stop == given.stop {
+      if is_left_now or (old self).has_turned_from(again) { @has_turned_from(again) }
     }
   }
+
+  claim if is_same_day and (old self).has_turned_from(given) { fails }
+
+  // The day's newest record is always used if it takes its bus on to another stop.
+  claim if (old self).is_newest(given) and (old self).moves_bus_on(given) { succeeds }
 
   if @span is some(span) and arrival.time - span.latest > service_break {
     self = Monitor.new(@route)
