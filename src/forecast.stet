@@ -35,10 +35,48 @@ fn is_sooner(a: Approach, b: Approach) -> Bool {
   a.arrives < b.arrives or (a.arrives == b.arrives and a.bus < b.bus)
 }
 
+spec fn are_in_order(calls: [Call]) -> Bool {
+  every i in 0..calls.size, j in i..calls.size { calls[i].arrives <= calls[j].arrives }
+}
+
+// Returns who last served a stop, once these calls have been made.
+spec fn last_served(situation: Situation, calls: [Call], stop: Size) -> Served? {
+  last = calls.last() else return situation.served.get(stop)
+  if last.stop == stop { return Served { time: last.arrives, bus: last.bus } }
+  last_served(situation, calls[..calls.size - 1], stop)
+}
+
+spec fn has_true_gap(call: Call, situation: Situation, earlier: [Call]) -> Bool {
+  last_served(situation, earlier, call.stop) is some(last)
+    and identical(call.gap, call.arrives - last.time)
+    and call.leader == last.bus
+}
+
 pub fn project(route: Route, situation: Situation) -> Forecast {
+  // Each gap is to the bus that gets to that stop just before, whichever that is.
+  claim are_in_order(result.calls)
+  claim every i, call in result.calls { has_true_gap(call, situation, result.calls[..i]) }
+
+  // No call is in the past, and no gap is negative.
+  claim every call in result.calls { 0.0 <= call.arrives < horizon and call.gap >= 0.0 }
+
   var approaches = Heap.of(first_approaches(route, situation), is_sooner)
   var served = copy situation.served, calls = List<Call>(), waiting = 0.0
   while approaches.pop(is_sooner) is some(next) and next.arrives < horizon {
+    invariant is_heap(approaches.items(), is_sooner)
+    invariant every approach in approaches.items() { approach.arrives >= 0.0 }
+    invariant every approach in approaches.items(), call in calls {
+      call.arrives <= approach.arrives
+    }
+
+    invariant every approach in approaches.items(), each in served { each.time <= approach.arrives }
+    invariant every each in served { -1e19 <= each.time }
+    invariant served.size == situation.served.size
+    invariant every at, each in served { identical(last_served(situation, calls, at), some(each)) }
+    invariant are_in_order(calls)
+    invariant every i, call in calls { has_true_gap(call, situation, calls[..i]) }
+    invariant every call in calls { 0.0 <= call.arrives < horizon and call.gap >= 0.0 }
+
     stop = route.stops[next.stop]
     last = served[next.stop]
     gap = next.arrives - last.time
@@ -66,6 +104,11 @@ pub fn project(route: Route, situation: Situation) -> Forecast {
       is_on_this_trip: next.is_on_this_trip and not route.starts_trip(following),
     }
 
+    prove gap >= 0.0
+    prove boarders >= 0.0
+    prove held >= 0.0
+    prove route.dwell(boarders) >= 0.0
+    prove onward.arrives >= next.arrives
     approaches.push(onward, is_sooner)
   }
 
@@ -79,14 +122,16 @@ pub fn project(route: Route, situation: Situation) -> Forecast {
 
 // A bus that should have arrived already is taken to be arriving now.
 fn first_approaches(route: Route, situation: Situation) -> List<Approach> {
+  claim every approach in result { approach.arrives >= 0.0 }
+
   List.filled_by(situation.buses.size, position => {
     bus = situation.buses[position]
     stop = route.stop_after(bus.stop)
-    arrives = max(bus.due(route), 0.0)
+    due = bus.due(route)
     Approach {
       bus: position,
       stop,
-      arrives,
+      arrives: if due > 0.0 { due } else { 0.0 },
       aboard: bus.aboard,
       is_on_this_trip: not route.starts_trip(stop),
     }

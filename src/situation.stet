@@ -2,7 +2,7 @@
 // here. Times are in seconds from that moment, so those in the past are negative.
 import ./holds { Hold, Ledger }
 import ./monitor { Arrival, Monitor }
-import ./route { Name, Route }
+import ./route { Name, Route, Seconds }
 import ./visits { Gap, Time }
 
 // A bus that's later than this to its next stop may have broken down, or gone off the route.
@@ -21,11 +21,12 @@ pub data Bus {
   aboard: F64,
   // The holds that it's been given on this trip.
   holds: List<Hold>,
-}
+} where holds.all(hold => Seconds.of(hold.seconds) is not none)
 
 // When a stop was last served. `bus` is a position in `Situation.buses`, if that bus still runs.
 pub data Served { time: F64, bus: Size? }
 
+// No stop was last served in the future, or further back than a Time can say.
 pub data Situation {
   // In order of name.
   buses: List<Bus>,
@@ -33,7 +34,7 @@ pub data Situation {
   served: List<Served>,
   // A stop that no bus has been seen at, whose gap is therefore a guess.
   unseen_stop: Size?,
-}
+} where served.all(last => -1e19 <= last.time <= 0.0)
 
 pub fn Situation.of(monitor: Monitor, ledger: Ledger, now: Time) -> Situation {
   // Riders at a stop that has had no bus are taken to have gathered since the first record.
@@ -76,6 +77,8 @@ pub fn Situation.with_hold(self, bus: Size, hold: Hold) -> Situation {
 }
 
 pub fn Bus.held_at(self, stop: Size) -> F64 {
+  claim result >= 0.0
+
   F64(@holds.sum(hold => if hold.stop == stop { hold.seconds } else { 0 }))
 }
 
