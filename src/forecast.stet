@@ -2,8 +2,10 @@
 //
 // The calls are taken in order of time. So a gap is always to whichever bus gets to that stop
 // first, and overtaking needs no rule of its own.
+part forecast_spec
+
 import ./route { Route, Stop }
-import ./situation { Served, Situation }
+import ./situation { Bus, Served, Situation }
 
 // How many seconds a forecast looks ahead.
 pub const horizon = 1800.0
@@ -35,82 +37,57 @@ fn is_sooner(a: Approach, b: Approach) -> Bool {
   a.arrives < b.arrives or (a.arrives == b.arrives and a.bus < b.bus)
 }
 
-spec fn are_in_order(calls: [Call]) -> Bool {
-  every i in 0..calls.size, j in i..calls.size { calls[i].arrives <= calls[j].arrives }
-}
-
-// Returns who last served a stop, once these calls have been made.
-spec fn last_served(situation: Situation, calls: [Call], stop: Size) -> Served? {
-  last = calls.last() else return situation.served.get(stop)
-  if last.stop == stop { return Served { time: last.arrives, bus: last.bus } }
-  last_served(situation, calls[..calls.size - 1], stop)
-}
-
-spec fn has_true_gap(call: Call, situation: Situation, earlier: [Call]) -> Bool {
-  last_served(situation, earlier, call.stop) is some(last)
-    and identical(call.gap, call.arrives - last.time)
-    and call.leader == last.bus
-}
-
 pub fn project(route: Route, situation: Situation) -> Forecast {
   // Each gap is to the bus that gets to that stop just before, whichever that is.
   claim are_in_order(result.calls)
   claim every i, call in result.calls { has_true_gap(call, situation, result.calls[..i]) }
 
+  // Each call's time and load follow from that bus's call before, and none is left out.
+  claim every i, call in result.calls { follows_on(call, route, situation, result.calls[..i]) }
+  claim every bus in 0..situation.buses.size {
+    approach_of(bus, route, situation, result.calls) is some(next) and next.arrives >= horizon
+  }
+
   // No call is in the past, and no gap is negative.
   claim every call in result.calls { 0.0 <= call.arrives < horizon and call.gap >= 0.0 }
 
-  var approaches = Heap.of(first_approaches(route, situation), is_sooner)
+  first = first_approaches(route, situation)
+  spec in_bus_order = first
+  var approaches = Heap.of(first, is_sooner)
   var served = copy situation.served, calls = List<Call>(), waiting = 0.0
-  while approaches.pop(is_sooner) is some(next) and next.arrives < horizon {
+  proof queue_starts(approaches.items(), in_bus_order, route, situation)
+  while approaches.peek() is some(next) and next.arrives < horizon {
     invariant is_heap(approaches.items(), is_sooner)
+    invariant is_queue(approaches.items(), route, situation, calls)
     invariant every approach in approaches.items() { approach.arrives >= 0.0 }
     invariant every approach in approaches.items(), call in calls {
       call.arrives <= approach.arrives
     }
 
-    invariant every approach in approaches.items(), each in served { each.time <= approach.arrives }
-    invariant every each in served { -1e19 <= each.time }
+    invariant every approach in approaches.items(), last in served { last.time <= approach.arrives }
+    invariant every last in served { -1e19 <= last.time }
     invariant served.size == situation.served.size
-    invariant every at, each in served { identical(last_served(situation, calls, at), some(each)) }
+    invariant every at, last in served { identical(last_served(situation, calls, at), some(last)) }
     invariant are_in_order(calls)
     invariant every i, call in calls { has_true_gap(call, situation, calls[..i]) }
+    invariant every i, call in calls { follows_on(call, route, situation, calls[..i]) }
     invariant every call in calls { 0.0 <= call.arrives < horizon and call.gap >= 0.0 }
 
-    stop = route.stops[next.stop]
-    last = served[next.stop]
-    gap = next.arrives - last.time
-    boarders = stop.gathered(gap)
-    aboard = stop.staying(next.aboard) + boarders
-    waiting += waiting_between(stop, last.time, next.arrives)
-    served[next.stop] = Served { time: next.arrives, bus: next.bus }
-    calls.push(Call {
-      bus: next.bus,
-      stop: next.stop,
-      arrives: next.arrives,
-      gap,
-      leader: last.bus,
-      aboard,
-      is_on_this_trip: next.is_on_this_trip,
-    })
-
-    held = if next.is_on_this_trip { situation.buses[next.bus].held_at(next.stop) } else { 0.0 }
-    following = route.stop_after(next.stop)
-    onward = Approach {
-      bus: next.bus,
-      stop: following,
-      arrives: next.arrives + route.dwell(boarders) + held + F64(stop.run_seconds),
-      aboard,
-      is_on_this_trip: next.is_on_this_trip and not route.starts_trip(following),
-    }
-
-    prove gap >= 0.0
-    prove boarders >= 0.0
-    prove held >= 0.0
-    prove route.dwell(boarders) >= 0.0
-    prove onward.arrives >= next.arrives
-    approaches.push(onward, is_sooner)
+    spec queue = approaches.items()
+    spec earlier = calls
+    call = call_at(route, next, served[next.stop])
+    prove identical(approach_of(call.bus, route, situation, calls), some(next))
+    prove follows_on(call, route, situation, calls)
+    waiting += waiting_between(route.stops[call.stop], served[call.stop].time, call.arrives)
+    served[call.stop] = Served { time: call.arrives, bus: call.bus }
+    calls.push(call)
+    onward = onward_from(route, situation.buses[call.bus], call)
+    approaches.replace_first(onward, is_sooner)
+    proof queue_moves_on(queue, approaches.items(), route, situation, earlier, call, onward)
   }
+
+  proof heap_root_is_minimum(approaches.items(), is_sooner)
+  proof queue_ends(approaches.items(), route, situation, calls)
 
   // Without those who are still waiting at the horizon, delaying a bus past it would look free.
   for position, stop in route.stops {
@@ -120,9 +97,45 @@ pub fn project(route: Route, situation: Situation) -> Forecast {
   Forecast { calls, waiting: waiting.round().to_int() else panic("a route's numbers are bounded") }
 }
 
+fn call_at(route: Route, approach: Approach, last: Served) -> Call {
+  stop = route.stops[approach.stop]
+  gap = approach.arrives - last.time
+  Call {
+    bus: approach.bus,
+    stop: approach.stop,
+    arrives: approach.arrives,
+    gap,
+    leader: last.bus,
+    aboard: stop.staying(approach.aboard) + stop.gathered(gap),
+    is_on_this_trip: approach.is_on_this_trip,
+  }
+}
+
+fn onward_from(route: Route, bus: Bus, call: Call) -> Approach {
+  proved require 0.0 <= call.arrives < horizon and 0.0 <= call.gap <= 2e19
+  claim identical(approach_after(route, bus, call), some(result)) and result.bus == call.bus
+  claim result.arrives >= call.arrives
+
+  stop = route.stops[call.stop]
+  dwell = route.dwell(stop.gathered(call.gap))
+  prove dwell >= 0.0
+  held = if call.is_on_this_trip { bus.held_at(call.stop) } else { 0.0 }
+  following = route.stop_after(call.stop)
+  Approach {
+    bus: call.bus,
+    stop: following,
+    arrives: call.arrives + dwell + held + F64(stop.run_seconds),
+    aboard: call.aboard,
+    is_on_this_trip: call.is_on_this_trip and not route.starts_trip(following),
+  }
+}
+
 // A bus that should have arrived already is taken to be arriving now.
 fn first_approaches(route: Route, situation: Situation) -> List<Approach> {
   claim every approach in result { approach.arrives >= 0.0 }
+  claim result.size == situation.buses.size and every i, approach in result {
+    approach.bus == i and identical(first_approach(route, situation.buses[i], i), some(approach))
+  }
 
   List.filled_by(situation.buses.size, position => {
     bus = situation.buses[position]
