@@ -4,7 +4,7 @@
 // first, and overtaking needs no rule of its own.
 part forecast_spec
 
-import ./route { Route, Stop }
+import ./route { Route, Stop, each_extra_rider_adds_the_boarding_time }
 import ./situation { Bus, Served, Situation }
 
 // How many seconds a forecast looks ahead.
@@ -159,3 +159,19 @@ fn waiting_between(stop: Stop, last_bus: F64, next_bus: F64) -> F64 {
 }
 
 pub fn Forecast.calls_of(self, bus: Size) -> List<Call> { @calls.filter(call => call.bus == bus) }
+
+// Of two calls that differ only in their gaps, the one with the longer gap reaches the next stop
+// later, unless nobody boards or boarding takes next to no time.
+pub proof fn a_late_bus_gets_later(route: Route, bus: Bus, call: Call, longer: F64) {
+  require call.stop < route.stops.size and 0.0 <= call.arrives < horizon
+  require 0.0 <= call.gap and call.gap + 1.0 <= longer <= 86_400.0
+  require route.stops[call.stop].riders_per_hour > 0 and route.boarding_seconds >= 0.1
+  require bus.held_at(call.stop) <= 3600.0
+
+  claim onward_from(route, bus, call).arrives
+    < onward_from(route, bus, Call { ..call, gap: longer }).arrives
+
+  spec stop = route.stops[call.stop]
+  each_extra_rider_adds_the_boarding_time(route, stop, call.gap, longer)
+  prove route.dwell(stop.gathered(longer)) - route.dwell(stop.gathered(call.gap)) >= 1e-5
+}

@@ -67,3 +67,41 @@ pub fn Stop.gathered(self, gap: F64) -> F64 { F64(@riders_per_hour) * gap / 3600
 
 // Returns how many of the riders who arrive aboard are expected to stay on.
 pub fn Stop.staying(self, aboard: F64) -> F64 { aboard * F64(100 - @alighting_percent) / 100.0 }
+
+// The forecast and its claims share the three functions above, so these pin them down, for gaps of
+// up to a day.
+
+pub proof fn riders_gather_at_the_stops_rate(stop: Stop, gap: F64) {
+  require 0.0 <= gap <= 86_400.0
+  claim (stop.gathered(gap) * 3600.0 - F64(stop.riders_per_hour) * gap).abs() <= 0.001
+}
+
+pub proof fn only_the_stops_share_gets_off(stop: Stop, aboard: F64) {
+  require 0.0 <= aboard <= 1e9
+  claim ((aboard - stop.staying(aboard)) * 100.0 - aboard * F64(stop.alighting_percent)).abs()
+    <= 0.001
+}
+
+pub proof fn a_longer_gap_never_boards_faster(route: Route, stop: Stop, short: F64, long: F64) {
+  require 0.0 <= short <= long <= 86_400.0
+  claim route.dwell(stop.gathered(short)) <= route.dwell(stop.gathered(long))
+}
+
+pub proof fn a_longer_gap_boards_longer(route: Route, stop: Stop, short: F64, long: F64) {
+  require 0.0 <= short, short + 1.0 <= long <= 86_400.0
+  require stop.riders_per_hour > 0 and route.boarding_seconds >= 0.1
+  claim route.dwell(stop.gathered(short)) < route.dwell(stop.gathered(long))
+}
+
+pub proof fn each_extra_rider_adds_the_boarding_time(
+  route: Route,
+  stop: Stop,
+  short: F64,
+  long: F64,
+) {
+  require 0.0 <= short <= long <= 86_400.0
+
+  spec extra = route.dwell(stop.gathered(long)) - route.dwell(stop.gathered(short))
+  spec extra_riders = F64(stop.riders_per_hour) * (long - short) / 3600.0
+  claim (extra - extra_riders * route.boarding_seconds).abs() <= 1e-6
+}
