@@ -29,6 +29,8 @@ pub type Desk {
 }
   // No offer on the screen is left over from before a hold was given.
   claim every offer in @outlook.offers { advice.is_sound(offer, @ledger, @outlook.situation) }
+  // The buses and their holds are those of the latest records and the ledger.
+  claim @outlook.situation.is_true_to(@monitor, @ledger, @now)
 
 fn Desk.new(take source: Source, take ledger: Ledger, now: Time) -> Desk {
   monitor = Monitor.new(ledger.route)

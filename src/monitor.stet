@@ -49,6 +49,8 @@ pub type Monitor {
   pub readonly visits: List<Visits>,
   pub readonly span: Span? = none,
 }
+  claim @visits.size == @route.stops.size
+  claim every bus, place in @buses { place.latest.bus == bus }
 
 pub fn Monitor.new(take route: Route) -> Monitor {
   Monitor { visits: List.filled(route.stops.size, Visits.new()), route }
@@ -94,6 +96,12 @@ spec fn Monitor.moves_bus_on(self, arrival: Arrival) -> Bool {
   if arrival.trip == last.trip { arrival.stop > last.stop } else { arrival.stop != last.stop }
 }
 
+spec fn keeps_visits(before: [Visits], after: [Visits]) -> Bool {
+  before.size == after.size and every stop in 0..before.size {
+    every visit in before[stop].all { after[stop].all.has(visit) }
+  }
+}
+
 pub fn Monitor.record(edit self, take arrival: Arrival) {
   require arrival.stop < @route.stops.size
 
@@ -132,6 +140,14 @@ pub fn Monitor.record(edit self, take arrival: Arrival) {
 
   // The day's newest record is always used if it takes its bus on to another stop.
   claim if (old self).is_newest(given) and (old self).moves_bus_on(given) { succeeds }
+
+  // A bus that comes to a stop is among its visits for the rest of the day.
+  claim if succeeds and known?.latest.stop != given.stop {
+    @visits[given.stop].all.has(Visit { time: given.time, bus: given.bus })
+  }
+
+  claim if is_same_day { keeps_visits(old @visits, @visits) }
+  claim identical(@route, old @route)
 
   if @span is some(span) and arrival.time - span.latest > service_break {
     self = Monitor.new(@route)
@@ -194,6 +210,8 @@ fn Monitor.reason_to_skip(self, arrival: Arrival) -> Skip? {
 // A stop with no record was most likely passed, and leaving it out would double a gap there. But a
 // bus that came in under half the usual time took a shortcut, and served none of them.
 fn Monitor.fill_in_missed_stops(edit self, from: Arrival, to: Arrival) {
+  claim keeps_visits(old @visits, @visits)
+
   var missed = List<(Size, Int)>(), usual = 0, stop = from.stop
   while stop != to.stop {
     if stop != from.stop { missed.push((stop, usual)) }
@@ -204,6 +222,8 @@ fn Monitor.fill_in_missed_stops(edit self, from: Arrival, to: Arrival) {
   elapsed = to.time - from.time
   if 2 * elapsed < usual { return }
   for (position, usual_so_far) in missed {
+    invariant keeps_visits(old @visits, @visits)
+
     @visits[position].add(Visit { time: from.time + elapsed * usual_so_far / usual, bus: to.bus })
   }
 }
@@ -212,8 +232,20 @@ fn Monitor.is_in_service(self, last: Arrival, now: Time) -> Bool {
   now - last.time <= @route.stops[last.stop].run_seconds + @route.hold_limit_seconds + patience
 }
 
+// Returns a bus's latest record, if it's still running.
+pub spec fn Monitor.running(self, bus: Str, now: Time) -> Arrival? {
+  last = try @buses.get(bus)?.latest
+  stop = try @route.stops.get(last.stop)
+  if now - last.time <= stop.run_seconds + @route.hold_limit_seconds + 600 { last } else { none }
+}
+
 // Returns the latest record of each bus that's still running.
 pub fn Monitor.buses_in_service(self, now: Time) -> List<Arrival> {
+  claim every last in result { @running(last.bus, now) == last }
+  claim every bus: Text {
+    if @running(bus, now) is some(last) { last.bus == bus and result.has(last) }
+  }
+
   @buses.map((_, place) => place.latest).filter(last => @is_in_service(last, now))
 }
 

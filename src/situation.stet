@@ -36,7 +36,44 @@ pub data Situation {
   unseen_stop: Size?,
 } where served.all(last => -1e19 <= last.time <= 0.0)
 
+// The bus is where its latest record put it, and boards the riders who gathered in its gap there.
+spec fn Bus.follows_from(self, last: Arrival, monitor: Monitor, now: Time) -> Bool {
+  stop = monitor.route.stops.get(last.stop) else return false
+  @name == last.bus
+    and @trip == last.trip
+    and @stop == last.stop
+    and @has_finished_trip == monitor.has_finished_trip(last.bus)
+    and @gap == monitor.visits[last.stop].latest_gap(last.bus)
+    and if @gap is some(gap) {
+      boarders = stop.gathered(F64(gap.seconds))
+      identical(@ready, F64(last.time - now) + monitor.route.dwell(boarders))
+        and identical(@aboard, stop.staying(F64(last.aboard)) + boarders)
+    }
+}
+
+// The situation has each bus that's running and no other, with the holds on its trip.
+pub spec fn Situation.is_true_to(self, monitor: Monitor, ledger: Ledger, now: Time) -> Bool {
+  opaque
+  (every bus in @buses {
+    monitor.running(bus.name, now) is some(last)
+      and bus.follows_from(last, monitor, now)
+      and bus.holds == ledger.holds.filter(hold => hold.bus == bus.name and hold.trip == bus.trip)
+  })
+    and (every name: Text {
+      if monitor.running(name, now) is not none {
+        any bus in @buses { bus.name == name }
+      }
+    })
+    and @served.size == monitor.visits.size
+    and every stop, visits in monitor.visits {
+      if visits.all.last() is some(last) { identical(@served[stop].time, F64(last.time - now)) }
+    }
+}
+
 pub fn Situation.of(monitor: Monitor, ledger: Ledger, now: Time) -> Situation {
+  claim result.is_true_to(monitor, ledger, now)
+  claim (result.unseen_stop is none) == every visits in monitor.visits { visits.all.size > 0 }
+
   // Riders at a stop that has had no bus are taken to have gathered since the first record.
   began = monitor.span?.first else now
   running = monitor.buses_in_service(now).sorted_by(last => last.bus[..])
@@ -54,6 +91,10 @@ pub fn Situation.of(monitor: Monitor, ledger: Ledger, now: Time) -> Situation {
 
 // A record only says when a bus pulled in, so its boarding is worked out from the gap before it.
 fn estimate(monitor: Monitor, ledger: Ledger, last: Arrival, began: Time, now: Time) -> Bus {
+  claim result.follows_from(last, monitor, now)
+  claim result.holds
+    == ledger.holds.filter(hold => hold.bus == result.name and hold.trip == result.trip)
+
   stop = monitor.route.stops[last.stop]
   gap = monitor.visits[last.stop].latest_gap(last.bus)
   boarders = stop.gathered(F64(gap?.seconds else (last.time - began)))
@@ -71,6 +112,11 @@ fn estimate(monitor: Monitor, ledger: Ledger, last: Arrival, began: Time, now: T
 
 // Returns the situation as it would be if this bus were given one more hold.
 pub fn Situation.with_hold(self, bus: Size, hold: Hold) -> Situation {
+  claim identical(result, Situation { ..self, buses: result.buses })
+  claim identical(result.buses, @buses.with_item_at(bus, result.buses[bus]))
+  claim identical(result.buses[bus], Bus { ..@buses[bus], holds: result.buses[bus].holds })
+  claim result.buses[bus].holds == @buses[bus].holds + [hold]
+
   var changed = copy self
   changed.buses[bus].holds.push(hold)
   changed

@@ -47,6 +47,16 @@ pub fn Visits.gap_before(self, position: Size) -> Int {
 
 // Returns the gap before this bus's latest visit, or none if no bus had come before it.
 pub fn Visits.latest_gap(self, bus: Str) -> Gap? {
+  claim (result is none) == every position in 1..@all.size { @all[position].bus != bus }
+  claim every position in 1..@all.size {
+    visit = @all[position]
+    if visit.bus == bus and every later in position + 1..@all.size { @all[later].bus != bus } {
+      result is some(gap)
+        and gap.seconds == visit.time - @all[position - 1].time
+        and gap.leader == @all[position - 1].bus
+    }
+  }
+
   position = try @all.find_last_where(visit => visit.bus == bus)
   if position == 0 { return none }
   Gap { seconds: @gap_before(position), leader: @all[position - 1].bus }
