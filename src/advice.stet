@@ -1,6 +1,6 @@
 // Decides which holds to offer. Each candidate is tried in a projection of its own, and the waiting
 // that it saves is weighed against the delay to the riders aboard.
-import ./forecast { Forecast, project }
+import ./forecast { Forecast, is_ahead_on_trip, project }
 import ./holds { Hold, Ledger }
 import ./route { Route }
 import ./situation { Situation }
@@ -34,16 +34,43 @@ pub fn Offer.gain(self) -> Int { @saved - @delay() }
 // An approved stop where a bus could be held soon, and the riders who would be aboard.
 pub data Chance { bus: Size, stop: Size, aboard: Size }
 
-// The offer is charged to its bus's own trip, which isn't finished, the ledger would accept it, and
-// its saving is the difference between two forecasts.
+// The bus is free to be held. It's boarding at that stop, or is forecast to get there within four
+// minutes on its present trip, and `aboard` is the riders whom it would leave with, rounded up.
+spec fn is_chance(chance: Chance, route: Route, situation: Situation, baseline: Forecast) -> Bool {
+  opaque
+  bus = situation.buses.get(chance.bus) else return false
+  is_free = not bus.has_finished_trip and not bus.due(route) < -120.0 and every hold in bus.holds {
+    hold.stop < bus.stop or (hold.stop == bus.stop and not bus.leaves() > 0.0)
+  }
+
+  is_there =
+    chance.stop == bus.stop and bus.ready > 0.0 and bus.aboard.ceil().to_int() == chance.aboard
+  is_due = any call in baseline.calls {
+    call.bus == chance.bus
+      and call.stop == chance.stop
+      and call.is_on_this_trip
+      and call.arrives <= 240.0
+      and call.aboard.ceil().to_int() == chance.aboard
+  }
+
+  is_free and route.stops.get(chance.stop)?.is_approved == true and (is_there or is_due)
+}
+
+// The offer is charged to its bus's own trip, which isn't finished and takes in that stop, and the
+// ledger would accept it. Its riders are the forecast's, and its saving is the difference between
+// two forecasts.
 pub spec fn is_sound(offer: Offer, ledger: Ledger, situation: Situation) -> Bool {
   bus = situation.buses.get(offer.bus) else return false
+  aboard = Size.of(offer.aboard) else return false
+  stop = offer.hold.stop
   without = project(ledger.route, situation)
   held = project(ledger.route, situation.with_hold(offer.bus, offer.hold))
   offer.hold.bus == bus.name
     and offer.hold.trip == bus.trip
     and not bus.has_finished_trip
+    and (stop == bus.stop or is_ahead_on_trip(ledger.route, situation, offer.bus, stop))
     and ledger.refusal(offer.hold) is none
+    and is_chance(Chance { bus: offer.bus, stop, aboard }, ledger.route, situation, without)
     and offer.saved == without.waiting - held.waiting
 }
 
@@ -62,8 +89,14 @@ pub fn offers(ledger: Ledger, situation: Situation) -> List<Offer> {
   found.sorted_by(offer => -offer.gain())
 }
 
+spec fn is_baseline(baseline: Forecast, route: Route, situation: Situation) -> Bool {
+  identical(baseline, project(route, situation)) and every call in baseline.calls {
+    if call.is_on_this_trip { is_ahead_on_trip(route, situation, call.bus, call.stop) }
+  }
+}
+
 fn best_offer(ledger: Ledger, situation: Situation, baseline: Forecast, bus: Size) -> Offer? {
-  proved require baseline.waiting == project(ledger.route, situation).waiting
+  proved require is_baseline(baseline, ledger.route, situation)
   claim if result is some(offer) { is_sound(offer, ledger, situation) }
 
   var best: Offer? = none
@@ -85,9 +118,8 @@ fn weigh(
   chance: Chance,
   seconds: Int,
 ) -> Offer? {
-  proved require chance.bus < situation.buses.size
-    and not situation.buses[chance.bus].has_finished_trip
-  proved require baseline.waiting == project(ledger.route, situation).waiting
+  proved require is_chance(chance, ledger.route, situation, baseline)
+  proved require is_baseline(baseline, ledger.route, situation)
   claim if result is some(offer) { is_sound(offer, ledger, situation) }
 
   bus = situation.buses[chance.bus]
@@ -106,8 +138,9 @@ pub fn chances(
   baseline: Forecast,
   position: Size,
 ) -> List<Chance> {
-  claim every chance in result { chance.bus == position }
-  claim result.is_empty() or not situation.buses[position].has_finished_trip
+  claim every chance in result {
+    chance.bus == position and is_chance(chance, route, situation, baseline)
+  }
 
   bus = situation.buses[position]
   if bus.has_finished_trip or bus.is_overdue(route) or bus.open_hold() is not none { return [] }
@@ -117,9 +150,10 @@ pub fn chances(
     found.push(Chance { bus: position, stop: bus.stop, aboard: whole(bus.aboard) })
   }
 
-  for call in baseline.calls_of(position) {
-    if not call.is_on_this_trip or call.arrives > notice { break }
-    found.push(Chance { bus: position, stop: call.stop, aboard: whole(call.aboard) })
+  for call in baseline.calls {
+    if call.bus == position and call.is_on_this_trip and call.arrives <= notice {
+      found.push(Chance { bus: position, stop: call.stop, aboard: whole(call.aboard) })
+    }
   }
 
   found.filter(chance => route.stops[chance.stop].is_approved)

@@ -48,6 +48,11 @@ pub fn project(route: Route, situation: Situation) -> Forecast {
     approach_of(bus, route, situation, result.calls) is some(next) and next.arrives >= horizon
   }
 
+  // A call on a bus's present trip comes before any stop where another trip would start.
+  claim every call in result.calls {
+    if call.is_on_this_trip { is_ahead_on_trip(route, situation, call.bus, call.stop) }
+  }
+
   // No call is in the past, and no gap is negative.
   claim every call in result.calls { 0.0 <= call.arrives < horizon and call.gap >= 0.0 }
 
@@ -68,6 +73,16 @@ pub fn project(route: Route, situation: Situation) -> Forecast {
     invariant every last in served { -1e19 <= last.time }
     invariant served.size == situation.served.size
     invariant every at, last in served { identical(last_served(situation, calls, at), some(last)) }
+    invariant every approach in approaches.items() {
+      if approach.is_on_this_trip {
+        is_ahead_on_trip(route, situation, approach.bus, approach.stop)
+      }
+    }
+
+    invariant every call in calls {
+      if call.is_on_this_trip { is_ahead_on_trip(route, situation, call.bus, call.stop) }
+    }
+
     invariant are_in_order(calls)
     invariant every i, call in calls { has_true_gap(call, situation, calls[..i]) }
     invariant every i, call in calls { follows_on(call, route, situation, calls[..i]) }

@@ -73,6 +73,17 @@ spec fn follows_on(call: Call, route: Route, situation: Situation, earlier: [Cal
     and call.is_on_this_trip == approach.is_on_this_trip
 }
 
+pub spec fn is_ahead_on_trip(
+  route: Route,
+  situation: Situation,
+  position: Size,
+  stop: Size,
+) -> Bool {
+  bus = situation.buses.get(position) else return false
+  bus.stop < stop < route.stops.size
+    and every between in bus.stop + 1..stop + 1 { not route.stops[between].starts_trip }
+}
+
 spec fn count_for(queue: [Approach], bus: Int) -> Int {
   queue.count(approach => approach.bus == bus)
 }
