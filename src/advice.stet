@@ -1,5 +1,7 @@
 // Decides which holds to offer. Each candidate is tried in a projection of its own, and the waiting
 // that it saves is weighed against the delay to the riders aboard.
+part advice_spec
+
 import ./forecast { Forecast, is_ahead_on_trip, project }
 import ./holds { Hold, Ledger }
 import ./route { Route }
@@ -34,74 +36,50 @@ pub fn Offer.gain(self) -> Int { @saved - @delay() }
 // An approved stop where a bus could be held soon, and the riders who would be aboard.
 pub data Chance { bus: Size, stop: Size, aboard: Size }
 
-// The bus is free to be held. It's boarding at that stop, or is forecast to get there within four
-// minutes on its present trip, and `aboard` is the riders whom it would leave with, rounded up.
-spec fn is_chance(chance: Chance, route: Route, situation: Situation, baseline: Forecast) -> Bool {
-  opaque
-  bus = situation.buses.get(chance.bus) else return false
-  is_free = not bus.has_finished_trip and not bus.due(route) < -120.0 and every hold in bus.holds {
-    hold.stop < bus.stop or (hold.stop == bus.stop and not bus.leaves() > 0.0)
-  }
-
-  is_there =
-    chance.stop == bus.stop and bus.ready > 0.0 and bus.aboard.ceil().to_int() == chance.aboard
-  is_due = any call in baseline.calls {
-    call.bus == chance.bus
-      and call.stop == chance.stop
-      and call.is_on_this_trip
-      and call.arrives <= 240.0
-      and call.aboard.ceil().to_int() == chance.aboard
-  }
-
-  is_free and route.stops.get(chance.stop)?.is_approved == true and (is_there or is_due)
-}
-
-// The offer is charged to its bus's own trip, which isn't finished and takes in that stop, and the
-// ledger would accept it. Its riders are the forecast's, and its saving is the difference between
-// two forecasts.
-pub spec fn is_sound(offer: Offer, ledger: Ledger, situation: Situation) -> Bool {
-  bus = situation.buses.get(offer.bus) else return false
-  aboard = Size.of(offer.aboard) else return false
-  stop = offer.hold.stop
-  without = project(ledger.route, situation)
-  held = project(ledger.route, situation.with_hold(offer.bus, offer.hold))
-  offer.hold.bus == bus.name
-    and offer.hold.trip == bus.trip
-    and not bus.has_finished_trip
-    and (stop == bus.stop or is_ahead_on_trip(ledger.route, situation, offer.bus, stop))
-    and ledger.refusal(offer.hold) is none
-    and is_chance(Chance { bus: offer.bus, stop, aboard }, ledger.route, situation, without)
-    and offer.saved == without.waiting - held.waiting
-}
-
 // Returns the best hold for each bus that's worth holding, with the greatest gain first. Each is
 // weighed as if none of the others were given.
 pub fn offers(ledger: Ledger, situation: Situation) -> List<Offer> {
   claim every offer in result { is_sound(offer, ledger, situation) }
+  claim misses_nothing(result, ledger, situation)
 
   if situation.unseen_stop is not none { return [] }
   baseline = project(ledger.route, situation)
   var found = List<Offer>()
   for bus in 0..situation.buses.size {
+    invariant every done in 0..bus {
+      is_unbeaten(0, done, ledger, situation) or any offer in found {
+        offer.bus == done and is_unbeaten(gain_in(offer), done, ledger, situation)
+      }
+    }
+
     if best_offer(ledger, situation, baseline, bus) is some(offer) { found.push(offer) }
   }
 
   found.sorted_by(offer => -offer.gain())
 }
 
-spec fn is_baseline(baseline: Forecast, route: Route, situation: Situation) -> Bool {
-  identical(baseline, project(route, situation)) and every call in baseline.calls {
-    if call.is_on_this_trip { is_ahead_on_trip(route, situation, call.bus, call.stop) }
-  }
-}
-
 fn best_offer(ledger: Ledger, situation: Situation, baseline: Forecast, bus: Size) -> Offer? {
   proved require is_baseline(baseline, ledger.route, situation)
-  claim if result is some(offer) { is_sound(offer, ledger, situation) }
+  claim if result is some(offer) { offer.bus == bus and is_sound(offer, ledger, situation) }
+  claim is_unbeaten(gain_in(result), bus, ledger, situation)
 
+  candidates = chances(ledger.route, situation, baseline, bus)
+  tried = lengths(ledger.allowance(situation.buses[bus].trip))
   var best: Offer? = none
-  for chance in chances(ledger.route, situation, baseline, bus) {
-    for seconds in lengths(ledger.allowance(situation.buses[bus].trip)) {
+  for i, chance in candidates {
+    invariant if best is some(offer) { offer.bus == bus and is_sound(offer, ledger, situation) }
+    invariant every done in candidates[..i], seconds in tried {
+      gain_of(done, seconds, ledger, situation) <= gain_in(best)
+    }
+
+    spec before = gain_in(best)
+    for j, seconds in tried {
+      invariant if best is some(offer) { offer.bus == bus and is_sound(offer, ledger, situation) }
+      invariant before <= gain_in(best)
+      invariant every done in tried[..j] {
+        gain_of(chance, done, ledger, situation) <= gain_in(best)
+      }
+
       offer = weigh(ledger, situation, baseline, chance, seconds) else continue
       if best is some(other) and other.gain() >= offer.gain() { continue }
       best = offer
@@ -120,7 +98,11 @@ fn weigh(
 ) -> Offer? {
   proved require is_chance(chance, ledger.route, situation, baseline)
   proved require is_baseline(baseline, ledger.route, situation)
-  claim if result is some(offer) { is_sound(offer, ledger, situation) }
+  claim if result is some(offer) {
+    offer.bus == chance.bus and is_sound(offer, ledger, situation)
+  }
+
+  claim gain_in(result) == max(gain_of(chance, seconds, ledger, situation), 0)
 
   bus = situation.buses[chance.bus]
   hold = Hold { bus: bus.name, trip: bus.trip, stop: chance.stop, seconds }
@@ -140,6 +122,12 @@ pub fn chances(
 ) -> List<Chance> {
   claim every chance in result {
     chance.bus == position and is_chance(chance, route, situation, baseline)
+  }
+
+  claim every chance: Chance {
+    if chance.bus == position and is_chance(chance, route, situation, baseline) {
+      result.has(chance)
+    }
   }
 
   bus = situation.buses[position]
@@ -166,9 +154,23 @@ fn whole(riders: F64) -> Size {
 
 // The last length is all that's left of the trip's allowance.
 fn lengths(allowance: Int) -> List<Int> {
+  claim every length: Int { result.has(length) == is_tried(length, allowance) }
+
   step = max(allowance.ceil_div(max_lengths), 1).round_up(length_step)
   var found = List<Int>()
-  for seconds in shortest_hold..allowance by step { found.push(seconds) }
+  prove if allowance > 0 { step == 15 * ((allowance + 179) / 180) }
+  var seconds = shortest_hold
+  while seconds < allowance {
+    invariant seconds >= 30 and (seconds - 30) % step == 0
+    invariant every length: Int {
+      found.has(length) == (30 <= length < min(seconds, allowance) and (length - 30) % step == 0)
+    }
+
+    prove every length in seconds + 1..seconds + step { (length - 30) % step != 0 }
+    found.push(seconds)
+    seconds += step
+  }
+
   if allowance > 0 { found.push(allowance) }
   found
 }

@@ -29,6 +29,8 @@ pub type Desk {
 }
   // No offer on the screen is left over from before a hold was given.
   claim every offer in @outlook.offers { advice.is_sound(offer, @ledger, @outlook.situation) }
+  // Nor is a worthwhile one missing.
+  claim advice.misses_nothing(@outlook.offers, @ledger, @outlook.situation)
   // The buses and their holds are those of the latest records and the ledger.
   claim @outlook.situation.is_true_to(@monitor, @ledger, @now)
 

@@ -27,6 +27,7 @@ pub fn Outlook.of(monitor: Monitor, ledger: Ledger, now: Time) -> Outlook {
   claim result.situation.is_true_to(monitor, ledger, now)
   claim identical(result.forecast, forecast.project(ledger.route, result.situation))
   claim every offer in result.offers { advice.is_sound(offer, ledger, result.situation) }
+  claim advice.misses_nothing(result.offers, ledger, result.situation)
   claim every offer in result.offers { not monitor.has_finished_trip(offer.hold.bus) }
 
   present = Situation.of(monitor, ledger, now)
