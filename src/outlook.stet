@@ -27,6 +27,10 @@ pub fn Outlook.of(monitor: Monitor, ledger: Ledger, now: Time) -> Outlook {
   claim result.situation.is_true_to(monitor, ledger, now)
   claim identical(result.forecast, forecast.project(ledger.route, result.situation))
   claim every offer in result.offers { advice.is_sound(offer, ledger, result.situation) }
+  claim score.is_score_of(result.score, monitor.route.stops, monitor.visits, Int.min_value())
+  claim score.is_score_of(result.recent_score, monitor.route.stops, monitor.visits, now - 3600)
+  claim if result.score is some(waits) { waits.even <= waits.actual }
+  claim if result.recent_score is some(waits) { waits.even <= waits.actual }
   claim advice.misses_nothing(result.offers, ledger, result.situation)
   claim every offer in result.offers { not monitor.has_finished_trip(offer.hold.bus) }
 
