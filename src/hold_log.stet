@@ -1,10 +1,12 @@
 // The CSV file of the holds that have been given on a live route. It's what keeps a trip within its
 // limit after a restart, or when two controllers share the route.
+part hold_log_spec
+
 import csv
 import io
 import system
 import time
-import ./holds { Hold, Ledger }
+import ./holds { Hold, Ledger, held_on }
 import ./route { Name, Route }
 import ./visits { Time }
 
@@ -13,6 +15,9 @@ const header: List<Text> = ["time", "bus", "trip", "stop", "seconds"]
 data Row { bus: Name, trip: Name, stop: Text, seconds: Int }
 Row is csv.Csv
 
+// The holds in a log, and the time at which it says that each was given.
+data Log { ledger: Ledger, times: List<Text> }
+
 pub data BadLog { reason: Text }
 
 pub BadLog is Shown {
@@ -20,9 +25,11 @@ pub BadLog is Shown {
 }
 
 // Every hold goes through the ledger's own check, so a log that breaks a rule is refused.
-fn parse(route: Route, contents: [u8]) -> Ledger {
-  var ledger = Ledger.new(route)
-  if contents.is_empty() { return ledger }
+fn parse(route: Route, contents: [u8]) -> Log {
+  claim if succeeds { identical(result.ledger.route, route) }
+
+  var ledger = Ledger.new(route), times = List<Text>()
+  if contents.is_empty() { return Log { ledger, times } }
 
   text = contents.utf8() else fail BadLog { reason: "it isn't text" }
   var rows = csv.named_reader(text, ',') catch e { fail BadLog { reason: "{e}" } }
@@ -37,38 +44,88 @@ fn parse(route: Route, contents: [u8]) -> Ledger {
     ledger.add(Hold { bus: row.bus, trip: row.trip, stop, seconds: row.seconds }) catch refusal {
       fail BadLog { reason: "line {rows.line}: {refusal.message}" }
     }
+
+    times.push(rows.row[0])
   }
 
-  ledger
+  Log { ledger, times }
 }
 
-fn with_row(contents: [u8], route: Route, hold: Hold, now: Time) -> List<u8> {
+fn cells_of(hold: Hold, given_at: Str, route: Route) -> List<Text> {
+  claim result.size == 5 and every cells: List<List<u8>> {
+    if cells.size == 5 and every j in 0..5 { cells[j] == result[j] } { spells(cells, hold, route) }
+  }
+
+  proof int_reads_back(hold.seconds, 0)
+  [given_at, hold.bus, hold.trip, route.stops[hold.stop].id, "{hold.seconds}"]
+}
+
+fn encode_table(table: [List<Text>]) -> Text {
+  proved require every row in table { row.size == 5 }
+  claim table_in(result).size == table.size and every k in 0..table.size {
+    table_in(result)[k].size == 5 and every j in 0..5 { table_in(result)[k][j] == table[k][j] }
+  }
+
   var writer = csv.Writer.for_programs(',', line_ending: :lf)
-  if contents.is_empty() { writer.write_row(header) }
-  given_at = time.Timestamp.of(Moment.from_seconds(now)).format_with_offset(0)
-  writer.write_row([given_at, hold.bus, hold.trip, route.stops[hold.stop].id, "{hold.seconds}"])
-  separator = if contents.is_empty() or contents.ends_with("\n") { "" } else { "\n" }
-  concat([contents, separator, writer.take_text()])
+  for k, row in table {
+    invariant not writer.escapes_formulas() and writer.separator_byte() == ','
+    invariant csv.is_written_table(writer.pending_text(), table[..k], ',', false)
+
+    spec before = writer.pending_text()
+    writer.write_row(row)
+    proof csv.written_table_grows(writer.pending_text(), before, table, k, writer)
+  }
+
+  proof csv.written_table_reads_back(writer.pending_text(), table, ',', false)
+  writer.take_text()
+}
+
+fn Log.encode(self) -> Text {
+  claim lists(result, @ledger)
+  claim keeps_rules(result, @ledger.route)
+
+  holds = @ledger.holds
+  rows = List.filled_by(holds.size, i => cells_of(holds[i], @times[i], @ledger.route))
+  text = encode_table([header] + rows)
+  prove lists(text, @ledger)
+  proof a_listed_ledger_keeps_the_rules(text, @ledger)
+  text
 }
 
 // Makes the log if it's missing, so that a path that can't be written shows before the first hold.
 pub fn create(path: Path) {
-  io.update(path, wait: 2s, f: had => copy (had else "{header.join(",")}\n".bytes))
+  claim never uses files except [io.update]
+  claim io.update.calls.size == 1
+
+  io.update(path, wait: 2s, f: had => {
+    claim if had is some(contents) { result == contents } else { rows_in(result).size == 0 }
+
+    if had is some(contents) { copy contents } else { encode_table([header]).into_bytes() }
+  })
 }
 
 pub fn load(path: Path, route: Route) -> Ledger {
-  parse(route, io.read(path) catch io.Error { reason: :missing, .. } { [] })
+  parse(route, io.read(path) catch io.Error { reason: :missing, .. } { [] }).ledger
 }
 
 // Saves a hold, if the file as it stands allows it, and returns all of the holds in the file. The
 // file is replaced whole, so that a crash can't leave half a line.
 pub fn add(path: Path, route: Route, hold: Hold, now: Time) -> Ledger {
+  claim never uses files except [io.update]
+  claim io.update.calls.size == 1
+  claim if succeeds { io.update returned _ }
+
   var saved = Ledger.new(copy route)
   io.update(path, wait: 2s, f: had => {
-    contents = had else []
-    saved = parse(route, contents)
-    saved.add(hold)
-    with_row(contents, route, hold, now)
+    claim if succeeds {
+      keeps_rules(result, route) and lists(result, saved) and saved.holds.last() == hold
+    }
+
+    var log = parse(route, had else [])
+    log.ledger.add(hold)
+    log.times.push(time.Timestamp.of(Moment.from_seconds(now)).format_with_offset(0))
+    saved = log.ledger
+    log.encode().into_bytes()
   })
 
   saved

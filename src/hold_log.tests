@@ -30,6 +30,14 @@ test "a log that was edited by hand is added to" {
   expect load("holds.csv", ring()).holds.map(hold => hold.seconds) == [45, 90]
 }
 
+test "a log from a spreadsheet keeps its holds and their times when it's added to" {
+  Fs.files["holds.csv"] =
+    concat(["\u{feff}time,bus,trip,stop,seconds\r\n\r\n\"8 Jan, 7:00\",\"B\",B1,S2, 45.0\r\n"])
+  _ = give(2, 90)
+  expect Fs.files["holds.csv"]
+    == first_line + "\"8 Jan, 7:00\",B,B1,S2,45\n1970-01-01T00:01:00Z,A,A1,S2,90\n"
+}
+
 test "a file that isn't a valid log is refused, and left alone" {
   contents = each(
     "time,bus,trip,stop,aboard\n",

@@ -24,7 +24,7 @@ pub type Ledger { pub readonly route: Route, pub readonly holds: List<Hold> = []
   claim every hold in @holds { hold.seconds > 0 }
   claim every trip: Text { held_on(@holds, trip) <= @route.hold_limit_seconds }
 
-spec fn held_on(holds: [Hold], trip: Str) -> Int {
+pub spec fn held_on(holds: [Hold], trip: Str) -> Int {
   holds.sum(hold => if hold.trip == trip { hold.seconds } else { 0 })
 }
 

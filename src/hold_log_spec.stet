@@ -1,0 +1,62 @@
+// What a hold log says, read by the rules of CSV alone.
+part of hold_log
+
+spec fn table_in(contents: [u8]) -> List<List<List<u8>>> {
+  csv.table_of(csv.without_bom(contents, true), ',')
+}
+
+spec fn rows_in(contents: [u8]) -> List<List<List<u8>>> {
+  table = table_in(contents)
+  table[min(1, table.size)..]
+}
+
+spec fn spells(cells: [List<u8>], hold: Hold, route: Route) -> Bool {
+  cells.size == 5
+    and cells[1] == hold.bus
+    and cells[2] == hold.trip
+    and hold.stop < route.stops.size
+    and cells[3] == route.stops[hold.stop].id
+    and parsed_int(cells[4]) == hold.seconds
+}
+
+// The file has a row for each of the ledger's holds, and no other.
+spec fn lists(contents: [u8], ledger: Ledger) -> Bool {
+  rows = rows_in(contents)
+  rows.size == ledger.holds.size
+    and every i in 0..rows.size { spells(rows[i], ledger.holds[i], ledger.route) }
+}
+
+spec fn seconds_logged(rows: [List<List<u8>>], trip: [u8]) -> Int {
+  rows.sum(row => if row.size == 5 and row[2] == trip { parsed_int(row[4]) else 0 } else { 0 })
+}
+
+// Each row is at an approved stop, and no trip's rows add up to more than the limit.
+spec fn keeps_rules(contents: [u8], route: Route) -> Bool {
+  rows = rows_in(contents)
+  (every row in rows {
+    row.size == 5
+      and (parsed_int(row[4]) else 0) > 0
+      and any stop in route.stops { row[3] == stop.id and stop.is_approved }
+  }) and every trip: Text { seconds_logged(rows, trip) <= route.hold_limit_seconds }
+}
+
+proof fn logged_as_held(rows: [List<List<u8>>], holds: [Hold], route: Route, trip: Text) {
+  require rows.size == holds.size, every i in 0..rows.size { spells(rows[i], holds[i], route) }
+  claim seconds_logged(rows, trip) == held_on(holds, trip)
+
+  if rows.size > 0 {
+    logged_as_held(rows[..rows.size - 1], holds[..rows.size - 1], route, trip)
+  }
+}
+
+proof fn a_listed_ledger_keeps_the_rules(contents: [u8], ledger: Ledger) {
+  require lists(contents, ledger)
+  claim keeps_rules(contents, ledger.route)
+
+  prove every trip: Text {
+    seconds_logged(rows_in(contents), trip) <= ledger.route.hold_limit_seconds
+  } by {
+    logged_as_held(rows_in(contents), ledger.holds, ledger.route, trip)
+    prove held_on(ledger.holds, trip) <= ledger.route.hold_limit_seconds
+  }
+}
