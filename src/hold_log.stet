@@ -26,7 +26,9 @@ pub BadLog is Shown {
 
 // Every hold goes through the ledger's own check, so a log that breaks a rule is refused.
 fn parse(route: Route, contents: [u8]) -> Log {
-  claim if succeeds { identical(result.ledger.route, route) }
+  claim if succeeds {
+    identical(result.ledger.route, route) and is_read_from(contents, result.ledger)
+  }
 
   var ledger = Ledger.new(route), times = List<Text>()
   if contents.is_empty() { return Log { ledger, times } }
@@ -37,11 +39,16 @@ fn parse(route: Route, contents: [u8]) -> Log {
     fail BadLog { reason: "its first line isn't {header.join(",")}" }
   }
 
+  proof csv.table_splits_at_first_record(rows.names, csv.without_bom(contents, true), ',')
+  spec table = rows_in(contents)
   while rows.next() catch e { fail BadLog { reason: "{e}" } } {
-    row = rows.decode<Row>() catch e { fail BadLog { reason: "{e}" } }
-    stop = route.find_stop(row.stop)
-      else fail BadLog { reason: "line {rows.line}: there's no stop {row.stop}" }
-    ledger.add(Hold { bus: row.bus, trip: row.trip, stop, seconds: row.seconds }) catch refusal {
+    invariant rows.separator_byte() == ',' and not rows.is_exact() and rows.names.size == 5
+    invariant identical(ledger.route, route) and ledger.holds.size <= table.size
+    invariant csv.table_of(rows.remaining(), ',') == table[ledger.holds.size..]
+    invariant every i, hold in ledger.holds { reads_as(table[i], hold, route) }
+
+    hold = hold_in(rows, route)
+    ledger.add(hold) catch refusal {
       fail BadLog { reason: "line {rows.line}: {refusal.message}" }
     }
 
@@ -49,6 +56,23 @@ fn parse(route: Route, contents: [u8]) -> Log {
   }
 
   Log { ledger, times }
+}
+
+fn hold_in(rows: csv.Reader, route: Route) -> Hold {
+  require rows.row.size == 5
+  claim every cells: List<List<u8>> {
+    if succeeds and cells.size == 5 and every j in 0..5 { cells[j] == rows.row[j] } {
+      reads_as(cells, result, route)
+    }
+  }
+
+  // The decoder words the errors, and takes a length that a spreadsheet has written as 45.0. But
+  // nothing is proved of it, so what the program wrote is taken straight from the cells.
+  decoded = rows.decode<Row>() catch e { fail BadLog { reason: "{e}" } }
+  cells = rows.row
+  stop = route.find_stop(cells[3])
+    else fail BadLog { reason: "line {rows.line}: there's no stop {cells[3]}" }
+  Hold { bus: cells[1], trip: cells[2], stop, seconds: cells[4].to_int() else decoded.seconds }
 }
 
 fn cells_of(hold: Hold, given_at: Str, route: Route) -> List<Text> {
@@ -105,6 +129,11 @@ pub fn create(path: Path) {
 }
 
 pub fn load(path: Path, route: Route) -> Ledger {
+  claim if succeeds { identical(result.route, route) }
+  claim if succeeds {
+    every io.read(_, _) returned contents { is_read_from(contents, result) }
+  }
+
   parse(route, io.read(path) catch io.Error { reason: :missing, .. } { [] }).ledger
 }
 
@@ -120,6 +149,8 @@ pub fn add(path: Path, route: Route, hold: Hold, now: Time) -> Ledger {
     claim if succeeds {
       keeps_rules(result, route) and lists(result, saved) and saved.holds.last() == hold
     }
+
+    claim if succeeds and had is some(contents) { keeps_rows(contents, saved) }
 
     var log = parse(route, had else [])
     log.ledger.add(hold)

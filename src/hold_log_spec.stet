@@ -26,6 +26,29 @@ spec fn lists(contents: [u8], ledger: Ledger) -> Bool {
     and every i in 0..rows.size { spells(rows[i], ledger.holds[i], ledger.route) }
 }
 
+// As `spells`, but this says nothing of a length that isn't a plain whole number.
+spec fn reads_as(cells: [List<u8>], hold: Hold, route: Route) -> Bool {
+  cells.size == 5
+    and cells[1] == hold.bus
+    and cells[2] == hold.trip
+    and hold.stop < route.stops.size
+    and cells[3] == route.stops[hold.stop].id
+    and if parsed_int(cells[4]) is some(seconds) and Int.min_value() <= seconds <= Int.max_value() {
+      seconds == hold.seconds
+    }
+}
+
+// The ledger begins with a hold for each of the file's rows.
+spec fn keeps_rows(contents: [u8], ledger: Ledger) -> Bool {
+  rows = rows_in(contents)
+  rows.size <= ledger.holds.size
+    and every i in 0..rows.size { reads_as(rows[i], ledger.holds[i], ledger.route) }
+}
+
+spec fn is_read_from(contents: [u8], ledger: Ledger) -> Bool {
+  keeps_rows(contents, ledger) and ledger.holds.size == rows_in(contents).size
+}
+
 spec fn seconds_logged(rows: [List<List<u8>>], trip: [u8]) -> Int {
   rows.sum(row => if row.size == 5 and row[2] == trip { parsed_int(row[4]) else 0 } else { 0 })
 }
