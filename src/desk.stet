@@ -1,6 +1,7 @@
 // The controller's desk: the clock, where the records come from, and what's known so far.
 import ./advice
 import ./feed { Feed }
+import ./hold_log
 import ./holds { Hold, Ledger }
 import ./live { Live }
 import ./monitor { Monitor }
@@ -27,6 +28,9 @@ pub type Desk {
   // Why a live route's files couldn't be read the last time that they were tried.
   pub readonly trouble: Text? = none,
 }
+  // The holds are checked against the route that the buses are on.
+  claim identical(@monitor.route, @ledger.route)
+  claim every method { identical(@ledger.route, old @ledger.route) }
   // No offer on the screen is left over from before a hold was given.
   claim every offer in @outlook.offers { advice.is_sound(offer, @ledger, @outlook.situation) }
   // Nor is a worthwhile one missing.
@@ -128,6 +132,19 @@ fn Desk.advance_to(edit self, time: Time) {
 
 // Gives the hold that's offered for this bus, and returns it.
 pub fn Desk.give(edit self, bus: Size) -> Hold {
+  // Only an offer for that bus is given, and it's then on the ledger.
+  claim if succeeds {
+    @ledger.holds.last() == result
+      and any offer in old @outlook.offers { offer.bus == bus and offer.hold == result }
+  }
+
+  claim if fails { @ledger.holds == old @ledger.holds }
+
+  // A live hold isn't confirmed until it's been saved.
+  claim if succeeds and old @source is :live(_) {
+    any hold_log.add(_, _, saved, _) returned _ { saved == result }
+  }
+
   hold = @outlook.offer_for(bus)?.hold else fail NotGiven { reason: "none is offered for it" }
   match @source {
     :practice(_) => @ledger.add(hold) catch _ { panic("an offer is one that the ledger accepts") }

@@ -129,6 +129,8 @@ pub fn create(path: Path) {
 }
 
 pub fn load(path: Path, route: Route) -> Ledger {
+  claim io.read called
+  claim before io.read(from, _) { from == path }
   claim if succeeds { identical(result.route, route) }
   claim if succeeds {
     every io.read(_, _) returned contents { is_read_from(contents, result) }
@@ -142,15 +144,24 @@ pub fn load(path: Path, route: Route) -> Ledger {
 pub fn add(path: Path, route: Route, hold: Hold, now: Time) -> Ledger {
   claim never uses files except [io.update]
   claim io.update.calls.size == 1
-  claim if succeeds { io.update returned _ }
+  claim if succeeds {
+    any io.update(to, _, _, _) returned _ { to == path }
+  }
 
-  var saved = Ledger.new(copy route)
+  claim if succeeds {
+    identical(result.route, route) and result.holds.last() == hold
+  }
+
+  var saved: Ledger? = none
   io.update(path, wait: 2s, f: had => {
+    claim if succeeds { keeps_rules(result, route) }
     claim if succeeds {
-      keeps_rules(result, route) and lists(result, saved) and saved.holds.last() == hold
+      saved is some(ledger)
+        and identical(ledger.route, route)
+        and ledger.holds.last() == hold
+        and lists(result, ledger)
+        and if had is some(contents) { keeps_rows(contents, ledger) }
     }
-
-    claim if succeeds and had is some(contents) { keeps_rows(contents, saved) }
 
     var log = parse(route, had else [])
     log.ledger.add(hold)
@@ -159,5 +170,5 @@ pub fn add(path: Path, route: Route, hold: Hold, now: Time) -> Ledger {
     log.encode().into_bytes()
   })
 
-  saved
+  saved else panic("an update that succeeds has called its function")
 }
