@@ -179,14 +179,15 @@ fn markers(app: App) -> List<Marker> {
   })
 }
 
+// With three waits of ten minutes or more, this fills all 80 columns.
 fn score_line(title: Str, score: Score?) {
   waits = score else return ui.label("{title}  no gaps to score yet", style: muted)
   runs: List<Run> = [
     Run { text: "{title}  average wait ", style: muted },
     Run { text: minutes(waits.actual), style: strong },
-    Run { text: "   if evenly spaced ", style: muted },
+    Run { text: "  if evenly spaced ", style: muted },
     Run { text: minutes(waits.even) },
-    Run { text: "   lost to uneven gaps ", style: muted },
+    Run { text: "  lost to uneven gaps ", style: muted },
     Run { text: minutes(waits.actual - waits.even), style: strong },
   ]
 

@@ -147,6 +147,28 @@ test "a replay shows an overtaking as it happened, and stops at its last record"
   expect screen.text().contains("Replay ended  08:02:40") and screen.text().contains("4 records.")
 }
 
+test "each figure of the score is shown in its own place" {
+  // The gaps are 0, 20, 20, 30 and 40 minutes, and two of them end in the last hour.
+  var screen = replay([
+    "2027-01-08T07:00:00Z,A,A1,S0,5",
+    "2027-01-08T07:00:00Z,B,B1,S0,5",
+    "2027-01-08T07:20:00Z,C,C1,S0,5",
+    "2027-01-08T07:40:00Z,D,D1,S0,5",
+    "2027-01-08T08:10:00Z,E,E1,S0,5",
+    "2027-01-08T08:50:00Z,F,F1,S0,5",
+  ])
+
+  screen.press("+++")
+  screen.wait(40)
+  text = screen.text()
+  expect text.contains(
+    "Last hour  average wait 17:51  if evenly spaced 17:30  lost to uneven gaps 0:21"
+  )
+  expect text.contains(
+    "All day    average wait 15:00  if evenly spaced 11:00  lost to uneven gaps 4:00"
+  )
+}
+
 test "long names are shown whole" {
   var screen =
     replay(["2027-01-08T08:00:00Z,FLEET-0001,1,S0,5", "2027-01-08T08:00:00Z,FLEET-0002,2,S0,5"])
