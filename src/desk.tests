@@ -131,3 +131,44 @@ test "a hold is charged to the trip that serves it, and is shown until then" (
     }
   }
 }
+
+type Pick = Size where it < 3
+type Place = Size where it < stop_count
+type Shift = Int where -300 <= it <= 300
+
+// Whatever a feed, a clock and a controller might do, with few enough buses and trips to collide.
+type Event =
+  | record(bus: Pick, trip: Pick, stop: Place, dated: Shift)
+  | clock(Shift)
+  | night
+  | give(Pick)
+  | restart
+
+type Events = List<Event> where it.size <= 30
+
+test "no records, clock or restart can stop the desk or lose a hold" (events: Events) {
+  route = line_to(3)
+  lead_in = reports(3, [:new_trip_only]).first_items(12).map(report => report.arrival)
+  io.save("feed.csv", as_csv(lead_in))
+  io.remove("holds.csv")
+  var now = 510, given = List<Hold>()
+  var desk = Desk.for_live(route, Live.new("feed.csv", "holds.csv"), now)
+  expect not desk.outlook.offers.is_empty()
+  for event in events {
+    match event {
+      :record(bus, trip, stop, dated) => {
+        arrival = samples.arrival(now + dated, ["A", "B", "C"][bus], stop, lap: trip)
+        io.append_lines("feed.csv", as_csv([arrival]).cut('\n').1 else "")
+      }
+      :clock(shift) => now += shift
+      :night => now += 4000
+      :give(pick) => if desk.outlook.offers.get(pick)?.bus is some(bus) {
+        given.push(desk.give(bus))
+      }
+      :restart => desk = Desk.for_live(route, Live.new("feed.csv", "holds.csv"), now)
+    }
+
+    desk.catch_up(now)
+    expect desk.trouble is none and desk.ledger.holds == given
+  }
+}
