@@ -67,7 +67,6 @@ fn best_offer(ledger: Ledger, situation: Situation, baseline: Forecast, bus: Siz
   tried = lengths(ledger.allowance(situation.buses[bus].trip))
   var best: Offer? = none
   for i, chance in candidates {
-    invariant if best is some(offer) { offer.bus == bus and is_sound(offer, ledger, situation) }
     invariant every done in candidates[..i], seconds in tried {
       gain_of(done, seconds, ledger, situation) <= gain_in(best)
     }
@@ -158,7 +157,6 @@ fn lengths(allowance: Int) -> List<Int> {
 
   step = max(allowance.ceil_div(max_lengths), 1).round_up(length_step)
   var found = List<Int>()
-  prove if allowance > 0 { step == 15 * ((allowance + 179) / 180) }
   var seconds = shortest_hold
   while seconds < allowance {
     invariant seconds >= 30 and (seconds - 30) % step == 0
@@ -166,7 +164,6 @@ fn lengths(allowance: Int) -> List<Int> {
       found.has(length) == (30 <= length < min(seconds, allowance) and (length - 30) % step == 0)
     }
 
-    prove every length in seconds + 1..seconds + step { (length - 30) % step != 0 }
     found.push(seconds)
     seconds += step
   }

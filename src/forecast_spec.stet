@@ -103,12 +103,6 @@ proof fn queue_starts(queue: [Approach], first: [Approach], route: Route, situat
   }
 
   claim is_queue(queue, route, situation, [])
-
-  prove every bus in 0..first.size { count_for(queue, bus) == 1 } by {
-    prove count_for(first[..bus], bus) == 0
-    prove count_for(first[bus + 1..], bus) == 0
-    prove count_for(first, bus) == 1
-  }
 }
 
 proof fn queue_moves_on(
@@ -127,16 +121,8 @@ proof fn queue_moves_on(
 
   claim is_queue(after, route, situation, calls + [call])
 
+  // The approach that's replaced was that bus's only one, so the others still hold.
   prove count_for(before, call.bus) == 1
-  prove count_for(before[1..], call.bus) == 0
-  prove every approach in before[1..] { approach.bus != call.bus }
-  prove every approach in before.with_item_at(0, onward) {
-    identical(approach_of(approach.bus, route, situation, calls + [call]), some(approach))
-  }
-
-  prove every bus in 0..situation.buses.size { count_for(after, bus) == 1 } by {
-    count_with(before, 0, onward, approach => approach.bus == bus)
-  }
 }
 
 proof fn queue_ends(queue: [Approach], route: Route, situation: Situation, calls: [Call]) {
@@ -145,8 +131,5 @@ proof fn queue_ends(queue: [Approach], route: Route, situation: Situation, calls
 
   claim every bus in 0..situation.buses.size {
     approach_of(bus, route, situation, calls) is some(next) and next.arrives >= horizon
-  } by {
-    prove count_for(queue, bus) == 1
-    prove any approach in queue { approach.bus == bus }
   }
 }

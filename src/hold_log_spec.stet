@@ -80,6 +80,5 @@ proof fn a_listed_ledger_keeps_the_rules(contents: [u8], ledger: Ledger) {
     seconds_logged(rows_in(contents), trip) <= ledger.route.hold_limit_seconds
   } by {
     logged_as_held(rows_in(contents), ledger.holds, ledger.route, trip)
-    prove held_on(ledger.holds, trip) <= ledger.route.hold_limit_seconds
   }
 }

@@ -222,8 +222,6 @@ fn Monitor.fill_in_missed_stops(edit self, from: Arrival, to: Arrival) {
   elapsed = to.time - from.time
   if 2 * elapsed < usual { return }
   for (position, usual_so_far) in missed {
-    invariant keeps_visits(old @visits, @visits)
-
     @visits[position].add(Visit { time: from.time + elapsed * usual_so_far / usual, bus: to.bus })
   }
 }

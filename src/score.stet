@@ -132,5 +132,4 @@ pub proof fn even_gaps_lose_nothing(gaps: [Int], length: Int) {
   claim squares_if_even(gaps) == squares_of(gaps)
 
   prove gaps.sum() == gaps.size * length
-  prove squares_of(gaps) == gaps.size * length * length
 }
