@@ -124,6 +124,7 @@ pub fn Situation.with_hold(self, bus: Size, hold: Hold) -> Situation {
 
 pub fn Bus.held_at(self, stop: Size) -> F64 {
   claim result >= 0.0
+  claim result == F64(@holds.filter(hold => hold.stop == stop).sum(hold => hold.seconds))
 
   F64(@holds.sum(hold => if hold.stop == stop { hold.seconds } else { 0 }))
 }
