@@ -155,11 +155,12 @@ pub fn Monitor.record(edit self, take arrival: Arrival) {
 
   if @reason_to_skip(arrival) is some(reason) { fail reason }
 
-  place = @place_after(arrival)
   if @buses.get(arrival.bus)?.latest is some(last) and @is_in_service(last, arrival.time) {
     // A bus that starts a new trip where it stands hasn't come again.
     if last.stop == arrival.stop {
-      @buses[arrival.bus] = Place { ..place, latest: Arrival { ..arrival, time: last.time } }
+      var place = @place_after(arrival)
+      place.latest.time = last.time
+      @buses[place.latest.bus] = place
       return
     }
 
@@ -169,10 +170,11 @@ pub fn Monitor.record(edit self, take arrival: Arrival) {
   @visits[arrival.stop].add(Visit { time: arrival.time, bus: arrival.bus })
   span = @span else Span { first: arrival.time, latest: arrival.time }
   @span = Span { first: min(span.first, arrival.time), latest: max(span.latest, arrival.time) }
-  @buses[arrival.bus] = place
+  place = @place_after(arrival)
+  @buses[place.latest.bus] = place
 }
 
-fn Monitor.place_after(self, arrival: Arrival) -> Place {
+fn Monitor.place_after(self, take arrival: Arrival) -> Place {
   before = @buses.get(arrival.bus) else return Place {
     latest: arrival,
     reported: arrival.time,
