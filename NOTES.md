@@ -1,7 +1,7 @@
 # Notes
 
 ## Open questions about the spec
-None.
+- **Should a bus be offered nothing while its first record is at a stop that starts a trip?** That record is taken to name the trip that the bus is about to run, as was settled for the far end. If it names the trip that brought the bus, rules 7 and 8 can still break, as README.md describes. Waiting for a second record would close that, but a bus that's just come into service couldn't be held at its first stop.
 
 ## Rules that must always hold
 1. A bus is only ever held at an approved stop.
