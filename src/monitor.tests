@@ -118,6 +118,16 @@ test "a silent bus leaves service, and comes back with its next record" {
   expect monitor.buses_in_service(2000).size == 1
 }
 
+test "a bus that turns after a long wait has just been heard from" {
+  monitor = watching(ring(), [arrival(0, "A", 0), arrival(800, "A", 0, lap: 2)])
+  expect monitor.buses_in_service(1620).size == 1 and monitor.buses_in_service(1621).is_empty()
+}
+
+test "the day goes on for an hour after a bus turns" {
+  records = [arrival(0, "A", 0), arrival(800, "A", 0, lap: 2), arrival(4400, "B", 0)]
+  expect watching(ring(), records).calls_at(0) == "A@0 B@4400"
+}
+
 test "the night isn't scored as a gap" {
   monitor = watching(ring(), [
     arrival(0, "A", 0),

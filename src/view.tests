@@ -320,6 +320,16 @@ test "a hold stays when the old trip's record comes again after the turn" {
   expect screen.row_of("B").ends_with("will hold at Z") and screen.text().contains("Skipped 1")
 }
 
+test "a hold stays when a record from before the turn comes in late" {
+  var screen = follow(to_far_end)
+  screen.report(b_turns, at: 5)
+  screen.press("\r")
+  screen.report("2027-01-08T08:00:03Z,B,B9,Y,4", at: 8)
+  screen.press("\r")
+  expect logged_holds() == ["B,B2,Z,120"]
+  expect screen.row_of("B").ends_with("will hold at Z") and screen.text().contains("Skipped 1")
+}
+
 test "a hold stays when the old trip's record comes again at the first stop" {
   (old_trip, new_trip) = ("2027-01-08T08:00:00Z,B,B1,W,4", "2027-01-08T08:00:00Z,B,B2,W,4")
   records: List<Text> = [
