@@ -138,6 +138,14 @@ pub fn Monitor.record(edit self, take arrival: Arrival) {
 
   claim if is_same_day and (old self).has_turned_from(given) { fails }
 
+  // A record that's used is its bus's latest, and an older one is never used after it.
+  claim if succeeds { @buses.get(given.bus)?.reported == given.time }
+  claim if is_same_day and known is some(place) and given.time < place.reported { fails }
+
+  // It keeps its bus in service for ten minutes at least, and the day going for an hour.
+  claim if succeeds { @running(given.bus, given.time + 600) is not none }
+  claim if succeeds { @is_same_day(given.time + 3600) }
+
   // The day's newest record is always used if it takes its bus on to another stop.
   claim if (old self).is_newest(given) and (old self).moves_bus_on(given) { succeeds }
 
