@@ -50,7 +50,9 @@ pub type Monitor {
   pub readonly span: Span? = none,
 }
   claim @visits.size == @route.stops.size
-  claim every bus, place in @buses { place.latest.bus == bus }
+  claim every bus, place in @buses {
+    place.latest.bus == bus and place.latest.time <= place.reported
+  }
 
 pub fn Monitor.new(take route: Route) -> Monitor {
   Monitor { visits: List.filled(route.stops.size, Visits.new()), route }
@@ -86,9 +88,7 @@ spec fn Monitor.has_turned_from(self, record: Arrival) -> Bool {
 
 spec fn Monitor.is_newest(self, arrival: Arrival) -> Bool {
   (if @span is some(span) { arrival.time >= span.latest })
-    and if @buses.get(arrival.bus) is some(place) {
-      arrival.time > max(place.reported, place.latest.time)
-    }
+    and if @buses.get(arrival.bus) is some(place) { arrival.time > place.reported }
 }
 
 spec fn Monitor.moves_bus_on(self, arrival: Arrival) -> Bool {
@@ -163,7 +163,11 @@ pub fn Monitor.record(edit self, take arrival: Arrival) {
 
   if @reason_to_skip(arrival) is some(reason) { fail reason }
 
-  if @buses.get(arrival.bus)?.latest is some(last) and @is_in_service(last, arrival.time) {
+  span = @span else Span { first: arrival.time, latest: arrival.time }
+  @span = Span { first: min(span.first, arrival.time), latest: max(span.latest, arrival.time) }
+  if @buses.get(arrival.bus) is some(before) and @is_in_service(before, arrival.time) {
+    last = before.latest
+
     // A bus that starts a new trip where it stands hasn't come again.
     if last.stop == arrival.stop {
       var place = @place_after(arrival)
@@ -176,8 +180,6 @@ pub fn Monitor.record(edit self, take arrival: Arrival) {
   }
 
   @visits[arrival.stop].add(Visit { time: arrival.time, bus: arrival.bus })
-  span = @span else Span { first: arrival.time, latest: arrival.time }
-  @span = Span { first: min(span.first, arrival.time), latest: max(span.latest, arrival.time) }
   place = @place_after(arrival)
   @buses[place.latest.bus] = place
 }
@@ -196,7 +198,7 @@ fn Monitor.place_after(self, take arrival: Arrival) -> Place {
   if not is_same_trip { former_trips.push(before.latest.trip) }
   Place {
     latest: arrival,
-    reported: max(before.reported, arrival.time),
+    reported: arrival.time,
     has_finished_trip: is_same_trip and @route.is_far_end(arrival.stop),
     former_trips,
   }
@@ -210,11 +212,13 @@ pub fn Monitor.has_finished_trip(self, bus: Str) -> Bool {
 fn Monitor.reason_to_skip(self, arrival: Arrival) -> Skip? {
   if @span is some(span) and span.latest - arrival.time > service_break { return :too_old }
   place = try @buses.get(arrival.bus)
+  if not place.is_left_behind_by(arrival) and place.former_trips.has(arrival.trip) {
+    return :turned
+  }
+
+  if arrival.time < place.reported { return :superseded }
   last = place.latest
-  if arrival.time < last.time { return :superseded }
-  if arrival.trip == last.trip and arrival.stop <= last.stop { return :repeated }
-  if place.is_left_behind_by(arrival) { return none }
-  if place.former_trips.has(arrival.trip) { :turned } else { none }
+  if arrival.trip == last.trip and arrival.stop <= last.stop { :repeated } else { none }
 }
 
 // A stop with no record was most likely passed, and leaving it out would double a gap there. But a
@@ -236,15 +240,17 @@ fn Monitor.fill_in_missed_stops(edit self, from: Arrival, to: Arrival) {
   }
 }
 
-fn Monitor.is_in_service(self, last: Arrival, now: Time) -> Bool {
-  now - last.time <= @route.stops[last.stop].run_seconds + @route.hold_limit_seconds + patience
+fn Monitor.is_in_service(self, place: Place, now: Time) -> Bool {
+  run = @route.stops[place.latest.stop].run_seconds
+  now - place.reported <= run + @route.hold_limit_seconds + patience
 }
 
 // Returns a bus's latest record, if it's still running.
 pub spec fn Monitor.running(self, bus: Str, now: Time) -> Arrival? {
-  last = try @buses.get(bus)?.latest
-  stop = try @route.stops.get(last.stop)
-  if now - last.time <= stop.run_seconds + @route.hold_limit_seconds + 600 { last } else { none }
+  place = try @buses.get(bus)
+  stop = try @route.stops.get(place.latest.stop)
+  silence = now - place.reported
+  if silence <= stop.run_seconds + @route.hold_limit_seconds + 600 { place.latest } else { none }
 }
 
 // Returns the latest record of each bus that's still running.
@@ -254,7 +260,7 @@ pub fn Monitor.buses_in_service(self, now: Time) -> List<Arrival> {
     if @running(bus, now) is some(last) { last.bus == bus and result.has(last) }
   }
 
-  @buses.map((_, place) => place.latest).filter(last => @is_in_service(last, now))
+  @buses.values().filter(place => @is_in_service(place, now)).map(place => place.latest)
 }
 
 pub fn Monitor.score(self, since: Time = Int.min_value()) -> Score? {
