@@ -54,7 +54,14 @@ test "a record from the far future holds up no other" {
   expect feed.used == 2
 }
 
-test "no bytes stop the records after them" (noise: List<u8>) {
-  (feed, _) = fed([header, noise, "\n", first_record])
-  expect feed.used == 1
+// The noise may hold good records of its own, so this one's bus has a name that it can't hold.
+fn is_read_after(noise: [u8]) -> Bool {
+  bus = "A".repeat(noise.size + 1)
+  (feed, monitor) = fed([header, noise, "\n1970-01-01T00:01:00Z,{bus},A1,S0,5\n"])
+  feed.used == fed([header, noise, "\n"]).0.used + 1
+    and monitor.buses_in_service(60).has(Arrival { time: 60, bus, trip: "A1", stop: 0, aboard: 5 })
 }
+
+test "no bytes stop the records after them" (noise: List<u8>) { expect is_read_after(noise) }
+
+expect is_read_after("0000-01-01T00:00:00Z,\x00,\x00,S0,0")
