@@ -353,6 +353,26 @@ test "a hold stays when the old trip's record comes again at the first stop" {
   expect screen.row_of("B").ends_with("will hold at X") and screen.text().contains("Skipped 2")
 }
 
+test "a hold stays when a bus's first record is followed by another id" {
+  (first_id, second_id) = each(("B1", "B2"), ("B2", "B1"))
+  others = to_far_end.filter(record => record.contains(",A,"))
+  var screen = follow(others + ["2027-01-08T08:00:00Z,B,{first_id},Y,4"])
+  screen.press("\r")
+  screen.report("2027-01-08T08:00:05Z,B,{second_id},Y,4", at: 5)
+  screen.press("\r")
+  expect logged_holds() == ["B,{first_id},Z,120"]
+  expect screen.row_of("B").ends_with("will hold at Z")
+  expect screen.text().contains("Trip {second_id} has 0:00 of holding left.")
+}
+
+test "a trip's limit isn't renewed when its id is corrected on the way" {
+  var line = out_and_back(approved: ["X", "Z"])
+  line.stops[2].starts_trip = false
+  var screen = follow(to_far_end, line, holds: "2027-01-08T07:58:00Z,B,B1,X,75\n")
+  screen.report("2027-01-08T08:00:05Z,B,B9,Y,4", at: 5)
+  expect screen.offers() == ["B,B9,Z,45"]
+}
+
 test "a log with a hold past the far end under the trip before still opens" {
   holds = "2027-01-08T08:00:00Z,B,B1,Z,120\n2027-01-08T08:00:05Z,B,B2,Z,120\n"
   var screen = follow(to_far_end, holds: holds)
