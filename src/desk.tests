@@ -93,17 +93,14 @@ fn serving_call(latest: Call, stop: Size, far_end: FarEnd) -> Call {
   call_of(latest.bus, latest.number + (stop - latest.stop).floor_mod(stop_count), far_end)
 }
 
-test "a hold is charged to the trip that serves it, and is shown until then" (
-  far_end: FarEnd,
-  turns: [Turn; 4],
-  lags: [Lag; 3],
-  gives_from: Size,
-) {
+// Checks that no real run is held beyond the limit, and that each hold is shown until it's served.
+// Returns each hold that was offered, with the call that would have served it.
+fn control(all_reports: [Report], far_end: FarEnd, gives_from: Size) -> List<(Hold, Call)> {
   io.save("feed.csv", as_csv([]))
   io.remove("holds.csv")
   var desk = Desk.for_live(line_to(far_end), Live.new("feed.csv", "holds.csv"), 0)
   var latest = Map<Text, Call>(), given = List<(Hold, Call)>()
-  all_reports = with_repeats(reports(far_end, turns), lags)
+  var offered = List<(Hold, Call)>()
   for position, report in all_reports {
     io.append_lines("feed.csv", as_csv([report.arrival]).cut('\n').1 else "")
     desk.catch_up(report.arrival.time)
@@ -113,7 +110,7 @@ test "a hold is charged to the trip that serves it, and is shown until then" (
 
     for offer in desk.outlook.offers {
       hold = offer.hold
-      expect hold.trip == serving_call(latest[hold.bus], hold.stop, far_end).trip
+      offered.push((hold, serving_call(latest[hold.bus], hold.stop, far_end)))
     }
 
     // The controller comes on duty partway through, and then gives the best offer at each record.
@@ -130,6 +127,36 @@ test "a hold is charged to the trip that serves it, and is shown until then" (
       }
     }
   }
+
+  offered
+}
+
+test "a hold is charged to the trip that serves it, and is shown until then" (
+  far_end: FarEnd,
+  turns: [Turn; 4],
+  lags: [Lag; 3],
+  gives_from: Size,
+) {
+  for (hold, call) in control(with_repeats(reports(far_end, turns), lags), far_end, gives_from) {
+    expect hold.trip == call.trip
+  }
+}
+
+test "a run keeps its holds and its limit, wherever the feed starts and whatever ids it gives" (
+  far_end: FarEnd,
+  turns: [Turn; 4],
+  lags: [Lag; 3],
+  is_misnamed: [Bool; 7],
+  missed: u8,
+  gives_from: Size,
+) {
+  var heard = copy reports(far_end, turns)[missed % 16..]
+  for position in 0..heard.size {
+    edit arrival = heard[position].arrival
+    if is_misnamed[position % is_misnamed.size] { arrival.trip = "{arrival.trip}?" }
+  }
+
+  _ = control(with_repeats(heard, lags), far_end, gives_from)
 }
 
 type Pick = Size where it < 3
