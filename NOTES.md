@@ -1,7 +1,7 @@
 # Notes
 
 ## Open questions about the spec
-- **Should a bus be offered nothing while its first record is at a stop that starts a trip?** That record is taken to name the trip that the bus is about to run, as was settled for the far end. If it names the trip that brought the bus, rules 7 and 8 can still break, as README.md describes. Waiting for a second record would close that, but a bus that's just come into service couldn't be held at its first stop.
+- **Should a bus be offered nothing while its first record is at a stop that starts a trip?** That record is taken to name the trip that the bus is about to run, as was settled for the far end. If it names the trip that brought the bus, a hold is logged under that trip, though it stays on the screen and counts toward the run's limit. On a loop with no far end, that trip's earlier holds are counted on the new run too. Waiting for a second record would put the log right, but a bus that's just come into service couldn't be held at its first stop.
 
 ## Rules that must always hold
 1. A bus is only ever held at an approved stop.
@@ -21,6 +21,7 @@
 - The forecast lets everyone who is waiting board, and takes each stop to be as busy all day.
 - The controller passes a hold on to the driver. The program only records it, and assumes that it's served. It can't be taken back, except by removing its line from the hold log.
 - A bus has one offer and one open hold at a time, and a trip is held at most once at a stop.
+- Ids that a bus has between two stops that start a trip share one limit, unless it left service before its id changed.
 - Each offer is weighed as if no other were given, and giving one works the others out again.
 - Either bus of a bunch may be offered a hold, since the other can pass it.
 - Nothing is offered until every stop has had a bus, or for a bus that's more than two minutes overdue at its next stop.

@@ -64,7 +64,7 @@ fn best_offer(ledger: Ledger, situation: Situation, baseline: Forecast, bus: Siz
   claim is_unbeaten(gain_in(result), bus, ledger, situation)
 
   candidates = chances(ledger.route, situation, baseline, bus)
-  tried = lengths(ledger.allowance(situation.buses[bus].trip))
+  tried = lengths(situation.buses[bus].allowance(ledger))
   var best: Offer? = none
   for i, chance in candidates {
     invariant every done in candidates[..i], seconds in tried {
@@ -96,6 +96,7 @@ fn weigh(
   seconds: Int,
 ) -> Offer? {
   proved require is_chance(chance, ledger.route, situation, baseline)
+  proved require seconds <= left_on_run(chance.bus, ledger.route, situation)
   proved require is_baseline(baseline, ledger.route, situation)
   claim if result is some(offer) {
     offer.bus == chance.bus and is_sound(offer, ledger, situation)

@@ -24,9 +24,14 @@ spec fn is_chance(chance: Chance, route: Route, situation: Situation, baseline: 
   is_free and route.stops.get(chance.stop)?.is_approved == true and (is_there or is_due)
 }
 
-// The offer is charged to its bus's own trip, which isn't finished and takes in that stop, and the
-// ledger would accept it. Its riders are the forecast's, and its saving is the difference between
-// two forecasts.
+spec fn left_on_run(position: Size, route: Route, situation: Situation) -> Int {
+  bus = situation.buses.get(position) else return 0
+  route.hold_limit_seconds - bus.holds.sum(hold => hold.seconds)
+}
+
+// The offer is charged to its bus's own trip, which isn't finished and takes in that stop. The
+// ledger would accept it, and it keeps the run within the limit. Its riders are the forecast's, and
+// its saving is the difference between two forecasts.
 pub spec fn is_sound(offer: Offer, ledger: Ledger, situation: Situation) -> Bool {
   bus = situation.buses.get(offer.bus) else return false
   aboard = Size.of(offer.aboard) else return false
@@ -38,6 +43,7 @@ pub spec fn is_sound(offer: Offer, ledger: Ledger, situation: Situation) -> Bool
     and not bus.has_finished_trip
     and (stop == bus.stop or is_ahead_on_trip(ledger.route, situation, offer.bus, stop))
     and ledger.refusal(offer.hold) is none
+    and offer.hold.seconds <= left_on_run(offer.bus, ledger.route, situation)
     and is_chance(Chance { bus: offer.bus, stop, aboard }, ledger.route, situation, without)
     and offer.saved == without.waiting - held.waiting
 }
@@ -65,10 +71,11 @@ spec fn gain_of(chance: Chance, seconds: Int, ledger: Ledger, situation: Situati
 spec fn is_unbeaten(gain: Int, bus: Size, ledger: Ledger, situation: Situation) -> Bool {
   opaque
   trip = situation.buses.get(bus)?.trip else return true
+  allowance = min(ledger.allowance(trip), left_on_run(bus, ledger.route, situation))
   every chance: Chance, seconds: Int {
     if chance.bus == bus
         and is_chance(chance, ledger.route, situation, project(ledger.route, situation))
-        and is_tried(seconds, ledger.allowance(trip)) {
+        and is_tried(seconds, allowance) {
       gain_of(chance, seconds, ledger, situation) <= gain
     }
   }

@@ -13,10 +13,8 @@ pub fn show(desk: Desk, selected: Size?) {
     ui.label(why_no_offer(desk, bus))
     ui.label(prospect(desk, bus))
     trip = desk.outlook.situation.buses[bus].trip
-    ui.label(
-      "Trip {trip} has {minutes(desk.ledger.allowance(trip))} of holding left.",
-      style: muted,
-    )
+    allowance = desk.outlook.situation.buses[bus].allowance(desk.ledger)
+    ui.label("Trip {trip} has {minutes(allowance)} of holding left.", style: muted)
   })
 }
 
@@ -69,7 +67,7 @@ fn why_no_offer(desk: Desk, position: Size) -> Text {
     return "No holds are offered until a bus has been seen at {stops[stop].name}."
   }
 
-  if desk.ledger.allowance(bus.trip) == 0 { return "{bus.name} can't be held again on this trip." }
+  if bus.allowance(desk.ledger) == 0 { return "{bus.name} can't be held again on this trip." }
   if advice.chances(desk.route(), desk.outlook.situation, desk.outlook.forecast, position)
       .is_empty() {
     return "{bus.name} isn't near an approved stop on this trip."

@@ -1,5 +1,6 @@
 // What the arrival records have shown so far: where each bus last was, and who has called at each
 // stop.
+import ./holds { Hold }
 import ./route { Name, Route }
 import ./score { Score }
 import ./visits { Time, Visit, Visits }
@@ -35,6 +36,8 @@ data Place {
   has_finished_trip: Bool,
   // The trips that it has left since it last moved on, including the one that brought it.
   former_trips: List<Name>,
+  // The ids that it has had before on its present run, which began at a stop that starts a trip.
+  earlier_ids: List<Name>,
 }
 
 // A record at the same stop, or in the same second, may be an old one that has come again.
@@ -146,6 +149,21 @@ pub fn Monitor.record(edit self, take arrival: Arrival) {
   claim if succeeds { @running(given.bus, given.time + 600) is not none }
   claim if succeeds { @is_same_day(given.time + 3600) }
 
+  // A running bus keeps its run's holds whatever id a record gives it, and its next run has only
+  // those under its new id.
+  claim every hold: Hold {
+    if succeeds
+        and is_same_day
+        and hold.bus == given.bus
+        and (old self).running(given.bus, given.time) is some(last) {
+      if not @route.is_one_run(last.stop, given.stop) {
+        @is_on_present_run(hold) == (hold.trip == given.trip)
+      } else if @route.is_one_run(last.stop, hold.stop) or @route.is_one_run(hold.stop, last.stop) {
+        if (old self).is_on_present_run(hold) { @is_on_present_run(hold) }
+      }
+    }
+  }
+
   // The day's newest record is always used if it takes its bus on to another stop.
   claim if (old self).is_newest(given) and (old self).moves_bus_on(given) { succeeds }
 
@@ -190,18 +208,41 @@ fn Monitor.place_after(self, take arrival: Arrival) -> Place {
     reported: arrival.time,
     has_finished_trip: false,
     former_trips: [],
+    earlier_ids: [],
   }
 
   is_same_trip = arrival.trip == before.latest.trip
   var former_trips = List<Name>()
   if not before.is_left_behind_by(arrival) { former_trips.extend(before.former_trips) }
   if not is_same_trip { former_trips.push(before.latest.trip) }
+  earlier_ids = @earlier_ids_after(before, arrival)
   Place {
     latest: arrival,
     reported: arrival.time,
     has_finished_trip: is_same_trip and @route.is_far_end(arrival.stop),
     former_trips,
+    earlier_ids,
   }
+}
+
+// A bus that comes back into service under a new id may have gone all the way around.
+fn Monitor.earlier_ids_after(self, before: Place, arrival: Arrival) -> List<Name> {
+  if not @route.is_one_run(before.latest.stop, arrival.stop) { return [] }
+  if arrival.trip == before.latest.trip { return before.earlier_ids }
+  if not @is_in_service(before, arrival.time) { return [] }
+
+  var ids = copy before.earlier_ids
+  ids.push_unique(before.latest.trip)
+  ids
+}
+
+// Returns whether a hold is on its bus's present run, even if the trip's id has changed since.
+pub fn Monitor.is_on_present_run(self, hold: Hold) -> Bool {
+  place = @buses.get(hold.bus) else return false
+  stop = place.latest.stop
+  hold.trip == place.latest.trip
+    or (place.earlier_ids.has(hold.trip)
+      and @route.is_one_run(min(hold.stop, stop), max(hold.stop, stop)))
 }
 
 // Returns whether a bus has reached a far end, and its next trip has yet to be reported.

@@ -111,6 +111,16 @@ test "the first stop takes only the new trip, even if it's marked" {
   expect not monitor.has_finished_trip("A") and monitor.calls_at(0) == "A@105"
 }
 
+test "a hold is left behind when its bus starts a trip, or may have gone around unheard" {
+  hold = Hold { bus: "A", trip: "A1", stop: 8, seconds: 60 }
+  expect watching(ring(), [arrival(0, "A", 6), arrival(820, "A", 7, lap: 2)])
+    .is_on_present_run(hold)
+
+  next =
+    each(arrival(600, "A", 0, lap: 2), arrival(700, "A", 1, lap: 2), arrival(1300, "A", 7, lap: 2))
+  expect not watching(ring(), [arrival(0, "A", 6), next]).is_on_present_run(hold)
+}
+
 test "a silent bus leaves service, and comes back with its next record" {
   var monitor = watching(ring(), [arrival(0, "A", 0)])
   expect monitor.buses_in_service(820).size == 1 and monitor.buses_in_service(821).is_empty()

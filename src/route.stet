@@ -59,6 +59,15 @@ pub fn Route.starts_trip(self, stop: Size) -> Bool { stop == 0 or @stops[stop].s
 
 pub fn Route.is_far_end(self, stop: Size) -> Bool { stop != 0 and @stops[stop].starts_trip }
 
+// Returns whether a bus gets from one stop to the other without starting a trip.
+pub fn Route.is_one_run(self, from: Size, to: Size) -> Bool {
+  claim result
+    == (from <= to < @stops.size
+      and every stop in from + 1..to + 1 { not @stops[stop].starts_trip })
+
+  from <= to < @stops.size and not @stops[from + 1..to + 1].any(stop => stop.starts_trip)
+}
+
 // Returns the seconds that a bus spends at a stop while this many riders board.
 pub fn Route.dwell(self, boarders: F64) -> F64 { F64(@door_seconds) + @boarding_seconds * boarders }
 

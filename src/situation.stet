@@ -19,7 +19,7 @@ pub data Bus {
   // When boarding ends at that stop, and how many are aboard then.
   ready: F64,
   aboard: F64,
-  // The holds that it's been given on this trip.
+  // The holds that it's been given on this run, under any id that the trip has had.
   holds: List<Hold>,
 } where holds.all(hold => Seconds.of(hold.seconds) is not none)
 
@@ -51,13 +51,14 @@ spec fn Bus.follows_from(self, last: Arrival, monitor: Monitor, now: Time) -> Bo
     }
 }
 
-// The situation has each bus that's running and no other, with the holds on its trip.
+// The situation has each bus that's running and no other, with the holds on its run.
 pub spec fn Situation.is_true_to(self, monitor: Monitor, ledger: Ledger, now: Time) -> Bool {
   opaque
   (every bus in @buses {
     monitor.running(bus.name, now) is some(last)
       and bus.follows_from(last, monitor, now)
-      and bus.holds == ledger.holds.filter(hold => hold.bus == bus.name and hold.trip == bus.trip)
+      and bus.holds
+        == ledger.holds.filter(hold => hold.bus == bus.name and monitor.is_on_present_run(hold))
   })
     and (every name: Text {
       if monitor.running(name, now) is not none {
@@ -93,7 +94,7 @@ pub fn Situation.of(monitor: Monitor, ledger: Ledger, now: Time) -> Situation {
 fn estimate(monitor: Monitor, ledger: Ledger, last: Arrival, began: Time, now: Time) -> Bus {
   claim result.follows_from(last, monitor, now)
   claim result.holds
-    == ledger.holds.filter(hold => hold.bus == result.name and hold.trip == result.trip)
+    == ledger.holds.filter(hold => hold.bus == result.name and monitor.is_on_present_run(hold))
 
   stop = monitor.route.stops[last.stop]
   gap = monitor.visits[last.stop].latest_gap(last.bus)
@@ -106,7 +107,7 @@ fn estimate(monitor: Monitor, ledger: Ledger, last: Arrival, began: Time, now: T
     gap,
     ready: F64(last.time - now) + monitor.route.dwell(boarders),
     aboard: stop.staying(F64(last.aboard)) + boarders,
-    holds: ledger.holds.filter(hold => hold.trip == last.trip and hold.bus == last.bus),
+    holds: ledger.holds.filter(hold => hold.bus == last.bus and monitor.is_on_present_run(hold)),
   }
 }
 
@@ -127,6 +128,13 @@ pub fn Bus.held_at(self, stop: Size) -> F64 {
   claim result == F64(@holds.filter(hold => hold.stop == stop).sum(hold => hold.seconds))
 
   F64(@holds.sum(hold => if hold.stop == stop { hold.seconds } else { 0 }))
+}
+
+// Returns how many more seconds it may be held for. The limit covers both its trip's id, which
+// another bus may have had, and its run, which may have had other ids.
+pub fn Bus.allowance(self, ledger: Ledger) -> Int {
+  left_on_run = ledger.route.hold_limit_seconds - @holds.sum(hold => hold.seconds)
+  min(ledger.allowance(@trip), max(left_on_run, 0))
 }
 
 pub fn Bus.leaves(self) -> F64 { @ready + @held_at(@stop) }

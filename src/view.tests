@@ -368,9 +368,9 @@ test "a hold stays when a bus's first record is followed by another id" {
 test "a trip's limit isn't renewed when its id is corrected on the way" {
   var line = out_and_back(approved: ["X", "Z"])
   line.stops[2].starts_trip = false
-  var screen = follow(to_far_end, line, holds: "2027-01-08T07:58:00Z,B,B1,X,75\n")
+  var screen = follow(to_far_end, line, holds: "2027-01-08T07:58:00Z,B,B1,X,30\n")
   screen.report("2027-01-08T08:00:05Z,B,B9,Y,4", at: 5)
-  expect screen.offers() == ["B,B9,Z,45"]
+  expect screen.offers() == ["B,B9,Z,90"]
 }
 
 test "a log with a hold past the far end under the trip before still opens" {
