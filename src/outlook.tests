@@ -38,6 +38,18 @@ test "the running order changes when a bus overtakes" {
   expect outlook_of(before + [arrival(-5, "B", 4)]).running_order(ring()) == [2, 1, 0]
 }
 
+test "of two buses that are late for a stop, the one in front stays in front" {
+  outlook = outlook_of([arrival(-600, "C", 4), arrival(-200, "B", 3), arrival(-140, "A", 3)])
+  expect outlook.running_order(ring()) == [2, 1, 0]
+  expect outlook.forecast.calls_of(0)[0].leader == 1
+}
+
+test "two buses that are projected to arrive together are both bunched" {
+  outlook = outlook_of([arrival(-600, "C", 4), arrival(-200, "A", 3), arrival(-140, "B", 3)])
+  call = outlook.forecast.calls_of(each(0, 1))[0]
+  expect outlook.spacing_at(outlook.forecast, call) == :bunched
+}
+
 test "a bus moves between stops, and stops short of one that hasn't reported it" {
   positions = [0, 50, 300].map(now => {
     progress(ring(), outlook_of([arrival(0, "A", 3)], now: now).situation.buses[0])
