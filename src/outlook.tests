@@ -50,6 +50,47 @@ test "two buses that are projected to arrive together are both bunched" {
   expect outlook.spacing_at(outlook.forecast, call) == :bunched
 }
 
+// Each bus reached one of three stops this many seconds ago, so many of them are late.
+fn crowded(places: [(u8, u8)], route: Route) -> Outlook {
+  arrivals =
+    List.filled_by(places.size, i => arrival(-Int(places[i].1), "bus {i}", places[i].0 % 3))
+  outlook_of(arrivals, route)
+}
+
+test "buses reach a stop in the order in which they left the last" (
+  places: [(u8, u8); 4],
+  is_slow: Bool,
+) {
+  route = ring(boarding_seconds: if is_slow { 3.0 } else { 0.0 })
+  outlook = crowded(places, route)
+  order = outlook.running_order(route)
+  for i, front in outlook.situation.buses {
+    for j, back in outlook.situation.buses {
+      if front.stop != back.stop or front.leaves() + 0.001 > back.leaves() { continue }
+      expect order.first_where(bus => bus == i or bus == j) == i
+
+      // If boarding takes no time, nothing can change the order at later stops either.
+      for ahead in 1..=(if is_slow { 1 } else { 3 }) {
+        calls = outlook.forecast.calls.filter(call => call.stop == front.stop + ahead)
+        expect calls.first_where(call => call.bus == i or call.bus == j)?.bus == i
+      }
+    }
+  }
+}
+
+test "a projected call is bunched if another bus calls there at nearly that time" (
+  places: [(u8, u8); 4],
+) {
+  outlook = crowded(places, ring(boarding_seconds: 3.0))
+  calls = outlook.forecast.calls
+  for call in calls {
+    others = calls.filter(other => other.stop == call.stop and other.bus != call.bus)
+    if others.any(other => (other.arrives - call.arrives).abs() < outlook.usual_gap / 4.0) {
+      expect outlook.spacing_at(outlook.forecast, call) == :bunched
+    }
+  }
+}
+
 test "a bus moves between stops, and stops short of one that hasn't reported it" {
   positions = [0, 50, 300].map(now => {
     progress(ring(), outlook_of([arrival(0, "A", 3)], now: now).situation.buses[0])
