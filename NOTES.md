@@ -28,6 +28,7 @@
 
 **Gaps and the score**
 - Gaps run from one arrival to the next. Against the average projected gap, under 25% is bunched, under 60% is close, and over 150% is long.
+- A bus that's late for its next stop is projected to get there now. If several are, they keep the order in which they were due.
 - "Evenly spaced" means the same number of arrivals at each stop, spread evenly over the same time. The score leaves out the delay to riders aboard.
 - More than an hour with no record ends the day. The next record starts a new score, and each bus's next record counts as its first.
 

@@ -24,7 +24,7 @@ table spacing_word(spacing: Spacing) -> Str {
 
 // Takes and returns the selected bus, as a position in the situation. If none is, the first row is.
 pub fn show(desk: Desk, selected: Size?) -> Size? {
-  order = desk.outlook.running_order(desk.route())
+  order = desk.outlook.situation.running_order(desk.route())
 
   // Names often differ only at their ends, so they're never cut short.
   name_width = desk.outlook.situation.buses.map(bus => tui.display_width(bus.name)).max() else 0

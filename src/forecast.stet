@@ -33,9 +33,13 @@ pub data Forecast {
 // A bus on its way to a stop.
 data Approach { bus: Size, stop: Size, arrives: F64, aboard: F64, is_on_this_trip: Bool }
 
-fn is_sooner(a: Approach, b: Approach) -> Bool {
-  a.arrives < b.arrives or (a.arrives == b.arrives and a.bus < b.bus)
+// Buses that get there together, as all of those that are late for a stop do, keep their order.
+fn is_sooner(a: Approach, b: Approach, order: [Size]) -> Bool {
+  a.arrives < b.arrives
+    or (a.arrives == b.arrives and count_before(a.bus, order) < count_before(b.bus, order))
 }
+
+fn count_before(bus: Size, order: [Size]) -> Size { order.find(bus) else order.size }
 
 pub fn project(route: Route, situation: Situation) -> Forecast {
   // Each gap is to the bus that gets to that stop just before, whichever that is.
@@ -56,13 +60,14 @@ pub fn project(route: Route, situation: Situation) -> Forecast {
   // No call is in the past, and no gap is negative.
   claim every call in result.calls { 0.0 <= call.arrives < horizon and call.gap >= 0.0 }
 
+  order = situation.running_order(route)
   first = first_approaches(route, situation)
   spec in_bus_order = first
-  var approaches = Heap.of(first, is_sooner)
+  var approaches = Heap.of(first, (a, b) => is_sooner(a, b, order))
   var served = copy situation.served, calls = List<Call>(), waiting = 0.0
   proof queue_starts(approaches.items(), in_bus_order, route, situation)
   while approaches.peek() is some(next) and next.arrives < horizon {
-    invariant is_heap(approaches.items(), is_sooner)
+    invariant is_heap(approaches.items(), (a, b) => is_sooner(a, b, order))
     invariant is_queue(approaches.items(), route, situation, calls)
     invariant every approach in approaches.items() { approach.arrives >= 0.0 }
     invariant every approach in approaches.items(), call in calls {
@@ -97,11 +102,11 @@ pub fn project(route: Route, situation: Situation) -> Forecast {
     served[call.stop] = Served { time: call.arrives, bus: call.bus }
     calls.push(call)
     onward = onward_from(route, situation.buses[call.bus], call)
-    approaches.replace_first(onward, is_sooner)
+    approaches.replace_first(onward, (a, b) => is_sooner(a, b, order))
     proof queue_moves_on(queue, approaches.items(), route, situation, earlier, call, onward)
   }
 
-  proof heap_root_is_minimum(approaches.items(), is_sooner)
+  proof heap_root_is_minimum(approaches.items(), (a, b) => is_sooner(a, b, order))
   proof queue_ends(approaches.items(), route, situation, calls)
 
   // Without those who are still waiting at the horizon, delaying a bus past it would look free.

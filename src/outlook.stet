@@ -59,7 +59,8 @@ pub fn Outlook.present_spacing(self, bus: Size) -> Spacing? {
 
 // Judges a projected gap. A bus at the front of a bunch counts as bunched too.
 pub fn Outlook.spacing_at(self, ahead: Forecast, call: Call) -> Spacing {
-  next = ahead.calls.first_where(other => other.stop == call.stop and other.arrives > call.arrives)
+  position = ahead.calls.find(call) else panic("the call is one of that forecast's")
+  next = ahead.calls[position + 1..].first_where(other => other.stop == call.stop)
   if next is some(follower) and @spacing(follower.gap) is :bunched { return :bunched }
   @spacing(call.gap)
 }
@@ -71,15 +72,6 @@ pub fn Outlook.first_bunching(self, bus: Size) -> Call? {
 
 pub fn Outlook.offer_for(self, bus: Size) -> read Offer? {
   @offers.first_where(offer => offer.bus == bus)
-}
-
-// Returns the buses' positions in `situation.buses`, starting with the one that's furthest around
-// the loop. Between two stops, the one that's due sooner is in front, as it is in the forecast.
-pub fn Outlook.running_order(self, route: Route) -> List<Size> {
-  buses = @situation.buses
-  List.filled_by(buses.size, position => Size(position)).sorted_by(position => {
-    (-buses[position].stop, max(buses[position].due(route), 0.0))
-  })
 }
 
 // Returns how far a bus is around the loop, in stops. It never quite reaches the next stop, since

@@ -34,13 +34,13 @@ test "the bus at the front of a bunch is in it too" {
 
 test "the running order changes when a bus overtakes" {
   before = [arrival(-130, "A", 3), arrival(-100, "B", 3), arrival(-50, "C", 7)]
-  expect outlook_of(before[..], now: -40).running_order(ring()) == [2, 0, 1]
-  expect outlook_of(before + [arrival(-5, "B", 4)]).running_order(ring()) == [2, 1, 0]
+  expect outlook_of(before[..], now: -40).situation.running_order(ring()) == [2, 0, 1]
+  expect outlook_of(before + [arrival(-5, "B", 4)]).situation.running_order(ring()) == [2, 1, 0]
 }
 
 test "of two buses that are late for a stop, the one in front stays in front" {
   outlook = outlook_of([arrival(-600, "C", 4), arrival(-200, "B", 3), arrival(-140, "A", 3)])
-  expect outlook.running_order(ring()) == [2, 1, 0]
+  expect outlook.situation.running_order(ring()) == [2, 1, 0]
   expect outlook.forecast.calls_of(0)[0].leader == 1
 }
 
@@ -63,7 +63,7 @@ test "buses reach a stop in the order in which they left the last" (
 ) {
   route = ring(boarding_seconds: if is_slow { 3.0 } else { 0.0 })
   outlook = crowded(places, route)
-  order = outlook.running_order(route)
+  order = outlook.situation.running_order(route)
   for i, front in outlook.situation.buses {
     for j, back in outlook.situation.buses {
       if front.stop != back.stop or front.leaves() + 0.001 > back.leaves() { continue }

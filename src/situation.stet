@@ -123,6 +123,14 @@ pub fn Situation.with_hold(self, bus: Size, hold: Hold) -> Situation {
   changed
 }
 
+// Returns the buses' positions, starting with the one that's furthest around the loop. Between two
+// stops, the one that's due sooner is in front, even if both are late.
+pub fn Situation.running_order(self, route: Route) -> List<Size> {
+  List
+    .filled_by(@buses.size, position => Size(position))
+    .sorted_by(position => { (-@buses[position].stop, @buses[position].due(route)) })
+}
+
 pub fn Bus.held_at(self, stop: Size) -> F64 {
   claim result >= 0.0
   claim result == F64(@holds.filter(hold => hold.stop == stop).sum(hold => hold.seconds))

@@ -171,7 +171,7 @@ fn mode(app: App) -> Text {
 
 fn markers(app: App) -> List<Marker> {
   buses = app.desk.outlook.situation.buses
-  app.desk.outlook.running_order(app.desk.route()).map(bus => Marker {
+  app.desk.outlook.situation.running_order(app.desk.route()).map(bus => Marker {
     name: buses[bus].name,
     progress: outlook.progress(app.desk.route(), buses[bus]),
     style: gap_style(app.desk.outlook, bus),
