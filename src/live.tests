@@ -1,0 +1,35 @@
+import system { FakeDisk }
+import ./monitor { Arrival, Monitor }
+import ./samples { arrival, as_csv, ring }
+
+with Fs, Disk, FileInfo, FileControl = FakeDisk.new()
+
+// It's the same file afterward, as it is after `cp` or a shell's `>`.
+fn overwrite(records: [Arrival]) {
+  file = io.open_to_write("feed.csv")
+  file.resize(0)
+  file.write_at(0, as_csv(records))
+}
+
+fn Live.poll(edit self, edit monitor: Monitor) {
+  @read_records(ring())
+  @feed.deliver(edit monitor, 1000)
+}
+
+test "a file that's written over with as many records is read again" {
+  var live = Live.new("feed.csv", "holds.csv"), monitor = Monitor.new(ring())
+  for record in [arrival(0, "A", 0), arrival(100, "A", 1)] {
+    overwrite([record])
+    live.poll(edit monitor)
+    expect monitor.buses_in_service(100) == [record]
+  }
+}
+
+test "a record that's waiting for its time counts once, however often its file is replaced" {
+  var live = Live.new("feed.csv", "holds.csv"), monitor = Monitor.new(ring())
+  for _ in 0..3 {
+    io.save("feed.csv", as_csv([arrival(2000, "A", 0)]))
+    live.poll(edit monitor)
+    expect live.feed.waiting() == 1
+  }
+}
