@@ -33,3 +33,32 @@ test "a record that's waiting for its time counts once, however often its file i
     expect live.feed.waiting() == 1
   }
 }
+
+// How many of the latest records a new file has.
+type Window = Size where 1 <= it <= 4
+type Write = append | write_over(Window) | rename_over(Window)
+
+test "each record is used or waits, once, however its file is written" (
+  writes: [(Write, Bool); 8],
+) {
+  var live = Live.new("feed.csv", "holds.csv"), monitor = Monitor.new(ring())
+  var records = List<Arrival>()
+  overwrite([])
+  for i, (write, is_due) in writes {
+    records.push(arrival(if is_due { i } else { 2000 + i }, "bus {i}", 0))
+    match write {
+      :append => io.append_lines("feed.csv", as_csv(records.last_items(1)).cut('\n').1 else "")
+      :write_over(window) => overwrite(records.last_items(window))
+      :rename_over(window) => io.save("feed.csv", as_csv(records.last_items(window)))
+    }
+
+    live.poll(edit monitor)
+    expect live.feed.used == records.count(record => record.time <= 1000)
+    expect live.feed.waiting() == records.count(record => record.time > 1000)
+
+    // A file that hasn't changed isn't read again.
+    skipped = live.feed.skipped
+    live.poll(edit monitor)
+    expect live.feed.skipped == skipped
+  }
+}
