@@ -41,6 +41,6 @@
 - At the first stop, a record under the trip that brought the bus is skipped, and the one with the new trip is its arrival.
 - Stops that a bus didn't report are taken as served, unless it got past them in under half the usual running time, or had left service.
 - A bus leaves service once it's been silent for its run, the hold limit and ten minutes more. So a longer break in the feed is scored as a gap.
-- If a live file can't be read, the screen says so and carries on. A file of records that's replaced or cut short is read again from its start.
+- If a live file can't be read, the screen says so and carries on. A file of records that's replaced or cut short is read again from its start. So is one that's written over, unless the last 4 KB that were read are still in place.
 - The hold log is the only memory of holds, so removing it renews every trip's limit. A log that breaks the route's rules is refused, and no hold can be given until it's mended.
 - Giving a hold writes the whole log again. Its holds and their times stay, but blank lines, a byte-order mark, CR LF and needless quotes or spaces around a number don't.

@@ -20,6 +20,8 @@ pub type Feed {
   // The start of a line whose end hasn't been written yet.
   unfinished: List<u8> = [],
   pending: Heap<Pending>,
+  // The records that were pending when this file replaced the last, and which it may repeat.
+  carried_over: Set<Arrival> = Set(),
   // The seconds by which the records' clock is ahead of UTC.
   pub readonly utc_offset: Int = 0,
   pub readonly used: Int = 0,
@@ -40,6 +42,7 @@ pub fn Feed.restart(edit self) {
   @rows = csv.named_line_reader(',')
   @line = 0
   @unfinished.clear()
+  @carried_over = Set.of(@pending.unordered().map(record => record.arrival))
 }
 
 pub fn Feed.add(edit self, route: Route, bytes: [u8]) {
@@ -78,6 +81,7 @@ fn Feed.read_line(edit self, route: Route, line: [u8]) {
     aboard: row.aboard,
   }
 
+  if @carried_over.has(arrival) { return }
   @pending.push(Pending { line: @line, arrival }, is_earlier)
 }
 

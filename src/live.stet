@@ -7,6 +7,8 @@ import ./holds { Hold, Ledger }
 import ./route { Route }
 import ./visits { Time }
 
+const tail_size = 4096
+
 pub type Live {
   records_path: Path,
   log_path: Path,
@@ -14,6 +16,8 @@ pub type Live {
   // The file of records that's being read, and how far.
   records_file: io.Stat? = none,
   bytes_read: Size = 0,
+  // The last bytes that were read. If they're no longer there, the file has been written over.
+  tail: List<u8> = [],
   // The log as it was when it was last loaded.
   log_file: io.Stat? = none,
 }
@@ -28,13 +32,18 @@ pub fn Live.read_records(edit self, route: Route) {
   file = io.open(@records_path)
   stat = file.stat()
   if stat.kind is not :file { fail file.error(:not_file) }
-  if @records_file is some(known) and (not known.is_same_file(stat) or stat.size < @bytes_read) {
+  has_tail = file.read_exact(@bytes_read - @tail.size, @tail.size) == @tail
+  if @records_file is some(known) and not (known.is_same_file(stat) and has_tail) {
     @feed.restart()
     @bytes_read = 0
+    @tail.clear()
   }
 
   @records_file = stat
-  while file.next_at(edit @bytes_read) is some(chunk) { @feed.add(route, chunk) }
+  while file.next_at(edit @bytes_read) is some(chunk) {
+    @feed.add(route, chunk)
+    @tail = copy concat([@tail, chunk.last_items(tail_size)]).last_items(tail_size)
+  }
 }
 
 // Returns the holds in the log, or none if it hasn't changed since the last call.
