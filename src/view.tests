@@ -373,6 +373,13 @@ test "a trip's limit isn't renewed when its id is corrected on the way" {
   expect screen.offers() == ["B,B9,Z,90"]
 }
 
+test "the buses come back when a clock that jumped ahead is put right" {
+  var screen = follow(to_far_end)
+  screen.app.desk.catch_up(eight_o_clock + 3600)
+  screen.report(b_turns, at: 5)
+  expect screen.text().contains("Live  08:00:05") and screen.offers() == ["B,B2,Z,120"]
+}
+
 test "a log with a hold past the far end under the trip before still opens" {
   holds = "2027-01-08T08:00:00Z,B,B1,Z,120\n2027-01-08T08:00:05Z,B,B2,Z,120\n"
   var screen = follow(to_far_end, holds: holds)
