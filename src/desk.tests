@@ -178,13 +178,14 @@ test "no records, clock or restart can stop the desk or lose a hold" (events: Ev
   lead_in = reports(3, [:new_trip_only]).first_items(12).map(report => report.arrival)
   io.save("feed.csv", as_csv(lead_in))
   io.remove("holds.csv")
-  var now = 510, given = List<Hold>()
+  var now = 510, newest_record = 510, given = List<Hold>()
   var desk = Desk.for_live(route, Live.new("feed.csv", "holds.csv"), now)
   expect not desk.outlook.offers.is_empty()
   for event in events {
     match event {
       :record(bus, trip, stop, dated) => {
         arrival = samples.arrival(now + dated, ["A", "B", "C"][bus], stop, lap: trip)
+        newest_record = max(newest_record, arrival.time)
         io.append_lines("feed.csv", as_csv([arrival]).cut('\n').1 else "")
       }
       :clock(shift) => now += shift
@@ -197,5 +198,6 @@ test "no records, clock or restart can stop the desk or lose a hold" (events: Ev
 
     desk.catch_up(now)
     expect desk.trouble is none and desk.ledger.holds == given
+    expect now <= desk.now <= max(now, newest_record)
   }
 }
