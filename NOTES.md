@@ -34,7 +34,7 @@
 
 **Records**
 - Records come from a CSV file that another system adds to, in the format that README.md gives. With no file, a simulated service makes them, for practice.
-- A record waits until the clock reaches its time. The clock is shown at the UTC offset of the last record that was read.
+- A record waits until the clock reaches its time. The clock is shown at the UTC offset of the last record that was read. If the real clock is put back, the screen's follows it, as far as the latest record whose time had come.
 - A record is skipped, counted and reported if it's malformed, names an unknown stop, is older than its bus's latest, doesn't move its trip on, or is more than an hour behind the latest.
 - A bus that's waiting for its next trip says so before any other reason for having no offer. Any later record that's used ends the wait, even one further on under the old id, and holds are charged to that record's trip.
 - A record under a trip that its bus has just left is skipped if it's at the stop where the bus stands, whatever its time, or if it's dated no later than the bus's latest record. That goes for every stop. A later record at another stop can put the bus back on that trip, as when a wrong id is corrected.

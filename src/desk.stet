@@ -114,7 +114,7 @@ pub fn Desk.play(edit self, seconds: Int) {
 
 pub fn Desk.route(self) -> read Route { @ledger.route }
 
-// Moves the clock on, and takes in the records up to then.
+// Sets the clock, and takes in the records up to then.
 fn Desk.advance_to(edit self, time: Time) {
   match edit @source {
     :practice(service) => for second in @now + 1..=time {
@@ -126,7 +126,8 @@ fn Desk.advance_to(edit self, time: Time) {
     :live(live) => live.feed.deliver(edit @monitor, time)
   }
 
-  @now = max(@now, time)
+  // A real clock can be put back, but a record that has been taken in can't be in the future.
+  @now = max(time, @feed()?.latest_delivered else time)
   @outlook = Outlook.of(@monitor, @ledger, @now)
 }
 

@@ -24,6 +24,8 @@ pub type Feed {
   carried_over: Set<Arrival> = Set(),
   // The seconds by which the records' clock is ahead of UTC.
   pub readonly utc_offset: Int = 0,
+  // The latest time on a record that the monitor has been given, even if it was skipped.
+  pub readonly latest_delivered: Time? = none,
   pub readonly used: Int = 0,
   pub readonly skipped: Int = 0,
   pub readonly last_problem: Text? = none,
@@ -98,6 +100,7 @@ pub fn Feed.waiting(self) -> Size { @pending.size }
 // Gives the monitor the records up to `now`, in order of time.
 pub fn Feed.deliver(edit self, edit monitor: Monitor, now: Time) {
   while @next_time() is some(due) and due <= now and @pending.pop(is_earlier) is some(next) {
+    @latest_delivered = max(due, @latest_delivered else due)
     monitor.record(next.arrival) catch reason {
       @skip(next.line, reason.message)
       continue
