@@ -73,6 +73,26 @@ test "two controllers who give the same hold at once give it once" with scenario
   })
 }
 
+test "two controllers can't hold both buses of a bunch at once" with scenarios {
+  scenarios.run(main, autostart: false, () => {
+    _ = prepare_route()
+    write_file(
+      "feed.csv",
+      as_csv(steady([("A", -115), ("B", -110), ("C", -770)]), Clock.now().seconds()),
+    )
+    apps = [start_live(), start_live()]
+    apps[0].type_text("n")
+    apps[1].type_text("nn")
+    for app in apps { expect shows(app, "at Stop 2 for 2:00.") }
+    for app in apps { app.type_text("\r") }
+    for app in apps { expect shows(app, "will hold at Stop 2") }
+    expect read_file("holds.csv")?.count("S2") == 1
+    expect apps.count(app => screen(app).contains("No hold given")) == 1
+    for app in apps { expect not screen(app).contains("HOLD") }
+    for app in apps { app.type_text("q") }
+  })
+}
+
 test "a hold that can't be saved isn't given" with scenarios {
   scenarios.run(main, autostart: false, () => {
     _ = prepare_route()
