@@ -139,6 +139,8 @@ pub fn Desk.give(edit self, bus: Size) -> Hold {
       and any offer in old @outlook.offers { offer.bus == bus and offer.hold == result }
   }
 
+  // It joins just the holds that it was weighed with.
+  claim if succeeds { @ledger.holds == old @ledger.holds + [result] }
   claim if fails { @ledger.holds == old @ledger.holds }
 
   // A live hold isn't confirmed until it's been saved.
