@@ -22,7 +22,7 @@
 - The controller passes a hold on to the driver. The program only records it, and assumes that it's served. It can't be taken back, except by removing its line from the hold log.
 - A bus has one offer and one open hold at a time, and a trip is held at most once at a stop.
 - Ids that a bus has between two stops that start a trip share one limit, unless it left service before its id changed.
-- Each offer is weighed as if no other were given, and giving one works the others out again.
+- Each offer is weighed as if no other were given, and giving one works the others out again. So a hold is refused if the log's holds have changed since it was weighed, as when another controller has just given one.
 - Either bus of a bunch may be offered a hold, since the other can pass it.
 - Nothing is offered until every stop has had a bus, or for a bus that's more than two minutes overdue at its next stop.
 

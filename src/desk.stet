@@ -16,6 +16,14 @@ const warm_up = 3000
 
 pub type Source = practice(Service) | replay(Feed) | live(Live)
 
+pub fn Source.feed(self) -> read Feed? {
+  match self {
+    :practice(_) => none
+    :replay(feed) => feed
+    :live(live) => live.feed
+  }
+}
+
 pub data NoRecords { last_problem: Text? }
 pub data NotGiven { reason: Text }
 
@@ -92,20 +100,12 @@ pub fn Desk.catch_up(edit self, now: Time) {
   @advance_to(now)
 }
 
-pub fn Desk.feed(self) -> read Feed? {
-  match @source {
-    :practice(_) => none
-    :replay(feed) => feed
-    :live(live) => live.feed
-  }
-}
-
 pub fn Desk.has_ended(self) -> Bool { @source is :replay(feed) and feed.next_time() is none }
 
 // Runs the clock of a practice or a replay. A replay skips the time in which no bus is running.
 pub fn Desk.play(edit self, seconds: Int) {
   if @has_ended() { return }
-  if @outlook.situation.buses.is_empty() and @feed()?.next_time() is some(next) {
+  if @outlook.situation.buses.is_empty() and @source.feed()?.next_time() is some(next) {
     return @advance_to(next)
   }
 
@@ -127,7 +127,7 @@ fn Desk.advance_to(edit self, time: Time) {
   }
 
   // A real clock can be put back, but a record that has been taken in can't be in the future.
-  @now = max(time, @feed()?.latest_delivered else time)
+  @now = max(time, @source.feed()?.latest_delivered else time)
   @outlook = Outlook.of(@monitor, @ledger, @now)
 }
 
@@ -145,17 +145,15 @@ pub fn Desk.give(edit self, bus: Size) -> Hold {
 
   // A live hold isn't confirmed until it's been saved.
   claim if succeeds and old @source is :live(_) {
-    any hold_log.add(_, _, saved, _) returned _ { saved == result }
+    any hold_log.add(_, _, _, saved, _) returned _ { saved == result }
   }
 
   hold = @outlook.offer_for(bus)?.hold else fail NotGiven { reason: "none is offered for it" }
-  match @source {
+  match edit @source {
     :practice(_) => @ledger.add(hold) catch _ { panic("an offer is one that the ledger accepts") }
     :replay(_) => fail NotGiven { reason: "recorded buses can't be held" }
     :live(live) => {
-      @ledger = live.save_hold(@ledger.route, hold, @now) catch e {
-        fail NotGiven { reason: "{e}" }
-      }
+      @ledger = live.save_hold(@ledger, hold, @now) catch e { fail NotGiven { reason: "{e}" } }
     }
   }
 

@@ -24,6 +24,12 @@ pub BadLog is Shown {
   fn text(self) -> LogLine { "the hold log is invalid: {system.unquoted_line(@reason)}" }
 }
 
+pub data LogChanged {}
+
+pub LogChanged is Shown {
+  fn text(self) -> LogLine { "the hold log has just changed" }
+}
+
 // Every hold goes through the ledger's own check, so a log that breaks a rule is refused.
 fn parse(route: Route, contents: [u8]) -> Log {
   claim if succeeds {
@@ -136,9 +142,10 @@ pub fn load(path: Path, route: Route) -> Ledger {
   parse(route, io.read(path) catch io.Error { reason: :missing, .. } { [] }).ledger
 }
 
-// Saves a hold, if the file as it stands allows it, and returns all of the holds in the file. The
-// file is replaced whole, so that a crash can't leave half a line.
-pub fn add(path: Path, route: Route, hold: Hold, now: Time) -> Ledger {
+// Saves a hold, if the file as it stands allows it, and returns all of the holds in the file. It
+// has to have just the `known` holds, which this one was weighed with. The file is replaced whole,
+// so that a crash can't leave half a line.
+pub fn add(path: Path, route: Route, known: [Hold], hold: Hold, now: Time) -> Ledger {
   claim never uses files except [io.update]
   claim io.update.calls.size == 1
   claim if succeeds {
@@ -146,7 +153,7 @@ pub fn add(path: Path, route: Route, hold: Hold, now: Time) -> Ledger {
   }
 
   claim if succeeds {
-    identical(result.route, route) and result.holds.last() == hold
+    identical(result.route, route) and result.holds == known + [hold]
   }
 
   var saved: Ledger? = none
@@ -155,12 +162,13 @@ pub fn add(path: Path, route: Route, hold: Hold, now: Time) -> Ledger {
     claim if succeeds {
       saved is some(ledger)
         and identical(ledger.route, route)
-        and ledger.holds.last() == hold
+        and ledger.holds == known + [hold]
         and lists(result, ledger)
         and if had is some(contents) { keeps_rows(contents, ledger) }
     }
 
     var log = parse(route, had else [])
+    if log.ledger.holds != known { fail LogChanged {} }
     log.ledger.add(hold)
     log.times.push(time.Timestamp.of(Moment.from_seconds(now)).format_with_offset(0))
     saved = log.ledger

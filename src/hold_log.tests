@@ -7,17 +7,25 @@ with Fs, Disk, FileInfo, FileControl = FakeDisk.new()
 
 const first_line = "time,bus,trip,stop,seconds\n"
 
-fn give(stop: Size, seconds: Int, trip: Name = "A1") -> Ledger {
-  add("holds.csv", ring(), Hold { bus: "A", trip, stop, seconds }, 60)
+fn give(stop: Size, seconds: Int, trip: Name = "A1", known: [Hold] = []) -> Ledger {
+  add("holds.csv", ring(), known, Hold { bus: "A", trip, stop, seconds }, 60)
 }
 
 test "a hold is saved as a line, and still counts after a restart" {
   expect load("holds.csv", ring()).holds.is_empty()
-  _ = give(2, 90)
+  known = give(2, 90).holds
   expect Fs.files["holds.csv"] == first_line + "1970-01-01T00:01:00Z,A,A1,S2,90\n"
   expect load("holds.csv", ring()).allowance("A1") == 30
-  expect give(8, 31) fails holds.Refusal.over_limit
-  expect give(8, 30).holds.size == 2
+  expect give(8, 31, known: known) fails holds.Refusal.over_limit
+  expect give(8, 30, known: known).holds.size == 2
+}
+
+test "a hold isn't saved if it was weighed with other holds than the file's" {
+  known = give(2, 90).holds
+  expect give(8, 30, "B1") fails LogChanged {}
+  expect load("holds.csv", ring()).holds == known
+  io.remove("holds.csv")
+  expect give(8, 30, "B1", known) fails LogChanged {}
 }
 
 test "any trip's id reads back as it was" (trip: Name) {
@@ -26,14 +34,14 @@ test "any trip's id reads back as it was" (trip: Name) {
 
 test "a log that was edited by hand is added to" {
   Fs.files["holds.csv"] = concat([first_line, "earlier,B,B1,S2,45"])
-  _ = give(2, 90)
+  _ = give(2, 90, known: load("holds.csv", ring()).holds)
   expect load("holds.csv", ring()).holds.map(hold => hold.seconds) == [45, 90]
 }
 
 test "a log from a spreadsheet keeps its holds and their times when it's added to" {
   Fs.files["holds.csv"] =
     concat(["\u{feff}time,bus,trip,stop,seconds\r\n\r\n\"8 Jan, 7:00\",\"B\",B1,S2, 45.0\r\n"])
-  _ = give(2, 90)
+  _ = give(2, 90, known: load("holds.csv", ring()).holds)
   expect Fs.files["holds.csv"]
     == first_line + "\"8 Jan, 7:00\",B,B1,S2,45\n1970-01-01T00:01:00Z,A,A1,S2,90\n"
 }

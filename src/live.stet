@@ -49,7 +49,7 @@ pub fn Live.read_records(edit self, route: Route) {
 // Returns the holds in the log, or none if it hasn't changed since the last call.
 pub fn Live.changed_holds(edit self, route: Route) -> Ledger? {
   stat = io.stat(@log_path)
-  if stat == @log_file { return none }
+  if stat is not none and stat == @log_file { return none }
   ledger = hold_log.load(@log_path, route)
   @log_file = stat
   ledger
@@ -57,6 +57,8 @@ pub fn Live.changed_holds(edit self, route: Route) -> Ledger? {
 
 pub fn Live.create_log(self) { hold_log.create(@log_path) }
 
-pub fn Live.save_hold(self, route: Route, hold: Hold, now: Time) -> Ledger {
-  hold_log.add(@log_path, route, hold, now)
+pub fn Live.save_hold(edit self, ledger: Ledger, hold: Hold, now: Time) -> Ledger {
+  // The next poll loads the log, in case this finds a change that its stat doesn't show.
+  @log_file = none
+  hold_log.add(@log_path, ledger.route, ledger.holds, hold, now)
 }

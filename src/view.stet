@@ -110,7 +110,7 @@ fn totals(desk: Desk) -> Text {
     parts.push("{holds.size.with_noun("hold", "holds")} given, {total} in all.")
   }
 
-  if desk.feed() is some(feed) { parts.push("{feed.used.with_noun("record", "records")}.") }
+  if desk.source.feed() is some(feed) { parts.push("{feed.used.with_noun("record", "records")}.") }
 
   // A feed whose clock or time zone is wrong would otherwise look like one with no buses.
   if desk.source is :live(live) and live.feed.waiting() > 0 {
@@ -122,7 +122,7 @@ fn totals(desk: Desk) -> Text {
 
 fn warnings(desk: Desk) {
   if desk.trouble is some(trouble) { ui.label(trouble, style: Style { color: :red, bold: true }) }
-  if desk.feed() is some(feed) and feed.last_problem is some(problem) {
+  if desk.source.feed() is some(feed) and feed.last_problem is some(problem) {
     ui.label("Skipped {feed.skipped}, last {problem}", style: Style { color: :yellow })
   }
 }
@@ -149,7 +149,7 @@ fn header(app: App) {
     }
 
     ui.label(mode(app), style: muted)
-    ui.label(clock(app.desk.now + (app.desk.feed()?.utc_offset else 0)), style: strong)
+    ui.label(clock(app.desk.now + (app.desk.source.feed()?.utc_offset else 0)), style: strong)
   })
 }
 
