@@ -51,3 +51,27 @@ test "a held bus leaves that much later" {
   held = first_bus_times(ledger)
   expect held[..4] == usual[..4] and held[4] == usual[4] + 45
 }
+
+// Returns how long the first bus takes from School to Library, if it's given a hold at School this
+// long after it pulls in there.
+fn time_from_school(seed: Int, held_after: Int?) -> Int {
+  var ledger = Ledger.new(route.built_in())
+  var service = Service.new(ledger.route, 0, seed), times = List<Time>(), now = 0
+  while times.size < 5 {
+    for arrival in service.step(now, ledger) {
+      if arrival.bus == "101" { times.push(now) }
+    }
+
+    if times.size == 4 and held_after == now - times[3] {
+      ledger.add(Hold { bus: "101", trip: "101-1", stop: 3, seconds: 45 })
+    }
+
+    now += 1
+  }
+
+  times[4] - times[3]
+}
+
+test "a bus obeys a hold even if its boarding was quicker than the monitor supposed" {
+  expect time_from_school(7, held_after: 60) == time_from_school(7, held_after: none) + 45
+}
