@@ -75,3 +75,8 @@ fn time_from_school(seed: Int, held_after: Int?) -> Int {
 test "a bus obeys a hold even if its boarding was quicker than the monitor supposed" {
   expect time_from_school(7, held_after: 60) == time_from_school(7, held_after: none) + 45
 }
+
+test "a hold delays its bus in full, if it's given before the next record" (seed: Int, wait: u8) {
+  usual = time_from_school(seed, held_after: none)
+  expect time_from_school(seed, held_after: wait % usual) == usual + 45
+}
