@@ -15,16 +15,17 @@ const run_spread = 0.12
 const jam_chance = 0.04
 const longest_jam = 120
 
-type Phase = running | boarding | leaving
+data Call { trip: Text, stop: Size }
 
 type Vehicle {
   name: Text,
   trip_number: Int = 1,
-  // The stop that it's at, or is running to.
+  // The stop that it will reach next.
   stop: Size,
   aboard: Riders = 0,
-  phase: Phase = :running,
-  phase_ends: Time,
+  last_call: Call? = none,
+  // When it will reach that stop, if it isn't held.
+  due: Time,
   // Each bus has its own, so that it meets the same traffic whichever holds are given.
   traffic: Rng,
 }
@@ -37,7 +38,7 @@ pub fn Service.new(take route: Route, start: Time, seed: Int) -> Service {
   vehicles = List.filled_by(lap.ceil_div(planned_gap) + 1, position => Vehicle {
     name: "{101 + position}",
     stop: 0,
-    phase_ends: start + position * planned_gap,
+    due: start + position * planned_gap,
     traffic: random.stream(seed, position + 1),
   })
 
@@ -52,7 +53,7 @@ pub fn Service.step(edit self, now: Time, ledger: Ledger) -> List<Arrival> {
 
   var arrivals = List<Arrival>()
   for edit bus in @vehicles {
-    if bus.phase is :running and bus.phase_ends <= now {
+    if bus.has_arrived(now, ledger) {
       arrivals.push(Arrival {
         time: now,
         bus: bus.name,
@@ -62,15 +63,8 @@ pub fn Service.step(edit self, now: Time, ledger: Ledger) -> List<Arrival> {
       })
 
       bus.board(@route, edit @queues[bus.stop], now)
+      bus.leave(@route)
     }
-
-    // A hold that's given after the doors have closed comes too late.
-    if bus.phase is :boarding and bus.phase_ends <= now {
-      bus.phase = :leaving
-      bus.phase_ends = now + (ledger.find(bus.trip(), bus.stop)?.seconds else 0)
-    }
-
-    if bus.phase is :leaving and bus.phase_ends <= now { bus.leave(@route, now) }
   }
 
   arrivals
@@ -78,20 +72,25 @@ pub fn Service.step(edit self, now: Time, ledger: Ledger) -> List<Arrival> {
 
 fn Vehicle.trip(self) -> Text { "{@name}-{@trip_number}" }
 
+// The monitor can only guess when boarding ends, so a hold counts however late it's given.
+fn Vehicle.has_arrived(self, now: Time, ledger: Ledger) -> Bool {
+  call = @last_call else return @due <= now
+  @due + (ledger.find(call.trip, call.stop)?.seconds else 0) <= now
+}
+
 fn Vehicle.board(edit self, route: Route, edit queue: Int, now: Time) {
   staying = rounded_by_chance(route.stops[@stop].staying(F64(@aboard)), edit @traffic)
   boarders = min(queue, capacity - staying)
   queue -= boarders
   @aboard = staying + boarders
-  @phase = :boarding
-  @phase_ends = now + rounded_by_chance(route.dwell(F64(boarders)), edit @traffic)
+  @due = now + rounded_by_chance(route.dwell(F64(boarders)), edit @traffic)
 }
 
-fn Vehicle.leave(edit self, route: Route, now: Time) {
+fn Vehicle.leave(edit self, route: Route) {
   run = F64(route.stops[@stop].run_seconds) * (run_spread * @traffic.normal()).exp()
   jam = if @traffic.chance(jam_chance) { @traffic.below(longest_jam) } else { 0 }
-  @phase = :running
-  @phase_ends = now + rounded_by_chance(run, edit @traffic) + jam
+  @last_call = Call { trip: @trip(), stop: @stop }
+  @due += rounded_by_chance(run, edit @traffic) + jam
   @stop = route.stop_after(@stop)
   if route.starts_trip(@stop) { @trip_number += 1 }
 }
