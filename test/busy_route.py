@@ -1,6 +1,6 @@
 #!/usr/bin/env python3
-"""Runs the built program, $PROGRAM, live on a route of 200 stops and 60 buses with a day of records,
-gives a hold, and checks the log."""
+"""Runs the built program, $PROGRAM, live on a route of 200 stops and 60 buses with a day of records
+and months of holds, gives a hold, and checks the log."""
 import csv
 import datetime
 import fcntl
@@ -15,6 +15,7 @@ import time
 
 STOPS, BUSES, RUN, HOURS, LIMIT = 200, 60, 60, 24, 300
 LAP = STOPS * RUN
+OLD_HOLDS = 200_000
 
 stops = [
     {
@@ -40,6 +41,10 @@ with open("feed.csv", "w") as file:
         for call, second in enumerate(range(start, now, RUN)):
             stamp = datetime.datetime.fromtimestamp(second, datetime.timezone.utc).isoformat()
             file.write(f"{stamp},{bus},{bus}-{call // STOPS},S{call % STOPS},12\n")
+
+with open("holds.csv", "w") as file:
+    file.write("time,bus,trip,stop,seconds\n")
+    file.writelines(f"earlier,{n % BUSES},old-{n:06},S0,60\n" for n in range(OLD_HOLDS))
 
 keyboard, terminal = pty.openpty()
 fcntl.ioctl(terminal, termios.TIOCSWINSZ, struct.pack("4H", 60, 200, 0, 0))
@@ -72,7 +77,7 @@ finally:
     program.kill()
 
 with open("holds.csv") as file:
-    [hold] = csv.DictReader(file)
+    [hold] = list(csv.DictReader(file))[OLD_HOLDS:]
 # Either bus of a bunched pair may be held, since the other can pass it.
 assert int(hold["bus"]) % 3 != 1, "a bus with a long gap in front was held"
 assert int(hold["stop"][1:]) % 3 == 0 and 0 < int(hold["seconds"]) <= LIMIT, hold
