@@ -15,7 +15,11 @@ pub Refusal is Shown {
   fn text(self) -> Text { "{@message}" }
 }
 
-pub type Ledger { pub readonly route: Route, pub readonly holds: List<Hold> = [] }
+pub type Ledger {
+  pub readonly route: Route,
+  pub readonly holds: List<Hold> = [],
+  by_trip: Map<Text, List<Hold>> = Map(),
+}
   // A bus is only ever held at an approved stop.
   claim every hold in @holds {
     hold.stop < @route.stops.size and @route.stops[hold.stop].is_approved
@@ -23,6 +27,10 @@ pub type Ledger { pub readonly route: Route, pub readonly holds: List<Hold> = []
   // The holds on one trip never add up to more than the limit, and none cancels another out.
   claim every hold in @holds { hold.seconds > 0 }
   claim every trip: Text { held_on(@holds, trip) <= @route.hold_limit_seconds }
+  // The index, which keeps a long log quick to load, is never out of date.
+  claim every trip: Text {
+    (@by_trip.get(trip) else []) == @holds.filter(hold => hold.trip == trip)
+  }
 
 pub spec fn held_on(holds: [Hold], trip: Str) -> Int {
   holds.sum(hold => if hold.trip == trip { hold.seconds } else { 0 })
@@ -30,15 +38,17 @@ pub spec fn held_on(holds: [Hold], trip: Str) -> Int {
 
 pub fn Ledger.new(take route: Route) -> Ledger { Ledger { route } }
 
+fn Ledger.holds_of(self, trip: Str) -> [Hold] { @by_trip.get(trip) else [] }
+
 // Returns how many more seconds this trip may be held for.
 pub fn Ledger.allowance(self, trip: Str) -> Int {
   claim result == @route.hold_limit_seconds - held_on(@holds, trip)
 
-  @route.hold_limit_seconds - @holds.sum(hold => if hold.trip == trip { hold.seconds } else { 0 })
+  @route.hold_limit_seconds - @holds_of(trip).sum(hold => hold.seconds)
 }
 
 pub fn Ledger.find(self, trip: Str, stop: Size) -> read Hold? {
-  @holds.first_where(hold => hold.stop == stop and hold.trip == trip)
+  @holds_of(trip).first_where(hold => hold.stop == stop)
 }
 
 pub fn Ledger.refusal(self, hold: Hold) -> Refusal? {
@@ -65,4 +75,5 @@ pub fn Ledger.add(edit self, hold: Hold) {
 
   if @refusal(hold) is some(reason) { fail reason }
   @holds.push(hold)
+  @by_trip.get_or_insert(hold.trip, []).push(hold)
 }
