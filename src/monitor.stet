@@ -172,6 +172,12 @@ pub fn Monitor.record(edit self, take arrival: Arrival) {
     @visits[given.stop].all.has(Visit { time: given.time, bus: given.bus })
   }
 
+  // No arrival is made up from a record that's skipped, or one that turns a bus where it stands.
+  claim if is_same_day
+      and (fails or (old self).running(given.bus, given.time)?.stop == given.stop) {
+    @visits == old @visits
+  }
+
   claim if is_same_day { keeps_visits(old @visits, @visits) }
   claim identical(@route, old @route)
 
