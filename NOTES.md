@@ -1,7 +1,11 @@
 # Notes
 
 ## Open questions about the spec
+- **Should the forecast leave out a bus that's overdue?** Until it leaves service, it's projected to reach its next stop now. That's right for a jam. But if it has broken down, the bus behind looks bunched with it, and can be offered a hold even after a ten-minute gap. Leaving it out would be wrong in a jam, so a third way is to offer only what's worthwhile both with it and without it.
 - **Should a bus be offered nothing while its first record is at a stop that starts a trip?** That record is taken to name the trip that the bus is about to run, as was settled for the far end. If it names the trip that brought the bus, a hold is logged under that trip, though it stays on the screen and counts toward the run's limit. On a loop with no far end, that trip's earlier holds are counted on the new run too. Waiting for a second record would put the log right, but a bus that's just come into service couldn't be held at its first stop.
+- **Should a late record replace a guess?** One that comes after a later record of its own bus is skipped, and the time that was filled in for its stop stays. If another bus called there between the two times, their order is wrong, which is an exception to rule 4. A restart or a replay gets it right. Using it would mean keeping track of which arrivals are guesses.
+- **Should a bus be picked up again after a record that's too far along?** If it takes its next trip's id before the first stop, or names a stop far ahead, its records are skipped and reported until they get past that stop or the id changes. That can be a whole lap. Trusting a run of such records would bring it back sooner, but under an id whose holds may belong to another lap.
+- **Should holds expire?** They never do, so if ids repeat daily and the log is kept, yesterday's hold is shown as today's and uses up the limit. README.md asks for a new log each day. The program could ignore holds from an earlier day instead.
 
 ## Rules that must always hold
 1. A bus is only ever held at an approved stop.
@@ -21,7 +25,7 @@
 - The forecast lets everyone who is waiting board, and takes each stop to be as busy all day.
 - The controller passes a hold on to the driver. The program only records it, and assumes that it's served. It can't be taken back, except by removing its line from the hold log.
 - A bus has one offer and one open hold at a time, and a trip is held at most once at a stop.
-- Ids that a bus has between two stops that start a trip share one limit, unless it left service before its id changed.
+- Ids that a bus has between two stops that start a trip share one limit, unless it left service before its id changed. So do the two ways of a line whose far end isn't marked.
 - Each offer is weighed as if no other were given, and giving one works the others out again. So a hold is refused if the log's holds have changed since it was weighed, as when another controller has just given one.
 - Either bus of a bunch may be offered a hold, since the other can pass it.
 - Nothing is offered until every stop has had a bus, or for a bus that's more than two minutes overdue at its next stop.
