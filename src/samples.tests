@@ -74,3 +74,17 @@ pub fn out_and_back(approved: [Str] = ["Z"]) -> Route {
 
   Route { name: "Line", hold_limit_seconds: 120, door_seconds: 10, boarding_seconds: 2.0, stops }
 }
+
+// A loop of W, X, Y and Z, on which a bus every five minutes takes five minutes between stops.
+pub fn square(approved: [Str] = ["Y"]) -> Route {
+  stops = ["W", "X", "Y", "Z"][..].map(id => Stop {
+    id,
+    name: id,
+    run_seconds: 280,
+    riders_per_hour: 60,
+    alighting_percent: 50,
+    is_approved: approved.has(id),
+  })
+
+  Route { name: "Square", hold_limit_seconds: 120, door_seconds: 10, boarding_seconds: 2.0, stops }
+}

@@ -4,7 +4,7 @@ import io
 import system { FakeDisk }
 import ./live { Live }
 import ./route { Route }
-import ./samples { out_and_back }
+import ./samples { out_and_back, square }
 
 with Fs, Disk, FileInfo, FileControl = FakeDisk.new()
 
@@ -219,11 +219,11 @@ const to_far_end: List<Text> = [
 const b_turns = "2027-01-08T08:00:05Z,B,B2,Y,4"
 const b_is_waiting = "B is waiting for its next trip to be reported."
 
-// Follows these records live from 08:00:00, with B selected.
-fn follow(records: [Text], line: Route = out_and_back(), holds: Str = "") -> Screen {
+// Follows these records live from `at` seconds after 08:00:00, with B selected.
+fn follow(records: [Text], line: Route = out_and_back(), holds: Str = "", at: Int = 0) -> Screen {
   io.save("feed.csv", "time,bus,trip,stop,aboard\n{records.join("\n")}\n")
   io.save("holds.csv", "time,bus,trip,stop,seconds\n{holds}")
-  var screen = Screen.of(Desk.for_live(line, Live.new("feed.csv", "holds.csv"), eight_o_clock))
+  var screen = Screen.of(Desk.for_live(line, Live.new("feed.csv", "holds.csv"), eight_o_clock + at))
   screen.app.selected_name = "B"
   screen
 }
@@ -384,6 +384,65 @@ test "a log with a hold past the far end under the trip before still opens" {
   holds = "2027-01-08T08:00:00Z,B,B1,Z,120\n2027-01-08T08:00:05Z,B,B2,Z,120\n"
   var screen = follow(to_far_end, holds: holds)
   expect screen.text().contains("2 holds given") and screen.row_of("B").ends_with("will hold at Z")
+}
+
+// Turns calls such as "B1 X 07:50:00, B1 Y 07:55:00" into records. B1 is a trip of bus B.
+fn calls(text: Str) -> List<Text> {
+  text.split(',').map(call => {
+    [trip, stop, time] = call.words().list() else panic("a call has three words")
+    "2027-01-08T{time}Z,{trip.first_bytes(1)},{trip},{stop},4"
+  })
+}
+
+fn Screen.detail_of(edit self, bus: Str) -> Text {
+  @app.selected_name = bus
+  @text()
+}
+
+const a_runs = "A1 W 07:40:00, A1 X 07:45:00, A1 Y 07:50:00, A1 Z 07:55:00"
+
+// B sends nothing after X. C is due at Y at 08:00:00, ten minutes after A.
+fn b_goes_silent(at_x: Str = "07:50:00") -> List<Text> {
+  calls("{a_runs}, B1 W 07:45:00, B1 X {at_x}, C1 W 07:50:00, C1 X 07:55:00, D1 W 07:55:00")
+}
+
+test "the bus behind an overdue one isn't held, until that one turns up" {
+  var screen = follow(b_goes_silent(), square(), at: -30)
+  expect screen.offers().is_empty()
+  expect screen.detail_of("C").contains("C isn't offered a hold, because B is overdue")
+
+  screen.report(calls("B1 Y 07:59:30")[0], at: -30)
+  expect screen.offers() == ["C,C1,Y,120"]
+  expect screen.text().contains("Saves 15.8 rider-minutes of waiting, and costs the 4 aboard 8.0.")
+}
+
+test "an offer is withdrawn in the second that the bus in front becomes overdue" {
+  var screen = follow(b_goes_silent(at_x: "07:52:30"), square(), at: -25)
+  expect screen.offers() == ["C,C1,Y,120"]
+  expect screen.detail_of("C")
+    .contains("Saves 12.3 rider-minutes of waiting, and costs the 3 aboard 6.0.")
+
+  screen.app.desk.catch_up(eight_o_clock - 24)
+  expect screen.offers().is_empty()
+}
+
+test "a hold that gains less without the overdue bus takes its length and figures from that" {
+  var screen = follow(b_goes_silent() + calls("E1 X 07:56:00"), square(), at: -30)
+  expect screen.offers() == ["E,E1,Y,105"]
+  expect screen.detail_of("E")
+    .contains("Saves 11.3 rider-minutes of waiting, and costs the 3 aboard")
+}
+
+test "a hold that gains more without the overdue bus keeps its figures" {
+  var screen = follow(b_goes_silent() + calls("E1 W 07:55:30"), square(approved: ["X"]), at: -30)
+  expect screen.offers().first() == "E,E1,X,120"
+  expect screen.detail_of("E")
+    .contains("Saves 27.5 rider-minutes of waiting, and costs the 2 aboard 4.0.")
+}
+
+test "an overdue bus isn't blamed for a hold that wouldn't be offered anyway" {
+  var screen = follow(b_goes_silent(), square(approved: ["X"]), at: -30)
+  expect screen.detail_of("D").contains("Holding D now wouldn't save more waiting than it costs")
 }
 
 test "any keys and clicks can be handled" (choices: List<u8>) {
