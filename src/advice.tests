@@ -1,5 +1,5 @@
 import ./monitor { Arrival }
-import ./samples { arrival, bunched, even, ring, steady, watching }
+import ./samples { arrival, bunched, even, ring, square, steady, watching }
 
 fn offers_for(
   arrivals: [Arrival],
@@ -118,4 +118,69 @@ test "no hold to the second gains much more than the one offered" (gap: u8, aboa
     // The margin is what 15 s steps can miss: three minutes, shared among all of the riders.
     expect F64(saved) - riders * F64(seconds) <= F64(offered + 180)
   }
+}
+
+// What a hold saves in one forecast, and the riders whom that forecast has aboard for it.
+data Case { hold: Hold, aboard: Int, saved: Int }
+
+fn Case.gain(self) -> Int { @saved - @aboard * @hold.seconds }
+
+fn case_for(hold: Hold, route: Route, situation: Situation) -> Case {
+  bus = situation.buses.find_where(other => other.name == hold.bus) else panic("it's running")
+  left = project(route, situation)
+  riders = if situation.buses[bus].stop == hold.stop {
+    situation.buses[bus].aboard
+  } else {
+    left.calls_of(bus).first_where(call => call.stop == hold.stop)?.aboard else panic("it's near")
+  }
+
+  Case {
+    hold,
+    aboard: riders.ceil().to_int() else panic("it's small"),
+    saved: left.waiting - project(route, situation.with_hold(bus, hold)).waiting,
+  }
+}
+
+// Returns the offers that are worthwhile whether or not the overdue buses are coming.
+fn safe_cases(route: Route, all_come: Situation) -> List<Case> {
+  some_come = Situation {
+    ..all_come,
+    buses: all_come.buses.filter(bus => bus.due(route) >= -120.0),
+  }
+
+  var found = List<Case>()
+  for position, bus in all_come.buses {
+    var cases = List<Case>()
+    for chance in chances(route, all_come, project(route, all_come), position) {
+      for seconds in 30..=120 by 15 {
+        hold = Hold { bus: bus.name, trip: bus.trip, stop: chance.stop, seconds }
+        today = case_for(hold, route, all_come)
+        other = case_for(hold, route, some_come)
+        if today.gain() > 0 and other.gain() > 0 {
+          cases.push(if other.gain() < today.gain() { other } else { today })
+        }
+      }
+    }
+
+    if cases.min_by(case => -case.gain()) is some(best) { found.push(best) }
+  }
+
+  found.sorted_by(case => -case.gain())
+}
+
+test "the offers are the best that pay whether or not the overdue buses come" (
+  places: [(u8, u8, u8); 6],
+) {
+  // Every stop has had a bus. The others were last seen up to 13 minutes ago, so many are overdue.
+  route = square(approved: ["W", "X", "Y", "Z"])
+  var arrivals = List.filled_by(4, stop => arrival(-2000 + 300 * stop, "gone", stop))
+  for i, (stop, age, aboard) in places {
+    arrivals.push(arrival(-3 * Int(age), "bus {i}", stop % 4, aboard: aboard % 16))
+  }
+
+  ledger = Ledger.new(route)
+  situation = Situation.of(watching(route, arrivals), ledger, 0)
+  made = offers(ledger, situation)
+  expect made.map(offer => Case { hold: offer.hold, aboard: offer.aboard, saved: offer.saved })
+    == safe_cases(route, situation)
 }
