@@ -1,7 +1,6 @@
 # Notes
 
 ## Open questions about the spec
-- **Should the forecast leave out a bus that's overdue?** Until it leaves service, it's projected to reach its next stop now. That's right for a jam. But if it has broken down, the bus behind looks bunched with it, and can be offered a hold even after a ten-minute gap. Leaving it out would be wrong in a jam, so a third way is to offer only what's worthwhile both with it and without it.
 - **Should a bus be offered nothing while its first record is at a stop that starts a trip?** That record is taken to name the trip that the bus is about to run, as was settled for the far end. If it names the trip that brought the bus, a hold is logged under that trip, though it stays on the screen and counts toward the run's limit. On a loop with no far end, that trip's earlier holds are counted on the new run too. Waiting for a second record would put the log right, but a bus that's just come into service couldn't be held at its first stop.
 - **Should a late record replace a guess?** One that comes after a later record of its own bus is skipped, and the time that was filled in for its stop stays. If another bus called there between the two times, their order is wrong, which is an exception to rule 4. A restart or a replay gets it right. Using it would mean keeping track of which arrivals are guesses.
 - **Should a bus be picked up again after a record that's too far along?** If it takes its next trip's id before the first stop, or names a stop far ahead, its records are skipped and reported until they get past that stop or the id changes. That can be a whole lap. Trusting a run of such records would bring it back sooner, but under an id whose holds may belong to another lap.
@@ -10,7 +9,7 @@
 ## Rules that must always hold
 1. A bus is only ever held at an approved stop.
 2. The holds on one trip never add up to more than the limit. A trip is whatever the records give one trip id.
-3. A hold is only offered when the waiting that it's predicted to save is more than the delay to the riders aboard.
+3. A hold is only offered when the waiting that it's predicted to save is more than the delay to the riders aboard. While a bus is overdue, that has to be so whether or not it's coming.
 4. A gap is measured to the bus that really came before, whichever bus set out first, and in whatever order the records came in.
 5. A longer gap is projected to mean longer boarding, so a late bus is shown getting later.
 6. The score is honest: it never shows the service as better than evenly spaced buses.
@@ -29,6 +28,8 @@
 - Each offer is weighed as if no other were given, and giving one works the others out again. So a hold is refused if the log's holds have changed since it was weighed, as when another controller has just given one.
 - Either bus of a bunch may be offered a hold, since the other can pass it.
 - Nothing is offered until every stop has had a bus, or for a bus that's more than two minutes overdue at its next stop.
+- While any bus is overdue, each hold is also weighed in a forecast that leaves out all of the overdue buses, keeps their past arrivals and counts its own riders aboard. The weighing that gains less, or the usual one on a tie, chooses the length, ranks the offers and gives the saving and the cost. The charts, the time at which a bus is due, and the stops and lengths that are tried come from the usual forecast.
+- If only that second weighing leaves a bus with no offer, the screen says so, and names the first overdue bus in order of name.
 
 **Gaps and the score**
 - Gaps run from one arrival to the next. Against the average projected gap, under 25% is bunched, under 60% is close, and over 150% is long.

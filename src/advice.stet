@@ -1,5 +1,8 @@
 // Decides which holds to offer. Each candidate is tried in a projection of its own, and the waiting
 // that it saves is weighed against the delay to the riders aboard.
+//
+// Nobody can tell a breakdown from a jam. So while any bus is overdue, each candidate is weighed
+// again without the overdue buses, and has to be worthwhile both ways.
 part advice_spec
 
 import ./forecast { Forecast, is_ahead_on_trip, project }
@@ -36,6 +39,16 @@ pub fn Offer.gain(self) -> Int { @saved - @delay() }
 // An approved stop where a bus could be held soon, and the riders who would be aboard.
 pub data Chance { bus: Size, stop: Size, aboard: Size }
 
+// The route as it would be if none of its overdue buses were coming.
+data Breakdown { situation: Situation, baseline: Forecast }
+
+// Returns none if no bus is overdue.
+fn Breakdown.of(route: Route, situation: Situation) -> Breakdown? {
+  if situation.overdue_bus(route) is none { return none }
+  remaining = situation.without_overdue(route)
+  Breakdown { baseline: project(route, remaining), situation: remaining }
+}
+
 // Returns the best hold for each bus that's worth holding, with the greatest gain first. Each is
 // weighed as if none of the others were given.
 pub fn offers(ledger: Ledger, situation: Situation) -> List<Offer> {
@@ -44,6 +57,7 @@ pub fn offers(ledger: Ledger, situation: Situation) -> List<Offer> {
 
   if situation.unseen_stop is not none { return [] }
   baseline = project(ledger.route, situation)
+  breakdown = Breakdown.of(ledger.route, situation)
   var found = List<Offer>()
   for bus in 0..situation.buses.size {
     invariant every done in 0..bus {
@@ -52,13 +66,28 @@ pub fn offers(ledger: Ledger, situation: Situation) -> List<Offer> {
       }
     }
 
-    if best_offer(ledger, situation, baseline, bus) is some(offer) { found.push(offer) }
+    if best_offer(ledger, situation, baseline, breakdown, bus) is some(offer) { found.push(offer) }
   }
 
   found.sorted_by(offer => -offer.gain())
 }
 
-fn best_offer(ledger: Ledger, situation: Situation, baseline: Forecast, bus: Size) -> Offer? {
+// Returns whether a bus would have an offer if the overdue buses were known to be coming.
+pub fn is_worthwhile_if_all_come(ledger: Ledger, situation: Situation, bus: Size) -> Bool {
+  baseline = project(ledger.route, situation)
+  tried = lengths(situation.buses[bus].allowance(ledger))
+  chances(ledger.route, situation, baseline, bus).any(chance => {
+    tried.any(seconds => weigh(ledger, situation, baseline, chance, seconds) is not none)
+  })
+}
+
+fn best_offer(
+  ledger: Ledger,
+  situation: Situation,
+  baseline: Forecast,
+  breakdown: Breakdown?,
+  bus: Size,
+) -> Offer? {
   proved require is_baseline(baseline, ledger.route, situation)
   claim if result is some(offer) { offer.bus == bus and is_sound(offer, ledger, situation) }
   claim is_unbeaten(gain_in(result), bus, ledger, situation)
@@ -79,7 +108,8 @@ fn best_offer(ledger: Ledger, situation: Situation, baseline: Forecast, bus: Siz
         gain_of(chance, done, ledger, situation) <= gain_in(best)
       }
 
-      offer = weigh(ledger, situation, baseline, chance, seconds) else continue
+      first = weigh(ledger, situation, baseline, chance, seconds) else continue
+      offer = weigh_again(ledger.route, breakdown, first) else continue
       if best is some(other) and other.gain() >= offer.gain() { continue }
       best = offer
     }
@@ -111,6 +141,29 @@ fn weigh(
   saved = baseline.waiting - project(ledger.route, situation.with_hold(chance.bus, hold)).waiting
   if saved <= chance.aboard * seconds { return none }
   Offer { bus: chance.bus, hold, aboard: chance.aboard, saved }
+}
+
+// Returns the offer with the figures of whichever weighing gains less, or none if it isn't
+// worthwhile without the overdue buses.
+fn weigh_again(route: Route, breakdown: Breakdown?, first: Offer) -> Offer? {
+  Breakdown { situation, baseline } = breakdown else return first
+  hold = first.hold
+  position = situation.buses.find_where(bus => bus.name == hold.bus)
+    else panic("an overdue bus has no offer")
+  bus = situation.buses[position]
+
+  // A hold saves nothing at a stop that the bus no longer reaches within the forecast.
+  riders = if hold.stop == bus.stop {
+    bus.aboard
+  } else {
+    try baseline.call_on_trip(position, hold.stop)?.aboard
+  }
+
+  aboard = whole(riders)
+  saved = baseline.waiting - project(route, situation.with_hold(position, hold)).waiting
+  if saved <= aboard * hold.seconds { return none }
+  second = Offer { bus: first.bus, hold, aboard, saved }
+  if second.gain() < first.gain() { second } else { first }
 }
 
 // The next trip has no id yet, so a hold on it couldn't be counted against its limit.

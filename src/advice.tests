@@ -1,4 +1,5 @@
 import ./monitor { Arrival }
+import ./route { Stop }
 import ./samples { arrival, bunched, even, ring, square, steady, watching }
 
 fn offers_for(
@@ -168,11 +169,15 @@ fn safe_cases(route: Route, all_come: Situation) -> List<Case> {
   found.sorted_by(case => -case.gain())
 }
 
-test "the offers are the best that pay whether or not the overdue buses come" (
-  places: [(u8, u8, u8); 6],
-) {
+// Each bus is given as its stop, its age and its load.
+fn check_offers(places: [(u8, u8, u8)], is_short: Bool) {
+  // On short runs, a hold can be two stops ahead, where the two forecasts have different times.
+  var route = square(approved: ["W", "X", "Y", "Z"])
+  if is_short {
+    for edit stop in route.stops { stop.run_seconds = 100 }
+  }
+
   // Every stop has had a bus. The others were last seen up to 13 minutes ago, so many are overdue.
-  route = square(approved: ["W", "X", "Y", "Z"])
   var arrivals = List.filled_by(4, stop => arrival(-2000 + 300 * stop, "gone", stop))
   for i, (stop, age, aboard) in places {
     arrivals.push(arrival(-3 * Int(age), "bus {i}", stop % 4, aboard: aboard % 16))
@@ -183,4 +188,29 @@ test "the offers are the best that pay whether or not the overdue buses come" (
   made = offers(ledger, situation)
   expect made.map(offer => Case { hold: offer.hold, aboard: offer.aboard, saved: offer.saved })
     == safe_cases(route, situation)
+}
+
+test "the offers are the best that pay whether or not the overdue buses come" (
+  places: [(u8, u8, u8); 6],
+  is_short: Bool,
+) {
+  check_offers(places, is_short)
+}
+
+test "offers are ranked by what they gain without the overdue bus, if that's less" {
+  check_offers([(0, 0, 0), (0, 0, 0), (0, 0, 0), (0, 0, 0), (0, 0, 0), (0, 154, 0)], false)
+}
+
+test "a hold saves nothing at a stop that its bus is too slow to reach without the overdue one" {
+  // B is about to follow A in to S2, where the queue would take one bus over half an hour to board.
+  var route = ring(boarding_seconds: 3.0)
+  route.stops[2] = Stop { ..route.stops[2], riders_per_hour: 3600, is_approved: false }
+  route.stops[3].is_approved = true
+  arrivals = steady([("C", -900)]) + [arrival(-400, "A", 1), arrival(-100, "B", 1)]
+  situation = Situation.of(watching(route, arrivals), Ledger.new(route), 0)
+  expect project(route, situation).call_on_trip(1, 3)?.arrives == 160.0
+
+  hold = Hold { bus: "B", trip: "B1", stop: 3, seconds: 30 }
+  offer = Offer { bus: 1, hold, aboard: 0, saved: 1 }
+  expect weigh_again(route, Breakdown.of(route, situation), offer) is none
 }

@@ -21,9 +21,7 @@ pub fn show(desk: Desk, selected: Size?) {
 fn show_offer(desk: Desk, offer: Offer) {
   route = desk.route()
   hold = offer.hold
-  calls = desk.outlook.forecast.calls_of(offer.bus)
-  call = calls.first_where(next => next.is_on_this_trip and next.stop == hold.stop)
-  timing = if call is some(due) {
+  timing = if desk.outlook.forecast.call_on_trip(offer.bus, hold.stop) is some(due) {
     "It's due in {minutes(rounded(due.arrives))}"
   } else {
     "It's there now"
@@ -71,6 +69,11 @@ fn why_no_offer(desk: Desk, position: Size) -> Text {
   if advice.chances(desk.route(), desk.outlook.situation, desk.outlook.forecast, position)
       .is_empty() {
     return "{bus.name} isn't near an approved stop on this trip."
+  }
+
+  if desk.outlook.situation.overdue_bus(desk.route()) is some(overdue)
+      and advice.is_worthwhile_if_all_come(desk.ledger, desk.outlook.situation, position) {
+    return "{bus.name} isn't offered a hold, because {overdue.name} is overdue and may not be coming."
   }
 
   "Holding {bus.name} now wouldn't save more waiting than it costs those aboard."

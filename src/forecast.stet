@@ -180,6 +180,11 @@ fn waiting_between(stop: Stop, last_bus: F64, next_bus: F64) -> F64 {
 
 pub fn Forecast.calls_of(self, bus: Size) -> List<Call> { @calls.filter(call => call.bus == bus) }
 
+// Returns a bus's call at a stop on its present trip, if it's still to come within the forecast.
+pub fn Forecast.call_on_trip(self, bus: Size, stop: Size) -> Call? {
+  @calls.first_where(call => call.bus == bus and call.stop == stop and call.is_on_this_trip)
+}
+
 // Of two calls that differ only in their gaps, the one with the longer gap reaches the next stop
 // later, unless nobody boards or boarding takes next to no time.
 pub proof fn a_late_bus_gets_later(route: Route, bus: Bus, call: Call, longer: F64) {

@@ -123,6 +123,26 @@ pub fn Situation.with_hold(self, bus: Size, hold: Hold) -> Situation {
   changed
 }
 
+// Returns the first bus that's overdue, if any is.
+pub fn Situation.overdue_bus(self, route: Route) -> read Bus? {
+  @buses.first_where(bus => bus.is_overdue(route))
+}
+
+// Returns the situation as it would be if no overdue bus were coming. Their past arrivals stay.
+pub fn Situation.without_overdue(self, route: Route) -> Situation {
+  claim identical(result.buses, @buses.filter(bus => not bus.due(route) < -120.0))
+  claim result.served.size == @served.size
+  claim every stop, last in @served { identical(result.served[stop].time, last.time) }
+
+  buses = @buses.filter(bus => not bus.is_overdue(route))
+  served = @served.map(last => {
+    leader = last.bus else return last
+    Served { time: last.time, bus: buses.find_where(bus => bus.name == @buses[leader].name) }
+  })
+
+  Situation { buses, served, unseen_stop: @unseen_stop }
+}
+
 // Returns the buses' positions, starting with the one that's furthest around the loop. Between two
 // stops, the one that's due sooner is in front, even if both are late.
 pub fn Situation.running_order(self, route: Route) -> List<Size> {
