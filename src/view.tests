@@ -445,6 +445,51 @@ test "an overdue bus isn't blamed for a hold that wouldn't be offered anyway" {
   expect screen.detail_of("D").contains("Holding D now wouldn't save more waiting than it costs")
 }
 
+// A, B, C and D are first at W at 07:30, 07:35, 07:40 and 07:45, and take five minutes to each
+// stop. B takes its next trip's id one stop early, at Z at 07:50.
+fn b_is_misnamed() -> List<Text> {
+  var records = List<Text>()
+  for position, bus in ["A", "B", "C", "D"] {
+    for step in 0..12 {
+      lap = if bus == "B" and step == 3 { 2 } else { 1 + step / 4 }
+      time = clock(eight_o_clock - 1800 + 300 * (position + step))
+      records.append(calls("{bus}{lap} {square().stops[step % 4].id} {time}"))
+    }
+  }
+
+  records
+}
+
+test "a bus whose id changed a stop early is picked up at its second record after that" {
+  var screen = follow(b_is_misnamed(), square(), at: -300)
+  expect screen.row_of("B").starts_with("B W ") and screen.text().contains("Skipped 1,")
+
+  screen.app.desk.catch_up(eight_o_clock)
+  expect screen.row_of("B").starts_with("B Y ") and screen.row_of("C").starts_with("C X 7 B 5:00")
+  expect screen.text().contains("All day    average wait 2:30  if evenly spaced 2:30")
+  expect screen.text().contains("Skipped 1,") and screen.offers().is_empty()
+}
+
+test "a hold under an id that's in doubt is in the totals, but isn't to come" {
+  holds = "2027-01-08T07:50:00Z,B,B2,Z,120\n"
+  var screen = follow(b_is_misnamed(), square(approved: ["Z"]), holds)
+  expect screen.row_of("B").starts_with("B Y ") and not screen.text().contains("hold at Z")
+  expect screen.text().contains("1 hold given, 2:00 in all.")
+  expect screen.app.desk.outlook.forecast.calls.all(call => call.gap == 300.0)
+}
+
+test "a bus whose id is in doubt is offered no hold, and says why" {
+  var screen = follow(b_is_misnamed() + calls("E1 X 07:59:30"), square(), at: 270)
+  expect screen.offers() == ["E,E1,Y,120"] and screen.row_of("B").starts_with("B Y 3 E 0:30")
+  expect screen.text().contains("B's trip is in doubt, so no hold is offered.")
+}
+
+test "a bus that was picked up can be held again on its next run" {
+  var screen = follow(b_is_misnamed() + calls("E1 W 08:14:30"), square(approved: ["X"]), at: 1170)
+  expect screen.offers().has("B,B3,X,120")
+  expect screen.text().contains("Saves 31.2 rider-minutes of waiting, and costs the 2 aboard 4.0.")
+}
+
 test "any keys and clicks can be handled" (choices: List<u8>) {
   var screen = practice()
   for choice in choices.first_items(30) {
