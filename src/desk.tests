@@ -159,6 +159,54 @@ test "a run keeps its holds and its limit, wherever the feed starts and whatever
   _ = control(with_repeats(heard, lags), far_end, gives_from)
 }
 
+type RingStop = Size where 1 <= it < 12
+
+// From one stop on, a bus has its next lap's id. Or at one stop, it's said to be at a later one.
+type Mistake = early_id(from: RingStop) | far_ahead(at: RingStop, named: RingStop)
+
+fn Mistake.made_in(self, truth: Arrival) -> Arrival {
+  match self {
+    :early_id(from) if truth.stop >= from => Arrival { ..truth, trip: "{truth.bus}2" }
+    :far_ahead(at, named) if truth.stop == at => Arrival { ..truth, stop: max(at, named) }
+    else => truth
+  }
+}
+
+test "a record that's too far along neither loses its bus nor renews its limit" (
+  mistake: Mistake,
+  is_first_id_wrong: Bool,
+  gives_from: u8,
+) {
+  var route = Route { ..ring(), door_seconds: 20 }
+  for edit stop in route.stops { stop.is_approved = true }
+  var monitor = Monitor.new(route), ledger = Ledger.new(route)
+  var held_on_lap = List.filled(4, 0), misplaced = 0
+
+  // B runs 10 s behind A for four laps, and the mistakes are in its records of lap 1.
+  for step in 0..48 {
+    (lap, stop) = (step / 12, step % 12)
+    monitor.record(samples.arrival(100 * step - 10, "A", stop, lap))
+    truth = samples.arrival(100 * step, "B", stop, lap)
+    var record = if lap == 1 { mistake.made_in(truth) } else { truth }
+    if step == 12 and is_first_id_wrong { record.trip = "B?" }
+    _ = monitor.record(record) catch _ {}
+
+    // It's in the wrong place for the mistaken record and the next, at most.
+    outlook = Outlook.of(monitor, ledger, truth.time)
+    misplaced = if outlook.situation.buses.get(1)?.stop == stop { 0 } else { misplaced + 1 }
+    expect misplaced <= 2
+
+    // By its last lap, the mistake is behind it.
+    if step == 36 { expect outlook.offer_for(1)?.hold.seconds == 120 }
+
+    if step >= gives_from % 48 and outlook.offer_for(1)?.hold is some(hold) {
+      ledger.add(hold)
+      held_on_lap[lap] += hold.seconds
+      expect held_on_lap[lap] <= 120
+    }
+  }
+}
+
 type Pick = Size where it < 3
 type Place = Size where it < stop_count
 type Shift = Int where -300 <= it <= 300
