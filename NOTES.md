@@ -3,7 +3,6 @@
 ## Open questions about the spec
 - **Should a bus be offered nothing while its first record is at a stop that starts a trip?** That record is taken to name the trip that the bus is about to run, as was settled for the far end. If it names the trip that brought the bus, a hold is logged under that trip, though it stays on the screen and counts toward the run's limit. On a loop with no far end, that trip's earlier holds are counted on the new run too. Waiting for a second record would put the log right, but a bus that's just come into service couldn't be held at its first stop.
 - **Should a late record replace a guess?** One that comes after a later record of its own bus is skipped, and the time that was filled in for its stop stays. If another bus called there between the two times, their order is wrong, which is an exception to rule 4. A restart or a replay gets it right. Using it would mean keeping track of which arrivals are guesses.
-- **Should a bus be picked up again after a record that's too far along?** If it takes its next trip's id before the first stop, or names a stop far ahead, its records are skipped and reported until they get past that stop or the id changes. That can be a whole lap. Trusting a run of such records would bring it back sooner, but under an id whose holds may belong to another lap.
 - **Should holds expire?** They never do, so if ids repeat daily and the log is kept, yesterday's hold is shown as today's and uses up the limit. README.md asks for a new log each day. The program could ignore holds from an earlier day instead.
 
 ## Rules that must always hold
@@ -43,6 +42,8 @@
 - A record is skipped, counted and reported if it's malformed, names an unknown stop, is older than its bus's latest, doesn't move its trip on, or is more than an hour behind the latest.
 - A bus that's waiting for its next trip says so before any other reason for having no offer. Any later record that's used ends the wait, even one further on under the old id, and holds are charged to that record's trip.
 - A record under a trip that its bus has just left is skipped if it's at the stop where the bus stands, whatever its time, or if it's dated no later than the bus's latest record. That goes for every stop. A later record at another stop can put the bus back on that trip, as when a wrong id is corrected.
+- A bus is picked up again when two of its records in a row have its present trip id, are later than its latest record, and name stops before the one where it was last seen. The second has to be later and further along than the first. The first stays skipped, and the second is used. Any other record of that bus that comes between them parts them, even a repeat.
+- Its id is then in doubt until its records show it on a later run, under an id that it didn't have on this one. Leaving service doesn't end the doubt, and nor does turning at a far end where it was picked up. Meanwhile it counts in the gaps, the forecast and the score, but is offered no hold. Its holds stay in the log and the totals, but none is shown or projected as still to come, or passed on to its next id.
 - At the first stop, a record under the trip that brought the bus is skipped, and the one with the new trip is its arrival.
 - Stops that a bus didn't report are taken as served, unless it got past them in under half the usual running time, or had left service.
 - A bus leaves service once it's been silent for its run, the hold limit and ten minutes more. So a longer break in the feed is scored as a gap.

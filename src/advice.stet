@@ -184,7 +184,8 @@ pub fn chances(
   }
 
   bus = situation.buses[position]
-  if bus.has_finished_trip or bus.is_overdue(route) or bus.open_hold() is not none { return [] }
+  if bus.has_finished_trip or bus.is_in_doubt { return [] }
+  if bus.is_overdue(route) or bus.open_hold() is not none { return [] }
 
   var found = List<Chance>()
   if bus.ready > 0.0 {

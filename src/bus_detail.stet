@@ -53,6 +53,10 @@ fn why_no_offer(desk: Desk, position: Size) -> Text {
     return "{bus.name} is waiting for its next trip to be reported."
   }
 
+  if bus.is_in_doubt {
+    return "{bus.name}'s trip is in doubt, so no hold is offered."
+  }
+
   if bus.open_hold() is some(hold) {
     return "{bus.name} has been given a hold of {minutes(hold.seconds)} at {stops[hold.stop].name}."
   }

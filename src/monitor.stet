@@ -27,6 +27,13 @@ pub table Skip | message: Str {
 // The times of a service's first and latest records.
 pub data Span { first: Time, latest: Time }
 
+// A bus that's been picked up again has an id whose holds may belong to another lap.
+data Doubt {
+  // The ids that it has had on the run where it was picked up.
+  ids: List<Name>,
+  is_run_over: Bool,
+}
+
 // What's known of one bus.
 data Place {
   // Its latest record, with the time at which it reached that stop.
@@ -38,6 +45,7 @@ data Place {
   former_trips: List<Name>,
   // The ids that it has had before on its present run, which began at a stop that starts a trip.
   earlier_ids: List<Name>,
+  doubt: Doubt?,
 }
 
 // A record at the same stop, or in the same second, may be an old one that has come again.
@@ -45,9 +53,28 @@ fn Place.is_left_behind_by(self, arrival: Arrival) -> Bool {
   arrival.stop != @latest.stop and arrival.time > @reported
 }
 
+// A stray is a newer record that puts its bus further back on its trip. Either it's wrong, or the
+// bus's latest record was too far along.
+fn Place.is_stray(self, arrival: Arrival) -> Bool {
+  arrival.trip == @latest.trip and arrival.stop < @latest.stop and arrival.time > @reported
+}
+
+// `previous` is the bus's record before this one. Two strays in a row pick the bus up again.
+fn Place.reason_to_skip(self, arrival: Arrival, previous: Arrival?) -> Skip? {
+  if not @is_left_behind_by(arrival) and @former_trips.has(arrival.trip) { return :turned }
+  if arrival.time < @reported { return :superseded }
+  if previous is some(first) and @is_stray(first) and @is_stray(arrival) {
+    if arrival.time > first.time and arrival.stop > first.stop { return none }
+  }
+
+  if arrival.trip == @latest.trip and arrival.stop <= @latest.stop { :repeated } else { none }
+}
+
 pub type Monitor {
   pub readonly route: Route,
   buses: Map<Text, Place> = Map(),
+  // The last record to come from each bus, if that was skipped as a stray.
+  strays: Map<Text, Arrival> = Map(),
   // One for each of the route's stops.
   pub readonly visits: List<Visits>,
   pub readonly span: Span? = none,
@@ -185,7 +212,14 @@ pub fn Monitor.record(edit self, take arrival: Arrival) {
     self = Monitor.new(@route)
   }
 
-  if @reason_to_skip(arrival) is some(reason) { fail reason }
+  stray = @strays.swap_remove(arrival.bus)
+  if @reason_to_skip(arrival, stray) is some(reason) {
+    if @buses.get(arrival.bus) is some(place) and place.is_stray(arrival) {
+      @strays[arrival.bus] = arrival
+    }
+
+    fail reason
+  }
 
   span = @span else Span { first: arrival.time, latest: arrival.time }
   @span = Span { first: min(span.first, arrival.time), latest: max(span.latest, arrival.time) }
@@ -215,6 +249,7 @@ fn Monitor.place_after(self, take arrival: Arrival) -> Place {
     has_finished_trip: false,
     former_trips: [],
     earlier_ids: [],
+    doubt: none,
   }
 
   is_same_trip = arrival.trip == before.latest.trip
@@ -222,17 +257,21 @@ fn Monitor.place_after(self, take arrival: Arrival) -> Place {
   if not before.is_left_behind_by(arrival) { former_trips.extend(before.former_trips) }
   if not is_same_trip { former_trips.push(before.latest.trip) }
   earlier_ids = @earlier_ids_after(before, arrival)
+  doubt = @doubt_after(before, arrival)
   Place {
     latest: arrival,
     reported: arrival.time,
     has_finished_trip: is_same_trip and @route.is_far_end(arrival.stop),
     former_trips,
     earlier_ids,
+    doubt,
   }
 }
 
-// A bus that comes back into service under a new id may have gone all the way around.
+// A bus that comes back into service under a new id may have gone all the way around. An id that's
+// in doubt has no holds from this run, since none is offered.
 fn Monitor.earlier_ids_after(self, before: Place, arrival: Arrival) -> List<Name> {
+  if before.doubt is not none { return [] }
   if not @route.is_one_run(before.latest.stop, arrival.stop) { return [] }
   if arrival.trip == before.latest.trip { return before.earlier_ids }
   if not @is_in_service(before, arrival.time) { return [] }
@@ -242,9 +281,29 @@ fn Monitor.earlier_ids_after(self, before: Place, arrival: Arrival) -> List<Name
   ids
 }
 
-// Returns whether a hold is on its bus's present run, even if the trip's id has changed since.
+// The doubt lasts until the bus is on a later run, under an id that it didn't have on this one.
+fn Monitor.doubt_after(self, before: Place, arrival: Arrival) -> Doubt? {
+  var doubt = if before.is_stray(arrival) {
+    Doubt { ids: before.doubt?.ids else [], is_run_over: false }
+  } else {
+    lasting = try before.doubt
+    has_moved_on = not @route.is_one_run(before.latest.stop, arrival.stop)
+    Doubt { ids: lasting.ids, is_run_over: lasting.is_run_over or has_moved_on }
+  }
+
+  if not doubt.is_run_over { doubt.ids.push_unique(arrival.trip) }
+  if doubt.ids.has(arrival.trip) { doubt } else { none }
+}
+
+pub fn Monitor.is_in_doubt(self, bus: Str) -> Bool {
+  @buses.get(bus) is some(place) and place.doubt is not none
+}
+
+// Returns whether a hold is known to be on its bus's present run, even if the trip's id has changed
+// since.
 pub fn Monitor.is_on_present_run(self, hold: Hold) -> Bool {
   place = @buses.get(hold.bus) else return false
+  if place.doubt is not none { return false }
   stop = place.latest.stop
   hold.trip == place.latest.trip
     or (place.earlier_ids.has(hold.trip)
@@ -256,16 +315,10 @@ pub fn Monitor.has_finished_trip(self, bus: Str) -> Bool {
   @buses.get(bus) is some(place) and place.has_finished_trip
 }
 
-fn Monitor.reason_to_skip(self, arrival: Arrival) -> Skip? {
+fn Monitor.reason_to_skip(self, arrival: Arrival, stray: Arrival?) -> Skip? {
   if @span is some(span) and span.latest - arrival.time > service_break { return :too_old }
   place = try @buses.get(arrival.bus)
-  if not place.is_left_behind_by(arrival) and place.former_trips.has(arrival.trip) {
-    return :turned
-  }
-
-  if arrival.time < place.reported { return :superseded }
-  last = place.latest
-  if arrival.trip == last.trip and arrival.stop <= last.stop { :repeated } else { none }
+  place.reason_to_skip(arrival, stray)
 }
 
 // A stop with no record was most likely passed, and leaving it out would double a gap there. But a

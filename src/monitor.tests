@@ -33,9 +33,11 @@ test "a bus that took a shortcut, or left service, didn't serve the stops betwee
 
 test "a record that can't be a new arrival changes nothing" {
   var monitor = watching(ring(), [arrival(5000, "A", 4)])
+
+  // The first is remembered as a stray, but only until its bus's next record.
+  expect monitor.record(arrival(5050, "A", 3)) fails :repeated
   expect monitor.record(arrival(4900, "A", 3)) fails :superseded
   expect monitor.record(arrival(5000, "A", 4)) fails :repeated
-  expect monitor.record(arrival(5050, "A", 3)) fails :repeated
   expect monitor.record(arrival(1399, "B", 4)) fails :too_old
   expect monitor == watching(ring(), [arrival(5000, "A", 4)])
 }
@@ -147,4 +149,79 @@ test "the night isn't scored as a gap" {
   ])
 
   expect monitor.score() == Score { actual: 100, even: 100 }
+}
+
+// Returns whether each record is used.
+fn Monitor.uses(edit self, records: [Arrival]) -> List<Bool> {
+  var used = List<Bool>()
+  for record in records {
+    used.push(
+      {
+        @record(record)
+        true
+      } catch _ {
+        false
+      }
+    )
+  }
+
+  used
+}
+
+test "two records in a row from further back pick a bus up, and the stops between are filled in" {
+  var monitor = watching(ring(), [arrival(0, "A", 11)])
+  expect monitor.uses([arrival(90, "A", 0), arrival(150, "B", 5), arrival(300, "A", 2)])
+    == [false, true, true]
+  expect [0, 1, 2].map(stop => monitor.calls_at(stop)) == ["A@100", "A@200", "A@300"]
+  expect monitor.is_in_doubt("A") and not monitor.is_in_doubt("B")
+}
+
+test "no other records pick a bus up" {
+  first = arrival(100, "A", 2)
+  second = arrival(200, "A", 3)
+  records: List<Arrival> = each(
+    [arrival(each(-10, 0), "A", 2), second],
+    [first, arrival(each(50, 100), "A", 3)],
+    [first, arrival(200, "A", each(1, 2, 8))],
+    [first, arrival(each(0, 150), "A", 8), second],
+  )
+
+  var monitor = watching(ring(), [arrival(0, "A", 8)])
+  expect not monitor.uses(records).has(true) and not monitor.is_in_doubt("A")
+}
+
+test "a record that's used between two strays parts them" {
+  var monitor = watching(ring(), [arrival(0, "A", 8)])
+  expect monitor.uses([arrival(100, "A", 2), arrival(50, "A", 9), arrival(200, "A", 3)])
+    == [false, true, false]
+}
+
+// Returns whether A is in doubt after each call, given as a stop and a trip. It was picked up at
+// X on trip 1, on a line that turns at Y.
+fn doubts_after(calls: [(Size, Int)]) -> List<Bool> {
+  var monitor = watching(out_and_back(), [arrival(0, "A", 3)]), doubts = List<Bool>()
+  _ = monitor.uses([arrival(100, "A", 0), arrival(200, "A", 1)])
+  for position, (stop, lap) in calls {
+    _ = monitor.uses([arrival(300 + 100 * position, "A", stop, lap)])
+    doubts.push(monitor.is_in_doubt("A"))
+  }
+
+  doubts
+}
+
+test "the doubt ends on a later run, under an id that the bus didn't have on this one" {
+  expect doubts_after([(2, 2), (3, 2)]) == [false, false]
+  expect doubts_after([(2, 1), (2, 2)]) == [true, false]
+  expect doubts_after([(1, 9), (2, 1), (3, 9), (0, 2)]) == [true, true, true, false]
+
+  // It's picked up a second time, under trip 9.
+  expect doubts_after([(1, 9), (3, 9), (0, 9), (1, 9), (2, 1), (3, 2)])
+    == [true, true, true, true, true, false]
+}
+
+test "a hold from before a bus was picked up doesn't come back when the doubt ends" {
+  var monitor = watching(out_and_back(), [arrival(0, "A", 3)])
+  _ = monitor.uses([arrival(100, "A", 0), arrival(200, "A", 1), arrival(300, "A", 2)])
+  monitor.record(arrival(310, "A", 2, lap: 2))
+  expect not monitor.is_on_present_run(Hold { bus: "A", trip: "A1", stop: 3, seconds: 60 })
 }

@@ -13,6 +13,8 @@ pub data Bus {
   trip: Name,
   // Whether that trip ended at the stop that it last reached. If so, its next has no id yet.
   has_finished_trip: Bool,
+  // Whether it was picked up again under an id that may be wrong. If so, it has no `holds`.
+  is_in_doubt: Bool,
   // The stop that it last reached, and its gap there.
   stop: Size,
   gap: Gap?,
@@ -103,6 +105,7 @@ fn estimate(monitor: Monitor, ledger: Ledger, last: Arrival, began: Time, now: T
     name: last.bus,
     trip: last.trip,
     has_finished_trip: monitor.has_finished_trip(last.bus),
+    is_in_doubt: monitor.is_in_doubt(last.bus),
     stop: last.stop,
     gap,
     ready: F64(last.time - now) + monitor.route.dwell(boarders),
