@@ -490,6 +490,23 @@ test "a bus that was picked up can be held again on its next run" {
   expect screen.text().contains("Saves 31.2 rider-minutes of waiting, and costs the 2 aboard 4.0.")
 }
 
+test "a record that comes in late puts two buses in their real order, and counts once" {
+  records = calls("{a_runs}, B1 W 07:49:00, B1 Y 07:59:00, C1 W 07:50:00, C1 X 07:54:30")
+  var screen = follow(records, square(approved: []))
+  expect screen.row_of("C").starts_with("C Y 3 B 0:30")
+  expect screen.text().contains("All day    average wait 4:17  if evenly spaced 3:05")
+
+  for is_repeat in [false, true] {
+    screen.report(calls("B1 X 07:55:00")[0], at: 0)
+    expect screen.row_of("C").starts_with("C Y 12 A 9:30")
+      and screen.row_of("B").starts_with("B Z ")
+    text = screen.text()
+    expect text.contains("All day    average wait 4:22  if evenly spaced 3:07")
+    expect text.contains("9 records.")
+    expect if is_repeat { text.contains("Skipped 1,") } else { not text.contains("Skipped") }
+  }
+}
+
 test "any keys and clicks can be handled" (choices: List<u8>) {
   var screen = practice()
   for choice in choices.first_items(30) {
