@@ -225,3 +225,50 @@ test "a hold from before a bus was picked up doesn't come back when the doubt en
   monitor.record(arrival(310, "A", 2, lap: 2))
   expect not monitor.is_on_present_run(Hold { bus: "A", trip: "A1", stop: 3, seconds: 60 })
 }
+
+// How a record reaches the monitor. One that's late comes after that many more of its bus's.
+type Lag = Size where it <= 3
+type Delivery = never_sent | sent(Lag) | sent_twice(Lag, Lag)
+
+test "a reported time beats a guess, and each call counts once, in whatever order records come" (
+  deliveries: [Delivery; 10],
+  delays: [u8; 10],
+) {
+  // A makes 14 calls on a line that turns at S4 and S8. Those from the 3rd to the 12th are drawn.
+  var line = ring()
+  for stop in [4, 8] { line.stops[stop].starts_trip = true }
+  var truth = List<Arrival>(), posted = List<(Int, Arrival)>()
+  for step in 0..14 {
+    at = 60 * step + (delays.get(step - 2) else 0) % 9
+    call = arrival(at, "A", step % 12, lap: step / 4)
+    truth.push(call)
+    match deliveries.get(step - 2) else :sent(0) {
+      :never_sent => {}
+      :sent(lag) => posted.push((step + lag, call))
+      :sent_twice(lag, more) => posted.extend([(step + lag, call), (step + lag + more, call)])
+    }
+  }
+
+  var monitor = Monitor.new(line), heard = List<Arrival>()
+  for (_, record) in posted.sorted_by(((turn, call)) => (turn, -call.time)) {
+    var expected = List.filled_by(12, stop => monitor.visits[stop].all.map(visit => visit.time))
+    expect monitor.uses([record]) == [not heard.has(record)]
+
+    // The guess for its stop is the only time that a late record changes.
+    if heard.any(other => other.time >= record.time) {
+      for edit time in expected[record.stop] {
+        if (time - record.time).abs() < 60 { time = record.time }
+      }
+
+      expect expected == monitor.visits.map(visits => visits.all.map(visit => visit.time))
+    }
+
+    heard.push_unique(record)
+    expect monitor.buses_in_service(0).first() == heard.max_by(other => other.time)
+  }
+
+  expect monitor.visits.sum(visits => visits.all.size) == truth.size
+  for call in heard {
+    expect monitor.visits[call.stop].all.any(visit => visit.time == call.time)
+  }
+}
