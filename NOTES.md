@@ -2,7 +2,6 @@
 
 ## Open questions about the spec
 - **Should a bus be offered nothing while its first record is at a stop that starts a trip?** That record is taken to name the trip that the bus is about to run, as was settled for the far end. If it names the trip that brought the bus, a hold is logged under that trip, though it stays on the screen and counts toward the run's limit. On a loop with no far end, that trip's earlier holds are counted on the new run too. Waiting for a second record would put the log right, but a bus that's just come into service couldn't be held at its first stop.
-- **Should a late record replace a guess?** One that comes after a later record of its own bus is skipped, and the time that was filled in for its stop stays. If another bus called there between the two times, their order is wrong, which is an exception to rule 4. A restart or a replay gets it right. Using it would mean keeping track of which arrivals are guesses.
 - **Should holds expire?** They never do, so if ids repeat daily and the log is kept, yesterday's hold is shown as today's and uses up the limit. README.md asks for a new log each day. The program could ignore holds from an earlier day instead.
 
 ## Rules that must always hold
@@ -46,6 +45,7 @@
 - Its id is then in doubt until its records show it on a later run, under an id that it didn't have on this one. Leaving service doesn't end the doubt, and nor does turning at a far end where it was picked up. Meanwhile it counts in the gaps, the forecast and the score, but is offered no hold. Its holds stay in the log and the totals, but none is shown or projected as still to come, or passed on to its next id.
 - At the first stop, a record under the trip that brought the bus is skipped, and the one with the new trip is its arrival.
 - Stops that a bus didn't report are taken as served, unless it got past them in under half the usual running time, or had left service.
+- A late record replaces the time that was filled in for its bus at its stop, if it would have been used had it and the other late ones come in time. Its own time has to be between those of the guess's two records, inclusive, and if the bus turned before it set out, the first of those is the turn. It counts as used. The other guesses stay, and so do the bus's place, trip and holds. Any further record of that arrival is skipped.
 - A bus leaves service once it's been silent for its run, the hold limit and ten minutes more. So a longer break in the feed is scored as a gap.
 - If a live file can't be read, the screen says so and carries on. A file of records that's replaced or cut short is read again from its start. So is one that's written over, unless the last 4 KB that were read are still in place.
 - The hold log is the only memory of holds, so removing it renews every trip's limit. A log that breaks the route's rules is refused, and no hold can be given until it's mended.

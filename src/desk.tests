@@ -159,6 +159,19 @@ test "a run keeps its holds and its limit, wherever the feed starts and whatever
   _ = control(with_repeats(heard, lags), far_end, gives_from)
 }
 
+test "a run keeps its holds and its limit, however late its records come" (
+  far_end: FarEnd,
+  turns: [Turn; 4],
+  delays: [Lag; 7],
+  lags: [Lag; 3],
+  gives_from: Size,
+) {
+  in_time = reports(far_end, turns)
+  order = List.filled_by(in_time.size, position => position)
+  heard = order.sorted_by(at => at + delays[at % delays.size]).map(at => in_time[at])
+  _ = control(with_repeats(heard, lags), far_end, gives_from)
+}
+
 type RingStop = Size where 1 <= it < 12
 
 // From one stop on, a bus has its next lap's id. Or at one stop, it's said to be at a later one.

@@ -70,11 +70,30 @@ fn Place.reason_to_skip(self, arrival: Arrival, previous: Arrival?) -> Skip? {
   if arrival.trip == @latest.trip and arrival.stop <= @latest.stop { :repeated } else { none }
 }
 
+// The way between two records of one bus, on which stops were filled in.
+data Stretch {
+  // What was known of the bus at the first record, and the time of the second.
+  start: Place,
+  end: Time,
+  // The time that was filled in for each stop.
+  guesses: Map<Size, Time> = Map(),
+  // The late records that it has had, whether or not they were used, and any stray before its end.
+  heard: List<Arrival> = [],
+}
+
+// Returns whether a record is for one of its stops, and belongs between its two records.
+fn Stretch.covers(self, arrival: Arrival) -> Bool {
+  arrival.time <= @end
+    and @guesses.has(arrival.stop)
+    and (arrival.time > @start.reported or @start.reason_to_skip(arrival, none) is none)
+}
+
 pub type Monitor {
   pub readonly route: Route,
   buses: Map<Text, Place> = Map(),
   // The last record to come from each bus, if that was skipped as a stray.
   strays: Map<Text, Arrival> = Map(),
+  stretches: Map<Text, List<Stretch>> = Map(),
   // One for each of the route's stops.
   pub readonly visits: List<Visits>,
   pub readonly span: Span? = none,
@@ -213,6 +232,11 @@ pub fn Monitor.record(edit self, take arrival: Arrival) {
   }
 
   stray = @strays.swap_remove(arrival.bus)
+  if @find_stretch(arrival) is some(position) {
+    if @replace_guess(position, arrival) { return }
+    fail @reason_to_skip(arrival, none) else :repeated
+  }
+
   if @reason_to_skip(arrival, stray) is some(reason) {
     if @buses.get(arrival.bus) is some(place) and place.is_stray(arrival) {
       @strays[arrival.bus] = arrival
@@ -228,22 +252,22 @@ pub fn Monitor.record(edit self, take arrival: Arrival) {
 
     // A bus that starts a new trip where it stands hasn't come again.
     if last.stop == arrival.stop {
-      var place = @place_after(arrival)
+      var place = @place_after(before, arrival)
       place.latest.time = last.time
       @buses[place.latest.bus] = place
       return
     }
 
-    @fill_in_missed_stops(last, arrival)
+    @fill_in_missed_stops(last, arrival, stray)
   }
 
   @visits[arrival.stop].add(Visit { time: arrival.time, bus: arrival.bus })
-  place = @place_after(arrival)
+  place = @place_after(@buses.get(arrival.bus), arrival)
   @buses[place.latest.bus] = place
 }
 
-fn Monitor.place_after(self, take arrival: Arrival) -> Place {
-  before = @buses.get(arrival.bus) else return Place {
+fn Monitor.place_after(self, known: Place?, take arrival: Arrival) -> Place {
+  before = known else return Place {
     latest: arrival,
     reported: arrival.time,
     has_finished_trip: false,
@@ -315,15 +339,19 @@ pub fn Monitor.has_finished_trip(self, bus: Str) -> Bool {
   @buses.get(bus) is some(place) and place.has_finished_trip
 }
 
+fn Monitor.is_too_old(self, arrival: Arrival) -> Bool {
+  @span is some(span) and span.latest - arrival.time > service_break
+}
+
 fn Monitor.reason_to_skip(self, arrival: Arrival, stray: Arrival?) -> Skip? {
-  if @span is some(span) and span.latest - arrival.time > service_break { return :too_old }
+  if @is_too_old(arrival) { return :too_old }
   place = try @buses.get(arrival.bus)
   place.reason_to_skip(arrival, stray)
 }
 
 // A stop with no record was most likely passed, and leaving it out would double a gap there. But a
 // bus that came in under half the usual time took a shortcut, and served none of them.
-fn Monitor.fill_in_missed_stops(edit self, from: Arrival, to: Arrival) {
+fn Monitor.fill_in_missed_stops(edit self, from: Arrival, to: Arrival, stray: Arrival?) {
   claim keeps_visits(old @visits, @visits)
 
   var missed = List<(Size, Int)>(), usual = 0, stop = from.stop
@@ -334,10 +362,45 @@ fn Monitor.fill_in_missed_stops(edit self, from: Arrival, to: Arrival) {
   }
 
   elapsed = to.time - from.time
-  if 2 * elapsed < usual { return }
+  if missed.is_empty() or 2 * elapsed < usual { return }
+  var stretch = Stretch { start: @buses[to.bus], end: to.time }
+  if stray is some(record) { stretch.heard.push(record) }
   for (position, usual_so_far) in missed {
-    @visits[position].add(Visit { time: from.time + elapsed * usual_so_far / usual, bus: to.bus })
+    time = from.time + elapsed * usual_so_far / usual
+    @visits[position].add(Visit { time, bus: to.bus, is_guess: true })
+    stretch.guesses[position] = time
   }
+
+  @stretches.get_or_insert(to.bus, []).push(stretch)
+}
+
+// Returns which of its bus's stretches a late record belongs to. Such a record never moves its bus.
+fn Monitor.find_stretch(self, arrival: Arrival) -> Size? {
+  place = try @buses.get(arrival.bus)
+  if arrival.time > place.reported { return none }
+  (try @stretches.get(arrival.bus)).find_where(stretch => stretch.covers(arrival))
+}
+
+// Returns whether the record took the place of that stretch's guess for its stop.
+fn Monitor.replace_guess(edit self, position: Size, late: Arrival) -> Bool {
+  stretch = @stretches[late.bus][position]
+  if @is_too_old(late) or stretch.heard.has(late) { return false }
+  is_usable = @would_have_used(stretch, late)
+  guessed = stretch.guesses[late.stop]
+  @stretches[late.bus][position].heard.push(late)
+  is_usable and @visits[late.stop].replace_guess(late.bus, guessed, late.time)
+}
+
+// Goes over the stretch again, as if its records had come in order of time.
+fn Monitor.would_have_used(self, stretch: Stretch, late: Arrival) -> Bool {
+  var place = copy stretch.start, previous: Arrival? = none
+  earlier = stretch.heard.filter(record => record.time < late.time)
+  for record in earlier.sorted_by(record => record.time) {
+    if place.reason_to_skip(record, previous) is none { place = @place_after(place, record) }
+    previous = record
+  }
+
+  place.reason_to_skip(late, previous) is none
 }
 
 fn Monitor.is_in_service(self, place: Place, now: Time) -> Bool {

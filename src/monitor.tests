@@ -272,3 +272,63 @@ test "a reported time beats a guess, and each call counts once, in whatever orde
     expect monitor.visits[call.stop].all.any(visit => visit.time == call.time)
   }
 }
+
+// A has been filled in at S2, S3 and S4, at 200, 300 and 400.
+fn after_silence() -> Monitor {
+  watching(ring(), [arrival(100, "A", 1), arrival(500, "A", 5, lap: 2)])
+}
+
+test "a late record replaces its guess at any time between the two records, under any id" {
+  var monitor = after_silence()
+  late = arrival(each(100, 250, 500), "A", 3, lap: each(1, 2, 9))
+  expect monitor.uses([late, late, arrival(260, "A", 3)]) == [true, false, false]
+  expect [2, 3, 4].map(stop => monitor.calls_at(stop)) == ["A@200", "A@{late.time}", "A@400"]
+  expect monitor.buses == after_silence().buses
+}
+
+test "a late record is skipped if it's from before the first of the two, or has no guess" {
+  var monitor = after_silence()
+  expect monitor.record(each(arrival(99, "A", 3), arrival(250, "A", 7))) fails :turned
+  expect monitor == after_silence()
+}
+
+test "a late record is used until it's more than an hour behind the latest" {
+  var monitor = after_silence()
+  monitor.record(arrival(3850, "B", 0))
+  expect monitor.record(arrival(249, "A", 2)) fails :too_old
+  monitor.record(arrival(250, "A", 3))
+  expect monitor.calls_at(2) == "A@200" and monitor.calls_at(3) == "A@250"
+}
+
+test "a late record is skipped if it would have been had it come in time" {
+  // At the first stop, that's so under the trip that brought the bus.
+  var monitor = watching(ring(), [arrival(0, "A", 11), arrival(200, "A", 1, lap: 2)])
+  expect monitor.uses([arrival(90, "A", 0), arrival(95, "A", 0, lap: 2)]) == [false, true]
+  expect monitor.calls_at(0) == "A@95"
+
+  // And it's so if another late record had already put the bus further on.
+  monitor = after_silence()
+  expect monitor.uses([arrival(250, "A", 4), arrival(300, "A", 3), arrival(150, "A", 2)])
+    == [true, false, true]
+}
+
+test "a late record is used if it would have picked its bus up, but the first stray never is" {
+  var monitor = watching(ring(), [arrival(0, "A", 11)])
+  stray = arrival(90, "A", 0)
+  expect monitor.uses([stray, arrival(300, "A", 2), stray, arrival(180, "A", 1)])
+    == [false, true, false, true]
+  expect monitor.calls_at(0) == "A@100" and monitor.calls_at(1) == "A@180"
+}
+
+test "a late record replaces the guess from its own lap" {
+  laps = [arrival(0, "A", 0), arrival(600, "A", 6), arrival(1200, "A", 0, lap: 2)]
+  var monitor = watching(ring(), laps + [arrival(1800, "A", 6, lap: 2)])
+  monitor.record(arrival(250, "A", 3))
+  expect monitor.calls_at(3) == "A@250 A@1500"
+}
+
+test "a late record for the far end counts once, under both of its trips" {
+  var monitor = watching(out_and_back(), [arrival(0, "A", 1), arrival(200, "A", 3, lap: 2)])
+  expect monitor.uses([arrival(90, "A", 2), arrival(120, "A", 2, lap: 2)]) == [true, false]
+  expect monitor.calls_at(2) == "A@90" and not monitor.has_finished_trip("A")
+}

@@ -4,7 +4,8 @@
 // Seconds since 1970.
 pub type Time = Int
 
-pub data Visit { time: Time, bus: Text }
+// A guess is a time that was filled in for a stop with no record.
+pub data Visit { time: Time, bus: Text, is_guess: Bool = false }
 
 // The seconds between a bus and the one that came before it.
 pub data Gap { seconds: Int, leader: Text }
@@ -21,6 +22,14 @@ pub fn Visits.add(edit self, take visit: Visit) {
   claim is_permutation(@all, old @all + [old visit])
 
   @all.insert(@count_until(visit.time), visit)
+}
+
+// Puts a reported time in place of a bus's guessed one. Returns false if there's no such guess.
+pub fn Visits.replace_guess(edit self, bus: Str, guessed: Time, reported: Time) -> Bool {
+  position = @all.find(Visit { time: guessed, bus, is_guess: true }) else return false
+  _ = @all.remove(position)
+  @add(Visit { time: reported, bus })
+  true
 }
 
 // Returns how many visits there were up to and including this time.
