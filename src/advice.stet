@@ -44,6 +44,8 @@ data Breakdown { situation: Situation, baseline: Forecast }
 
 // Returns none if no bus is overdue.
 fn Breakdown.of(route: Route, situation: Situation) -> Breakdown? {
+  claim is_breakdown(result, route, situation)
+
   if situation.overdue_bus(route) is none { return none }
   remaining = situation.without_overdue(route)
   Breakdown { baseline: project(route, remaining), situation: remaining }
@@ -89,6 +91,7 @@ fn best_offer(
   bus: Size,
 ) -> Offer? {
   proved require is_baseline(baseline, ledger.route, situation)
+  proved require is_breakdown(breakdown, ledger.route, situation)
   claim if result is some(offer) { offer.bus == bus and is_sound(offer, ledger, situation) }
   claim is_unbeaten(gain_in(result), bus, ledger, situation)
 
@@ -108,14 +111,37 @@ fn best_offer(
         gain_of(chance, done, ledger, situation) <= gain_in(best)
       }
 
-      first = weigh(ledger, situation, baseline, chance, seconds) else continue
-      offer = weigh_again(ledger.route, breakdown, first) else continue
+      offer = offer_at(ledger, situation, baseline, breakdown, chance, seconds) else continue
       if best is some(other) and other.gain() >= offer.gain() { continue }
       best = offer
     }
   }
 
   best
+}
+
+fn offer_at(
+  ledger: Ledger,
+  situation: Situation,
+  baseline: Forecast,
+  breakdown: Breakdown?,
+  chance: Chance,
+  seconds: Int,
+) -> Offer? {
+  proved require is_chance(chance, ledger.route, situation, baseline)
+  proved require seconds <= left_on_run(chance.bus, ledger.route, situation)
+  proved require is_baseline(baseline, ledger.route, situation)
+  proved require is_breakdown(breakdown, ledger.route, situation)
+  claim if result is some(offer) {
+    offer.bus == chance.bus
+      and keeps_rules(offer, ledger, situation)
+      and is_weighed_at(chance, offer, ledger.route, situation)
+  }
+
+  claim gain_in(result) == max(gain_of(chance, seconds, ledger, situation), 0)
+
+  first = try weigh(ledger, situation, baseline, chance, seconds)
+  if breakdown is some(rest) { weigh_again(ledger.route, rest, first) } else { first }
 }
 
 fn weigh(
@@ -125,15 +151,6 @@ fn weigh(
   chance: Chance,
   seconds: Int,
 ) -> Offer? {
-  proved require is_chance(chance, ledger.route, situation, baseline)
-  proved require seconds <= left_on_run(chance.bus, ledger.route, situation)
-  proved require is_baseline(baseline, ledger.route, situation)
-  claim if result is some(offer) {
-    offer.bus == chance.bus and is_sound(offer, ledger, situation)
-  }
-
-  claim gain_in(result) == max(gain_of(chance, seconds, ledger, situation), 0)
-
   bus = situation.buses[chance.bus]
   hold = Hold { bus: bus.name, trip: bus.trip, stop: chance.stop, seconds }
   if ledger.refusal(hold) is not none { return none }
@@ -145,8 +162,10 @@ fn weigh(
 
 // Returns the offer with the figures of whichever weighing gains less, or none if it isn't
 // worthwhile without the overdue buses.
-fn weigh_again(route: Route, breakdown: Breakdown?, first: Offer) -> Offer? {
-  Breakdown { situation, baseline } = breakdown else return first
+fn weigh_again(route: Route, breakdown: Breakdown, first: Offer) -> Offer? {
+  proved require first.hold.seconds > 0
+
+  Breakdown { situation, baseline } = breakdown
   hold = first.hold
   position = situation.buses.find_where(bus => bus.name == hold.bus)
     else panic("an overdue bus has no offer")

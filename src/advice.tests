@@ -212,5 +212,5 @@ test "a hold saves nothing at a stop that its bus is too slow to reach without t
 
   hold = Hold { bus: "B", trip: "B1", stop: 3, seconds: 30 }
   offer = Offer { bus: 1, hold, aboard: 0, saved: 1 }
-  expect weigh_again(route, Breakdown.of(route, situation), offer) is none
+  expect Breakdown.of(route, situation) is some(rest) and weigh_again(route, rest, offer) is none
 }

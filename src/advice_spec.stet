@@ -7,7 +7,8 @@ part of advice
 spec fn is_chance(chance: Chance, route: Route, situation: Situation, baseline: Forecast) -> Bool {
   opaque
   bus = situation.buses.get(chance.bus) else return false
-  is_free = not bus.has_finished_trip and not bus.due(route) < -120.0 and every hold in bus.holds {
+  is_known = not bus.has_finished_trip and not bus.is_in_doubt
+  is_free = is_known and not bus.due(route) < -120.0 and every hold in bus.holds {
     hold.stop < bus.stop or (hold.stop == bus.stop and not bus.leaves() > 0.0)
   }
 
@@ -29,23 +30,87 @@ spec fn left_on_run(position: Size, route: Route, situation: Situation) -> Int {
   route.hold_limit_seconds - bus.holds.sum(hold => hold.seconds)
 }
 
-// The offer is charged to its bus's own trip, which isn't finished and takes in that stop. The
-// ledger would accept it, and it keeps the run within the limit. Its riders are the forecast's, and
-// its saving is the difference between two forecasts.
-pub spec fn is_sound(offer: Offer, ledger: Ledger, situation: Situation) -> Bool {
+// The offer is charged to its bus's own trip, which isn't finished or in doubt, and takes in that
+// stop. The ledger would accept it, and it keeps the run within the limit.
+spec fn keeps_rules(offer: Offer, ledger: Ledger, situation: Situation) -> Bool {
   bus = situation.buses.get(offer.bus) else return false
-  aboard = Size.of(offer.aboard) else return false
   stop = offer.hold.stop
-  without = project(ledger.route, situation)
-  held = project(ledger.route, situation.with_hold(offer.bus, offer.hold))
   offer.hold.bus == bus.name
     and offer.hold.trip == bus.trip
     and not bus.has_finished_trip
+    and not bus.is_in_doubt
     and (stop == bus.stop or is_ahead_on_trip(ledger.route, situation, offer.bus, stop))
     and ledger.refusal(offer.hold) is none
     and offer.hold.seconds <= left_on_run(offer.bus, ledger.route, situation)
-    and is_chance(Chance { bus: offer.bus, stop, aboard }, ledger.route, situation, without)
-    and offer.saved == without.waiting - held.waiting
+}
+
+// The waiting that a hold saves in one forecast, and the riders whom that has aboard for it.
+spec data Weighing { saved: Int, aboard: Int }
+
+spec fn Weighing.gain(self, hold: Hold) -> Int { @saved - @aboard * hold.seconds }
+
+spec fn saved_by(hold: Hold, bus: Size, route: Route, situation: Situation) -> Int {
+  project(route, situation).waiting - project(route, situation.with_hold(bus, hold)).waiting
+}
+
+spec fn has_overdue_bus(route: Route, situation: Situation) -> Bool {
+  any bus in situation.buses { bus.due(route) < -120.0 }
+}
+
+// Weighs a hold as if no overdue bus were coming. It saves nothing if its bus wouldn't get there.
+spec fn weighing_without_overdue(hold: Hold, route: Route, situation: Situation) -> Weighing {
+  opaque
+  nothing = Weighing { saved: 0, aboard: 0 }
+  rest = situation.without_overdue(route)
+  position = rest.buses.find_where(bus => bus.name == hold.bus) else return nothing
+  bus = rest.buses[position]
+  call = project(route, rest).calls.first_where(next => {
+    next.bus == position and next.stop == hold.stop and next.is_on_this_trip
+  })
+
+  riders = (if hold.stop == bus.stop { some(bus.aboard) } else { call?.aboard }) else return nothing
+  aboard = riders.ceil().to_int() else return nothing
+  Weighing { saved: saved_by(hold, position, route, rest), aboard }
+}
+
+// While a bus is overdue, a hold is weighed both ways, and the smaller gain counts.
+spec fn weighing_of(chance: Chance, hold: Hold, route: Route, situation: Situation) -> Weighing {
+  usual = Weighing { saved: saved_by(hold, chance.bus, route, situation), aboard: chance.aboard }
+  if not has_overdue_bus(route, situation) { return usual }
+  other = weighing_without_overdue(hold, route, situation)
+  if other.gain(hold) < usual.gain(hold) { other } else { usual }
+}
+
+// The offer is for that chance, and has the figures of the weighing that counts.
+spec fn is_weighed_at(chance: Chance, offer: Offer, route: Route, situation: Situation) -> Bool {
+  opaque
+  chance.bus == offer.bus
+    and chance.stop == offer.hold.stop
+    and is_chance(chance, route, situation, project(route, situation))
+    and weighing_of(chance, offer.hold, route, situation)
+      == Weighing { saved: offer.saved, aboard: offer.aboard }
+}
+
+pub spec fn is_sound(offer: Offer, ledger: Ledger, situation: Situation) -> Bool {
+  keeps_rules(offer, ledger, situation)
+    and any chance: Chance { is_weighed_at(chance, offer, ledger.route, situation) }
+}
+
+// No offer adds to the riders' time, whether or not the overdue buses are coming.
+pub proof fn an_offer_pays_either_way(offer: Offer, ledger: Ledger, situation: Situation) {
+  require is_sound(offer, ledger, situation)
+
+  spec route = ledger.route
+  claim any chance: Chance {
+    chance.bus == offer.bus
+      and chance.stop == offer.hold.stop
+      and is_chance(chance, route, situation, project(route, situation))
+      and saved_by(offer.hold, offer.bus, route, situation) > chance.aboard * offer.hold.seconds
+  }
+
+  claim if has_overdue_bus(route, situation) {
+    weighing_without_overdue(offer.hold, route, situation).gain(offer.hold) > 0
+  }
 }
 
 // A length is worth trying if it's all that the trip has left, or is 30 seconds and some steps. A
@@ -63,8 +128,7 @@ spec fn gain_of(chance: Chance, seconds: Int, ledger: Ledger, situation: Situati
   bus = situation.buses.get(chance.bus) else return 0
   hold = Hold { bus: bus.name, trip: bus.trip, stop: chance.stop, seconds }
   if ledger.refusal(hold) is not none { return 0 }
-  held = project(ledger.route, situation.with_hold(chance.bus, hold))
-  project(ledger.route, situation).waiting - held.waiting - chance.aboard * seconds
+  weighing_of(chance, hold, ledger.route, situation).gain(hold)
 }
 
 // No hold of this bus, at any of its chances and for any length that's tried, gains more than this.
@@ -100,4 +164,11 @@ spec fn is_baseline(baseline: Forecast, route: Route, situation: Situation) -> B
   identical(baseline, project(route, situation)) and every call in baseline.calls {
     if call.is_on_this_trip { is_ahead_on_trip(route, situation, call.bus, call.stop) }
   }
+}
+
+spec fn is_breakdown(breakdown: Breakdown?, route: Route, situation: Situation) -> Bool {
+  rest = breakdown else return not has_overdue_bus(route, situation)
+  has_overdue_bus(route, situation)
+    and identical(rest.situation, situation.without_overdue(route))
+    and identical(rest.baseline, project(route, rest.situation))
 }

@@ -102,6 +102,9 @@ pub type Monitor {
   claim every bus, place in @buses {
     place.latest.bus == bus and place.latest.time <= place.reported
   }
+  claim every bus, stretches in @stretches {
+    @buses.get(bus) is some(place) and every stretch in stretches { stretch.end <= place.reported }
+  }
 
 pub fn Monitor.new(take route: Route) -> Monitor {
   Monitor { visits: List.filled(route.stops.size, Visits.new()), route }
@@ -128,6 +131,38 @@ spec fn Monitor.has_passed(self, record: Arrival) -> Bool {
     and (record.time < place.latest.time or is_on_the_way or place.former_trips.has(record.trip))
 }
 
+// The record can't be used again, either to move its bus or to replace a guess.
+spec fn Monitor.is_spent(self, record: Arrival) -> Bool {
+  stretches = @stretches_of(record.bus)
+  (@has_passed(record) and every stretch in stretches { not stretch.covers(record) })
+    or any position in 0..stretches.size {
+      is_first_to_cover(position, stretches, record) and stretches[position].heard.has(record)
+    }
+}
+
+spec fn is_first_to_cover(position: Int, stretches: [Stretch], record: Arrival) -> Bool {
+  0 <= position < stretches.size
+    and stretches[position].covers(record)
+    and every earlier in 0..position { not stretches[earlier].covers(record) }
+}
+
+// The record is newer than its bus's latest, and has the same trip at an earlier stop.
+spec fn Monitor.goes_back(self, record: Arrival) -> Bool {
+  @buses.get(record.bus) is some(place)
+    and record.time > place.reported
+    and record.trip == place.latest.trip
+    and record.stop < place.latest.stop
+}
+
+// So did its bus's record before, which was earlier and not as far along.
+spec fn Monitor.picks_up(self, record: Arrival) -> Bool {
+  @goes_back(record)
+    and @strays.get(record.bus) is some(first)
+    and @goes_back(Arrival { ..first, bus: record.bus })
+    and first.time < record.time
+    and first.stop < record.stop
+}
+
 // The bus is at the record's stop, and has left the record's trip for another.
 spec fn Monitor.has_turned_from(self, record: Arrival) -> Bool {
   @buses.get(record.bus) is some(place)
@@ -151,6 +186,21 @@ spec fn keeps_visits(before: [Visits], after: [Visits]) -> Bool {
   }
 }
 
+// One of the bus's guesses at the record's stop has given way to it, and that's all that's changed.
+spec fn replaces_guess(before: [Visits], after: [Visits], late: Arrival) -> Bool {
+  before.size == after.size
+    and late.stop < before.size
+    and (every stop in 0..before.size { stop == late.stop or after[stop] == before[stop] })
+    and any guess in before[late.stop].all {
+      guess.is_guess
+        and guess.bus == late.bus
+        and is_permutation(
+          after[late.stop].all + [guess],
+          before[late.stop].all + [Visit { time: late.time, bus: late.bus }],
+        )
+    }
+}
+
 pub fn Monitor.record(edit self, take arrival: Arrival) {
   require arrival.stop < @route.stops.size
 
@@ -158,52 +208,58 @@ pub fn Monitor.record(edit self, take arrival: Arrival) {
   spec is_same_day = (old self).is_same_day(given.time)
   spec known = (old @buses).get(given.bus)
 
-  // A record that's used gives its bus's trip, and says whether that's finished.
-  claim if succeeds {
+  // A record that's used either replaces a guess, or moves its bus.
+  spec is_late = is_same_day and (old self).find_stretch(given) is not none
+  spec moves = succeeds and not is_late
+  claim if is_late and succeeds { replaces_guess(old @visits, @visits, given) }
+  claim if succeeds and old @span is some(span) { span.latest - given.time <= 3600 }
+
+  // One that moves its bus gives its trip, and says whether that's finished.
+  claim if moves {
     @buses.get(given.bus)?.latest.trip == given.trip
       and @has_finished_trip(given.bus) == (old self).finishes_trip(given)
   }
 
-  // Nothing else changes that, until the day ends.
+  // Nothing else changes that, or its place or its holds, until the day ends.
   claim every bus: Text {
-    if is_same_day and (fails or bus != given.bus) { @buses.get(bus) == (old @buses).get(bus) }
+    if is_same_day and (not moves or bus != given.bus) { @buses.get(bus) == (old @buses).get(bus) }
   }
 
   // Together, these say that no record is used twice in a day, whatever comes between.
-  claim if succeeds { @has_passed(given) }
+  claim if succeeds { @is_spent(given) }
   claim every earlier: Arrival {
-    if is_same_day and (old self).has_passed(earlier) { @has_passed(earlier) }
+    if is_same_day and (old self).is_spent(earlier) { @is_spent(earlier) }
   }
 
-  claim if is_same_day and (old self).has_passed(given) { fails }
+  claim if is_same_day and (old self).is_spent(given) { fails }
 
   // And these, that a bus can't go back to a trip at the stop where it left it for another.
   claim every again: Arrival {
     is_left_now = known?.latest.trip == again.trip and again.trip != given.trip
-    if succeeds and is_same_day and again.bus == given.bus and again.stop == given.stop {
+    if moves and is_same_day and again.bus == given.bus and again.stop == given.stop {
       if is_left_now or (old self).has_turned_from(again) { @has_turned_from(again) }
     }
   }
 
-  claim if is_same_day and (old self).has_turned_from(given) { fails }
+  claim if is_same_day and (old self).has_turned_from(given) { not moves }
 
-  // A record that's used is its bus's latest, and an older one is never used after it.
-  claim if succeeds { @buses.get(given.bus)?.reported == given.time }
-  claim if is_same_day and known is some(place) and given.time < place.reported { fails }
+  // A record that moves its bus is its latest, and an older one never moves it after that.
+  claim if moves { @buses.get(given.bus)?.reported == given.time }
+  claim if is_same_day and known is some(place) and given.time < place.reported { not moves }
 
   // It keeps its bus in service for ten minutes at least, and the day going for an hour.
-  claim if succeeds { @running(given.bus, given.time + 600) is not none }
-  claim if succeeds { @is_same_day(given.time + 3600) }
+  claim if moves { @running(given.bus, given.time + 600) is not none }
+  claim if moves { @is_same_day(given.time + 3600) }
 
   // A running bus keeps its run's holds whatever id a record gives it, and its next run has only
-  // those under its new id.
+  // those under its new id, or none if that's in doubt.
   claim every hold: Hold {
-    if succeeds
+    if moves
         and is_same_day
         and hold.bus == given.bus
         and (old self).running(given.bus, given.time) is some(last) {
       if not @route.is_one_run(last.stop, given.stop) {
-        @is_on_present_run(hold) == (hold.trip == given.trip)
+        @is_on_present_run(hold) == (hold.trip == given.trip and not @is_in_doubt(given.bus))
       } else if @route.is_one_run(last.stop, hold.stop) or @route.is_one_run(hold.stop, last.stop) {
         if (old self).is_on_present_run(hold) { @is_on_present_run(hold) }
       }
@@ -211,7 +267,36 @@ pub fn Monitor.record(edit self, take arrival: Arrival) {
   }
 
   // The day's newest record is always used if it takes its bus on to another stop.
-  claim if (old self).is_newest(given) and (old self).moves_bus_on(given) { succeeds }
+  claim if (old self).is_newest(given) and (old self).moves_bus_on(given) { moves }
+
+  // A record that goes back is used just if it's the second in a row, and puts its bus in doubt.
+  spec goes_back = is_same_day and (old self).goes_back(given)
+  claim @strays.get(given.bus) == if goes_back and fails { some(given) } else { none }
+  claim every bus: Text {
+    if is_same_day and bus != given.bus { @strays.get(bus) == (old @strays).get(bus) }
+  }
+
+  claim if goes_back and not (old self).is_too_old(given) { moves == (old self).picks_up(given) }
+  claim if goes_back and moves {
+    @buses.get(given.bus)?.doubt is some(doubt) and not doubt.is_run_over
+  }
+
+  // Nothing else does, and the doubt ends just on a later run, under an id that it hasn't had.
+  claim if moves and not goes_back {
+    if is_same_day and known is some(place) and place.doubt is some(doubt) {
+      is_later_run = doubt.is_run_over or not @route.is_one_run(place.latest.stop, given.stop)
+      @is_in_doubt(given.bus) == (not is_later_run or doubt.ids.has(given.trip))
+        and if @buses.get(given.bus)?.doubt is some(now) { now.is_run_over == is_later_run }
+    } else {
+      not @is_in_doubt(given.bus)
+    }
+  }
+
+  claim every id: Name {
+    if moves and is_same_day and @buses.get(given.bus)?.doubt is some(doubt) {
+      doubt.ids.has(id) == (id == given.trip or (known?.doubt is some(had) and had.ids.has(id)))
+    }
+  }
 
   // A bus that comes to a stop is among its visits for the rest of the day.
   claim if succeeds and known?.latest.stop != given.stop {
@@ -220,11 +305,11 @@ pub fn Monitor.record(edit self, take arrival: Arrival) {
 
   // No arrival is made up from a record that's skipped, or one that turns a bus where it stands.
   claim if is_same_day
-      and (fails or (old self).running(given.bus, given.time)?.stop == given.stop) {
+      and (fails or (moves and (old self).running(given.bus, given.time)?.stop == given.stop)) {
     @visits == old @visits
   }
 
-  claim if is_same_day { keeps_visits(old @visits, @visits) }
+  claim if is_same_day and moves { keeps_visits(old @visits, @visits) }
   claim identical(@route, old @route)
 
   if @span is some(span) and arrival.time - span.latest > service_break {
@@ -247,23 +332,18 @@ pub fn Monitor.record(edit self, take arrival: Arrival) {
 
   span = @span else Span { first: arrival.time, latest: arrival.time }
   @span = Span { first: min(span.first, arrival.time), latest: max(span.latest, arrival.time) }
-  if @buses.get(arrival.bus) is some(before) and @is_in_service(before, arrival.time) {
-    last = before.latest
-
+  place = @place_after(@buses.get(arrival.bus), arrival)
+  if @buses.put(arrival.bus, place) is some(before) and @is_in_service(before, arrival.time) {
     // A bus that starts a new trip where it stands hasn't come again.
-    if last.stop == arrival.stop {
-      var place = @place_after(before, arrival)
-      place.latest.time = last.time
-      @buses[place.latest.bus] = place
+    if before.latest.stop == arrival.stop {
+      @buses[arrival.bus].latest.time = before.latest.time
       return
     }
 
-    @fill_in_missed_stops(last, arrival, stray)
+    @fill_in_missed_stops(before, arrival, stray)
   }
 
   @visits[arrival.stop].add(Visit { time: arrival.time, bus: arrival.bus })
-  place = @place_after(@buses.get(arrival.bus), arrival)
-  @buses[place.latest.bus] = place
 }
 
 fn Monitor.place_after(self, known: Place?, take arrival: Arrival) -> Place {
@@ -351,11 +431,26 @@ fn Monitor.reason_to_skip(self, arrival: Arrival, stray: Arrival?) -> Skip? {
 
 // A stop with no record was most likely passed, and leaving it out would double a gap there. But a
 // bus that came in under half the usual time took a shortcut, and served none of them.
-fn Monitor.fill_in_missed_stops(edit self, from: Arrival, to: Arrival, stray: Arrival?) {
+fn Monitor.fill_in_missed_stops(edit self, start: Place, to: Arrival, stray: Arrival?) {
+  proved require @buses.get(to.bus)?.reported == to.time
   claim keeps_visits(old @visits, @visits)
 
+  // A stretch that's added covers neither of its two records, nor any from before them.
+  claim every bus: Text {
+    before = (old self).stretches_of(bus)
+    after = @stretches_of(bus)
+    before.size <= after.size
+      and (every i in 0..before.size { identical(after[i], before[i]) })
+      and every i in before.size..after.size {
+        bus == to.bus and after[i].start == start and not after[i].guesses.has(to.stop)
+      }
+  }
+
+  from = start.latest
   var missed = List<(Size, Int)>(), usual = 0, stop = from.stop
   while stop != to.stop {
+    invariant every passed in missed { passed.0 != to.stop }
+
     if stop != from.stop { missed.push((stop, usual)) }
     usual += @route.stops[stop].run_seconds
     stop = @route.stop_after(stop)
@@ -363,9 +458,11 @@ fn Monitor.fill_in_missed_stops(edit self, from: Arrival, to: Arrival, stray: Ar
 
   elapsed = to.time - from.time
   if missed.is_empty() or 2 * elapsed < usual { return }
-  var stretch = Stretch { start: @buses[to.bus], end: to.time }
+  var stretch = Stretch { start, end: to.time }
   if stray is some(record) { stretch.heard.push(record) }
   for (position, usual_so_far) in missed {
+    invariant not stretch.guesses.has(to.stop)
+
     time = from.time + elapsed * usual_so_far / usual
     @visits[position].add(Visit { time, bus: to.bus, is_guess: true })
     stretch.guesses[position] = time
@@ -374,15 +471,29 @@ fn Monitor.fill_in_missed_stops(edit self, from: Arrival, to: Arrival, stray: Ar
   @stretches.get_or_insert(to.bus, []).push(stretch)
 }
 
+fn Monitor.stretches_of(self, bus: Str) -> [Stretch] { @stretches.get(bus) else [] }
+
 // Returns which of its bus's stretches a late record belongs to. Such a record never moves its bus.
 fn Monitor.find_stretch(self, arrival: Arrival) -> Size? {
+  claim if result is some(position) {
+    is_first_to_cover(position, @stretches_of(arrival.bus), arrival)
+  } else {
+    every stretch in @stretches_of(arrival.bus) { not stretch.covers(arrival) }
+  }
+
   place = try @buses.get(arrival.bus)
   if arrival.time > place.reported { return none }
-  (try @stretches.get(arrival.bus)).find_where(stretch => stretch.covers(arrival))
+  @stretches_of(arrival.bus).find_where(stretch => stretch.covers(arrival))
 }
 
 // Returns whether the record took the place of that stretch's guess for its stop.
 fn Monitor.replace_guess(edit self, position: Size, late: Arrival) -> Bool {
+  proved require is_first_to_cover(position, @stretches_of(late.bus), late)
+  claim if result { @is_spent(late) and not (old self).is_spent(late) }
+  claim every earlier: Arrival {
+    if (old self).is_spent(earlier) { @is_spent(earlier) }
+  }
+
   stretch = @stretches[late.bus][position]
   if @is_too_old(late) or stretch.heard.has(late) { return false }
   is_usable = @would_have_used(stretch, late)

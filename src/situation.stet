@@ -45,6 +45,7 @@ spec fn Bus.follows_from(self, last: Arrival, monitor: Monitor, now: Time) -> Bo
     and @trip == last.trip
     and @stop == last.stop
     and @has_finished_trip == monitor.has_finished_trip(last.bus)
+    and @is_in_doubt == monitor.is_in_doubt(last.bus)
     and @gap == monitor.visits[last.stop].latest_gap(last.bus)
     and if @gap is some(gap) {
       boarders = stop.gathered(F64(gap.seconds))

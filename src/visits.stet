@@ -26,6 +26,14 @@ pub fn Visits.add(edit self, take visit: Visit) {
 
 // Puts a reported time in place of a bus's guessed one. Returns false if there's no such guess.
 pub fn Visits.replace_guess(edit self, bus: Str, guessed: Time, reported: Time) -> Bool {
+  spec guess = Visit { time: guessed, bus, is_guess: true }
+  claim result == (old @all).has(guess)
+  claim if result {
+    is_permutation(@all + [guess], old @all + [Visit { time: reported, bus }])
+  } else {
+    @all == old @all
+  }
+
   position = @all.find(Visit { time: guessed, bus, is_guess: true }) else return false
   _ = @all.remove(position)
   @add(Visit { time: reported, bus })
