@@ -1,6 +1,7 @@
 #!/usr/bin/env python3
 """Runs the built program, $PROGRAM, live on a route of 200 stops and 60 buses with a day of records
-and months of holds, gives a hold, and checks the log."""
+and months of holds. It sends some records late, gives a hold while a bus is overdue, and checks the
+log."""
 import csv
 import datetime
 import fcntl
@@ -33,14 +34,26 @@ with open("route.json", "w") as file:
     json.dump({"name": "Orbital", "stops": stops, **times}, file)
 
 # Every third bus runs 20 s behind the one in front. The file is in order of bus, and not of time.
+# The last 50 minutes have every other record held back, and one more bus has broken down.
 now = int(time.time())
+late = []
+
+
+def record(second, bus, call):
+    stamp = datetime.datetime.fromtimestamp(second, datetime.timezone.utc).isoformat()
+    return f"{stamp},{bus},{bus}-{call // STOPS},S{call % STOPS},12\n"
+
+
 with open("feed.csv", "w") as file:
     file.write("time,bus,trip,stop,aboard\n")
     for bus in range(BUSES):
         start = now - HOURS * 3600 + bus * LAP // BUSES - (180 if bus % 3 == 0 else 0)
         for call, second in enumerate(range(start, now, RUN)):
-            stamp = datetime.datetime.fromtimestamp(second, datetime.timezone.utc).isoformat()
-            file.write(f"{stamp},{bus},{bus}-{call // STOPS},S{call % STOPS},12\n")
+            if call % 2 == 1 and now - 3000 < second < now - RUN:
+                late.append(record(second, bus, call))
+            else:
+                file.write(record(second, bus, call))
+    file.write(record(now - 300, BUSES + 1, 100))
 
 with open("holds.csv", "w") as file:
     file.write("time,bus,trip,stop,seconds\n")
@@ -64,6 +77,10 @@ def wait_for(text):
 
 try:
     wait_for(b"offers")
+    # The bad line shows when the late records have been read, and has to be the only one skipped.
+    with open("feed.csv", "a") as file:
+        file.writelines([*late, "oops\n"])
+    wait_for(b"Skipped 1,")
     os.write(keyboard, b"n\r")
     wait_for(b"Tell")
     os.write(keyboard, b"q")
