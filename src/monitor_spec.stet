@@ -1,0 +1,93 @@
+// What a record has to do, in the terms that `Monitor.record` claims.
+part of monitor
+
+spec fn Monitor.is_same_day(self, time: Time) -> Bool {
+  span = @span else return true
+  time - span.latest <= service_break
+}
+
+// The record is at a later stop that starts a trip, under the id of its bus's previous record.
+spec fn Monitor.finishes_trip(self, arrival: Arrival) -> Bool {
+  arrival.stop != 0
+    and @route.stops.get(arrival.stop)?.starts_trip == true
+    and @is_same_day(arrival.time)
+    and @buses.get(arrival.bus)?.latest.trip == arrival.trip
+}
+
+// The bus has got at least as far as this record says.
+spec fn Monitor.has_passed(self, record: Arrival) -> Bool {
+  place = @buses.get(record.bus) else return false
+  is_on_the_way = record.trip == place.latest.trip and record.stop <= place.latest.stop
+  record.time <= place.reported
+    and (record.time < place.latest.time or is_on_the_way or place.former_trips.has(record.trip))
+}
+
+// The record can't be used again, either to move its bus or to replace a guess.
+spec fn Monitor.is_spent(self, record: Arrival) -> Bool {
+  stretches = @stretches_of(record.bus)
+  (@has_passed(record) and every stretch in stretches { not stretch.covers(record) })
+    or any position in 0..stretches.size {
+      is_first_to_cover(position, stretches, record) and stretches[position].heard.has(record)
+    }
+}
+
+spec fn is_first_to_cover(position: Int, stretches: [Stretch], record: Arrival) -> Bool {
+  0 <= position < stretches.size
+    and stretches[position].covers(record)
+    and every earlier in 0..position { not stretches[earlier].covers(record) }
+}
+
+// The record is newer than its bus's latest, and has the same trip at an earlier stop.
+spec fn Monitor.goes_back(self, record: Arrival) -> Bool {
+  @buses.get(record.bus) is some(place)
+    and record.time > place.reported
+    and record.trip == place.latest.trip
+    and record.stop < place.latest.stop
+}
+
+// So did its bus's record before, which was earlier and not as far along.
+spec fn Monitor.picks_up(self, record: Arrival) -> Bool {
+  @goes_back(record)
+    and @strays.get(record.bus) is some(first)
+    and @goes_back(Arrival { ..first, bus: record.bus })
+    and first.time < record.time
+    and first.stop < record.stop
+}
+
+// The bus is at the record's stop, and has left the record's trip for another.
+spec fn Monitor.has_turned_from(self, record: Arrival) -> Bool {
+  @buses.get(record.bus) is some(place)
+    and place.latest.stop == record.stop
+    and place.former_trips.has(record.trip)
+}
+
+spec fn Monitor.is_newest(self, arrival: Arrival) -> Bool {
+  (if @span is some(span) { arrival.time >= span.latest })
+    and if @buses.get(arrival.bus) is some(place) { arrival.time > place.reported }
+}
+
+spec fn Monitor.moves_bus_on(self, arrival: Arrival) -> Bool {
+  last = @buses.get(arrival.bus)?.latest else return true
+  if arrival.trip == last.trip { arrival.stop > last.stop } else { arrival.stop != last.stop }
+}
+
+spec fn keeps_visits(before: [Visits], after: [Visits]) -> Bool {
+  before.size == after.size and every stop in 0..before.size {
+    every visit in before[stop].all { after[stop].all.has(visit) }
+  }
+}
+
+// One of the bus's guesses at the record's stop has given way to it, and that's all that's changed.
+spec fn replaces_guess(before: [Visits], after: [Visits], late: Arrival) -> Bool {
+  before.size == after.size
+    and late.stop < before.size
+    and (every stop in 0..before.size { stop == late.stop or after[stop] == before[stop] })
+    and any guess in before[late.stop].all {
+      guess.is_guess
+        and guess.bus == late.bus
+        and is_permutation(
+          after[late.stop].all + [guess],
+          before[late.stop].all + [Visit { time: late.time, bus: late.bus }],
+        )
+    }
+}
