@@ -1,18 +1,14 @@
 # Notes
 
-## Open questions about the spec
-- **Should a bus be offered nothing while its first record is at a stop that starts a trip?** That record is taken to name the trip that the bus is about to run, as was settled for the far end. If it names the trip that brought the bus, a hold is logged under that trip, though it stays on the screen and counts toward the run's limit. On a loop with no far end, that trip's earlier holds are counted on the new run too. Waiting for a second record would put the log right, but a bus that's just come into service couldn't be held at its first stop.
-- **Should holds expire?** They never do, so if ids repeat daily and the log is kept, yesterday's hold is shown as today's and uses up the limit. README.md asks for a new log each day. The program could ignore holds from an earlier day instead.
-
 ## Rules that must always hold
 1. A bus is only ever held at an approved stop.
 2. The holds on one trip never add up to more than the limit. A trip is whatever the records give one trip id.
 3. A hold is only offered when the waiting that it's predicted to save is more than the delay to the riders aboard. While a bus is overdue, that has to be so whether or not it's coming.
-4. A gap is measured to the bus that really came before, whichever bus set out first, and in whatever order the records came in.
+4. A gap is measured to the bus that really came before, whichever bus set out first, and in whatever order the records came in. A reported time beats a guessed one, and no arrival counts twice.
 5. A longer gap is projected to mean longer boarding, so a late bus is shown getting later.
 6. The score is honest: it never shows the service as better than evenly spaced buses.
-7. A hold is charged to the trip on which the bus serves it, so no run is held beyond the limit.
-8. A hold that's been given doesn't vanish because the bus has turned around.
+7. A hold is charged to the trip on which the bus serves it, so no run is held beyond the limit, even after a late or mistaken record. A run is one that the records show. The exceptions are a bus whose first record names the trip that brought it, one that leaves service before its id changes, and one whose id is in doubt.
+8. A hold that's been given doesn't vanish because the bus has turned around. The same three are exceptions: a hold that follows such a first record is logged under the old trip, and a bus that leaves service before its id changes, or whose id is in doubt, no longer shows its holds.
 
 ## Other rules
 **Offers**
@@ -38,9 +34,10 @@
 **Records**
 - Records come from a CSV file that another system adds to, in the format that README.md gives. With no file, a simulated service makes them, for practice.
 - A record waits until the clock reaches its time. The clock is shown at the UTC offset of the last record that was read. If the real clock is put back, the screen's follows it, as far as the latest record whose time had come.
-- A record is skipped, counted and reported if it's malformed, names an unknown stop, is older than its bus's latest, doesn't move its trip on, or is more than an hour behind the latest.
-- A bus that's waiting for its next trip says so before any other reason for having no offer. Any later record that's used ends the wait, even one further on under the old id, and holds are charged to that record's trip.
-- A record under a trip that its bus has just left is skipped if it's at the stop where the bus stands, whatever its time, or if it's dated no later than the bus's latest record. That goes for every stop. A later record at another stop can put the bus back on that trip, as when a wrong id is corrected.
+- A record is skipped, counted and reported if it's malformed, names an unknown stop, or is more than an hour behind the latest. So is one that's older than its bus's latest or doesn't move its trip on, unless it replaces a guess or picks its bus up again.
+- A bus's first record names the trip that it's about to run. A record at an earlier stop under another id starts a new run, however soon it comes, since a bus may turn back short.
+- A bus that's waiting for its next trip says so before any other reason for having no offer. Any later record that moves it ends the wait, even one further on under the old id, and holds are charged to that record's trip.
+- A record under a trip that its bus has just left is skipped if it's at the stop where the bus stands, whatever its time, or if it's dated no later than the bus's latest record, unless it replaces a guess. That goes for every stop. A later record at another stop can put the bus back on that trip, as when a wrong id is corrected.
 - A bus is picked up again when two of its records in a row have its present trip id, are later than its latest record, and name stops before the one where it was last seen. The second has to be later and further along than the first. The first stays skipped, and the second is used. Any other record of that bus that comes between them parts them, even a repeat.
 - Its id is then in doubt until its records show it on a later run, under an id that it didn't have on this one. Leaving service doesn't end the doubt, and nor does turning at a far end where it was picked up. Meanwhile it counts in the gaps, the forecast and the score, but is offered no hold. Its holds stay in the log and the totals, but none is shown or projected as still to come, or passed on to its next id.
 - At the first stop, a record under the trip that brought the bus is skipped, and the one with the new trip is its arrival.
@@ -48,5 +45,5 @@
 - A late record replaces the time that was filled in for its bus at its stop, if it would have been used had it and the other late ones come in time. Its own time has to be between those of the guess's two records, inclusive, and if the bus turned before it set out, the first of those is the turn. It counts as used. The other guesses stay, and so do the bus's place, trip and holds. Any further record of that arrival is skipped.
 - A bus leaves service once it's been silent for its run, the hold limit and ten minutes more. So a longer break in the feed is scored as a gap.
 - If a live file can't be read, the screen says so and carries on. A file of records that's replaced or cut short is read again from its start. So is one that's written over, unless the last 4 KB that were read are still in place.
-- The hold log is the only memory of holds, so removing it renews every trip's limit. A log that breaks the route's rules is refused, and no hold can be given until it's mended.
+- Holds don't expire. The hold log is the only memory of them, so removing it renews every trip's limit. A log that breaks the route's rules is refused, and no hold can be given until it's mended.
 - Giving a hold writes the whole log again. Its holds and their times stay, but blank lines, a byte-order mark, CR LF and needless quotes or spaces around a number don't.
