@@ -16,7 +16,7 @@
 - A hold starts when boarding ends. It's at least 30 seconds, unless the trip has less than that left.
 - The saving is the waiting at all stops over the next 30 minutes. A second aboard counts the same as a second at a stop. The riders aboard are rounded up, and a tie isn't offered.
 - The forecast lets everyone who is waiting board, and takes each stop to be as busy all day.
-- The controller passes a hold on to the driver. The program only records it, and assumes that it's served. It can't be taken back, except by removing its line from the hold log.
+- The controller passes a hold on to the driver. The program only records it, and assumes that it's served. If a record is late, that can be at a stop which the bus has already passed, and the hold isn't carried over to its next trip. It can't be taken back, except by removing its line from the hold log.
 - A bus has one offer and one open hold at a time, and a trip is held at most once at a stop.
 - Ids that a bus has between two stops that start a trip share one limit, unless it left service before its id changed. So do the two ways of a line whose far end isn't marked.
 - Each offer is weighed as if no other were given, and giving one works the others out again. So a hold is refused if the log's holds have changed since it was weighed, as when another controller has just given one.

@@ -104,7 +104,13 @@ fn control(all_reports: [Report], far_end: FarEnd, gives_from: Size) -> List<(Ho
   for position, report in all_reports {
     io.append_lines("feed.csv", as_csv([report.arrival]).cut('\n').1 else "")
     desk.catch_up(report.arrival.time)
-    if report.call.number >= (latest.get(report.call.bus)?.number else 0) {
+
+    // At the first stop, a record under the trip that brought the bus is skipped.
+    is_skipped = report.call.stop == 0 and desk.outlook.situation.buses.any(bus => {
+      bus.trip == report.arrival.trip and bus.stop != 0
+    })
+
+    if not is_skipped and report.call.number >= (latest.get(report.call.bus)?.number else 0) {
       latest[report.call.bus] = report.call
     }
 
@@ -159,6 +165,12 @@ test "a run keeps its holds and its limit, wherever the feed starts and whatever
   _ = control(with_repeats(heard, lags), far_end, gives_from)
 }
 
+// Each report comes this many places late, in rotation.
+fn delayed(in_time: [Report], delays: [Lag]) -> List<Report> {
+  order = List.filled_by(in_time.size, position => position)
+  order.sorted_by(at => at + delays[at % delays.size]).map(at => in_time[at])
+}
+
 test "a run keeps its holds and its limit, however late its records come" (
   far_end: FarEnd,
   turns: [Turn; 4],
@@ -166,10 +178,14 @@ test "a run keeps its holds and its limit, however late its records come" (
   lags: [Lag; 3],
   gives_from: Size,
 ) {
-  in_time = reports(far_end, turns)
-  order = List.filled_by(in_time.size, position => position)
-  heard = order.sorted_by(at => at + delays[at % delays.size]).map(at => in_time[at])
-  _ = control(with_repeats(heard, lags), far_end, gives_from)
+  _ = control(with_repeats(delayed(reports(far_end, turns), delays), lags), far_end, gives_from)
+}
+
+test "a hold at a stop whose record is late is charged to the trip that has passed it" {
+  far_end: FarEnd = each(2, 4)
+  in_time = reports(far_end, [:old_then_new(0), :old_then_new(0), :new_trip_only, :new_trip_only])
+  heard = with_repeats(delayed(in_time, [0, 0, 0, 0, 0, 4, 2]), [each(0, 2), 0, 0])
+  for (hold, call) in control(heard, far_end, 0) { expect hold.trip == call.trip }
 }
 
 type RingStop = Size where 1 <= it < 12
