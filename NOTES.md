@@ -2,13 +2,16 @@
 
 ## Rules that must always hold
 1. A bus is only ever held at an approved stop.
-2. The holds on one trip never add up to more than the limit. A trip is whatever the records give one trip id.
+2. The holds on one trip never add up to more than the limit. A trip is whatever the records give one trip id. A cancelled hold counts for the seconds that it served.
 3. A hold is only offered when the waiting that it's predicted to save is more than the delay to the riders aboard. While a bus is overdue, that has to be so whether or not it's coming.
 4. A gap is measured to the bus that really came before, whichever bus set out first, and in whatever order the records came in. A reported time beats a guessed one, and no arrival counts twice.
 5. A longer gap is projected to mean longer boarding, so a late bus is shown getting later.
 6. The score is honest: it never shows the service as better than evenly spaced buses.
-7. A hold is charged to the trip on which the bus serves it, so no run is held beyond the limit, even after a late or mistaken record. A run is one that the records show. The exceptions are a bus whose first record names the trip that brought it, one that leaves service before its id changes, and one whose id is in doubt.
+7. A hold is charged to the trip on which the bus serves it, so no run is held beyond the limit, even after a late or mistaken record. A run is one that the records show. The exceptions are a bus whose first record names the trip that brought it, one that leaves service before its id changes, and one whose id is in doubt. Also, no later record changes a cancelled hold's served seconds, so a late record can leave a bus charged for less than it stood.
 8. A hold that's been given doesn't vanish because the bus has turned around. The same three are exceptions: a hold that follows such a first record is logged under the old trip, and a bus that leaves service before its id changes, or whose id is in doubt, no longer shows its holds.
+9. Cancelling never gives back time that the records then show as served, so no giving and cancelling, by any number of controllers, takes a trip or run over its limit.
+10. A confirmed cancellation is never lost, and changes no other hold.
+11. A hold is never marked while it's worthwhile by the rule for offers.
 
 ## Other rules
 **Offers**
@@ -16,14 +19,27 @@
 - A hold starts when boarding ends. It's at least 30 seconds, unless the trip has less than that left.
 - The saving is the waiting at all stops over the next 30 minutes. A second aboard counts the same as a second at a stop. The riders aboard are rounded up, and a tie isn't offered.
 - The forecast lets everyone who is waiting board, and takes each stop to be as busy all day.
-- The controller passes a hold on to the driver. The program only records it, and assumes that it's served. If a record is late, that can be at a stop which the bus has already passed, and the hold isn't carried over to its next trip. It can't be taken back, except by removing its line from the hold log.
-- A bus has one offer and one open hold at a time, and a trip is held at most once at a stop.
+- The controller passes a hold on to the driver. The program only records it, and assumes that it's served unless it's cancelled. If a record is late, that can be at a stop which the bus has already passed, and the hold isn't carried over to its next trip.
+- A bus has one offer and one open hold at a time, and a trip is held at most once at a stop. A hold that was cancelled with 0 served counts toward neither.
 - Ids that a bus has between two stops that start a trip share one limit, unless it left service before its id changed. So do the two ways of a line whose far end isn't marked.
-- Each offer is weighed as if no other were given, and giving one works the others out again. So a hold is refused if the log's holds have changed since it was weighed, as when another controller has just given one.
+- Each offer is weighed as if no other were given, and giving one works the others out again. So a hold is refused if the log's holds have changed since it was weighed, as when another controller has just given or cancelled one.
 - Either bus of a bunch may be offered a hold, since the other can pass it.
 - Nothing is offered until every stop has had a bus, or for a bus that's more than two minutes overdue at its next stop.
 - While any bus is overdue, each hold is also weighed in a forecast that leaves out all of the overdue buses, keeps their past arrivals and counts its own riders aboard. The weighing that gains less, or the usual one on a tie, chooses the length, ranks the offers and gives the saving and the cost. The charts, the time at which a bus is due, and the stops and lengths that are tried come from the usual forecast.
 - If only that second weighing leaves a bus with no offer, the screen says so, and names the first overdue bus in order of name.
+
+**Cancelling**
+- The key c cancels the selected bus's open hold, begun or not. In a replay, with no open hold, or with one that's already cancelled, it changes nothing and says why.
+- The served seconds run from the forecast's end of boarding at that stop until now, rounded up, and are never more than the hold's length. They're 0 if the bus is still boarding, or the records don't yet show it there. They stay charged to the trip and the run, and the forecast, the offers and the practice buses treat the hold as lasting just that long.
+- On a live route, c first reads the clock and any new records, so the served seconds can be more than the screen last showed. If the records can't be read, it goes by those that it has. It doesn't read the log first, and is refused if someone has given or cancelled a hold since the screen did.
+- A live cancellation is saved before it's confirmed.
+- If a log or a late record leaves a bus with two open holds, the screen shows, weighs and cancels the first in the log that still stands.
+
+**Marks**
+- While an open hold has 0 seconds served, it's weighed as an offer is, with the other holds in place. It's marked if it costs at least 60 rider-seconds more than it saves. While a bus is overdue, the weighing that gains less counts, or the usual one on a tie.
+- A hold at a stop that its bus doesn't reach within a forecast saves and costs nothing in that forecast.
+- Nothing is marked until every stop has had a bus, and an overdue bus's own hold isn't marked.
+- A mark is only advice, and goes when its reason does. The key n visits the marks by greatest loss and then by bus name, and then the offers.
 
 **Gaps and the score**
 - Gaps run from one arrival to the next. Against the average projected gap, under 25% is bunched, under 60% is close, and over 150% is long.
@@ -45,5 +61,6 @@
 - A late record replaces the time that was filled in for its bus at its stop, if it would have been used had it and the other late ones come in time. Its own time has to be between those of the guess's two records, inclusive, and if the bus turned before it set out, the first of those is the turn. It counts as used. The other guesses stay, and so do the bus's place, trip and holds. Any further record of that arrival is skipped.
 - A bus leaves service once it's been silent for its run, the hold limit and ten minutes more. So a longer break in the feed is scored as a gap.
 - If a live file can't be read, the screen says so and carries on. A file of records that's replaced or cut short is read again from its start. So is one that's written over, unless the last 4 KB that were read are still in place.
-- Holds don't expire. The hold log is the only memory of them, so removing it renews every trip's limit. A log that breaks the route's rules is refused, and no hold can be given until it's mended.
-- Giving a hold writes the whole log again. Its holds and their times stay, but blank lines, a byte-order mark, CR LF and needless quotes or spaces around a number don't.
+- Holds don't expire. The hold log is the only memory of them, so removing it renews every trip's limit. A log that breaks the route's rules is refused, and no hold can be given or cancelled until it's mended. The limit and once at a stop go by a cancelled hold's served seconds.
+- The log's last two columns, `cancelled` and `served`, are blank while a hold stands. A log is refused if a row has just one of them, or its `served` isn't a whole number from 0 to its `seconds`. A cell of spaces is blank, and `cancelled`, like `time`, may be any text. A log without those columns loads, and gains them when it's next written.
+- Giving or cancelling a hold writes the whole log again. Its holds and their times stay, but blank lines, a byte-order mark, CR LF and needless quotes or spaces around a number don't.
