@@ -9,7 +9,9 @@ spec fn is_chance(chance: Chance, route: Route, situation: Situation, baseline: 
   bus = situation.buses.get(chance.bus) else return false
   is_known = not bus.has_finished_trip and not bus.is_in_doubt
   is_free = is_known and not bus.due(route) < -120.0 and every hold in bus.holds {
-    hold.stop < bus.stop or (hold.stop == bus.stop and not bus.leaves() > 0.0)
+    hold.charged() == 0
+      or hold.stop < bus.stop
+      or (hold.stop == bus.stop and not bus.leaves() > 0.0)
   }
 
   is_there =
@@ -27,7 +29,7 @@ spec fn is_chance(chance: Chance, route: Route, situation: Situation, baseline: 
 
 spec fn left_on_run(position: Size, route: Route, situation: Situation) -> Int {
   bus = situation.buses.get(position) else return 0
-  route.hold_limit_seconds - bus.holds.sum(hold => hold.seconds)
+  route.hold_limit_seconds - bus.holds.sum(hold => hold.charged())
 }
 
 // The offer is charged to its bus's own trip, which isn't finished or in doubt, and takes in that
@@ -37,6 +39,7 @@ spec fn keeps_rules(offer: Offer, ledger: Ledger, situation: Situation) -> Bool 
   stop = offer.hold.stop
   offer.hold.bus == bus.name
     and offer.hold.trip == bus.trip
+    and offer.hold.served is none
     and not bus.has_finished_trip
     and not bus.is_in_doubt
     and (stop == bus.stop or is_ahead_on_trip(ledger.route, situation, offer.bus, stop))

@@ -26,3 +26,26 @@ test "each bad hold is refused for its own reason" {
   expect ledger.add(hold("A1", 2, 10)) fails :already_held
   expect ledger.holds.size == 1
 }
+
+test "cancelling frees the seconds that weren't served, and the stop if none were" {
+  var ledger = Ledger.new(ring())
+  ledger.add(hold("A1", 2, 120))
+  ledger.cancel(0, 0)
+  expect ledger.allowance("A1") == 120
+
+  ledger.add(hold("A1", 2, 120))
+  ledger.cancel(1, 40)
+  expect ledger.holds.map(given => (given.seconds, given.charged())) == [(120, 0), (120, 40)]
+  expect ledger.add(hold("A1", 2, 10)) fails :already_held
+  expect ledger.add(hold("A1", 8, 81)) fails :over_limit
+  ledger.add(hold("A1", 8, 80))
+}
+
+test "a hold is cancelled once, having served no more than its length" {
+  var ledger = Ledger.new(ring())
+  ledger.add(hold("A1", 2, 60))
+  expect ledger.cancel(0, each(-1, 61)) fails :bad_served
+  ledger.cancel(0, 60)
+  expect ledger.cancel(0, 0) fails :already_cancelled
+  expect ledger.allowance("A1") == 60
+}

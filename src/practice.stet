@@ -75,7 +75,7 @@ fn Vehicle.trip(self) -> Text { "{@name}-{@trip_number}" }
 // The monitor can only guess when boarding ends, so a hold counts however late it's given.
 fn Vehicle.has_arrived(self, now: Time, ledger: Ledger) -> Bool {
   call = @last_call else return @due <= now
-  @due + (ledger.find(call.trip, call.stop)?.seconds else 0) <= now
+  @due + (ledger.find(call.trip, call.stop)?.charged() else 0) <= now
 }
 
 fn Vehicle.board(edit self, route: Route, edit queue: Int, now: Time) {

@@ -52,6 +52,19 @@ test "a held bus leaves that much later" {
   expect held[..4] == usual[..4] and held[4] == usual[4] + 45
 }
 
+test "a bus stands for just the served seconds of a cancelled hold, and obeys the next" {
+  var ledger = Ledger.new(route.built_in())
+  usual = first_bus_times(ledger)
+  hold = Hold { bus: "101", trip: "101-1", stop: 3, seconds: 45 }
+  ledger.add(hold)
+  ledger.cancel(0, 0)
+  expect first_bus_times(ledger) == usual
+  ledger.add(hold)
+  expect first_bus_times(ledger)[4] == usual[4] + 45
+  ledger.cancel(1, 20)
+  expect first_bus_times(ledger)[4] == usual[4] + 20
+}
+
 // Returns how long the first bus takes from School to Library, if it's given a hold at School this
 // long after it pulls in there.
 fn time_from_school(seed: Int, held_after: Int?) -> Int {

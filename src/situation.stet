@@ -23,7 +23,7 @@ pub data Bus {
   aboard: F64,
   // The holds that it's been given on this run, under any id that the trip has had.
   holds: List<Hold>,
-} where holds.all(hold => Seconds.of(hold.seconds) is not none)
+} where holds.all(hold => Seconds.of(hold.charged()) is not none)
 
 // When a stop was last served. `bus` is a position in `Situation.buses`, if that bus still runs.
 pub data Served { time: F64, bus: Size? }
@@ -157,15 +157,15 @@ pub fn Situation.running_order(self, route: Route) -> List<Size> {
 
 pub fn Bus.held_at(self, stop: Size) -> F64 {
   claim result >= 0.0
-  claim result == F64(@holds.filter(hold => hold.stop == stop).sum(hold => hold.seconds))
+  claim result == F64(@holds.filter(hold => hold.stop == stop).sum(hold => hold.charged()))
 
-  F64(@holds.sum(hold => if hold.stop == stop { hold.seconds } else { 0 }))
+  F64(@holds.sum(hold => if hold.stop == stop { hold.charged() } else { 0 }))
 }
 
 // Returns how many more seconds it may be held for. The limit covers both its trip's id, which
 // another bus may have had, and its run, which may have had other ids.
 pub fn Bus.allowance(self, ledger: Ledger) -> Int {
-  left_on_run = ledger.route.hold_limit_seconds - @holds.sum(hold => hold.seconds)
+  left_on_run = ledger.route.hold_limit_seconds - @holds.sum(hold => hold.charged())
   min(ledger.allowance(@trip), max(left_on_run, 0))
 }
 
@@ -176,7 +176,23 @@ pub fn Bus.due(self, route: Route) -> F64 { @leaves() + F64(route.stops[@stop].r
 
 pub fn Bus.is_overdue(self, route: Route) -> Bool { @due(route) < -overdue_after }
 
-// Returns a hold that it's serving now, or has yet to reach.
+// A hold is open if the bus is serving it now, or has yet to. So one that's cancelled stays open
+// until its served seconds are over.
+fn Bus.is_open(self, hold: Hold) -> Bool {
+  hold.charged() > 0 and (hold.stop > @stop or (hold.stop == @stop and @leaves() > 0.0))
+}
+
+// Returns its open hold. If it has several, one that stands comes before one that's cancelled.
 pub fn Bus.open_hold(self) -> read Hold? {
-  @holds.first_where(hold => hold.stop > @stop or (hold.stop == @stop and @leaves() > 0.0))
+  @holds.first_where(hold => @is_open(hold) and not hold.is_cancelled())
+    else @holds.first_where(hold => @is_open(hold))
+}
+
+// Returns how much of an open hold the records show as served, rounded up.
+pub fn Bus.seconds_served(self, hold: Hold) -> Int {
+  if hold.stop != @stop or @ready >= 0.0 { return 0 }
+  stood = (-@ready).ceil().to_int() else panic("a bus with an open hold has only just come")
+
+  // It can have stood for longer if it has two holds here, under two of its run's ids.
+  min(stood, hold.seconds)
 }

@@ -26,6 +26,35 @@ test "a hold begins when boarding ends, and is open until the bus leaves" {
   expect situation_at(380, holds).buses[0].due(ring()) == 100.0
 }
 
+test "a hold is served from the end of boarding at its own stop" {
+  here = Hold { bus: "A", trip: "A1", stop: 2, seconds: 60 }
+  served = [305, 320, 321, 379].map(now => situation_at(now, [here]).buses[0].seconds_served(here))
+  expect served == [0, 0, 1, 59]
+
+  ahead = Hold { ..here, stop: 8 }
+  expect situation_at(379, [ahead]).buses[0].seconds_served(ahead) == 0
+}
+
+test "a cancelled hold lasts just its served seconds" {
+  holds = [Hold { bus: "A", trip: "A1", stop: 2, seconds: 60, served: 10 }]
+  expect situation_at(329, holds).buses[0].open_hold() is not none
+  bus = situation_at(330, holds).buses[0]
+  expect bus.open_hold() is none and bus.due(ring()) == 100.0
+  expect bus.allowance(Ledger.new(ring())) == 110
+}
+
+test "a hold that was cancelled before it began isn't open, however long it was" {
+  holds = [Hold { bus: "A", trip: "A1", stop: each(2, 8), seconds: each(60, 9999), served: 0 }]
+  bus = situation_at(305, holds).buses[0]
+  expect bus.open_hold() is none and bus.due(ring()) == 115.0
+}
+
+test "of two open holds, the one that stands comes first" {
+  standing = Hold { bus: "A", trip: "A1", stop: 8, seconds: 60 }
+  cancelled = Hold { ..standing, stop: 2, served: 10 }
+  expect situation_at(325, [cancelled, standing]).buses[0].open_hold() == standing
+}
+
 test "a hold on another trip doesn't count" {
   holds = [Hold { bus: "A", trip: "A0", stop: 8, seconds: 60 }]
   expect situation_at(305, holds).buses[0].open_hold() is none
