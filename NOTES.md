@@ -62,5 +62,5 @@
 - A bus leaves service once it's been silent for its run, the hold limit and ten minutes more. So a longer break in the feed is scored as a gap.
 - If a live file can't be read, the screen says so and carries on. A file of records that's replaced or cut short is read again from its start. So is one that's written over, unless the last 4 KB that were read are still in place.
 - Holds don't expire. The hold log is the only memory of them, so removing it renews every trip's limit. A log that breaks the route's rules is refused, and no hold can be given or cancelled until it's mended. The limit and once at a stop go by a cancelled hold's served seconds.
-- The log's last two columns, `cancelled` and `served`, are blank while a hold stands. A log is refused if a row has just one of them, or its `served` isn't a whole number from 0 to its `seconds`. A cell of spaces is blank, and `cancelled`, like `time`, may be any text. A log without those columns loads, and gains them when it's next written.
+- The log's last two columns, `cancelled` and `served`, are blank while a hold stands. A log is refused if a row has just one of them, or its `served` isn't a whole number from 0 to its `seconds`. Like `time`, `cancelled` may be any text, but spaces alone don't fill it. A log without those columns loads, and gains them when it's next written.
 - Giving or cancelling a hold writes the whole log again. Its holds and their times stay, but blank lines, a byte-order mark, CR LF and needless quotes or spaces around a number don't.

@@ -51,7 +51,7 @@ test "a hold that's given live is logged, and is still known after a kill" with 
     first = start_live()
     first.type_text("n\r")
     expect shows(first, "Tell B to hold at Stop 2 for 2:00.")
-    expect read_file("holds.csv") is some(log) and log.ends_with(",B,B2,S2,120\n")
+    expect read_file("holds.csv") is some(log) and log.ends_with(",B,B2,S2,120,,\n")
     first.signal(:kill)
 
     second = start_live()

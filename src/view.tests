@@ -266,7 +266,7 @@ test "a bus that turns at the far end is held once, on its new trip" {
     .contains("Saves 54.0 rider-minutes of waiting, and costs the 14 aboard 28.0.")
 
   screen.press("\r")
-  expect logged_holds() == ["B,B2,Z,120"]
+  expect logged_holds() == ["B,B2,Z,120,,"]
   expect screen.offers().is_empty() and screen.row_of("B").ends_with("will hold at Z")
 }
 
@@ -316,7 +316,7 @@ test "a hold stays when the old trip's record comes again after the turn" {
   screen.press("\r")
   screen.report(each("2027-01-08T08:00:00Z,B,B1,Y,4", "2027-01-08T08:00:08Z,B,B1,Y,4"), at: 8)
   screen.press("\r")
-  expect logged_holds() == ["B,B2,Z,120"]
+  expect logged_holds() == ["B,B2,Z,120,,"]
   expect screen.row_of("B").ends_with("will hold at Z") and screen.text().contains("Skipped 1")
 }
 
@@ -326,7 +326,7 @@ test "a hold stays when a record from before the turn comes in late" {
   screen.press("\r")
   screen.report("2027-01-08T08:00:03Z,B,B9,Y,4", at: 8)
   screen.press("\r")
-  expect logged_holds() == ["B,B2,Z,120"]
+  expect logged_holds() == ["B,B2,Z,120,,"]
   expect screen.row_of("B").ends_with("will hold at Z") and screen.text().contains("Skipped 1")
 }
 
@@ -346,10 +346,10 @@ test "a hold stays when the old trip's record comes again at the first stop" {
 
   var screen = follow(records, out_and_back(approved: ["X"]))
   screen.press("\r")
-  expect logged_holds() == ["B,B2,X,120"]
+  expect logged_holds() == ["B,B2,X,120,,"]
   screen.report(each(old_trip, "2027-01-08T08:00:08Z,B,B1,W,4"), at: 8)
   screen.press("\r")
-  expect logged_holds() == ["B,B2,X,120"]
+  expect logged_holds() == ["B,B2,X,120,,"]
   expect screen.row_of("B").ends_with("will hold at X") and screen.text().contains("Skipped 2")
 }
 
@@ -360,7 +360,7 @@ test "a hold stays when a bus's first record is followed by another id" {
   screen.press("\r")
   screen.report("2027-01-08T08:00:05Z,B,{second_id},Y,4", at: 5)
   screen.press("\r")
-  expect logged_holds() == ["B,{first_id},Z,120"]
+  expect logged_holds() == ["B,{first_id},Z,120,,"]
   expect screen.row_of("B").ends_with("will hold at Z")
   expect screen.text().contains("Trip {second_id} has 0:00 of holding left.")
 }
