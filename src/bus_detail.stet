@@ -58,7 +58,12 @@ fn why_no_offer(desk: Desk, position: Size) -> Text {
   }
 
   if bus.open_hold() is some(hold) {
-    return "{bus.name} has been given a hold of {minutes(hold.seconds)} at {stops[hold.stop].name}."
+    place = stops[hold.stop].name
+    if hold.served is some(served) {
+      return "{bus.name}'s hold at {place} was cancelled after {minutes(served)}."
+    }
+
+    return "{bus.name} has been given a hold of {minutes(hold.seconds)} at {place}."
   }
 
   if bus.is_overdue(desk.route()) {

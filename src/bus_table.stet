@@ -70,6 +70,7 @@ fn status(desk: Desk, position: Size) -> Run {
 
   stops = desk.route().stops
   if bus.open_hold() is some(hold) {
+    if hold.is_cancelled() { return Run { text: "hold cancelled", style: holding } }
     if hold.stop == bus.stop {
       return Run { text: "held, leaves in {minutes(rounded(bus.leaves()))}", style: holding }
     }

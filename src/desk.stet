@@ -2,7 +2,7 @@
 import ./advice
 import ./feed { Feed }
 import ./hold_log
-import ./holds { Hold, Ledger }
+import ./holds { Hold, Ledger, with_cancelled }
 import ./live { Live }
 import ./monitor { Monitor }
 import ./outlook { Outlook }
@@ -26,6 +26,7 @@ pub fn Source.feed(self) -> read Feed? {
 
 pub data NoRecords { last_problem: Text? }
 pub data NotGiven { reason: Text }
+pub data NotCancelled { reason: Text }
 
 pub type Desk {
   pub readonly source: Source,
@@ -84,8 +85,8 @@ pub fn Desk.for_live(take route: Route, take live: Live, now: Time) -> Desk {
 // has.
 pub fn Desk.catch_up(edit self, now: Time) {
   @trouble = none
+  @read_records()
   if edit @source is :live(live) {
-    live.read_records(@ledger.route) catch e { @trouble = "Can't read the records: {e}" }
     changed = live.changed_holds(@ledger.route) catch e {
       @trouble = "Can't read the holds: {e}"
       none
@@ -98,6 +99,20 @@ pub fn Desk.catch_up(edit self, now: Time) {
   }
 
   @advance_to(now)
+}
+
+// As `catch_up`, but the holds stay as the controller last saw them.
+pub fn Desk.catch_up_on_records(edit self, now: Time) {
+  claim @ledger.holds == old @ledger.holds
+
+  @read_records()
+  @advance_to(now)
+}
+
+fn Desk.read_records(edit self) {
+  if edit @source is :live(live) {
+    live.read_records(@ledger.route) catch e { @trouble = "Can't read the records: {e}" }
+  }
 }
 
 pub fn Desk.has_ended(self) -> Bool { @source is :replay(feed) and feed.next_time() is none }
@@ -159,4 +174,44 @@ pub fn Desk.give(edit self, bus: Size) -> Hold {
 
   @outlook = Outlook.of(@monitor, @ledger, @now)
   hold
+}
+
+// Cancels this bus's open hold, and returns it with the seconds that it served.
+pub fn Desk.cancel(edit self, bus: Size) -> Hold {
+  require bus < @outlook.situation.buses.size
+
+  // One of that bus's holds is cut short, and no other changes.
+  claim if succeeds {
+    result.served is some(served) and any position, given in old @ledger.holds {
+      given == Hold { ..result, served: none }
+        and @ledger.holds == with_cancelled(old @ledger.holds, position, served)
+    }
+  }
+
+  claim if fails { @ledger.holds == old @ledger.holds }
+
+  // A live cancellation isn't confirmed until it's been saved.
+  claim if succeeds and old @source is :live(_) {
+    any hold_log.cancel(_, _, _, _, _, _) returned saved { saved.holds == @ledger.holds }
+  }
+
+  if @source is :replay(_) { fail NotCancelled { reason: "recorded buses can't be held" } }
+  held = @outlook.situation.buses[bus]
+  hold = held.open_hold() else fail NotCancelled { reason: "it has no open hold" }
+  if hold.is_cancelled() {
+    fail NotCancelled { reason: "its hold is already cancelled" }
+  }
+
+  served = held.seconds_served(hold)
+  position = @ledger.holds.find(hold) else panic("a bus's holds are the ledger's")
+  if edit @source is :live(live) {
+    @ledger = live.save_cancellation(@ledger, position, served, @now) catch e {
+      fail NotCancelled { reason: "{e}" }
+    }
+  } else {
+    @ledger.cancel(position, served) catch _ { panic("a hold that stands can be cancelled") }
+  }
+
+  @outlook = Outlook.of(@monitor, @ledger, @now)
+  @ledger.holds[position]
 }

@@ -62,3 +62,14 @@ pub fn Live.save_hold(edit self, ledger: Ledger, hold: Hold, now: Time) -> Ledge
   @log_file = none
   hold_log.add(@log_path, ledger.route, ledger.holds, hold, now)
 }
+
+pub fn Live.save_cancellation(
+  edit self,
+  ledger: Ledger,
+  position: Size,
+  served: Int,
+  now: Time,
+) -> Ledger {
+  @log_file = none
+  hold_log.cancel(@log_path, ledger.route, ledger.holds, position, served, now)
+}

@@ -61,6 +61,51 @@ test "a hold that's given live is logged, and is still known after a kill" with 
   })
 }
 
+test "a cancellation reaches another controller, and is still known after a kill" with scenarios {
+  scenarios.run(main, autostart: false, () => {
+    _ = prepare_route()
+    (first, second) = (start_live(), start_live())
+    first.type_text("n\r")
+    expect shows(second, "will hold at Stop 2")
+    first.type_text("c")
+    expect shows(first, "Tell B not to hold at Stop 2.")
+    first.signal(:kill)
+
+    for app in [second, start_live()] {
+      expect shows(app, "1 hold given, 1 cancelled, 0:00 in all.") and shows(app, "HOLD 2:00")
+      app.type_text("q")
+    }
+  })
+}
+
+test "two controllers who cancel the same hold at once cancel it once" with scenarios {
+  scenarios.run(main, autostart: false, () => {
+    _ = prepare_route()
+    apps = [start_live(), start_live()]
+    for app in apps { app.type_text("n\r") }
+    for app in apps { expect shows(app, "will hold at Stop 2") }
+    for app in apps { app.type_text("c") }
+    for app in apps { expect shows(app, "HOLD 2:00") }
+    expect apps.count(app => screen(app).contains("Tell B not to hold")) == 1
+    expect apps.count(app => screen(app).contains("No hold cancelled for B")) == 1
+    for app in apps { app.type_text("q") }
+  })
+}
+
+test "a cancellation that can't be saved isn't made" with scenarios {
+  scenarios.run(main, autostart: false, () => {
+    _ = prepare_route()
+    app = start_live()
+    app.type_text("n\r")
+    expect shows(app, "will hold at Stop 2")
+    write_file("holds.csv", "shopping list\n")
+    app.type_text("c")
+    expect shows(app, "No hold cancelled for B") and shows(app, "Can't read the holds")
+    expect screen(app).contains("will hold") and read_file("holds.csv") == "shopping list\n"
+    app.type_text("q")
+  })
+}
+
 test "two controllers who give the same hold at once give it once" with scenarios {
   scenarios.run(main, autostart: false, () => {
     _ = prepare_route()

@@ -66,8 +66,9 @@ pub fn show(edit app: App) {
 }
 
 fn hold_keys(edit app: App) {
-  help = if app.desk.source is :replay(_) { "" } else { "give hold" }
-  if ui.is_pressed(:enter, help: help) { app.give_hold() }
+  can_hold = app.desk.source is not :replay(_)
+  if ui.is_pressed(:enter, help: if can_hold { "give hold" } else { "" }) { app.give_hold() }
+  if ui.is_pressed(:char('c'), help: if can_hold { "cancel" } else { "" }) { app.cancel_hold() }
   if ui.is_pressed(:char('n'), help: "next offer") { app.select_next_offer() }
 }
 
@@ -80,6 +81,27 @@ fn App.give_hold(edit self) {
 
   place = @desk.route().stops[hold.stop].name
   @notice = "Tell {hold.bus} to hold at {place} for {minutes(hold.seconds)}."
+}
+
+fn App.cancel_hold(edit self) {
+  // The last poll may be out of date, and time that has been served since mustn't be given back.
+  if @desk.source is :live(_) { @desk.catch_up_on_records(Clock.now().seconds()) }
+  bus = @selected() else {
+    @notice = "No hold cancelled: no bus is selected."
+    return
+  }
+
+  hold = @desk.cancel(bus) catch e {
+    @notice = "No hold cancelled for {@selected_name}: {e.reason}."
+    return
+  }
+
+  place = @desk.route().stops[hold.stop].name
+  @notice = if hold.served == 0 {
+    "Tell {hold.bus} not to hold at {place}."
+  } else {
+    "Tell {hold.bus} to leave {place} now."
+  }
 }
 
 // Goes to the best offer, and from there through the others.
@@ -95,7 +117,7 @@ fn App.select_next_offer(edit self) {
 }
 
 fn notice_line(edit app: App) {
-  if app.notice.is_empty() { return ui.label(totals(app.desk), style: muted) }
+  if app.notice.is_empty() { return ui.text(totals(app.desk), style: muted) }
   ui.label(app.notice, style: strong)
 
   // The timer is named after the notice, so a new notice gets its full time.
@@ -106,8 +128,10 @@ fn totals(desk: Desk) -> Text {
   var parts = List<Text>()
   if desk.source is not :replay(_) {
     holds = desk.ledger.holds
-    total = minutes(holds.sum(hold => hold.seconds))
-    parts.push("{holds.size.with_noun("hold", "holds")} given, {total} in all.")
+    parts.push("{holds.size.with_noun("hold", "holds")} given,")
+    cancelled = holds.count(hold => hold.is_cancelled())
+    if cancelled > 0 { parts.push("{cancelled.with_commas()} cancelled,") }
+    parts.push("{minutes(holds.sum(hold => hold.charged()))} in all.")
   }
 
   if desk.source.feed() is some(feed) { parts.push("{feed.used.with_noun("record", "records")}.") }

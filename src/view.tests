@@ -1,12 +1,13 @@
 // A Session runs the view with no terminal.
 
+import clock as clocks
 import io
 import system { FakeDisk }
 import ./live { Live }
 import ./route { Route }
 import ./samples { out_and_back, square }
 
-with Fs, Disk, FileInfo, FileControl = FakeDisk.new()
+with Fs, Disk, FileInfo, FileControl = FakeDisk.new(), Clock = clocks.FakeClock { frozen: true }
 
 const down = "\x1b[B"
 
@@ -223,15 +224,29 @@ const b_is_waiting = "B is waiting for its next trip to be reported."
 fn follow(records: [Text], line: Route = out_and_back(), holds: Str = "", at: Int = 0) -> Screen {
   io.save("feed.csv", "time,bus,trip,stop,aboard\n{records.join("\n")}\n")
   io.save("holds.csv", "time,bus,trip,stop,seconds\n{holds}")
+  open_live(line, at)
+}
+
+// Opens a screen on the files as they are.
+fn open_live(line: Route, at: Int) -> Screen {
+  set_clock(at)
   var screen = Screen.of(Desk.for_live(line, Live.new("feed.csv", "holds.csv"), eight_o_clock + at))
   screen.app.selected_name = "B"
   screen
 }
 
+fn set_clock(at: Int) { Clock.ms = 1000 * (eight_o_clock + at) }
+
+// Moves the clock to this many seconds after 08:00:00, and reads the files.
+fn Screen.poll(edit self, at: Int) {
+  set_clock(at)
+  @app.desk.catch_up(eight_o_clock + at)
+}
+
 // Adds a record to the feed, and moves the clock to this many seconds after 08:00:00.
 fn Screen.report(edit self, record: Str, at: Int) {
   io.append_lines("feed.csv", "{record}\n")
-  @app.desk.catch_up(eight_o_clock + at)
+  @poll(at)
 }
 
 fn Screen.offers(self) -> List<Text> {
@@ -505,6 +520,166 @@ test "a record that comes in late puts two buses in their real order, and counts
     expect text.contains("9 records.")
     expect if is_repeat { text.contains("Skipped 1,") } else { not text.contains("Skipped") }
   }
+}
+
+// B is late to Y, and C is due there half a minute behind it.
+fn c_closes_up() -> List<Text> { b_goes_silent() + calls("B1 Y 07:59:30") }
+
+const c_at_y = "C1 Y 08:00:05"
+const c_is_held = "2027-01-08T07:59:30Z,C,C1,Y,120\n"
+
+// C has a hold at Y, and its boarding there ends just after 08:00:16.
+fn holding_c(at: Int, approved: [Str] = ["Y"]) -> Screen {
+  records = c_closes_up() + calls("A2 W 08:00:00, D1 X 08:00:00, {c_at_y}")
+  var screen = follow(records, square(approved), c_is_held, at)
+  screen.app.selected_name = "C"
+  screen
+}
+
+// Returns the screen as it is once the last key's notice has gone.
+fn Screen.without_notice(edit self) -> Text {
+  @app.notice.clear()
+  @text()
+}
+
+test "a hold that's cancelled before it begins can be given again" {
+  var screen = follow(c_closes_up(), square(), at: -30)
+  screen.press("n\rc")
+  text = screen.text()
+  expect text.contains("Tell C not to hold at Y.") and screen.offers() == ["C,C1,Y,120"]
+  expect text.contains("Saves 15.8 rider-minutes of waiting, and costs the 4 aboard 8.0.")
+  expect logged_holds() == ["C,C1,Y,120,2027-01-08T07:59:30Z,0"]
+
+  screen.press("\r")
+  expect logged_holds() == ["C,C1,Y,120,2027-01-08T07:59:30Z,0", "C,C1,Y,120,,"]
+  var restarted = open_live(square(), at: -30)
+  for shown in [screen.without_notice(), restarted.text()] {
+    expect shown.contains("2 holds given, 1 cancelled, 2:00 in all.")
+  }
+}
+
+test "nothing is served until boarding ends, and then it's rounded up" {
+  (at, served, notice, offers) = each(
+    (16, 0, "Tell C not to hold at Y.", "C,C1,Y,120"),
+    (17, 1, "Tell C to leave Y now.", ""),
+    (136, 120, "Tell C to leave Y now.", ""),
+  )
+  var screen = holding_c(at)
+  screen.press("c")
+  expect logged_holds() == ["C,C1,Y,120,2027-01-08T{clock(eight_o_clock + at)}Z,{served}"]
+  expect screen.text().contains(notice) and screen.offers().join(" ") == offers
+}
+
+test "a hold that has begun is charged what it served, and is cancelled once" {
+  var screen = holding_c(at: 56)
+  screen.press("c")
+  log = "time,bus,trip,stop,seconds,cancelled,served\n"
+    + "2027-01-08T07:59:30Z,C,C1,Y,120,2027-01-08T08:00:56Z,40\n"
+  expect io.read_text("holds.csv") == log
+  text = screen.text()
+  expect text.contains("Tell C to leave Y now.") and screen.row_of("C").ends_with("hold cancelled")
+  expect text.contains("C's hold at Y was cancelled after 0:40.")
+  expect text.contains("Trip C1 has 1:20 of holding left.")
+
+  screen.press("c")
+  expect screen.text().contains("No hold cancelled for C: its hold is already cancelled.")
+  expect io.read_text("holds.csv") == log
+}
+
+test "a hold that's over can't be cancelled" {
+  var screen = holding_c(at: 137)
+  screen.press("c")
+  expect screen.text().contains("No hold cancelled for C: it has no open hold.")
+  expect io.read_text("holds.csv") == "time,bus,trip,stop,seconds\n{c_is_held}"
+}
+
+test "the seconds that a cancellation frees can be given further on" {
+  var screen = holding_c(at: 56, approved: ["Y", "Z"])
+  screen.press("c")
+  screen.poll(at: 240)
+  expect screen.offers().has("C,C1,Z,80")
+  expect screen.text().contains("Saves 12.8 rider-minutes of waiting, and costs the 3 aboard 4.0.")
+  screen.press("\r")
+  expect screen.without_notice().contains("2 holds given, 1 cancelled, 2:00 in all.")
+
+  expect holding_c(at: 240, approved: ["Y", "Z"]).offers().is_empty()
+}
+
+test "a screen that hasn't seen a cancellation can't cancel that hold again" {
+  var first = holding_c(at: 56), second = holding_c(at: 56)
+  first.press("c")
+  set_clock(57)
+  second.press("c")
+  expect second.text().contains("No hold cancelled for C: the hold log has just changed.")
+  expect logged_holds() == ["C,C1,Y,120,2027-01-08T08:00:56Z,40"]
+  second.poll(at: 57)
+  expect second.text().contains("Trip C1 has 1:20 of holding left.")
+}
+
+test "c goes by the clock and the records as they are, and not as they were last polled" {
+  var screen = follow(c_closes_up(), square(), c_is_held, at: 0)
+  screen.app.selected_name = "C"
+  io.append_lines("feed.csv", "{calls(c_at_y)[0]}\n")
+  set_clock(56)
+  screen.press("c")
+  expect logged_holds() == ["C,C1,Y,120,2027-01-08T08:00:56Z,40"]
+}
+
+test "a record that comes after a cancellation doesn't change its served seconds" {
+  var screen = follow(c_closes_up(), square(), c_is_held, at: 56)
+  screen.app.selected_name = "C"
+  screen.press("c")
+  screen.report(calls(c_at_y)[0], at: 57)
+  expect logged_holds() == ["C,C1,Y,120,2027-01-08T08:00:56Z,0"]
+  expect screen.text().contains("Trip C1 has 2:00 of holding left.")
+}
+
+test "a hold is cancelled under the id that it was given with, and stays charged to the run" {
+  var screen = holding_c(at: 56)
+  screen.report(calls("C9 Y 08:00:30")[0], at: 56)
+  screen.press("c")
+  expect logged_holds() == ["C,C1,Y,120,2027-01-08T08:00:56Z,40"]
+  expect screen.text().contains("Trip C9 has 1:20 of holding left.")
+}
+
+test "practice buses run as if a hold that's cancelled at once had never been given" {
+  var screen = Screen.of(Desk.for_practice(route.built_in(), 3))
+  screen.press(" n\r")
+  expect screen.text().contains("Tell 106 to hold at College for 1:00.")
+  screen.press("c")
+  expect screen.text().contains("Tell 106 not to hold at College.")
+
+  var left_alone = Desk.for_practice(route.built_in(), 3)
+  for _ in 0..120 {
+    screen.app.desk.play(30)
+    left_alone.play(30)
+    expect screen.app.desk.outlook.forecast == left_alone.outlook.forecast
+    expect screen.app.desk.outlook.score == left_alone.outlook.score
+  }
+}
+
+test "c says why it does nothing in a replay, or with no bus" {
+  var screen = replay(["2027-01-08T08:00:00Z,A,A1,S0,5"])
+  screen.press("c")
+  expect screen.text().contains("No hold cancelled for A: recorded buses can't be held.")
+
+  screen = follow([])
+  screen.press("c")
+  expect screen.text().contains("No hold cancelled: no bus is selected.")
+}
+
+test "the keys and the totals are shown whole in 80 columns" {
+  var screen = practice()
+  expect screen.text()
+    .contains("enter give hold  c cancel  n next offer  space pause  + faster  - slower  q quit")
+
+  _ = follow(c_closes_up() + calls("E1 W 09:00:00"))
+  rows = List.filled_by(1000, trip => "t,A,{trip},Y,120,t,60\n")
+  io.save("holds.csv", "time,bus,trip,stop,seconds,cancelled,served\n{rows.join("")}")
+  screen = open_live(square(), at: 0)
+  unwrapped = screen.text().replace("\n", " ")
+  expect unwrapped.contains("1,000 holds given, 1,000 cancelled, 1000:00 in all. 10 records.")
+  expect unwrapped.contains("1 dated in the future.")
 }
 
 test "any keys and clicks can be handled" (choices: List<u8>) {
