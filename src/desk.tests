@@ -278,3 +278,105 @@ test "no records, clock or restart can stop the desk or lose a hold" (events: Ev
     expect now <= desk.now <= max(now, newest_record)
   }
 }
+
+// A bus whose driver does just as the controllers say. Boarding takes 20 s, and a run 100 s.
+data Driver {
+  bus: Text,
+  // Which call it's making, when it got there, and how long it's been told to hold there.
+  call: Size = 0,
+  arrived: Int,
+  holds: Map<(Text, Size), Int> = Map(),
+}
+
+fn Driver.place(self) -> (Text, Size) {
+  call = call_of(@bus, @call, 3)
+  (call.trip, call.stop)
+}
+
+fn Driver.report(self) {
+  (trip, stop) = @place()
+  arrival = Arrival { time: @arrived, bus: @bus, trip, stop, aboard: 2 }
+  io.append_lines("feed.csv", as_csv([arrival]).cut('\n').1 else "")
+}
+
+fn Driver.drive_until(edit self, now: Int) {
+  loop {
+    due = @arrived + 20 + (@holds.get(@place()) else 0) + 100
+    if due > now { return }
+    @call += 1
+    @arrived = due
+    @report()
+  }
+}
+
+// Ends a hold, and returns how long the bus has really stood for it.
+fn Driver.release(edit self, hold: Hold, now: Int) -> Int {
+  place = (hold.trip, hold.stop)
+  stood = if place == @place() { (now - @arrived - 20).clamp(0, hold.seconds) } else { 0 }
+  @holds[place] = stood
+  stood
+}
+
+// After a wait, one of three controllers presses a key, having read the log again or not.
+type Reading = polled | restarted | stale
+type Action = give | cancel
+type Wait = Int where 0 <= it <= 60
+
+test "however controllers give and cancel, a trip is charged what its bus stood, within the limit" (
+  steps: [(Wait, Pick, Reading, Action); 40],
+) {
+  route = line_to(3)
+  io.save("feed.csv", as_csv([]))
+  io.remove("holds.csv")
+  var drivers = [Driver { bus: "A", arrived: 0 }, Driver { bus: "B", arrived: 10 }]
+  for driver in drivers { driver.report() }
+
+  var now = 720, confirmed = List<Hold>()
+  var desks = List.filled_by(3, _ => Desk.for_live(route, Live.new("feed.csv", "holds.csv"), now))
+  for (wait, controller, reading, action) in steps {
+    now += wait
+    for edit driver in drivers { driver.drive_until(now) }
+
+    edit desk = desks[controller]
+    match reading {
+      :polled => desk.catch_up(now)
+      :restarted => desk = Desk.for_live(route, Live.new("feed.csv", "holds.csv"), now)
+      :stale => desk.catch_up_on_records(now)
+    }
+
+    is_up_to_date = desk.ledger.holds == confirmed
+    match action {
+      :give => if desk.outlook.offers.first()?.bus is some(bus) {
+        if is_up_to_date {
+          hold = desk.give(bus)
+          drivers[bus].holds[(hold.trip, hold.stop)] = hold.seconds
+          confirmed.push(hold)
+        } else {
+          expect desk.give(bus) fails NotGiven { .. }
+        }
+      }
+      :cancel => for bus in 0..2 {
+        open = copy desk.outlook.situation.buses[bus].open_hold()
+        if is_up_to_date and open is some(hold) and not hold.is_cancelled() {
+          stood = drivers[bus].release(hold, now)
+          expect desk.cancel(bus) == Hold { ..hold, served: stood }
+          for edit given in confirmed {
+            if given == hold { given.served = stood }
+          }
+        } else {
+          expect desk.cancel(bus) fails NotCancelled { .. }
+        }
+      }
+    }
+
+    logged = hold_log.load("holds.csv", route)
+    expect logged.holds == confirmed
+    for driver in drivers {
+      var by_trip = Map<Text, Int>()
+      for (trip, _), seconds in driver.holds { by_trip.get_or_insert(trip, 0) += seconds }
+      for trip, stood in by_trip {
+        expect stood <= 120 and stood == 120 - logged.allowance(trip)
+      }
+    }
+  }
+}
