@@ -3,6 +3,9 @@
 //
 // Nobody can tell a breakdown from a jam. So while any bus is overdue, each candidate is weighed
 // again without the overdue buses, and has to be worthwhile both ways.
+//
+// A hold that's been given is weighed in the same way until it begins, and is marked if it no
+// longer helps.
 part advice_spec
 
 import ./forecast { Forecast, is_ahead_on_trip, project }
@@ -20,6 +23,9 @@ const max_lengths = 12
 // A hold that's shorter than this is only tried if it's all that the trip has left.
 const shortest_hold = 30
 
+// A hold is marked once it costs this many rider-seconds more than it saves.
+const least_marked_loss = 60
+
 // `bus` is a position in `Situation.buses`, and `saved` is in seconds, summed over riders.
 pub type Offer {
   pub readonly bus: Size,
@@ -35,6 +41,24 @@ pub type Offer {
 pub fn Offer.delay(self) -> Int { @aboard * @hold.seconds }
 
 pub fn Offer.gain(self) -> Int { @saved - @delay() }
+
+// Advice to cancel a hold. Its fields are as an offer's, but `saved` may be negative.
+pub type Mark {
+  pub readonly bus: Size,
+  pub readonly hold: Hold,
+  pub readonly aboard: Int,
+  pub readonly saved: Int,
+}
+  claim @aboard * @hold.seconds >= @saved + 60
+
+pub fn Mark.delay(self) -> Int { @aboard * @hold.seconds }
+
+pub fn Mark.loss(self) -> Int { @delay() - @saved }
+
+// The waiting that a hold saves in one forecast, and the riders whom that has aboard for it.
+data Balance { saved: Int, aboard: Int }
+
+fn Balance.gain(self, hold: Hold) -> Int { @saved - @aboard * hold.seconds }
 
 // An approved stop where a bus could be held soon, and the riders who would be aboard.
 pub data Chance { bus: Size, stop: Size, aboard: Size }
@@ -165,24 +189,65 @@ fn weigh(
 fn weigh_again(route: Route, breakdown: Breakdown, first: Offer) -> Offer? {
   proved require first.hold.seconds > 0
 
-  Breakdown { situation, baseline } = breakdown
   hold = first.hold
-  position = situation.buses.find_where(bus => bus.name == hold.bus)
-    else panic("an overdue bus has no offer")
-  bus = situation.buses[position]
-
-  // A hold saves nothing at a stop that the bus no longer reaches within the forecast.
-  riders = if hold.stop == bus.stop {
-    bus.aboard
-  } else {
-    try baseline.call_on_trip(position, hold.stop)?.aboard
-  }
-
-  aboard = whole(riders)
-  saved = baseline.waiting - project(route, situation.with_hold(position, hold)).waiting
+  Balance { saved, aboard } = breakdown.balance_of(hold, route)
   if saved <= aboard * hold.seconds { return none }
   second = Offer { bus: first.bus, hold, aboard, saved }
   if second.gain() < first.gain() { second } else { first }
+}
+
+fn Breakdown.balance_of(self, hold: Hold, route: Route) -> Balance {
+  bus = @situation.buses.find_where(other => other.name == hold.bus)
+    else panic("an overdue bus's holds aren't weighed")
+
+  // A hold saves nothing at a stop that the bus no longer reaches within the forecast.
+  aboard = aboard_at(hold.stop, bus, @situation, @baseline)
+    else return Balance { saved: 0, aboard: 0 }
+  Balance {
+    saved: @baseline.waiting - project(route, @situation.with_hold(bus, hold)).waiting,
+    aboard,
+  }
+}
+
+// Returns the riders whom a bus leaves a stop with, if it's there or gets there within the
+// forecast.
+fn aboard_at(stop: Size, position: Size, situation: Situation, baseline: Forecast) -> Size? {
+  bus = situation.buses[position]
+  whole(
+    if stop == bus.stop { bus.aboard } else { try baseline.call_on_trip(position, stop)?.aboard }
+  )
+}
+
+// Returns the holds that no longer help, with the greatest loss first, and then in order of bus.
+pub fn marks(route: Route, situation: Situation) -> List<Mark> {
+  if situation.unseen_stop is not none { return [] }
+  var found = List<Mark>()
+  for bus in 0..situation.buses.size {
+    if mark_for(route, situation, bus) is some(mark) { found.push(mark) }
+  }
+
+  found.sorted_by(mark => -mark.loss())
+}
+
+fn mark_for(route: Route, situation: Situation, position: Size) -> Mark? {
+  bus = situation.buses[position]
+  hold = try bus.open_hold()
+  if hold.is_cancelled() or bus.seconds_served(hold) > 0 or bus.is_overdue(route) { return none }
+
+  unheld = situation.without_hold(position, hold)
+  baseline = project(route, unheld)
+  var balance = Balance {
+    saved: baseline.waiting - project(route, unheld.with_hold(position, hold)).waiting,
+    aboard: aboard_at(hold.stop, position, unheld, baseline) else 0,
+  }
+
+  if Breakdown.of(route, unheld) is some(rest) {
+    other = rest.balance_of(hold, route)
+    if other.gain(hold) < balance.gain(hold) { balance = other }
+  }
+
+  if balance.gain(hold) > -least_marked_loss { return none }
+  Mark { bus: position, hold, aboard: balance.aboard, saved: balance.saved }
 }
 
 // The next trip has no id yet, so a hold on it couldn't be counted against its limit.

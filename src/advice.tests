@@ -1,4 +1,4 @@
-import ./monitor { Arrival }
+import ./monitor { Arrival, Monitor }
 import ./route { Stop }
 import ./samples { arrival, bunched, even, ring, square, steady, watching }
 
@@ -170,7 +170,7 @@ fn safe_cases(route: Route, all_come: Situation) -> List<Case> {
 }
 
 // Each bus is given as its stop, its age and its load.
-fn check_offers(places: [(u8, u8, u8)], is_short: Bool) {
+fn scattered(places: [(u8, u8, u8)], is_short: Bool) -> Monitor {
   // On short runs, a hold can be two stops ahead, where the two forecasts have different times.
   var route = square(approved: ["W", "X", "Y", "Z"])
   if is_short {
@@ -183,11 +183,16 @@ fn check_offers(places: [(u8, u8, u8)], is_short: Bool) {
     arrivals.push(arrival(-3 * Int(age), "bus {i}", stop % 4, aboard: aboard % 16))
   }
 
-  ledger = Ledger.new(route)
-  situation = Situation.of(watching(route, arrivals), ledger, 0)
+  watching(route, arrivals)
+}
+
+fn check_offers(places: [(u8, u8, u8)], is_short: Bool) {
+  monitor = scattered(places, is_short)
+  ledger = Ledger.new(monitor.route)
+  situation = Situation.of(monitor, ledger, 0)
   made = offers(ledger, situation)
   expect made.map(offer => Case { hold: offer.hold, aboard: offer.aboard, saved: offer.saved })
-    == safe_cases(route, situation)
+    == safe_cases(monitor.route, situation)
 }
 
 test "the offers are the best that pay whether or not the overdue buses come" (
@@ -213,4 +218,88 @@ test "a hold saves nothing at a stop that its bus is too slow to reach without t
   hold = Hold { bus: "B", trip: "B1", stop: 3, seconds: 30 }
   offer = Offer { bus: 1, hold, aboard: 0, saved: 1 }
   expect Breakdown.of(route, situation) is some(rest) and weigh_again(route, rest, offer) is none
+}
+
+fn situation_with(holds: [Hold], monitor: Monitor) -> Situation {
+  var ledger = Ledger.new(monitor.route)
+  for hold in holds { ledger.add(hold) }
+  Situation.of(monitor, ledger, 0)
+}
+
+// Returns the holds that should be marked, weighing each against a ledger that never had it.
+fn losing_cases(holds: [Hold], monitor: Monitor) -> List<Case> {
+  route = monitor.route
+  var found = List<Case>()
+  for hold in holds {
+    all_come = situation_with(holds.filter(other => other != hold), monitor)
+    coming = all_come.buses.filter(bus => bus.due(route) >= -120.0)
+    bus = coming.first_where(other => other.name == hold.bus) else continue
+    if hold.served is not none or (hold.stop == bus.stop and bus.ready < 0.0) { continue }
+
+    today = case_for(hold, route, all_come)
+    other = case_for(hold, route, Situation { ..all_come, buses: coming })
+    case = if other.gain() < today.gain() { other } else { today }
+    if case.gain() <= -60 { found.push(case) }
+  }
+
+  found.sorted_by(case => (case.gain(), case.hold.bus[..]))
+}
+
+test "the marks are the holds yet to begin that lose a rider-minute, with or without overdue buses" (
+  places: [(u8, u8, u8); 6],
+  given: [(u8, u8, u8); 4],
+  is_short: Bool,
+) {
+  holds = List.filled_by(given.size, i => {
+    (ahead, length, fate) = given[i]
+    seconds = 1 + Int(length) % 120
+    Hold {
+      bus: "bus {i}",
+      trip: "bus {i}1",
+      stop: min(places[i].0 % 4 + ahead % 3, 3),
+      seconds,
+      served: if fate % 4 == 3 { Int(fate) % seconds } else { none },
+    }
+  })
+
+  monitor = scattered(places, is_short)
+  made = marks(monitor.route, situation_with(holds, monitor))
+  expect made.map(mark => Case { hold: mark.hold, aboard: mark.aboard, saved: mark.saved })
+    == losing_cases(holds, monitor)
+}
+
+test "a hold isn't marked when it's given, whatever other holds there are" (
+  places: [(u8, u8, u8); 6],
+  is_short: Bool,
+) {
+  monitor = scattered(places, is_short)
+  var ledger = Ledger.new(monitor.route)
+  while offers(ledger, Situation.of(monitor, ledger, 0)).last()?.hold is some(hold) {
+    ledger.add(hold)
+    expect marks(ledger.route, Situation.of(monitor, ledger, 0)).all(mark => mark.hold != hold)
+  }
+}
+
+test "a hold is marked from a loss of just 60 rider-seconds" {
+  // Nobody waits anywhere, so a hold saves nothing, and costs the one rider aboard its length.
+  var route = ring()
+  for edit stop in route.stops { stop.riders_per_hour = 0 }
+  monitor = watching(route, steady(even, aboard: 1))
+  losses = [59, 60].map(seconds => {
+    hold = Hold { bus: "A", trip: "A2", stop: 2, seconds }
+    marks(route, situation_with([hold], monitor)).first()?.loss()
+  })
+
+  expect losses == [none, 60]
+}
+
+test "nothing is marked on a guess, or beyond the forecast" {
+  hold = Hold { bus: "A", trip: "A2", stop: 8, seconds: 120 }
+  arrivals = steady(even, aboard: 200)
+  expect marks(ring(), situation_with([hold], watching(ring(), arrivals))).size == 1
+  expect marks(ring(), situation_with([hold], watching(ring(), arrivals.last_items(3)))).is_empty()
+
+  var slow = ring()
+  slow.stops[7].run_seconds = 1800
+  expect marks(slow, situation_with([hold], watching(slow, arrivals))).is_empty()
 }

@@ -127,6 +127,18 @@ pub fn Situation.with_hold(self, bus: Size, hold: Hold) -> Situation {
   changed
 }
 
+// Returns the situation as it would be if this bus hadn't been given one of its holds.
+pub fn Situation.without_hold(self, bus: Size, hold: Hold) -> Situation {
+  claim identical(result, Situation { ..self, buses: result.buses })
+  claim identical(result.buses, @buses.with_item_at(bus, result.buses[bus]))
+  claim identical(result.buses[bus], Bus { ..@buses[bus], holds: result.buses[bus].holds })
+  claim result.buses[bus].holds == @buses[bus].holds.filter(other => other != hold)
+
+  var changed = copy self
+  changed.buses[bus].holds = @buses[bus].holds.filter(other => other != hold)
+  changed
+}
+
 // Returns the first bus that's overdue, if any is.
 pub fn Situation.overdue_bus(self, route: Route) -> read Bus? {
   @buses.first_where(bus => bus.is_overdue(route))
