@@ -1,17 +1,23 @@
-// Three lines about the selected bus: the hold that's offered and its case, or why there's none.
+// Three lines about the selected bus: the hold that's offered or marked and its case, or why
+// there's no offer.
 import extra/term_ui as ui
 import extra/tui { Run, Style }
-import ./advice { Offer }
+import ./advice { Mark, Offer }
 import ./desk { Desk }
-import ./display { gap_chart, holding, minutes, muted, rounded }
+import ./display { gap_chart, holding, marked, minutes, muted, rounded }
 import ./forecast
 
 pub fn show(desk: Desk, selected: Size?) {
   ui.column(height: :fixed(3), () => {
     bus = selected else return ui.label("No buses are reporting.", style: muted)
     if desk.outlook.offer_for(bus) is some(offer) { return show_offer(desk, offer) }
-    ui.label(why_no_offer(desk, bus))
-    ui.label(prospect(desk, bus))
+    if desk.outlook.mark_for(bus) is some(mark) {
+      show_mark(desk, mark)
+    } else {
+      ui.label(why_no_offer(desk, bus))
+      ui.label(prospect(desk, bus))
+    }
+
     trip = desk.outlook.situation.buses[bus].trip
     allowance = desk.outlook.situation.buses[bus].allowance(desk.ledger)
     ui.label("Trip {trip} has {minutes(allowance)} of holding left.", style: muted)
@@ -32,9 +38,7 @@ fn show_offer(desk: Desk, offer: Offer) {
     style: Style { ..holding, bold: true },
   )
 
-  saved = rider_minutes(offer.saved)
-  delay = rider_minutes(offer.delay())
-  ui.label("Saves {saved} rider-minutes of waiting, and costs the {offer.aboard} aboard {delay}.")
+  ui.label(figures(offer.saved, offer.aboard, offer.delay()))
 
   held = forecast.project(route, desk.outlook.situation.with_hold(offer.bus, hold))
   var charts: List<Run> = [Run { text: "Its gap if left ", style: muted }]
@@ -44,7 +48,26 @@ fn show_offer(desk: Desk, offer: Offer) {
   ui.styled_text(charts, wraps: false)
 }
 
-fn rider_minutes(seconds: Int) -> Text { (F64(seconds) / 60.0).to_fixed(1) }
+fn show_mark(desk: Desk, mark: Mark) {
+  hold = mark.hold
+  place = desk.route().stops[hold.stop].name
+  ui.label(
+    "{hold.bus}'s hold of {minutes(hold.seconds)} at {place} no longer helps.",
+    style: marked,
+  )
+  ui.label(figures(mark.saved, mark.aboard, mark.delay()))
+}
+
+fn figures(saved: Int, aboard: Int, delay: Int) -> Text {
+  "Saves {rider_minutes(saved)} rider-minutes of waiting, and costs the {aboard} aboard {rider_minutes(delay)}."
+}
+
+fn rider_minutes(seconds: Int) -> Text {
+  text = (F64(seconds) / 60.0).to_fixed(1)
+  if text == "-0.0" { "0.0" } else { text }
+}
+
+expect [-3, -2].map(seconds => rider_minutes(seconds)) == ["-0.1", "0.0"]
 
 fn why_no_offer(desk: Desk, position: Size) -> Text {
   stops = desk.route().stops

@@ -2,7 +2,7 @@
 import extra/term_ui as ui
 import extra/tui { Run, Style }
 import ./desk { Desk }
-import ./display { gap_chart, gap_style, holding, minutes, rounded, spacing_style, strong }
+import ./display { gap_chart, gap_style, holding, marked, minutes, rounded, spacing_style, strong }
 import ./outlook { Spacing }
 
 table Column | title: Str        | width: ui.Length            | align: ui.Align {
@@ -69,6 +69,10 @@ fn status(desk: Desk, position: Size) -> Run {
   if bus.is_overdue(desk.route()) { return Run { text: "overdue", style: strong } }
 
   stops = desk.route().stops
+  if desk.outlook.mark_for(position)?.hold is some(hold) {
+    return Run { text: "CANCEL at {stops[hold.stop].name}?", style: marked }
+  }
+
   if bus.open_hold() is some(hold) {
     if hold.is_cancelled() { return Run { text: "hold cancelled", style: holding } }
     if hold.stop == bus.stop {

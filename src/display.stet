@@ -10,6 +10,9 @@ pub const strong = Style { bold: true }
 // The color of approved stops, and of holds.
 pub const holding = Style { color: :cyan }
 
+// Advice to cancel a hold.
+pub const marked = Style { color: :yellow, bold: true }
+
 // A gap's chart has a cell for every two minutes of the forecast.
 pub const chart_width = 15
 const bars: [Str; 7] = ["▁", "▂", "▃", "▄", "▅", "▆", "▇"]

@@ -1,6 +1,6 @@
-// All that the screen says about one moment: the forecast, the bunches in it, the offers and the
-// score. It's worked out once for each change, and not for each frame.
-import ./advice { Offer }
+// All that the screen says about one moment: the forecast, the bunches in it, the offers, the
+// marks and the score. It's worked out once for each change, and not for each frame.
+import ./advice { Mark, Offer }
 import ./forecast { Call, Forecast }
 import ./holds { Ledger }
 import ./monitor { Monitor }
@@ -17,6 +17,7 @@ pub data Outlook {
   situation: Situation,
   forecast: Forecast,
   offers: List<Offer>,
+  marks: List<Mark>,
   // The average projected gap, or 0 if there are none.
   usual_gap: F64,
   score: Score?,
@@ -42,6 +43,7 @@ pub fn Outlook.of(monitor: Monitor, ledger: Ledger, now: Time) -> Outlook {
   ahead = forecast.project(ledger.route, present)
   Outlook {
     offers: advice.offers(ledger, present),
+    marks: advice.marks(ledger.route, present),
     usual_gap: ahead.calls.sum(call => call.gap) / F64(max(ahead.calls.size, 1)),
     score: monitor.score(),
     recent_score: monitor.score(since: now - recent),
@@ -76,6 +78,10 @@ pub fn Outlook.first_bunching(self, bus: Size) -> Call? {
 
 pub fn Outlook.offer_for(self, bus: Size) -> read Offer? {
   @offers.first_where(offer => offer.bus == bus)
+}
+
+pub fn Outlook.mark_for(self, bus: Size) -> read Mark? {
+  @marks.first_where(mark => mark.bus == bus)
 }
 
 // Returns how far a bus is around the loop, in stops. It never quite reaches the next stop, since

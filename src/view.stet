@@ -5,7 +5,7 @@ import ./bus_detail
 import ./bus_table
 import ./desk { Desk }
 import ./diagram { Marker }
-import ./display { clock, gap_style, holding, minutes, muted, strong }
+import ./display { clock, gap_style, holding, marked, minutes, muted, strong }
 import ./outlook
 import ./score { Score }
 
@@ -69,7 +69,7 @@ fn hold_keys(edit app: App) {
   can_hold = app.desk.source is not :replay(_)
   if ui.is_pressed(:enter, help: if can_hold { "give hold" } else { "" }) { app.give_hold() }
   if ui.is_pressed(:char('c'), help: if can_hold { "cancel" } else { "" }) { app.cancel_hold() }
-  if ui.is_pressed(:char('n'), help: "next offer") { app.select_next_offer() }
+  if ui.is_pressed(:char('n'), help: "next offer") { app.select_next_advice() }
 }
 
 fn App.give_hold(edit self) {
@@ -104,16 +104,16 @@ fn App.cancel_hold(edit self) {
   }
 }
 
-// Goes to the best offer, and from there through the others.
-fn App.select_next_offer(edit self) {
-  offers = @desk.outlook.offers
-  if offers.is_empty() {
+// Goes through the marked holds and then the offers, starting with the one that matters most.
+fn App.select_next_advice(edit self) {
+  buses = @desk.outlook.marks.map(mark => mark.bus) + @desk.outlook.offers.map(offer => offer.bus)
+  if buses.is_empty() {
     @notice = "No holds are offered just now."
     return
   }
 
-  current = offers.find_where(offer => @selected() == offer.bus)
-  @select(offers[if current is some(position) { (position + 1) % offers.size } else { 0 }].bus)
+  current = buses.find_where(bus => @selected() == bus)
+  @select(buses[if current is some(position) { (position + 1) % buses.size } else { 0 }])
 }
 
 fn notice_line(edit app: App) {
@@ -167,6 +167,11 @@ fn run_clock(edit app: App) {
 fn header(app: App) {
   ui.row(gap: 2, () => {
     ui.label(app.desk.route().name, style: strong, width: :fill)
+    marks = app.desk.outlook.marks.size
+    if marks > 0 {
+      ui.label(marks.with_noun("marked hold", "marked holds"), style: marked)
+    }
+
     offers = app.desk.outlook.offers.size
     if offers > 0 {
       ui.label(offers.with_noun("offer", "offers"), style: Style { ..holding, bold: true })

@@ -461,18 +461,22 @@ test "an overdue bus isn't blamed for a hold that wouldn't be offered anyway" {
 }
 
 // A, B, C and D are first at W at 07:30, 07:35, 07:40 and 07:45, and take five minutes to each
-// stop. B takes its next trip's id one stop early, at Z at 07:50.
-fn b_is_misnamed() -> List<Text> {
+// stop.
+fn evenly_spaced() -> List<Text> {
   var records = List<Text>()
   for position, bus in ["A", "B", "C", "D"] {
     for step in 0..12 {
-      lap = if bus == "B" and step == 3 { 2 } else { 1 + step / 4 }
       time = clock(eight_o_clock - 1800 + 300 * (position + step))
-      records.append(calls("{bus}{lap} {square().stops[step % 4].id} {time}"))
+      records.append(calls("{bus}{1 + step / 4} {square().stops[step % 4].id} {time}"))
     }
   }
 
   records
+}
+
+// B takes its next trip's id one stop early, at Z at 07:50.
+fn b_is_misnamed() -> List<Text> {
+  evenly_spaced().map(record => record.replace("B1,Z", "B2,Z"))
 }
 
 test "a bus whose id changed a stop early is picked up at its second record after that" {
@@ -544,7 +548,9 @@ fn Screen.without_notice(edit self) -> Text {
 
 test "a hold that's cancelled before it begins can be given again" {
   var screen = follow(c_closes_up(), square(), at: -30)
-  screen.press("n\rc")
+  screen.press("n\r")
+  expect screen.row_of("C").ends_with("will hold at Y")
+  screen.press("c")
   text = screen.text()
   expect text.contains("Tell C not to hold at Y.") and screen.offers() == ["C,C1,Y,120"]
   expect text.contains("Saves 15.8 rider-minutes of waiting, and costs the 4 aboard 8.0.")
@@ -680,6 +686,63 @@ test "the keys and the totals are shown whole in 80 columns" {
   unwrapped = screen.text().replace("\n", " ")
   expect unwrapped.contains("1,000 holds given, 1,000 cancelled, 1000:00 in all. 10 records.")
   expect unwrapped.contains("1 dated in the future.")
+}
+
+test "a hold that no longer helps is marked, and stands until it's cancelled" {
+  var screen = follow(evenly_spaced(), square(), "t,A,A2,Y,120\n", at: -30)
+  screen.press("n")
+  expect screen.row_of("A").ends_with("CANCEL at Y?")
+  text = screen.text()
+  expect text.lines()[0].contains("1 marked hold ") and text.contains("1 hold given, 2:00 in all.")
+  expect text.contains("A's hold of 2:00 at Y no longer helps.")
+  expect text.contains("Saves -24.9 rider-minutes of waiting, and costs the 9 aboard 18.0.")
+
+  screen.press("c")
+  expect screen.text().contains("Tell A not to hold at Y.")
+  expect not screen.text().contains("CANCEL") and not screen.text().contains("marked")
+}
+
+test "a hold that costs only a little more than it saves isn't marked" {
+  (seconds, status) = each((6, "CANCEL at Y?"), (5, "will hold at Y"))
+  var screen = follow(evenly_spaced(), square(), "t,A,A2,Y,{seconds}\n", at: -30)
+  expect screen.row_of("A").ends_with(status)
+}
+
+test "a mark goes once its hold has begun" {
+  var screen = follow(evenly_spaced(), square(), "t,A,A2,Y,120\n", at: 20)
+  expect screen.row_of("A").ends_with("CANCEL at Y?")
+  screen.poll(at: 21)
+  expect screen.row_of("A").ends_with("held, leaves in 1:59")
+}
+
+test "a hold is marked for as long as the bus in front is overdue" {
+  var screen = follow(b_goes_silent(at_x: "07:52:30"), square(), c_is_held, at: -25)
+  expect screen.row_of("C").ends_with("will hold at Y")
+  screen.poll(at: -24)
+  expect screen.row_of("C").ends_with("CANCEL at Y?")
+  expect screen.detail_of("C")
+    .contains("Saves -84.6 rider-minutes of waiting, and costs the 13 aboard 26.0.")
+
+  screen.report(calls("B1 Y 07:59:40")[0], at: -20)
+  expect screen.row_of("C").ends_with("will hold at Y")
+}
+
+test "an overdue bus's own hold isn't marked, but can be cancelled" {
+  var screen = follow(b_goes_silent(), square(), "t,B,B1,Y,120\n", at: -30)
+  expect screen.row_of("B").ends_with("overdue") and not screen.text().contains("marked")
+  screen.press("c")
+  expect logged_holds() == ["B,B1,Y,120,2027-01-08T07:59:30Z,0"]
+}
+
+test "n goes to the marks by loss and then by name, and then to the offers" {
+  (seconds, order) = each((60, "DBAD"), (120, "BDAB"))
+  holds = "t,D,D1,Z,120\nt,B,B2,X,{seconds}\n"
+  var screen = follow(evenly_spaced(), square(approved: ["X", "Y", "Z"]), holds, at: -30)
+  expect screen.detail_of("C").contains("2 marked holds  1 offer  Live")
+  for bus in order.chars {
+    screen.press("n")
+    expect screen.app.selected_name == "{bus}"
+  }
 }
 
 test "any keys and clicks can be handled" (choices: List<u8>) {
