@@ -1,7 +1,7 @@
 #!/usr/bin/env python3
 """Runs the built program, $PROGRAM, live on a route of 200 stops and 60 buses with a day of records
-and months of holds. It sends some records late, gives a hold while a bus is overdue, and checks the
-log."""
+and months of holds. It sends some records late, has a third of the buses' holds marked, gives and
+cancels a hold while a bus is overdue, and checks the log."""
 import csv
 import datetime
 import fcntl
@@ -36,7 +36,7 @@ with open("route.json", "w") as file:
 # Every third bus runs 20 s behind the one in front. The file is in order of bus, and not of time.
 # The last 50 minutes have every other record held back, and one more bus has broken down.
 now = int(time.time())
-late = []
+late, unhelpful = [], []
 
 
 def record(second, bus, call):
@@ -53,6 +53,10 @@ with open("feed.csv", "w") as file:
                 late.append(record(second, bus, call))
             else:
                 file.write(record(second, bus, call))
+        # Later, each bus with a long gap in front is given a hold, if its trip has a stop for one.
+        stop = (call % STOPS + 6) // 3 * 3
+        if bus % 3 == 1 and stop < STOPS:
+            unhelpful.append(f"later,{bus},{bus}-{call // STOPS},S{stop},{LIMIT},,\n")
     file.write(record(now - 300, BUSES + 1, 100))
 
 with open("holds.csv", "w") as file:
@@ -83,7 +87,10 @@ try:
     wait_for(b"Skipped 1,")
     os.write(keyboard, b"n\r")
     wait_for(b"Tell")
-    os.write(keyboard, b"q")
+    with open("holds.csv", "a") as file:
+        file.writelines(unhelpful)
+    wait_for(b"marked")
+    os.write(keyboard, b"cq")
     try:
         while os.read(keyboard, 65536):
             pass
@@ -94,7 +101,11 @@ finally:
     program.kill()
 
 with open("holds.csv") as file:
-    [hold] = list(csv.DictReader(file))[OLD_HOLDS:]
+    rows = list(csv.DictReader(file))
+assert len(rows) == OLD_HOLDS + 1 + len(unhelpful)
+hold = rows[OLD_HOLDS]
+assert [row for row in rows if row["cancelled"] or row["served"]] == [hold]
+assert 0 <= int(hold["served"]) <= int(hold["seconds"]), hold
 # Either bus of a bunched pair may be held, since the other can pass it.
 assert int(hold["bus"]) % 3 != 1, "a bus with a long gap in front was held"
 assert int(hold["stop"][1:]) % 3 == 0 and 0 < int(hold["seconds"]) <= LIMIT, hold
