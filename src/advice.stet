@@ -220,9 +220,16 @@ fn aboard_at(stop: Size, position: Size, situation: Situation, baseline: Forecas
 
 // Returns the holds that no longer help, with the greatest loss first, and then in order of bus.
 pub fn marks(route: Route, situation: Situation) -> List<Mark> {
+  claim are_due(result, route, situation)
+
   if situation.unseen_stop is not none { return [] }
   var found = List<Mark>()
   for bus in 0..situation.buses.size {
+    invariant every mark in found { is_due(mark, route, situation) }
+    invariant every done in 0..bus {
+      losing_weighing(done, route, situation) is none or any mark in found { mark.bus == done }
+    }
+
     if mark_for(route, situation, bus) is some(mark) { found.push(mark) }
   }
 
@@ -230,10 +237,17 @@ pub fn marks(route: Route, situation: Situation) -> List<Mark> {
 }
 
 fn mark_for(route: Route, situation: Situation, position: Size) -> Mark? {
+  claim if result is some(mark) {
+    mark.bus == position and is_due(mark, route, situation)
+  } else {
+    losing_weighing(position, route, situation) is none
+  }
+
   bus = situation.buses[position]
   hold = try bus.open_hold()
   if hold.is_cancelled() or bus.seconds_served(hold) > 0 or bus.is_overdue(route) { return none }
 
+  prove hold.stop != bus.stop or bus.ready >= 0.0
   unheld = situation.without_hold(position, hold)
   baseline = project(route, unheld)
   var balance = Balance {
@@ -246,6 +260,8 @@ fn mark_for(route: Route, situation: Situation, position: Size) -> Mark? {
     if other.gain(hold) < balance.gain(hold) { balance = other }
   }
 
+  prove second_look(hold, position, route, situation)
+    == Weighing { saved: balance.saved, aboard: balance.aboard }
   if balance.gain(hold) > -least_marked_loss { return none }
   Mark { bus: position, hold, aboard: balance.aboard, saved: balance.saved }
 }

@@ -1,5 +1,6 @@
-// What the offers have to be, in the terms that `offers` claims. The numbers are written out again,
-// so that a slip in one of the code's constants can't change the rule too.
+// What the offers and the marks have to be, in the terms that `offers` and `marks` claim. The
+// numbers are written out again, so that a slip in one of the code's constants can't change the
+// rule too.
 part of advice
 
 // The bus is free to be held. It's boarding at that stop, or is forecast to get there within four
@@ -156,6 +157,57 @@ pub spec fn misses_nothing(offers: [Offer], ledger: Ledger, situation: Situation
     is_unbeaten(0, bus, ledger, situation) or any offer in offers {
       offer.bus == bus and is_unbeaten(gain_in(offer), bus, ledger, situation)
     }
+  }
+}
+
+// Weighs a hold that's been given just as an offer of it would be, if its bus didn't have it.
+spec fn second_look(hold: Hold, position: Size, route: Route, situation: Situation) -> Weighing? {
+  unheld = situation.without_hold(position, hold)
+  bus = try unheld.buses.get(position)
+  call = project(route, unheld).calls.first_where(next => {
+    next.bus == position and next.stop == hold.stop and next.is_on_this_trip
+  })
+
+  riders = if hold.stop == bus.stop { some(bus.aboard) } else { call?.aboard }
+  aboard = if riders is some(count) { try Size.of(try count.ceil().to_int()) } else { 0 }
+  weighing_of(Chance { bus: position, stop: hold.stop, aboard }, hold, route, unheld)
+}
+
+// Returns the figures of a bus's open hold, if that has yet to begin and loses a rider-minute.
+spec fn losing_weighing(position: Size, route: Route, situation: Situation) -> Weighing? {
+  opaque
+  bus = try situation.buses.get(position)
+  hold = try bus.open_hold()
+  if hold.served is not none or bus.due(route) < -120.0 { return none }
+  if hold.stop == bus.stop and not bus.ready >= 0.0 { return none }
+  weighing = try second_look(hold, position, route, situation)
+  if weighing.gain(hold) <= -60 { weighing } else { none }
+}
+
+spec fn is_due(mark: Mark, route: Route, situation: Situation) -> Bool {
+  situation.buses.get(mark.bus)?.open_hold() == mark.hold
+    and losing_weighing(mark.bus, route, situation)
+      == Weighing { saved: mark.saved, aboard: mark.aboard }
+}
+
+// Once every stop has had a bus, the losing holds are marked, and no others.
+pub spec fn are_due(marks: [Mark], route: Route, situation: Situation) -> Bool {
+  opaque
+  if situation.unseen_stop is not none { return marks.size == 0 }
+  (every mark in marks { is_due(mark, route, situation) })
+    and every bus in 0..situation.buses.size {
+      losing_weighing(bus, route, situation) is none or any mark in marks { mark.bus == bus }
+    }
+}
+
+// No mark is on a hold that's worthwhile, or that has begun.
+pub proof fn a_marked_hold_is_not_worthwhile(marks: [Mark], route: Route, situation: Situation) {
+  require are_due(marks, route, situation)
+
+  claim every mark in marks {
+    second_look(mark.hold, mark.bus, route, situation) is some(weighing)
+      and weighing.saved < weighing.aboard * mark.hold.seconds
+      and situation.buses[mark.bus].has_served(mark.hold, 0)
   }
 }
 

@@ -44,6 +44,8 @@ pub type Desk {
   claim every offer in @outlook.offers { advice.is_sound(offer, @ledger, @outlook.situation) }
   // Nor is a worthwhile one missing.
   claim advice.misses_nothing(@outlook.offers, @ledger, @outlook.situation)
+  // And the marks are just those that are due now.
+  claim advice.are_due(@outlook.marks, @ledger.route, @outlook.situation)
   // The buses and their holds are those of the latest records and the ledger.
   claim @outlook.situation.is_true_to(@monitor, @ledger, @now)
 
@@ -180,7 +182,20 @@ pub fn Desk.give(edit self, bus: Size) -> Hold {
 pub fn Desk.cancel(edit self, bus: Size) -> Hold {
   require bus < @outlook.situation.buses.size
 
-  // One of that bus's holds is cut short, and no other changes.
+  // That bus's open hold is cut to the seconds that it has served.
+  spec selected = (old @outlook.situation.buses)[bus]
+  claim if succeeds {
+    selected.open_hold() == Hold { ..result, served: none }
+      and result.served is some(served)
+      and selected.has_served(result, served)
+  }
+
+  // So no time is given back that the bus has stood for since its boarding ended.
+  claim if succeeds and result.stop == selected.stop {
+    result.charged() == result.seconds or F64(result.charged()) >= -selected.ready
+  }
+
+  // No other hold changes.
   claim if succeeds {
     result.served is some(served) and any position, given in old @ledger.holds {
       given == Hold { ..result, served: none }
@@ -189,6 +204,12 @@ pub fn Desk.cancel(edit self, bus: Size) -> Hold {
   }
 
   claim if fails { @ledger.holds == old @ledger.holds }
+
+  // Only a replay, or the log, can keep an open hold that stands from being cancelled.
+  claim if old @source is :replay(_) { fails }
+  claim if old @source is :practice(_) and selected.open_hold() is some(open) {
+    succeeds == (open.served is none)
+  }
 
   // A live cancellation isn't confirmed until it's been saved.
   claim if succeeds and old @source is :live(_) {

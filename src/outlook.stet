@@ -33,6 +33,7 @@ pub fn Outlook.of(monitor: Monitor, ledger: Ledger, now: Time) -> Outlook {
   claim if result.score is some(waits) { waits.even <= waits.actual }
   claim if result.recent_score is some(waits) { waits.even <= waits.actual }
   claim advice.misses_nothing(result.offers, ledger, result.situation)
+  claim advice.are_due(result.marks, ledger.route, result.situation)
   claim every offer in result.offers { not monitor.has_finished_trip(offer.hold.bus) }
   claim every offer in result.offers { not monitor.is_in_doubt(offer.hold.bus) }
   claim every bus in result.situation.buses {

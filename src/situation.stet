@@ -188,6 +188,17 @@ pub fn Bus.due(self, route: Route) -> F64 { @leaves() + F64(route.stops[@stop].r
 
 pub fn Bus.is_overdue(self, route: Route) -> Bool { @due(route) < -overdue_after }
 
+spec fn Bus.has_yet_to_finish(self, hold: Hold) -> Bool {
+  (hold.served else hold.seconds) > 0
+    and (hold.stop > @stop or (hold.stop == @stop and @ready + @held_at(@stop) > 0.0))
+}
+
+// The served seconds run from the end of boarding at the hold's stop, and are rounded up.
+pub spec fn Bus.has_served(self, hold: Hold, served: Int) -> Bool {
+  if hold.stop != @stop or @ready >= 0.0 { return served == 0 }
+  (-@ready).ceil().to_int() is some(stood) and served == min(stood, hold.seconds)
+}
+
 // A hold is open if the bus is serving it now, or has yet to. So one that's cancelled stays open
 // until its served seconds are over.
 fn Bus.is_open(self, hold: Hold) -> Bool {
@@ -196,12 +207,22 @@ fn Bus.is_open(self, hold: Hold) -> Bool {
 
 // Returns its open hold. If it has several, one that stands comes before one that's cancelled.
 pub fn Bus.open_hold(self) -> read Hold? {
+  claim if result is some(hold) { @holds.has(hold) and @has_yet_to_finish(hold) }
+  claim every hold in @holds {
+    if @has_yet_to_finish(hold) {
+      result is some(found) and (found.served is none or hold.served is not none)
+    }
+  }
+
   @holds.first_where(hold => @is_open(hold) and not hold.is_cancelled())
     else @holds.first_where(hold => @is_open(hold))
 }
 
 // Returns how much of an open hold the records show as served, rounded up.
 pub fn Bus.seconds_served(self, hold: Hold) -> Int {
+  claim @has_served(hold, result)
+  claim if hold.stop == @stop { result == hold.seconds or F64(result) >= -@ready }
+
   if hold.stop != @stop or @ready >= 0.0 { return 0 }
   stood = (-@ready).ceil().to_int() else panic("a bus with an open hold has only just come")
 
