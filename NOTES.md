@@ -33,6 +33,7 @@
 - The served seconds run from the forecast's end of boarding at that stop until now, rounded up, and are never more than the hold's length. They're 0 if the bus is still boarding, or the records don't yet show it there. They stay charged to the trip and the run, and the forecast, the offers and the practice buses treat the hold as lasting just that long.
 - On a live route, c first reads the clock and any new records, so the served seconds can be more than the screen last showed. If the records can't be read, it goes by those that it has. It doesn't read the log first, and is refused if someone has given or cancelled a hold since the screen did.
 - A live cancellation is saved before it's confirmed.
+- The totals take a second line if they don't fit on one.
 - If a log or a late record leaves a bus with two open holds, the screen shows, weighs and cancels the first in the log that still stands.
 
 **Marks**
