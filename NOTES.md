@@ -1,9 +1,12 @@
 # Notes
 
+## Open question
+Should a bus with no count ever be offered a hold? The ticket that let the count be blank doesn't say. Rule 3 needs the riders aboard, so for now it's offered none, even where everyone gets off, and a bus with no counter can never be held. Offering one would take a load that the owner is willing to assume, such as the bus's last count or a full bus.
+
 ## Rules that must always hold
 1. A bus is only ever held at an approved stop.
 2. The holds on one trip never add up to more than the limit. A trip is whatever the records give one trip id. A cancelled hold counts for the seconds that it served.
-3. A hold is only offered when the waiting that it's predicted to save is more than the delay to the riders aboard. While a bus is overdue, that has to be so whether or not it's coming.
+3. A hold is only offered when the waiting that it's predicted to save is more than the delay to the riders aboard. While a bus is overdue, that has to be so whether or not it's coming. So a bus whose latest record has no count is offered none.
 4. A gap is measured to the bus that really came before, whichever bus set out first, and in whatever order the records came in. A reported time beats a guessed one, and no arrival counts twice.
 5. A longer gap is projected to mean longer boarding, so a late bus is shown getting later.
 6. The score is honest: it never shows the service as better than evenly spaced buses.
@@ -11,7 +14,10 @@
 8. A hold that's been given doesn't vanish because the bus has turned around. The same three are exceptions: a hold that follows such a first record is logged under the old trip, and a bus that leaves service before its id changes, or whose id is in doubt, no longer shows its holds.
 9. Cancelling never gives back time that the records then show as served, so no giving and cancelling, by any number of controllers, takes a trip or run over its limit.
 10. A confirmed cancellation is never lost, and changes no other hold.
-11. A hold is never marked while it's worthwhile by the rule for offers.
+11. A hold is never marked while it's worthwhile by the rule for offers. If its bus has no count, that goes for any count that it could have.
+12. No record is skipped just because it has no count.
+13. The gaps and the score are the same whether or not the counts are there.
+14. One bus's missing count changes nothing that's shown or offered for another.
 
 ## Other rules
 **Offers**
@@ -39,6 +45,7 @@
 **Marks**
 - While an open hold has 0 seconds served, it's weighed as an offer is, with the other holds in place. It's marked if it costs at least 60 rider-seconds more than it saves. While a bus is overdue, the weighing that gains less counts, or the usual one on a tie.
 - A hold at a stop that its bus doesn't reach within a forecast saves and costs nothing in that forecast.
+- A hold stands if its bus's count drops out. It's then weighed as if the bus had pulled in empty at its latest record, which is the least that it can cost. That loss decides the mark and its rank, and the screen gives the cost as "at least", with no number aboard.
 - Nothing is marked until every stop has had a bus, and an overdue bus's own hold isn't marked.
 - A mark is only advice, and goes when its reason does. The key n visits the marks by greatest loss and then by bus name, and then the offers.
 
@@ -50,6 +57,8 @@
 
 **Records**
 - Records come from a CSV file that another system adds to, in the format that README.md gives. With no file, a simulated service makes them, for practice.
+- A record has no count if its `aboard` cell is empty or has only spaces, quoted or not. A tab isn't a space. Its bus shows "?" aboard while that's its latest record, even if it only turned the bus where it stood. A late record that replaces a guess changes neither a "?" nor a number.
+- Two records that differ only in their counts are the same record. So sending one again doesn't fill in or correct its count.
 - A record waits until the clock reaches its time. The clock is shown at the UTC offset of the last record that was read. If the real clock is put back, the screen's follows it, as far as the latest record whose time had come.
 - A record is skipped, counted and reported if it's malformed, names an unknown stop, or is more than an hour behind the latest. So is one that's older than its bus's latest or doesn't move its trip on, unless it replaces a guess or picks its bus up again.
 - A bus's first record names the trip that it's about to run. A record at an earlier stop under another id starts a new run, however soon it comes, since a bus may turn back short.
