@@ -266,7 +266,8 @@ fn mark_for(route: Route, situation: Situation, position: Size) -> Mark? {
   Mark { bus: position, hold, aboard: balance.aboard, saved: balance.saved }
 }
 
-// The next trip has no id yet, so a hold on it couldn't be counted against its limit.
+// The next trip has no id yet, so a hold on it couldn't be counted against its limit. And a bus
+// with no count may be full, so no hold of it is known to be worth the delay.
 pub fn chances(
   route: Route,
   situation: Situation,
@@ -284,7 +285,7 @@ pub fn chances(
   }
 
   bus = situation.buses[position]
-  if bus.has_finished_trip or bus.is_in_doubt { return [] }
+  if bus.has_finished_trip or bus.is_in_doubt or not bus.has_count { return [] }
   if bus.is_overdue(route) or bus.open_hold() is not none { return [] }
 
   var found = List<Chance>()

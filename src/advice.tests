@@ -1,6 +1,6 @@
 import ./monitor { Arrival, Monitor }
 import ./route { Stop }
-import ./samples { arrival, bunched, even, ring, square, steady, watching }
+import ./samples { arrival, bunched, even, ring, square, steady, uncounted, watching }
 
 fn offers_for(
   arrivals: [Arrival],
@@ -31,6 +31,14 @@ test "evenly spaced buses are left alone, even if they're empty" {
 test "the fuller the bus, the shorter the hold, until none is offered" {
   expect holds_for(steady(bunched, aboard: 90))[0].seconds < 120
   expect holds_for(steady(bunched, aboard: 200)).is_empty()
+}
+
+test "a bus with no count isn't held, since it may be full" {
+  expect holds_for(uncounted("B", steady(bunched))).is_empty()
+}
+
+test "a bus is held behind one that has no count" {
+  expect offers_for(uncounted("A", steady(bunched))) == offers_for(steady(bunched))
 }
 
 test "the delay counts those who stay on and those who board" {

@@ -8,7 +8,7 @@ part of advice
 spec fn is_chance(chance: Chance, route: Route, situation: Situation, baseline: Forecast) -> Bool {
   opaque
   bus = situation.buses.get(chance.bus) else return false
-  is_known = not bus.has_finished_trip and not bus.is_in_doubt
+  is_known = not bus.has_finished_trip and not bus.is_in_doubt and bus.has_count
   is_free = is_known and not bus.due(route) < -120.0 and every hold in bus.holds {
     hold.charged() == 0
       or hold.stop < bus.stop

@@ -98,6 +98,10 @@ fn why_no_offer(desk: Desk, position: Size) -> Text {
   }
 
   if bus.allowance(desk.ledger) == 0 { return "{bus.name} can't be held again on this trip." }
+  if not bus.has_count {
+    return "{bus.name} has no passenger count, so no hold is offered."
+  }
+
   if advice.chances(desk.route(), desk.outlook.situation, desk.outlook.forecast, position)
       .is_empty() {
     return "{bus.name} isn't near an approved stop on this trip."

@@ -52,7 +52,7 @@ fn cell(desk: Desk, position: Size, column: Column) -> List<Run> {
   match column {
     :bus => [Run { text: bus.name, style: strong }]
     :place => [Run { text: desk.route().stops[desk.route().stop_after(bus.stop)].name }]
-    :aboard => [Run { text: "{rounded(bus.aboard)}" }]
+    :aboard => [Run { text: if bus.has_count { "{rounded(bus.aboard)}" } else { "?" } }]
     :leader => if bus.gap is some(gap) { [Run { text: gap.leader }] } else { [] }
     :gap => {
       gap = bus.gap else return []

@@ -15,8 +15,8 @@ const patience = 600
 
 pub type Riders = Int where 0 <= it <= 1000
 
-// `aboard` counts the riders as the bus pulls in.
-pub data Arrival { time: Time, bus: Name, trip: Name, stop: Size, aboard: Riders }
+// `aboard` counts the riders as the bus pulls in, and is none if they weren't counted.
+pub data Arrival { time: Time, bus: Name, trip: Name, stop: Size, aboard: Riders? }
 
 // Why a record was left out.
 pub table Skip | message: Str {

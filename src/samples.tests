@@ -20,7 +20,7 @@ pub fn ring(boarding_seconds: route.SecondsPerRider = 0.0) -> Route {
 }
 
 // Bus A's first trip is A1.
-pub fn arrival(at: Time, bus: Str, stop: Size, lap: Int = 1, aboard: Riders = 10) -> Arrival {
+pub fn arrival(at: Time, bus: Str, stop: Size, lap: Int = 1, aboard: Riders? = 10) -> Arrival {
   Arrival { time: at, bus, trip: "{bus}{lap}", stop, aboard }
 }
 
@@ -46,6 +46,14 @@ pub fn steady(buses: [(Str, Time)], aboard: Riders = 10) -> List<Arrival> {
   arrivals.sorted_by(record => record.time)
 }
 
+// Returns the records as they'd be if this bus had no counter.
+pub fn uncounted(bus: Str, arrivals: [Arrival]) -> List<Arrival> {
+  arrivals.map(record => Arrival {
+    ..record,
+    aboard: if record.bus == bus { none } else { record.aboard },
+  })
+}
+
 // B has closed to a minute behind A, and is just past S1. C is 540 s behind B.
 pub const bunched: [(Str, Time)] = [("A", -170), ("B", -110), ("C", -770)]
 pub const even: [(Str, Time)] = [("A", -110), ("B", -510), ("C", -910)]
@@ -54,7 +62,8 @@ pub const even: [(Str, Time)] = [("A", -110), ("B", -510), ("C", -910)]
 pub fn as_csv(arrivals: [Arrival], origin: Time = 0) -> Text {
   lines = arrivals.map(record => {
     stamp = time.format(Moment.from_seconds(origin + record.time))
-    "{stamp},{record.bus},{record.trip},S{record.stop},{record.aboard}\n"
+    aboard = if record.aboard is some(count) { "{count}" } else { "" }
+    "{stamp},{record.bus},{record.trip},S{record.stop},{aboard}\n"
   })
 
   "time,bus,trip,stop,aboard\n{lines.join("")}"

@@ -18,6 +18,9 @@ pub data Bus {
   // The stop that it last reached, and its gap there.
   stop: Size,
   gap: Gap?,
+  // Whether its record there counted the riders. If not, `aboard` and the forecast's loads have
+  // only those who have boarded since, which is the fewest that there can be.
+  has_count: Bool,
   // When boarding ends at that stop, and how many are aboard then.
   ready: F64,
   aboard: F64,
@@ -46,11 +49,12 @@ spec fn Bus.follows_from(self, last: Arrival, monitor: Monitor, now: Time) -> Bo
     and @stop == last.stop
     and @has_finished_trip == monitor.has_finished_trip(last.bus)
     and @is_in_doubt == monitor.is_in_doubt(last.bus)
+    and @has_count == (last.aboard is not none)
     and @gap == monitor.visits[last.stop].latest_gap(last.bus)
     and if @gap is some(gap) {
       boarders = stop.gathered(F64(gap.seconds))
       identical(@ready, F64(last.time - now) + monitor.route.dwell(boarders))
-        and identical(@aboard, stop.staying(F64(last.aboard)) + boarders)
+        and identical(@aboard, stop.staying(F64(last.aboard else 0)) + boarders)
     }
 }
 
@@ -102,6 +106,7 @@ fn estimate(monitor: Monitor, ledger: Ledger, last: Arrival, began: Time, now: T
   stop = monitor.route.stops[last.stop]
   gap = monitor.visits[last.stop].latest_gap(last.bus)
   boarders = stop.gathered(F64(gap?.seconds else (last.time - began)))
+  fewest_brought = last.aboard else 0
   Bus {
     name: last.bus,
     trip: last.trip,
@@ -109,8 +114,9 @@ fn estimate(monitor: Monitor, ledger: Ledger, last: Arrival, began: Time, now: T
     is_in_doubt: monitor.is_in_doubt(last.bus),
     stop: last.stop,
     gap,
+    has_count: last.aboard is not none,
     ready: F64(last.time - now) + monitor.route.dwell(boarders),
-    aboard: stop.staying(F64(last.aboard)) + boarders,
+    aboard: stop.staying(F64(fewest_brought)) + boarders,
     holds: ledger.holds.filter(hold => hold.bus == last.bus and monitor.is_on_present_run(hold)),
   }
 }

@@ -13,6 +13,22 @@ test "a bus's boarding and load follow from the gap before it" {
   expect bus.due(ring()) == 115.0
 }
 
+test "a bus has a count just if its latest record has, even if that only turned it" {
+  (first, second) = (each(some(0), none), each(some(0), none))
+  records = [arrival(0, "A", 2, aboard: first), arrival(100, "A", each(2, 3), 2, aboard: second)]
+  situation = Situation.of(watching(ring(), records), Ledger.new(ring()), 100)
+  expect situation.buses[0].has_count == (second is not none)
+}
+
+test "a late record neither gives a bus a count nor takes it away" {
+  (latest, late) = each((some(10), none), (none, some(10)))
+  records = [arrival(0, "A", 2), arrival(200, "A", 4, aboard: latest)]
+  before = watching(ring(), records)
+  after = watching(ring(), records + [arrival(90, "A", 3, aboard: late)])
+  expect Situation.of(after, Ledger.new(ring()), 200).buses
+    == Situation.of(before, Ledger.new(ring()), 200).buses
+}
+
 test "a stop knows which bus served it last, or that none has" {
   situation = situation_at(305)
   expect situation.served[2] == Served { time: -5.0, bus: 0 }
