@@ -44,7 +44,7 @@ pub fn Feed.restart(edit self) {
   @rows = csv.named_line_reader(',')
   @line = 0
   @unfinished.clear()
-  @carried_over = Set.of(@pending.unordered().map(record => record.arrival))
+  @carried_over = Set.of(@pending.unordered().map(record => record.arrival.without_count()))
 }
 
 pub fn Feed.add(edit self, route: Route, bytes: [u8]) {
@@ -83,7 +83,7 @@ fn Feed.read_line(edit self, route: Route, line: [u8]) {
     aboard: row.aboard,
   }
 
-  if @carried_over.has(arrival) { return }
+  if @carried_over.has(arrival.without_count()) { return }
   @pending.push(Pending { line: @line, arrival }, is_earlier)
 }
 

@@ -54,6 +54,13 @@ test "a record from the far future holds up no other" {
   expect feed.used == 2
 }
 
+test "a waiting record isn't taken twice because a new file gives it another count" {
+  var feed = fed([header, first_record], now: 0).0
+  feed.restart()
+  feed.add(ring(), header + first_record.replace(",5", ",6"))
+  expect feed.waiting() == 1 and feed.skipped == 0
+}
+
 // The noise may hold good records of its own, so this one's bus has a name that it can't hold.
 fn is_read_after(noise: [u8]) -> Bool {
   bus = "A".repeat(noise.size + 1)

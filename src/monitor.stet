@@ -18,6 +18,9 @@ pub type Riders = Int where 0 <= it <= 1000
 // `aboard` counts the riders as the bus pulls in, and is none if they weren't counted.
 pub data Arrival { time: Time, bus: Name, trip: Name, stop: Size, aboard: Riders? }
 
+// Records that differ only in their counts are the same record, so they're compared in this form.
+pub fn Arrival.without_count(self) -> Arrival { Arrival { ..self, aboard: none } }
+
 // Why a record was left out.
 pub table Skip | message: Str {
   superseded   | "that bus has a later record"
@@ -80,6 +83,7 @@ data Stretch {
   // The time that was filled in for each stop.
   guesses: Map<Size, Time> = Map(),
   // The late records that it has had, whether or not they were used, and any stray before its end.
+  // They're kept without their counts.
   heard: List<Arrival> = [],
 }
 
@@ -370,7 +374,7 @@ fn Monitor.fill_in_missed_stops(edit self, start: Place, to: Arrival, stray: Arr
   elapsed = to.time - from.time
   if missed.is_empty() or 2 * elapsed < usual { return }
   var stretch = Stretch { start, end: to.time }
-  if stray is some(record) { stretch.heard.push(record) }
+  if stray is some(record) { stretch.heard.push(record.without_count()) }
   for (position, usual_so_far) in missed {
     invariant not stretch.guesses.has(to.stop)
 
@@ -406,10 +410,10 @@ fn Monitor.replace_guess(edit self, position: Size, late: Arrival) -> Bool {
   }
 
   stretch = @stretches[late.bus][position]
-  if @is_too_old(late) or stretch.heard.has(late) { return false }
+  if @is_too_old(late) or stretch.heard.has(late.without_count()) { return false }
   is_usable = @would_have_used(stretch, late)
   guessed = stretch.guesses[late.stop]
-  @stretches[late.bus][position].heard.push(late)
+  @stretches[late.bus][position].heard.push(late.without_count())
   is_usable and @visits[late.stop].replace_guess(late.bus, guessed, late.time)
 }
 

@@ -320,6 +320,19 @@ test "a late record is used if it would have picked its bus up, but the first st
   expect monitor.calls_at(0) == "A@100" and monitor.calls_at(1) == "A@180"
 }
 
+test "a late record that was skipped isn't used when it comes again with another count, or none" {
+  // Had the first two come in order, the one for S1 would have picked A up.
+  var monitor = watching(ring(), [arrival(0, "A", 11), arrival(400, "A", 3, lap: 2)])
+  (first, again) = (each(some(10), none), each(some(10), some(11), none))
+  records = [
+    arrival(190, "A", 1, aboard: first),
+    arrival(90, "A", 0),
+    arrival(190, "A", 1, aboard: again),
+  ]
+
+  expect monitor.uses(records) == [false, false, false] and monitor.calls_at(1) == "A@200"
+}
+
 test "a late record replaces the guess from its own lap" {
   laps = [arrival(0, "A", 0), arrival(600, "A", 6), arrival(1200, "A", 0, lap: 2)]
   var monitor = watching(ring(), laps + [arrival(1800, "A", 6, lap: 2)])

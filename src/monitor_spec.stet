@@ -27,7 +27,8 @@ spec fn Monitor.is_spent(self, record: Arrival) -> Bool {
   stretches = @stretches_of(record.bus)
   (@has_passed(record) and every stretch in stretches { not stretch.covers(record) })
     or any position in 0..stretches.size {
-      is_first_to_cover(position, stretches, record) and stretches[position].heard.has(record)
+      is_first_to_cover(position, stretches, record)
+        and stretches[position].heard.has(Arrival { ..record, aboard: none })
     }
 }
 
