@@ -7,8 +7,12 @@ import ./monitor { Arrival, Monitor, Riders }
 import ./route { Name, Route }
 import ./visits { Time }
 
-data Row { time: Text, bus: Name, trip: Name, stop: Text, aboard: Riders }
+data Row { time: Text, bus: Name, trip: Name, stop: Text }
 Row is csv.Csv
+
+// The count is decoded by itself, since the decoder refuses a cell of spaces even if it's optional.
+data Count { aboard: Riders }
+Count is csv.Csv
 
 data Pending { line: Int, arrival: Arrival }
 
@@ -68,23 +72,25 @@ fn Feed.read_line(edit self, route: Route, line: [u8]) {
     :row => {}
   }
 
-  row = @rows.decode<Row>() catch e { fail BadRecord { reason: "{e.column}: {e.message}" } }
+  (row, aboard) = (@rows.decode<Row>(), count_in(@rows)) catch e {
+    fail BadRecord { reason: "{e.column}: {e.message}" }
+  }
+
   stop = route.find_stop(row.stop) else fail BadRecord { reason: "there's no stop {row.stop}" }
   (stamp, offset) = time.Timestamp.parse_zoned(row.time) catch _ {
     fail BadRecord { reason: "the time isn't like 2027-01-08T07:00:00Z" }
   }
 
   @utc_offset = 60 * offset
-  arrival = Arrival {
-    time: stamp.to_parts().0,
-    bus: row.bus,
-    trip: row.trip,
-    stop,
-    aboard: row.aboard,
-  }
-
+  arrival = Arrival { time: stamp.to_parts().0, bus: row.bus, trip: row.trip, stop, aboard }
   if @carried_over.has(arrival.without_count()) { return }
   @pending.push(Pending { line: @line, arrival }, is_earlier)
+}
+
+// Returns none if the cell is blank, but fails if the file has no such column.
+fn count_in(rows: csv.LineReader) -> Riders? {
+  if rows.get("aboard") is some(cell) and cell.trim_chars(" ").is_empty() { return none }
+  rows.decode<Count>().aboard
 }
 
 fn Feed.skip(edit self, line: Int, reason: Str) {

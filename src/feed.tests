@@ -26,6 +26,19 @@ test "columns are found by name, in a file from a spreadsheet" {
     == [Arrival { time: 120, bus: "B", trip: "B1", stop: 3, aboard: 9 }]
 }
 
+test "a count that's empty or has only spaces is none, and 0 is a count" {
+  (cell, aboard) = each(("", none), ("  ", none), ("\" \"", none), ("0", some(0)), (" 5 ", some(5)))
+  (feed, monitor) = fed([header, "1970-01-01T00:01:00Z,A,A1,S0,{cell}", each("\n", "\r\n")])
+  expect feed.used == 1 and feed.skipped == 0
+  expect monitor.buses_in_service(60)
+    == [Arrival { time: 60, bus: "A", trip: "A1", stop: 0, aboard }]
+}
+
+test "a file still needs its column of counts" {
+  (feed, _) = fed(["time,bus,trip,stop\n1970-01-01T00:01:00Z,A,A1,S0\n"])
+  expect feed.used == 0 and feed.last_problem == "line 2: aboard: there's no column with this name"
+}
+
 test "a line isn't read until it's finished, wherever the writer paused" {
   text = header + first_record + second_record
   cut = each(0..text.size)
@@ -38,7 +51,11 @@ test "a bad record is reported, and costs no other" {
     ("07:02,B,B1,S0,5", "the time isn't like"),
     ("1970-01-01T00:02:00Z,B,B1,S99,5", "there's no stop S99"),
     ("1970-01-01T00:02:00Z,B,B1,S0,-1", "aboard"),
-    ("1970-01-01T00:02:00Z,B,B1,S0,", "aboard"),
+    ("1970-01-01T00:02:00Z,B,B1,S0,1001", "aboard"),
+    ("1970-01-01T00:02:00Z,B,B1,S0, \t", "aboard"),
+    ("1970-01-01T00:02:00Z,B,B1,S0", "cells"),
+    ("1970-01-01T00:02:00Z,B,B1, S0,", "there's no stop"),
+    (",,,,", "bus"),
     ("1970-01-01T00:02:00Z,B,,S0,5", "trip"),
     ("1970-01-01T00:02:00Z,\"B,B1,S0,5", "quote"),
     ("1970-01-01T00:02:00Z,B", "cells"),
@@ -57,7 +74,7 @@ test "a record from the far future holds up no other" {
 test "a waiting record isn't taken twice because a new file gives it another count" {
   var feed = fed([header, first_record], now: 0).0
   feed.restart()
-  feed.add(ring(), header + first_record.replace(",5", ",6"))
+  feed.add(ring(), header + first_record.replace(",5", each(",6", ",")))
   expect feed.waiting() == 1 and feed.skipped == 0
 }
 

@@ -745,6 +745,91 @@ test "n goes to the marks by loss and then by name, and then to the offers" {
   }
 }
 
+// Puts this cell in place of the count of each record that has `part` in it.
+fn recounted(records: [Text], part: Str, cell: Str = "") -> List<Text> {
+  records.map(record => {
+    if record.contains(part) { "{record.cut_last(',').0},{cell}" } else { "{record}" }
+  })
+}
+
+// The 18 records of the evenly spaced buses up to 07:59:30.
+fn even_until_eight() -> List<Text> {
+  evenly_spaced().filter(record => record.starts_with("2027-01-08T07"))
+}
+
+test "a bus with no counter is followed like any other" {
+  var screen = follow(recounted(even_until_eight(), ",B,"), square(approved: []), at: -30)
+  expect screen.row_of("B").starts_with("B X ? A 5:00")
+  expect screen.row_of("C").starts_with("C W 7 B 5:00")
+  text = screen.text()
+  expect text.contains("18 records.") and not text.contains("Skipped")
+  expect text.contains("All day    average wait 2:30  if evenly spaced 2:30")
+}
+
+test "a count that drops out for a stop is shown again with the next record" {
+  var screen = follow(recounted(even_until_eight(), "B2,W"), square(approved: []), at: -30)
+  expect screen.row_of("B").starts_with("B X ? ") and not screen.text().contains("overdue")
+  screen.report("2027-01-08T08:00:00Z,B,B2,X,20", at: 0)
+  expect screen.row_of("B").starts_with("B Y 15 ")
+}
+
+test "spaces are no count, 0 is one, and anything else is still skipped" {
+  (cell, aboard) = each(("  ", "?"), ("0", "5"), ("-1", ""), ("4.5", ""), ("n/a", ""))
+  var screen = follow(recounted(even_until_eight(), "B2,W", cell), square(approved: []), at: -30)
+  if aboard.is_empty() {
+    expect screen.row_of("B").ends_with("overdue")
+    expect screen.text().contains("Skipped 1, last line 12: aboard")
+  } else {
+    expect screen.row_of("B").starts_with("B X {aboard} ") and not screen.text().contains("Skipped")
+  }
+}
+
+test "the bus behind one with no counter has the offer that it would have had" {
+  var screen = follow(recounted(c_closes_up(), ",B,"), square(), at: -30)
+  expect screen.row_of("B").starts_with("B Z ? A 9:30") and screen.offers() == ["C,C1,Y,120"]
+  expect screen.detail_of("C")
+    .contains("Saves 15.8 rider-minutes of waiting, and costs the 4 aboard 8.0.")
+}
+
+test "a bus with no count is offered no hold until it has one, and says why" {
+  var screen = follow(recounted(c_closes_up(), "C1,X"), square(), at: -30)
+  expect screen.detail_of("C").contains("C has no passenger count, so no hold is offered.")
+  screen.press("\r")
+  expect screen.offers().is_empty() and logged_holds().is_empty()
+  screen.report(calls(c_at_y)[0], at: 5)
+  expect screen.offers() == ["C,C1,Y,120"]
+}
+
+test "a late record with no count replaces its guess once, and leaves its bus's count" {
+  records = calls("{a_runs}, B1 W 07:49:00, B1 Y 07:59:00, C1 W 07:50:00, C1 X 07:54:30")
+  var screen = follow(records, square(approved: []))
+  expect screen.row_of("C").starts_with("C Y 3 B 0:30")
+  expect screen.text().contains("All day    average wait 4:17")
+
+  for is_repeat in [false, true] {
+    screen.report("2027-01-08T07:55:00Z,B,B1,X,", at: 0)
+    expect screen.row_of("C").starts_with("C Y 12 A 9:30")
+    expect screen.row_of("B").starts_with("B Z 11 ")
+    text = screen.text()
+    expect text.contains("All day    average wait 4:22") and text.contains("9 records.")
+    expect if is_repeat { text.contains("Skipped 1,") } else { not text.contains("Skipped") }
+  }
+}
+
+test "a replay needs no counts at all" {
+  recording = "time,bus,trip,stop,aboard\n{recounted(even_until_eight(), ",").join("\n")}"
+  var screen = Screen.of(Desk.for_replay(square(approved: []), recording))
+  screen.press("++")
+  screen.wait(13)
+  for row in ["A Y ? D 5:00", "B X ? A 5:00", "C W ? B 5:00", "D Z ? C 5:00"] {
+    expect screen.row_of(row.first_bytes(1)).starts_with(row)
+  }
+
+  text = screen.text()
+  expect text.contains("Replay ended") and text.contains("All day    average wait 2:30")
+  expect text.contains("18 records.") and not text.contains("Skipped")
+}
+
 test "any keys and clicks can be handled" (choices: List<u8>) {
   var screen = practice()
   for choice in choices.first_items(30) {
