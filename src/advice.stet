@@ -5,7 +5,8 @@
 // again without the overdue buses, and has to be worthwhile both ways.
 //
 // A hold that's been given is weighed in the same way until it begins, and is marked if it no
-// longer helps.
+// longer helps. If its bus has lost its count since, it's weighed with the fewest riders that could
+// be aboard, so it's marked only if it would be with any count.
 part advice_spec
 
 import ./forecast { Forecast, is_ahead_on_trip, project }

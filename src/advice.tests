@@ -1,4 +1,4 @@
-import ./monitor { Arrival, Monitor }
+import ./monitor { Arrival, Monitor, Riders }
 import ./route { Stop }
 import ./samples { arrival, bunched, even, ring, square, steady, uncounted, watching }
 
@@ -285,6 +285,26 @@ test "a hold isn't marked when it's given, whatever other holds there are" (
   while offers(ledger, Situation.of(monitor, ledger, 0)).last()?.hold is some(hold) {
     ledger.add(hold)
     expect marks(ledger.route, Situation.of(monitor, ledger, 0)).all(mark => mark.hold != hold)
+  }
+}
+
+fn mark_on(hold: Hold, arrivals: [Arrival]) -> Mark? {
+  marks(ring(), situation_with([hold], watching(ring(), arrivals))).first()
+}
+
+test "a bus with no count has its hold marked just if it would with any count" (
+  count: Riders,
+  behind: u8,
+  length: u8,
+) {
+  hold = Hold { bus: "B", trip: "B2", stop: 2, seconds: 1 + Int(length) % 120 }
+  buses: [(Str, Int)] = [("A", -110 - 2 * Int(behind)), ("B", -110), ("C", -910)]
+  unknown = mark_on(hold, uncounted("B", steady(buses)))
+  expect unknown == mark_on(hold, steady(buses, aboard: 0))
+  if unknown is some(mark) {
+    expect mark_on(hold, steady(buses, aboard: count)) is some(real)
+      and real.saved == mark.saved
+      and real.delay() >= mark.delay()
   }
 }
 

@@ -55,11 +55,14 @@ fn show_mark(desk: Desk, mark: Mark) {
     "{hold.bus}'s hold of {minutes(hold.seconds)} at {place} no longer helps.",
     style: marked,
   )
-  ui.label(figures(mark.saved, mark.aboard, mark.delay()))
+  has_count = desk.outlook.situation.buses[mark.bus].has_count
+  ui.label(figures(mark.saved, if has_count { mark.aboard } else { none }, mark.delay()))
 }
 
-fn figures(saved: Int, aboard: Int, delay: Int) -> Text {
-  "Saves {rider_minutes(saved)} rider-minutes of waiting, and costs the {aboard} aboard {rider_minutes(delay)}."
+// If the number aboard isn't known, `delay` is the least that it could be.
+fn figures(saved: Int, aboard: Int?, delay: Int) -> Text {
+  riders = if aboard is some(count) { "the {count} aboard" } else { "those aboard at least" }
+  "Saves {rider_minutes(saved)} rider-minutes of waiting, and costs {riders} {rider_minutes(delay)}."
 }
 
 fn rider_minutes(seconds: Int) -> Text {

@@ -816,6 +816,22 @@ test "a late record with no count replaces its guess once, and leaves its bus's 
   }
 }
 
+test "a hold that loses with any count stays marked without one, and gives its least cost" {
+  var screen = follow(recounted(evenly_spaced(), ",A,"), square(), "t,A,A2,Y,120\n", at: -30)
+  expect screen.row_of("A").starts_with("A Y ? ") and screen.row_of("A").ends_with("CANCEL at Y?")
+  expect screen.detail_of("A")
+    .contains("Saves -24.9 rider-minutes of waiting, and costs those aboard at least 16.0.")
+}
+
+test "a hold stands when its bus's count drops out, and can be cancelled" {
+  records = c_closes_up() + calls("A2 W 08:00:00, D1 X 08:00:00, {c_at_y}")
+  var screen = follow(recounted(records, "C1,Y"), square(), c_is_held, at: 10)
+  expect screen.detail_of("C").contains("C has been given a hold of 2:00 at Y.")
+  screen.poll(at: 56)
+  screen.press("c")
+  expect logged_holds() == ["C,C1,Y,120,2027-01-08T08:00:56Z,40"]
+}
+
 test "a replay needs no counts at all" {
   recording = "time,bus,trip,stop,aboard\n{recounted(even_until_eight(), ",").join("\n")}"
   var screen = Screen.of(Desk.for_replay(square(approved: []), recording))
