@@ -1,4 +1,4 @@
-import ./samples { ring }
+import ./samples { arrival, as_csv, ring, square }
 
 const header = "time,bus,trip,stop,aboard\n"
 const first_record = "1970-01-01T00:01:00Z,A,A1,S0,5\n"
@@ -89,3 +89,33 @@ fn is_read_after(noise: [u8]) -> Bool {
 test "no bytes stop the records after them" (noise: List<u8>) { expect is_read_after(noise) }
 
 expect is_read_after("0000-01-01T00:00:00Z,\x00,\x00,S0,0")
+
+// Reads and delivers each record by itself, so that one with an earlier time comes in late.
+fn fed_in_turn(records: [Arrival]) -> (Feed, Monitor) {
+  var feed = Feed.new(), monitor = Monitor.new(square())
+  for line in as_csv(records).lines() {
+    feed.add(ring(), "{line}\n")
+    feed.deliver(edit monitor, 10_000)
+  }
+
+  (feed, monitor)
+}
+
+// A record's time, bus, stop and trip. There are few of each, so many are late, repeated or strays.
+type Few = Size where it <= 3
+data Drawn { step: u8, is_a: Bool, stop: Few, is_next_trip: Bool, count: Riders? }
+
+test "the same records are used, with the same gaps and score, whichever have counts" (
+  drawn: [Drawn; 16],
+) {
+  records = drawn[..].map(record => {
+    bus = if record.is_a { "A" } else { "B" }
+    lap = if record.is_next_trip { 2 } else { 1 }
+    arrival(200 * Int(record.step % 8), bus, record.stop, lap, record.count)
+  })
+
+  (feed, monitor) = fed_in_turn(records)
+  (full_feed, full) = fed_in_turn(records.map(record => Arrival { ..record, aboard: 4 }))
+  expect feed.used == full_feed.used and feed.last_problem == full_feed.last_problem
+  expect monitor.visits == full.visits and monitor.score() == full.score()
+}

@@ -860,3 +860,32 @@ test "any keys and clicks can be handled" (choices: List<u8>) {
 test "a screen of any size can be drawn" (columns: u8, rows: u8) {
   _ = Screen.of(Desk.for_practice(route.built_in(), 1), (Int(columns), Int(rows)))
 }
+
+// Returns the bus's row and the three lines about it.
+fn Screen.all_about(edit self, bus: Str) -> List<Text> {
+  text = @detail_of(bus)
+  lines = text.lines()
+  rule = lines.find_where(line => line.starts_with("──")) else panic("the details are ruled off")
+  [@row_of(bus), "{lines[rule + 1]}", "{lines[rule + 2]}", "{lines[rule + 3]}"]
+}
+
+test "one bus's missing count changes nothing that's shown or offered for another" (
+  places: [(u8, u8, u8); 5],
+) {
+  // Each bus was last seen up to nine minutes ago, so some are overdue. Some have holds.
+  names = ["A", "B", "C", "D", "E"]
+  stops = square().stops
+  var records = calls("G1 W 07:20:00, G1 X 07:25:00, G1 Y 07:30:00, G1 Z 07:35:00"), holds = ""
+  for i, (stop, age, seconds) in places {
+    time = clock(eight_o_clock - 2 * Int(age))
+    records.append(calls("{names[i]}1 {stops[stop % 4].id} {time}"))
+    if 1 <= seconds <= 120 {
+      holds.add("t,{names[i]},{names[i]}1,{stops[min(stop % 4 + 1, 3)].id},{seconds}\n")
+    }
+  }
+
+  line = square(approved: ["W", "X", "Y", "Z"])
+  var counted = follow(records, line, holds), blank = follow(recounted(records, ",B,"), line, holds)
+  expect blank.offers() == counted.offers().filter(offer => not offer.starts_with("B"))
+  for bus in ["A", "C", "D", "E"] { expect blank.all_about(bus) == counted.all_about(bus) }
+}

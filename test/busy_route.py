@@ -35,13 +35,15 @@ with open("route.json", "w") as file:
 
 # Every third bus runs 20 s behind the one in front. The file is in order of bus, and not of time.
 # The last 50 minutes have every other record held back, and one more bus has broken down.
+# Every tenth bus has no counter, and the others' counts drop out for the records that are held back.
 now = int(time.time())
 late, unhelpful = [], []
 
 
-def record(second, bus, call):
+def record(second, bus, call, has_count=True):
     stamp = datetime.datetime.fromtimestamp(second, datetime.timezone.utc).isoformat()
-    return f"{stamp},{bus},{bus}-{call // STOPS},S{call % STOPS},12\n"
+    aboard = 12 if has_count and bus % 10 != 0 else ""
+    return f"{stamp},{bus},{bus}-{call // STOPS},S{call % STOPS},{aboard}\n"
 
 
 with open("feed.csv", "w") as file:
@@ -50,7 +52,7 @@ with open("feed.csv", "w") as file:
         start = now - HOURS * 3600 + bus * LAP // BUSES - (180 if bus % 3 == 0 else 0)
         for call, second in enumerate(range(start, now, RUN)):
             if call % 2 == 1 and now - 3000 < second < now - RUN:
-                late.append(record(second, bus, call))
+                late.append(record(second, bus, call, has_count=False))
             else:
                 file.write(record(second, bus, call))
         # Later, each bus with a long gap in front is given a hold, if its trip has a stop for one.
@@ -108,4 +110,5 @@ assert [row for row in rows if row["cancelled"] or row["served"]] == [hold]
 assert 0 <= int(hold["served"]) <= int(hold["seconds"]), hold
 # Either bus of a bunched pair may be held, since the other can pass it.
 assert int(hold["bus"]) % 3 != 1, "a bus with a long gap in front was held"
+assert int(hold["bus"]) % 10 != 0, "a bus with no count was held"
 assert int(hold["stop"][1:]) % 3 == 0 and 0 < int(hold["seconds"]) <= LIMIT, hold
