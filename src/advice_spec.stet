@@ -34,7 +34,7 @@ spec fn left_on_run(position: Size, route: Route, situation: Situation) -> Int {
 }
 
 // The offer is charged to its bus's own trip, which isn't finished or in doubt, and takes in that
-// stop. The ledger would accept it, and it keeps the run within the limit.
+// stop. Its bus has a count, the ledger would accept it, and it keeps the run within the limit.
 spec fn keeps_rules(offer: Offer, ledger: Ledger, situation: Situation) -> Bool {
   bus = situation.buses.get(offer.bus) else return false
   stop = offer.hold.stop
@@ -43,6 +43,7 @@ spec fn keeps_rules(offer: Offer, ledger: Ledger, situation: Situation) -> Bool 
     and offer.hold.served is none
     and not bus.has_finished_trip
     and not bus.is_in_doubt
+    and bus.has_count
     and (stop == bus.stop or is_ahead_on_trip(ledger.route, situation, offer.bus, stop))
     and ledger.refusal(offer.hold) is none
     and offer.hold.seconds <= left_on_run(offer.bus, ledger.route, situation)

@@ -135,7 +135,12 @@ pub fn Monitor.record(edit self, take arrival: Arrival) {
       and @has_finished_trip(given.bus) == (old self).finishes_trip(given)
   }
 
-  // Nothing else changes that, or its place or its holds, until the day ends.
+  // It gives its count too, or its lack of one.
+  claim if moves {
+    @buses.get(given.bus) is some(place) and place.latest.aboard == given.aboard
+  }
+
+  // Nothing else changes those, or its place or its holds, until the day ends.
   claim every bus: Text {
     if is_same_day and (not moves or bus != given.bus) { @buses.get(bus) == (old @buses).get(bus) }
   }

@@ -36,6 +36,10 @@ pub fn Outlook.of(monitor: Monitor, ledger: Ledger, now: Time) -> Outlook {
   claim advice.are_due(result.marks, ledger.route, result.situation)
   claim every offer in result.offers { not monitor.has_finished_trip(offer.hold.bus) }
   claim every offer in result.offers { not monitor.is_in_doubt(offer.hold.bus) }
+  claim every offer in result.offers {
+    monitor.running(offer.hold.bus, now) is some(last) and last.aboard is not none
+  }
+
   claim every bus in result.situation.buses {
     if monitor.is_in_doubt(bus.name) { bus.holds.is_empty() }
   }
