@@ -460,13 +460,13 @@ test "an overdue bus isn't blamed for a hold that wouldn't be offered anyway" {
   expect screen.detail_of("D").contains("Holding D now wouldn't save more waiting than it costs")
 }
 
-// A, B, C and D are first at W at 07:30, 07:35, 07:40 and 07:45, and take five minutes to each
-// stop.
-fn evenly_spaced() -> List<Text> {
+// A is first at W this many minutes before 08:00. B, C and D follow five minutes apart, and all
+// take five minutes to each stop.
+fn evenly_spaced(minutes_early: Int = 30) -> List<Text> {
   var records = List<Text>()
   for position, bus in ["A", "B", "C", "D"] {
     for step in 0..12 {
-      time = clock(eight_o_clock - 1800 + 300 * (position + step))
+      time = clock(eight_o_clock - 60 * minutes_early + 300 * (position + step))
       records.append(calls("{bus}{1 + step / 4} {square().stops[step % 4].id} {time}"))
     }
   }
@@ -888,4 +888,61 @@ test "one bus's missing count changes nothing that's shown or offered for anothe
   var counted = follow(records, line, holds), blank = follow(recounted(records, ",B,"), line, holds)
   expect blank.offers() == counted.offers().filter(offer => not offer.starts_with("B"))
   for bus in ["A", "C", "D", "E"] { expect blank.all_about(bus) == counted.all_about(bus) }
+}
+
+// C is first at W at 07:30, as C1. Its record at `call`, such as "07:55:00Z,C,C2", has another id.
+fn c_is_misnamed(call: Str, id: Str) -> List<Text> {
+  evenly_spaced(minutes_early: 40)
+    .map(record => { record.replace(call, "{call.cut_last(',').0},{id}") })
+}
+
+const c_was_held = "2027-01-08T07:37:00Z,C,C1,Y,120\n"
+
+test "a finished hold doesn't come back with a record under its trip's id" {
+  var screen = follow(c_is_misnamed("07:55:00Z,C,C2", "C1"), square(), c_was_held, at: -30)
+  text = screen.detail_of("C")
+  expect screen.row_of("C").ends_with("▄") and not text.contains("marked")
+  expect text.contains("Trip C1 has 0:00 of holding left.")
+
+  screen.press("c")
+  expect screen.text().contains("No hold cancelled for C: it has no open hold.")
+  expect io.read_text("holds.csv") == "time,bus,trip,stop,seconds\n{c_was_held}"
+
+  screen.poll(at: 30)
+  expect screen.row_of("C").ends_with("▄")
+  expect screen.text().contains("Trip C2 has 2:00 of holding left.")
+}
+
+test "a hold under the next trip's id is finished too, and a later one under that id stands" {
+  line = square(approved: ["Y", "Z"])
+  holds = "2027-01-08T07:37:00Z,C,C2,Y,30\n"
+  var screen = follow(c_is_misnamed("07:35:00Z,C,C1", "C2"), line, holds, at: -30)
+  expect screen.detail_of("C").contains("Trip C2 has 1:30 of holding left.")
+  expect screen.row_of("C").ends_with("▄")
+
+  io.append_lines("holds.csv", "2027-01-08T08:02:00Z,C,C2,Z,60\n")
+  if each(false, true) { screen = open_live(line, at: 180) } else { screen.poll(at: 180) }
+  text = screen.detail_of("C")
+  expect screen.row_of("C").ends_with("CANCEL at Z?")
+  expect text.contains("Saves -8.0 rider-minutes of waiting, and costs the 9 aboard 9.0.")
+  expect text.contains("Trip C2 has 0:30 of holding left.")
+}
+
+test "a hold from before the file began doesn't come back on a run that began after it" {
+  records = each(
+    "C1 W 07:50:00, C2 W 07:50:20, C2 X 07:55:00",
+    "C2 W 07:50:00, C1 X 07:55:00, C2 X 07:55:20",
+    "C9 Z 07:45:00, C1 X 07:55:00, C2 X 07:55:20",
+  )
+  var screen = follow(calls(records), square(), c_was_held, at: -30)
+  expect screen.detail_of("C").contains("Trip C2 has 2:00 of holding left.")
+  expect not screen.text().contains("at Y")
+}
+
+test "a hold stays finished after a break in service, and if its time can't be read" {
+  records = calls("C1 X 05:35:00, C1 Z 05:45:00, C1 X 07:55:00")
+  holds = "{each("2027-01-08T05:37:00Z", "earlier")},C,C1,Y,120\n"
+  var screen = follow(records, square(), holds, at: -30)
+  expect screen.detail_of("C").contains("Trip C1 has 0:00 of holding left.")
+  expect not screen.text().contains("at Y")
 }
