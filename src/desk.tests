@@ -188,6 +188,46 @@ test "a hold at a stop whose record is late is charged to the trip that has pass
   for (hold, call) in control(heard, far_end, 0) { expect hold.trip == call.trip }
 }
 
+// How many trips away the id on a record is from the true one.
+type Slip = Int where -2 <= it <= 2
+
+test "a bus has just the holds of the run that it's on, whichever trips its records name" (
+  far_end: FarEnd,
+  slips: [Slip?; 11],
+  restarts: [Bool; 5],
+  gives_from: u8,
+) {
+  route = line_to(far_end)
+  io.save("feed.csv", as_csv([]))
+  io.remove("holds.csv")
+  var desk = Desk.for_live(route, Live.new("feed.csv", "holds.csv"), 0)
+  var latest = Map<Text, Call>(), given = List<(Hold, Call)>()
+  for position, Report { arrival, call } in reports(far_end, [:new_trip_only]) {
+    run = 2 * (call.number / stop_count) + (if call.stop < far_end { 0 } else { 1 })
+    named = run + (slips[position % slips.size] else 0)
+    record = Arrival { ..arrival, trip: "{call.bus}{named}" }
+    used = desk.source.feed()?.used
+    io.append_lines("feed.csv", as_csv([record]).cut('\n').1 else "")
+    if restarts[position % restarts.size] {
+      desk = Desk.for_live(route, Live.new("feed.csv", "holds.csv"), record.time)
+    } else {
+      desk.catch_up(record.time)
+    }
+
+    if desk.source.feed()?.used != used { latest[call.bus] = call }
+    if position >= gives_from % 24 and desk.outlook.offers.first()?.bus is some(bus) {
+      hold = desk.give(bus)
+      given.push((hold, serving_call(latest[hold.bus], hold.stop, far_end)))
+    }
+
+    // These are all that's shown, projected, marked, cancelled or charged to the run.
+    for bus in desk.outlook.situation.buses {
+      on_this_run = given.filter(((_, serving)) => serving.trip == latest[bus.name].trip)
+      expect bus.holds == on_this_run.map(((hold, _)) => hold)
+    }
+  }
+}
+
 type RingStop = Size where 1 <= it < 12
 
 // From one stop on, a bus has its next lap's id. Or at one stop, it's said to be at a later one.
