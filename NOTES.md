@@ -11,13 +11,14 @@ Should a bus with no count ever be offered a hold? The ticket that let the count
 5. A longer gap is projected to mean longer boarding, so a late bus is shown getting later.
 6. The score is honest: it never shows the service as better than evenly spaced buses.
 7. A hold is charged to the trip on which the bus serves it, so no run is held beyond the limit, even after a late or mistaken record. A run is one that the records show. The exceptions are a bus whose first record names the trip that brought it, one that leaves service before its id changes, and one whose id is in doubt. Also, no later record changes a cancelled hold's served seconds, so a late record can leave a bus charged for less than it stood.
-8. A hold that's been given doesn't vanish because the bus has turned around. The same three are exceptions: a hold that follows such a first record is logged under the old trip, and a bus that leaves service before its id changes, or whose id is in doubt, no longer shows its holds.
+8. A hold that's been given doesn't vanish because the bus has turned around, unless it's finished. The same three are exceptions: a hold that follows such a first record is logged under the old trip, and a bus that leaves service before its id changes, or whose id is in doubt, no longer shows its holds.
 9. Cancelling never gives back time that the records then show as served, so no giving and cancelling, by any number of controllers, takes a trip or run over its limit.
 10. A confirmed cancellation is never lost, and changes no other hold.
 11. A hold is never marked while it's worthwhile by the rule for offers. If its bus has no count, that goes for any count that it could have.
 12. No record is skipped just because it has no count.
 13. The gaps and the score are the same whether or not the counts are there.
 14. One bus's missing count changes nothing that's shown or offered for another.
+15. A finished hold never comes back, and no key changes it. README.md says when a hold is finished, and where the log's times can't tell.
 
 ## Other rules
 **Offers**
@@ -71,6 +72,8 @@ Should a bus with no count ever be offered a hold? The ticket that let the count
 - A late record replaces the time that was filled in for its bus at its stop, if it would have been used had it and the other late ones come in time. Its own time has to be between those of the guess's two records, inclusive, and if the bus turned before it set out, the first of those is the turn. It counts as used. The other guesses stay, and so do the bus's place, trip and holds. Any further record of that arrival is skipped.
 - A bus leaves service once it's been silent for its run, the hold limit and ten minutes more. So a longer break in the feed is scored as a gap.
 - If a live file can't be read, the screen says so and carries on. A file of records that's replaced or cut short is read again from its start. So is one that's written over, unless the last 4 KB that were read are still in place.
+- A hold is for the lap on which its bus last had the hold's id at the time that it was given. If no record had that id by then, it's for the lap of the bus's next record. But if that record is at a stop that starts a trip, the hold is finished as soon as the bus has had any other id from there on. A hold whose time can't be read is for the first lap with its id.
+- A finished hold stays charged to the run that it was given for, and stays finished when the day ends.
 - Holds don't expire. The hold log is the only memory of them, so removing it renews every trip's limit. A log that breaks the route's rules is refused, and no hold can be given or cancelled until it's mended. The limit and once at a stop go by a cancelled hold's served seconds.
 - The log's last two columns, `cancelled` and `served`, are blank while a hold stands. A log is refused if a row has just one of them, or its `served` isn't a whole number from 0 to its `seconds`. Like `time`, `cancelled` may be any text, but spaces alone don't fill it. A log without those columns loads, and gains them when it's next written.
 - Giving or cancelling a hold writes the whole log again. Its holds and their times stay, but blank lines, a byte-order mark, CR LF and needless quotes or spaces around a number don't.

@@ -8,6 +8,7 @@ import ./monitor { Monitor }
 import ./outlook { Outlook }
 import ./practice { Service }
 import ./route { Route }
+import ./situation
 import ./visits { Time }
 
 // Practice begins at 07:00, when the buses have run for long enough to drift.
@@ -152,8 +153,9 @@ fn Desk.advance_to(edit self, time: Time) {
 pub fn Desk.give(edit self, bus: Size) -> Hold {
   // Only an offer for that bus is given, and it's then on the ledger.
   claim if succeeds {
-    @ledger.holds.last() == result
-      and any offer in old @outlook.offers { offer.bus == bus and offer.hold == result }
+    @ledger.holds.last() == result and any offer in old @outlook.offers {
+      offer.bus == bus and result == Hold { ..offer.hold, given: old @now }
+    }
   }
 
   // It joins just the holds that it was weighed with.
@@ -162,15 +164,16 @@ pub fn Desk.give(edit self, bus: Size) -> Hold {
 
   // A live hold isn't confirmed until it's been saved.
   claim if succeeds and old @source is :live(_) {
-    any hold_log.add(_, _, _, saved, _) returned _ { saved == result }
+    any hold_log.add(_, _, _, saved) returned _ { saved == result }
   }
 
-  hold = @outlook.offer_for(bus)?.hold else fail NotGiven { reason: "none is offered for it" }
+  offered = @outlook.offer_for(bus)?.hold else fail NotGiven { reason: "none is offered for it" }
+  hold = Hold { ..offered, given: @now }
   match edit @source {
     :practice(_) => @ledger.add(hold) catch _ { panic("an offer is one that the ledger accepts") }
     :replay(_) => fail NotGiven { reason: "recorded buses can't be held" }
     :live(live) => {
-      @ledger = live.save_hold(@ledger, hold, @now) catch e { fail NotGiven { reason: "{e}" } }
+      @ledger = live.save_hold(@ledger, hold) catch e { fail NotGiven { reason: "{e}" } }
     }
   }
 
@@ -193,6 +196,11 @@ pub fn Desk.cancel(edit self, bus: Size) -> Hold {
   // So no time is given back that the bus has stood for since its boarding ended.
   claim if succeeds and result.stop == selected.stop {
     result.charged() == result.seconds or F64(result.charged()) >= -selected.ready
+  }
+
+  // A finished hold is never the one.
+  claim if succeeds {
+    not (old @monitor).has_finished(Hold { ..result, served: none })
   }
 
   // No other hold changes.
@@ -223,6 +231,8 @@ pub fn Desk.cancel(edit self, bus: Size) -> Hold {
     fail NotCancelled { reason: "its hold is already cancelled" }
   }
 
+  proof situation.finished_holds_are_behind(@outlook.situation, @monitor, @ledger, @now)
+  prove not @monitor.has_finished(hold)
   served = held.seconds_served(hold)
   position = @ledger.holds.find(hold) else panic("a bus's holds are the ledger's")
   if edit @source is :live(live) {

@@ -93,7 +93,7 @@ fn hold_in(rows: csv.Reader, route: Route) -> Hold {
   stop = route.find_stop(cells[3])
     else fail BadLog { reason: "line {rows.line}: there's no stop {cells[3]}" }
   seconds = cells[4].to_int() else decoded.seconds
-  hold = Hold { bus: cells[1], trip: cells[2], stop, seconds }
+  hold = Hold { bus: cells[1], trip: cells[2], stop, seconds, given: time_in(cells[0]) }
   if cells.size == old_width { return hold }
 
   if cells[5].is_blank() != cells[6].is_empty() {
@@ -105,6 +105,12 @@ fn hold_in(rows: csv.Reader, route: Route) -> Hold {
   } else {
     Hold { ..hold, served: cells[6].to_int() else decoded.served }
   }
+}
+
+// The cell may be any text.
+fn time_in(cell: Str) -> Time? {
+  (written, _) = time.Timestamp.parse_zoned(cell.trim()) catch _ { return none }
+  written.to_parts().0
 }
 
 fn stamp(now: Time) -> Text {
@@ -183,7 +189,7 @@ pub fn load(path: Path, route: Route) -> Ledger {
 // Saves a hold, if the file as it stands allows it, and returns all of the holds in the file. It
 // has to have just the `known` holds, which this one was weighed with. The file is replaced whole,
 // so that a crash can't leave half a line.
-pub fn add(path: Path, route: Route, known: [Hold], hold: Hold, now: Time) -> Ledger {
+pub fn add(path: Path, route: Route, known: [Hold], hold: Hold) -> Ledger {
   claim never uses files except [io.update]
   claim io.update.calls.size == 1
   claim if succeeds {
@@ -194,6 +200,7 @@ pub fn add(path: Path, route: Route, known: [Hold], hold: Hold, now: Time) -> Le
     identical(result.route, route) and result.holds == known + [hold]
   }
 
+  given = hold.given else panic("a hold that's being given has its time")
   var saved: Ledger? = none
   io.update(path, wait: 2s, f: had => {
     claim if succeeds { keeps_rules(result, route) }
@@ -207,7 +214,7 @@ pub fn add(path: Path, route: Route, known: [Hold], hold: Hold, now: Time) -> Le
 
     var log = parse_unchanged(route, had else [], known)
     log.ledger.add(hold)
-    log.times.push(Times { given: stamp(now) })
+    log.times.push(Times { given: stamp(given) })
     saved = log.ledger
     log.encode().into_bytes()
   })

@@ -9,7 +9,7 @@ const first_line = "time,bus,trip,stop,seconds,cancelled,served\n"
 const old_first_line = "time,bus,trip,stop,seconds\n"
 
 fn give(stop: Size, seconds: Int, trip: Name = "A1", known: [Hold] = []) -> Ledger {
-  add("holds.csv", ring(), known, Hold { bus: "A", trip, stop, seconds }, 60)
+  add("holds.csv", ring(), known, Hold { bus: "A", trip, stop, seconds, given: 60 })
 }
 
 test "a hold is saved as a line, and still counts after a restart" {
@@ -31,6 +31,12 @@ test "a hold isn't saved if it was weighed with other holds than the file's" {
 
 test "any trip's id reads back as it was" (trip: Name) {
   expect give(2, 90, trip).holds == load("holds.csv", ring()).holds
+}
+
+test "a hold's time is read at any offset, and is unknown if it's other text" {
+  (cell, given) = each((" 1970-01-01T01:01:00.5+01:00", some(60)), ("8 Jan", none), ("", none))
+  Fs.files["holds.csv"] = concat([old_first_line, "{cell},B,B1,S2,45"])
+  expect load("holds.csv", ring()).holds[0].given == given
 }
 
 test "a log that was edited by hand is added to" {

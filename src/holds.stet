@@ -1,9 +1,19 @@
 // The holds that have been given. A hold exists only once it's in a Ledger, so the rules about
 // where and how long are all here.
 import ./route { Name, Route }
+import ./visits { Time }
 
-// `seconds` is the length that was given. `served` is none unless the hold has been cancelled.
-pub data Hold { bus: Name, trip: Name, stop: Size, seconds: Int, served: Int? = none }
+pub data Hold {
+  bus: Name,
+  trip: Name,
+  stop: Size,
+  // The length that was given.
+  seconds: Int,
+  // None unless the hold has been cancelled.
+  served: Int? = none,
+  // None if it's only offered, or if its time in the log can't be read.
+  given: Time? = none,
+}
 
 // Returns how long the hold lasts, which is what its trip and run are charged.
 pub fn Hold.charged(self) -> Int {

@@ -57,10 +57,10 @@ pub fn Live.changed_holds(edit self, route: Route) -> Ledger? {
 
 pub fn Live.create_log(self) { hold_log.create(@log_path) }
 
-pub fn Live.save_hold(edit self, ledger: Ledger, hold: Hold, now: Time) -> Ledger {
+pub fn Live.save_hold(edit self, ledger: Ledger, hold: Hold) -> Ledger {
   // The next poll loads the log, in case this finds a change that its stat doesn't show.
   @log_file = none
-  hold_log.add(@log_path, ledger.route, ledger.holds, hold, now)
+  hold_log.add(@log_path, ledger.route, ledger.holds, hold)
 }
 
 pub fn Live.save_cancellation(

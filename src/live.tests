@@ -36,7 +36,8 @@ test "a record that's waiting for its time counts once, however often its file i
 
 test "a log that's removed again just after a hold is saved is seen to be empty" {
   var live = Live.new("feed.csv", "holds.csv")
-  _ = live.save_hold(Ledger.new(ring()), Hold { bus: "A", trip: "A1", stop: 2, seconds: 60 }, 0)
+  hold = Hold { bus: "A", trip: "A1", stop: 2, seconds: 60, given: 0 }
+  _ = live.save_hold(Ledger.new(ring()), hold)
   io.remove("holds.csv")
   expect live.changed_holds(ring())?.holds.size == 0
 }

@@ -5,6 +5,7 @@ part monitor_spec
 import ./holds { Hold }
 import ./route { Name, Route }
 import ./score { Score }
+import ./track { Track, predates }
 import ./visits { Time, Visit, Visits }
 
 // A longer silence than this ends the day's service, so that the night doesn't count as a gap.
@@ -100,6 +101,8 @@ pub type Monitor {
   // The last record to come from each bus, if that was skipped as a stray.
   strays: Map<Text, Arrival> = Map(),
   stretches: Map<Text, List<Stretch>> = Map(),
+  // These outlast the day, since a hold stays finished.
+  tracks: Map<Text, Track> = Map(),
   // One for each of the route's stops.
   pub readonly visits: List<Visits>,
   pub readonly span: Span? = none,
@@ -108,6 +111,7 @@ pub type Monitor {
   claim every bus, place in @buses {
     place.latest.bus == bus and place.latest.time <= place.reported
   }
+  claim every bus, place in @buses { @tracks.get(bus)?.stop == place.latest.stop }
   claim every bus, stretches in @stretches {
     @buses.get(bus) is some(place) and every stretch in stretches { stretch.end <= place.reported }
   }
@@ -171,17 +175,30 @@ pub fn Monitor.record(edit self, take arrival: Arrival) {
   claim if moves { @running(given.bus, given.time + 600) is not none }
   claim if moves { @is_same_day(given.time + 3600) }
 
+  // A hold that's finished stays so, and one that's been left behind is on no later run.
+  claim every hold: Hold {
+    if predates(hold, given.time) {
+      (if (old self).has_finished(hold) { @has_finished(hold) })
+        and if (old self).has_left_behind(hold) { @has_left_behind(hold) }
+    }
+  }
+
   // A running bus keeps its run's holds whatever id a record gives it, and its next run has only
-  // those under its new id, or none if that's in doubt.
+  // those under its new id that it hasn't left behind, or none if that's in doubt.
   claim every hold: Hold {
     if moves
         and is_same_day
         and hold.bus == given.bus
         and (old self).running(given.bus, given.time) is some(last) {
       if not @route.is_one_run(last.stop, given.stop) {
-        @is_on_present_run(hold) == (hold.trip == given.trip and not @is_in_doubt(given.bus))
+        @is_on_present_run(hold)
+          == (hold.trip == given.trip
+            and not @is_in_doubt(given.bus)
+            and not @has_left_behind(hold))
       } else if @route.is_one_run(last.stop, hold.stop) or @route.is_one_run(hold.stop, last.stop) {
-        if (old self).is_on_present_run(hold) { @is_on_present_run(hold) }
+        if (old self).is_on_present_run(hold) and (old self).has_record_for(hold) {
+          @is_on_present_run(hold)
+        }
       }
     }
   }
@@ -233,7 +250,7 @@ pub fn Monitor.record(edit self, take arrival: Arrival) {
   claim identical(@route, old @route)
 
   if @span is some(span) and arrival.time - span.latest > service_break {
-    self = Monitor.new(@route)
+    self = Monitor { ..Monitor.new(@route), tracks: @tracks }
   }
 
   stray = @strays.swap_remove(arrival.bus)
@@ -253,6 +270,8 @@ pub fn Monitor.record(edit self, take arrival: Arrival) {
   span = @span else Span { first: arrival.time, latest: arrival.time }
   @span = Span { first: min(span.first, arrival.time), latest: max(span.latest, arrival.time) }
   place = @place_after(@buses.get(arrival.bus), arrival)
+  edit track = @tracks.get_or_insert(arrival.bus, Track.new())
+  track.add(@route, arrival.time, arrival.trip, arrival.stop)
   if @buses.put(arrival.bus, place) is some(before) and @is_in_service(before, arrival.time) {
     // A bus that starts a new trip where it stands hasn't come again.
     if before.latest.stop == arrival.stop {
@@ -329,9 +348,19 @@ pub fn Monitor.is_on_present_run(self, hold: Hold) -> Bool {
   place = @buses.get(hold.bus) else return false
   if place.doubt is not none { return false }
   stop = place.latest.stop
-  hold.trip == place.latest.trip
+  has_its_id = hold.trip == place.latest.trip
     or (place.earlier_ids.has(hold.trip)
       and @route.is_one_run(min(hold.stop, stop), max(hold.stop, stop)))
+  has_its_id and not @has_left_behind(hold)
+}
+
+// The records have shown the hold's bus past its stop.
+pub spec fn Monitor.has_finished(self, hold: Hold) -> Bool {
+  @tracks.get(hold.bus) is some(track) and track.has_finished(hold)
+}
+
+fn Monitor.has_left_behind(self, hold: Hold) -> Bool {
+  @tracks.get(hold.bus) is some(track) and track.has_left_behind(@route, hold)
 }
 
 // Returns whether a bus has reached a far end, and its next trip has yet to be reported.

@@ -123,6 +123,17 @@ test "a hold is left behind when its bus starts a trip, or may have gone around 
   expect not watching(ring(), [arrival(0, "A", 6), next]).is_on_present_run(hold)
 }
 
+test "a hold that's given while the records are late is for the lap that they then showed" {
+  // It's given at 700, when only the first record has come.
+  hold = Hold { bus: "A", trip: "A1", stop: 8, seconds: 60, given: 700 }
+  var monitor = watching(ring(), [arrival(500, "A", 7)])
+  expect monitor.is_on_present_run(hold)
+  monitor.record(arrival(690, "A", 0, lap: 2))
+  monitor.record(arrival(790, "A", 1))
+  expect not monitor.is_on_present_run(hold)
+  expect monitor.is_on_present_run(Hold { ..hold, given: 790 })
+}
+
 test "a silent bus leaves service, and comes back with its next record" {
   var monitor = watching(ring(), [arrival(0, "A", 0)])
   expect monitor.buses_in_service(820).size == 1 and monitor.buses_in_service(821).is_empty()

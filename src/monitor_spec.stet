@@ -14,6 +14,10 @@ spec fn Monitor.finishes_trip(self, arrival: Arrival) -> Bool {
     and @buses.get(arrival.bus)?.latest.trip == arrival.trip
 }
 
+spec fn Monitor.has_record_for(self, hold: Hold) -> Bool {
+  @tracks.get(hold.bus) is some(track) and track.has_record_for(hold)
+}
+
 // The bus has got at least as far as this record says.
 spec fn Monitor.has_passed(self, record: Arrival) -> Bool {
   place = @buses.get(record.bus) else return false

@@ -44,7 +44,15 @@ pub fn Outlook.of(monitor: Monitor, ledger: Ledger, now: Time) -> Outlook {
     if monitor.is_in_doubt(bus.name) { bus.holds.is_empty() }
   }
 
+  // A bus keeps a finished hold only as a charge on that run, at a stop which it has passed.
+  claim every bus in result.situation.buses, hold in bus.holds {
+    if monitor.has_finished(hold) {
+      hold.stop < bus.stop and monitor.route.is_one_run(hold.stop, bus.stop)
+    }
+  }
+
   present = Situation.of(monitor, ledger, now)
+  proof situation.finished_holds_are_behind(present, monitor, ledger, now)
   ahead = forecast.project(ledger.route, present)
   Outlook {
     offers: advice.offers(ledger, present),

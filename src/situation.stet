@@ -78,6 +78,27 @@ pub spec fn Situation.is_true_to(self, monitor: Monitor, ledger: Ledger, now: Ti
     }
 }
 
+pub proof fn finished_holds_are_behind(
+  situation: Situation,
+  monitor: Monitor,
+  ledger: Ledger,
+  now: Time,
+) {
+  require situation.is_true_to(monitor, ledger, now)
+  claim every bus in situation.buses, hold in bus.holds {
+    not monitor.is_in_doubt(bus.name)
+      and if monitor.has_finished(hold) {
+        hold.stop < bus.stop and monitor.route.is_one_run(hold.stop, bus.stop)
+      }
+  }
+
+  prove every bus in situation.buses, hold in bus.holds {
+    hold.bus == bus.name and monitor.is_on_present_run(hold)
+  }
+
+  prove every bus in situation.buses { monitor.running(bus.name, now)?.stop == bus.stop }
+}
+
 pub fn Situation.of(monitor: Monitor, ledger: Ledger, now: Time) -> Situation {
   claim result.is_true_to(monitor, ledger, now)
   claim (result.unseen_stop is none) == every visits in monitor.visits { visits.all.size > 0 }

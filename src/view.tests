@@ -931,12 +931,12 @@ test "a hold under the next trip's id is finished too, and a later one under tha
 test "a hold from before the file began doesn't come back on a run that began after it" {
   records = each(
     "C1 W 07:50:00, C2 W 07:50:20, C2 X 07:55:00",
-    "C2 W 07:50:00, C1 X 07:55:00, C2 X 07:55:20",
+    "C2 W 07:50:00, C1 X 07:55:00, C2 Y 07:59:30",
     "C9 Z 07:45:00, C1 X 07:55:00, C2 X 07:55:20",
   )
   var screen = follow(calls(records), square(), c_was_held, at: -30)
   expect screen.detail_of("C").contains("Trip C2 has 2:00 of holding left.")
-  expect not screen.text().contains("at Y")
+  expect not screen.row_of("C").contains("at Y")
 }
 
 test "a hold stays finished after a break in service, and if its time can't be read" {
@@ -944,5 +944,5 @@ test "a hold stays finished after a break in service, and if its time can't be r
   holds = "{each("2027-01-08T05:37:00Z", "earlier")},C,C1,Y,120\n"
   var screen = follow(records, square(), holds, at: -30)
   expect screen.detail_of("C").contains("Trip C1 has 0:00 of holding left.")
-  expect not screen.text().contains("at Y")
+  expect not screen.row_of("C").contains("at Y")
 }
