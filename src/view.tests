@@ -946,3 +946,37 @@ test "a hold stays finished after a break in service, and if its time can't be r
   expect screen.detail_of("C").contains("Trip C1 has 0:00 of holding left.")
   expect not screen.row_of("C").contains("at Y")
 }
+
+// The file has been rotated, and has only the last four records. C's first is at X at 07:55.
+fn after_rotation(holds: Str) -> Screen {
+  records = calls("A1 Z 07:55:00, C1 X 07:55:00, D1 W 07:55:00, B1 Y 07:59:30")
+  var screen = follow(records, square(approved: ["X", "Y"]), holds, at: -30)
+  screen.app.selected_name = "C"
+  screen
+}
+
+test "a run that the file joins partway is charged its bus's holds under other ids, unseen" {
+  holds = each(
+    "2027-01-08T07:52:00Z,C,C9,X,120\n",
+    "2027-01-08T06:55:00Z,C,C9,Y,120\n",
+    "2027-01-08T07:56:00Z,C,C9,Y,120\n",
+    "earlier,C,C9,Y,120\n",
+    "2027-01-08T07:32:00Z,C,C8,X,120\n2027-01-08T07:52:00Z,C,C9,Y,120\n",
+  )
+  var screen = after_rotation(holds)
+  expect screen.text().contains("Trip C1 has 0:00 of holding left.")
+  expect screen.text().contains("C can't be held again on this trip.")
+  expect not screen.offers().any(offer => offer.starts_with("C"))
+  expect screen.app.desk.outlook.forecast == after_rotation("").app.desk.outlook.forecast
+}
+
+test "such a run is offered what's left" {
+  var screen = after_rotation("2027-01-08T07:52:00Z,C,C9,X,30\n")
+  expect screen.offers().has("C,C1,Y,90")
+  expect screen.text().contains("Saves 9.5 rider-minutes of waiting, and costs the 2 aboard 3.0.")
+}
+
+test "it isn't charged a hold from over an hour before its first record, or another bus's" {
+  holds = each("2027-01-08T06:54:59Z,C,C9,X,120\n", "2027-01-08T07:52:00Z,E,C9,X,120\n")
+  expect after_rotation(holds).offers().has("C,C1,Y,120")
+}
