@@ -228,6 +228,44 @@ test "a bus has just the holds of the run that it's on, whichever trips its reco
   }
 }
 
+test "a controller who has only the end of the records can't take a run over its limit" (
+  far_end: FarEnd,
+  is_misnamed: [Bool; 7],
+  kept: [u8; 5],
+  gives_from: u8,
+) {
+  route = line_to(far_end)
+  io.save("feed.csv", as_csv([]))
+  io.remove("holds.csv")
+  var desk = Desk.for_live(route, Live.new("feed.csv", "holds.csv"), 0)
+  var records = List<Arrival>(), latest = Map<Text, Call>(), given = List<(Hold, Call)>()
+  for position, Report { arrival, call } in reports(far_end, [:new_trip_only]) {
+    suffix = if is_misnamed[position % is_misnamed.size] { "?" } else { "" }
+    records.push(Arrival { ..arrival, trip: "{arrival.trip}{suffix}" })
+    latest[call.bus] = call
+    io.save("feed.csv", as_csv(records.last_items(1 + kept[position % kept.size] % 16)))
+    desk.catch_up(arrival.time)
+    if position >= gives_from % 24 and desk.outlook.offers.first()?.bus is some(bus) {
+      hold = desk.give(bus)
+      given.push((hold, serving_call(latest[hold.bus], hold.stop, far_end)))
+    }
+
+    second = Desk.for_live(route, Live.new("feed.csv", "holds.csv"), arrival.time)
+    for bus in second.outlook.situation.buses {
+      run = latest[bus.name].trip
+      held = given.sum(((hold, serving)) => if serving.trip == run { hold.seconds } else { 0 })
+      expect 0 <= bus.allowance(second.ledger) <= 120 - held
+
+      // Nothing is guessed about a run whose start is in the file.
+      if second.monitor.visits[if bus.stop < far_end { 0 } else { far_end }].all.any(
+        visit => visit.bus == bus.name
+      ) {
+        expect bus.allowance(second.ledger) == 120 - held
+      }
+    }
+  }
+}
+
 type RingStop = Size where 1 <= it < 12
 
 // From one stop on, a bus has its next lap's id. Or at one stop, it's said to be at a later one.
