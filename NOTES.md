@@ -10,7 +10,7 @@ Should a bus with no count ever be offered a hold? The ticket that let the count
 4. A gap is measured to the bus that really came before, whichever bus set out first, and in whatever order the records came in. A reported time beats a guessed one, and no arrival counts twice.
 5. A longer gap is projected to mean longer boarding, so a late bus is shown getting later.
 6. The score is honest: it never shows the service as better than evenly spaced buses.
-7. A hold is charged to the trip on which the bus serves it, so no run is held beyond the limit, even after a late or mistaken record. A run is one that the records show. The exceptions are a bus whose first record names the trip that brought it, one that leaves service before its id changes, and one whose id is in doubt. Also, no later record changes a cancelled hold's served seconds, so a late record can leave a bus charged for less than it stood.
+7. A hold is charged to the trip on which the bus serves it, so no run is held beyond the limit, even after a late or mistaken record. A run is one that the records show, and one that they join partway is also charged by the guess that README.md gives. The exceptions are a bus whose first record names the trip that brought it, one that leaves service before its id changes, and one whose id is in doubt. Also, no later record changes a cancelled hold's served seconds, so a late record can leave a bus charged for less than it stood.
 8. A hold that's been given doesn't vanish because the bus has turned around, unless it's finished. The same three are exceptions: a hold that follows such a first record is logged under the old trip, and a bus that leaves service before its id changes, or whose id is in doubt, no longer shows its holds.
 9. Cancelling never gives back time that the records then show as served, so no giving and cancelling, by any number of controllers, takes a trip or run over its limit.
 10. A confirmed cancellation is never lost, and changes no other hold.
@@ -29,6 +29,7 @@ Should a bus with no count ever be offered a hold? The ticket that let the count
 - The controller passes a hold on to the driver. The program only records it, and assumes that it's served unless it's cancelled. If a record is late, that can be at a stop which the bus has already passed, and the hold isn't carried over to its next trip.
 - A bus has one offer and one open hold at a time, and a trip is held at most once at a stop. A hold that was cancelled with 0 served counts toward neither.
 - Ids that a bus has between two stops that start a trip share one limit, unless it left service before its id changed. So do the two ways of a line whose far end isn't marked.
+- The guess about a run that's joined partway takes in holds whose times can't be read, and those given after the first record, but none that the records show as finished on an earlier run. It ends with that run, or if the bus leaves service before its id changes.
 - Each offer is weighed as if no other were given, and giving one works the others out again. So a hold is refused if the log's holds have changed since it was weighed, as when another controller has just given or cancelled one.
 - Either bus of a bunch may be offered a hold, since the other can pass it.
 - Nothing is offered until every stop has had a bus, or for a bus that's more than two minutes overdue at its next stop.

@@ -30,7 +30,7 @@ spec fn is_chance(chance: Chance, route: Route, situation: Situation, baseline: 
 
 spec fn left_on_run(position: Size, route: Route, situation: Situation) -> Int {
   bus = situation.buses.get(position) else return 0
-  route.hold_limit_seconds - bus.holds.sum(hold => hold.charged())
+  route.hold_limit_seconds - bus.holds.sum(hold => hold.charged()) - bus.guessed_charge
 }
 
 // The offer is charged to its bus's own trip, which isn't finished or in doubt, and takes in that

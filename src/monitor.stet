@@ -14,6 +14,9 @@ pub const service_break = 3600
 // A bus is out of service once it's been silent for this much longer than its run and a full hold.
 const patience = 600
 
+// A run that was joined partway isn't charged for holds from longer than this before.
+const look_back = 3600
+
 pub type Riders = Int where 0 <= it <= 1000
 
 // `aboard` counts the riders as the bus pulls in, and is none if they weren't counted.
@@ -51,6 +54,8 @@ data Place {
   former_trips: List<Name>,
   // The ids that it has had before on its present run, which began at a stop that starts a trip.
   earlier_ids: List<Name>,
+  // The time of its first record, if that was partway along its present run.
+  joined: Time?,
   doubt: Doubt?,
 }
 
@@ -203,6 +208,17 @@ pub fn Monitor.record(edit self, take arrival: Arrival) {
     }
   }
 
+  // A first record joins its run partway unless it's where a trip starts, and that lasts the run.
+  claim if moves {
+    if not is_same_day or known is none {
+      @joined(given.bus) == if @route.starts_trip(given.stop) { none } else { some(given.time) }
+    } else if not @route.is_one_run(known?.latest.stop else 0, given.stop) {
+      @joined(given.bus) is none
+    } else if (old self).running(given.bus, given.time) is not none and known?.doubt is none {
+      @joined(given.bus) == known?.joined
+    }
+  }
+
   // The day's newest record is always used if it takes its bus on to another stop.
   claim if (old self).is_newest(given) and (old self).moves_bus_on(given) { moves }
 
@@ -292,6 +308,7 @@ fn Monitor.place_after(self, known: Place?, take arrival: Arrival) -> Place {
     has_finished_trip: false,
     former_trips: [],
     earlier_ids: [],
+    joined: if @route.starts_trip(arrival.stop) { none } else { arrival.time },
     doubt: none,
   }
 
@@ -299,7 +316,13 @@ fn Monitor.place_after(self, known: Place?, take arrival: Arrival) -> Place {
   var former_trips = List<Name>()
   if not before.is_left_behind_by(arrival) { former_trips.extend(before.former_trips) }
   if not is_same_trip { former_trips.push(before.latest.trip) }
-  earlier_ids = @earlier_ids_after(before, arrival)
+  var earlier_ids = List<Name>(), joined: Time? = none
+  if @keeps_holds(before, arrival) {
+    earlier_ids.extend(before.earlier_ids)
+    if not is_same_trip { earlier_ids.push_unique(before.latest.trip) }
+    joined = before.joined
+  }
+
   doubt = @doubt_after(before, arrival)
   Place {
     latest: arrival,
@@ -307,21 +330,17 @@ fn Monitor.place_after(self, known: Place?, take arrival: Arrival) -> Place {
     has_finished_trip: is_same_trip and @route.is_far_end(arrival.stop),
     former_trips,
     earlier_ids,
+    joined,
     doubt,
   }
 }
 
 // A bus that comes back into service under a new id may have gone all the way around. An id that's
 // in doubt has no holds from this run, since none is offered.
-fn Monitor.earlier_ids_after(self, before: Place, arrival: Arrival) -> List<Name> {
-  if before.doubt is not none { return [] }
-  if not @route.is_one_run(before.latest.stop, arrival.stop) { return [] }
-  if arrival.trip == before.latest.trip { return before.earlier_ids }
-  if not @is_in_service(before, arrival.time) { return [] }
-
-  var ids = copy before.earlier_ids
-  ids.push_unique(before.latest.trip)
-  ids
+fn Monitor.keeps_holds(self, before: Place, arrival: Arrival) -> Bool {
+  before.doubt is none
+    and @route.is_one_run(before.latest.stop, arrival.stop)
+    and (arrival.trip == before.latest.trip or @is_in_service(before, arrival.time))
 }
 
 // The doubt lasts until the bus is on a later run, under an id that it didn't have on this one.
@@ -347,11 +366,25 @@ pub fn Monitor.is_in_doubt(self, bus: Str) -> Bool {
 pub fn Monitor.is_on_present_run(self, hold: Hold) -> Bool {
   place = @buses.get(hold.bus) else return false
   if place.doubt is not none { return false }
-  stop = place.latest.stop
   has_its_id = hold.trip == place.latest.trip
-    or (place.earlier_ids.has(hold.trip)
-      and @route.is_one_run(min(hold.stop, stop), max(hold.stop, stop)))
+    or (place.earlier_ids.has(hold.trip) and @route.share_a_run(hold.stop, place.latest.stop))
   has_its_id and not @has_left_behind(hold)
+}
+
+// Returns the seconds of a bus's other holds that may be on its present run, because the records
+// joined that partway, and so missed the ids that it had before.
+pub fn Monitor.guessed_charge(self, bus: Str, holds: [Hold]) -> Size {
+  place = @buses.get(bus) else return 0
+  joined = place.joined else return 0
+  unplaced = holds.filter(hold => {
+    hold.bus == bus
+      and @route.share_a_run(hold.stop, place.latest.stop)
+      and not (hold.given is some(given) and joined - given > look_back)
+      and not @is_on_present_run(hold)
+      and not @has_left_behind(hold)
+  })
+
+  Size(unplaced.sum(hold => hold.charged()))
 }
 
 // The records have shown the hold's bus past its stop.

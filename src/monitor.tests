@@ -134,6 +134,21 @@ test "a hold that's given while the records are late is for the lap that they th
   expect monitor.is_on_present_run(Hold { ..hold, given: 790 })
 }
 
+test "the guess about a run that was joined partway is for its own stops, and ends with it" {
+  holds = [Hold { bus: "A", trip: "A9", stop: 1, seconds: 60, served: 20, given: 0 }]
+  (records, charge): (List<Arrival>, Int) = each(
+    ([arrival(100, "A", 1)], 20),
+    ([arrival(100, "A", 1), arrival(110, "A", 1, lap: 2)], 20),
+    ([arrival(-4000, "A", 3), arrival(100, "A", 1, lap: 2)], 20),
+    ([arrival(0, "A", 0), arrival(100, "A", 1)], 0),
+    ([arrival(100, "A", 3)], 0),
+    ([arrival(100, "A", 1), arrival(200, "A", 2, lap: 2), arrival(500, "A", 1, lap: 3)], 0),
+    // Here the hold is known to be on the run, so it's charged in the usual way.
+    ([arrival(100, "A", 1, lap: 9), arrival(110, "A", 1)], 0),
+  )
+  expect watching(out_and_back(), records).guessed_charge("A", holds) == charge
+}
+
 test "a silent bus leaves service, and comes back with its next record" {
   var monitor = watching(ring(), [arrival(0, "A", 0)])
   expect monitor.buses_in_service(820).size == 1 and monitor.buses_in_service(821).is_empty()

@@ -14,6 +14,8 @@ spec fn Monitor.finishes_trip(self, arrival: Arrival) -> Bool {
     and @buses.get(arrival.bus)?.latest.trip == arrival.trip
 }
 
+spec fn Monitor.joined(self, bus: Str) -> Time? { try @buses.get(bus)?.joined }
+
 spec fn Monitor.has_record_for(self, hold: Hold) -> Bool {
   @tracks.get(hold.bus) is some(track) and track.has_record_for(hold)
 }

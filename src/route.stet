@@ -68,6 +68,8 @@ pub fn Route.is_one_run(self, from: Size, to: Size) -> Bool {
   from <= to < @stops.size and not @stops[from + 1..to + 1].any(stop => stop.starts_trip)
 }
 
+pub fn Route.share_a_run(self, a: Size, b: Size) -> Bool { @is_one_run(min(a, b), max(a, b)) }
+
 // Returns the seconds that a bus spends at a stop while this many riders board.
 pub fn Route.dwell(self, boarders: F64) -> F64 { F64(@door_seconds) + @boarding_seconds * boarders }
 

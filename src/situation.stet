@@ -26,6 +26,9 @@ pub data Bus {
   aboard: F64,
   // The holds that it's been given on this run, under any id that the trip has had.
   holds: List<Hold>,
+  // The seconds of its other holds that may have been on this run. They only count toward the
+  // limit.
+  guessed_charge: Size,
 } where holds.all(hold => Seconds.of(hold.charged()) is not none)
 
 // When a stop was last served. `bus` is a position in `Situation.buses`, if that bus still runs.
@@ -66,6 +69,7 @@ pub spec fn Situation.is_true_to(self, monitor: Monitor, ledger: Ledger, now: Ti
       and bus.follows_from(last, monitor, now)
       and bus.holds
         == ledger.holds.filter(hold => hold.bus == bus.name and monitor.is_on_present_run(hold))
+      and bus.guessed_charge == monitor.guessed_charge(bus.name, ledger.holds)
   })
     and (every name: Text {
       if monitor.running(name, now) is not none {
@@ -123,6 +127,7 @@ fn estimate(monitor: Monitor, ledger: Ledger, last: Arrival, began: Time, now: T
   claim result.follows_from(last, monitor, now)
   claim result.holds
     == ledger.holds.filter(hold => hold.bus == result.name and monitor.is_on_present_run(hold))
+  claim result.guessed_charge == monitor.guessed_charge(result.name, ledger.holds)
 
   stop = monitor.route.stops[last.stop]
   gap = monitor.visits[last.stop].latest_gap(last.bus)
@@ -139,6 +144,7 @@ fn estimate(monitor: Monitor, ledger: Ledger, last: Arrival, began: Time, now: T
     ready: F64(last.time - now) + monitor.route.dwell(boarders),
     aboard: stop.staying(F64(fewest_brought)) + boarders,
     holds: ledger.holds.filter(hold => hold.bus == last.bus and monitor.is_on_present_run(hold)),
+    guessed_charge: monitor.guessed_charge(last.bus, ledger.holds),
   }
 }
 
@@ -204,7 +210,10 @@ pub fn Bus.held_at(self, stop: Size) -> F64 {
 // Returns how many more seconds it may be held for. The limit covers both its trip's id, which
 // another bus may have had, and its run, which may have had other ids.
 pub fn Bus.allowance(self, ledger: Ledger) -> Int {
-  left_on_run = ledger.route.hold_limit_seconds - @holds.sum(hold => hold.charged())
+  claim result >= 0
+
+  charged = @holds.sum(hold => hold.charged()) + @guessed_charge
+  left_on_run = ledger.route.hold_limit_seconds - charged
   min(ledger.allowance(@trip), max(left_on_run, 0))
 }
 
