@@ -980,3 +980,49 @@ test "it isn't charged a hold from over an hour before its first record, or anot
   holds = each("2027-01-08T06:54:59Z,C,C9,X,120\n", "2027-01-08T07:52:00Z,E,C9,X,120\n")
   expect after_rotation(holds).offers().has("C,C1,Y,120")
 }
+
+// Gives each of these buses another name, and leaves its trips' ids.
+fn renamed(records: [Text], names: [(Str, Str)]) -> List<Text> {
+  records.map(record => {
+    var changed = copy record
+    for (bus, name) in names { changed = changed.replace("Z,{bus},", "Z,{name},") }
+    changed
+  })
+}
+
+// Returns the rows of the table, with one space between their words.
+fn Screen.rows(edit self) -> List<Text> {
+  text = @text()
+  count = @app.desk.outlook.situation.buses.size
+  text.lines()[diagram.height + 2..][..count].map(row => row.words().list().join(" "))
+}
+
+test "long bus names are shortened, and the log has them whole" {
+  names: [(Str, Str)] = [
+    ("B", "MTA NYCT_7581"),
+    ("C", "MTA NYCT_7582"),
+    ("D", "123e4567-e89b-12d3-a456-426614174000"),
+  ]
+  var screen = follow(renamed(c_closes_up(), names), square(), at: -30)
+  rows = screen.rows()
+  expect rows[1].starts_with("…NYCT_7581 Z ") and rows[1].contains(" A 9:30 ")
+  expect rows[1].ends_with(" long gap")
+  expect rows[2].starts_with("…NYCT_7582 Y ") and rows[2].contains(" …NYCT_7581 5:00 ")
+  expect rows[2].ends_with(" HOLD 2:00 at Y?")
+  for row in rows { expect row.char_list().count(c => c is '▁'..='▇') == 15 }
+
+  screen.press("n\r")
+  expect logged_holds() == ["MTA NYCT_7582,C1,Y,120,,"]
+}
+
+test "a long stop name leaves room for the length of a hold" {
+  var line = square()
+  line.stops[2].name = "Avenue of the Americas and West Forty-Second Street, Bryant Park (north)"
+  var screen = follow(c_closes_up(), line, at: -30)
+  screen.press("n")
+  expect screen.text().contains("… for 2:00. It's due in 0:30.")
+  expect screen.row_of("C").ends_with("HOLD 2:00 at Avenue of…?")
+  screen.press("\r")
+  expect screen.text()
+    .contains("Tell C to hold at Avenue of the Americas and West Forty-Second Street… for 2:00.")
+}
