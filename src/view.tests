@@ -3,6 +3,7 @@
 import clock as clocks
 import io
 import system { FakeDisk }
+import unicode
 import ./live { Live }
 import ./route { Route }
 import ./samples { out_and_back, square }
@@ -1025,4 +1026,77 @@ test "a long stop name leaves room for the length of a hold" {
   screen.press("\r")
   expect screen.text()
     .contains("Tell C to hold at Avenue of the Americas and West Forty-Second Street… for 2:00.")
+}
+
+// What a drawn name is made of. None of these is anywhere else on the screen.
+table Letter | text: Str {
+  narrow     | "λ"
+  wide       | "路"
+  accented   | "ε\u{301}"
+  joined     | "👨‍👩‍👧"
+  tab        | "\t"
+}
+
+type Repeats = Size where it <= 90
+type Spelling = [(Letter, Repeats); 2]
+
+// The first letter keeps the buses in the same order of name.
+fn spelled(first: Str, spelling: Spelling) -> Text {
+  first + spelling[..].map(((letter, times)) => letter.text.repeat(times)).join("")
+}
+
+// Returns a line without its names and spaces, so that what's left doesn't depend on them.
+fn without_names(line: Str) -> Text {
+  kept = line.char_list().filter(c => c is '!'..='~' | '×' | '▁'..='▇')
+  kept.map(c => "{c}").join("")
+}
+
+// Takes C through an offer, a hold, a mark and a cancellation, and selects each bus at each stage.
+// Returns the lines that were shown, apart from the diagram. Each name has its own spelling.
+fn lines_shown(spellings: [Spelling; 7], size: (Int, Int)) -> List<Text> {
+  buses = List.filled_by(4, i => spelled(["α", "β", "γ", "δ"][i], spellings[i]))
+  var line = Route { ..square(), name: spelled("ρ", spellings[4]) }
+  for edit stop in line.stops { stop.name = spelled("σ", spellings[5]) }
+  trip = spelled("τ", spellings[6])
+  records = b_goes_silent(at_x: "07:52:30") + calls("B1 Y 07:59:40, {c_at_y}")
+  named = renamed(records, List.filled_by(4, i => (["A", "B", "C", "D"][i], buses[i][..])))
+  _ = follow(named.map(record => record.replace("1,", "1{trip},")), line, at: -30)
+
+  var screen = Screen.of(open_live(line, at: -30).app.desk, size), lines = List<Text>()
+  for (at, keys) in [
+    (-30, ""),
+    (-30, "\r"),
+    (-24, ""),
+    (30, ""),
+    (40, "c"),
+    (40, "c\r"),
+    (400, ""),
+  ] {
+    screen.poll(at)
+    screen.app.selected_name = buses[2]
+    screen.press(keys)
+    for bus in buses {
+      text = screen.detail_of(bus)
+      shown = text.lines()
+      lines.push(without_names(shown[0]))
+      lines.append(shown[1 + diagram.height..].map(one => without_names(one)))
+
+      // The selected bus's row is always in sight.
+      ending = unicode.graphemes(bus).list().last_items(4).join("").replace("\t", " ")
+      expect shown[2 + diagram.height..].any(
+        row => "{row.first_bytes(bus.size + 9)} ".contains(ending)
+      )
+    }
+  }
+
+  lines
+}
+
+test "however long the names are, all else on the screen is the same" (
+  spellings: [Spelling; 7],
+  spare_columns: u8,
+  is_table_scrolled: Bool,
+) {
+  size = (80 + Int(spare_columns) % 64, if is_table_scrolled { 19 } else { 24 })
+  expect lines_shown(spellings, size) == lines_shown([[(:narrow, 0); 2]; 7], size)
 }
