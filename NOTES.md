@@ -19,6 +19,7 @@ Should a bus with no count ever be offered a hold? The ticket that let the count
 13. The gaps and the score are the same whether or not the counts are there.
 14. One bus's missing count changes nothing that's shown or offered for another.
 15. A finished hold never comes back, and no key changes it. README.md says when a hold is finished, and where the log's times can't tell.
+16. No name, however long, hides a gap or the length of a hold. In 80 columns or more, none pushes a chart, status, time or figure off the screen either, and a shortened bus name keeps its last four characters.
 
 ## Other rules
 **Offers**
@@ -50,6 +51,10 @@ Should a bus with no count ever be offered a hold? The ticket that let the count
 - A hold stands if its bus's count drops out. It's then weighed as if the bus had pulled in empty at its latest record, which is the least that it can cost. That loss decides the mark and its rank, and the screen gives the cost as "at least", with no number aboard.
 - Nothing is marked until every stop has had a bus, and an overdue bus's own hold isn't marked.
 - A mark is only advice, and goes when its reason does. The key n visits the marks by greatest loss and then by bus name, and then the offers.
+
+**Names**
+- In a line, the longest name is shortened first, and no name to under five columns. A trip's id is shortened as a bus's name is. A tab in a bus's name is shown as one space.
+- In the table, the buses' names give way to the widest status before a stop's name in that status does. If their last four characters are wide ones, the next stop's column gives way too.
 
 **Gaps and the score**
 - Gaps run from one arrival to the next. Against the average projected gap, under 25% is bunched, under 60% is close, and over 150% is long.

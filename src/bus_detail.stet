@@ -6,6 +6,7 @@ import ./advice { Mark, Offer }
 import ./desk { Desk }
 import ./display { gap_chart, holding, marked, minutes, muted, rounded }
 import ./forecast
+import ./names { Phrase, Piece }
 
 pub fn show(desk: Desk, selected: Size?) {
   ui.column(height: :fixed(3), () => {
@@ -14,13 +15,16 @@ pub fn show(desk: Desk, selected: Size?) {
     if desk.outlook.mark_for(bus) is some(mark) {
       show_mark(desk, mark)
     } else {
-      ui.label(why_no_offer(desk, bus))
-      ui.label(prospect(desk, bus))
+      display.line(why_no_offer(desk, bus))
+      display.line(prospect(desk, bus))
     }
 
     trip = desk.outlook.situation.buses[bus].trip
     allowance = desk.outlook.situation.buses[bus].allowance(desk.ledger)
-    ui.label("Trip {trip} has {minutes(allowance)} of holding left.", style: muted)
+    display.line(
+      [:words("Trip "), :id(trip), :words(" has {minutes(allowance)} of holding left.")],
+      muted,
+    )
   })
 }
 
@@ -33,11 +37,15 @@ fn show_offer(desk: Desk, offer: Offer) {
     "It's there now"
   }
 
-  ui.label(
-    "Hold {hold.bus} at {route.stops[hold.stop].name} for {minutes(hold.seconds)}. {timing}.",
-    style: Style { ..holding, bold: true },
-  )
+  headline: Phrase = [
+    :words("Hold "),
+    :id(hold.bus),
+    :words(" at "),
+    :stop(route.stops[hold.stop].name),
+    :words(" for {minutes(hold.seconds)}. {timing}."),
+  ]
 
+  display.line(headline, Style { ..holding, bold: true })
   ui.label(figures(offer.saved, offer.aboard, offer.delay()))
 
   held = forecast.project(route, desk.outlook.situation.with_hold(offer.bus, hold))
@@ -50,11 +58,14 @@ fn show_offer(desk: Desk, offer: Offer) {
 
 fn show_mark(desk: Desk, mark: Mark) {
   hold = mark.hold
-  place = desk.route().stops[hold.stop].name
-  ui.label(
-    "{hold.bus}'s hold of {minutes(hold.seconds)} at {place} no longer helps.",
-    style: marked,
-  )
+  headline: Phrase = [
+    :id(hold.bus),
+    :words("'s hold of {minutes(hold.seconds)} at "),
+    :stop(desk.route().stops[hold.stop].name),
+    :words(" no longer helps."),
+  ]
+
+  display.line(headline, marked)
   has_count = desk.outlook.situation.buses[mark.bus].has_count
   ui.label(figures(mark.saved, if has_count { mark.aboard } else { none }, mark.delay()))
 }
@@ -72,61 +83,75 @@ fn rider_minutes(seconds: Int) -> Text {
 
 expect [-3, -2].map(seconds => rider_minutes(seconds)) == ["-0.1", "0.0"]
 
-fn why_no_offer(desk: Desk, position: Size) -> Text {
+fn why_no_offer(desk: Desk, position: Size) -> Phrase {
   stops = desk.route().stops
   bus = desk.outlook.situation.buses[position]
+  name = Piece.id(bus.name)
   if bus.has_finished_trip {
-    return "{bus.name} is waiting for its next trip to be reported."
+    return [name, :words(" is waiting for its next trip to be reported.")]
   }
 
   if bus.is_in_doubt {
-    return "{bus.name}'s trip is in doubt, so no hold is offered."
+    return [name, :words("'s trip is in doubt, so no hold is offered.")]
   }
 
   if bus.open_hold() is some(hold) {
-    place = stops[hold.stop].name
+    place = Piece.stop(stops[hold.stop].name)
     if hold.served is some(served) {
-      return "{bus.name}'s hold at {place} was cancelled after {minutes(served)}."
+      return [name, :words("'s hold at "), place, :words(" was cancelled after {minutes(served)}.")]
     }
 
-    return "{bus.name} has been given a hold of {minutes(hold.seconds)} at {place}."
+    length = minutes(hold.seconds)
+    return [name, :words(" has been given a hold of {length} at "), place, :words(".")]
   }
 
   if bus.is_overdue(desk.route()) {
-    return "{bus.name} has sent nothing since {stops[bus.stop].name}, so no hold is offered."
+    place = Piece.stop(stops[bus.stop].name)
+    return [name, :words(" has sent nothing since "), place, :words(", so no hold is offered.")]
   }
 
   if desk.outlook.situation.unseen_stop is some(stop) {
-    return "No holds are offered until a bus has been seen at {stops[stop].name}."
+    place = Piece.stop(stops[stop].name)
+    return [:words("No holds are offered until a bus has been seen at "), place, :words(".")]
   }
 
-  if bus.allowance(desk.ledger) == 0 { return "{bus.name} can't be held again on this trip." }
+  if bus.allowance(desk.ledger) == 0 { return [name, :words(" can't be held again on this trip.")] }
   if not bus.has_count {
-    return "{bus.name} has no passenger count, so no hold is offered."
+    return [name, :words(" has no passenger count, so no hold is offered.")]
   }
 
   if advice.chances(desk.route(), desk.outlook.situation, desk.outlook.forecast, position)
       .is_empty() {
-    return "{bus.name} isn't near an approved stop on this trip."
+    return [name, :words(" isn't near an approved stop on this trip.")]
   }
 
   if desk.outlook.situation.overdue_bus(desk.route()) is some(overdue)
       and advice.is_worthwhile_if_all_come(desk.ledger, desk.outlook.situation, position) {
-    return "{bus.name} isn't offered a hold, because {overdue.name} is overdue and may not be coming."
+    return [
+      name,
+      :words(" isn't offered a hold, because "),
+      :id(overdue.name),
+      :words(" is overdue and may not be coming."),
+    ]
   }
 
-  "Holding {bus.name} now wouldn't save more waiting than it costs those aboard."
+  [:words("Holding "), name, :words(" now wouldn't save more waiting than it costs those aboard.")]
 }
 
-fn prospect(desk: Desk, bus: Size) -> Text {
-  call =
-    desk.outlook.first_bunching(bus) else return "It's projected to keep clear of the bus in front."
-  leader = if call.leader is some(ahead) {
-    desk.outlook.situation.buses[ahead].name
+fn prospect(desk: Desk, bus: Size) -> Phrase {
+  call = desk.outlook.first_bunching(bus)
+    else return [:words("It's projected to keep clear of the bus in front.")]
+  leader: Piece = if call.leader is some(ahead) {
+    :id(desk.outlook.situation.buses[ahead].name)
   } else {
-    "another"
+    :words("another")
   }
 
-  place = desk.route().stops[call.stop].name
-  "It's projected to be {minutes(rounded(call.gap))} behind {leader} at {place}, in {minutes(rounded(call.arrives))}."
+  [
+    :words("It's projected to be {minutes(rounded(call.gap))} behind "),
+    leader,
+    :words(" at "),
+    :stop(desk.route().stops[call.stop].name),
+    :words(", in {minutes(rounded(call.arrives))}."),
+  ]
 }

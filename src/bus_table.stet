@@ -3,16 +3,35 @@ import extra/term_ui as ui
 import extra/tui { Run, Style }
 import ./desk { Desk }
 import ./display { gap_chart, gap_style, holding, marked, minutes, rounded, spacing_style, strong }
+import ./names { Phrase, Piece }
 import ./outlook { Spacing }
 
-table Column | title: Str        | width: ui.Length            | align: ui.Align {
-  bus        | "Bus"             | :fixed(6)                   | :left
-  place      | "Next stop"       | :fixed(12)                  | :left
-  aboard     | "Aboard"          | :fixed(6)                   | :right
-  leader     | "Behind"          | :fixed(6)                   | :right
-  gap        | "Gap"             | :fixed(5)                   | :right
-  chart      | "Next 30 minutes" | :fixed(display.chart_width) | :left
-  status     | ""                | :fill                       | :left
+// These are the widths while no name is long. The status has the rest, which is 23 of 80 columns.
+table Column | title: Str        | width: Size         | align: ui.Align {
+  bus        | "Bus"             | 6                   | :left
+  place      | "Next stop"       | 12                  | :left
+  aboard     | "Aboard"          | 6                   | :right
+  leader     | "Behind"          | 6                   | :right
+  gap        | "Gap"             | 5                   | :right
+  chart      | "Next 30 minutes" | display.chart_width | :left
+  status     | ""                | 23                  | :left
+}
+
+data Widths { name: Size, place: Size, status: Size }
+
+fn Widths.of(self, column: Column) -> ui.Length {
+  match column {
+    :bus | :leader => :fixed(@name)
+    :place => :fixed(@place)
+    :status => :fill
+    else => :fixed(column.width)
+  }
+}
+
+data Status { phrase: Phrase, style: Style }
+
+fn Status.new(text: Str, style: Style = Style {}) -> Status {
+  Status { phrase: [:words(text)], style }
 }
 
 table spacing_word(spacing: Spacing) -> Str {
@@ -25,73 +44,99 @@ table spacing_word(spacing: Spacing) -> Str {
 // Takes and returns the selected bus, as a position in the situation. If none is, the first row is.
 pub fn show(desk: Desk, selected: Size?) -> Size? {
   order = desk.outlook.situation.running_order(desk.route())
+  var chosen_row = order.find_where(bus => selected == bus) else 0
+  ui.with_size((width, _) => {
+    widths = widths_in(width, desk)
+    columns = Column.all.map(column => {
+      ui.TableColumn { title: column.title, width: widths.of(column), align: column.align }
+    })
 
-  // Names often differ only at their ends, so they're never cut short.
-  name_width = desk.outlook.situation.buses.map(bus => tui.display_width(bus.name)).max() else 0
-  columns = Column.all.map(column => ui.TableColumn {
-    title: column.title,
-    width: if column is :bus | :leader and name_width > 6 {
-      :fixed(name_width)
-    } else {
-      column.width
-    },
-    align: column.align,
-  })
-
-  selected_row = order.find_where(bus => selected == bus) else 0
-  chosen_row = ui.table_list("buses", columns, order.size, selected_row, (row, position) => {
-    column = Column.all[position]
-    ui.styled_text(cell(desk, order[row], column), wraps: false, align: column.align)
+    chosen_row = ui.table_list("buses", columns, order.size, chosen_row, (row, position) => {
+      column = Column.all[position]
+      ui.styled_text(cell(desk, order[row], column, widths), wraps: false, align: column.align)
+    })
   })
 
   order.get(chosen_row)
 }
 
-fn cell(desk: Desk, position: Size, column: Column) -> List<Run> {
+// The two columns of buses' names grow into the room that the statuses don't need. If even their
+// last four characters take more than that, the next stop gives way.
+fn widths_in(columns: Int, desk: Desk) -> Widths {
+  buses = desk.outlook.situation.buses
+  ids = buses.map(bus => Piece.id(bus.name))
+    + buses.filter_map(bus => Piece.id(try bus.gap?.leader))
+  least = max(ids.map(id => id.narrowest()).max() else 0, Column.bus.width)
+  most = ids.map(id => id.width()).max() else 0
+
+  phrases = List.filled_by(buses.size, position => status(desk, position).phrase)
+  needed = phrases.map(phrase => phrase.sum(piece => piece.narrowest())).max() else 0
+  wanted = phrases.map(phrase => phrase.sum(piece => piece.width())).max() else 0
+
+  // There's a space after each column, and the last one is for the scrollbar.
+  room = columns - Column.all.size - (Column.aboard.width + Column.gap.width + Column.chart.width)
+  for_names = room - Column.place.width - min(wanted, Column.status.width)
+  name = max(min(most, for_names / 2), least)
+  shortfall = 2 * name + Column.place.width + needed - room
+  place = Column.place.width - shortfall.clamp(0, 2 * (least - Column.bus.width))
+  Widths { name, place, status: max(room - 2 * name - place, 0) }
+}
+
+fn cell(desk: Desk, position: Size, column: Column, widths: Widths) -> List<Run> {
   bus = desk.outlook.situation.buses[position]
   match column {
-    :bus => [Run { text: bus.name, style: strong }]
+    :bus => [Run { text: Piece.id(bus.name).shortened(widths.name), style: strong }]
     :place => [Run { text: desk.route().stops[desk.route().stop_after(bus.stop)].name }]
     :aboard => [Run { text: if bus.has_count { "{rounded(bus.aboard)}" } else { "?" } }]
-    :leader => if bus.gap is some(gap) { [Run { text: gap.leader }] } else { [] }
+    :leader => {
+      gap = bus.gap else return []
+      [Run { text: Piece.id(gap.leader).shortened(widths.name) }]
+    }
     :gap => {
       gap = bus.gap else return []
       [Run { text: minutes(gap.seconds), style: gap_style(desk.outlook, position) }]
     }
     :chart => gap_chart(desk.outlook, desk.outlook.forecast, position)
-    :status => [status(desk, position)]
+    :status => {
+      Status { phrase, style } = status(desk, position)
+      [Run { text: names.fitted(phrase, widths.status), style }]
+    }
   }
 }
 
 // Returns the one thing that the controller most needs to know about a bus.
-fn status(desk: Desk, position: Size) -> Run {
+fn status(desk: Desk, position: Size) -> Status {
   bus = desk.outlook.situation.buses[position]
-  if bus.is_overdue(desk.route()) { return Run { text: "overdue", style: strong } }
+  if bus.is_overdue(desk.route()) { return Status("overdue", strong) }
 
   stops = desk.route().stops
   if desk.outlook.mark_for(position)?.hold is some(hold) {
-    return Run { text: "CANCEL at {stops[hold.stop].name}?", style: marked }
+    place = Piece.stop(stops[hold.stop].name)
+    return Status { phrase: [:words("CANCEL at "), place, :words("?")], style: marked }
   }
 
   if bus.open_hold() is some(hold) {
-    if hold.is_cancelled() { return Run { text: "hold cancelled", style: holding } }
+    if hold.is_cancelled() { return Status("hold cancelled", holding) }
     if hold.stop == bus.stop {
-      return Run { text: "held, leaves in {minutes(rounded(bus.leaves()))}", style: holding }
+      return Status("held, leaves in {minutes(rounded(bus.leaves()))}", holding)
     }
 
-    return Run { text: "will hold at {stops[hold.stop].name}", style: holding }
+    return Status {
+      phrase: [:words("will hold at "), :stop(stops[hold.stop].name)],
+      style: holding,
+    }
   }
 
   if desk.outlook.offer_for(position)?.hold is some(hold) {
-    text = "HOLD {minutes(hold.seconds)} at {stops[hold.stop].name}?"
-    return Run { text, style: Style { ..holding, bold: true } }
+    place = Piece.stop(stops[hold.stop].name)
+    phrase: Phrase = [:words("HOLD {minutes(hold.seconds)} at "), place, :words("?")]
+    return Status { phrase, style: Style { ..holding, bold: true } }
   }
 
-  spacing = desk.outlook.present_spacing(position) else return Run { text: "" }
+  spacing = desk.outlook.present_spacing(position) else return Status("")
   if spacing is :close | :even and desk.outlook.first_bunching(position) is some(call) {
-    text = "bunches in {rounded(call.arrives) / 60 + 1} min"
-    return Run { text, style: spacing_style(:close) }
+    return Status("bunches in {rounded(call.arrives) / 60 + 1} min", spacing_style(:close))
   }
 
-  Run { text: spacing_word(spacing), style: spacing_style(spacing) }
+  Status(spacing_word(spacing), spacing_style(spacing))
 }

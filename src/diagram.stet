@@ -1,6 +1,7 @@
 // Draws the route as a loop. Buses run right along the top, and back left along the bottom.
 import extra/tui { Frame, Style }
 import ./display { holding, muted }
+import ./names { Piece }
 import ./route { Route }
 
 pub const height = 6
@@ -100,12 +101,15 @@ fn draw_buses(edit frame: Frame, markers: [Marker], layout: Layout, side: Side) 
     .map(marker => (layout.place(marker.progress).1, marker))
     .sorted_by(((column, _)) => column)
 
-  spans = placed.map(((column, marker)) => (column, Int(tui.display_width(marker.name))))
+  // There's a space between each two names.
+  labels =
+    names.fit(placed.map(((_, marker)) => Piece.id(marker.name)), frame.columns + 1 - placed.size)
+  spans = List.filled_by(placed.size, i => (placed[i].0, Int(tui.display_width(labels[i]))))
   starts = spread_out(spans, frame.columns)
   for position, (column, marker) in placed {
     frame.put(column, side.line_row, side.arrow, Style { ..marker.style, bold: true })
     name_style = Style { ..marker.style, reverse: marker.is_selected }
-    frame.put(starts[position], side.bus_row, marker.name, name_style)
+    frame.put(starts[position], side.bus_row, labels[position], name_style)
   }
 }
 

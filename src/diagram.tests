@@ -30,3 +30,8 @@ test "a bus is on the screen wherever it is" (hundredths: u16, columns: u8) {
   text = drawn(20 + Int(columns), [("101", F64(hundredths % 1600) / 100.0)]).join("")
   expect text.count("101") == 1 and text.count("►") + text.count("◄") == 1
 }
+
+test "a long name is shortened, and pushes no other off the diagram" {
+  long = "{"9".repeat(60)}-101"
+  expect drawn(40, [("102", 3.0), (long, 2.0)])[0] == "…{"9".repeat(31)}-101 102"
+}

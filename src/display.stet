@@ -1,6 +1,8 @@
-// How times and gaps look, wherever they are on the screen.
+// How times, gaps and names look, wherever they are on the screen.
+import extra/term_ui as ui
 import extra/tui { Run, Style }
 import ./forecast { Forecast, horizon }
+import ./names { Phrase }
 import ./outlook { Outlook, Spacing }
 import ./visits { Time }
 
@@ -22,6 +24,13 @@ pub table spacing_style(spacing: Spacing) -> Style {
   :close   => Style { color: :yellow }
   :even    => Style { color: :green }
   :wide    => Style { color: :magenta }
+}
+
+// Shows one line, with its names shortened to fit.
+pub fn line(phrase: Phrase, style: Style = Style {}) {
+  ui.with_size(height: :fixed(1), children: (columns, _) => {
+    ui.label(names.fitted(phrase, columns), style: style)
+  })
 }
 
 // Returns the color of the gap in front of a bus.

@@ -6,6 +6,8 @@ import ./bus_table
 import ./desk { Desk }
 import ./diagram { Marker }
 import ./display { clock, gap_style, holding, marked, minutes, muted, strong }
+import ./holds { Hold }
+import ./names { Phrase }
 import ./outlook
 import ./score { Score }
 
@@ -28,7 +30,7 @@ pub type App {
   // A name and not a row, since the rows move as the buses do.
   selected_name: Text = "",
   // What the last key did.
-  notice: Text = "",
+  notice: Phrase = [],
 }
 
 pub fn App.new(take desk: Desk) -> App { App { desk } }
@@ -75,32 +77,36 @@ fn hold_keys(edit app: App) {
 fn App.give_hold(edit self) {
   bus = @selected() else return
   hold = @desk.give(bus) catch e {
-    @notice = "No hold given to {@selected_name}: {e.reason}."
+    @notice = [:words("No hold given to "), :id(@selected_name), :words(": {e.reason}.")]
     return
   }
 
+  @tell(hold, "to hold at", " for {minutes(hold.seconds)}.")
+}
+
+// Says what to tell the hold's driver, with the stop's name between `order` and `ending`.
+fn App.tell(edit self, hold: Hold, order: Str, ending: Str) {
   place = @desk.route().stops[hold.stop].name
-  @notice = "Tell {hold.bus} to hold at {place} for {minutes(hold.seconds)}."
+  @notice = [:words("Tell "), :id(hold.bus), :words(" {order} "), :stop(place), :words(ending)]
 }
 
 fn App.cancel_hold(edit self) {
   // The last poll may be out of date, and time that has been served since mustn't be given back.
   if @desk.source is :live(_) { @desk.catch_up_on_records(Clock.now().seconds()) }
   bus = @selected() else {
-    @notice = "No hold cancelled: no bus is selected."
+    @notice = [:words("No hold cancelled: no bus is selected.")]
     return
   }
 
   hold = @desk.cancel(bus) catch e {
-    @notice = "No hold cancelled for {@selected_name}: {e.reason}."
+    @notice = [:words("No hold cancelled for "), :id(@selected_name), :words(": {e.reason}.")]
     return
   }
 
-  place = @desk.route().stops[hold.stop].name
-  @notice = if hold.served == 0 {
-    "Tell {hold.bus} not to hold at {place}."
+  if hold.served == 0 {
+    @tell(hold, "not to hold at", ".")
   } else {
-    "Tell {hold.bus} to leave {place} now."
+    @tell(hold, "to leave", " now.")
   }
 }
 
@@ -108,7 +114,7 @@ fn App.cancel_hold(edit self) {
 fn App.select_next_advice(edit self) {
   buses = @desk.outlook.marks.map(mark => mark.bus) + @desk.outlook.offers.map(offer => offer.bus)
   if buses.is_empty() {
-    @notice = "No holds are offered just now."
+    @notice = [:words("No holds are offered just now.")]
     return
   }
 
@@ -118,10 +124,10 @@ fn App.select_next_advice(edit self) {
 
 fn notice_line(edit app: App) {
   if app.notice.is_empty() { return ui.text(totals(app.desk), style: muted) }
-  ui.label(app.notice, style: strong)
+  display.line(app.notice, strong)
 
   // The timer is named after the notice, so a new notice gets its full time.
-  if ui.after(app.notice, notice_time) { app.notice.clear() }
+  if ui.after("{app.notice}", notice_time) { app.notice.clear() }
 }
 
 fn totals(desk: Desk) -> Text {

@@ -171,7 +171,7 @@ test "each figure of the score is shown in its own place" {
   )
 }
 
-test "long names are shown whole" {
+test "long names are shown whole if there's room" {
   var screen =
     replay(["2027-01-08T08:00:00Z,FLEET-0001,1,S0,5", "2027-01-08T08:00:00Z,FLEET-0002,2,S0,5"])
   expect screen.row_of("FLEET-0002").starts_with("FLEET-0002 Stop 1 5 FLEET-0001 0:00")
@@ -1022,7 +1022,7 @@ test "a long stop name leaves room for the length of a hold" {
   var screen = follow(c_closes_up(), line, at: -30)
   screen.press("n")
   expect screen.text().contains("… for 2:00. It's due in 0:30.")
-  expect screen.row_of("C").ends_with("HOLD 2:00 at Avenue of…?")
+  expect screen.row_of("C").ends_with("HOLD 2:00 at Avenue o…?")
   screen.press("\r")
   expect screen.text()
     .contains("Tell C to hold at Avenue of the Americas and West Forty-Second Street… for 2:00.")
@@ -1059,8 +1059,13 @@ fn lines_shown(spellings: [Spelling; 7], size: (Int, Int)) -> List<Text> {
   for edit stop in line.stops { stop.name = spelled("σ", spellings[5]) }
   trip = spelled("τ", spellings[6])
   records = b_goes_silent(at_x: "07:52:30") + calls("B1 Y 07:59:40, {c_at_y}")
-  named = renamed(records, List.filled_by(4, i => (["A", "B", "C", "D"][i], buses[i][..])))
-  _ = follow(named.map(record => record.replace("1,", "1{trip},")), line, at: -30)
+  named = records.map(record => {
+    [time, bus, _, stop, aboard] = record.split(',').list() else panic("a record has five cells")
+    name = buses[bus[0] - 'A']
+    "{time},{name},{name.first_bytes(2)}{trip},{stop},{aboard}"
+  })
+
+  _ = follow(named, line, at: -30)
 
   var screen = Screen.of(open_live(line, at: -30).app.desk, size), lines = List<Text>()
   for (at, keys) in [
