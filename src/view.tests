@@ -1105,3 +1105,30 @@ test "however long the names are, all else on the screen is the same" (
   size = (80 + Int(spare_columns) % 64, if is_table_scrolled { 19 } else { 24 })
   expect lines_shown(spellings, size) == lines_shown([[(:narrow, 0); 2]; 7], size)
 }
+
+// The loop is just W and X, and takes 9:20. A's record at X is missing, and it's next at W.
+fn after_a_lap(at_w: Str, holds: Str = "") -> Screen {
+  line = Route { ..square(), stops: copy square(approved: ["X"]).stops[..2] }
+  a_calls = "A1 W 07:40:00, A1 X 07:45:00, A2 W 07:50:00, A3 W {at_w}"
+  b_calls = "B1 W 07:45:00, B1 X 07:50:00, B2 W 07:55:00, B2 X 08:00:00"
+  follow(calls("{a_calls}, {b_calls}"), line, holds)
+}
+
+test "a bus that's next heard from at the same stop, a lap later, has come again" {
+  var screen = after_a_lap("08:00:00", holds: "2027-01-08T07:52:00Z,A,A2,X,30\n")
+  expect screen.row_of("A").starts_with("A X 7 B 5:00") and screen.row_of("A").ends_with("▄")
+  expect screen.row_of("B").starts_with("B W 7 A 5:00")
+  text = screen.detail_of("A")
+  expect text.contains("All day    average wait 2:30")
+  expect text.contains("Trip A3 has 2:00 of holding left.")
+
+  screen.report(calls("A2 X 07:54:30")[0], at: 0)
+  expect screen.row_of("B").contains(" A 5:30 ") and not screen.text().contains("Skipped")
+}
+
+test "a lap takes at least the loop's usual running time" {
+  var screen = after_a_lap("07:59:20")
+  expect screen.row_of("B").contains(" A 5:20 ") and screen.row_of("A").contains(" B 4:20 ")
+  screen = after_a_lap("07:59:19")
+  expect screen.row_of("B").contains(" B 10:00 ")
+}
