@@ -299,6 +299,48 @@ test "a reported time beats a guess, and each call counts once, in whatever orde
   }
 }
 
+type Few = Size where it <= 3
+
+test "a bus that keeps time has every call and no other, if it's heard from once a lap" (
+  extra_stops: Few,
+  has_far_end: Bool,
+  short_of_a_lap: [Few; 8],
+  turns: [Bool; 3],
+) {
+  // The loop has two to five stops, 100 s apart, so a lap's silence doesn't end a bus's service.
+  var line = Route { ..ring(), stops: copy ring().stops[..2 + extra_stops] }
+  size = line.stops.size
+  line.stops[1].starts_trip = has_far_end
+  var monitor = watching(line, [arrival(0, "A", 0, lap: 0)]), step = 0
+  for i, short in short_of_a_lap {
+    before = step
+    step += size - short % size
+    (time, stop) = (100 * step, step % size)
+    run = 2 * (step / size) + (if has_far_end and stop > 0 { 1 } else { 0 })
+    hold = Hold {
+      bus: "A",
+      trip: monitor.buses["A"].latest.trip,
+      stop: before % size,
+      seconds: 30,
+      given: 100 * before,
+    }
+
+    monitor.record(arrival(time, "A", stop, lap: run))
+    if step - before == size { expect not monitor.is_on_present_run(hold) }
+
+    // Taking another id as it pulls in doesn't make another lap.
+    if turns[i % turns.size] and line.starts_trip(stop) and line.starts_trip((stop + 1) % size) {
+      monitor.record(arrival(time, "A", stop, lap: 100 + run))
+    }
+
+    expect monitor.buses_in_service(time).map(last => (last.time, last.stop)) == [(time, stop)]
+    for at, visits in monitor.visits {
+      calls = List.filled_by(step + 1, call => call).filter(call => call % size == at)
+      expect visits.all.map(visit => visit.time) == calls.map(call => 100 * call)
+    }
+  }
+}
+
 // A has been filled in at S2, S3 and S4, at 200, 300 and 400.
 fn after_silence() -> Monitor {
   watching(ring(), [arrival(100, "A", 1), arrival(500, "A", 5, lap: 2)])
