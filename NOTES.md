@@ -69,6 +69,7 @@ Should a bus with no count ever be offered a hold? The ticket that let the count
 - A record waits until the clock reaches its time. The clock is shown at the UTC offset of the last record that was read. If the real clock is put back, the screen's follows it, as far as the latest record whose time had come.
 - A record is skipped, counted and reported if it's malformed, names an unknown stop, or is more than an hour behind the latest. So is one that's older than its bus's latest or doesn't move its trip on, unless it replaces a guess or picks its bus up again.
 - A bus's first record names the trip that it's about to run. A record at an earlier stop under another id starts a new run, however soon it comes, since a bus may turn back short.
+- A record that's a lap on, as README.md says, needs an id that the bus hasn't just left at that stop. The loop's usual running time is the sum of its `run_seconds`, and runs from the bus's last record that was used. The new run can end a doubt.
 - A bus that's waiting for its next trip says so before any other reason for having no offer. Any later record that moves it ends the wait, even one further on under the old id, and holds are charged to that record's trip.
 - A record under a trip that its bus has just left is skipped if it's at the stop where the bus stands, whatever its time, or if it's dated no later than the bus's latest record, unless it replaces a guess. That goes for every stop. A later record at another stop can put the bus back on that trip, as when a wrong id is corrected.
 - A bus is picked up again when two of its records in a row have its present trip id, are later than its latest record, and name stops before the one where it was last seen. The second has to be later and further along than the first. The first stays skipped, and the second is used. Any other record of that bus that comes between them parts them, even a repeat.

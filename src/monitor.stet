@@ -138,6 +138,11 @@ pub fn Monitor.record(edit self, take arrival: Arrival) {
   claim if is_late and succeeds { replaces_guess(old @visits, @visits, given) }
   claim if succeeds and old @span is some(span) { span.latest - given.time <= 3600 }
 
+  // It starts a new run if it's past a stop that starts a trip, or a whole lap on.
+  spec is_lap = is_same_day and (old self).comes_round(given)
+  spec is_same_run =
+    known is some(from) and (old @route).is_one_run(from.latest.stop, given.stop) and not is_lap
+
   // One that moves its bus gives its trip, and says whether that's finished.
   claim if moves {
     @buses.get(given.bus)?.latest.trip == given.trip
@@ -195,7 +200,7 @@ pub fn Monitor.record(edit self, take arrival: Arrival) {
         and is_same_day
         and hold.bus == given.bus
         and (old self).running(given.bus, given.time) is some(last) {
-      if not @route.is_one_run(last.stop, given.stop) {
+      if not is_same_run {
         @is_on_present_run(hold)
           == (hold.trip == given.trip
             and not @is_in_doubt(given.bus)
@@ -212,7 +217,7 @@ pub fn Monitor.record(edit self, take arrival: Arrival) {
   claim if moves {
     if not is_same_day or known is none {
       @joined(given.bus) == if @route.starts_trip(given.stop) { none } else { some(given.time) }
-    } else if not @route.is_one_run(known?.latest.stop else 0, given.stop) {
+    } else if not is_same_run {
       @joined(given.bus) is none
     } else if (old self).running(given.bus, given.time) is not none and known?.doubt is none {
       @joined(given.bus) == known?.joined
@@ -237,7 +242,7 @@ pub fn Monitor.record(edit self, take arrival: Arrival) {
   // Nothing else does, and the doubt ends just on a later run, under an id that it hasn't had.
   claim if moves and not goes_back {
     if is_same_day and known is some(place) and place.doubt is some(doubt) {
-      is_later_run = doubt.is_run_over or not @route.is_one_run(place.latest.stop, given.stop)
+      is_later_run = doubt.is_run_over or not is_same_run
       @is_in_doubt(given.bus) == (not is_later_run or doubt.ids.has(given.trip))
         and if @buses.get(given.bus)?.doubt is some(now) { now.is_run_over == is_later_run }
     } else {
@@ -252,13 +257,16 @@ pub fn Monitor.record(edit self, take arrival: Arrival) {
   }
 
   // A bus that comes to a stop is among its visits for the rest of the day.
-  claim if succeeds and known?.latest.stop != given.stop {
+  claim if succeeds and (known?.latest.stop != given.stop or (moves and is_lap)) {
     @visits[given.stop].all.has(Visit { time: given.time, bus: given.bus })
   }
 
   // No arrival is made up from a record that's skipped, or one that turns a bus where it stands.
   claim if is_same_day
-      and (fails or (moves and (old self).running(given.bus, given.time)?.stop == given.stop)) {
+      and (fails
+        or (moves
+          and not is_lap
+          and (old self).running(given.bus, given.time)?.stop == given.stop)) {
     @visits == old @visits
   }
 
@@ -286,11 +294,12 @@ pub fn Monitor.record(edit self, take arrival: Arrival) {
   span = @span else Span { first: arrival.time, latest: arrival.time }
   @span = Span { first: min(span.first, arrival.time), latest: max(span.latest, arrival.time) }
   place = @place_after(@buses.get(arrival.bus), arrival)
+  is_a_lap_on = @buses.get(arrival.bus) is some(last) and @is_a_lap_on(last, arrival)
   edit track = @tracks.get_or_insert(arrival.bus, Track.new())
-  track.add(@route, arrival.time, arrival.trip, arrival.stop)
+  track.add(@route, arrival.time, arrival.trip, arrival.stop, is_a_lap_on)
   if @buses.put(arrival.bus, place) is some(before) and @is_in_service(before, arrival.time) {
     // A bus that starts a new trip where it stands hasn't come again.
-    if before.latest.stop == arrival.stop {
+    if before.latest.stop == arrival.stop and not is_a_lap_on {
       @buses[arrival.bus].latest.time = before.latest.time
       return
     }
@@ -335,11 +344,24 @@ fn Monitor.place_after(self, known: Place?, take arrival: Arrival) -> Place {
   }
 }
 
+// A new id at the same stop is a turn, unless there's been time to go all the way around. A bus
+// that's waiting there for its next trip may wait for any time.
+fn Monitor.is_a_lap_on(self, before: Place, arrival: Arrival) -> Bool {
+  arrival.stop == before.latest.stop
+    and arrival.trip != before.latest.trip
+    and not before.has_finished_trip
+    and arrival.time - before.reported >= @route.lap_seconds()
+}
+
+fn Monitor.stays_on_run(self, before: Place, arrival: Arrival) -> Bool {
+  @route.is_one_run(before.latest.stop, arrival.stop) and not @is_a_lap_on(before, arrival)
+}
+
 // A bus that comes back into service under a new id may have gone all the way around. An id that's
 // in doubt has no holds from this run, since none is offered.
 fn Monitor.keeps_holds(self, before: Place, arrival: Arrival) -> Bool {
   before.doubt is none
-    and @route.is_one_run(before.latest.stop, arrival.stop)
+    and @stays_on_run(before, arrival)
     and (arrival.trip == before.latest.trip or @is_in_service(before, arrival.time))
 }
 
@@ -349,7 +371,7 @@ fn Monitor.doubt_after(self, before: Place, arrival: Arrival) -> Doubt? {
     Doubt { ids: before.doubt?.ids else [], is_run_over: false }
   } else {
     lasting = try before.doubt
-    has_moved_on = not @route.is_one_run(before.latest.stop, arrival.stop)
+    has_moved_on = not @stays_on_run(before, arrival)
     Doubt { ids: lasting.ids, is_run_over: lasting.is_run_over or has_moved_on }
   }
 
@@ -429,11 +451,12 @@ fn Monitor.fill_in_missed_stops(edit self, start: Place, to: Arrival, stray: Arr
   }
 
   from = start.latest
-  var missed = List<(Size, Int)>(), usual = 0, stop = from.stop
+  var missed = List<(Size, Int)>(), usual: Int = @route.stops[from.stop].run_seconds
+  var stop = @route.stop_after(from.stop)
   while stop != to.stop {
     invariant every passed in missed { passed.0 != to.stop }
 
-    if stop != from.stop { missed.push((stop, usual)) }
+    missed.push((stop, usual))
     usual += @route.stops[stop].run_seconds
     stop = @route.stop_after(stop)
   }

@@ -54,6 +54,36 @@ test "a bus that turns at the far end has called there once" {
   expect not monitor.has_finished_trip("A") and monitor.calls_at(2) == "A@100"
 }
 
+test "a bus that's waiting at the far end just turns, however long that takes" {
+  records = [arrival(0, "A", 1), arrival(100, "A", 2), arrival(600, "A", 2, lap: 2)]
+  monitor = watching(out_and_back(), records)
+  expect monitor.calls_at(2) == "A@100" and monitor.calls_at(3) == ""
+}
+
+test "a lap is timed from the bus's last record, and takes an id that it hasn't had there" {
+  var monitor = watching(out_and_back(), [arrival(0, "A", 0), arrival(50, "A", 0, lap: 2)])
+  expect monitor.uses([arrival(600, "A", 0), arrival(600, "A", 0, lap: 2)]) == [false, false]
+  (at, calls) = each((449, "A@0"), (450, "A@0 A@450"))
+  monitor.record(arrival(at, "A", 0, lap: 3))
+  expect monitor.calls_at(0) == calls
+}
+
+test "a bus that had left service is a lap on too, but served no stops on the way" {
+  monitor = watching(out_and_back(), [
+    arrival(0, "A", 0),
+    arrival(821, "A", 0, lap: 2),
+    arrival(900, "A", 1),
+  ])
+  expect monitor.calls_at(0) == "A@0 A@821" and monitor.calls_at(1) == "A@900"
+  expect not monitor.is_on_present_run(Hold {
+    bus: "A",
+    trip: "A1",
+    stop: 1,
+    seconds: 60,
+    given: 0,
+  })
+}
+
 test "a record that's skipped doesn't end the wait at the far end" {
   var monitor = watching(out_and_back(), [arrival(0, "A", 1), arrival(100, "A", 2)])
   expect monitor.record(arrival(110, "A", 2)) fails :repeated
@@ -239,6 +269,11 @@ test "the doubt ends on a later run, under an id that the bus didn't have on thi
   expect doubts_after([(2, 2), (3, 2)]) == [false, false]
   expect doubts_after([(2, 1), (2, 2)]) == [true, false]
   expect doubts_after([(1, 9), (2, 1), (3, 9), (0, 2)]) == [true, true, true, false]
+
+  // It's next heard from a lap later.
+  var monitor = watching(out_and_back(), [arrival(0, "A", 3)])
+  _ = monitor.uses([arrival(100, "A", 0), arrival(200, "A", 1), arrival(600, "A", 1, lap: 2)])
+  expect not monitor.is_in_doubt("A")
 
   // It's picked up a second time, under trip 9.
   expect doubts_after([(1, 9), (3, 9), (0, 9), (1, 9), (2, 1), (3, 2)])

@@ -14,6 +14,16 @@ spec fn Monitor.finishes_trip(self, arrival: Arrival) -> Bool {
     and @buses.get(arrival.bus)?.latest.trip == arrival.trip
 }
 
+// The record has a new id at the stop where its bus was last seen, and wasn't waiting for one, at
+// least the whole loop's running time after its last record.
+spec fn Monitor.comes_round(self, record: Arrival) -> Bool {
+  @buses.get(record.bus) is some(place)
+    and record.stop == place.latest.stop
+    and record.trip != place.latest.trip
+    and not place.has_finished_trip
+    and record.time >= place.reported + @route.stops.sum(stop => stop.run_seconds)
+}
+
 spec fn Monitor.joined(self, bus: Str) -> Time? { try @buses.get(bus)?.joined }
 
 spec fn Monitor.has_record_for(self, hold: Hold) -> Bool {

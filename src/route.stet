@@ -55,6 +55,9 @@ pub fn Route.find_stop(self, id: Str) -> Size? { @stops.find_where(stop => stop.
 
 pub fn Route.stop_after(self, stop: Size) -> Size { (stop + 1) % @stops.size }
 
+// Returns the usual running time of the whole loop.
+pub fn Route.lap_seconds(self) -> Int { @stops.sum(stop => stop.run_seconds) }
+
 pub fn Route.starts_trip(self, stop: Size) -> Bool { stop == 0 or @stops[stop].starts_trip }
 
 pub fn Route.is_far_end(self, stop: Size) -> Bool { stop != 0 and @stops[stop].starts_trip }

@@ -29,10 +29,10 @@ pub spec fn predates(hold: Hold, time: Time) -> Bool {
   if hold.given is some(given) { given < time } else { true }
 }
 
-// Takes in a record that moves or turns the bus.
-pub fn Track.add(edit self, route: Route, time: Time, trip: Name, stop: Size) {
+// Takes in a record that moves or turns the bus, or that has it a whole lap on from its last.
+pub fn Track.add(edit self, route: Route, time: Time, trip: Name, stop: Size, is_lap: Bool) {
   require stop < route.stops.size
-  claim @stop == stop and @lap == old @lap + if stop < old @stop { 1 } else { 0 }
+  claim @stop == stop and @lap == old @lap + if is_lap or stop < old @stop { 1 } else { 0 }
 
   // Whatever its id, it doesn't bring a hold back.
   claim every hold: Hold {
@@ -48,7 +48,7 @@ pub fn Track.add(edit self, route: Route, time: Time, trip: Name, stop: Size) {
     }
   }
 
-  if stop < @stop { @lap += 1 }
+  if is_lap or stop < @stop { @lap += 1 }
   @stop = stop
   if edit @spells.last() is some(last) and last.trip == trip and last.lap == @lap {
     last.until = time
