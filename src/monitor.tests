@@ -389,6 +389,14 @@ test "a late record replaces its guess at any time between the two records, unde
   expect monitor.buses == after_silence().buses
 }
 
+test "a late record puts off the guesses further on that would be earlier than it" {
+  var monitor = after_silence()
+  monitor.record(arrival(350, "A", 2))
+  expect [2, 3, 4].map(stop => monitor.calls_at(stop)) == ["A@350", "A@350", "A@400"]
+  monitor.record(arrival(450, "A", 3))
+  expect [2, 3, 4].map(stop => monitor.calls_at(stop)) == ["A@350", "A@450", "A@450"]
+}
+
 test "a late record is skipped if it's from before the first of the two, or has no guess" {
   var monitor = after_silence()
   expect monitor.record(each(arrival(99, "A", 3), arrival(250, "A", 7))) fails :turned

@@ -1132,3 +1132,25 @@ test "a lap takes at least the loop's usual running time" {
   screen = after_a_lap("07:59:19")
   expect screen.row_of("B").contains(" B 10:00 ")
 }
+
+// A reaches the far end at 07:50 and turns there, and its record at Z is missing.
+fn after_a_stand(turned: Str) -> Screen {
+  var line = square(approved: [])
+  for edit stop in line.stops { stop.run_seconds = 100 }
+  line.stops[2].starts_trip = true
+  a_calls = "A1 W 07:46:00, A1 X 07:48:00, A1 Y 07:50:00, A2 Y {turned}, A3 W 08:00:00"
+  b_calls =
+    "B1 W 07:50:00, B1 X 07:52:00, B2 Y 07:54:00, B2 Z 07:56:00, B3 W 07:58:00, B3 X 08:00:00"
+  c_calls = "C1 W 07:54:00, C1 X 07:56:00, C2 Y 07:58:00, C2 Z 08:00:00"
+  follow(calls("{a_calls}, {b_calls}, {c_calls}"), line)
+}
+
+test "a missed stop isn't filled in before its bus had turned at the stop before" {
+  var screen = after_a_stand(turned: "07:56:30")
+  expect screen.row_of("C").contains(" A 3:30 ")
+  screen.report(calls("A2 Z 07:58:15")[0], at: 0)
+  expect screen.row_of("C").contains(" A 1:45 ")
+
+  screen = after_a_stand(turned: "07:51:00")
+  expect screen.row_of("C").contains(" B 4:00 ")
+}
