@@ -270,6 +270,13 @@ pub fn Monitor.record(edit self, take arrival: Arrival) {
     @visits == old @visits
   }
 
+  // No stop is filled in at a time when the bus's record before still had it further back.
+  claim if is_same_day and moves and known is some(place) {
+    every stop, visits in @visits, visit in visits.all {
+      visit.time >= place.reported or (old @visits)[stop].all.has(visit)
+    }
+  }
+
   claim if is_same_day and moves { keeps_visits(old @visits, @visits) }
   claim identical(@route, old @route)
 

@@ -376,6 +376,38 @@ test "a bus that keeps time has every call and no other, if it's heard from once
   }
 }
 
+test "no bus has reached a stop while a record that's used has it at an earlier one" (
+  legs: [(Delivery, u8, u8?); 10],
+) {
+  // A takes drawn times between stops, and at some it stands for a while and takes a new id.
+  var posted: List<(Int, Arrival)> = [(0, arrival(0, "A", 0, lap: 0))]
+  var time = 0, trip = 0
+  for i, (delivery, run, stand) in legs {
+    time += 1 + Int(run) / 2
+    call = arrival(time, "A", i + 1, trip)
+    match delivery {
+      :never_sent => {}
+      :sent(lag) => posted.push((i + lag, call))
+      :sent_twice(lag, more) => posted.extend([(i + lag, call), (i + lag + more, call)])
+    }
+
+    if stand is some(seconds) {
+      (time, trip) = (time + seconds, trip + 1)
+      posted.push((i, arrival(time, "A", i + 1, trip)))
+    }
+  }
+
+  var monitor = Monitor.new(ring()), used = List<Arrival>()
+  for (_, record) in posted.sorted_by(((turn, _)) => turn) {
+    if monitor.uses([record]) == [true] { used.push(record) }
+    for earlier in used {
+      for visits in monitor.visits[earlier.stop + 1..] {
+        expect visits.all.all(visit => visit.time >= earlier.time)
+      }
+    }
+  }
+}
+
 // A has been filled in at S2, S3 and S4, at 200, 300 and 400.
 fn after_silence() -> Monitor {
   watching(ring(), [arrival(100, "A", 1), arrival(500, "A", 5, lap: 2)])
