@@ -20,6 +20,7 @@ Should a bus with no count ever be offered a hold? The ticket that let the count
 14. One bus's missing count changes nothing that's shown or offered for another.
 15. A finished hold never comes back, and no key changes it. README.md says when a hold is finished, and where the log's times can't tell.
 16. No name, however long, hides a gap or the length of a hold. In 80 columns or more, none pushes a chart, status, time or figure off the screen either, and a shortened bus name keeps its last four characters.
+17. No bus is taken to have reached a stop while its records still have it at an earlier one. A record that's skipped doesn't count.
 
 ## Other rules
 **Offers**
@@ -76,7 +77,7 @@ Should a bus with no count ever be offered a hold? The ticket that let the count
 - Its id is then in doubt until its records show it on a later run, under an id that it didn't have on this one. Leaving service doesn't end the doubt, and nor does turning at a far end where it was picked up. Meanwhile it counts in the gaps, the forecast and the score, but is offered no hold. Its holds stay in the log and the totals, but none is shown or projected as still to come, or passed on to its next id.
 - At the first stop, a record under the trip that brought the bus is skipped, and the one with the new trip is its arrival.
 - Stops that a bus didn't report are taken as served, unless it got past them in under half the usual running time, or had left service.
-- A late record replaces the time that was filled in for its bus at its stop, if it would have been used had it and the other late ones come in time. Its own time has to be between those of the guess's two records, inclusive, and if the bus turned before it set out, the first of those is the turn. It counts as used. The other guesses stay, and so do the bus's place, trip and holds. Any further record of that arrival is skipped.
+- A late record replaces the time that was filled in for its bus at its stop, if it would have been used had it and the other late ones come in time. Its own time has to be between those of the guess's two records, inclusive, and if the bus turned before it set out, the first of those is the turn. It counts as used. A guess further on that would now be earlier than it is put at its time. The other guesses stay, and so do the bus's place, trip and holds. Any further record of that arrival is skipped.
 - A bus leaves service once it's been silent for its run, the hold limit and ten minutes more. So a longer break in the feed is scored as a gap.
 - If a live file can't be read, the screen says so and carries on. A file of records that's replaced or cut short is read again from its start. So is one that's written over, unless the last 4 KB that were read are still in place.
 - A hold is for the lap on which its bus last had the hold's id at the time that it was given. If no record had that id by then, it's for the lap of the bus's next record. But if that record is at a stop that starts a trip, the hold is finished as soon as the bus has had any other id from there on. A hold whose time can't be read is for the first lap with its id.

@@ -86,7 +86,7 @@ data Stretch {
   // What was known of the bus at the first record, and the time of the second.
   start: Place,
   end: Time,
-  // The time that was filled in for each stop.
+  // The time that was last filled in for each stop.
   guesses: Map<Size, Time> = Map(),
   // The late records that it has had, whether or not they were used, and any stray before its end.
   // They're kept without their counts.
@@ -272,9 +272,7 @@ pub fn Monitor.record(edit self, take arrival: Arrival) {
 
   // No stop is filled in at a time when the bus's record before still had it further back.
   claim if is_same_day and moves and known is some(place) {
-    every stop, visits in @visits, visit in visits.all {
-      visit.time >= place.reported or (old @visits)[stop].all.has(visit)
-    }
+    adds_none_before(place.reported, old @visits, @visits)
   }
 
   claim if is_same_day and moves { keeps_visits(old @visits, @visits) }
@@ -445,6 +443,7 @@ fn Monitor.reason_to_skip(self, arrival: Arrival, stray: Arrival?) -> Skip? {
 fn Monitor.fill_in_missed_stops(edit self, start: Place, to: Arrival, stray: Arrival?) {
   proved require @buses.get(to.bus)?.reported == to.time
   claim keeps_visits(old @visits, @visits)
+  claim adds_none_before(start.reported, old @visits, @visits)
 
   // A stretch that's added covers neither of its two records, nor any from before them.
   claim every bus: Text {
@@ -474,8 +473,11 @@ fn Monitor.fill_in_missed_stops(edit self, start: Place, to: Arrival, stray: Arr
   if stray is some(record) { stretch.heard.push(record.without_count()) }
   for (position, usual_so_far) in missed {
     invariant not stretch.guesses.has(to.stop)
+    invariant keeps_visits(old @visits, @visits)
+    invariant adds_none_before(start.reported, old @visits, @visits)
 
-    time = from.time + elapsed * usual_so_far / usual
+    // If it turned before it set out, it was still there then.
+    time = max(from.time + elapsed * usual_so_far / usual, start.reported)
     @visits[position].add(Visit { time, bus: to.bus, is_guess: true })
     stretch.guesses[position] = time
   }
@@ -511,7 +513,44 @@ fn Monitor.replace_guess(edit self, position: Size, late: Arrival) -> Bool {
   is_usable = @would_have_used(stretch, late)
   guessed = stretch.guesses[late.stop]
   @stretches[late.bus][position].heard.push(late.without_count())
-  is_usable and @visits[late.stop].replace_guess(late.bus, guessed, late.time)
+  reported = Visit { time: late.time, bus: late.bus }
+  if not (is_usable and @visits[late.stop].replace_guess(guessed, reported)) { return false }
+  put_off_guesses(edit @visits, edit @stretches[late.bus][position], late)
+  true
+}
+
+// The bus can't have reached the stops after a late record's before that record's time.
+fn put_off_guesses(edit visits: List<Visits>, edit stretch: Stretch, late: Arrival) {
+  claim visits.size == (old visits).size and every stop in 0..visits.size {
+    visits[stop] == (old visits)[stop]
+      or (stop != late.stop and puts_off_guess((old visits)[stop], visits[stop], late))
+  }
+
+  claim identical(stretch, Stretch { ..old stretch, guesses: stretch.guesses })
+  claim every stop: Size { stretch.guesses.has(stop) == (old stretch).guesses.has(stop) }
+
+  from = stretch.start.latest.stop
+  later = Visit { time: late.time, bus: late.bus, is_guess: true }
+  for stop in 0..visits.size {
+    invariant visits.size == (old visits).size
+    invariant every ahead in stop..visits.size { visits[ahead] == (old visits)[ahead] }
+    invariant every done in 0..stop {
+      visits[done] == (old visits)[done]
+        or (done != late.stop and puts_off_guess((old visits)[done], visits[done], late))
+    }
+
+    invariant every any_stop: Size {
+      stretch.guesses.has(any_stop) == (old stretch).guesses.has(any_stop)
+    }
+
+    guessed = stretch.guesses.get(stop) else continue
+
+    // The stretch may go past the end of the loop.
+    is_further_on = (stop < from, stop) > (late.stop < from, late.stop)
+    if is_further_on and guessed < late.time and visits[stop].replace_guess(guessed, later) {
+      stretch.guesses[stop] = late.time
+    }
+  }
 }
 
 // Goes over the stretch again, as if its records had come in order of time.

@@ -417,7 +417,8 @@ test "a late record replaces its guess at any time between the two records, unde
   var monitor = after_silence()
   late = arrival(each(100, 250, 500), "A", 3, lap: each(1, 2, 9))
   expect monitor.uses([late, late, arrival(260, "A", 3)]) == [true, false, false]
-  expect [2, 3, 4].map(stop => monitor.calls_at(stop)) == ["A@200", "A@{late.time}", "A@400"]
+  expect [2, 3, 4].map(stop => monitor.calls_at(stop))
+    == ["A@200", "A@{late.time}", "A@{max(late.time, 400)}"]
   expect monitor.buses == after_silence().buses
 }
 
@@ -427,6 +428,12 @@ test "a late record puts off the guesses further on that would be earlier than i
   expect [2, 3, 4].map(stop => monitor.calls_at(stop)) == ["A@350", "A@350", "A@400"]
   monitor.record(arrival(450, "A", 3))
   expect [2, 3, 4].map(stop => monitor.calls_at(stop)) == ["A@350", "A@450", "A@450"]
+}
+
+test "the guesses further on may be past the end of the loop" {
+  var monitor = watching(ring(), [arrival(0, "A", 9), arrival(500, "A", 2, lap: 2)])
+  monitor.record(arrival(350, "A", 11))
+  expect [10, 11, 0, 1].map(stop => monitor.calls_at(stop)) == ["A@100", "A@350", "A@350", "A@400"]
 }
 
 test "a late record is skipped if it's from before the first of the two, or has no guess" {

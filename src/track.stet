@@ -14,6 +14,7 @@ pub type Track {
   pub readonly stop: Size = 0,
 }
   claim if @spells.last() is some(last) { last.lap == @lap }
+  claim every spell in @spells { spell.lap <= @lap }
 
 pub fn Track.new() -> Track { Track {} }
 
@@ -38,6 +39,13 @@ pub fn Track.add(edit self, route: Route, time: Time, trip: Name, stop: Size, is
   claim every hold: Hold {
     if predates(hold, time) and (old self).lap_of(hold) is some(before) {
       @lap_of(hold) is some(after) and after <= before
+    }
+  }
+
+  // Nor does it move a hold to an earlier lap, unless that hold's lap was a guess.
+  claim every hold: Hold {
+    if (old self).has_record_for(hold) {
+      (old self).lap_of(hold) is some(before) and @lap_of(hold) is some(after) and before <= after
     }
   }
 

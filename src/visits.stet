@@ -24,19 +24,15 @@ pub fn Visits.add(edit self, take visit: Visit) {
   @all.insert(@count_until(visit.time), visit)
 }
 
-// Puts a reported time in place of a bus's guessed one. Returns false if there's no such guess.
-pub fn Visits.replace_guess(edit self, bus: Str, guessed: Time, reported: Time) -> Bool {
-  spec guess = Visit { time: guessed, bus, is_guess: true }
+// Puts a visit in place of its bus's guess at this time. Returns false if there's no such guess.
+pub fn Visits.replace_guess(edit self, guessed: Time, visit: Visit) -> Bool {
+  spec guess = Visit { time: guessed, bus: visit.bus, is_guess: true }
   claim result == (old @all).has(guess)
-  claim if result {
-    is_permutation(@all + [guess], old @all + [Visit { time: reported, bus }])
-  } else {
-    @all == old @all
-  }
+  claim if result { is_permutation(@all + [guess], old @all + [visit]) } else { @all == old @all }
 
-  position = @all.find(Visit { time: guessed, bus, is_guess: true }) else return false
+  position = @all.find(Visit { time: guessed, bus: visit.bus, is_guess: true }) else return false
   _ = @all.remove(position)
-  @add(Visit { time: reported, bus })
+  @add(visit)
   true
 }
 
