@@ -1,7 +1,7 @@
 # Notes
 
 ## Open question
-Should a bus with no count ever be offered a hold? The ticket that let the count be blank doesn't say. Rule 3 needs the riders aboard, so for now it's offered none, even where everyone gets off, and a bus with no counter can never be held. Offering one would take a load that the owner is willing to assume, such as the bus's last count or a full bus.
+Should a turn that comes in late move the guesses after it? If a bus's next record comes first, the turn is older than its latest, so it's skipped as before, and the stop after the stand can keep a time that's too early for rule 17. A restart takes the file in order of time, and gets it right. Using such a record would change which ones are skipped, which the ticket leaves as it is.
 
 ## Rules that must always hold
 1. A bus is only ever held at an approved stop.
