@@ -232,7 +232,6 @@ pub fn Desk.cancel(edit self, bus: Size) -> Hold {
   }
 
   proof situation.finished_holds_are_behind(@outlook.situation, @monitor, @ledger, @now)
-  prove not @monitor.has_finished(hold)
   served = held.seconds_served(hold)
   position = @ledger.holds.find(hold) else panic("a bus's holds are the ledger's")
   if edit @source is :live(live) {

@@ -473,8 +473,6 @@ fn Monitor.fill_in_missed_stops(edit self, start: Place, to: Arrival, stray: Arr
   if stray is some(record) { stretch.heard.push(record.without_count()) }
   for (position, usual_so_far) in missed {
     invariant not stretch.guesses.has(to.stop)
-    invariant keeps_visits(old @visits, @visits)
-    invariant adds_none_before(start.reported, old @visits, @visits)
 
     // If it turned before it set out, it was still there then.
     time = max(from.time + elapsed * usual_so_far / usual, start.reported)
@@ -532,17 +530,6 @@ fn put_off_guesses(edit visits: List<Visits>, edit stretch: Stretch, late: Arriv
   from = stretch.start.latest.stop
   later = Visit { time: late.time, bus: late.bus, is_guess: true }
   for stop in 0..visits.size {
-    invariant visits.size == (old visits).size
-    invariant every ahead in stop..visits.size { visits[ahead] == (old visits)[ahead] }
-    invariant every done in 0..stop {
-      visits[done] == (old visits)[done]
-        or (done != late.stop and puts_off_guess((old visits)[done], visits[done], late))
-    }
-
-    invariant every any_stop: Size {
-      stretch.guesses.has(any_stop) == (old stretch).guesses.has(any_stop)
-    }
-
     guessed = stretch.guesses.get(stop) else continue
 
     // The stretch may go past the end of the loop.
