@@ -1,8 +1,5 @@
 # Notes
 
-## Open question
-Should a turn that comes in late move the guesses after it? If a bus's next record comes first, the turn is older than its latest, so it's skipped as before, and the stop after the stand can keep a time that's too early for rule 17. A restart takes the file in order of time, and gets it right. Using such a record would change which ones are skipped, which the ticket leaves as it is.
-
 ## Rules that must always hold
 1. A bus is only ever held at an approved stop.
 2. The holds on one trip never add up to more than the limit. A trip is whatever the records give one trip id. A cancelled hold counts for the seconds that it served.
