@@ -1,13 +1,15 @@
-import ./monitor { Arrival, Monitor, Riders }
+import ./monitor { Arrival, Riders }
 import ./route { Stop }
-import ./samples { arrival, bunched, even, ring, square, steady, uncounted, watching }
+import ./samples {
+  arrival, bunched, even, ring, scattered, situation_of, square, steady, uncounted,
+}
 
 fn offers_for(
   arrivals: [Arrival],
   ledger: Ledger = Ledger.new(ring()),
   now: Int = 0,
 ) -> List<Offer> {
-  offers(ledger, Situation.of(watching(ledger.route, arrivals), ledger, now))
+  offers(ledger, situation_of(ledger.route, arrivals, ledger.holds, now))
 }
 
 fn holds_for(arrivals: [Arrival], ledger: Ledger = Ledger.new(ring()), now: Int = 0) -> List<Hold> {
@@ -49,7 +51,7 @@ test "the delay counts those who stay on and those who board" {
 
 test "a hold that only breaks even isn't offered" {
   ledger = Ledger.new(ring())
-  situation = Situation.of(watching(ring(), steady(bunched)), ledger, 0)
+  situation = situation_of(ring(), steady(bunched))
   baseline = project(ring(), situation)
   saved = weigh(ledger, situation, baseline, Chance { bus: 1, stop: 2, aboard: 0 }, 1)?.saved
     else panic("holding an empty bus saves something")
@@ -116,7 +118,7 @@ test "the lengths that are tried end at the allowance" {
 test "no hold to the second gains much more than the one offered" (gap: u8, aboard: u8) {
   ledger = Ledger.new(ring(boarding_seconds: 3.0))
   arrivals = steady([("A", -110 - Int(gap)), ("B", -110), ("C", -770)], aboard: Int(aboard) / 2)
-  situation = Situation.of(watching(ledger.route, arrivals), ledger, 0)
+  situation = situation_of(ledger.route, arrivals)
   baseline = project(ledger.route, situation)
   riders = baseline.calls_of(1)[0].aboard.ceil()
   offered = offers(ledger, situation).first_where(offer => offer.bus == 1)?.gain() else 0
@@ -177,30 +179,24 @@ fn safe_cases(route: Route, all_come: Situation) -> List<Case> {
   found.sorted_by(case => -case.gain())
 }
 
-// Each bus is given as its stop, its age and its load.
-fn scattered(places: [(u8, u8, u8)], is_short: Bool) -> Monitor {
-  // On short runs, a hold can be two stops ahead, where the two forecasts have different times.
-  var route = square(approved: ["W", "X", "Y", "Z"])
-  if is_short {
-    for edit stop in route.stops { stop.run_seconds = 100 }
-  }
-
+// Returns a route and its records. Each bus is given as its stop, its age and its load.
+fn unruly_service(places: [(u8, u8, u8)], is_short: Bool) -> (Route, List<Arrival>) {
   // Every stop has had a bus. The others were last seen up to 13 minutes ago, so many are overdue.
   var arrivals = List.filled_by(4, stop => arrival(-2000 + 300 * stop, "gone", stop))
-  for i, (stop, age, aboard) in places {
-    arrivals.push(arrival(-3 * Int(age), "bus {i}", stop % 4, aboard: aboard % 16))
+  for i, record in scattered(places.map(((stop, age, _)) => (stop, age)), 4) {
+    arrivals.push(Arrival { ..record, time: 3 * record.time, aboard: places[i].2 % 16 })
   }
 
-  watching(route, arrivals)
+  // On short runs, a hold can be two stops ahead, where the two forecasts have different times.
+  (square(["W", "X", "Y", "Z"], run_seconds: if is_short { 100 } else { 280 }), arrivals)
 }
 
 fn check_offers(places: [(u8, u8, u8)], is_short: Bool) {
-  monitor = scattered(places, is_short)
-  ledger = Ledger.new(monitor.route)
-  situation = Situation.of(monitor, ledger, 0)
-  made = offers(ledger, situation)
+  (route, arrivals) = unruly_service(places, is_short)
+  situation = situation_of(route, arrivals)
+  made = offers(Ledger.new(route), situation)
   expect made.map(offer => Case { hold: offer.hold, aboard: offer.aboard, saved: offer.saved })
-    == safe_cases(monitor.route, situation)
+    == safe_cases(route, situation)
 }
 
 test "the offers are the best that pay whether or not the overdue buses come" (
@@ -220,7 +216,7 @@ test "a hold saves nothing at a stop that its bus is too slow to reach without t
   route.stops[2] = Stop { ..route.stops[2], riders_per_hour: 3600, is_approved: false }
   route.stops[3].is_approved = true
   arrivals = steady([("C", -900)]) + [arrival(-400, "A", 1), arrival(-100, "B", 1)]
-  situation = Situation.of(watching(route, arrivals), Ledger.new(route), 0)
+  situation = situation_of(route, arrivals)
   expect project(route, situation).call_on_trip(1, 3)?.arrives == 160.0
 
   hold = Hold { bus: "B", trip: "B1", stop: 3, seconds: 30 }
@@ -228,18 +224,11 @@ test "a hold saves nothing at a stop that its bus is too slow to reach without t
   expect Breakdown.of(route, situation) is some(rest) and weigh_again(route, rest, offer) is none
 }
 
-fn situation_with(holds: [Hold], monitor: Monitor) -> Situation {
-  var ledger = Ledger.new(monitor.route)
-  for hold in holds { ledger.add(hold) }
-  Situation.of(monitor, ledger, 0)
-}
-
 // Returns the holds that should be marked, weighing each against a ledger that never had it.
-fn losing_cases(holds: [Hold], monitor: Monitor) -> List<Case> {
-  route = monitor.route
+fn losing_cases(route: Route, arrivals: [Arrival], holds: [Hold]) -> List<Case> {
   var found = List<Case>()
   for hold in holds {
-    all_come = situation_with(holds.filter(other => other != hold), monitor)
+    all_come = situation_of(route, arrivals, holds.filter(other => other != hold))
     coming = all_come.buses.filter(bus => bus.due(route) >= -120.0)
     bus = coming.first_where(other => other.name == hold.bus) else continue
     if hold.served is not none or (hold.stop == bus.stop and bus.ready < 0.0) { continue }
@@ -270,26 +259,26 @@ test "the marks are the holds yet to begin that lose a rider-minute, with or wit
     }
   })
 
-  monitor = scattered(places, is_short)
-  made = marks(monitor.route, situation_with(holds, monitor))
+  (route, arrivals) = unruly_service(places, is_short)
+  made = marks(route, situation_of(route, arrivals, holds))
   expect made.map(mark => Case { hold: mark.hold, aboard: mark.aboard, saved: mark.saved })
-    == losing_cases(holds, monitor)
+    == losing_cases(route, arrivals, holds)
 }
 
 test "a hold isn't marked when it's given, whatever other holds there are" (
   places: [(u8, u8, u8); 6],
   is_short: Bool,
 ) {
-  monitor = scattered(places, is_short)
-  var ledger = Ledger.new(monitor.route)
-  while offers(ledger, Situation.of(monitor, ledger, 0)).last()?.hold is some(hold) {
+  (route, arrivals) = unruly_service(places, is_short)
+  var ledger = Ledger.new(route)
+  while holds_for(arrivals, ledger).last() is some(hold) {
     ledger.add(hold)
-    expect marks(ledger.route, Situation.of(monitor, ledger, 0)).all(mark => mark.hold != hold)
+    expect marks(route, situation_of(route, arrivals, ledger.holds)).all(mark => mark.hold != hold)
   }
 }
 
-fn mark_on(hold: Hold, arrivals: [Arrival]) -> Mark? {
-  marks(ring(), situation_with([hold], watching(ring(), arrivals))).first()
+fn mark_on(hold: Hold, arrivals: [Arrival], route: Route = ring()) -> Mark? {
+  marks(route, situation_of(route, arrivals, [hold])).first()
 }
 
 test "a bus with no count has its hold marked just if it would with any count" (
@@ -312,10 +301,9 @@ test "a hold is marked from a loss of just 60 rider-seconds" {
   // Nobody waits anywhere, so a hold saves nothing, and costs the one rider aboard its length.
   var route = ring()
   for edit stop in route.stops { stop.riders_per_hour = 0 }
-  monitor = watching(route, steady(even, aboard: 1))
   losses = [59, 60].map(seconds => {
     hold = Hold { bus: "A", trip: "A2", stop: 2, seconds }
-    marks(route, situation_with([hold], monitor)).first()?.loss()
+    mark_on(hold, steady(even, aboard: 1), route)?.loss()
   })
 
   expect losses == [none, 60]
@@ -324,10 +312,10 @@ test "a hold is marked from a loss of just 60 rider-seconds" {
 test "nothing is marked on a guess, or beyond the forecast" {
   hold = Hold { bus: "A", trip: "A2", stop: 8, seconds: 120 }
   arrivals = steady(even, aboard: 200)
-  expect marks(ring(), situation_with([hold], watching(ring(), arrivals))).size == 1
-  expect marks(ring(), situation_with([hold], watching(ring(), arrivals.last_items(3)))).is_empty()
+  expect marks(ring(), situation_of(ring(), arrivals, [hold])).size == 1
+  expect mark_on(hold, arrivals.last_items(3)) is none
 
   var slow = ring()
   slow.stops[7].run_seconds = 1800
-  expect marks(slow, situation_with([hold], watching(slow, arrivals))).is_empty()
+  expect mark_on(hold, arrivals, slow) is none
 }

@@ -3,7 +3,7 @@ import io
 import system { FakeDisk }
 import ./monitor { Arrival }
 import ./route { Stop }
-import ./samples { as_csv, ring }
+import ./samples { as_csv, as_lines, ring }
 
 with Fs, Disk, FileInfo, FileControl = FakeDisk.new()
 
@@ -102,7 +102,7 @@ fn control(all_reports: [Report], far_end: FarEnd, gives_from: Size) -> List<(Ho
   var latest = Map<Text, Call>(), given = List<(Hold, Call)>()
   var offered = List<(Hold, Call)>()
   for position, report in all_reports {
-    io.append_lines("feed.csv", as_csv([report.arrival]).cut('\n').1 else "")
+    io.append_lines("feed.csv", as_lines([report.arrival]))
     desk.catch_up(report.arrival.time)
 
     // At the first stop, a record under the trip that brought the bus is skipped.
@@ -207,7 +207,7 @@ test "a bus has just the holds of the run that it's on, whichever trips its reco
     named = run + (slips[position % slips.size] else 0)
     record = Arrival { ..arrival, trip: "{call.bus}{named}" }
     used = desk.source.feed()?.used
-    io.append_lines("feed.csv", as_csv([record]).cut('\n').1 else "")
+    io.append_lines("feed.csv", as_lines([record]))
     if restarts[position % restarts.size] {
       desk = Desk.for_live(route, Live.new("feed.csv", "holds.csv"), record.time)
     } else {
@@ -341,7 +341,7 @@ test "no records, clock or restart can stop the desk or lose a hold" (events: Ev
       :record(bus, trip, stop, dated) => {
         arrival = samples.arrival(now + dated, ["A", "B", "C"][bus], stop, lap: trip)
         newest_record = max(newest_record, arrival.time)
-        io.append_lines("feed.csv", as_csv([arrival]).cut('\n').1 else "")
+        io.append_lines("feed.csv", as_lines([arrival]))
       }
       :clock(shift) => now += shift
       :night => now += 4000
@@ -374,7 +374,7 @@ fn Driver.place(self) -> (Text, Size) {
 fn Driver.report(self) {
   (trip, stop) = @place()
   arrival = Arrival { time: @arrived, bus: @bus, trip, stop, aboard: 2 }
-  io.append_lines("feed.csv", as_csv([arrival]).cut('\n').1 else "")
+  io.append_lines("feed.csv", as_lines([arrival]))
 }
 
 fn Driver.drive_until(edit self, now: Int) {

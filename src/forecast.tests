@@ -1,10 +1,5 @@
-import ./holds { Hold, Ledger }
-import ./monitor { Arrival }
-import ./samples { arrival, bunched, even, ring, steady, watching }
-
-fn situation_of(route: Route, arrivals: [Arrival]) -> Situation {
-  Situation.of(watching(route, arrivals), Ledger.new(route), 0)
-}
+import ./holds { Hold }
+import ./samples { arrival, bunched, even, ring, scattered, situation_of, steady }
 
 fn is_near(a: F64, b: F64) -> Bool { (a - b).abs() < 0.001 }
 
@@ -51,19 +46,9 @@ test "with no buses, everybody waits to the horizon" {
   expect project(ring(), situation_of(ring(), [])) == Forecast { calls: [], waiting: 360 * 900 }
 }
 
-// Returns a situation with a bus at each of these stops, which arrived that many seconds ago.
-fn scattered(route: Route, places: [(u8, u8)]) -> Situation {
-  arrivals = List.filled_by(min(places.size, 8), position => {
-    (stop, age) = places[position]
-    arrival(-Int(age), "bus {position}", stop % 12)
-  })
-
-  situation_of(route, arrivals)
-}
-
 test "a projected gap is to the bus that gets there just before" (places: List<(u8, u8)>) {
   route = ring(boarding_seconds: 4.0)
-  situation = scattered(route, places)
+  situation = situation_of(route, scattered(places.first_items(8), 12))
   calls = project(route, situation).calls
   for position, call in calls {
     earlier = calls[..position].last_where(other => other.stop == call.stop)
@@ -75,7 +60,7 @@ test "a projected gap is to the bus that gets there just before" (places: List<(
 
 test "each call's boarding is in step with its gap" (places: List<(u8, u8)>) {
   route = ring(boarding_seconds: 4.0)
-  situation = scattered(route, places)
+  situation = situation_of(route, scattered(places.first_items(8), 12))
   forecast = project(route, situation)
   for bus in 0..situation.buses.size {
     calls = forecast.calls_of(bus)
@@ -89,7 +74,7 @@ test "each call's boarding is in step with its gap" (places: List<(u8, u8)>) {
 
 test "the waiting is what counting the queues each second gives" (places: List<(u8, u8)>) {
   // With no time for boarding, every call falls on a whole second.
-  situation = scattered(ring(), places)
+  situation = situation_of(ring(), scattered(places.first_items(8), 12))
   forecast = project(ring(), situation)
   var counted = 0.0
   for stop in 0..12 {

@@ -1,6 +1,6 @@
 import system { FakeDisk }
 import ./monitor { Arrival, Monitor }
-import ./samples { arrival, as_csv, ring }
+import ./samples { arrival, as_csv, as_lines, ring }
 
 with Fs, Disk, FileInfo, FileControl = FakeDisk.new()
 
@@ -55,7 +55,7 @@ test "each record is used or waits, once, however its file is written" (
   for i, (write, is_due) in writes {
     records.push(arrival(if is_due { i } else { 2000 + i }, "bus {i}", 0))
     match write {
-      :append => io.append_lines("feed.csv", as_csv(records.last_items(1)).cut('\n').1 else "")
+      :append => io.append_lines("feed.csv", as_lines(records.last_items(1)))
       :write_over(window) => overwrite(records.last_items(window))
       :rename_over(window) => io.save("feed.csv", as_csv(records.last_items(window)))
     }

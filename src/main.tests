@@ -4,7 +4,7 @@ import extra/tui
 import server/scenarios {
   HostProcess, becomes_true, read_file, remove_file, run_command, start_command, write_file,
 }
-import ./samples { arrival, as_csv, bunched, ring, steady }
+import ./samples { arrival, as_csv, as_lines, bunched, ring, steady }
 
 const leave_full_screen = "\x1b[?1049l"
 const live_command = "--route ring.json --live feed.csv --holds holds.csv"
@@ -21,7 +21,7 @@ fn shows(app: HostProcess, expected: Str) -> Bool {
 
 // Writes the files of a route where bus B should be held, and returns the records so far.
 fn prepare_route() -> Text {
-  records = as_csv(steady(bunched), Clock.now().seconds())
+  records = as_csv(steady(bunched), origin: Clock.now().seconds())
   write_file("ring.json", json.encode(ring()))
   write_file("feed.csv", records)
   records
@@ -123,7 +123,7 @@ test "two controllers can't hold both buses of a bunch at once" with scenarios {
     _ = prepare_route()
     write_file(
       "feed.csv",
-      as_csv(steady([("A", -115), ("B", -110), ("C", -770)]), Clock.now().seconds()),
+      as_csv(steady([("A", -115), ("B", -110), ("C", -770)]), origin: Clock.now().seconds()),
     )
     apps = [start_live(), start_live()]
     apps[0].type_text("n")
@@ -157,13 +157,13 @@ test "the feed is followed as it grows, vanishes and starts again" with scenario
     expect shows(app, "48 records.")
 
     now = Clock.now().seconds()
-    added = as_csv([arrival(0, "A", 2, lap: 2), arrival(3600, "D", 0)], now).cut('\n').1 else ""
+    added = as_lines([arrival(0, "A", 2, lap: 2), arrival(3600, "D", 0)], origin: now)
     write_file("feed.csv", records + added)
     expect shows(app, "49 records. 1 dated in the future.")
 
     remove_file("feed.csv")
     expect shows(app, "Can't read the records")
-    write_file("feed.csv", as_csv([arrival(0, "B", 2, lap: 2)], now))
+    write_file("feed.csv", as_csv([arrival(0, "B", 2, lap: 2)], origin: now))
     expect shows(app, "50 records.") and not screen(app).contains("Can't read")
     app.type_text("q")
   })

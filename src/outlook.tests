@@ -1,5 +1,5 @@
 import ./monitor { Arrival }
-import ./samples { arrival, bunched, even, ring, steady, watching }
+import ./samples { arrival, bunched, even, ring, scattered, steady, watching }
 
 fn outlook_of(arrivals: [Arrival], route: Route = ring(), now: Time = 0) -> Outlook {
   Outlook.of(watching(route, arrivals), Ledger.new(route), now)
@@ -51,11 +51,7 @@ test "two buses that are projected to arrive together are both bunched" {
 }
 
 // Each bus reached one of three stops this many seconds ago, so many of them are late.
-fn crowded(places: [(u8, u8)], route: Route) -> Outlook {
-  arrivals =
-    List.filled_by(places.size, i => arrival(-Int(places[i].1), "bus {i}", places[i].0 % 3))
-  outlook_of(arrivals, route)
-}
+fn crowded(places: [(u8, u8)], route: Route) -> Outlook { outlook_of(scattered(places, 3), route) }
 
 test "buses reach a stop in the order in which they left the last" (
   places: [(u8, u8); 4],

@@ -1,10 +1,7 @@
-import ./samples { arrival, ring, watching }
+import ./samples { arrival, ring, situation_of }
 
 fn situation_at(now: Time, holds: [Hold] = []) -> Situation {
-  route = ring(boarding_seconds: 4.0)
-  var ledger = Ledger.new(route)
-  for hold in holds { ledger.add(hold) }
-  Situation.of(watching(route, [arrival(0, "B", 2), arrival(300, "A", 2)]), ledger, now)
+  situation_of(ring(boarding_seconds: 4.0), [arrival(0, "B", 2), arrival(300, "A", 2)], holds, now)
 }
 
 test "a bus's boarding and load follow from the gap before it" {
@@ -16,17 +13,16 @@ test "a bus's boarding and load follow from the gap before it" {
 test "a bus has a count just if its latest record has, even if that only turned it" {
   (first, second) = (each(some(0), none), each(some(0), none))
   records = [arrival(0, "A", 2, aboard: first), arrival(100, "A", each(2, 3), 2, aboard: second)]
-  situation = Situation.of(watching(ring(), records), Ledger.new(ring()), 100)
+  situation = situation_of(ring(), records, now: 100)
   expect situation.buses[0].has_count == (second is not none)
 }
 
 test "a late record neither gives a bus a count nor takes it away" {
   (latest, late) = each((some(10), none), (none, some(10)))
   records = [arrival(0, "A", 2), arrival(200, "A", 4, aboard: latest)]
-  before = watching(ring(), records)
-  after = watching(ring(), records + [arrival(90, "A", 3, aboard: late)])
-  expect Situation.of(after, Ledger.new(ring()), 200).buses
-    == Situation.of(before, Ledger.new(ring()), 200).buses
+  with_late = records[..] + [arrival(90, "A", 3, aboard: late)]
+  expect situation_of(ring(), with_late, now: 200).buses
+    == situation_of(ring(), records, now: 200).buses
 }
 
 test "a stop knows which bus served it last, or that none has" {
