@@ -1,9 +1,9 @@
 // Checks the holds against the trips that the buses really ran, however the feed told of them.
-import io
 import system { FakeDisk }
+import ./live_files { add_records, log_file, open_desk, start_afresh, write_records }
 import ./monitor { Arrival }
 import ./route { Stop }
-import ./samples { as_csv, as_lines, ring }
+import ./samples { ring }
 
 with Fs, Disk, FileInfo, FileControl = FakeDisk.new()
 
@@ -88,21 +88,37 @@ fn with_repeats(originals: [Report], lags: [Lag]) -> List<Report> {
   found
 }
 
-// Returns the call at which a bus serves a hold that it's given once it has made this one.
-fn serving_call(latest: Call, stop: Size, far_end: FarEnd) -> Call {
-  call_of(latest.bus, latest.number + (stop - latest.stop).floor_mod(stop_count), far_end)
+// What has really happened: each bus's latest call, and the call that serves each hold.
+data Truth { far_end: FarEnd, latest: Map<Text, Call> = Map(), holds: List<(Hold, Call)> = [] }
+
+// Returns the call at which a bus serves a hold that it's given now.
+fn Truth.serving_call(self, hold: Hold) -> Call {
+  latest = @latest[hold.bus]
+  call_of(hold.bus, latest.number + (hold.stop - latest.stop).floor_mod(stop_count), @far_end)
 }
+
+fn Truth.give_best_offer(edit self, edit desk: Desk) {
+  bus = desk.outlook.offers.first()?.bus else return
+  hold = desk.give(bus)
+  @holds.push((hold, @serving_call(hold)))
+}
+
+// Returns the holds that are served on the real run with this id.
+fn Truth.holds_on(self, run: Str) -> List<Hold> {
+  @holds.filter(((_, serving)) => serving.trip == run).map(((hold, _)) => hold)
+}
+
+fn Truth.seconds_on(self, run: Str) -> Int { @holds_on(run).sum(hold => hold.seconds) }
 
 // Checks that no real run is held beyond the limit, and that each hold is shown until it's served.
 // Returns each hold that was offered, with the call that would have served it.
 fn control(all_reports: [Report], far_end: FarEnd, gives_from: Size) -> List<(Hold, Call)> {
-  io.save("feed.csv", as_csv([]))
-  io.remove("holds.csv")
-  var desk = Desk.for_live(line_to(far_end), Live.new("feed.csv", "holds.csv"), 0)
-  var latest = Map<Text, Call>(), given = List<(Hold, Call)>()
-  var offered = List<(Hold, Call)>()
+  route = line_to(far_end)
+  start_afresh(route)
+  var desk = open_desk(route, 0)
+  var truth = Truth { far_end }, offered = List<(Hold, Call)>()
   for position, report in all_reports {
-    io.append_lines("feed.csv", as_lines([report.arrival]))
+    add_records(route, [report.arrival])
     desk.catch_up(report.arrival.time)
 
     // At the first stop, a record under the trip that brought the bus is skipped.
@@ -110,25 +126,18 @@ fn control(all_reports: [Report], far_end: FarEnd, gives_from: Size) -> List<(Ho
       bus.trip == report.arrival.trip and bus.stop != 0
     })
 
-    if not is_skipped and report.call.number >= (latest.get(report.call.bus)?.number else 0) {
-      latest[report.call.bus] = report.call
+    if not is_skipped and report.call.number >= (truth.latest.get(report.call.bus)?.number else 0) {
+      truth.latest[report.call.bus] = report.call
     }
 
-    for offer in desk.outlook.offers {
-      hold = offer.hold
-      offered.push((hold, serving_call(latest[hold.bus], hold.stop, far_end)))
-    }
+    for offer in desk.outlook.offers { offered.push((offer.hold, truth.serving_call(offer.hold))) }
 
     // The controller comes on duty partway through, and then gives the best offer at each record.
-    if position >= gives_from % all_reports.size and desk.outlook.offers.first()?.bus is some(bus) {
-      hold = desk.give(bus)
-      given.push((hold, serving_call(latest[hold.bus], hold.stop, far_end)))
-    }
+    if position >= gives_from % all_reports.size { truth.give_best_offer(edit desk) }
 
-    for (hold, call) in given {
-      on_this_run = given.sum(((other, at)) => if at.trip == call.trip { other.seconds } else { 0 })
-      expect on_this_run <= 120
-      if latest[hold.bus].number <= call.number {
+    for (hold, call) in truth.holds {
+      expect truth.seconds_on(call.trip) <= 120
+      if truth.latest[hold.bus].number <= call.number {
         expect desk.outlook.situation.buses.any(bus => bus.holds.has(hold))
       }
     }
@@ -198,32 +207,27 @@ test "a bus has just the holds of the run that it's on, whichever trips its reco
   gives_from: u8,
 ) {
   route = line_to(far_end)
-  io.save("feed.csv", as_csv([]))
-  io.remove("holds.csv")
-  var desk = Desk.for_live(route, Live.new("feed.csv", "holds.csv"), 0)
-  var latest = Map<Text, Call>(), given = List<(Hold, Call)>()
+  start_afresh(route)
+  var desk = open_desk(route, 0)
+  var truth = Truth { far_end }
   for position, Report { arrival, call } in reports(far_end, [:new_trip_only]) {
     run = 2 * (call.number / stop_count) + (if call.stop < far_end { 0 } else { 1 })
     named = run + (slips[position % slips.size] else 0)
     record = Arrival { ..arrival, trip: "{call.bus}{named}" }
     used = desk.source.feed()?.used
-    io.append_lines("feed.csv", as_lines([record]))
+    add_records(route, [record])
     if restarts[position % restarts.size] {
-      desk = Desk.for_live(route, Live.new("feed.csv", "holds.csv"), record.time)
+      desk = open_desk(route, record.time)
     } else {
       desk.catch_up(record.time)
     }
 
-    if desk.source.feed()?.used != used { latest[call.bus] = call }
-    if position >= gives_from % 24 and desk.outlook.offers.first()?.bus is some(bus) {
-      hold = desk.give(bus)
-      given.push((hold, serving_call(latest[hold.bus], hold.stop, far_end)))
-    }
+    if desk.source.feed()?.used != used { truth.latest[call.bus] = call }
+    if position >= gives_from % 24 { truth.give_best_offer(edit desk) }
 
     // These are all that's shown, projected, marked, cancelled or charged to the run.
     for bus in desk.outlook.situation.buses {
-      on_this_run = given.filter(((_, serving)) => serving.trip == latest[bus.name].trip)
-      expect bus.holds == on_this_run.map(((hold, _)) => hold)
+      expect bus.holds == truth.holds_on(truth.latest[bus.name].trip)
     }
   }
 }
@@ -235,25 +239,20 @@ test "a controller who has only the end of the records can't take a run over its
   gives_from: u8,
 ) {
   route = line_to(far_end)
-  io.save("feed.csv", as_csv([]))
-  io.remove("holds.csv")
-  var desk = Desk.for_live(route, Live.new("feed.csv", "holds.csv"), 0)
-  var records = List<Arrival>(), latest = Map<Text, Call>(), given = List<(Hold, Call)>()
+  start_afresh(route)
+  var desk = open_desk(route, 0)
+  var records = List<Arrival>(), truth = Truth { far_end }
   for position, Report { arrival, call } in reports(far_end, [:new_trip_only]) {
     suffix = if is_misnamed[position % is_misnamed.size] { "?" } else { "" }
     records.push(Arrival { ..arrival, trip: "{arrival.trip}{suffix}" })
-    latest[call.bus] = call
-    io.save("feed.csv", as_csv(records.last_items(1 + kept[position % kept.size] % 16)))
+    truth.latest[call.bus] = call
+    write_records(route, records.last_items(1 + kept[position % kept.size] % 16))
     desk.catch_up(arrival.time)
-    if position >= gives_from % 24 and desk.outlook.offers.first()?.bus is some(bus) {
-      hold = desk.give(bus)
-      given.push((hold, serving_call(latest[hold.bus], hold.stop, far_end)))
-    }
+    if position >= gives_from % 24 { truth.give_best_offer(edit desk) }
 
-    second = Desk.for_live(route, Live.new("feed.csv", "holds.csv"), arrival.time)
+    second = open_desk(route, arrival.time)
     for bus in second.outlook.situation.buses {
-      run = latest[bus.name].trip
-      held = given.sum(((hold, serving)) => if serving.trip == run { hold.seconds } else { 0 })
+      held = truth.seconds_on(truth.latest[bus.name].trip)
       expect 0 <= bus.allowance(second.ledger) <= 120 - held
 
       // Nothing is guessed about a run whose start is in the file.
@@ -331,28 +330,27 @@ type Events = List<Event> where it.size <= 30
 test "no records, clock or restart can stop the desk or lose a hold" (events: Events) {
   route = line_to(3)
   lead_in = reports(3, [:new_trip_only]).first_items(12).map(report => report.arrival)
-  io.save("feed.csv", as_csv(lead_in))
-  io.remove("holds.csv")
-  var now = 510, newest_record = 510, given = List<Hold>()
-  var desk = Desk.for_live(route, Live.new("feed.csv", "holds.csv"), now)
+  start_afresh(route, lead_in)
+  var now = 510, newest_record = 510, confirmed = List<Hold>()
+  var desk = open_desk(route, now)
   expect not desk.outlook.offers.is_empty()
   for event in events {
     match event {
       :record(bus, trip, stop, dated) => {
         arrival = samples.arrival(now + dated, ["A", "B", "C"][bus], stop, lap: trip)
         newest_record = max(newest_record, arrival.time)
-        io.append_lines("feed.csv", as_lines([arrival]))
+        add_records(route, [arrival])
       }
       :clock(shift) => now += shift
       :night => now += 4000
       :give(pick) => if desk.outlook.offers.get(pick)?.bus is some(bus) {
-        given.push(desk.give(bus))
+        confirmed.push(desk.give(bus))
       }
-      :restart => desk = Desk.for_live(route, Live.new("feed.csv", "holds.csv"), now)
+      :restart => desk = open_desk(route, now)
     }
 
     desk.catch_up(now)
-    expect desk.trouble is none and desk.ledger.holds == given
+    expect desk.trouble is none and desk.ledger.holds == confirmed
     expect now <= desk.now <= max(now, newest_record)
   }
 }
@@ -374,7 +372,7 @@ fn Driver.place(self) -> (Text, Size) {
 fn Driver.report(self) {
   (trip, stop) = @place()
   arrival = Arrival { time: @arrived, bus: @bus, trip, stop, aboard: 2 }
-  io.append_lines("feed.csv", as_lines([arrival]))
+  add_records(line_to(3), [arrival])
 }
 
 fn Driver.drive_until(edit self, now: Int) {
@@ -404,13 +402,12 @@ test "however controllers give and cancel, a trip is charged what its bus stood,
   steps: [(Wait, Pick, Reading, Action); 40],
 ) {
   route = line_to(3)
-  io.save("feed.csv", as_csv([]))
-  io.remove("holds.csv")
+  start_afresh(route)
   var drivers = [Driver { bus: "A", arrived: 0 }, Driver { bus: "B", arrived: 10 }]
   for driver in drivers { driver.report() }
 
   var now = 720, confirmed = List<Hold>()
-  var desks = List.filled_by(3, _ => Desk.for_live(route, Live.new("feed.csv", "holds.csv"), now))
+  var desks = List.filled_by(3, _ => open_desk(route, now))
   for (wait, controller, reading, action) in steps {
     now += wait
     for edit driver in drivers { driver.drive_until(now) }
@@ -418,7 +415,7 @@ test "however controllers give and cancel, a trip is charged what its bus stood,
     edit desk = desks[controller]
     match reading {
       :polled => desk.catch_up(now)
-      :restarted => desk = Desk.for_live(route, Live.new("feed.csv", "holds.csv"), now)
+      :restarted => desk = open_desk(route, now)
       :stale => desk.catch_up_on_records(now)
     }
 
@@ -438,8 +435,8 @@ test "however controllers give and cancel, a trip is charged what its bus stood,
         if is_up_to_date and open is some(hold) and not hold.is_cancelled() {
           stood = drivers[bus].release(hold, now)
           expect desk.cancel(bus) == Hold { ..hold, served: stood }
-          for edit given in confirmed {
-            if given == hold { given.served = stood }
+          for edit other in confirmed {
+            if other == hold { other.served = stood }
           }
         } else {
           expect desk.cancel(bus) fails NotCancelled { .. }
@@ -447,7 +444,7 @@ test "however controllers give and cancel, a trip is charged what its bus stood,
       }
     }
 
-    logged = hold_log.load("holds.csv", route)
+    logged = hold_log.load(log_file, route)
     expect logged.holds == confirmed
     for driver in drivers {
       var by_trip = Map<Text, Int>()
