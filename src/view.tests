@@ -4,9 +4,14 @@ import clock as clocks
 import io
 import system { FakeDisk }
 import unicode
-import ./live { Live }
+import ./live_files { add_records, log_file, open_desk, records_file, write_records }
+import ./monitor { Arrival }
 import ./route { Route }
-import ./samples { out_and_back, square }
+import ./samples { as_csv, bunched, out_and_back, ring, square, steady, uncounted }
+import ./screens/timetables {
+  a_runs, b_goes_silent, c_at_y, c_closes_up, c_is_held, c_reaches_y, calls, evenly_spaced,
+  replacing, time_at,
+}
 
 with Fs, Disk, FileInfo, FileControl = FakeDisk.new(), Clock = clocks.FakeClock { frozen: true }
 
@@ -128,12 +133,17 @@ test "a controller who gives every offer breaks no rule" {
   expect by_trip.values().max() == 180
 }
 
-fn replay(records: [Str]) -> Screen {
-  Screen.of(Desk.for_replay(samples.ring(), "time,bus,trip,stop,aboard\n{records.join("\n")}"))
+fn replay(records: [Arrival], route: Route = ring()) -> Screen {
+  Screen.of(Desk.for_replay(route, as_csv(records, route)))
+}
+
+// Replays a file that has these lines below its header, for a test about how they're written.
+fn replay_lines(lines: [Str]) -> Screen {
+  Screen.of(Desk.for_replay(ring(), as_csv([]) + lines.join("\n")))
 }
 
 test "a replay shows an overtaking as it happened, and stops at its last record" {
-  var screen = replay([
+  var screen = replay_lines([
     "2027-01-08T08:00:00+01:00,A,A1,S0,5",
     "2027-01-08T08:00:30+01:00,B,B1,S0,5",
     "2027-01-08T08:02:00+01:00,B,B1,S1,5",
@@ -151,15 +161,8 @@ test "a replay shows an overtaking as it happened, and stops at its last record"
 
 test "each figure of the score is shown in its own place" {
   // The gaps are 0, 20, 20, 30 and 40 minutes, and two of them end in the last hour.
-  var screen = replay([
-    "2027-01-08T07:00:00Z,A,A1,S0,5",
-    "2027-01-08T07:00:00Z,B,B1,S0,5",
-    "2027-01-08T07:20:00Z,C,C1,S0,5",
-    "2027-01-08T07:40:00Z,D,D1,S0,5",
-    "2027-01-08T08:10:00Z,E,E1,S0,5",
-    "2027-01-08T08:50:00Z,F,F1,S0,5",
-  ])
-
+  records = "A1 S0 07:00, B1 S0 07:00, C1 S0 07:20, D1 S0 07:40, E1 S0 08:10, F1 S0 08:50"
+  var screen = replay(calls(records, ring()))
   screen.press("+++")
   screen.wait(40)
   text = screen.text()
@@ -172,8 +175,8 @@ test "each figure of the score is shown in its own place" {
 }
 
 test "long names are shown whole if there's room" {
-  var screen =
-    replay(["2027-01-08T08:00:00Z,FLEET-0001,1,S0,5", "2027-01-08T08:00:00Z,FLEET-0002,2,S0,5"])
+  records = calls("A1 S0 08:00 5, B1 S0 08:00 5", ring())
+  var screen = replay(renamed(records, [("A", "FLEET-0001"), ("B", "FLEET-0002")]))
   expect screen.row_of("FLEET-0002").starts_with("FLEET-0002 Stop 1 5 FLEET-0001 0:00")
 }
 
@@ -183,7 +186,7 @@ test "offers are counted at the top, even if their rows are out of sight" {
 }
 
 test "a replay offers holds, but can't give them" {
-  var screen = replay(samples.as_csv(samples.steady(samples.bunched)).lines()[1..])
+  var screen = replay(steady(bunched))
   screen.press("++")
   screen.wait(17)
   screen.press("n\r")
@@ -192,7 +195,8 @@ test "a replay offers holds, but can't give them" {
 }
 
 test "a replay shows a silent bus as overdue, skips the night and reports a bad record" {
-  var screen = replay(["2027-01-08T22:00:00Z,A,A1,S0,5", "oops", "2027-01-09T06:00:00Z,B,B1,S0,5"])
+  var screen =
+    replay_lines(["2027-01-08T22:00:00Z,A,A1,S0,5", "oops", "2027-01-09T06:00:00Z,B,B1,S0,5"])
   expect screen.text().contains("Skipped 1, last line 3")
   screen.press("++")
   screen.wait(3)
@@ -203,50 +207,45 @@ test "a replay shows a silent bus as overdue, skips the night and reports a bad 
     and screen.row_of("B") != ""
 }
 
-// 2027-01-08T08:00:00Z
-const eight_o_clock = 1_799_395_200
+const a_to_far_end = "A0 Z 07:53:50, A1 W 07:55:50, A1 X 07:57:50, A1 Y 07:59:50"
 
-// B reaches the far end at 08:00:00, ten seconds behind A. Neither has reported its next trip.
-const to_far_end: List<Text> = [
-  "2027-01-08T07:53:50Z,A,A0,Z,4",
-  "2027-01-08T07:54:00Z,B,B0,Z,4",
-  "2027-01-08T07:55:50Z,A,A1,W,4",
-  "2027-01-08T07:56:00Z,B,B1,W,4",
-  "2027-01-08T07:57:50Z,A,A1,X,4",
-  "2027-01-08T07:58:00Z,B,B1,X,4",
-  "2027-01-08T07:59:50Z,A,A1,Y,4",
-  "2027-01-08T08:00:00Z,B,B1,Y,4",
-]
+// B reaches the far end at 08:00, ten seconds behind A. Neither has reported its next trip.
+const to_far_end = "{a_to_far_end}, B0 Z 07:54, B1 W 07:56, B1 X 07:58, B1 Y 08:00"
 
-const b_turns = "2027-01-08T08:00:05Z,B,B2,Y,4"
+const b_turns = "B2 Y 08:00:05"
 const b_is_waiting = "B is waiting for its next trip to be reported."
 
-// Follows these records live from `at` seconds after 08:00:00, with B selected.
-fn follow(records: [Text], line: Route = out_and_back(), holds: Str = "", at: Int = 0) -> Screen {
-  io.save("feed.csv", "time,bus,trip,stop,aboard\n{records.join("\n")}\n")
-  io.save("holds.csv", "time,bus,trip,stop,seconds\n{holds}")
-  open_live(line, at)
+// Follows these records live, with these rows in the hold log, and with B selected.
+fn follow(
+  records: [Arrival],
+  route: Route = square(),
+  holds: Str = "",
+  at: Str = "08:00",
+) -> Screen {
+  write_records(route, records)
+  io.save(log_file, "time,bus,trip,stop,seconds\n{holds}")
+  open_live(route, at)
 }
 
 // Opens a screen on the files as they are.
-fn open_live(line: Route, at: Int) -> Screen {
+fn open_live(route: Route, at: Str) -> Screen {
   set_clock(at)
-  var screen = Screen.of(Desk.for_live(line, Live.new("feed.csv", "holds.csv"), eight_o_clock + at))
+  var screen = Screen.of(open_desk(route, time_at(at)))
   screen.app.selected_name = "B"
   screen
 }
 
-fn set_clock(at: Int) { Clock.ms = 1000 * (eight_o_clock + at) }
+fn set_clock(at: Str) { Clock.ms = 1000 * time_at(at) }
 
-// Moves the clock to this many seconds after 08:00:00, and reads the files.
-fn Screen.poll(edit self, at: Int) {
+// Moves the clock, and reads the files.
+fn Screen.poll(edit self, at: Str) {
   set_clock(at)
-  @app.desk.catch_up(eight_o_clock + at)
+  @app.desk.catch_up(time_at(at))
 }
 
-// Adds a record to the feed, and moves the clock to this many seconds after 08:00:00.
-fn Screen.report(edit self, record: Str, at: Int) {
-  io.append_lines("feed.csv", "{record}\n")
+// Adds a call to the records, and then polls.
+fn Screen.report(edit self, call: Str, at: Str) {
+  add_records(@app.desk.route(), calls(call))
   @poll(at)
 }
 
@@ -258,12 +257,12 @@ fn Screen.offers(self) -> List<Text> {
 }
 
 fn logged_holds() -> List<Text> {
-  log = io.read_text("holds.csv")
+  log = io.read_text(log_file)
   log.lines()[1..].map(line => "{line.cut(',').1 else ""}")
 }
 
 test "a bus that has finished its trip at the far end waits for its next, with no offer" {
-  var screen = follow(to_far_end)
+  var screen = follow(calls(to_far_end), out_and_back())
   expect screen.offers().is_empty()
   expect screen.row_of("B").starts_with("B Z 3 A 0:10")
   expect screen.text().contains("8 records.") and not screen.text().contains("Skipped")
@@ -273,9 +272,9 @@ test "a bus that has finished its trip at the far end waits for its next, with n
 }
 
 test "a bus that turns at the far end is held once, on its new trip" {
-  var screen = follow(to_far_end)
+  var screen = follow(calls(to_far_end), out_and_back())
   screen.press("\r")
-  screen.report(b_turns, at: 5)
+  screen.report(b_turns, at: "08:00:05")
   expect screen.row_of("B").starts_with("B Z 3 A 0:10")
   expect screen.text().contains("Hold B at Z for 2:00.")
   expect screen.text()
@@ -287,83 +286,73 @@ test "a bus that turns at the far end is held once, on its new trip" {
 }
 
 test "a hold at the far end itself waits for the new trip too" {
-  var screen = follow(to_far_end, out_and_back(approved: ["Y"]))
+  var screen = follow(calls(to_far_end), out_and_back(approved: ["Y"]))
   expect screen.offers().is_empty()
-  screen.report(b_turns, at: 5)
+  screen.report(b_turns, at: "08:00:05")
   expect screen.offers() == ["B,B2,Y,120"] and screen.text().contains("costs the 4 aboard 8.0.")
 }
 
 test "a bus that reaches the far end under its new trip doesn't wait, even if that's said twice" {
-  arrives = "2027-01-08T08:00:00Z,B,B2,Y,4"
-  var screen = follow(to_far_end[..7] + [arrives])
+  arrives = "B2 Y 08:00"
+  var screen = follow(replacing(calls(to_far_end), "B1 Y 08:00", arrives), out_and_back())
   expect screen.offers() == ["B,B2,Z,120"] and screen.text().contains("Saves 53.5 rider-minutes")
-  screen.report(arrives, at: 0)
+  screen.report(arrives, at: "08:00")
   expect screen.offers() == ["B,B2,Z,120"] and screen.text().contains("Skipped 1")
 }
 
 test "a trip is finished at the far end even if the stop before wasn't reported" {
-  var screen = follow(to_far_end.filter(record => not record.contains("B1,X")))
+  records = calls("{a_to_far_end}, B0 Z 07:54, B1 W 07:56, B1 Y 08:00")
+  var screen = follow(records, out_and_back())
   expect screen.offers().is_empty() and screen.text().contains(b_is_waiting)
 }
 
 test "a bus's first record names the trip that it's about to run" {
-  var screen = follow(to_far_end.filter(record => record.contains(",A,")) + to_far_end[7..])
+  var screen = follow(calls("{a_to_far_end}, B1 Y 08:00"), out_and_back())
   expect screen.offers() == ["B,B1,Z,120"] and screen.text().contains("Saves 52.6 rider-minutes")
 }
 
 test "a hold on the way out takes nothing from the way back" {
   line = out_and_back(approved: ["X", "Z"])
-  var screen = follow(to_far_end, line, holds: "2027-01-08T07:58:00Z,B,B1,X,120\n")
+  var screen = follow(calls(to_far_end), line, holds: "2027-01-08T07:58:00Z,B,B1,X,120\n")
   expect screen.text().contains(b_is_waiting)
-  screen.report(b_turns, at: 5)
+  screen.report(b_turns, at: "08:00:05")
   expect screen.offers() == ["B,B2,Z,120"]
 }
 
 test "a record further on ends the wait, even under the old trip" {
-  var screen = follow(to_far_end)
-  screen.report("2027-01-08T08:02:00Z,B,B1,Z,4", at: 120)
+  var screen = follow(calls(to_far_end), out_and_back())
+  screen.report("B1 Z 08:02", at: "08:02")
   expect screen.text().contains("9 records.") and not screen.text().contains("Skipped")
   expect screen.app.selected_name == "B" and not screen.text().contains(b_is_waiting)
 }
 
 test "a hold stays when the old trip's record comes again after the turn" {
-  var screen = follow(to_far_end)
-  screen.report(b_turns, at: 5)
+  var screen = follow(calls(to_far_end), out_and_back())
+  screen.report(b_turns, at: "08:00:05")
   screen.press("\r")
-  screen.report(each("2027-01-08T08:00:00Z,B,B1,Y,4", "2027-01-08T08:00:08Z,B,B1,Y,4"), at: 8)
+  screen.report(each("B1 Y 08:00", "B1 Y 08:00:08"), at: "08:00:08")
   screen.press("\r")
   expect logged_holds() == ["B,B2,Z,120,,"]
   expect screen.row_of("B").ends_with("will hold at Z") and screen.text().contains("Skipped 1")
 }
 
 test "a hold stays when a record from before the turn comes in late" {
-  var screen = follow(to_far_end)
-  screen.report(b_turns, at: 5)
+  var screen = follow(calls(to_far_end), out_and_back())
+  screen.report(b_turns, at: "08:00:05")
   screen.press("\r")
-  screen.report("2027-01-08T08:00:03Z,B,B9,Y,4", at: 8)
+  screen.report("B9 Y 08:00:03", at: "08:00:08")
   screen.press("\r")
   expect logged_holds() == ["B,B2,Z,120,,"]
   expect screen.row_of("B").ends_with("will hold at Z") and screen.text().contains("Skipped 1")
 }
 
 test "a hold stays when the old trip's record comes again at the first stop" {
-  (old_trip, new_trip) = ("2027-01-08T08:00:00Z,B,B1,W,4", "2027-01-08T08:00:00Z,B,B2,W,4")
-  records: List<Text> = [
-    "2027-01-08T07:53:50Z,A,A1,X,4",
-    "2027-01-08T07:54:00Z,B,B1,X,4",
-    "2027-01-08T07:55:50Z,A,A1,Y,4",
-    "2027-01-08T07:56:00Z,B,B1,Y,4",
-    "2027-01-08T07:57:50Z,A,A1,Z,4",
-    "2027-01-08T07:58:00Z,B,B1,Z,4",
-    "2027-01-08T07:59:50Z,A,A2,W,4",
-    old_trip,
-    new_trip,
-  ]
-
-  var screen = follow(records, out_and_back(approved: ["X"]))
+  a_calls = "A1 X 07:53:50, A1 Y 07:55:50, A1 Z 07:57:50, A2 W 07:59:50"
+  b_calls = "B1 X 07:54, B1 Y 07:56, B1 Z 07:58, B1 W 08:00, B2 W 08:00"
+  var screen = follow(calls("{a_calls}, {b_calls}"), out_and_back(approved: ["X"]))
   screen.press("\r")
   expect logged_holds() == ["B,B2,X,120,,"]
-  screen.report(each(old_trip, "2027-01-08T08:00:08Z,B,B1,W,4"), at: 8)
+  screen.report(each("B1 W 08:00", "B1 W 08:00:08"), at: "08:00:08")
   screen.press("\r")
   expect logged_holds() == ["B,B2,X,120,,"]
   expect screen.row_of("B").ends_with("will hold at X") and screen.text().contains("Skipped 2")
@@ -371,10 +360,9 @@ test "a hold stays when the old trip's record comes again at the first stop" {
 
 test "a hold stays when a bus's first record is followed by another id" {
   (first_id, second_id) = each(("B1", "B2"), ("B2", "B1"))
-  others = to_far_end.filter(record => record.contains(",A,"))
-  var screen = follow(others + ["2027-01-08T08:00:00Z,B,{first_id},Y,4"])
+  var screen = follow(calls("{a_to_far_end}, {first_id} Y 08:00"), out_and_back())
   screen.press("\r")
-  screen.report("2027-01-08T08:00:05Z,B,{second_id},Y,4", at: 5)
+  screen.report("{second_id} Y 08:00:05", at: "08:00:05")
   screen.press("\r")
   expect logged_holds() == ["B,{first_id},Z,120,,"]
   expect screen.row_of("B").ends_with("will hold at Z")
@@ -384,30 +372,22 @@ test "a hold stays when a bus's first record is followed by another id" {
 test "a trip's limit isn't renewed when its id is corrected on the way" {
   var line = out_and_back(approved: ["X", "Z"])
   line.stops[2].starts_trip = false
-  var screen = follow(to_far_end, line, holds: "2027-01-08T07:58:00Z,B,B1,X,30\n")
-  screen.report("2027-01-08T08:00:05Z,B,B9,Y,4", at: 5)
+  var screen = follow(calls(to_far_end), line, holds: "2027-01-08T07:58:00Z,B,B1,X,30\n")
+  screen.report("B9 Y 08:00:05", at: "08:00:05")
   expect screen.offers() == ["B,B9,Z,90"]
 }
 
 test "the buses come back when a clock that jumped ahead is put right" {
-  var screen = follow(to_far_end)
-  screen.app.desk.catch_up(eight_o_clock + 3600)
-  screen.report(b_turns, at: 5)
+  var screen = follow(calls(to_far_end), out_and_back())
+  screen.poll(at: "09:00")
+  screen.report(b_turns, at: "08:00:05")
   expect screen.text().contains("Live  08:00:05") and screen.offers() == ["B,B2,Z,120"]
 }
 
 test "a log with a hold past the far end under the trip before still opens" {
   holds = "2027-01-08T08:00:00Z,B,B1,Z,120\n2027-01-08T08:00:05Z,B,B2,Z,120\n"
-  var screen = follow(to_far_end, holds: holds)
+  var screen = follow(calls(to_far_end), out_and_back(), holds)
   expect screen.text().contains("2 holds given") and screen.row_of("B").ends_with("will hold at Z")
-}
-
-// Turns calls such as "B1 X 07:50:00, B1 Y 07:55:00" into records. B1 is a trip of bus B.
-fn calls(text: Str) -> List<Text> {
-  text.split(',').map(call => {
-    [trip, stop, time] = call.words().list() else panic("a call has three words")
-    "2027-01-08T{time}Z,{trip.first_bytes(1)},{trip},{stop},4"
-  })
 }
 
 fn Screen.detail_of(edit self, bus: Str) -> Text {
@@ -415,76 +395,54 @@ fn Screen.detail_of(edit self, bus: Str) -> Text {
   @text()
 }
 
-const a_runs = "A1 W 07:40:00, A1 X 07:45:00, A1 Y 07:50:00, A1 Z 07:55:00"
-
-// B sends nothing after X. C is due at Y at 08:00:00, ten minutes after A.
-fn b_goes_silent(at_x: Str = "07:50:00") -> List<Text> {
-  calls("{a_runs}, B1 W 07:45:00, B1 X {at_x}, C1 W 07:50:00, C1 X 07:55:00, D1 W 07:55:00")
-}
-
 test "the bus behind an overdue one isn't held, until that one turns up" {
-  var screen = follow(b_goes_silent(), square(), at: -30)
+  var screen = follow(b_goes_silent(), at: "07:59:30")
   expect screen.offers().is_empty()
   expect screen.detail_of("C").contains("C isn't offered a hold, because B is overdue")
 
-  screen.report(calls("B1 Y 07:59:30")[0], at: -30)
+  screen.report("B1 Y 07:59:30", at: "07:59:30")
   expect screen.offers() == ["C,C1,Y,120"]
   expect screen.text().contains("Saves 15.8 rider-minutes of waiting, and costs the 4 aboard 8.0.")
 }
 
 test "an offer is withdrawn in the second that the bus in front becomes overdue" {
-  var screen = follow(b_goes_silent(at_x: "07:52:30"), square(), at: -25)
+  var screen = follow(b_goes_silent(at_x: "07:52:30"), at: "07:59:35")
   expect screen.offers() == ["C,C1,Y,120"]
   expect screen.detail_of("C")
     .contains("Saves 12.3 rider-minutes of waiting, and costs the 3 aboard 6.0.")
 
-  screen.app.desk.catch_up(eight_o_clock - 24)
+  screen.poll(at: "07:59:36")
   expect screen.offers().is_empty()
 }
 
 test "a hold that gains less without the overdue bus takes its length and figures from that" {
-  var screen = follow(b_goes_silent() + calls("E1 X 07:56:00"), square(), at: -30)
+  var screen = follow(b_goes_silent() + calls("E1 X 07:56"), at: "07:59:30")
   expect screen.offers() == ["E,E1,Y,105"]
   expect screen.detail_of("E")
     .contains("Saves 11.3 rider-minutes of waiting, and costs the 3 aboard")
 }
 
 test "a hold that gains more without the overdue bus keeps its figures" {
-  var screen = follow(b_goes_silent() + calls("E1 W 07:55:30"), square(approved: ["X"]), at: -30)
+  var screen =
+    follow(b_goes_silent() + calls("E1 W 07:55:30"), square(approved: ["X"]), at: "07:59:30")
   expect screen.offers().first() == "E,E1,X,120"
   expect screen.detail_of("E")
     .contains("Saves 27.5 rider-minutes of waiting, and costs the 2 aboard 4.0.")
 }
 
 test "an overdue bus isn't blamed for a hold that wouldn't be offered anyway" {
-  var screen = follow(b_goes_silent(), square(approved: ["X"]), at: -30)
+  var screen = follow(b_goes_silent(), square(approved: ["X"]), at: "07:59:30")
   expect screen.detail_of("D").contains("Holding D now wouldn't save more waiting than it costs")
 }
 
-// A is first at W this many minutes before 08:00. B, C and D follow five minutes apart, and all
-// take five minutes to each stop.
-fn evenly_spaced(minutes_early: Int = 30) -> List<Text> {
-  var records = List<Text>()
-  for position, bus in ["A", "B", "C", "D"] {
-    for step in 0..12 {
-      time = clock(eight_o_clock - 60 * minutes_early + 300 * (position + step))
-      records.append(calls("{bus}{1 + step / 4} {square().stops[step % 4].id} {time}"))
-    }
-  }
-
-  records
-}
-
-// B takes its next trip's id one stop early, at Z at 07:50.
-fn b_is_misnamed() -> List<Text> {
-  evenly_spaced().map(record => record.replace("B1,Z", "B2,Z"))
-}
+// B takes its next trip's id one stop early.
+fn b_is_misnamed() -> List<Arrival> { replacing(evenly_spaced(), "B1 Z 07:50", "B2 Z 07:50") }
 
 test "a bus whose id changed a stop early is picked up at its second record after that" {
-  var screen = follow(b_is_misnamed(), square(), at: -300)
+  var screen = follow(b_is_misnamed(), at: "07:55")
   expect screen.row_of("B").starts_with("B W ") and screen.text().contains("Skipped 1,")
 
-  screen.app.desk.catch_up(eight_o_clock)
+  screen.poll(at: "08:00")
   expect screen.row_of("B").starts_with("B Y ") and screen.row_of("C").starts_with("C X 7 B 5:00")
   expect screen.text().contains("All day    average wait 2:30  if evenly spaced 2:30")
   expect screen.text().contains("Skipped 1,") and screen.offers().is_empty()
@@ -499,25 +457,26 @@ test "a hold under an id that's in doubt is in the totals, but isn't to come" {
 }
 
 test "a bus whose id is in doubt is offered no hold, and says why" {
-  var screen = follow(b_is_misnamed() + calls("E1 X 07:59:30"), square(), at: 270)
+  var screen = follow(b_is_misnamed() + calls("E1 X 07:59:30"), at: "08:04:30")
   expect screen.offers() == ["E,E1,Y,120"] and screen.row_of("B").starts_with("B Y 3 E 0:30")
   expect screen.text().contains("B's trip is in doubt, so no hold is offered.")
 }
 
 test "a bus that was picked up can be held again on its next run" {
-  var screen = follow(b_is_misnamed() + calls("E1 W 08:14:30"), square(approved: ["X"]), at: 1170)
+  var screen =
+    follow(b_is_misnamed() + calls("E1 W 08:14:30"), square(approved: ["X"]), at: "08:19:30")
   expect screen.offers().has("B,B3,X,120")
   expect screen.text().contains("Saves 31.2 rider-minutes of waiting, and costs the 2 aboard 4.0.")
 }
 
 test "a record that comes in late puts two buses in their real order, and counts once" {
-  records = calls("{a_runs}, B1 W 07:49:00, B1 Y 07:59:00, C1 W 07:50:00, C1 X 07:54:30")
+  records = calls("{a_runs}, B1 W 07:49, B1 Y 07:59, C1 W 07:50, C1 X 07:54:30")
   var screen = follow(records, square(approved: []))
   expect screen.row_of("C").starts_with("C Y 3 B 0:30")
   expect screen.text().contains("All day    average wait 4:17  if evenly spaced 3:05")
 
   for is_repeat in [false, true] {
-    screen.report(calls("B1 X 07:55:00")[0], at: 0)
+    screen.report("B1 X 07:55", at: "08:00")
     expect screen.row_of("C").starts_with("C Y 12 A 9:30")
       and screen.row_of("B").starts_with("B Z ")
     text = screen.text()
@@ -527,16 +486,9 @@ test "a record that comes in late puts two buses in their real order, and counts
   }
 }
 
-// B is late to Y, and C is due there half a minute behind it.
-fn c_closes_up() -> List<Text> { b_goes_silent() + calls("B1 Y 07:59:30") }
-
-const c_at_y = "C1 Y 08:00:05"
-const c_is_held = "2027-01-08T07:59:30Z,C,C1,Y,120\n"
-
 // C has a hold at Y, and its boarding there ends just after 08:00:16.
-fn holding_c(at: Int, approved: [Str] = ["Y"]) -> Screen {
-  records = c_closes_up() + calls("A2 W 08:00:00, D1 X 08:00:00, {c_at_y}")
-  var screen = follow(records, square(approved), c_is_held, at)
+fn holding_c(at: Str, approved: [Str] = ["Y"]) -> Screen {
+  var screen = follow(c_reaches_y(), square(approved), c_is_held, at)
   screen.app.selected_name = "C"
   screen
 }
@@ -548,7 +500,7 @@ fn Screen.without_notice(edit self) -> Text {
 }
 
 test "a hold that's cancelled before it begins can be given again" {
-  var screen = follow(c_closes_up(), square(), at: -30)
+  var screen = follow(c_closes_up(), at: "07:59:30")
   screen.press("n\r")
   expect screen.row_of("C").ends_with("will hold at Y")
   screen.press("c")
@@ -559,7 +511,7 @@ test "a hold that's cancelled before it begins can be given again" {
 
   screen.press("\r")
   expect logged_holds() == ["C,C1,Y,120,2027-01-08T07:59:30Z,0", "C,C1,Y,120,,"]
-  var restarted = open_live(square(), at: -30)
+  var restarted = open_live(square(), at: "07:59:30")
   for shown in [screen.without_notice(), restarted.text()] {
     expect shown.contains("2 holds given, 1 cancelled, 2:00 in all.")
   }
@@ -567,22 +519,22 @@ test "a hold that's cancelled before it begins can be given again" {
 
 test "nothing is served until boarding ends, and then it's rounded up" {
   (at, served, notice, offers) = each(
-    (16, 0, "Tell C not to hold at Y.", "C,C1,Y,120"),
-    (17, 1, "Tell C to leave Y now.", ""),
-    (136, 120, "Tell C to leave Y now.", ""),
+    ("08:00:16", 0, "Tell C not to hold at Y.", "C,C1,Y,120"),
+    ("08:00:17", 1, "Tell C to leave Y now.", ""),
+    ("08:02:16", 120, "Tell C to leave Y now.", ""),
   )
   var screen = holding_c(at)
   screen.press("c")
-  expect logged_holds() == ["C,C1,Y,120,2027-01-08T{clock(eight_o_clock + at)}Z,{served}"]
+  expect logged_holds() == ["C,C1,Y,120,2027-01-08T{at}Z,{served}"]
   expect screen.text().contains(notice) and screen.offers().join(" ") == offers
 }
 
 test "a hold that has begun is charged what it served, and is cancelled once" {
-  var screen = holding_c(at: 56)
+  var screen = holding_c(at: "08:00:56")
   screen.press("c")
   log = "time,bus,trip,stop,seconds,cancelled,served\n"
     + "2027-01-08T07:59:30Z,C,C1,Y,120,2027-01-08T08:00:56Z,40\n"
-  expect io.read_text("holds.csv") == log
+  expect io.read_text(log_file) == log
   text = screen.text()
   expect text.contains("Tell C to leave Y now.") and screen.row_of("C").ends_with("hold cancelled")
   expect text.contains("C's hold at Y was cancelled after 0:40.")
@@ -590,60 +542,60 @@ test "a hold that has begun is charged what it served, and is cancelled once" {
 
   screen.press("c")
   expect screen.text().contains("No hold cancelled for C: its hold is already cancelled.")
-  expect io.read_text("holds.csv") == log
+  expect io.read_text(log_file) == log
 }
 
 test "a hold that's over can't be cancelled" {
-  var screen = holding_c(at: 137)
+  var screen = holding_c(at: "08:02:17")
   screen.press("c")
   expect screen.text().contains("No hold cancelled for C: it has no open hold.")
-  expect io.read_text("holds.csv") == "time,bus,trip,stop,seconds\n{c_is_held}"
+  expect io.read_text(log_file) == "time,bus,trip,stop,seconds\n{c_is_held}"
 }
 
 test "the seconds that a cancellation frees can be given further on" {
-  var screen = holding_c(at: 56, approved: ["Y", "Z"])
+  var screen = holding_c(at: "08:00:56", approved: ["Y", "Z"])
   screen.press("c")
-  screen.poll(at: 240)
+  screen.poll(at: "08:04")
   expect screen.offers().has("C,C1,Z,80")
   expect screen.text().contains("Saves 12.8 rider-minutes of waiting, and costs the 3 aboard 4.0.")
   screen.press("\r")
   expect screen.without_notice().contains("2 holds given, 1 cancelled, 2:00 in all.")
 
-  expect holding_c(at: 240, approved: ["Y", "Z"]).offers().is_empty()
+  expect holding_c(at: "08:04", approved: ["Y", "Z"]).offers().is_empty()
 }
 
 test "a screen that hasn't seen a cancellation can't cancel that hold again" {
-  var first = holding_c(at: 56), second = holding_c(at: 56)
+  var first = holding_c(at: "08:00:56"), second = holding_c(at: "08:00:56")
   first.press("c")
-  set_clock(57)
+  set_clock("08:00:57")
   second.press("c")
   expect second.text().contains("No hold cancelled for C: the hold log has just changed.")
   expect logged_holds() == ["C,C1,Y,120,2027-01-08T08:00:56Z,40"]
-  second.poll(at: 57)
+  second.poll(at: "08:00:57")
   expect second.text().contains("Trip C1 has 1:20 of holding left.")
 }
 
 test "c goes by the clock and the records as they are, and not as they were last polled" {
-  var screen = follow(c_closes_up(), square(), c_is_held, at: 0)
+  var screen = follow(c_closes_up(), square(), c_is_held, at: "08:00")
   screen.app.selected_name = "C"
-  io.append_lines("feed.csv", "{calls(c_at_y)[0]}\n")
-  set_clock(56)
+  add_records(square(), calls(c_at_y))
+  set_clock("08:00:56")
   screen.press("c")
   expect logged_holds() == ["C,C1,Y,120,2027-01-08T08:00:56Z,40"]
 }
 
 test "a record that comes after a cancellation doesn't change its served seconds" {
-  var screen = follow(c_closes_up(), square(), c_is_held, at: 56)
+  var screen = follow(c_closes_up(), square(), c_is_held, at: "08:00:56")
   screen.app.selected_name = "C"
   screen.press("c")
-  screen.report(calls(c_at_y)[0], at: 57)
+  screen.report(c_at_y, at: "08:00:57")
   expect logged_holds() == ["C,C1,Y,120,2027-01-08T08:00:56Z,0"]
   expect screen.text().contains("Trip C1 has 2:00 of holding left.")
 }
 
 test "a hold is cancelled under the id that it was given with, and stays charged to the run" {
-  var screen = holding_c(at: 56)
-  screen.report(calls("C9 Y 08:00:30")[0], at: 56)
+  var screen = holding_c(at: "08:00:56")
+  screen.report("C9 Y 08:00:30", at: "08:00:56")
   screen.press("c")
   expect logged_holds() == ["C,C1,Y,120,2027-01-08T08:00:56Z,40"]
   expect screen.text().contains("Trip C9 has 1:20 of holding left.")
@@ -666,11 +618,11 @@ test "practice buses run as if a hold that's cancelled at once had never been gi
 }
 
 test "c says why it does nothing in a replay, or with no bus" {
-  var screen = replay(["2027-01-08T08:00:00Z,A,A1,S0,5"])
+  var screen = replay(calls("A1 S0 08:00", ring()))
   screen.press("c")
   expect screen.text().contains("No hold cancelled for A: recorded buses can't be held.")
 
-  screen = follow([])
+  screen = follow([], out_and_back())
   screen.press("c")
   expect screen.text().contains("No hold cancelled: no bus is selected.")
 }
@@ -680,17 +632,17 @@ test "the keys and the totals are shown whole in 80 columns" {
   expect screen.text()
     .contains("enter give hold  c cancel  n next offer  space pause  + faster  - slower  q quit")
 
-  _ = follow(c_closes_up() + calls("E1 W 09:00:00"))
+  _ = follow(c_closes_up() + calls("E1 W 09:00"))
   rows = List.filled_by(1000, trip => "t,A,{trip},Y,120,t,60\n")
-  io.save("holds.csv", "time,bus,trip,stop,seconds,cancelled,served\n{rows.join("")}")
-  screen = open_live(square(), at: 0)
+  io.save(log_file, "time,bus,trip,stop,seconds,cancelled,served\n{rows.join("")}")
+  screen = open_live(square(), at: "08:00")
   unwrapped = screen.text().replace("\n", " ")
   expect unwrapped.contains("1,000 holds given, 1,000 cancelled, 1000:00 in all. 10 records.")
   expect unwrapped.contains("1 dated in the future.")
 }
 
 test "a hold that no longer helps is marked, and stands until it's cancelled" {
-  var screen = follow(evenly_spaced(), square(), "t,A,A2,Y,120\n", at: -30)
+  var screen = follow(evenly_spaced(), square(), "t,A,A2,Y,120\n", at: "07:59:30")
   screen.press("n")
   expect screen.row_of("A").ends_with("CANCEL at Y?")
   text = screen.text()
@@ -705,31 +657,31 @@ test "a hold that no longer helps is marked, and stands until it's cancelled" {
 
 test "a hold that costs only a little more than it saves isn't marked" {
   (seconds, status) = each((6, "CANCEL at Y?"), (5, "will hold at Y"))
-  var screen = follow(evenly_spaced(), square(), "t,A,A2,Y,{seconds}\n", at: -30)
+  var screen = follow(evenly_spaced(), square(), "t,A,A2,Y,{seconds}\n", at: "07:59:30")
   expect screen.row_of("A").ends_with(status)
 }
 
 test "a mark goes once its hold has begun" {
-  var screen = follow(evenly_spaced(), square(), "t,A,A2,Y,120\n", at: 20)
+  var screen = follow(evenly_spaced(), square(), "t,A,A2,Y,120\n", at: "08:00:20")
   expect screen.row_of("A").ends_with("CANCEL at Y?")
-  screen.poll(at: 21)
+  screen.poll(at: "08:00:21")
   expect screen.row_of("A").ends_with("held, leaves in 1:59")
 }
 
 test "a hold is marked for as long as the bus in front is overdue" {
-  var screen = follow(b_goes_silent(at_x: "07:52:30"), square(), c_is_held, at: -25)
+  var screen = follow(b_goes_silent(at_x: "07:52:30"), square(), c_is_held, at: "07:59:35")
   expect screen.row_of("C").ends_with("will hold at Y")
-  screen.poll(at: -24)
+  screen.poll(at: "07:59:36")
   expect screen.row_of("C").ends_with("CANCEL at Y?")
   expect screen.detail_of("C")
     .contains("Saves -84.6 rider-minutes of waiting, and costs the 13 aboard 26.0.")
 
-  screen.report(calls("B1 Y 07:59:40")[0], at: -20)
+  screen.report("B1 Y 07:59:40", at: "07:59:40")
   expect screen.row_of("C").ends_with("will hold at Y")
 }
 
 test "an overdue bus's own hold isn't marked, but can be cancelled" {
-  var screen = follow(b_goes_silent(), square(), "t,B,B1,Y,120\n", at: -30)
+  var screen = follow(b_goes_silent(), square(), "t,B,B1,Y,120\n", at: "07:59:30")
   expect screen.row_of("B").ends_with("overdue") and not screen.text().contains("marked")
   screen.press("c")
   expect logged_holds() == ["B,B1,Y,120,2027-01-08T07:59:30Z,0"]
@@ -738,7 +690,7 @@ test "an overdue bus's own hold isn't marked, but can be cancelled" {
 test "n goes to the marks by loss and then by name, and then to the offers" {
   (seconds, order) = each((60, "DBAD"), (120, "BDAB"))
   holds = "t,D,D1,Z,120\nt,B,B2,X,{seconds}\n"
-  var screen = follow(evenly_spaced(), square(approved: ["X", "Y", "Z"]), holds, at: -30)
+  var screen = follow(evenly_spaced(), square(approved: ["X", "Y", "Z"]), holds, at: "07:59:30")
   expect screen.detail_of("C").contains("2 marked holds  1 offer  Live")
   for bus in order.chars {
     screen.press("n")
@@ -746,20 +698,13 @@ test "n goes to the marks by loss and then by name, and then to the offers" {
   }
 }
 
-// Puts this cell in place of the count of each record that has `part` in it.
-fn recounted(records: [Text], part: Str, cell: Str = "") -> List<Text> {
-  records.map(record => {
-    if record.contains(part) { "{record.cut_last(',').0},{cell}" } else { "{record}" }
-  })
-}
-
 // The 18 records of the evenly spaced buses up to 07:59:30.
-fn even_until_eight() -> List<Text> {
-  evenly_spaced().filter(record => record.starts_with("2027-01-08T07"))
+fn even_until_eight() -> List<Arrival> {
+  evenly_spaced().filter(record => record.time < time_at("08:00"))
 }
 
 test "a bus with no counter is followed like any other" {
-  var screen = follow(recounted(even_until_eight(), ",B,"), square(approved: []), at: -30)
+  var screen = follow(uncounted("B", even_until_eight()), square(approved: []), at: "07:59:30")
   expect screen.row_of("B").starts_with("B X ? A 5:00")
   expect screen.row_of("C").starts_with("C W 7 B 5:00")
   text = screen.text()
@@ -768,15 +713,20 @@ test "a bus with no counter is followed like any other" {
 }
 
 test "a count that drops out for a stop is shown again with the next record" {
-  var screen = follow(recounted(even_until_eight(), "B2,W"), square(approved: []), at: -30)
+  var screen = follow(
+    replacing(even_until_eight(), "B2 W 07:55", "B2 W 07:55 ?"),
+    square(approved: []),
+    at: "07:59:30",
+  )
   expect screen.row_of("B").starts_with("B X ? ") and not screen.text().contains("overdue")
-  screen.report("2027-01-08T08:00:00Z,B,B2,X,20", at: 0)
+  screen.report("B2 X 08:00 20", at: "08:00")
   expect screen.row_of("B").starts_with("B Y 15 ")
 }
 
 test "spaces are no count, 0 is one, and anything else is still skipped" {
   (cell, aboard) = each(("  ", "?"), ("0", "5"), ("-1", ""), ("4.5", ""), ("n/a", ""))
-  var screen = follow(recounted(even_until_eight(), "B2,W", cell), square(approved: []), at: -30)
+  io.save(records_file, as_csv(even_until_eight(), square()).replace("B2,W,4", "B2,W,{cell}"))
+  var screen = open_live(square(approved: []), at: "07:59:30")
   if aboard.is_empty() {
     expect screen.row_of("B").ends_with("overdue")
     expect screen.text().contains("Skipped 1, last line 12: aboard")
@@ -786,29 +736,29 @@ test "spaces are no count, 0 is one, and anything else is still skipped" {
 }
 
 test "the bus behind one with no counter has the offer that it would have had" {
-  var screen = follow(recounted(c_closes_up(), ",B,"), square(), at: -30)
+  var screen = follow(uncounted("B", c_closes_up()), at: "07:59:30")
   expect screen.row_of("B").starts_with("B Z ? A 9:30") and screen.offers() == ["C,C1,Y,120"]
   expect screen.detail_of("C")
     .contains("Saves 15.8 rider-minutes of waiting, and costs the 4 aboard 8.0.")
 }
 
 test "a bus with no count is offered no hold until it has one, and says why" {
-  var screen = follow(recounted(c_closes_up(), "C1,X"), square(), at: -30)
+  var screen = follow(replacing(c_closes_up(), "C1 X 07:55", "C1 X 07:55 ?"), at: "07:59:30")
   expect screen.detail_of("C").contains("C has no passenger count, so no hold is offered.")
   screen.press("\r")
   expect screen.offers().is_empty() and logged_holds().is_empty()
-  screen.report(calls(c_at_y)[0], at: 5)
+  screen.report(c_at_y, at: "08:00:05")
   expect screen.offers() == ["C,C1,Y,120"]
 }
 
 test "a late record with no count replaces its guess once, and leaves its bus's count" {
-  records = calls("{a_runs}, B1 W 07:49:00, B1 Y 07:59:00, C1 W 07:50:00, C1 X 07:54:30")
+  records = calls("{a_runs}, B1 W 07:49, B1 Y 07:59, C1 W 07:50, C1 X 07:54:30")
   var screen = follow(records, square(approved: []))
   expect screen.row_of("C").starts_with("C Y 3 B 0:30")
   expect screen.text().contains("All day    average wait 4:17")
 
   for is_repeat in [false, true] {
-    screen.report("2027-01-08T07:55:00Z,B,B1,X,", at: 0)
+    screen.report("B1 X 07:55 ?", at: "08:00")
     expect screen.row_of("C").starts_with("C Y 12 A 9:30")
     expect screen.row_of("B").starts_with("B Z 11 ")
     text = screen.text()
@@ -818,24 +768,24 @@ test "a late record with no count replaces its guess once, and leaves its bus's 
 }
 
 test "a hold that loses with any count stays marked without one, and gives its least cost" {
-  var screen = follow(recounted(evenly_spaced(), ",A,"), square(), "t,A,A2,Y,120\n", at: -30)
+  var screen = follow(uncounted("A", evenly_spaced()), square(), "t,A,A2,Y,120\n", at: "07:59:30")
   expect screen.row_of("A").starts_with("A Y ? ") and screen.row_of("A").ends_with("CANCEL at Y?")
   expect screen.detail_of("A")
     .contains("Saves -24.9 rider-minutes of waiting, and costs those aboard at least 16.0.")
 }
 
 test "a hold stands when its bus's count drops out, and can be cancelled" {
-  records = c_closes_up() + calls("A2 W 08:00:00, D1 X 08:00:00, {c_at_y}")
-  var screen = follow(recounted(records, "C1,Y"), square(), c_is_held, at: 10)
+  var screen =
+    follow(replacing(c_reaches_y(), c_at_y, "{c_at_y} ?"), square(), c_is_held, at: "08:00:10")
   expect screen.detail_of("C").contains("C has been given a hold of 2:00 at Y.")
-  screen.poll(at: 56)
+  screen.poll(at: "08:00:56")
   screen.press("c")
   expect logged_holds() == ["C,C1,Y,120,2027-01-08T08:00:56Z,40"]
 }
 
 test "a replay needs no counts at all" {
-  recording = "time,bus,trip,stop,aboard\n{recounted(even_until_eight(), ",").join("\n")}"
-  var screen = Screen.of(Desk.for_replay(square(approved: []), recording))
+  records = even_until_eight().map(record => record.without_count())
+  var screen = replay(records, square(approved: []))
   screen.press("++")
   screen.wait(13)
   for row in ["A Y ? D 5:00", "B X ? A 5:00", "C W ? B 5:00", "D Z ? C 5:00"] {
@@ -876,40 +826,39 @@ test "one bus's missing count changes nothing that's shown or offered for anothe
   // Each bus was last seen up to nine minutes ago, so some are overdue. Some have holds.
   names = ["A", "B", "C", "D", "E"]
   stops = square().stops
-  var records = calls("G1 W 07:20:00, G1 X 07:25:00, G1 Y 07:30:00, G1 Z 07:35:00"), holds = ""
+  var records = calls("G1 W 07:20, G1 X 07:25, G1 Y 07:30, G1 Z 07:35"), holds = ""
   for i, (stop, age, seconds) in places {
-    time = clock(eight_o_clock - 2 * Int(age))
-    records.append(calls("{names[i]}1 {stops[stop % 4].id} {time}"))
+    records.push(samples.arrival(time_at("08:00") - 2 * Int(age), names[i], stop % 4, aboard: 4))
     if 1 <= seconds <= 120 {
       holds.add("t,{names[i]},{names[i]}1,{stops[min(stop % 4 + 1, 3)].id},{seconds}\n")
     }
   }
 
   line = square(approved: ["W", "X", "Y", "Z"])
-  var counted = follow(records, line, holds), blank = follow(recounted(records, ",B,"), line, holds)
+  var counted = follow(records, line, holds), blank = follow(uncounted("B", records), line, holds)
   expect blank.offers() == counted.offers().filter(offer => not offer.starts_with("B"))
   for bus in ["A", "C", "D", "E"] { expect blank.all_about(bus) == counted.all_about(bus) }
 }
 
-// C is first at W at 07:30, as C1. Its record at `call`, such as "07:55:00Z,C,C2", has another id.
-fn c_is_misnamed(call: Str, id: Str) -> List<Text> {
-  evenly_spaced(minutes_early: 40)
-    .map(record => { record.replace(call, "{call.cut_last(',').0},{id}") })
+// C is first at W at 07:30, as C1. One of its calls has another id.
+fn c_is_misnamed(call: Str, told_as: Str) -> List<Arrival> {
+  replacing(evenly_spaced(from: "07:20"), call, told_as)
 }
 
 const c_was_held = "2027-01-08T07:37:00Z,C,C1,Y,120\n"
 
 test "a finished hold doesn't come back with a record under its trip's id" {
-  var screen = follow(c_is_misnamed("07:55:00Z,C,C2", "C1"), square(), c_was_held, at: -30)
+  var screen =
+    follow(c_is_misnamed("C2 X 07:55", "C1 X 07:55"), square(), c_was_held, at: "07:59:30")
   text = screen.detail_of("C")
   expect screen.row_of("C").ends_with("▄") and not text.contains("marked")
   expect text.contains("Trip C1 has 0:00 of holding left.")
 
   screen.press("c")
   expect screen.text().contains("No hold cancelled for C: it has no open hold.")
-  expect io.read_text("holds.csv") == "time,bus,trip,stop,seconds\n{c_was_held}"
+  expect io.read_text(log_file) == "time,bus,trip,stop,seconds\n{c_was_held}"
 
-  screen.poll(at: 30)
+  screen.poll(at: "08:00:30")
   expect screen.row_of("C").ends_with("▄")
   expect screen.text().contains("Trip C2 has 2:00 of holding left.")
 }
@@ -917,12 +866,12 @@ test "a finished hold doesn't come back with a record under its trip's id" {
 test "a hold under the next trip's id is finished too, and a later one under that id stands" {
   line = square(approved: ["Y", "Z"])
   holds = "2027-01-08T07:37:00Z,C,C2,Y,30\n"
-  var screen = follow(c_is_misnamed("07:35:00Z,C,C1", "C2"), line, holds, at: -30)
+  var screen = follow(c_is_misnamed("C1 X 07:35", "C2 X 07:35"), line, holds, at: "07:59:30")
   expect screen.detail_of("C").contains("Trip C2 has 1:30 of holding left.")
   expect screen.row_of("C").ends_with("▄")
 
-  io.append_lines("holds.csv", "2027-01-08T08:02:00Z,C,C2,Z,60\n")
-  if each(false, true) { screen = open_live(line, at: 180) } else { screen.poll(at: 180) }
+  io.append_lines(log_file, "2027-01-08T08:02:00Z,C,C2,Z,60\n")
+  if each(false, true) { screen = open_live(line, at: "08:03") } else { screen.poll(at: "08:03") }
   text = screen.detail_of("C")
   expect screen.row_of("C").ends_with("CANCEL at Z?")
   expect text.contains("Saves -8.0 rider-minutes of waiting, and costs the 9 aboard 9.0.")
@@ -931,27 +880,27 @@ test "a hold under the next trip's id is finished too, and a later one under tha
 
 test "a hold from before the file began doesn't come back on a run that began after it" {
   records = each(
-    "C1 W 07:50:00, C2 W 07:50:20, C2 X 07:55:00",
-    "C2 W 07:50:00, C1 X 07:55:00, C2 Y 07:59:30",
-    "C9 Z 07:45:00, C1 X 07:55:00, C2 X 07:55:20",
+    "C1 W 07:50, C2 W 07:50:20, C2 X 07:55",
+    "C2 W 07:50, C1 X 07:55, C2 Y 07:59:30",
+    "C9 Z 07:45, C1 X 07:55, C2 X 07:55:20",
   )
-  var screen = follow(calls(records), square(), c_was_held, at: -30)
+  var screen = follow(calls(records), square(), c_was_held, at: "07:59:30")
   expect screen.detail_of("C").contains("Trip C2 has 2:00 of holding left.")
   expect not screen.row_of("C").contains("at Y")
 }
 
 test "a hold stays finished after a break in service, and if its time can't be read" {
-  records = calls("C1 X 05:35:00, C1 Z 05:45:00, C1 X 07:55:00")
+  records = calls("C1 X 05:35, C1 Z 05:45, C1 X 07:55")
   holds = "{each("2027-01-08T05:37:00Z", "earlier")},C,C1,Y,120\n"
-  var screen = follow(records, square(), holds, at: -30)
+  var screen = follow(records, square(), holds, at: "07:59:30")
   expect screen.detail_of("C").contains("Trip C1 has 0:00 of holding left.")
   expect not screen.row_of("C").contains("at Y")
 }
 
 // The file has been rotated, and has only the last four records. C's first is at X at 07:55.
 fn after_rotation(holds: Str) -> Screen {
-  records = calls("A1 Z 07:55:00, C1 X 07:55:00, D1 W 07:55:00, B1 Y 07:59:30")
-  var screen = follow(records, square(approved: ["X", "Y"]), holds, at: -30)
+  records = calls("A1 Z 07:55, C1 X 07:55, D1 W 07:55, B1 Y 07:59:30")
+  var screen = follow(records, square(approved: ["X", "Y"]), holds, at: "07:59:30")
   screen.app.selected_name = "C"
   screen
 }
@@ -983,11 +932,10 @@ test "it isn't charged a hold from over an hour before its first record, or anot
 }
 
 // Gives each of these buses another name, and leaves its trips' ids.
-fn renamed(records: [Text], names: [(Str, Str)]) -> List<Text> {
+fn renamed(records: [Arrival], names: [(Str, Str)]) -> List<Arrival> {
   records.map(record => {
-    var changed = copy record
-    for (bus, name) in names { changed = changed.replace("Z,{bus},", "Z,{name},") }
-    changed
+    (_, name) = names.first_where(((bus, _)) => bus == record.bus) else return record
+    Arrival { ..record, bus: name }
   })
 }
 
@@ -1004,7 +952,7 @@ test "long bus names are shortened, and the log has them whole" {
     ("C", "MTA NYCT_7582"),
     ("D", "123e4567-e89b-12d3-a456-426614174000"),
   ]
-  var screen = follow(renamed(c_closes_up(), names), square(), at: -30)
+  var screen = follow(renamed(c_closes_up(), names), at: "07:59:30")
   rows = screen.rows()
   expect rows[1].starts_with("…NYCT_7581 Z ") and rows[1].contains(" A 9:30 ")
   expect rows[1].ends_with(" long gap")
@@ -1019,7 +967,7 @@ test "long bus names are shortened, and the log has them whole" {
 test "a long stop name leaves room for the length of a hold" {
   var line = square()
   line.stops[2].name = "Avenue of the Americas and West Forty-Second Street, Bryant Park (north)"
-  var screen = follow(c_closes_up(), line, at: -30)
+  var screen = follow(c_closes_up(), line, at: "07:59:30")
   screen.press("n")
   expect screen.text().contains("… for 2:00. It's due in 0:30.")
   expect screen.row_of("C").ends_with("HOLD 2:00 at Avenue o…?")
@@ -1060,22 +1008,21 @@ fn lines_shown(spellings: [Spelling; 7], size: (Int, Int)) -> List<Text> {
   trip = spelled("τ", spellings[6])
   records = b_goes_silent(at_x: "07:52:30") + calls("B1 Y 07:59:40, {c_at_y}")
   named = records.map(record => {
-    [time, bus, _, stop, aboard] = record.split(',').list() else panic("a record has five cells")
-    name = buses[bus[0] - 'A']
-    "{time},{name},{name.first_bytes(2)}{trip},{stop},{aboard}"
+    name = buses[record.bus[0] - 'A']
+    Arrival { ..record, bus: name, trip: "{name.first_bytes(2)}{trip}" }
   })
 
-  _ = follow(named, line, at: -30)
+  _ = follow(named, line, at: "07:59:30")
 
-  var screen = Screen.of(open_live(line, at: -30).app.desk, size), lines = List<Text>()
+  var screen = Screen.of(open_live(line, at: "07:59:30").app.desk, size), lines = List<Text>()
   for (at, keys) in [
-    (-30, ""),
-    (-30, "\r"),
-    (-24, ""),
-    (30, ""),
-    (40, "c"),
-    (40, "c\r"),
-    (400, ""),
+    ("07:59:30", ""),
+    ("07:59:30", "\r"),
+    ("07:59:36", ""),
+    ("08:00:30", ""),
+    ("08:00:40", "c"),
+    ("08:00:40", "c\r"),
+    ("08:06:40", ""),
   ] {
     screen.poll(at)
     screen.app.selected_name = buses[2]
@@ -1109,20 +1056,20 @@ test "however long the names are, all else on the screen is the same" (
 // The loop is just W and X, and takes 9:20. A's record at X is missing, and it's next at W.
 fn after_a_lap(at_w: Str, holds: Str = "") -> Screen {
   line = Route { ..square(), stops: copy square(approved: ["X"]).stops[..2] }
-  a_calls = "A1 W 07:40:00, A1 X 07:45:00, A2 W 07:50:00, A3 W {at_w}"
-  b_calls = "B1 W 07:45:00, B1 X 07:50:00, B2 W 07:55:00, B2 X 08:00:00"
+  a_calls = "A1 W 07:40, A1 X 07:45, A2 W 07:50, A3 W {at_w}"
+  b_calls = "B1 W 07:45, B1 X 07:50, B2 W 07:55, B2 X 08:00"
   follow(calls("{a_calls}, {b_calls}"), line, holds)
 }
 
 test "a bus that's next heard from at the same stop, a lap later, has come again" {
-  var screen = after_a_lap("08:00:00", holds: "2027-01-08T07:52:00Z,A,A2,X,30\n")
+  var screen = after_a_lap("08:00", holds: "2027-01-08T07:52:00Z,A,A2,X,30\n")
   expect screen.row_of("A").starts_with("A X 7 B 5:00") and screen.row_of("A").ends_with("▄")
   expect screen.row_of("B").starts_with("B W 7 A 5:00")
   text = screen.detail_of("A")
   expect text.contains("All day    average wait 2:30")
   expect text.contains("Trip A3 has 2:00 of holding left.")
 
-  screen.report(calls("A2 X 07:54:30")[0], at: 0)
+  screen.report("A2 X 07:54:30", at: "08:00")
   expect screen.row_of("B").contains(" A 5:30 ") and not screen.text().contains("Skipped")
 }
 
@@ -1135,20 +1082,18 @@ test "a lap takes at least the loop's usual running time" {
 
 // A reaches the far end at 07:50 and turns there, and its record at Z is missing.
 fn after_a_stand(turned: Str) -> Screen {
-  var line = square(approved: [])
-  for edit stop in line.stops { stop.run_seconds = 100 }
+  var line = square(approved: [], run_seconds: 100)
   line.stops[2].starts_trip = true
-  a_calls = "A1 W 07:46:00, A1 X 07:48:00, A1 Y 07:50:00, A2 Y {turned}, A3 W 08:00:00"
-  b_calls =
-    "B1 W 07:50:00, B1 X 07:52:00, B2 Y 07:54:00, B2 Z 07:56:00, B3 W 07:58:00, B3 X 08:00:00"
-  c_calls = "C1 W 07:54:00, C1 X 07:56:00, C2 Y 07:58:00, C2 Z 08:00:00"
+  a_calls = "A1 W 07:46, A1 X 07:48, A1 Y 07:50, A2 Y {turned}, A3 W 08:00"
+  b_calls = "B1 W 07:50, B1 X 07:52, B2 Y 07:54, B2 Z 07:56, B3 W 07:58, B3 X 08:00"
+  c_calls = "C1 W 07:54, C1 X 07:56, C2 Y 07:58, C2 Z 08:00"
   follow(calls("{a_calls}, {b_calls}, {c_calls}"), line)
 }
 
 test "a missed stop isn't filled in before its bus had turned at the stop before" {
   var screen = after_a_stand(turned: "07:56:30")
   expect screen.row_of("C").contains(" A 3:30 ")
-  screen.report(calls("A2 Z 07:58:15")[0], at: 0)
+  screen.report("A2 Z 07:58:15", at: "08:00")
   expect screen.row_of("C").contains(" A 1:45 ")
 
   screen = after_a_stand(turned: "07:51:00")
