@@ -31,12 +31,42 @@ fn Screen.text(edit self) -> Text {
   @session.render((edit provider) => with ui.View = edit provider { show(edit @app) }).text()
 }
 
-// Returns a bus's row in the table, with one space between its words.
-fn Screen.row_of(edit self, bus: Str) -> Text {
-  text = @text()
-  row = text.lines()[diagram.height + 2..].first_where(line => line.words().first() == bus) else ""
-  row.words().list().join(" ")
+// Returns the screen as it is once the last key's notice has gone.
+fn Screen.without_notice(edit self) -> Text {
+  @app.notice.clear()
+  @text()
 }
+
+// Returns the lines from the table's first row on, split at the rules into the table, the details
+// and the rest.
+fn Screen.panes(edit self) -> List<List<Text>> {
+  text = @text()
+  lines = text.lines()[diagram.height + 2..].map(line => "{line}")
+  lines.split_where(line => line.starts_with("──")).map(pane => copy pane)
+}
+
+// Returns the rows of the table, with one space between their words.
+fn Screen.rows(edit self) -> List<Text> {
+  @panes()[0].filter(row => not row.is_blank()).map(row => row.words().list().join(" "))
+}
+
+fn Screen.row_of(edit self, bus: Str) -> Text {
+  @rows().first_where(row => row.words().first() == bus) else ""
+}
+
+fn Screen.select(edit self, bus: Str) { @app.selected_name = bus }
+
+fn Screen.selected(self) -> Text { @app.selected_name }
+
+// Selects a bus, and returns the three lines about it.
+fn Screen.details_of(edit self, bus: Str) -> Text {
+  @select(bus)
+  @panes()[1].join("\n")
+}
+
+fn Screen.desk(self) -> edit Desk { @app.desk }
+
+fn Screen.resize(edit self, size: (Int, Int)) { @session.resize(size) }
 
 fn Screen.press(edit self, keys: Str) {
   @session.send_keys(keys)
@@ -81,11 +111,11 @@ test "the table says which buses are bunched, and which soon will be" {
 
 test "the selection stays on its bus as the rows move" {
   var screen = practice()
-  first = copy screen.app.selected_name
+  first = screen.selected()
   screen.press("++{down}")
-  second = copy screen.app.selected_name
+  second = screen.selected()
   screen.wait(10)
-  expect second != first and screen.app.selected_name == second
+  expect second != first and screen.selected() == second
 }
 
 test "n goes to an offer and makes its case, and Enter gives it once" {
@@ -125,7 +155,7 @@ test "a controller who gives every offer breaks no rule" {
   }
 
   var by_trip = Map<Text, Int>()
-  for hold in screen.app.desk.ledger.holds {
+  for hold in screen.desk().ledger.holds {
     expect hold.stop is 3 | 7 | 10 | 13 | 15
     by_trip.get_or_insert(hold.trip, 0) += hold.seconds
   }
@@ -215,7 +245,7 @@ const to_far_end = "{a_to_far_end}, B0 Z 07:54, B1 W 07:56, B1 X 07:58, B1 Y 08:
 const b_turns = "B2 Y 08:00:05"
 const b_is_waiting = "B is waiting for its next trip to be reported."
 
-// Follows these records live, with these rows in the hold log, and with B selected.
+// Follows these records live, with these rows in the hold log.
 fn follow(
   records: [Arrival],
   route: Route = square(),
@@ -230,9 +260,7 @@ fn follow(
 // Opens a screen on the files as they are.
 fn open_live(route: Route, at: Str) -> Screen {
   set_clock(at)
-  var screen = Screen.of(open_desk(route, time_at(at)))
-  screen.app.selected_name = "B"
-  screen
+  Screen.of(open_desk(route, time_at(at)))
 }
 
 fn set_clock(at: Str) { Clock.ms = 1000 * time_at(at) }
@@ -261,8 +289,19 @@ fn logged_holds() -> List<Text> {
   log.lines()[1..].map(line => "{line.cut(',').1 else ""}")
 }
 
+// Follows an out-and-back line from 08:00, with B selected.
+fn follow_b(
+  records: [Arrival] = calls(to_far_end),
+  line: Route = out_and_back(),
+  holds: Str = "",
+) -> Screen {
+  var screen = follow(records, line, holds)
+  screen.select("B")
+  screen
+}
+
 test "a bus that has finished its trip at the far end waits for its next, with no offer" {
-  var screen = follow(calls(to_far_end), out_and_back())
+  var screen = follow_b()
   expect screen.offers().is_empty()
   expect screen.row_of("B").starts_with("B Z 3 A 0:10")
   expect screen.text().contains("8 records.") and not screen.text().contains("Skipped")
@@ -272,7 +311,7 @@ test "a bus that has finished its trip at the far end waits for its next, with n
 }
 
 test "a bus that turns at the far end is held once, on its new trip" {
-  var screen = follow(calls(to_far_end), out_and_back())
+  var screen = follow_b()
   screen.press("\r")
   screen.report(b_turns, at: "08:00:05")
   expect screen.row_of("B").starts_with("B Z 3 A 0:10")
@@ -286,7 +325,7 @@ test "a bus that turns at the far end is held once, on its new trip" {
 }
 
 test "a hold at the far end itself waits for the new trip too" {
-  var screen = follow(calls(to_far_end), out_and_back(approved: ["Y"]))
+  var screen = follow_b(line: out_and_back(approved: ["Y"]))
   expect screen.offers().is_empty()
   screen.report(b_turns, at: "08:00:05")
   expect screen.offers() == ["B,B2,Y,120"] and screen.text().contains("costs the 4 aboard 8.0.")
@@ -294,7 +333,7 @@ test "a hold at the far end itself waits for the new trip too" {
 
 test "a bus that reaches the far end under its new trip doesn't wait, even if that's said twice" {
   arrives = "B2 Y 08:00"
-  var screen = follow(replacing(calls(to_far_end), "B1 Y 08:00", arrives), out_and_back())
+  var screen = follow_b(replacing(calls(to_far_end), "B1 Y 08:00", arrives))
   expect screen.offers() == ["B,B2,Z,120"] and screen.text().contains("Saves 53.5 rider-minutes")
   screen.report(arrives, at: "08:00")
   expect screen.offers() == ["B,B2,Z,120"] and screen.text().contains("Skipped 1")
@@ -302,32 +341,32 @@ test "a bus that reaches the far end under its new trip doesn't wait, even if th
 
 test "a trip is finished at the far end even if the stop before wasn't reported" {
   records = calls("{a_to_far_end}, B0 Z 07:54, B1 W 07:56, B1 Y 08:00")
-  var screen = follow(records, out_and_back())
+  var screen = follow_b(records)
   expect screen.offers().is_empty() and screen.text().contains(b_is_waiting)
 }
 
 test "a bus's first record names the trip that it's about to run" {
-  var screen = follow(calls("{a_to_far_end}, B1 Y 08:00"), out_and_back())
+  var screen = follow_b(calls("{a_to_far_end}, B1 Y 08:00"))
   expect screen.offers() == ["B,B1,Z,120"] and screen.text().contains("Saves 52.6 rider-minutes")
 }
 
 test "a hold on the way out takes nothing from the way back" {
   line = out_and_back(approved: ["X", "Z"])
-  var screen = follow(calls(to_far_end), line, holds: "2027-01-08T07:58:00Z,B,B1,X,120\n")
+  var screen = follow_b(line: line, holds: "2027-01-08T07:58:00Z,B,B1,X,120\n")
   expect screen.text().contains(b_is_waiting)
   screen.report(b_turns, at: "08:00:05")
   expect screen.offers() == ["B,B2,Z,120"]
 }
 
 test "a record further on ends the wait, even under the old trip" {
-  var screen = follow(calls(to_far_end), out_and_back())
+  var screen = follow_b()
   screen.report("B1 Z 08:02", at: "08:02")
   expect screen.text().contains("9 records.") and not screen.text().contains("Skipped")
-  expect screen.app.selected_name == "B" and not screen.text().contains(b_is_waiting)
+  expect screen.selected() == "B" and not screen.text().contains(b_is_waiting)
 }
 
 test "a hold stays when the old trip's record comes again after the turn" {
-  var screen = follow(calls(to_far_end), out_and_back())
+  var screen = follow_b()
   screen.report(b_turns, at: "08:00:05")
   screen.press("\r")
   screen.report(each("B1 Y 08:00", "B1 Y 08:00:08"), at: "08:00:08")
@@ -337,7 +376,7 @@ test "a hold stays when the old trip's record comes again after the turn" {
 }
 
 test "a hold stays when a record from before the turn comes in late" {
-  var screen = follow(calls(to_far_end), out_and_back())
+  var screen = follow_b()
   screen.report(b_turns, at: "08:00:05")
   screen.press("\r")
   screen.report("B9 Y 08:00:03", at: "08:00:08")
@@ -349,7 +388,7 @@ test "a hold stays when a record from before the turn comes in late" {
 test "a hold stays when the old trip's record comes again at the first stop" {
   a_calls = "A1 X 07:53:50, A1 Y 07:55:50, A1 Z 07:57:50, A2 W 07:59:50"
   b_calls = "B1 X 07:54, B1 Y 07:56, B1 Z 07:58, B1 W 08:00, B2 W 08:00"
-  var screen = follow(calls("{a_calls}, {b_calls}"), out_and_back(approved: ["X"]))
+  var screen = follow_b(calls("{a_calls}, {b_calls}"), out_and_back(approved: ["X"]))
   screen.press("\r")
   expect logged_holds() == ["B,B2,X,120,,"]
   screen.report(each("B1 W 08:00", "B1 W 08:00:08"), at: "08:00:08")
@@ -360,7 +399,7 @@ test "a hold stays when the old trip's record comes again at the first stop" {
 
 test "a hold stays when a bus's first record is followed by another id" {
   (first_id, second_id) = each(("B1", "B2"), ("B2", "B1"))
-  var screen = follow(calls("{a_to_far_end}, {first_id} Y 08:00"), out_and_back())
+  var screen = follow_b(calls("{a_to_far_end}, {first_id} Y 08:00"))
   screen.press("\r")
   screen.report("{second_id} Y 08:00:05", at: "08:00:05")
   screen.press("\r")
@@ -372,13 +411,13 @@ test "a hold stays when a bus's first record is followed by another id" {
 test "a trip's limit isn't renewed when its id is corrected on the way" {
   var line = out_and_back(approved: ["X", "Z"])
   line.stops[2].starts_trip = false
-  var screen = follow(calls(to_far_end), line, holds: "2027-01-08T07:58:00Z,B,B1,X,30\n")
+  var screen = follow_b(line: line, holds: "2027-01-08T07:58:00Z,B,B1,X,30\n")
   screen.report("B9 Y 08:00:05", at: "08:00:05")
   expect screen.offers() == ["B,B9,Z,90"]
 }
 
 test "the buses come back when a clock that jumped ahead is put right" {
-  var screen = follow(calls(to_far_end), out_and_back())
+  var screen = follow_b()
   screen.poll(at: "09:00")
   screen.report(b_turns, at: "08:00:05")
   expect screen.text().contains("Live  08:00:05") and screen.offers() == ["B,B2,Z,120"]
@@ -386,19 +425,14 @@ test "the buses come back when a clock that jumped ahead is put right" {
 
 test "a log with a hold past the far end under the trip before still opens" {
   holds = "2027-01-08T08:00:00Z,B,B1,Z,120\n2027-01-08T08:00:05Z,B,B2,Z,120\n"
-  var screen = follow(calls(to_far_end), out_and_back(), holds)
+  var screen = follow_b(holds: holds)
   expect screen.text().contains("2 holds given") and screen.row_of("B").ends_with("will hold at Z")
-}
-
-fn Screen.detail_of(edit self, bus: Str) -> Text {
-  @app.selected_name = bus
-  @text()
 }
 
 test "the bus behind an overdue one isn't held, until that one turns up" {
   var screen = follow(b_goes_silent(), at: "07:59:30")
   expect screen.offers().is_empty()
-  expect screen.detail_of("C").contains("C isn't offered a hold, because B is overdue")
+  expect screen.details_of("C").contains("C isn't offered a hold, because B is overdue")
 
   screen.report("B1 Y 07:59:30", at: "07:59:30")
   expect screen.offers() == ["C,C1,Y,120"]
@@ -408,7 +442,7 @@ test "the bus behind an overdue one isn't held, until that one turns up" {
 test "an offer is withdrawn in the second that the bus in front becomes overdue" {
   var screen = follow(b_goes_silent(at_x: "07:52:30"), at: "07:59:35")
   expect screen.offers() == ["C,C1,Y,120"]
-  expect screen.detail_of("C")
+  expect screen.details_of("C")
     .contains("Saves 12.3 rider-minutes of waiting, and costs the 3 aboard 6.0.")
 
   screen.poll(at: "07:59:36")
@@ -418,7 +452,7 @@ test "an offer is withdrawn in the second that the bus in front becomes overdue"
 test "a hold that gains less without the overdue bus takes its length and figures from that" {
   var screen = follow(b_goes_silent() + calls("E1 X 07:56"), at: "07:59:30")
   expect screen.offers() == ["E,E1,Y,105"]
-  expect screen.detail_of("E")
+  expect screen.details_of("E")
     .contains("Saves 11.3 rider-minutes of waiting, and costs the 3 aboard")
 }
 
@@ -426,13 +460,13 @@ test "a hold that gains more without the overdue bus keeps its figures" {
   var screen =
     follow(b_goes_silent() + calls("E1 W 07:55:30"), square(approved: ["X"]), at: "07:59:30")
   expect screen.offers().first() == "E,E1,X,120"
-  expect screen.detail_of("E")
+  expect screen.details_of("E")
     .contains("Saves 27.5 rider-minutes of waiting, and costs the 2 aboard 4.0.")
 }
 
 test "an overdue bus isn't blamed for a hold that wouldn't be offered anyway" {
   var screen = follow(b_goes_silent(), square(approved: ["X"]), at: "07:59:30")
-  expect screen.detail_of("D").contains("Holding D now wouldn't save more waiting than it costs")
+  expect screen.details_of("D").contains("Holding D now wouldn't save more waiting than it costs")
 }
 
 // B takes its next trip's id one stop early.
@@ -451,34 +485,38 @@ test "a bus whose id changed a stop early is picked up at its second record afte
 test "a hold under an id that's in doubt is in the totals, but isn't to come" {
   holds = "2027-01-08T07:50:00Z,B,B2,Z,120\n"
   var screen = follow(b_is_misnamed(), square(approved: ["Z"]), holds)
+  screen.select("B")
   expect screen.row_of("B").starts_with("B Y ") and not screen.text().contains("hold at Z")
   expect screen.text().contains("1 hold given, 2:00 in all.")
-  expect screen.app.desk.outlook.forecast.calls.all(call => call.gap == 300.0)
+  expect screen.desk().outlook.forecast.calls.all(call => call.gap == 300.0)
 }
 
 test "a bus whose id is in doubt is offered no hold, and says why" {
   var screen = follow(b_is_misnamed() + calls("E1 X 07:59:30"), at: "08:04:30")
   expect screen.offers() == ["E,E1,Y,120"] and screen.row_of("B").starts_with("B Y 3 E 0:30")
-  expect screen.text().contains("B's trip is in doubt, so no hold is offered.")
+  expect screen.details_of("B").contains("B's trip is in doubt, so no hold is offered.")
 }
 
 test "a bus that was picked up can be held again on its next run" {
   var screen =
     follow(b_is_misnamed() + calls("E1 W 08:14:30"), square(approved: ["X"]), at: "08:19:30")
   expect screen.offers().has("B,B3,X,120")
-  expect screen.text().contains("Saves 31.2 rider-minutes of waiting, and costs the 2 aboard 4.0.")
+  expect screen.details_of("B")
+    .contains("Saves 31.2 rider-minutes of waiting, and costs the 2 aboard 4.0.")
 }
 
 test "a record that comes in late puts two buses in their real order, and counts once" {
+  // With a count or without, it leaves the count that its bus has.
+  late = each("B1 X 07:55", "B1 X 07:55 ?")
   records = calls("{a_runs}, B1 W 07:49, B1 Y 07:59, C1 W 07:50, C1 X 07:54:30")
   var screen = follow(records, square(approved: []))
   expect screen.row_of("C").starts_with("C Y 3 B 0:30")
   expect screen.text().contains("All day    average wait 4:17  if evenly spaced 3:05")
 
   for is_repeat in [false, true] {
-    screen.report("B1 X 07:55", at: "08:00")
+    screen.report(late, at: "08:00")
     expect screen.row_of("C").starts_with("C Y 12 A 9:30")
-      and screen.row_of("B").starts_with("B Z ")
+      and screen.row_of("B").starts_with("B Z 11 ")
     text = screen.text()
     expect text.contains("All day    average wait 4:22  if evenly spaced 3:07")
     expect text.contains("9 records.")
@@ -489,14 +527,8 @@ test "a record that comes in late puts two buses in their real order, and counts
 // C has a hold at Y, and its boarding there ends just after 08:00:16.
 fn holding_c(at: Str, approved: [Str] = ["Y"]) -> Screen {
   var screen = follow(c_reaches_y(), square(approved), c_is_held, at)
-  screen.app.selected_name = "C"
+  screen.select("C")
   screen
-}
-
-// Returns the screen as it is once the last key's notice has gone.
-fn Screen.without_notice(edit self) -> Text {
-  @app.notice.clear()
-  @text()
 }
 
 test "a hold that's cancelled before it begins can be given again" {
@@ -577,7 +609,7 @@ test "a screen that hasn't seen a cancellation can't cancel that hold again" {
 
 test "c goes by the clock and the records as they are, and not as they were last polled" {
   var screen = follow(c_closes_up(), square(), c_is_held, at: "08:00")
-  screen.app.selected_name = "C"
+  screen.select("C")
   add_records(square(), calls(c_at_y))
   set_clock("08:00:56")
   screen.press("c")
@@ -586,7 +618,7 @@ test "c goes by the clock and the records as they are, and not as they were last
 
 test "a record that comes after a cancellation doesn't change its served seconds" {
   var screen = follow(c_closes_up(), square(), c_is_held, at: "08:00:56")
-  screen.app.selected_name = "C"
+  screen.select("C")
   screen.press("c")
   screen.report(c_at_y, at: "08:00:57")
   expect logged_holds() == ["C,C1,Y,120,2027-01-08T08:00:56Z,0"]
@@ -610,10 +642,10 @@ test "practice buses run as if a hold that's cancelled at once had never been gi
 
   var left_alone = Desk.for_practice(route.built_in(), 3)
   for _ in 0..120 {
-    screen.app.desk.play(30)
+    screen.desk().play(30)
     left_alone.play(30)
-    expect screen.app.desk.outlook.forecast == left_alone.outlook.forecast
-    expect screen.app.desk.outlook.score == left_alone.outlook.score
+    expect screen.desk().outlook.forecast == left_alone.outlook.forecast
+    expect screen.desk().outlook.score == left_alone.outlook.score
   }
 }
 
@@ -622,7 +654,7 @@ test "c says why it does nothing in a replay, or with no bus" {
   screen.press("c")
   expect screen.text().contains("No hold cancelled for A: recorded buses can't be held.")
 
-  screen = follow([], out_and_back())
+  screen = follow([])
   screen.press("c")
   expect screen.text().contains("No hold cancelled: no bus is selected.")
 }
@@ -673,7 +705,7 @@ test "a hold is marked for as long as the bus in front is overdue" {
   expect screen.row_of("C").ends_with("will hold at Y")
   screen.poll(at: "07:59:36")
   expect screen.row_of("C").ends_with("CANCEL at Y?")
-  expect screen.detail_of("C")
+  expect screen.details_of("C")
     .contains("Saves -84.6 rider-minutes of waiting, and costs the 13 aboard 26.0.")
 
   screen.report("B1 Y 07:59:40", at: "07:59:40")
@@ -682,6 +714,7 @@ test "a hold is marked for as long as the bus in front is overdue" {
 
 test "an overdue bus's own hold isn't marked, but can be cancelled" {
   var screen = follow(b_goes_silent(), square(), "t,B,B1,Y,120\n", at: "07:59:30")
+  screen.select("B")
   expect screen.row_of("B").ends_with("overdue") and not screen.text().contains("marked")
   screen.press("c")
   expect logged_holds() == ["B,B1,Y,120,2027-01-08T07:59:30Z,0"]
@@ -691,10 +724,11 @@ test "n goes to the marks by loss and then by name, and then to the offers" {
   (seconds, order) = each((60, "DBAD"), (120, "BDAB"))
   holds = "t,D,D1,Z,120\nt,B,B2,X,{seconds}\n"
   var screen = follow(evenly_spaced(), square(approved: ["X", "Y", "Z"]), holds, at: "07:59:30")
-  expect screen.detail_of("C").contains("2 marked holds  1 offer  Live")
+  expect screen.text().contains("2 marked holds  1 offer  Live")
+  screen.select("C")
   for bus in order.chars {
     screen.press("n")
-    expect screen.app.selected_name == "{bus}"
+    expect screen.selected() == "{bus}"
   }
 }
 
@@ -718,6 +752,7 @@ test "a count that drops out for a stop is shown again with the next record" {
     square(approved: []),
     at: "07:59:30",
   )
+  screen.select("B")
   expect screen.row_of("B").starts_with("B X ? ") and not screen.text().contains("overdue")
   screen.report("B2 X 08:00 20", at: "08:00")
   expect screen.row_of("B").starts_with("B Y 15 ")
@@ -738,46 +773,30 @@ test "spaces are no count, 0 is one, and anything else is still skipped" {
 test "the bus behind one with no counter has the offer that it would have had" {
   var screen = follow(uncounted("B", c_closes_up()), at: "07:59:30")
   expect screen.row_of("B").starts_with("B Z ? A 9:30") and screen.offers() == ["C,C1,Y,120"]
-  expect screen.detail_of("C")
+  expect screen.details_of("C")
     .contains("Saves 15.8 rider-minutes of waiting, and costs the 4 aboard 8.0.")
 }
 
 test "a bus with no count is offered no hold until it has one, and says why" {
   var screen = follow(replacing(c_closes_up(), "C1 X 07:55", "C1 X 07:55 ?"), at: "07:59:30")
-  expect screen.detail_of("C").contains("C has no passenger count, so no hold is offered.")
+  expect screen.details_of("C").contains("C has no passenger count, so no hold is offered.")
   screen.press("\r")
   expect screen.offers().is_empty() and logged_holds().is_empty()
   screen.report(c_at_y, at: "08:00:05")
   expect screen.offers() == ["C,C1,Y,120"]
 }
 
-test "a late record with no count replaces its guess once, and leaves its bus's count" {
-  records = calls("{a_runs}, B1 W 07:49, B1 Y 07:59, C1 W 07:50, C1 X 07:54:30")
-  var screen = follow(records, square(approved: []))
-  expect screen.row_of("C").starts_with("C Y 3 B 0:30")
-  expect screen.text().contains("All day    average wait 4:17")
-
-  for is_repeat in [false, true] {
-    screen.report("B1 X 07:55 ?", at: "08:00")
-    expect screen.row_of("C").starts_with("C Y 12 A 9:30")
-    expect screen.row_of("B").starts_with("B Z 11 ")
-    text = screen.text()
-    expect text.contains("All day    average wait 4:22") and text.contains("9 records.")
-    expect if is_repeat { text.contains("Skipped 1,") } else { not text.contains("Skipped") }
-  }
-}
-
 test "a hold that loses with any count stays marked without one, and gives its least cost" {
   var screen = follow(uncounted("A", evenly_spaced()), square(), "t,A,A2,Y,120\n", at: "07:59:30")
   expect screen.row_of("A").starts_with("A Y ? ") and screen.row_of("A").ends_with("CANCEL at Y?")
-  expect screen.detail_of("A")
+  expect screen.details_of("A")
     .contains("Saves -24.9 rider-minutes of waiting, and costs those aboard at least 16.0.")
 }
 
 test "a hold stands when its bus's count drops out, and can be cancelled" {
   var screen =
     follow(replacing(c_reaches_y(), c_at_y, "{c_at_y} ?"), square(), c_is_held, at: "08:00:10")
-  expect screen.detail_of("C").contains("C has been given a hold of 2:00 at Y.")
+  expect screen.details_of("C").contains("C has been given a hold of 2:00 at Y.")
   screen.poll(at: "08:00:56")
   screen.press("c")
   expect logged_holds() == ["C,C1,Y,120,2027-01-08T08:00:56Z,40"]
@@ -812,14 +831,6 @@ test "a screen of any size can be drawn" (columns: u8, rows: u8) {
   _ = Screen.of(Desk.for_practice(route.built_in(), 1), (Int(columns), Int(rows)))
 }
 
-// Returns the bus's row and the three lines about it.
-fn Screen.all_about(edit self, bus: Str) -> List<Text> {
-  text = @detail_of(bus)
-  lines = text.lines()
-  rule = lines.find_where(line => line.starts_with("──")) else panic("the details are ruled off")
-  [@row_of(bus), "{lines[rule + 1]}", "{lines[rule + 2]}", "{lines[rule + 3]}"]
-}
-
 test "one bus's missing count changes nothing that's shown or offered for another" (
   places: [(u8, u8, u8); 5],
 ) {
@@ -837,7 +848,10 @@ test "one bus's missing count changes nothing that's shown or offered for anothe
   line = square(approved: ["W", "X", "Y", "Z"])
   var counted = follow(records, line, holds), blank = follow(uncounted("B", records), line, holds)
   expect blank.offers() == counted.offers().filter(offer => not offer.starts_with("B"))
-  for bus in ["A", "C", "D", "E"] { expect blank.all_about(bus) == counted.all_about(bus) }
+  for bus in ["A", "C", "D", "E"] {
+    expect blank.details_of(bus) == counted.details_of(bus)
+      and blank.row_of(bus) == counted.row_of(bus)
+  }
 }
 
 // C is first at W at 07:30, as C1. One of its calls has another id.
@@ -850,7 +864,8 @@ const c_was_held = "2027-01-08T07:37:00Z,C,C1,Y,120\n"
 test "a finished hold doesn't come back with a record under its trip's id" {
   var screen =
     follow(c_is_misnamed("C2 X 07:55", "C1 X 07:55"), square(), c_was_held, at: "07:59:30")
-  text = screen.detail_of("C")
+  screen.select("C")
+  text = screen.text()
   expect screen.row_of("C").ends_with("▄") and not text.contains("marked")
   expect text.contains("Trip C1 has 0:00 of holding left.")
 
@@ -867,12 +882,13 @@ test "a hold under the next trip's id is finished too, and a later one under tha
   line = square(approved: ["Y", "Z"])
   holds = "2027-01-08T07:37:00Z,C,C2,Y,30\n"
   var screen = follow(c_is_misnamed("C1 X 07:35", "C2 X 07:35"), line, holds, at: "07:59:30")
-  expect screen.detail_of("C").contains("Trip C2 has 1:30 of holding left.")
+  expect screen.details_of("C").contains("Trip C2 has 1:30 of holding left.")
   expect screen.row_of("C").ends_with("▄")
 
   io.append_lines(log_file, "2027-01-08T08:02:00Z,C,C2,Z,60\n")
   if each(false, true) { screen = open_live(line, at: "08:03") } else { screen.poll(at: "08:03") }
-  text = screen.detail_of("C")
+  screen.select("C")
+  text = screen.text()
   expect screen.row_of("C").ends_with("CANCEL at Z?")
   expect text.contains("Saves -8.0 rider-minutes of waiting, and costs the 9 aboard 9.0.")
   expect text.contains("Trip C2 has 0:30 of holding left.")
@@ -885,7 +901,7 @@ test "a hold from before the file began doesn't come back on a run that began af
     "C9 Z 07:45, C1 X 07:55, C2 X 07:55:20",
   )
   var screen = follow(calls(records), square(), c_was_held, at: "07:59:30")
-  expect screen.detail_of("C").contains("Trip C2 has 2:00 of holding left.")
+  expect screen.details_of("C").contains("Trip C2 has 2:00 of holding left.")
   expect not screen.row_of("C").contains("at Y")
 }
 
@@ -893,7 +909,7 @@ test "a hold stays finished after a break in service, and if its time can't be r
   records = calls("C1 X 05:35, C1 Z 05:45, C1 X 07:55")
   holds = "{each("2027-01-08T05:37:00Z", "earlier")},C,C1,Y,120\n"
   var screen = follow(records, square(), holds, at: "07:59:30")
-  expect screen.detail_of("C").contains("Trip C1 has 0:00 of holding left.")
+  expect screen.details_of("C").contains("Trip C1 has 0:00 of holding left.")
   expect not screen.row_of("C").contains("at Y")
 }
 
@@ -901,7 +917,7 @@ test "a hold stays finished after a break in service, and if its time can't be r
 fn after_rotation(holds: Str) -> Screen {
   records = calls("A1 Z 07:55, C1 X 07:55, D1 W 07:55, B1 Y 07:59:30")
   var screen = follow(records, square(approved: ["X", "Y"]), holds, at: "07:59:30")
-  screen.app.selected_name = "C"
+  screen.select("C")
   screen
 }
 
@@ -917,7 +933,7 @@ test "a run that the file joins partway is charged its bus's holds under other i
   expect screen.text().contains("Trip C1 has 0:00 of holding left.")
   expect screen.text().contains("C can't be held again on this trip.")
   expect not screen.offers().any(offer => offer.starts_with("C"))
-  expect screen.app.desk.outlook.forecast == after_rotation("").app.desk.outlook.forecast
+  expect screen.desk().outlook.forecast == after_rotation("").desk().outlook.forecast
 }
 
 test "such a run is offered what's left" {
@@ -937,13 +953,6 @@ fn renamed(records: [Arrival], names: [(Str, Str)]) -> List<Arrival> {
     (_, name) = names.first_where(((bus, _)) => bus == record.bus) else return record
     Arrival { ..record, bus: name }
   })
-}
-
-// Returns the rows of the table, with one space between their words.
-fn Screen.rows(edit self) -> List<Text> {
-  text = @text()
-  count = @app.desk.outlook.situation.buses.size
-  text.lines()[diagram.height + 2..][..count].map(row => row.words().list().join(" "))
 }
 
 test "long bus names are shortened, and the log has them whole" {
@@ -1012,9 +1021,8 @@ fn lines_shown(spellings: [Spelling; 7], size: (Int, Int)) -> List<Text> {
     Arrival { ..record, bus: name, trip: "{name.first_bytes(2)}{trip}" }
   })
 
-  _ = follow(named, line, at: "07:59:30")
-
-  var screen = Screen.of(open_live(line, at: "07:59:30").app.desk, size), lines = List<Text>()
+  var screen = follow(named, line, at: "07:59:30"), lines = List<Text>()
+  screen.resize(size)
   for (at, keys) in [
     ("07:59:30", ""),
     ("07:59:30", "\r"),
@@ -1025,10 +1033,11 @@ fn lines_shown(spellings: [Spelling; 7], size: (Int, Int)) -> List<Text> {
     ("08:06:40", ""),
   ] {
     screen.poll(at)
-    screen.app.selected_name = buses[2]
+    screen.select(buses[2])
     screen.press(keys)
     for bus in buses {
-      text = screen.detail_of(bus)
+      screen.select(bus)
+      text = screen.text()
       shown = text.lines()
       lines.push(without_names(shown[0]))
       lines.append(shown[1 + diagram.height..].map(one => without_names(one)))
@@ -1065,7 +1074,8 @@ test "a bus that's next heard from at the same stop, a lap later, has come again
   var screen = after_a_lap("08:00", holds: "2027-01-08T07:52:00Z,A,A2,X,30\n")
   expect screen.row_of("A").starts_with("A X 7 B 5:00") and screen.row_of("A").ends_with("▄")
   expect screen.row_of("B").starts_with("B W 7 A 5:00")
-  text = screen.detail_of("A")
+  screen.select("A")
+  text = screen.text()
   expect text.contains("All day    average wait 2:30")
   expect text.contains("Trip A3 has 2:00 of holding left.")
 
