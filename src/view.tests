@@ -1,5 +1,5 @@
-// A Session runs the view with no terminal.
-
+// Runs the view with no terminal, and tests its clock, its keys and its layout. The tests of what
+// it shows for each rule are in screens/, and use the helpers here.
 import clock as clocks
 import io
 import system { FakeDisk }
@@ -7,7 +7,7 @@ import unicode
 import ./live_files { add_records, log_file, open_desk, records_file, write_records }
 import ./monitor { Arrival }
 import ./route { Route }
-import ./samples { as_csv, bunched, out_and_back, ring, square, steady, uncounted }
+import ./samples { as_csv, bunched, ring, square, steady, uncounted }
 import ./screens/timetables {
   a_runs, b_goes_silent, c_at_y, c_closes_up, c_is_held, c_reaches_y, calls, evenly_spaced,
   replacing, time_at,
@@ -17,22 +17,46 @@ with Fs, Disk, FileInfo, FileControl = FakeDisk.new(), Clock = clocks.FakeClock 
 
 const down = "\x1b[B"
 
-type Screen { app: App, session: ui.Session }
+pub type Screen { app: App, session: ui.Session }
 
-fn Screen.of(take desk: Desk, size: (Int, Int) = (80, 24)) -> Screen {
+pub fn Screen.of(take desk: Desk, size: (Int, Int) = (80, 24)) -> Screen {
   var screen = Screen { app: App.new(desk), session: ui.Session.new(size) }
   _ = screen.text()
   screen
 }
 
-fn practice() -> Screen { Screen.of(Desk.for_practice(route.built_in(), 1)) }
+pub fn practice(seed: Int = 1) -> Screen { Screen.of(Desk.for_practice(route.built_in(), seed)) }
 
-fn Screen.text(edit self) -> Text {
+pub fn replay(records: [Arrival], route: Route = ring()) -> Screen {
+  Screen.of(Desk.for_replay(route, as_csv(records, route)))
+}
+
+// Follows these records live, with these rows in the hold log.
+pub fn follow(
+  records: [Arrival],
+  route: Route = square(),
+  holds: Str = "",
+  at: Str = "08:00",
+) -> Screen {
+  write_records(route, records)
+  io.save(log_file, "time,bus,trip,stop,seconds\n{holds}")
+  open_live(route, at)
+}
+
+// Opens a screen on the files as they are.
+pub fn open_live(route: Route, at: Str) -> Screen {
+  set_clock(at)
+  Screen.of(open_desk(route, time_at(at)))
+}
+
+pub fn set_clock(at: Str) { Clock.ms = 1000 * time_at(at) }
+
+pub fn Screen.text(edit self) -> Text {
   @session.render((edit provider) => with ui.View = edit provider { show(edit @app) }).text()
 }
 
 // Returns the screen as it is once the last key's notice has gone.
-fn Screen.without_notice(edit self) -> Text {
+pub fn Screen.without_notice(edit self) -> Text {
   @app.notice.clear()
   @text()
 }
@@ -46,38 +70,62 @@ fn Screen.panes(edit self) -> List<List<Text>> {
 }
 
 // Returns the rows of the table, with one space between their words.
-fn Screen.rows(edit self) -> List<Text> {
+pub fn Screen.rows(edit self) -> List<Text> {
   @panes()[0].filter(row => not row.is_blank()).map(row => row.words().list().join(" "))
 }
 
-fn Screen.row_of(edit self, bus: Str) -> Text {
+pub fn Screen.row_of(edit self, bus: Str) -> Text {
   @rows().first_where(row => row.words().first() == bus) else ""
 }
 
-fn Screen.select(edit self, bus: Str) { @app.selected_name = bus }
-
-fn Screen.selected(self) -> Text { @app.selected_name }
-
 // Selects a bus, and returns the three lines about it.
-fn Screen.details_of(edit self, bus: Str) -> Text {
+pub fn Screen.details_of(edit self, bus: Str) -> Text {
   @select(bus)
   @panes()[1].join("\n")
 }
 
-fn Screen.desk(self) -> edit Desk { @app.desk }
+pub fn Screen.selected(self) -> Text { @app.selected_name }
 
-fn Screen.resize(edit self, size: (Int, Int)) { @session.resize(size) }
+pub fn Screen.offers(self) -> List<Text> {
+  @app.desk.outlook.offers.map(offer => {
+    hold = offer.hold
+    "{hold.bus},{hold.trip},{@app.desk.route().stops[hold.stop].id},{hold.seconds}"
+  })
+}
 
-fn Screen.press(edit self, keys: Str) {
+pub fn Screen.desk(self) -> edit Desk { @app.desk }
+
+pub fn logged_holds() -> List<Text> {
+  log = io.read_text(log_file)
+  log.lines()[1..].map(line => "{line.cut(',').1 else ""}")
+}
+
+pub fn Screen.select(edit self, bus: Str) { @app.selected_name = bus }
+
+pub fn Screen.resize(edit self, size: (Int, Int)) { @session.resize(size) }
+
+pub fn Screen.press(edit self, keys: Str) {
   @session.send_keys(keys)
   _ = @text()
 }
 
-fn Screen.wait(edit self, seconds: Int) {
+pub fn Screen.wait(edit self, seconds: Int) {
   for _ in 0..5 * seconds {
     @session.advance(200ms)
     _ = @text()
   }
+}
+
+// Moves the clock, and reads the files.
+pub fn Screen.poll(edit self, at: Str) {
+  set_clock(at)
+  @app.desk.catch_up(time_at(at))
+}
+
+// Adds a call to the records, and then polls.
+pub fn Screen.report(edit self, call: Str, at: Str) {
+  add_records(@app.desk.route(), calls(call))
+  @poll(at)
 }
 
 test "practice opens with every bus, and a score" {
@@ -103,7 +151,7 @@ test "the clock can be sped up, slowed down and paused" {
 }
 
 test "the table says which buses are bunched, and which soon will be" {
-  var screen = Screen.of(Desk.for_practice(route.built_in(), 3))
+  var screen = practice(seed: 3)
   expect screen.row_of("105") == "105 Green 22 104 5:09 ▄▄▄▄▄▄▄▃▃▃▃▂▂▁▁ bunches in 30 min"
   expect screen.row_of("102") == "102 Market 21 101 0:14 ▇▁▁▁▇▁▁▇▁▁▇▁▁▁▁ bunched"
   expect screen.row_of("101") == "101 Market 18 107 10:55 ▁▁▇▁▁▁▇▁▇▁▁▁▇▁▆ long gap"
@@ -119,7 +167,7 @@ test "the selection stays on its bus as the rows move" {
 }
 
 test "n goes to an offer and makes its case, and Enter gives it once" {
-  var screen = Screen.of(Desk.for_practice(route.built_in(), 3))
+  var screen = practice(seed: 3)
   screen.press("n")
   expect screen.row_of("106").ends_with("HOLD 1:00 at College?")
   expect screen.text().contains("Hold 106 at College for 1:00. It's due in 1:45.")
@@ -139,7 +187,7 @@ test "n goes to an offer and makes its case, and Enter gives it once" {
 }
 
 test "a bus with no offer says why" {
-  var screen = Screen.of(Desk.for_practice(route.built_in(), 3))
+  var screen = practice(seed: 3)
   expect screen.text().contains("Holding 105 now wouldn't save more waiting than it costs")
   screen.press(down.repeat(3))
   expect screen.text().contains("102 isn't near an approved stop on this trip.")
@@ -161,10 +209,6 @@ test "a controller who gives every offer breaks no rule" {
   }
 
   expect by_trip.values().max() == 180
-}
-
-fn replay(records: [Arrival], route: Route = ring()) -> Screen {
-  Screen.of(Desk.for_replay(route, as_csv(records, route)))
 }
 
 // Replays a file that has these lines below its header, for a test about how they're written.
@@ -235,274 +279,6 @@ test "a replay shows a silent bus as overdue, skips the night and reports a bad 
   expect screen.text().contains("06:00:00")
     and screen.row_of("A") == ""
     and screen.row_of("B") != ""
-}
-
-const a_to_far_end = "A0 Z 07:53:50, A1 W 07:55:50, A1 X 07:57:50, A1 Y 07:59:50"
-
-// B reaches the far end at 08:00, ten seconds behind A. Neither has reported its next trip.
-const to_far_end = "{a_to_far_end}, B0 Z 07:54, B1 W 07:56, B1 X 07:58, B1 Y 08:00"
-
-const b_turns = "B2 Y 08:00:05"
-const b_is_waiting = "B is waiting for its next trip to be reported."
-
-// Follows these records live, with these rows in the hold log.
-fn follow(
-  records: [Arrival],
-  route: Route = square(),
-  holds: Str = "",
-  at: Str = "08:00",
-) -> Screen {
-  write_records(route, records)
-  io.save(log_file, "time,bus,trip,stop,seconds\n{holds}")
-  open_live(route, at)
-}
-
-// Opens a screen on the files as they are.
-fn open_live(route: Route, at: Str) -> Screen {
-  set_clock(at)
-  Screen.of(open_desk(route, time_at(at)))
-}
-
-fn set_clock(at: Str) { Clock.ms = 1000 * time_at(at) }
-
-// Moves the clock, and reads the files.
-fn Screen.poll(edit self, at: Str) {
-  set_clock(at)
-  @app.desk.catch_up(time_at(at))
-}
-
-// Adds a call to the records, and then polls.
-fn Screen.report(edit self, call: Str, at: Str) {
-  add_records(@app.desk.route(), calls(call))
-  @poll(at)
-}
-
-fn Screen.offers(self) -> List<Text> {
-  @app.desk.outlook.offers.map(offer => {
-    hold = offer.hold
-    "{hold.bus},{hold.trip},{@app.desk.route().stops[hold.stop].id},{hold.seconds}"
-  })
-}
-
-fn logged_holds() -> List<Text> {
-  log = io.read_text(log_file)
-  log.lines()[1..].map(line => "{line.cut(',').1 else ""}")
-}
-
-// Follows an out-and-back line from 08:00, with B selected.
-fn follow_b(
-  records: [Arrival] = calls(to_far_end),
-  line: Route = out_and_back(),
-  holds: Str = "",
-) -> Screen {
-  var screen = follow(records, line, holds)
-  screen.select("B")
-  screen
-}
-
-test "a bus that has finished its trip at the far end waits for its next, with no offer" {
-  var screen = follow_b()
-  expect screen.offers().is_empty()
-  expect screen.row_of("B").starts_with("B Z 3 A 0:10")
-  expect screen.text().contains("8 records.") and not screen.text().contains("Skipped")
-  expect screen.text().contains(b_is_waiting)
-  screen.press("\r")
-  expect logged_holds().is_empty()
-}
-
-test "a bus that turns at the far end is held once, on its new trip" {
-  var screen = follow_b()
-  screen.press("\r")
-  screen.report(b_turns, at: "08:00:05")
-  expect screen.row_of("B").starts_with("B Z 3 A 0:10")
-  expect screen.text().contains("Hold B at Z for 2:00.")
-  expect screen.text()
-    .contains("Saves 54.0 rider-minutes of waiting, and costs the 14 aboard 28.0.")
-
-  screen.press("\r")
-  expect logged_holds() == ["B,B2,Z,120,,"]
-  expect screen.offers().is_empty() and screen.row_of("B").ends_with("will hold at Z")
-}
-
-test "a hold at the far end itself waits for the new trip too" {
-  var screen = follow_b(line: out_and_back(approved: ["Y"]))
-  expect screen.offers().is_empty()
-  screen.report(b_turns, at: "08:00:05")
-  expect screen.offers() == ["B,B2,Y,120"] and screen.text().contains("costs the 4 aboard 8.0.")
-}
-
-test "a bus that reaches the far end under its new trip doesn't wait, even if that's said twice" {
-  arrives = "B2 Y 08:00"
-  var screen = follow_b(replacing(calls(to_far_end), "B1 Y 08:00", arrives))
-  expect screen.offers() == ["B,B2,Z,120"] and screen.text().contains("Saves 53.5 rider-minutes")
-  screen.report(arrives, at: "08:00")
-  expect screen.offers() == ["B,B2,Z,120"] and screen.text().contains("Skipped 1")
-}
-
-test "a trip is finished at the far end even if the stop before wasn't reported" {
-  records = calls("{a_to_far_end}, B0 Z 07:54, B1 W 07:56, B1 Y 08:00")
-  var screen = follow_b(records)
-  expect screen.offers().is_empty() and screen.text().contains(b_is_waiting)
-}
-
-test "a bus's first record names the trip that it's about to run" {
-  var screen = follow_b(calls("{a_to_far_end}, B1 Y 08:00"))
-  expect screen.offers() == ["B,B1,Z,120"] and screen.text().contains("Saves 52.6 rider-minutes")
-}
-
-test "a hold on the way out takes nothing from the way back" {
-  line = out_and_back(approved: ["X", "Z"])
-  var screen = follow_b(line: line, holds: "2027-01-08T07:58:00Z,B,B1,X,120\n")
-  expect screen.text().contains(b_is_waiting)
-  screen.report(b_turns, at: "08:00:05")
-  expect screen.offers() == ["B,B2,Z,120"]
-}
-
-test "a record further on ends the wait, even under the old trip" {
-  var screen = follow_b()
-  screen.report("B1 Z 08:02", at: "08:02")
-  expect screen.text().contains("9 records.") and not screen.text().contains("Skipped")
-  expect screen.selected() == "B" and not screen.text().contains(b_is_waiting)
-}
-
-test "a hold stays when the old trip's record comes again after the turn" {
-  var screen = follow_b()
-  screen.report(b_turns, at: "08:00:05")
-  screen.press("\r")
-  screen.report(each("B1 Y 08:00", "B1 Y 08:00:08"), at: "08:00:08")
-  screen.press("\r")
-  expect logged_holds() == ["B,B2,Z,120,,"]
-  expect screen.row_of("B").ends_with("will hold at Z") and screen.text().contains("Skipped 1")
-}
-
-test "a hold stays when a record from before the turn comes in late" {
-  var screen = follow_b()
-  screen.report(b_turns, at: "08:00:05")
-  screen.press("\r")
-  screen.report("B9 Y 08:00:03", at: "08:00:08")
-  screen.press("\r")
-  expect logged_holds() == ["B,B2,Z,120,,"]
-  expect screen.row_of("B").ends_with("will hold at Z") and screen.text().contains("Skipped 1")
-}
-
-test "a hold stays when the old trip's record comes again at the first stop" {
-  a_calls = "A1 X 07:53:50, A1 Y 07:55:50, A1 Z 07:57:50, A2 W 07:59:50"
-  b_calls = "B1 X 07:54, B1 Y 07:56, B1 Z 07:58, B1 W 08:00, B2 W 08:00"
-  var screen = follow_b(calls("{a_calls}, {b_calls}"), out_and_back(approved: ["X"]))
-  screen.press("\r")
-  expect logged_holds() == ["B,B2,X,120,,"]
-  screen.report(each("B1 W 08:00", "B1 W 08:00:08"), at: "08:00:08")
-  screen.press("\r")
-  expect logged_holds() == ["B,B2,X,120,,"]
-  expect screen.row_of("B").ends_with("will hold at X") and screen.text().contains("Skipped 2")
-}
-
-test "a hold stays when a bus's first record is followed by another id" {
-  (first_id, second_id) = each(("B1", "B2"), ("B2", "B1"))
-  var screen = follow_b(calls("{a_to_far_end}, {first_id} Y 08:00"))
-  screen.press("\r")
-  screen.report("{second_id} Y 08:00:05", at: "08:00:05")
-  screen.press("\r")
-  expect logged_holds() == ["B,{first_id},Z,120,,"]
-  expect screen.row_of("B").ends_with("will hold at Z")
-  expect screen.text().contains("Trip {second_id} has 0:00 of holding left.")
-}
-
-test "a trip's limit isn't renewed when its id is corrected on the way" {
-  var line = out_and_back(approved: ["X", "Z"])
-  line.stops[2].starts_trip = false
-  var screen = follow_b(line: line, holds: "2027-01-08T07:58:00Z,B,B1,X,30\n")
-  screen.report("B9 Y 08:00:05", at: "08:00:05")
-  expect screen.offers() == ["B,B9,Z,90"]
-}
-
-test "the buses come back when a clock that jumped ahead is put right" {
-  var screen = follow_b()
-  screen.poll(at: "09:00")
-  screen.report(b_turns, at: "08:00:05")
-  expect screen.text().contains("Live  08:00:05") and screen.offers() == ["B,B2,Z,120"]
-}
-
-test "a log with a hold past the far end under the trip before still opens" {
-  holds = "2027-01-08T08:00:00Z,B,B1,Z,120\n2027-01-08T08:00:05Z,B,B2,Z,120\n"
-  var screen = follow_b(holds: holds)
-  expect screen.text().contains("2 holds given") and screen.row_of("B").ends_with("will hold at Z")
-}
-
-test "the bus behind an overdue one isn't held, until that one turns up" {
-  var screen = follow(b_goes_silent(), at: "07:59:30")
-  expect screen.offers().is_empty()
-  expect screen.details_of("C").contains("C isn't offered a hold, because B is overdue")
-
-  screen.report("B1 Y 07:59:30", at: "07:59:30")
-  expect screen.offers() == ["C,C1,Y,120"]
-  expect screen.text().contains("Saves 15.8 rider-minutes of waiting, and costs the 4 aboard 8.0.")
-}
-
-test "an offer is withdrawn in the second that the bus in front becomes overdue" {
-  var screen = follow(b_goes_silent(at_x: "07:52:30"), at: "07:59:35")
-  expect screen.offers() == ["C,C1,Y,120"]
-  expect screen.details_of("C")
-    .contains("Saves 12.3 rider-minutes of waiting, and costs the 3 aboard 6.0.")
-
-  screen.poll(at: "07:59:36")
-  expect screen.offers().is_empty()
-}
-
-test "a hold that gains less without the overdue bus takes its length and figures from that" {
-  var screen = follow(b_goes_silent() + calls("E1 X 07:56"), at: "07:59:30")
-  expect screen.offers() == ["E,E1,Y,105"]
-  expect screen.details_of("E")
-    .contains("Saves 11.3 rider-minutes of waiting, and costs the 3 aboard")
-}
-
-test "a hold that gains more without the overdue bus keeps its figures" {
-  var screen =
-    follow(b_goes_silent() + calls("E1 W 07:55:30"), square(approved: ["X"]), at: "07:59:30")
-  expect screen.offers().first() == "E,E1,X,120"
-  expect screen.details_of("E")
-    .contains("Saves 27.5 rider-minutes of waiting, and costs the 2 aboard 4.0.")
-}
-
-test "an overdue bus isn't blamed for a hold that wouldn't be offered anyway" {
-  var screen = follow(b_goes_silent(), square(approved: ["X"]), at: "07:59:30")
-  expect screen.details_of("D").contains("Holding D now wouldn't save more waiting than it costs")
-}
-
-// B takes its next trip's id one stop early.
-fn b_is_misnamed() -> List<Arrival> { replacing(evenly_spaced(), "B1 Z 07:50", "B2 Z 07:50") }
-
-test "a bus whose id changed a stop early is picked up at its second record after that" {
-  var screen = follow(b_is_misnamed(), at: "07:55")
-  expect screen.row_of("B").starts_with("B W ") and screen.text().contains("Skipped 1,")
-
-  screen.poll(at: "08:00")
-  expect screen.row_of("B").starts_with("B Y ") and screen.row_of("C").starts_with("C X 7 B 5:00")
-  expect screen.text().contains("All day    average wait 2:30  if evenly spaced 2:30")
-  expect screen.text().contains("Skipped 1,") and screen.offers().is_empty()
-}
-
-test "a hold under an id that's in doubt is in the totals, but isn't to come" {
-  holds = "2027-01-08T07:50:00Z,B,B2,Z,120\n"
-  var screen = follow(b_is_misnamed(), square(approved: ["Z"]), holds)
-  screen.select("B")
-  expect screen.row_of("B").starts_with("B Y ") and not screen.text().contains("hold at Z")
-  expect screen.text().contains("1 hold given, 2:00 in all.")
-  expect screen.desk().outlook.forecast.calls.all(call => call.gap == 300.0)
-}
-
-test "a bus whose id is in doubt is offered no hold, and says why" {
-  var screen = follow(b_is_misnamed() + calls("E1 X 07:59:30"), at: "08:04:30")
-  expect screen.offers() == ["E,E1,Y,120"] and screen.row_of("B").starts_with("B Y 3 E 0:30")
-  expect screen.details_of("B").contains("B's trip is in doubt, so no hold is offered.")
-}
-
-test "a bus that was picked up can be held again on its next run" {
-  var screen =
-    follow(b_is_misnamed() + calls("E1 W 08:14:30"), square(approved: ["X"]), at: "08:19:30")
-  expect screen.offers().has("B,B3,X,120")
-  expect screen.details_of("B")
-    .contains("Saves 31.2 rider-minutes of waiting, and costs the 2 aboard 4.0.")
 }
 
 test "a record that comes in late puts two buses in their real order, and counts once" {
@@ -634,7 +410,7 @@ test "a hold is cancelled under the id that it was given with, and stays charged
 }
 
 test "practice buses run as if a hold that's cancelled at once had never been given" {
-  var screen = Screen.of(Desk.for_practice(route.built_in(), 3))
+  var screen = practice(seed: 3)
   screen.press(" n\r")
   expect screen.text().contains("Tell 106 to hold at College for 1:00.")
   screen.press("c")
@@ -995,6 +771,7 @@ table Letter | text: Str {
 }
 
 type Repeats = Size where it <= 90
+
 type Spelling = [(Letter, Repeats); 2]
 
 // The first letter keeps the buses in the same order of name.
