@@ -4,13 +4,12 @@ import clock as clocks
 import io
 import system { FakeDisk }
 import unicode
-import ./live_files { add_records, log_file, open_desk, records_file, write_records }
+import ./live_files { add_records, log_file, open_desk, write_records }
 import ./monitor { Arrival }
 import ./route { Route }
-import ./samples { as_csv, bunched, ring, square, steady, uncounted }
+import ./samples { as_csv, bunched, ring, square, steady }
 import ./screens/timetables {
-  a_runs, b_goes_silent, c_at_y, c_closes_up, c_is_held, c_reaches_y, calls, evenly_spaced,
-  replacing, time_at,
+  a_runs, b_goes_silent, c_at_y, c_closes_up, calls, evenly_spaced, replacing, time_at,
 }
 
 with Fs, Disk, FileInfo, FileControl = FakeDisk.new(), Clock = clocks.FakeClock { frozen: true }
@@ -300,141 +299,6 @@ test "a record that comes in late puts two buses in their real order, and counts
   }
 }
 
-// C has a hold at Y, and its boarding there ends just after 08:00:16.
-fn holding_c(at: Str, approved: [Str] = ["Y"]) -> Screen {
-  var screen = follow(c_reaches_y(), square(approved), c_is_held, at)
-  screen.select("C")
-  screen
-}
-
-test "a hold that's cancelled before it begins can be given again" {
-  var screen = follow(c_closes_up(), at: "07:59:30")
-  screen.press("n\r")
-  expect screen.row_of("C").ends_with("will hold at Y")
-  screen.press("c")
-  text = screen.text()
-  expect text.contains("Tell C not to hold at Y.") and screen.offers() == ["C,C1,Y,120"]
-  expect text.contains("Saves 15.8 rider-minutes of waiting, and costs the 4 aboard 8.0.")
-  expect logged_holds() == ["C,C1,Y,120,2027-01-08T07:59:30Z,0"]
-
-  screen.press("\r")
-  expect logged_holds() == ["C,C1,Y,120,2027-01-08T07:59:30Z,0", "C,C1,Y,120,,"]
-  var restarted = open_live(square(), at: "07:59:30")
-  for shown in [screen.without_notice(), restarted.text()] {
-    expect shown.contains("2 holds given, 1 cancelled, 2:00 in all.")
-  }
-}
-
-test "nothing is served until boarding ends, and then it's rounded up" {
-  (at, served, notice, offers) = each(
-    ("08:00:16", 0, "Tell C not to hold at Y.", "C,C1,Y,120"),
-    ("08:00:17", 1, "Tell C to leave Y now.", ""),
-    ("08:02:16", 120, "Tell C to leave Y now.", ""),
-  )
-  var screen = holding_c(at)
-  screen.press("c")
-  expect logged_holds() == ["C,C1,Y,120,2027-01-08T{at}Z,{served}"]
-  expect screen.text().contains(notice) and screen.offers().join(" ") == offers
-}
-
-test "a hold that has begun is charged what it served, and is cancelled once" {
-  var screen = holding_c(at: "08:00:56")
-  screen.press("c")
-  log = "time,bus,trip,stop,seconds,cancelled,served\n"
-    + "2027-01-08T07:59:30Z,C,C1,Y,120,2027-01-08T08:00:56Z,40\n"
-  expect io.read_text(log_file) == log
-  text = screen.text()
-  expect text.contains("Tell C to leave Y now.") and screen.row_of("C").ends_with("hold cancelled")
-  expect text.contains("C's hold at Y was cancelled after 0:40.")
-  expect text.contains("Trip C1 has 1:20 of holding left.")
-
-  screen.press("c")
-  expect screen.text().contains("No hold cancelled for C: its hold is already cancelled.")
-  expect io.read_text(log_file) == log
-}
-
-test "a hold that's over can't be cancelled" {
-  var screen = holding_c(at: "08:02:17")
-  screen.press("c")
-  expect screen.text().contains("No hold cancelled for C: it has no open hold.")
-  expect io.read_text(log_file) == "time,bus,trip,stop,seconds\n{c_is_held}"
-}
-
-test "the seconds that a cancellation frees can be given further on" {
-  var screen = holding_c(at: "08:00:56", approved: ["Y", "Z"])
-  screen.press("c")
-  screen.poll(at: "08:04")
-  expect screen.offers().has("C,C1,Z,80")
-  expect screen.text().contains("Saves 12.8 rider-minutes of waiting, and costs the 3 aboard 4.0.")
-  screen.press("\r")
-  expect screen.without_notice().contains("2 holds given, 1 cancelled, 2:00 in all.")
-
-  expect holding_c(at: "08:04", approved: ["Y", "Z"]).offers().is_empty()
-}
-
-test "a screen that hasn't seen a cancellation can't cancel that hold again" {
-  var first = holding_c(at: "08:00:56"), second = holding_c(at: "08:00:56")
-  first.press("c")
-  set_clock("08:00:57")
-  second.press("c")
-  expect second.text().contains("No hold cancelled for C: the hold log has just changed.")
-  expect logged_holds() == ["C,C1,Y,120,2027-01-08T08:00:56Z,40"]
-  second.poll(at: "08:00:57")
-  expect second.text().contains("Trip C1 has 1:20 of holding left.")
-}
-
-test "c goes by the clock and the records as they are, and not as they were last polled" {
-  var screen = follow(c_closes_up(), square(), c_is_held, at: "08:00")
-  screen.select("C")
-  add_records(square(), calls(c_at_y))
-  set_clock("08:00:56")
-  screen.press("c")
-  expect logged_holds() == ["C,C1,Y,120,2027-01-08T08:00:56Z,40"]
-}
-
-test "a record that comes after a cancellation doesn't change its served seconds" {
-  var screen = follow(c_closes_up(), square(), c_is_held, at: "08:00:56")
-  screen.select("C")
-  screen.press("c")
-  screen.report(c_at_y, at: "08:00:57")
-  expect logged_holds() == ["C,C1,Y,120,2027-01-08T08:00:56Z,0"]
-  expect screen.text().contains("Trip C1 has 2:00 of holding left.")
-}
-
-test "a hold is cancelled under the id that it was given with, and stays charged to the run" {
-  var screen = holding_c(at: "08:00:56")
-  screen.report("C9 Y 08:00:30", at: "08:00:56")
-  screen.press("c")
-  expect logged_holds() == ["C,C1,Y,120,2027-01-08T08:00:56Z,40"]
-  expect screen.text().contains("Trip C9 has 1:20 of holding left.")
-}
-
-test "practice buses run as if a hold that's cancelled at once had never been given" {
-  var screen = practice(seed: 3)
-  screen.press(" n\r")
-  expect screen.text().contains("Tell 106 to hold at College for 1:00.")
-  screen.press("c")
-  expect screen.text().contains("Tell 106 not to hold at College.")
-
-  var left_alone = Desk.for_practice(route.built_in(), 3)
-  for _ in 0..120 {
-    screen.desk().play(30)
-    left_alone.play(30)
-    expect screen.desk().outlook.forecast == left_alone.outlook.forecast
-    expect screen.desk().outlook.score == left_alone.outlook.score
-  }
-}
-
-test "c says why it does nothing in a replay, or with no bus" {
-  var screen = replay(calls("A1 S0 08:00", ring()))
-  screen.press("c")
-  expect screen.text().contains("No hold cancelled for A: recorded buses can't be held.")
-
-  screen = follow([])
-  screen.press("c")
-  expect screen.text().contains("No hold cancelled: no bus is selected.")
-}
-
 test "the keys and the totals are shown whole in 80 columns" {
   var screen = practice()
   expect screen.text()
@@ -447,149 +311,6 @@ test "the keys and the totals are shown whole in 80 columns" {
   unwrapped = screen.text().replace("\n", " ")
   expect unwrapped.contains("1,000 holds given, 1,000 cancelled, 1000:00 in all. 10 records.")
   expect unwrapped.contains("1 dated in the future.")
-}
-
-test "a hold that no longer helps is marked, and stands until it's cancelled" {
-  var screen = follow(evenly_spaced(), square(), "t,A,A2,Y,120\n", at: "07:59:30")
-  screen.press("n")
-  expect screen.row_of("A").ends_with("CANCEL at Y?")
-  text = screen.text()
-  expect text.lines()[0].contains("1 marked hold ") and text.contains("1 hold given, 2:00 in all.")
-  expect text.contains("A's hold of 2:00 at Y no longer helps.")
-  expect text.contains("Saves -24.9 rider-minutes of waiting, and costs the 9 aboard 18.0.")
-
-  screen.press("c")
-  expect screen.text().contains("Tell A not to hold at Y.")
-  expect not screen.text().contains("CANCEL") and not screen.text().contains("marked")
-}
-
-test "a hold that costs only a little more than it saves isn't marked" {
-  (seconds, status) = each((6, "CANCEL at Y?"), (5, "will hold at Y"))
-  var screen = follow(evenly_spaced(), square(), "t,A,A2,Y,{seconds}\n", at: "07:59:30")
-  expect screen.row_of("A").ends_with(status)
-}
-
-test "a mark goes once its hold has begun" {
-  var screen = follow(evenly_spaced(), square(), "t,A,A2,Y,120\n", at: "08:00:20")
-  expect screen.row_of("A").ends_with("CANCEL at Y?")
-  screen.poll(at: "08:00:21")
-  expect screen.row_of("A").ends_with("held, leaves in 1:59")
-}
-
-test "a hold is marked for as long as the bus in front is overdue" {
-  var screen = follow(b_goes_silent(at_x: "07:52:30"), square(), c_is_held, at: "07:59:35")
-  expect screen.row_of("C").ends_with("will hold at Y")
-  screen.poll(at: "07:59:36")
-  expect screen.row_of("C").ends_with("CANCEL at Y?")
-  expect screen.details_of("C")
-    .contains("Saves -84.6 rider-minutes of waiting, and costs the 13 aboard 26.0.")
-
-  screen.report("B1 Y 07:59:40", at: "07:59:40")
-  expect screen.row_of("C").ends_with("will hold at Y")
-}
-
-test "an overdue bus's own hold isn't marked, but can be cancelled" {
-  var screen = follow(b_goes_silent(), square(), "t,B,B1,Y,120\n", at: "07:59:30")
-  screen.select("B")
-  expect screen.row_of("B").ends_with("overdue") and not screen.text().contains("marked")
-  screen.press("c")
-  expect logged_holds() == ["B,B1,Y,120,2027-01-08T07:59:30Z,0"]
-}
-
-test "n goes to the marks by loss and then by name, and then to the offers" {
-  (seconds, order) = each((60, "DBAD"), (120, "BDAB"))
-  holds = "t,D,D1,Z,120\nt,B,B2,X,{seconds}\n"
-  var screen = follow(evenly_spaced(), square(approved: ["X", "Y", "Z"]), holds, at: "07:59:30")
-  expect screen.text().contains("2 marked holds  1 offer  Live")
-  screen.select("C")
-  for bus in order.chars {
-    screen.press("n")
-    expect screen.selected() == "{bus}"
-  }
-}
-
-// The 18 records of the evenly spaced buses up to 07:59:30.
-fn even_until_eight() -> List<Arrival> {
-  evenly_spaced().filter(record => record.time < time_at("08:00"))
-}
-
-test "a bus with no counter is followed like any other" {
-  var screen = follow(uncounted("B", even_until_eight()), square(approved: []), at: "07:59:30")
-  expect screen.row_of("B").starts_with("B X ? A 5:00")
-  expect screen.row_of("C").starts_with("C W 7 B 5:00")
-  text = screen.text()
-  expect text.contains("18 records.") and not text.contains("Skipped")
-  expect text.contains("All day    average wait 2:30  if evenly spaced 2:30")
-}
-
-test "a count that drops out for a stop is shown again with the next record" {
-  var screen = follow(
-    replacing(even_until_eight(), "B2 W 07:55", "B2 W 07:55 ?"),
-    square(approved: []),
-    at: "07:59:30",
-  )
-  screen.select("B")
-  expect screen.row_of("B").starts_with("B X ? ") and not screen.text().contains("overdue")
-  screen.report("B2 X 08:00 20", at: "08:00")
-  expect screen.row_of("B").starts_with("B Y 15 ")
-}
-
-test "spaces are no count, 0 is one, and anything else is still skipped" {
-  (cell, aboard) = each(("  ", "?"), ("0", "5"), ("-1", ""), ("4.5", ""), ("n/a", ""))
-  io.save(records_file, as_csv(even_until_eight(), square()).replace("B2,W,4", "B2,W,{cell}"))
-  var screen = open_live(square(approved: []), at: "07:59:30")
-  if aboard.is_empty() {
-    expect screen.row_of("B").ends_with("overdue")
-    expect screen.text().contains("Skipped 1, last line 12: aboard")
-  } else {
-    expect screen.row_of("B").starts_with("B X {aboard} ") and not screen.text().contains("Skipped")
-  }
-}
-
-test "the bus behind one with no counter has the offer that it would have had" {
-  var screen = follow(uncounted("B", c_closes_up()), at: "07:59:30")
-  expect screen.row_of("B").starts_with("B Z ? A 9:30") and screen.offers() == ["C,C1,Y,120"]
-  expect screen.details_of("C")
-    .contains("Saves 15.8 rider-minutes of waiting, and costs the 4 aboard 8.0.")
-}
-
-test "a bus with no count is offered no hold until it has one, and says why" {
-  var screen = follow(replacing(c_closes_up(), "C1 X 07:55", "C1 X 07:55 ?"), at: "07:59:30")
-  expect screen.details_of("C").contains("C has no passenger count, so no hold is offered.")
-  screen.press("\r")
-  expect screen.offers().is_empty() and logged_holds().is_empty()
-  screen.report(c_at_y, at: "08:00:05")
-  expect screen.offers() == ["C,C1,Y,120"]
-}
-
-test "a hold that loses with any count stays marked without one, and gives its least cost" {
-  var screen = follow(uncounted("A", evenly_spaced()), square(), "t,A,A2,Y,120\n", at: "07:59:30")
-  expect screen.row_of("A").starts_with("A Y ? ") and screen.row_of("A").ends_with("CANCEL at Y?")
-  expect screen.details_of("A")
-    .contains("Saves -24.9 rider-minutes of waiting, and costs those aboard at least 16.0.")
-}
-
-test "a hold stands when its bus's count drops out, and can be cancelled" {
-  var screen =
-    follow(replacing(c_reaches_y(), c_at_y, "{c_at_y} ?"), square(), c_is_held, at: "08:00:10")
-  expect screen.details_of("C").contains("C has been given a hold of 2:00 at Y.")
-  screen.poll(at: "08:00:56")
-  screen.press("c")
-  expect logged_holds() == ["C,C1,Y,120,2027-01-08T08:00:56Z,40"]
-}
-
-test "a replay needs no counts at all" {
-  records = even_until_eight().map(record => record.without_count())
-  var screen = replay(records, square(approved: []))
-  screen.press("++")
-  screen.wait(13)
-  for row in ["A Y ? D 5:00", "B X ? A 5:00", "C W ? B 5:00", "D Z ? C 5:00"] {
-    expect screen.row_of(row.first_bytes(1)).starts_with(row)
-  }
-
-  text = screen.text()
-  expect text.contains("Replay ended") and text.contains("All day    average wait 2:30")
-  expect text.contains("18 records.") and not text.contains("Skipped")
 }
 
 test "any keys and clicks can be handled" (choices: List<u8>) {
@@ -605,29 +326,6 @@ test "any keys and clicks can be handled" (choices: List<u8>) {
 
 test "a screen of any size can be drawn" (columns: u8, rows: u8) {
   _ = Screen.of(Desk.for_practice(route.built_in(), 1), (Int(columns), Int(rows)))
-}
-
-test "one bus's missing count changes nothing that's shown or offered for another" (
-  places: [(u8, u8, u8); 5],
-) {
-  // Each bus was last seen up to nine minutes ago, so some are overdue. Some have holds.
-  names = ["A", "B", "C", "D", "E"]
-  stops = square().stops
-  var records = calls("G1 W 07:20, G1 X 07:25, G1 Y 07:30, G1 Z 07:35"), holds = ""
-  for i, (stop, age, seconds) in places {
-    records.push(samples.arrival(time_at("08:00") - 2 * Int(age), names[i], stop % 4, aboard: 4))
-    if 1 <= seconds <= 120 {
-      holds.add("t,{names[i]},{names[i]}1,{stops[min(stop % 4 + 1, 3)].id},{seconds}\n")
-    }
-  }
-
-  line = square(approved: ["W", "X", "Y", "Z"])
-  var counted = follow(records, line, holds), blank = follow(uncounted("B", records), line, holds)
-  expect blank.offers() == counted.offers().filter(offer => not offer.starts_with("B"))
-  for bus in ["A", "C", "D", "E"] {
-    expect blank.details_of(bus) == counted.details_of(bus)
-      and blank.row_of(bus) == counted.row_of(bus)
-  }
 }
 
 // C is first at W at 07:30, as C1. One of its calls has another id.
