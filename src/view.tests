@@ -7,7 +7,7 @@ import ./live_files { add_records, log_file, open_desk, write_records }
 import ./monitor { Arrival }
 import ./route { Route }
 import ./samples { as_csv, ring, square }
-import ./screens/timetables { c_closes_up, calls, time_at }
+import ./screens/timetables { c_closes_up, c_reaches_y, calls, time_at }
 
 with Fs, Disk, FileInfo, FileControl = FakeDisk.new(), Clock = clocks.FakeClock { frozen: true }
 
@@ -180,6 +180,22 @@ test "n goes to an offer and makes its case, and Enter gives it once" {
   screen.wait(13)
   expect screen.row_of("106").contains("held, leaves in")
   expect screen.text().contains("1 hold given, 1:00 in all")
+}
+
+test "an offer says when its bus is already at the stop" {
+  var screen = follow(c_reaches_y(), at: "08:00:05")
+  screen.press("n")
+  text = screen.text()
+  expect text.contains("Hold C at Y for 2:00. It's there now.")
+  expect text.contains("Saves 14.3 rider-minutes of waiting, and costs the 3 aboard 6.0.")
+}
+
+test "with no records there are no buses and no score, and Enter does nothing" {
+  var screen = follow([])
+  before = screen.text()
+  expect before.contains("No buses are reporting.") and before.count("no gaps to score yet") == 2
+  screen.press("\r")
+  expect screen.text() == before and logged_holds().is_empty()
 }
 
 test "a bus with no offer says why" {

@@ -7,7 +7,8 @@ import ../monitor { Arrival }
 import ../samples { as_csv, square, uncounted }
 import ../view { follow, logged_holds, open_live, replay }
 import ./timetables {
-  c_at_y, c_closes_up, c_is_held, c_reaches_y, calls, evenly_spaced, replacing, time_at,
+  b_goes_silent, c_at_y, c_closes_up, c_is_held, c_reaches_y, calls, evenly_spaced, replacing,
+  time_at,
 }
 
 with Fs, Disk, FileInfo, FileControl = FakeDisk.new(), Clock = clocks.FakeClock { frozen: true }
@@ -117,4 +118,29 @@ test "a replay needs no counts at all" {
   text = screen.text()
   expect text.contains("Replay ended") and text.contains("All day    average wait 2:30")
   expect text.contains("18 records.") and not text.contains("Skipped")
+}
+
+test "a bus with no count that's overdue says so, unless it has an open hold" {
+  records = uncounted("B", b_goes_silent())
+  var screen = follow(records, at: "07:59:30")
+  expect screen.row_of("B").ends_with("overdue")
+  expect screen.details_of("B").contains("B has sent nothing since X, so no hold is offered.")
+  screen.press("n")
+  expect screen.text().contains("No holds are offered just now.")
+
+  screen = follow(records, holds: "2027-01-08T07:52:00Z,B,B1,Y,120\n", at: "07:59:30")
+  expect screen.row_of("B").ends_with("overdue")
+  expect screen.details_of("B").contains("B has been given a hold of 2:00 at Y.")
+}
+
+test "a bus with no count says first that its trip has nothing left" {
+  (seconds, reason, left) = each(
+    (120, "C can't be held again on this trip.", "0:00"),
+    (30, "C has no passenger count, so no hold is offered.", "1:30"),
+  )
+  holds = "2027-01-08T07:52:00Z,C,C1,X,{seconds}\n"
+  var screen =
+    follow(uncounted("C", c_closes_up()), square(approved: ["X", "Y"]), holds, at: "07:59:30")
+  details = screen.details_of("C")
+  expect details.contains(reason) and details.contains("Trip C1 has {left} of holding left.")
 }

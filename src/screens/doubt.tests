@@ -4,7 +4,7 @@ import system { FakeDisk }
 import ../monitor { Arrival }
 import ../samples { square }
 import ../view { follow }
-import ./timetables { calls, evenly_spaced, replacing }
+import ./timetables { calls, evenly_spaced, replacing, short_line }
 
 with Fs, Disk, FileInfo, FileControl = FakeDisk.new(), Clock = clocks.FakeClock { frozen: true }
 
@@ -42,4 +42,18 @@ test "a bus that was picked up can be held again on its next run" {
   expect screen.offers().has("B,B3,X,120")
   expect screen.details_of("B")
     .contains("Saves 31.2 rider-minutes of waiting, and costs the 2 aboard 4.0.")
+}
+
+test "a bus that's picked up at the far end waits for its next trip, and is then in doubt" {
+  records = calls("A1 Z 07:50, A1 X 07:52, A1 Y 07:54, A2 Y 07:55, A2 Z 07:57, A3 W 07:59")
+  var screen = follow(records, short_line(approved: ["Z"]), at: "07:54")
+  for (at, reason) in [
+    ("07:54", "A is waiting for its next trip to be reported."),
+    ("07:55", "A's trip is in doubt"),
+    ("07:57", "A's trip is in doubt"),
+    ("07:59", "A isn't near an approved stop on this trip."),
+  ] {
+    screen.poll(at)
+    expect screen.details_of("A").contains(reason) and screen.text().contains("Skipped 1,")
+  }
 }

@@ -1,6 +1,8 @@
 // A run that the records join partway is charged for the holds that it may have had.
 import clock as clocks
+import io
 import system { FakeDisk }
+import ../live_files { log_file }
 import ../samples { square }
 import ../view { Screen, follow }
 import ./timetables { calls }
@@ -39,4 +41,21 @@ test "such a run is offered what's left" {
 test "it isn't charged a hold from over an hour before its first record, or another bus's" {
   holds = each("2027-01-08T06:54:59Z,C,C9,X,120\n", "2027-01-08T07:52:00Z,E,C9,X,120\n")
   expect after_rotation(holds).offers().has("C,C1,Y,120")
+}
+
+test "a hold that's given on such a run is cancelled, and the other keeps its time as written" {
+  logged = "2027-01-08T08:52:00.5+01:00,C,C9,Y,30"
+  var screen = after_rotation("{logged}\n")
+  offer = screen.details_of("C")
+  expect offer.contains("Hold C at Y for 1:30.")
+  expect offer.contains("Saves 9.5 rider-minutes of waiting, and costs the 2 aboard 3.0.")
+
+  screen.press("c")
+  expect screen.text().contains("No hold cancelled for C: it has no open hold.")
+  screen.press("\r")
+  expect screen.details_of("C").contains("Trip C1 has 0:00 of holding left.")
+  screen.press("c")
+  expect screen.details_of("C") == offer
+  expect io.read_text(log_file).lines()[1..]
+    == ["{logged},,", "2027-01-08T07:59:30Z,C,C1,Y,90,2027-01-08T07:59:30Z,0"]
 }

@@ -131,3 +131,16 @@ test "however long the names are, all else on the screen is the same" (
   size = (80 + Int(spare_columns) % 64, if is_table_scrolled { 19 } else { 24 })
   expect lines_shown(spellings, size) == lines_shown([[(:narrow, 0); 2]; 7], size)
 }
+
+test "wide letters leave room for the whole row, and the details have the names whole" {
+  var line = square()
+  line.stops[2].name = "Shinjuku Station West"
+  records = renamed(c_closes_up(), [("B", "都営バス品川一号車"), ("C", "都営バス品川二号車")])
+  var screen = follow(records, line, at: "07:59:30")
+  row = screen.row_of("…川二号車")
+  expect row.starts_with("…川二号車 Shinjuku … 7 …川一号車 5:00 ")
+    and row.ends_with(" HOLD 2:00 at Shin…?")
+  expect row.char_list().count(c => c is '▁'..='▇') == 15
+  screen.press("n")
+  expect screen.text().contains("Hold 都営バス品川二号車 at Shinjuku Station West for 2:00.")
+}

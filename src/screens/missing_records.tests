@@ -3,8 +3,8 @@ import clock as clocks
 import system { FakeDisk }
 import ../route { Route }
 import ../samples { square }
-import ../view { Screen, follow }
-import ./timetables { a_runs, calls }
+import ../view { Screen, follow, open_live }
+import ./timetables { a_runs, calls, short_line }
 
 with Fs, Disk, FileInfo, FileControl = FakeDisk.new(), Clock = clocks.FakeClock { frozen: true }
 
@@ -16,14 +16,14 @@ fn after_a_lap(at_w: Str, holds: Str = "") -> Screen {
   follow(calls("{a_calls}, {b_calls}"), line, holds)
 }
 
-// A reaches the far end at 07:50 and turns there, and its record at Z is missing.
-fn after_a_stand(turned: Str) -> Screen {
-  var line = square(approved: [], run_seconds: 100)
-  line.stops[2].starts_trip = true
-  a_calls = "A1 W 07:46, A1 X 07:48, A1 Y 07:50, A2 Y {turned}, A3 W 08:00"
+// A reaches the far end at 07:50 and turns there, and its record at Z is missing. So is its turn,
+// if that's given no time.
+fn after_a_stand(turned: Str?) -> Screen {
+  turn = if turned is some(time) { calls("A2 Y {time}") } else { [] }
+  a_calls = "A1 W 07:46, A1 X 07:48, A1 Y 07:50, A3 W 08:00"
   b_calls = "B1 W 07:50, B1 X 07:52, B2 Y 07:54, B2 Z 07:56, B3 W 07:58, B3 X 08:00"
   c_calls = "C1 W 07:54, C1 X 07:56, C2 Y 07:58, C2 Z 08:00"
-  follow(calls("{a_calls}, {b_calls}, {c_calls}"), line)
+  follow(calls("{a_calls}, {b_calls}, {c_calls}") + turn, short_line(approved: []))
 }
 
 test "a record that comes in late puts two buses in their real order, and counts once" {
@@ -71,6 +71,16 @@ test "a missed stop isn't filled in before its bus had turned at the stop before
   screen.report("A2 Z 07:58:15", at: "08:00")
   expect screen.row_of("C").contains(" A 1:45 ")
 
-  screen = after_a_stand(turned: "07:51:00")
+  screen = after_a_stand(turned: "07:51")
   expect screen.row_of("C").contains(" B 4:00 ")
+}
+
+test "a turn that comes in after its bus's next record is skipped, until a restart" {
+  var screen = after_a_stand(turned: none)
+  screen.report("A2 Y 07:56:30", at: "08:00")
+  expect screen.text().contains("Skipped 1, last line 16: that bus has a later record")
+  expect screen.row_of("C").contains(" B 4:00 ")
+
+  screen = open_live(short_line(approved: []), at: "08:00")
+  expect screen.row_of("C").contains(" A 3:30 ") and not screen.text().contains("Skipped")
 }

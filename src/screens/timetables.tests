@@ -67,3 +67,10 @@ pub fn evenly_spaced(from: Str = "07:30") -> List<Arrival> {
 
   records
 }
+
+// The stops are 100 s apart, and buses take a new trip at Y.
+pub fn short_line(approved: [Str]) -> Route {
+  var line = square(approved, run_seconds: 100)
+  line.stops[2].starts_trip = true
+  line
+}
