@@ -244,11 +244,11 @@ fn losing_cases(route: Route, arrivals: [Arrival], holds: [Hold]) -> List<Case> 
 
 test "the marks are the holds yet to begin that lose a rider-minute, with or without overdue buses" (
   places: [(u8, u8, u8); 6],
-  given: [(u8, u8, u8); 4],
+  drawn: [(u8, u8, u8); 4],
   is_short: Bool,
 ) {
-  holds = List.filled_by(given.size, i => {
-    (ahead, length, fate) = given[i]
+  holds = List.filled_by(drawn.size, i => {
+    (ahead, length, fate) = drawn[i]
     seconds = 1 + Int(length) % 120
     Hold {
       bus: "bus {i}",

@@ -154,7 +154,7 @@ pub fn Desk.give(edit self, bus: Size) -> Hold {
   // Only an offer for that bus is given, and it's then on the ledger.
   claim if succeeds {
     @ledger.holds.last() == result and any offer in old @outlook.offers {
-      offer.bus == bus and result == Hold { ..offer.hold, given: old @now }
+      offer.bus == bus and result == Hold { ..offer.hold, given_at: old @now }
     }
   }
 
@@ -168,7 +168,7 @@ pub fn Desk.give(edit self, bus: Size) -> Hold {
   }
 
   offered = @outlook.offer_for(bus)?.hold else fail NotGiven { reason: "none is offered for it" }
-  hold = Hold { ..offered, given: @now }
+  hold = Hold { ..offered, given_at: @now }
   match edit @source {
     :practice(_) => @ledger.add(hold) catch _ { panic("an offer is one that the ledger accepts") }
     :replay(_) => fail NotGiven { reason: "recorded buses can't be held" }
@@ -205,8 +205,8 @@ pub fn Desk.cancel(edit self, bus: Size) -> Hold {
 
   // No other hold changes.
   claim if succeeds {
-    result.served is some(served) and any position, given in old @ledger.holds {
-      given == Hold { ..result, served: none }
+    result.served is some(served) and any position, standing in old @ledger.holds {
+      standing == Hold { ..result, served: none }
         and @ledger.holds == with_cancelled(old @ledger.holds, position, served)
     }
   }

@@ -93,7 +93,7 @@ fn hold_in(rows: csv.Reader, route: Route) -> Hold {
   stop = route.find_stop(cells[3])
     else fail BadLog { reason: "line {rows.line}: there's no stop {cells[3]}" }
   seconds = cells[4].to_int() else decoded.seconds
-  hold = Hold { bus: cells[1], trip: cells[2], stop, seconds, given: time_in(cells[0]) }
+  hold = Hold { bus: cells[1], trip: cells[2], stop, seconds, given_at: time_in(cells[0]) }
   if cells.size == old_width { return hold }
 
   if cells[5].is_blank() != cells[6].is_empty() {
@@ -200,7 +200,7 @@ pub fn add(path: Path, route: Route, known: [Hold], hold: Hold) -> Ledger {
     identical(result.route, route) and result.holds == known + [hold]
   }
 
-  given = hold.given else panic("a hold that's being given has its time")
+  given = hold.given_at else panic("a hold that's being given has its time")
   var saved: Ledger? = none
   io.update(path, wait: 2s, f: had => {
     claim if succeeds { keeps_rules(result, route) }

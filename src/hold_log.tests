@@ -9,7 +9,7 @@ const first_line = "time,bus,trip,stop,seconds,cancelled,served\n"
 const old_first_line = "time,bus,trip,stop,seconds\n"
 
 fn give(stop: Size, seconds: Int, trip: Name = "A1", known: [Hold] = []) -> Ledger {
-  add("holds.csv", ring(), known, Hold { bus: "A", trip, stop, seconds, given: 60 })
+  add("holds.csv", ring(), known, Hold { bus: "A", trip, stop, seconds, given_at: 60 })
 }
 
 test "a hold is saved as a line, and still counts after a restart" {
@@ -34,9 +34,9 @@ test "any trip's id reads back as it was" (trip: Name) {
 }
 
 test "a hold's time is read at any offset, and is unknown if it's other text" {
-  (cell, given) = each((" 1970-01-01T01:01:00.5+01:00", some(60)), ("8 Jan", none), ("", none))
+  (cell, given_at) = each((" 1970-01-01T01:01:00.5+01:00", some(60)), ("8 Jan", none), ("", none))
   Fs.files["holds.csv"] = concat([old_first_line, "{cell},B,B1,S2,45"])
-  expect load("holds.csv", ring()).holds[0].given == given
+  expect load("holds.csv", ring()).holds[0].given_at == given_at
 }
 
 test "a log that was edited by hand is added to" {
@@ -130,8 +130,8 @@ fn tries(stop: Size, seconds: Int) -> Bool {
 
 test "of two controllers who hold one trip at once, only one succeeds" {
   stops: List<Size> = [2, 8]
-  given = tasks.map(stops, stop => tries(stop, 90))
-  expect given.count(is_given => is_given) == 1
+  outcomes = tasks.map(stops, stop => tries(stop, 90))
+  expect outcomes.count(is_given => is_given) == 1
   expect load("holds.csv", ring()).allowance("A1") == 30
 }
 

@@ -12,7 +12,7 @@ pub data Hold {
   // None unless the hold has been cancelled.
   served: Int? = none,
   // None if it's only offered, or if its time in the log can't be read.
-  given: Time? = none,
+  given_at: Time? = none,
 }
 
 // Returns how long the hold lasts, which is what its trip and run are charged.
@@ -81,8 +81,8 @@ pub fn Ledger.refusal(self, hold: Hold) -> Refusal? {
       and 0 < hold.seconds
       and 0 <= hold.charged() <= hold.seconds
       and held_on(@holds, hold.trip) + hold.charged() <= @route.hold_limit_seconds
-      and (hold.served == 0 or every given in @holds {
-        given.trip != hold.trip or given.stop != hold.stop or given.served == 0
+      and (hold.served == 0 or every other in @holds {
+        other.trip != hold.trip or other.stop != hold.stop or other.served == 0
       }))
 
   if hold.stop >= @route.stops.size or not @route.stops[hold.stop].is_approved {
@@ -109,8 +109,8 @@ pub fn Ledger.add(edit self, hold: Hold) {
 pub fn Ledger.cancel(edit self, position: Size, served: Int) {
   require position < @holds.size
 
-  spec given = (old @holds)[position]
-  claim succeeds == (given.served is none and 0 <= served <= given.seconds)
+  spec before = (old @holds)[position]
+  claim succeeds == (before.served is none and 0 <= served <= before.seconds)
   claim if succeeds { @holds == with_cancelled(old @holds, position, served) }
   claim if fails { @holds == old @holds }
   claim identical(@route, old @route)

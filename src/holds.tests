@@ -35,7 +35,7 @@ test "cancelling frees the seconds that weren't served, and the stop if none wer
 
   ledger.add(hold("A1", 2, 120))
   ledger.cancel(1, 40)
-  expect ledger.holds.map(given => (given.seconds, given.charged())) == [(120, 0), (120, 40)]
+  expect ledger.holds.map(logged => (logged.seconds, logged.charged())) == [(120, 0), (120, 40)]
   expect ledger.add(hold("A1", 2, 10)) fails :already_held
   expect ledger.add(hold("A1", 8, 81)) fails :over_limit
   ledger.add(hold("A1", 8, 80))

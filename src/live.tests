@@ -37,7 +37,7 @@ test "a record that's waiting for its time counts once, however often its file i
 
 test "a log that's removed again just after a hold is saved is seen to be empty" {
   var live = Live.new(records_file, log_file)
-  hold = Hold { bus: "A", trip: "A1", stop: 2, seconds: 60, given: 0 }
+  hold = Hold { bus: "A", trip: "A1", stop: 2, seconds: 60, given_at: 0 }
   _ = live.save_hold(Ledger.new(ring()), hold)
   io.remove(log_file)
   expect live.changed_holds(ring())?.holds.size == 0

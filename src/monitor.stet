@@ -128,66 +128,66 @@ pub fn Monitor.new(take route: Route) -> Monitor {
 pub fn Monitor.record(edit self, take arrival: Arrival) {
   require arrival.stop < @route.stops.size
 
-  spec given = old arrival
-  spec is_same_day = (old self).is_same_day(given.time)
-  spec known = (old @buses).get(given.bus)
+  spec record = old arrival
+  spec is_same_day = (old self).is_same_day(record.time)
+  spec known = (old @buses).get(record.bus)
 
   // A record that's used either replaces a guess, or moves its bus.
-  spec is_late = is_same_day and (old self).find_stretch(given) is not none
+  spec is_late = is_same_day and (old self).find_stretch(record) is not none
   spec moves = succeeds and not is_late
-  claim if is_late and succeeds { replaces_guess(old @visits, @visits, given) }
-  claim if succeeds and old @span is some(span) { span.latest - given.time <= 3600 }
+  claim if is_late and succeeds { replaces_guess(old @visits, @visits, record) }
+  claim if succeeds and old @span is some(span) { span.latest - record.time <= 3600 }
 
   // It starts a new run if it's past a stop that starts a trip, or a whole lap on.
-  spec is_lap = is_same_day and (old self).comes_round(given)
+  spec is_lap = is_same_day and (old self).comes_round(record)
   spec is_same_run =
-    known is some(from) and (old @route).is_one_run(from.latest.stop, given.stop) and not is_lap
+    known is some(from) and (old @route).is_one_run(from.latest.stop, record.stop) and not is_lap
 
   // One that moves its bus gives its trip, and says whether that's finished.
   claim if moves {
-    @buses.get(given.bus)?.latest.trip == given.trip
-      and @has_finished_trip(given.bus) == (old self).finishes_trip(given)
+    @buses.get(record.bus)?.latest.trip == record.trip
+      and @has_finished_trip(record.bus) == (old self).finishes_trip(record)
   }
 
   // It gives its count too, or its lack of one.
   claim if moves {
-    @buses.get(given.bus) is some(place) and place.latest.aboard == given.aboard
+    @buses.get(record.bus) is some(place) and place.latest.aboard == record.aboard
   }
 
   // Nothing else changes those, or its place or its holds, until the day ends.
   claim every bus: Text {
-    if is_same_day and (not moves or bus != given.bus) { @buses.get(bus) == (old @buses).get(bus) }
+    if is_same_day and (not moves or bus != record.bus) { @buses.get(bus) == (old @buses).get(bus) }
   }
 
   // Together, these say that no record is used twice in a day, whatever comes between.
-  claim if succeeds { @is_spent(given) }
+  claim if succeeds { @is_spent(record) }
   claim every earlier: Arrival {
     if is_same_day and (old self).is_spent(earlier) { @is_spent(earlier) }
   }
 
-  claim if is_same_day and (old self).is_spent(given) { fails }
+  claim if is_same_day and (old self).is_spent(record) { fails }
 
   // And these, that a bus can't go back to a trip at the stop where it left it for another.
   claim every again: Arrival {
-    is_left_now = known?.latest.trip == again.trip and again.trip != given.trip
-    if moves and is_same_day and again.bus == given.bus and again.stop == given.stop {
+    is_left_now = known?.latest.trip == again.trip and again.trip != record.trip
+    if moves and is_same_day and again.bus == record.bus and again.stop == record.stop {
       if is_left_now or (old self).has_turned_from(again) { @has_turned_from(again) }
     }
   }
 
-  claim if is_same_day and (old self).has_turned_from(given) { not moves }
+  claim if is_same_day and (old self).has_turned_from(record) { not moves }
 
   // A record that moves its bus is its latest, and an older one never moves it after that.
-  claim if moves { @buses.get(given.bus)?.reported == given.time }
-  claim if is_same_day and known is some(place) and given.time < place.reported { not moves }
+  claim if moves { @buses.get(record.bus)?.reported == record.time }
+  claim if is_same_day and known is some(place) and record.time < place.reported { not moves }
 
   // It keeps its bus in service for ten minutes at least, and the day going for an hour.
-  claim if moves { @running(given.bus, given.time + 600) is not none }
-  claim if moves { @is_same_day(given.time + 3600) }
+  claim if moves { @running(record.bus, record.time + 600) is not none }
+  claim if moves { @is_same_day(record.time + 3600) }
 
   // A hold that's finished stays so, and one that's been left behind is on no later run.
   claim every hold: Hold {
-    if predates(hold, given.time) {
+    if predates(hold, record.time) {
       (if (old self).has_finished(hold) { @has_finished(hold) })
         and if (old self).has_left_behind(hold) { @has_left_behind(hold) }
     }
@@ -198,12 +198,12 @@ pub fn Monitor.record(edit self, take arrival: Arrival) {
   claim every hold: Hold {
     if moves
         and is_same_day
-        and hold.bus == given.bus
-        and (old self).running(given.bus, given.time) is some(last) {
+        and hold.bus == record.bus
+        and (old self).running(record.bus, record.time) is some(last) {
       if not is_same_run {
         @is_on_present_run(hold)
-          == (hold.trip == given.trip
-            and not @is_in_doubt(given.bus)
+          == (hold.trip == record.trip
+            and not @is_in_doubt(record.bus)
             and not @has_left_behind(hold))
       } else if @route.is_one_run(last.stop, hold.stop) or @route.is_one_run(hold.stop, last.stop) {
         if (old self).is_on_present_run(hold) and (old self).has_record_for(hold) {
@@ -216,49 +216,49 @@ pub fn Monitor.record(edit self, take arrival: Arrival) {
   // A first record joins its run partway unless it's where a trip starts, and that lasts the run.
   claim if moves {
     if not is_same_day or known is none {
-      @joined(given.bus) == if @route.starts_trip(given.stop) { none } else { some(given.time) }
+      @joined(record.bus) == if @route.starts_trip(record.stop) { none } else { some(record.time) }
     } else if not is_same_run {
-      @joined(given.bus) is none
-    } else if (old self).running(given.bus, given.time) is not none and known?.doubt is none {
-      @joined(given.bus) == known?.joined
+      @joined(record.bus) is none
+    } else if (old self).running(record.bus, record.time) is not none and known?.doubt is none {
+      @joined(record.bus) == known?.joined
     }
   }
 
   // The day's newest record is always used if it takes its bus on to another stop.
-  claim if (old self).is_newest(given) and (old self).moves_bus_on(given) { moves }
+  claim if (old self).is_newest(record) and (old self).moves_bus_on(record) { moves }
 
   // A record that goes back is used just if it's the second in a row, and puts its bus in doubt.
-  spec goes_back = is_same_day and (old self).goes_back(given)
-  claim @strays.get(given.bus) == if goes_back and fails { some(given) } else { none }
+  spec goes_back = is_same_day and (old self).goes_back(record)
+  claim @strays.get(record.bus) == if goes_back and fails { some(record) } else { none }
   claim every bus: Text {
-    if is_same_day and bus != given.bus { @strays.get(bus) == (old @strays).get(bus) }
+    if is_same_day and bus != record.bus { @strays.get(bus) == (old @strays).get(bus) }
   }
 
-  claim if goes_back and not (old self).is_too_old(given) { moves == (old self).picks_up(given) }
+  claim if goes_back and not (old self).is_too_old(record) { moves == (old self).picks_up(record) }
   claim if goes_back and moves {
-    @buses.get(given.bus)?.doubt is some(doubt) and not doubt.is_run_over
+    @buses.get(record.bus)?.doubt is some(doubt) and not doubt.is_run_over
   }
 
   // Nothing else does, and the doubt ends just on a later run, under an id that it hasn't had.
   claim if moves and not goes_back {
     if is_same_day and known is some(place) and place.doubt is some(doubt) {
       is_later_run = doubt.is_run_over or not is_same_run
-      @is_in_doubt(given.bus) == (not is_later_run or doubt.ids.has(given.trip))
-        and if @buses.get(given.bus)?.doubt is some(now) { now.is_run_over == is_later_run }
+      @is_in_doubt(record.bus) == (not is_later_run or doubt.ids.has(record.trip))
+        and if @buses.get(record.bus)?.doubt is some(now) { now.is_run_over == is_later_run }
     } else {
-      not @is_in_doubt(given.bus)
+      not @is_in_doubt(record.bus)
     }
   }
 
   claim every id: Name {
-    if moves and is_same_day and @buses.get(given.bus)?.doubt is some(doubt) {
-      doubt.ids.has(id) == (id == given.trip or (known?.doubt is some(had) and had.ids.has(id)))
+    if moves and is_same_day and @buses.get(record.bus)?.doubt is some(doubt) {
+      doubt.ids.has(id) == (id == record.trip or (known?.doubt is some(had) and had.ids.has(id)))
     }
   }
 
   // A bus that comes to a stop is among its visits for the rest of the day.
-  claim if succeeds and (known?.latest.stop != given.stop or (moves and is_lap)) {
-    @visits[given.stop].all.has(Visit { time: given.time, bus: given.bus })
+  claim if succeeds and (known?.latest.stop != record.stop or (moves and is_lap)) {
+    @visits[record.stop].all.has(Visit { time: record.time, bus: record.bus })
   }
 
   // No arrival is made up from a record that's skipped, or one that turns a bus where it stands.
@@ -266,7 +266,7 @@ pub fn Monitor.record(edit self, take arrival: Arrival) {
       and (fails
         or (moves
           and not is_lap
-          and (old self).running(given.bus, given.time)?.stop == given.stop)) {
+          and (old self).running(record.bus, record.time)?.stop == record.stop)) {
     @visits == old @visits
   }
 
@@ -406,7 +406,7 @@ pub fn Monitor.guessed_charge(self, bus: Str, holds: [Hold]) -> Size {
   unplaced = holds.filter(hold => {
     hold.bus == bus
       and @route.share_a_run(hold.stop, place.latest.stop)
-      and not (hold.given is some(given) and joined - given > look_back)
+      and not (hold.given_at is some(given_at) and joined - given_at > look_back)
       and not @is_on_present_run(hold)
       and not @has_left_behind(hold)
   })

@@ -80,7 +80,7 @@ test "a bus that had left service is a lap on too, but served no stops on the wa
     trip: "A1",
     stop: 1,
     seconds: 60,
-    given: 0,
+    given_at: 0,
   })
 }
 
@@ -155,17 +155,17 @@ test "a hold is left behind when its bus starts a trip, or may have gone around 
 
 test "a hold that's given while the records are late is for the lap that they then showed" {
   // It's given at 700, when only the first record has come.
-  hold = Hold { bus: "A", trip: "A1", stop: 8, seconds: 60, given: 700 }
+  hold = Hold { bus: "A", trip: "A1", stop: 8, seconds: 60, given_at: 700 }
   var monitor = watching(ring(), [arrival(500, "A", 7)])
   expect monitor.is_on_present_run(hold)
   monitor.record(arrival(690, "A", 0, lap: 2))
   monitor.record(arrival(790, "A", 1))
   expect not monitor.is_on_present_run(hold)
-  expect monitor.is_on_present_run(Hold { ..hold, given: 790 })
+  expect monitor.is_on_present_run(Hold { ..hold, given_at: 790 })
 }
 
 test "the guess about a run that was joined partway is for its own stops, and ends with it" {
-  holds = [Hold { bus: "A", trip: "A9", stop: 1, seconds: 60, served: 20, given: 0 }]
+  holds = [Hold { bus: "A", trip: "A9", stop: 1, seconds: 60, served: 20, given_at: 0 }]
   (records, charge): (List<Arrival>, Int) = each(
     ([arrival(100, "A", 1)], 20),
     ([arrival(100, "A", 1), arrival(110, "A", 1, lap: 2)], 20),
@@ -357,7 +357,7 @@ test "a bus that keeps time has every call and no other, if it's heard from once
       trip: monitor.buses["A"].latest.trip,
       stop: before % size,
       seconds: 30,
-      given: 100 * before,
+      given_at: 100 * before,
     }
 
     monitor.record(arrival(time, "A", stop, lap: run))

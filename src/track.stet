@@ -21,13 +21,14 @@ pub fn Track.new() -> Track { Track {} }
 // The bus had had the hold's id by the time that it was given, so its lap isn't a guess.
 pub spec fn Track.has_record_for(self, hold: Hold) -> Bool {
   any spell in @spells {
-    spell.trip == hold.trip and if hold.given is some(given) { spell.since <= given } else { true }
+    spell.trip == hold.trip
+      and if hold.given_at is some(given_at) { spell.since <= given_at } else { true }
   }
 }
 
 // The hold was there before a record with this time was made, as far as the log says.
 pub spec fn predates(hold: Hold, time: Time) -> Bool {
-  if hold.given is some(given) { given < time } else { true }
+  if hold.given_at is some(given_at) { given_at < time } else { true }
 }
 
 // Takes in a record that moves or turns the bus, or that has it a whole lap on from its last.
@@ -51,8 +52,8 @@ pub fn Track.add(edit self, route: Route, time: Time, trip: Name, stop: Size, is
 
   // A hold that's given from now on under this id is for this lap, whatever laps had the id before.
   claim every hold: Hold {
-    if hold.trip == trip and hold.given is some(given) and given >= time {
-      if every spell in old @spells { spell.since <= given } { @lap_of(hold) == @lap }
+    if hold.trip == trip and hold.given_at is some(given_at) and given_at >= time {
+      if every spell in old @spells { spell.since <= given_at } { @lap_of(hold) == @lap }
     }
   }
 
@@ -69,19 +70,19 @@ pub fn Track.add(edit self, route: Route, time: Time, trip: Name, stop: Size, is
 
 // Returns the lap that a hold was given for, or none if no record says yet.
 fn Track.lap_of(self, hold: Hold) -> Int? {
-  given = hold.given else return @spells.first_where(spell => spell.trip == hold.trip)?.lap
+  given_at = hold.given_at else return @spells.first_where(spell => spell.trip == hold.trip)?.lap
 
   // It was given under the id of the latest record that had come, and later ones may have been
   // late.
-  named = @spells.last_where(spell => spell.trip == hold.trip and spell.since <= given)
+  named = @spells.last_where(spell => spell.trip == hold.trip and spell.since <= given_at)
   if named is some(spell) { return spell.lap }
 
   // That record is missing, as after the file is rotated, so the next one stands in for it. If that
   // began a run, it's of the hold's trip only for as long as the ids agree.
-  position = try @spells.find_where(spell => spell.until >= given)
+  position = try @spells.find_where(spell => spell.until >= given_at)
   next = @spells[position]
   is_later_run =
-    next.began_run and next.since > given and @spells[position..].any(s => s.trip != hold.trip)
+    next.began_run and next.since > given_at and @spells[position..].any(s => s.trip != hold.trip)
   if is_later_run { next.lap - 1 } else { next.lap }
 }
 
