@@ -164,7 +164,9 @@ pub fn Desk.give(edit self, bus: Size) -> Hold {
 
   // A live hold isn't confirmed until it's been saved.
   claim if succeeds and old @source is :live(_) {
-    any hold_log.add(_, _, _, saved) returned _ { saved == result }
+    any hold_log.save(_, _, _, change, _) returned saved {
+      change is :give(_) and saved.holds == @ledger.holds
+    }
   }
 
   offered = @outlook.offer_for(bus)?.hold else fail NotGiven { reason: "none is offered for it" }
@@ -173,7 +175,7 @@ pub fn Desk.give(edit self, bus: Size) -> Hold {
     :practice(_) => @ledger.add(hold) catch _ { panic("an offer is one that the ledger accepts") }
     :replay(_) => fail NotGiven { reason: "recorded buses can't be held" }
     :live(live) => {
-      @ledger = live.save_hold(@ledger, hold) catch e { fail NotGiven { reason: "{e}" } }
+      @ledger = live.save(@ledger, :give(offered), @now) catch e { fail NotGiven { reason: "{e}" } }
     }
   }
 
@@ -221,7 +223,9 @@ pub fn Desk.cancel(edit self, bus: Size) -> Hold {
 
   // A live cancellation isn't confirmed until it's been saved.
   claim if succeeds and old @source is :live(_) {
-    any hold_log.cancel(_, _, _, _, _, _) returned saved { saved.holds == @ledger.holds }
+    any hold_log.save(_, _, _, change, _) returned saved {
+      change is :cancel(_, _) and saved.holds == @ledger.holds
+    }
   }
 
   if @source is :replay(_) { fail NotCancelled { reason: "recorded buses can't be held" } }
@@ -235,7 +239,7 @@ pub fn Desk.cancel(edit self, bus: Size) -> Hold {
   served = held.seconds_served(hold)
   position = @ledger.holds.find(hold) else panic("a bus's holds are the ledger's")
   if edit @source is :live(live) {
-    @ledger = live.save_cancellation(@ledger, position, served, @now) catch e {
+    @ledger = live.save(@ledger, :cancel(position, served), @now) catch e {
       fail NotCancelled { reason: "{e}" }
     }
   } else {

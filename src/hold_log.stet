@@ -10,18 +10,27 @@ import ./holds { Hold, Ledger, held_on, with_cancelled }
 import ./route { Name, Route }
 import ./visits { Time }
 
-const header: List<Text> = ["time", "bus", "trip", "stop", "seconds", "cancelled", "served"]
+// The file's columns, in order.
+type Column = time | bus | trip | stop | seconds | cancelled | served
 
-// A log from before holds could be cancelled has only this many of the columns.
-const old_width = 5
+const header: List<Text> = Column.all[..].map(column => "{column.name}")
+
+// A log from before holds could be cancelled stops short of that column.
+const old_width = Int(Column.cancelled)
 
 data Row { bus: Name, trip: Name, stop: Text, seconds: Int, served: Int? }
 Row is csv.Csv
 
-// When the log says that a hold was given, and when it was cancelled, if it was.
-data Times { given: Text, cancelled: Text = "" }
+// A row's two times, just as they're written. They may be any text, and are written back unchanged.
+// So they can't be made again from `Hold.given_at`, which is only what could be read of the first.
+data Stamps { time: Text, cancelled: Text = "" }
 
-data Log { ledger: Ledger, times: List<Times> }
+// There are stamps for each of the ledger's holds, in the same order. They aren't part of a Hold,
+// since rewording one mustn't count as a change to the holds that a controller has weighed.
+data Log { ledger: Ledger, stamps: List<Stamps> }
+
+// What a controller can do to a log. A hold is cancelled by its position in it.
+pub type Change = give(Hold) | cancel(position: Size, served: Int)
 
 pub data BadLog { reason: Text }
 
@@ -41,8 +50,8 @@ fn parse(route: Route, contents: [u8]) -> Log {
     identical(result.ledger.route, route) and is_read_from(contents, result.ledger)
   }
 
-  var ledger = Ledger.new(route), times = List<Times>()
-  if contents.is_empty() { return Log { ledger, times } }
+  var ledger = Ledger.new(route), stamps = List<Stamps>()
+  if contents.is_empty() { return Log { ledger, stamps } }
 
   text = contents.utf8() else fail BadLog { reason: "it isn't text" }
   var rows = csv.named_reader(text, ',') catch e { fail BadLog { reason: "{e}" } }
@@ -62,23 +71,19 @@ fn parse(route: Route, contents: [u8]) -> Log {
       fail BadLog { reason: "line {rows.line}: {refusal.message}" }
     }
 
-    times.push(Times { given: rows.row[0], cancelled: rows.row.get(5) else "" })
+    cancelled = if rows.names.size == old_width { "" } else { cell(rows, :cancelled) }
+    stamps.push(Stamps { time: cell(rows, :time), cancelled })
   }
 
-  Log { ledger, times }
+  Log { ledger, stamps }
 }
 
-// Fails if a hold has been given or cancelled since the `known` holds were read.
-fn parse_unchanged(route: Route, contents: [u8], known: [Hold]) -> Log {
-  log = parse(route, contents)
-  if log.ledger.holds != known { fail LogChanged {} }
-  log
-}
+fn cell(rows: csv.Reader, column: Column) -> Str { rows.row[Int(column)] }
 
 fn hold_in(rows: csv.Reader, route: Route) -> Hold {
   require rows.row.size is 5 | 7
   claim every cells: List<List<u8>> {
-    if succeeds and cells.size == rows.row.size and every j, cell in cells { cell == rows.row[j] } {
+    if succeeds and cells.size == rows.row.size and every j, text in cells { text == rows.row[j] } {
       reads_as(cells, result, route)
     }
   }
@@ -89,27 +94,31 @@ fn hold_in(rows: csv.Reader, route: Route) -> Hold {
     fail BadLog { reason: "{e}" }
   }
 
-  cells = rows.row
-  stop = route.find_stop(cells[3])
-    else fail BadLog { reason: "line {rows.line}: there's no stop {cells[3]}" }
-  seconds = cells[4].to_int() else decoded.seconds
-  hold = Hold { bus: cells[1], trip: cells[2], stop, seconds, given_at: time_in(cells[0]) }
-  if cells.size == old_width { return hold }
+  stop = route.find_stop(cell(rows, :stop))
+    else fail BadLog { reason: "line {rows.line}: there's no stop {cell(rows, :stop)}" }
+  hold = Hold {
+    bus: cell(rows, :bus),
+    trip: cell(rows, :trip),
+    stop,
+    seconds: cell(rows, :seconds).to_int() else decoded.seconds,
+    given_at: time_in(cell(rows, :time)),
+  }
 
-  if cells[5].is_blank() != cells[6].is_empty() {
+  if rows.row.size == old_width { return hold }
+  served = cell(rows, :served)
+  if cell(rows, :cancelled).is_blank() != served.is_empty() {
     fail BadLog { reason: "line {rows.line}: cancelled and served go together" }
   }
 
-  if cells[6].is_empty() {
+  if served.is_empty() {
     hold
   } else {
-    Hold { ..hold, served: cells[6].to_int() else decoded.served }
+    Hold { ..hold, served: served.to_int() else decoded.served }
   }
 }
 
-// The cell may be any text.
-fn time_in(cell: Str) -> Time? {
-  (written, _) = time.Timestamp.parse_zoned(cell.trim()) catch _ { return none }
+fn time_in(text: Str) -> Time? {
+  (written, _) = time.Timestamp.parse_zoned(text.trim()) catch _ { return none }
   written.to_parts().0
 }
 
@@ -117,19 +126,19 @@ fn stamp(now: Time) -> Text {
   time.Timestamp.of(Moment.from_seconds(now)).format_with_offset(0)
 }
 
-fn cells_of(hold: Hold, times: Times, route: Route) -> List<Text> {
+fn cells_of(hold: Hold, stamps: Stamps, route: Route) -> List<Text> {
   claim result.size == 7 and every cells: List<List<u8>> {
     if cells.size == 7 and every j in 0..7 { cells[j] == result[j] } { spells(cells, hold, route) }
   }
 
   stop = route.stops[hold.stop].id
   (cancelled, served) = if hold.served is some(seconds) {
-    (times.cancelled, "{seconds}")
+    (stamps.cancelled, "{seconds}")
   } else {
     ("", "")
   }
 
-  [times.given, hold.bus, hold.trip, stop, "{hold.seconds}", cancelled, served]
+  [stamps.time, hold.bus, hold.trip, stop, "{hold.seconds}", cancelled, served]
 }
 
 fn encode_table(table: [List<Text>]) -> Text {
@@ -152,12 +161,25 @@ fn encode_table(table: [List<Text>]) -> Text {
   writer.take_text()
 }
 
+fn Log.make(edit self, change: Change, now: Time) {
+  match change {
+    :give(hold) => {
+      @ledger.add(Hold { ..hold, given_at: now })
+      @stamps.push(Stamps { time: stamp(now) })
+    }
+    :cancel(position, served) => {
+      @ledger.cancel(position, served)
+      @stamps[position].cancelled = stamp(now)
+    }
+  }
+}
+
 fn Log.encode(self) -> Text {
   claim lists(result, @ledger)
   claim keeps_rules(result, @ledger.route)
 
   holds = @ledger.holds
-  rows = List.filled_by(holds.size, i => cells_of(holds[i], @times[i], @ledger.route))
+  rows = List.filled_by(holds.size, i => cells_of(holds[i], @stamps[i], @ledger.route))
   text = encode_table([header] + rows)
   proof a_listed_ledger_keeps_the_rules(text, @ledger)
   text
@@ -186,10 +208,11 @@ pub fn load(path: Path, route: Route) -> Ledger {
   parse(route, io.read(path) catch io.Error { reason: :missing, .. } { [] }).ledger
 }
 
-// Saves a hold, if the file as it stands allows it, and returns all of the holds in the file. It
-// has to have just the `known` holds, which this one was weighed with. The file is replaced whole,
-// so that a crash can't leave half a line.
-pub fn add(path: Path, route: Route, known: [Hold], hold: Hold) -> Ledger {
+// Saves a change that's made now, if the file as it stands allows it, and returns all of the holds
+// in the file. That has to have just the `known` holds, which the change was weighed with. The file
+// is replaced whole, so that a crash can't leave half a line.
+pub fn save(path: Path, route: Route, known: [Hold], change: Change, now: Time) -> Ledger {
+  require if change is :cancel(position, _) { position < known.size }
   claim never uses files except [io.update]
   claim io.update.calls.size == 1
   claim if succeeds {
@@ -197,51 +220,7 @@ pub fn add(path: Path, route: Route, known: [Hold], hold: Hold) -> Ledger {
   }
 
   claim if succeeds {
-    identical(result.route, route) and result.holds == known + [hold]
-  }
-
-  given = hold.given_at else panic("a hold that's being given has its time")
-  var saved: Ledger? = none
-  io.update(path, wait: 2s, f: had => {
-    claim if succeeds { keeps_rules(result, route) }
-    claim if succeeds {
-      saved is some(ledger)
-        and identical(ledger.route, route)
-        and ledger.holds == known + [hold]
-        and lists(result, ledger)
-        and if had is some(contents) { keeps_rows(contents, ledger) }
-    }
-
-    var log = parse_unchanged(route, had else [], known)
-    log.ledger.add(hold)
-    log.times.push(Times { given: stamp(given) })
-    saved = log.ledger
-    log.encode().into_bytes()
-  })
-
-  saved else panic("an update that succeeds has called its function")
-}
-
-// Saves the cancelling of the hold at this position in `known`, in the way that `add` saves a hold.
-pub fn cancel(
-  path: Path,
-  route: Route,
-  known: [Hold],
-  position: Size,
-  served: Int,
-  now: Time,
-) -> Ledger {
-  require position < known.size
-  claim never uses files except [io.update]
-  claim io.update.calls.size == 1
-  claim if succeeds {
-    any io.update(to, _, _, _) returned _ { to == path }
-  }
-
-  claim if succeeds {
-    identical(result.route, route)
-      and known[position].served is none
-      and result.holds == with_cancelled(known, position, served)
+    identical(result.route, route) and is_made(change, now, known, result.holds)
   }
 
   var saved: Ledger? = none
@@ -250,16 +229,14 @@ pub fn cancel(
     claim if succeeds {
       saved is some(ledger)
         and identical(ledger.route, route)
-        and known[position].served is none
-        and ledger.holds == with_cancelled(known, position, served)
+        and is_made(change, now, known, ledger.holds)
         and lists(result, ledger)
-        and had is some(contents)
-        and has_rows(contents, known, route)
+        and if had is some(contents) { has_rows(contents, known, route) } else { known.size == 0 }
     }
 
-    var log = parse_unchanged(route, had else [], known)
-    log.ledger.cancel(position, served)
-    log.times[position].cancelled = stamp(now)
+    var log = parse(route, had else [])
+    if log.ledger.holds != known { fail LogChanged {} }
+    log.make(change, now)
     saved = log.ledger
     log.encode().into_bytes()
   })

@@ -9,7 +9,7 @@ const first_line = "time,bus,trip,stop,seconds,cancelled,served\n"
 const old_first_line = "time,bus,trip,stop,seconds\n"
 
 fn give(stop: Size, seconds: Int, trip: Name = "A1", known: [Hold] = []) -> Ledger {
-  add("holds.csv", ring(), known, Hold { bus: "A", trip, stop, seconds, given_at: 60 })
+  save("holds.csv", ring(), known, :give(Hold { bus: "A", trip, stop, seconds }), now: 60)
 }
 
 test "a hold is saved as a line, and still counts after a restart" {
@@ -83,7 +83,7 @@ test "a file that isn't a valid log is refused, and left alone" {
 }
 
 fn cancel_first(served: Int, known: [Hold]) -> Ledger {
-  cancel("holds.csv", ring(), known, 0, served, 90)
+  save("holds.csv", ring(), known, :cancel(0, served), now: 90)
 }
 
 test "cancelling fills in two cells of one row, and gives an old log those columns" {

@@ -1,4 +1,5 @@
-// What a hold log says, read by the rules of CSV alone.
+// What a hold log says, read by the rules of CSV alone. The cells are picked by number here, so
+// that a slip in the order of `Column` can't change the rule too.
 part of hold_log
 
 spec fn table_in(contents: [u8]) -> List<List<List<u8>>> {
@@ -52,13 +53,6 @@ spec fn reads_as(cells: [List<u8>], hold: Hold, route: Route) -> Bool {
     }
 }
 
-// The ledger begins with a hold for each of the file's rows.
-spec fn keeps_rows(contents: [u8], ledger: Ledger) -> Bool {
-  rows = rows_in(contents)
-  rows.size <= ledger.holds.size
-    and every i in 0..rows.size { reads_as(rows[i], ledger.holds[i], ledger.route) }
-}
-
 spec fn has_rows(contents: [u8], holds: [Hold], route: Route) -> Bool {
   rows = rows_in(contents)
   rows.size == holds.size and every i in 0..rows.size { reads_as(rows[i], holds[i], route) }
@@ -66,6 +60,18 @@ spec fn has_rows(contents: [u8], holds: [Hold], route: Route) -> Bool {
 
 spec fn is_read_from(contents: [u8], ledger: Ledger) -> Bool {
   has_rows(contents, ledger.holds, ledger.route)
+}
+
+// The holds are as they were, but for one that's new, or one that stood and now has served seconds.
+pub spec fn is_made(change: Change, now: Time, before: [Hold], after: [Hold]) -> Bool {
+  match change {
+    :give(hold) => after == before + [Hold { ..hold, given_at: now }]
+    :cancel(position, served) => {
+      before.get(position) is some(hold)
+        and hold.served is none
+        and after == with_cancelled(before, position, served)
+    }
+  }
 }
 
 // A row is charged its served seconds if it has any, and otherwise its length.

@@ -2,8 +2,8 @@
 // log, which other controllers may.
 import io
 import ./feed { Feed }
-import ./hold_log
-import ./holds { Hold, Ledger }
+import ./hold_log { Change }
+import ./holds { Ledger }
 import ./route { Route }
 import ./visits { Time }
 
@@ -57,19 +57,8 @@ pub fn Live.changed_holds(edit self, route: Route) -> Ledger? {
 
 pub fn Live.create_log(self) { hold_log.create(@log_path) }
 
-pub fn Live.save_hold(edit self, ledger: Ledger, hold: Hold) -> Ledger {
+pub fn Live.save(edit self, ledger: Ledger, change: Change, now: Time) -> Ledger {
   // The next poll loads the log, in case this finds a change that its stat doesn't show.
   @log_file = none
-  hold_log.add(@log_path, ledger.route, ledger.holds, hold)
-}
-
-pub fn Live.save_cancellation(
-  edit self,
-  ledger: Ledger,
-  position: Size,
-  served: Int,
-  now: Time,
-) -> Ledger {
-  @log_file = none
-  hold_log.cancel(@log_path, ledger.route, ledger.holds, position, served, now)
+  hold_log.save(@log_path, ledger.route, ledger.holds, change, now)
 }

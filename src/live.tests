@@ -1,4 +1,5 @@
 import system { FakeDisk }
+import ./holds { Hold }
 import ./live_files { add_records, log_file, records_file, write_records }
 import ./monitor { Arrival, Monitor }
 import ./samples { arrival, as_csv, ring }
@@ -37,8 +38,8 @@ test "a record that's waiting for its time counts once, however often its file i
 
 test "a log that's removed again just after a hold is saved is seen to be empty" {
   var live = Live.new(records_file, log_file)
-  hold = Hold { bus: "A", trip: "A1", stop: 2, seconds: 60, given_at: 0 }
-  _ = live.save_hold(Ledger.new(ring()), hold)
+  hold = Hold { bus: "A", trip: "A1", stop: 2, seconds: 60 }
+  _ = live.save(Ledger.new(ring()), :give(hold), now: 0)
   io.remove(log_file)
   expect live.changed_holds(ring())?.holds.size == 0
 }

@@ -14,7 +14,7 @@ import ./route { Route }
 import ./view { App }
 
 // The hold log is the only file that's written, and only by the functions that keep its rules.
-claim never uses files except [files.read, hold_log.add, hold_log.cancel, hold_log.create]
+claim never uses files except [files.read, hold_log.save, hold_log.create]
 
 // Spots buses closing into bunches, and recommends holds.
 data Options {
