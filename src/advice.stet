@@ -27,39 +27,22 @@ const shortest_hold = 30
 // A hold is marked once it costs this many rider-seconds more than it saves.
 const least_marked_loss = 60
 
-// `bus` is a position in `Situation.buses`, and `saved` is in seconds, summed over riders.
-pub type Offer {
+// What a hold does in one forecast. It saves waiting, in seconds summed over riders, which may be
+// negative, and it delays the riders aboard. `bus` is a position in `Situation.buses`.
+pub type Balance {
   pub readonly bus: Size,
   pub readonly hold: Hold,
-  pub readonly aboard: Int,
+  pub readonly aboard: Size,
   pub readonly saved: Int,
 }
-  // No offer exists unless it saves more waiting than it delays the riders aboard.
-  claim @saved > @aboard * @hold.seconds
-  // So none leaves those at the stops worse off, even if the bus is empty.
-  claim @aboard >= 0 and @saved > 0
 
-pub fn Offer.delay(self) -> Int { @aboard * @hold.seconds }
+pub fn Balance.delay(self) -> Int { @aboard * @hold.seconds }
 
-pub fn Offer.gain(self) -> Int { @saved - @delay() }
+pub fn Balance.gain(self) -> Int { @saved - @delay() }
 
-// Advice to cancel a hold. Its fields are as an offer's, but `saved` may be negative.
-pub type Mark {
-  pub readonly bus: Size,
-  pub readonly hold: Hold,
-  pub readonly aboard: Int,
-  pub readonly saved: Int,
-}
-  claim @aboard * @hold.seconds >= @saved + 60
-
-pub fn Mark.delay(self) -> Int { @aboard * @hold.seconds }
-
-pub fn Mark.loss(self) -> Int { @delay() - @saved }
-
-// The waiting that a hold saves in one forecast, and the riders whom that has aboard for it.
-data Balance { saved: Int, aboard: Int }
-
-fn Balance.gain(self, hold: Hold) -> Int { @saved - @aboard * hold.seconds }
+// Advice to give a hold, and advice to cancel one.
+pub type Offer = Balance where it.gain() > 0
+pub type Mark = Balance where it.gain() <= -least_marked_loss
 
 // An approved stop where a bus could be held soon, and the riders who would be aboard.
 pub data Chance { bus: Size, stop: Size, aboard: Size }
@@ -81,6 +64,12 @@ fn Breakdown.of(route: Route, situation: Situation) -> Breakdown? {
 pub fn offers(ledger: Ledger, situation: Situation) -> List<Offer> {
   claim every offer in result { is_sound(offer, ledger, situation) }
   claim misses_nothing(result, ledger, situation)
+
+  // Each saves more waiting than it delays the riders aboard. So none leaves those at the stops
+  // worse off, even if the bus is empty.
+  claim every offer in result {
+    offer.saved > offer.aboard * offer.hold.seconds and offer.saved > 0
+  }
 
   if situation.unseen_stop is not none { return [] }
   baseline = project(ledger.route, situation)
@@ -104,7 +93,9 @@ pub fn is_worthwhile_if_all_come(ledger: Ledger, situation: Situation, bus: Size
   baseline = project(ledger.route, situation)
   tried = lengths(situation.buses[bus].allowance(ledger))
   chances(ledger.route, situation, baseline, bus).any(chance => {
-    tried.any(seconds => weigh(ledger, situation, baseline, chance, seconds) is not none)
+    tried.any(
+      seconds => offer_if_all_come(ledger, situation, baseline, chance, seconds) is not none
+    )
   })
 }
 
@@ -165,11 +156,12 @@ fn offer_at(
 
   claim gain_in(result) == max(gain_of(chance, seconds, ledger, situation), 0)
 
-  first = try weigh(ledger, situation, baseline, chance, seconds)
-  if breakdown is some(rest) { weigh_again(ledger.route, rest, first) } else { first }
+  // A second weighing can only gain less, so its forecast is saved for holds that pass the first.
+  usual = try offer_if_all_come(ledger, situation, baseline, chance, seconds)
+  Offer.of(weigh_again(ledger.route, breakdown, usual))
 }
 
-fn weigh(
+fn offer_if_all_come(
   ledger: Ledger,
   situation: Situation,
   baseline: Forecast,
@@ -179,35 +171,38 @@ fn weigh(
   bus = situation.buses[chance.bus]
   hold = Hold { bus: bus.name, trip: bus.trip, stop: chance.stop, seconds }
   if ledger.refusal(hold) is not none { return none }
-
-  saved = baseline.waiting - project(ledger.route, situation.with_hold(chance.bus, hold)).waiting
-  if saved <= chance.aboard * seconds { return none }
-  Offer { bus: chance.bus, hold, aboard: chance.aboard, saved }
+  Offer.of(weigh(ledger.route, situation, baseline, chance.bus, hold, chance.aboard))
 }
 
-// Returns the offer with the figures of whichever weighing gains less, or none if it isn't
-// worthwhile without the overdue buses.
-fn weigh_again(route: Route, breakdown: Breakdown, first: Offer) -> Offer? {
-  proved require first.hold.seconds > 0
-
-  hold = first.hold
-  Balance { saved, aboard } = breakdown.balance_of(hold, route)
-  if saved <= aboard * hold.seconds { return none }
-  second = Offer { bus: first.bus, hold, aboard, saved }
-  if second.gain() < first.gain() { second } else { first }
+// `baseline` is the situation's forecast, and neither has the hold.
+fn weigh(
+  route: Route,
+  situation: Situation,
+  baseline: Forecast,
+  bus: Size,
+  hold: Hold,
+  aboard: Size,
+) -> Balance {
+  saved = baseline.waiting - project(route, situation.with_hold(bus, hold)).waiting
+  Balance { bus, hold, aboard, saved }
 }
 
-fn Breakdown.balance_of(self, hold: Hold, route: Route) -> Balance {
-  bus = @situation.buses.find_where(other => other.name == hold.bus)
+// Weighs a hold without the overdue buses too, if there are any. Returns whichever weighing gains
+// less, or the usual one on a tie.
+fn weigh_again(route: Route, breakdown: Breakdown?, usual: Balance) -> Balance {
+  rest = breakdown else return usual
+  hold = usual.hold
+  bus = rest.situation.buses.find_where(other => other.name == hold.bus)
     else panic("an overdue bus's holds aren't weighed")
 
   // A hold saves nothing at a stop that the bus no longer reaches within the forecast.
-  aboard = aboard_at(hold.stop, bus, @situation, @baseline)
-    else return Balance { saved: 0, aboard: 0 }
-  Balance {
-    saved: @baseline.waiting - project(route, @situation.with_hold(bus, hold)).waiting,
-    aboard,
+  second = if aboard_at(hold.stop, bus, rest.situation, rest.baseline) is some(aboard) {
+    weigh(route, rest.situation, rest.baseline, bus, hold, aboard)
+  } else {
+    Balance { bus, hold, aboard: 0, saved: 0 }
   }
+
+  if second.gain() < usual.gain() { Balance { ..second, bus: usual.bus } } else { usual }
 }
 
 // Returns the riders whom a bus leaves a stop with, if it's there or gets there within the
@@ -222,6 +217,7 @@ fn aboard_at(stop: Size, position: Size, situation: Situation, baseline: Forecas
 // Returns the holds that no longer help, with the greatest loss first, and then in order of bus.
 pub fn marks(route: Route, situation: Situation) -> List<Mark> {
   claim are_due(result, route, situation)
+  claim every mark in result { mark.aboard * mark.hold.seconds >= mark.saved + 60 }
 
   if situation.unseen_stop is not none { return [] }
   var found = List<Mark>()
@@ -234,7 +230,7 @@ pub fn marks(route: Route, situation: Situation) -> List<Mark> {
     if mark_for(route, situation, bus) is some(mark) { found.push(mark) }
   }
 
-  found.sorted_by(mark => -mark.loss())
+  found.sorted_by(mark => mark.gain())
 }
 
 fn mark_for(route: Route, situation: Situation, position: Size) -> Mark? {
@@ -251,20 +247,12 @@ fn mark_for(route: Route, situation: Situation, position: Size) -> Mark? {
   prove hold.stop != bus.stop or bus.ready >= 0.0
   unheld = situation.without_hold(position, hold)
   baseline = project(route, unheld)
-  var balance = Balance {
-    saved: baseline.waiting - project(route, unheld.with_hold(position, hold)).waiting,
-    aboard: aboard_at(hold.stop, position, unheld, baseline) else 0,
-  }
-
-  if Breakdown.of(route, unheld) is some(rest) {
-    other = rest.balance_of(hold, route)
-    if other.gain(hold) < balance.gain(hold) { balance = other }
-  }
-
+  aboard = aboard_at(hold.stop, position, unheld, baseline) else 0
+  usual = weigh(route, unheld, baseline, position, hold, aboard)
+  balance = weigh_again(route, Breakdown.of(route, unheld), usual)
   prove second_look(hold, position, route, situation)
     == Weighing { saved: balance.saved, aboard: balance.aboard }
-  if balance.gain(hold) > -least_marked_loss { return none }
-  Mark { bus: position, hold, aboard: balance.aboard, saved: balance.saved }
+  Mark.of(balance)
 }
 
 // The next trip has no id yet, so a hold on it couldn't be counted against its limit. And a bus

@@ -53,12 +53,13 @@ test "a hold that only breaks even isn't offered" {
   ledger = Ledger.new(ring())
   situation = situation_of(ring(), steady(bunched))
   baseline = project(ring(), situation)
-  saved = weigh(ledger, situation, baseline, Chance { bus: 1, stop: 2, aboard: 0 }, 1)?.saved
+  empty = Chance { bus: 1, stop: 2, aboard: 0 }
+  saved = offer_if_all_come(ledger, situation, baseline, empty, 1)?.saved
     else panic("holding an empty bus saves something")
-  expect weigh(ledger, situation, baseline, Chance { bus: 1, stop: 2, aboard: Size(saved) }, 1)
-    is none
-  expect weigh(ledger, situation, baseline, Chance { bus: 1, stop: 2, aboard: Size(saved - 1) }, 1)
-    is not none
+  (aboard, is_offered) = each((saved, false), (saved - 1, true))
+  offer =
+    offer_if_all_come(ledger, situation, baseline, Chance { ..empty, aboard: Size(aboard) }, 1)
+  expect (offer is not none) == is_offered
 }
 
 test "a hold goes to the stop where the bus has emptied" {
@@ -220,8 +221,8 @@ test "a hold saves nothing at a stop that its bus is too slow to reach without t
   expect project(route, situation).call_on_trip(1, 3)?.arrives == 160.0
 
   hold = Hold { bus: "B", trip: "B1", stop: 3, seconds: 30 }
-  offer = Offer { bus: 1, hold, aboard: 0, saved: 1 }
-  expect Breakdown.of(route, situation) is some(rest) and weigh_again(route, rest, offer) is none
+  usual = Balance { bus: 1, hold, aboard: 0, saved: 1 }
+  expect weigh_again(route, Breakdown.of(route, situation), usual) == Balance { ..usual, saved: 0 }
 }
 
 // Returns the holds that should be marked, weighing each against a ledger that never had it.
@@ -301,12 +302,12 @@ test "a hold is marked from a loss of just 60 rider-seconds" {
   // Nobody waits anywhere, so a hold saves nothing, and costs the one rider aboard its length.
   var route = ring()
   for edit stop in route.stops { stop.riders_per_hour = 0 }
-  losses = [59, 60].map(seconds => {
+  gains = [59, 60].map(seconds => {
     hold = Hold { bus: "A", trip: "A2", stop: 2, seconds }
-    mark_on(hold, steady(even, aboard: 1), route)?.loss()
+    mark_on(hold, steady(even, aboard: 1), route)?.gain()
   })
 
-  expect losses == [none, 60]
+  expect gains == [none, -60]
 }
 
 test "nothing is marked on a guess, or beyond the forecast" {
