@@ -11,8 +11,8 @@ part advice_spec
 
 import ./forecast { Forecast, is_ahead_on_trip, project }
 import ./holds { Hold, Ledger }
-import ./route { Route }
-import ./situation { Situation }
+import ./route { Name, Route }
+import ./situation { Bus, Situation }
 
 // A hold is offered only this many seconds ahead, since a forecast is better nearer the time.
 const notice = 240.0
@@ -45,7 +45,20 @@ pub type Offer = Balance where it.gain() > 0
 pub type Mark = Balance where it.gain() <= -least_marked_loss
 
 // An approved stop where a bus could be held soon, and the riders who would be aboard.
-pub data Chance { bus: Size, stop: Size, aboard: Size }
+data Chance { bus: Size, stop: Size, aboard: Size }
+
+// Why a bus has no offer.
+pub type NoOffer =
+  | between_trips  // its next trip has no id yet, to count a hold against
+  | in_doubt
+  | open_hold(Hold)
+  | overdue
+  | unseen_stop(Size)
+  | nothing_left
+  | no_count  // it may be full, so no hold is known to be worth the delay
+  | no_chance
+  | other_overdue(bus: Name)  // a hold would pay if the overdue buses came
+  | not_worthwhile
 
 // The route as it would be if none of its overdue buses were coming.
 data Breakdown { situation: Situation, baseline: Forecast }
@@ -71,6 +84,7 @@ pub fn offers(ledger: Ledger, situation: Situation) -> List<Offer> {
     offer.saved > offer.aboard * offer.hold.seconds and offer.saved > 0
   }
 
+  // A stop that has had no bus is an obstacle for every bus, so no forecast is needed.
   if situation.unseen_stop is not none { return [] }
   baseline = project(ledger.route, situation)
   breakdown = Breakdown.of(ledger.route, situation)
@@ -88,15 +102,44 @@ pub fn offers(ledger: Ledger, situation: Situation) -> List<Offer> {
   found.sorted_by(offer => -offer.gain())
 }
 
-// Returns whether a bus would have an offer if the overdue buses were known to be coming.
-pub fn is_worthwhile_if_all_come(ledger: Ledger, situation: Situation, bus: Size) -> Bool {
-  baseline = project(ledger.route, situation)
+// Returns what rules out any hold of a bus, before one is weighed. If several things do, it's the
+// first, so they're in the order in which the controller should hear of them.
+fn obstacle(ledger: Ledger, situation: Situation, position: Size) -> NoOffer? {
+  claim (result is none)
+    == (is_free(situation.buses[position], ledger.route)
+      and situation.unseen_stop is none
+      and situation.buses[position].allowance(ledger) > 0)
+
+  bus = situation.buses[position]
+  if bus.has_finished_trip { return :between_trips }
+  if bus.is_in_doubt { return :in_doubt }
+  if bus.open_hold() is some(hold) { return :open_hold(hold) }
+  if bus.is_overdue(ledger.route) { return :overdue }
+  if situation.unseen_stop is some(stop) { return :unseen_stop(stop) }
+  if bus.allowance(ledger) == 0 { return :nothing_left }
+  if bus.has_count { none } else { :no_count }
+}
+
+// Takes a bus that `offers` has left out. `baseline` is the situation's forecast.
+pub fn why_no_offer(
+  ledger: Ledger,
+  situation: Situation,
+  baseline: Forecast,
+  bus: Size,
+) -> NoOffer {
+  if obstacle(ledger, situation, bus) is some(reason) { return reason }
+  candidates = chances(ledger.route, situation, baseline, bus)
+  if candidates.is_empty() { return :no_chance }
+
+  overdue = situation.overdue_bus(ledger.route) else return :not_worthwhile
   tried = lengths(situation.buses[bus].allowance(ledger))
-  chances(ledger.route, situation, baseline, bus).any(chance => {
+  pays_if_all_come = candidates.any(chance => {
     tried.any(
       seconds => offer_if_all_come(ledger, situation, baseline, chance, seconds) is not none
     )
   })
+
+  if pays_if_all_come { :other_overdue(overdue.name) } else { :not_worthwhile }
 }
 
 fn best_offer(
@@ -109,8 +152,9 @@ fn best_offer(
   proved require is_baseline(baseline, ledger.route, situation)
   proved require is_breakdown(breakdown, ledger.route, situation)
   claim if result is some(offer) { offer.bus == bus and is_sound(offer, ledger, situation) }
-  claim is_unbeaten(gain_in(result), bus, ledger, situation)
+  claim if situation.unseen_stop is none { is_unbeaten(gain_in(result), bus, ledger, situation) }
 
+  if obstacle(ledger, situation, bus) is not none { return none }
   candidates = chances(ledger.route, situation, baseline, bus)
   tried = lengths(situation.buses[bus].allowance(ledger))
   var best: Offer? = none
@@ -255,14 +299,9 @@ fn mark_for(route: Route, situation: Situation, position: Size) -> Mark? {
   Mark.of(balance)
 }
 
-// The next trip has no id yet, so a hold on it couldn't be counted against its limit. And a bus
-// with no count may be full, so no hold of it is known to be worth the delay.
-pub fn chances(
-  route: Route,
-  situation: Situation,
-  baseline: Forecast,
-  position: Size,
-) -> List<Chance> {
+// Returns where a bus that has no obstacle could be held.
+fn chances(route: Route, situation: Situation, baseline: Forecast, position: Size) -> List<Chance> {
+  proved require position < situation.buses.size and is_free(situation.buses[position], route)
   claim every chance in result {
     chance.bus == position and is_chance(chance, route, situation, baseline)
   }
@@ -274,9 +313,6 @@ pub fn chances(
   }
 
   bus = situation.buses[position]
-  if bus.has_finished_trip or bus.is_in_doubt or not bus.has_count { return [] }
-  if bus.is_overdue(route) or bus.open_hold() is not none { return [] }
-
   var found = List<Chance>()
   if bus.ready > 0.0 {
     found.push(Chance { bus: position, stop: bus.stop, aboard: whole(bus.aboard) })

@@ -162,6 +162,7 @@ fn safe_cases(route: Route, all_come: Situation) -> List<Case> {
 
   var found = List<Case>()
   for position, bus in all_come.buses {
+    if bus.due(route) < -120.0 { continue }
     var cases = List<Case>()
     for chance in chances(route, all_come, project(route, all_come), position) {
       for seconds in 30..=120 by 15 {

@@ -3,18 +3,21 @@
 // rule too.
 part of advice
 
+// The bus's trip and count are known, it isn't overdue, and it has no hold still to serve.
+spec fn is_free(bus: Bus, route: Route) -> Bool {
+  is_known = not bus.has_finished_trip and not bus.is_in_doubt and bus.has_count
+  is_known and not bus.due(route) < -120.0 and every hold in bus.holds {
+    hold.charged() == 0
+      or hold.stop < bus.stop
+      or (hold.stop == bus.stop and not bus.leaves() > 0.0)
+  }
+}
+
 // The bus is free to be held. It's boarding at that stop, or is forecast to get there within four
 // minutes on its present trip, and `aboard` is the riders whom it would leave with, rounded up.
 spec fn is_chance(chance: Chance, route: Route, situation: Situation, baseline: Forecast) -> Bool {
   opaque
   bus = situation.buses.get(chance.bus) else return false
-  is_known = not bus.has_finished_trip and not bus.is_in_doubt and bus.has_count
-  is_free = is_known and not bus.due(route) < -120.0 and every hold in bus.holds {
-    hold.charged() == 0
-      or hold.stop < bus.stop
-      or (hold.stop == bus.stop and not bus.leaves() > 0.0)
-  }
-
   is_there =
     chance.stop == bus.stop and bus.ready > 0.0 and bus.aboard.ceil().to_int() == chance.aboard
   is_due = any call in baseline.calls {
@@ -25,7 +28,7 @@ spec fn is_chance(chance: Chance, route: Route, situation: Situation, baseline: 
       and call.aboard.ceil().to_int() == chance.aboard
   }
 
-  is_free and route.stops.get(chance.stop)?.is_approved == true and (is_there or is_due)
+  is_free(bus, route) and route.stops.get(chance.stop)?.is_approved == true and (is_there or is_due)
 }
 
 spec fn left_on_run(position: Size, route: Route, situation: Situation) -> Int {

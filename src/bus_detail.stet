@@ -6,6 +6,7 @@ import ./advice { Mark, Offer }
 import ./desk { Desk }
 import ./display { gap_chart, holding, marked, minutes, muted, rounded }
 import ./forecast
+import ./holds { Hold }
 import ./names { Phrase, Piece }
 
 pub fn show(desk: Desk, selected: Size?) {
@@ -84,58 +85,47 @@ fn rider_minutes(seconds: Int) -> Text {
 expect [-3, -2].map(seconds => rider_minutes(seconds)) == ["-0.1", "0.0"]
 
 fn why_no_offer(desk: Desk, position: Size) -> Phrase {
-  stops = desk.route().stops
-  bus = desk.outlook.situation.buses[position]
+  situation = desk.outlook.situation
+  bus = situation.buses[position]
   name = Piece.id(bus.name)
-  if bus.has_finished_trip {
-    return [name, :words(" is waiting for its next trip to be reported.")]
-  }
-
-  if bus.is_in_doubt {
-    return [name, :words("'s trip is in doubt, so no hold is offered.")]
-  }
-
-  if bus.open_hold() is some(hold) {
-    place = Piece.stop(stops[hold.stop].name)
-    if hold.served is some(served) {
-      return [name, :words("'s hold at "), place, :words(" was cancelled after {minutes(served)}.")]
+  match advice.why_no_offer(desk.ledger, situation, desk.outlook.forecast, position) {
+    :between_trips => [name, :words(" is waiting for its next trip to be reported.")]
+    :in_doubt => [name, :words("'s trip is in doubt, so no hold is offered.")]
+    :open_hold(hold) => about_hold(desk, hold)
+    :overdue => {
+      place = Piece.stop(desk.route().stops[bus.stop].name)
+      [name, :words(" has sent nothing since "), place, :words(", so no hold is offered.")]
     }
-
-    length = minutes(hold.seconds)
-    return [name, :words(" has been given a hold of {length} at "), place, :words(".")]
-  }
-
-  if bus.is_overdue(desk.route()) {
-    place = Piece.stop(stops[bus.stop].name)
-    return [name, :words(" has sent nothing since "), place, :words(", so no hold is offered.")]
-  }
-
-  if desk.outlook.situation.unseen_stop is some(stop) {
-    place = Piece.stop(stops[stop].name)
-    return [:words("No holds are offered until a bus has been seen at "), place, :words(".")]
-  }
-
-  if bus.allowance(desk.ledger) == 0 { return [name, :words(" can't be held again on this trip.")] }
-  if not bus.has_count {
-    return [name, :words(" has no passenger count, so no hold is offered.")]
-  }
-
-  if advice.chances(desk.route(), desk.outlook.situation, desk.outlook.forecast, position)
-      .is_empty() {
-    return [name, :words(" isn't near an approved stop on this trip.")]
-  }
-
-  if desk.outlook.situation.overdue_bus(desk.route()) is some(overdue)
-      and advice.is_worthwhile_if_all_come(desk.ledger, desk.outlook.situation, position) {
-    return [
+    :unseen_stop(stop) => {
+      place = Piece.stop(desk.route().stops[stop].name)
+      [:words("No holds are offered until a bus has been seen at "), place, :words(".")]
+    }
+    :nothing_left => [name, :words(" can't be held again on this trip.")]
+    :no_count => [name, :words(" has no passenger count, so no hold is offered.")]
+    :no_chance => [name, :words(" isn't near an approved stop on this trip.")]
+    :other_overdue(other) => [
       name,
       :words(" isn't offered a hold, because "),
-      :id(overdue.name),
+      :id(other),
       :words(" is overdue and may not be coming."),
     ]
+    :not_worthwhile => {
+      [
+        :words("Holding "),
+        name,
+        :words(" now wouldn't save more waiting than it costs those aboard."),
+      ]
+    }
   }
+}
 
-  [:words("Holding "), name, :words(" now wouldn't save more waiting than it costs those aboard.")]
+fn about_hold(desk: Desk, hold: Hold) -> Phrase {
+  (name, place) = (Piece.id(hold.bus), Piece.stop(desk.route().stops[hold.stop].name))
+  if hold.served is some(served) {
+    [name, :words("'s hold at "), place, :words(" was cancelled after {minutes(served)}.")]
+  } else {
+    [name, :words(" has been given a hold of {minutes(hold.seconds)} at "), place, :words(".")]
+  }
 }
 
 fn prospect(desk: Desk, bus: Size) -> Phrase {
