@@ -30,7 +30,6 @@ pub fn show(desk: Desk, selected: Size?) {
 }
 
 fn show_offer(desk: Desk, offer: Offer) {
-  route = desk.route()
   hold = offer.hold
   timing = if desk.outlook.forecast.call_on_trip(offer.bus, hold.stop) is some(due) {
     "It's due in {minutes(rounded(due.arrives))}"
@@ -42,14 +41,14 @@ fn show_offer(desk: Desk, offer: Offer) {
     :words("Hold "),
     :id(hold.bus),
     :words(" at "),
-    :stop(route.stops[hold.stop].name),
+    :stop(desk.stop_name(hold.stop)),
     :words(" for {minutes(hold.seconds)}. {timing}."),
   ]
 
   display.line(headline, Style { ..holding, bold: true })
   ui.label(figures(offer.saved, offer.aboard, offer.delay()))
 
-  held = forecast.project(route, desk.outlook.situation.with_hold(offer.bus, hold))
+  held = forecast.project(desk.route(), desk.outlook.situation.with_hold(offer.bus, hold))
   var charts: List<Run> = [Run { text: "Its gap if left ", style: muted }]
   charts.append(gap_chart(desk.outlook, desk.outlook.forecast, offer.bus))
   charts.push(Run { text: "   if held ", style: muted })
@@ -62,7 +61,7 @@ fn show_mark(desk: Desk, mark: Mark) {
   headline: Phrase = [
     :id(hold.bus),
     :words("'s hold of {minutes(hold.seconds)} at "),
-    :stop(desk.route().stops[hold.stop].name),
+    :stop(desk.stop_name(hold.stop)),
     :words(" no longer helps."),
   ]
 
@@ -93,11 +92,11 @@ fn why_no_offer(desk: Desk, position: Size) -> Phrase {
     :in_doubt => [name, :words("'s trip is in doubt, so no hold is offered.")]
     :open_hold(hold) => about_hold(desk, hold)
     :overdue => {
-      place = Piece.stop(desk.route().stops[bus.stop].name)
+      place = Piece.stop(desk.stop_name(bus.stop))
       [name, :words(" has sent nothing since "), place, :words(", so no hold is offered.")]
     }
     :unseen_stop(stop) => {
-      place = Piece.stop(desk.route().stops[stop].name)
+      place = Piece.stop(desk.stop_name(stop))
       [:words("No holds are offered until a bus has been seen at "), place, :words(".")]
     }
     :nothing_left => [name, :words(" can't be held again on this trip.")]
@@ -120,7 +119,7 @@ fn why_no_offer(desk: Desk, position: Size) -> Phrase {
 }
 
 fn about_hold(desk: Desk, hold: Hold) -> Phrase {
-  (name, place) = (Piece.id(hold.bus), Piece.stop(desk.route().stops[hold.stop].name))
+  (name, place) = (Piece.id(hold.bus), Piece.stop(desk.stop_name(hold.stop)))
   if hold.served is some(served) {
     [name, :words("'s hold at "), place, :words(" was cancelled after {minutes(served)}.")]
   } else {
@@ -141,7 +140,7 @@ fn prospect(desk: Desk, bus: Size) -> Phrase {
     :words("It's projected to be {minutes(rounded(call.gap))} behind "),
     leader,
     :words(" at "),
-    :stop(desk.route().stops[call.stop].name),
+    :stop(desk.stop_name(call.stop)),
     :words(", in {minutes(rounded(call.arrives))}."),
   ]
 }

@@ -86,7 +86,7 @@ fn cell(desk: Desk, position: Size, column: Column, widths: Widths) -> List<Run>
   bus = desk.outlook.situation.buses[position]
   match column {
     :bus => [Run { text: Piece.id(bus.name).shortened(widths.name), style: strong }]
-    :place => [Run { text: desk.route().stops[desk.route().stop_after(bus.stop)].name }]
+    :place => [Run { text: desk.stop_name(desk.route().stop_after(bus.stop)) }]
     :aboard => [Run { text: if bus.has_count { "{rounded(bus.aboard)}" } else { "?" } }]
     :leader => {
       gap = bus.gap else return []
@@ -109,9 +109,8 @@ fn status(desk: Desk, position: Size) -> Status {
   bus = desk.outlook.situation.buses[position]
   if bus.is_overdue(desk.route()) { return Status("overdue", strong) }
 
-  stops = desk.route().stops
   if desk.outlook.mark_for(position)?.hold is some(hold) {
-    place = Piece.stop(stops[hold.stop].name)
+    place = Piece.stop(desk.stop_name(hold.stop))
     return Status { phrase: [:words("CANCEL at "), place, :words("?")], style: marked }
   }
 
@@ -122,13 +121,13 @@ fn status(desk: Desk, position: Size) -> Status {
     }
 
     return Status {
-      phrase: [:words("will hold at "), :stop(stops[hold.stop].name)],
+      phrase: [:words("will hold at "), :stop(desk.stop_name(hold.stop))],
       style: holding,
     }
   }
 
   if desk.outlook.offer_for(position)?.hold is some(hold) {
-    place = Piece.stop(stops[hold.stop].name)
+    place = Piece.stop(desk.stop_name(hold.stop))
     phrase: Phrase = [:words("HOLD {minutes(hold.seconds)} at "), place, :words("?")]
     return Status { phrase, style: Style { ..holding, bold: true } }
   }

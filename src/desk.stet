@@ -132,6 +132,8 @@ pub fn Desk.play(edit self, seconds: Int) {
 
 pub fn Desk.route(self) -> read Route { @ledger.route }
 
+pub fn Desk.stop_name(self, stop: Size) -> Str { @ledger.route.stops[stop].name }
+
 // Sets the clock, and takes in the records up to then.
 fn Desk.advance_to(edit self, time: Time) {
   match edit @source {

@@ -86,7 +86,7 @@ fn App.give_hold(edit self) {
 
 // Says what to tell the hold's driver, with the stop's name between `order` and `ending`.
 fn App.tell(edit self, hold: Hold, order: Str, ending: Str) {
-  place = @desk.route().stops[hold.stop].name
+  place = @desk.stop_name(hold.stop)
   @notice = [:words("Tell "), :id(hold.bus), :words(" {order} "), :stop(place), :words(ending)]
 }
 
