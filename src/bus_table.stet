@@ -6,25 +6,47 @@ import ./display { gap_chart, gap_style, holding, marked, minutes, rounded, spac
 import ./names { Phrase, Piece }
 import ./outlook { Spacing }
 
-// These are the widths while no name is long. The status has the rest, which is 23 of 80 columns.
-table Column | title: Str        | width: Size         | align: ui.Align {
-  bus        | "Bus"             | 6                   | :left
-  place      | "Next stop"       | 12                  | :left
-  aboard     | "Aboard"          | 6                   | :right
-  leader     | "Behind"          | 6                   | :right
-  gap        | "Gap"             | 5                   | :right
-  chart      | "Next 30 minutes" | display.chart_width | :left
-  status     | ""                | 23                  | :left
+table Column | title: Str        | align: ui.Align {
+  bus        | "Bus"             | :left
+  place      | "Next stop"       | :left
+  aboard     | "Aboard"          | :right
+  leader     | "Behind"          | :right
+  gap        | "Gap"             | :right
+  chart      | "Next 30 minutes" | :left
+  status     | ""                | :left
 }
 
+const aboard_width = 6
+const gap_width = 5
+
+// What no name changes. There's a space after each column, and the last one is for the scrollbar.
+const fixed_width = aboard_width + gap_width + display.chart_width + Column.all.size
+
+// The widths that depend on the names. There are two columns of buses' names.
 data Widths { name: Size, place: Size, status: Size }
+
+// The widths in 80 columns, while no name is long.
+const usual = Widths { name: 6, place: 12, status: 23 }
 
 fn Widths.of(self, column: Column) -> ui.Length {
   match column {
     :bus | :leader => :fixed(@name)
     :place => :fixed(@place)
+    :aboard => :fixed(aboard_width)
+    :gap => :fixed(gap_width)
+    :chart => :fixed(display.chart_width)
     :status => :fill
-    else => :fixed(column.width)
+  }
+}
+
+// How wide a column's cells are if their names are cut as short as they can be, and if they're
+// whole.
+data Need { shortened: Size, whole: Size }
+
+fn Need.of(cells: [Phrase]) -> Need {
+  Need {
+    shortened: cells.map(phrase => Size(phrase.sum(piece => piece.narrowest()))).max() else 0,
+    whole: cells.map(phrase => Size(phrase.sum(piece => piece.width()))).max() else 0,
   }
 }
 
@@ -60,26 +82,33 @@ pub fn show(desk: Desk, selected: Size?) -> Size? {
   order.get(chosen_row)
 }
 
-// The two columns of buses' names grow into the room that the statuses don't need. If even their
-// last four characters take more than that, the next stop gives way.
 fn widths_in(columns: Int, desk: Desk) -> Widths {
   buses = desk.outlook.situation.buses
   ids = buses.map(bus => Piece.id(bus.name))
     + buses.filter_map(bus => Piece.id(try bus.gap?.leader))
-  least = max(ids.map(id => id.narrowest()).max() else 0, Column.bus.width)
-  most = ids.map(id => id.width()).max() else 0
+  bus_names = Need.of(ids.map(id => [id]))
+  statuses = Need.of(List.filled_by(buses.size, position => status(desk, position).phrase))
 
-  phrases = List.filled_by(buses.size, position => status(desk, position).phrase)
-  needed = phrases.map(phrase => phrase.sum(piece => piece.narrowest())).max() else 0
-  wanted = phrases.map(phrase => phrase.sum(piece => piece.width())).max() else 0
+  room = columns - fixed_width
+  name = name_width(room, bus_names, statuses)
+  beside_names = room - 2 * name
+  place = place_width(beside_names, bus_names, statuses)
+  Widths { name, place, status: max(beside_names - place, 0) }
+}
 
-  // There's a space after each column, and the last one is for the scrollbar.
-  room = columns - Column.all.size - (Column.aboard.width + Column.gap.width + Column.chart.width)
-  for_names = room - Column.place.width - min(wanted, Column.status.width)
-  name = max(min(most, for_names / 2), least)
-  shortfall = 2 * name + Column.place.width + needed - room
-  place = Column.place.width - shortfall.clamp(0, 2 * (least - Column.bus.width))
-  Widths { name, place, status: max(room - 2 * name - place, 0) }
+// The buses' names grow into the room that the statuses don't need, and always keep their ends.
+fn name_width(room: Int, bus_names: Need, statuses: Need) -> Size {
+  spare = room - usual.place - min(statuses.whole, usual.status)
+  least = max(bus_names.shortened, usual.name)
+  max(min(bus_names.whole, spare / 2), least)
+}
+
+// The next stop shares `room` with the status. It gives way if the status wouldn't fit, but only by
+// as much as the ends of the buses' names have taken beyond their usual width.
+fn place_width(room: Int, bus_names: Need, statuses: Need) -> Size {
+  shortfall = usual.place + statuses.shortened - room
+  taken_by_names = 2 * max(bus_names.shortened - usual.name, 0)
+  usual.place - shortfall.clamp(0, taken_by_names)
 }
 
 fn cell(desk: Desk, position: Size, column: Column, widths: Widths) -> List<Run> {
