@@ -111,7 +111,7 @@ fn obstacle(ledger: Ledger, situation: Situation, position: Size) -> NoOffer? {
       and situation.buses[position].allowance(ledger) > 0)
 
   bus = situation.buses[position]
-  if bus.has_finished_trip { return :between_trips }
+  if bus.is_between_trips { return :between_trips }
   if bus.is_in_doubt { return :in_doubt }
   if bus.open_hold() is some(hold) { return :open_hold(hold) }
   if bus.is_overdue(ledger.route) { return :overdue }

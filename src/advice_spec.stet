@@ -5,7 +5,7 @@ part of advice
 
 // The bus's trip and count are known, it isn't overdue, and it has no hold still to serve.
 spec fn is_free(bus: Bus, route: Route) -> Bool {
-  is_known = not bus.has_finished_trip and not bus.is_in_doubt and bus.has_count
+  is_known = not bus.is_between_trips and not bus.is_in_doubt and bus.has_count
   is_known and not bus.due(route) < -120.0 and every hold in bus.holds {
     hold.charged() == 0
       or hold.stop < bus.stop
@@ -44,7 +44,7 @@ spec fn keeps_rules(offer: Offer, ledger: Ledger, situation: Situation) -> Bool 
   offer.hold.bus == bus.name
     and offer.hold.trip == bus.trip
     and offer.hold.served is none
-    and not bus.has_finished_trip
+    and not bus.is_between_trips
     and not bus.is_in_doubt
     and bus.has_count
     and (stop == bus.stop or is_ahead_on_trip(ledger.route, situation, offer.bus, stop))

@@ -49,7 +49,7 @@ data Place {
   latest: Arrival,
   // The latest time on any of its records, which is later than that if it turned as it stood there.
   reported: Time,
-  has_finished_trip: Bool,
+  is_between_trips: Bool,
   // The trips that it has left since it last moved on, including the one that brought it.
   former_trips: List<Name>,
   // The ids that it has had before on its present run, which began at a stop that starts a trip.
@@ -60,7 +60,7 @@ data Place {
 }
 
 // A record at the same stop, or in the same second, may be an old one that has come again.
-fn Place.is_left_behind_by(self, arrival: Arrival) -> Bool {
+fn Place.is_moved_on_by(self, arrival: Arrival) -> Bool {
   arrival.stop != @latest.stop and arrival.time > @reported
 }
 
@@ -72,7 +72,7 @@ fn Place.is_stray(self, arrival: Arrival) -> Bool {
 
 // `previous` is the bus's record before this one. Two strays in a row pick the bus up again.
 fn Place.reason_to_skip(self, arrival: Arrival, previous: Arrival?) -> Skip? {
-  if not @is_left_behind_by(arrival) and @former_trips.has(arrival.trip) { return :turned }
+  if not @is_moved_on_by(arrival) and @former_trips.has(arrival.trip) { return :turned }
   if arrival.time < @reported { return :superseded }
   if previous is some(first) and @is_stray(first) and @is_stray(arrival) {
     if arrival.time > first.time and arrival.stop > first.stop { return none }
@@ -146,7 +146,7 @@ pub fn Monitor.record(edit self, take arrival: Arrival) {
   // One that moves its bus gives its trip, and says whether that's finished.
   claim if moves {
     @buses.get(record.bus)?.latest.trip == record.trip
-      and @has_finished_trip(record.bus) == (old self).finishes_trip(record)
+      and @is_between_trips(record.bus) == (old self).finishes_trip(record)
   }
 
   // It gives its count too, or its lack of one.
@@ -185,16 +185,16 @@ pub fn Monitor.record(edit self, take arrival: Arrival) {
   claim if moves { @running(record.bus, record.time + 600) is not none }
   claim if moves { @is_same_day(record.time + 3600) }
 
-  // A hold that's finished stays so, and one that's been left behind is on no later run.
+  // A hold that's finished stays so, and so does one that's on an earlier run.
   claim every hold: Hold {
     if predates(hold, record.time) {
       (if (old self).has_finished(hold) { @has_finished(hold) })
-        and if (old self).has_left_behind(hold) { @has_left_behind(hold) }
+        and if (old self).is_on_earlier_run(hold) { @is_on_earlier_run(hold) }
     }
   }
 
   // A running bus keeps its run's holds whatever id a record gives it, and its next run has only
-  // those under its new id that it hasn't left behind, or none if that's in doubt.
+  // those under its new id that aren't on an earlier one, or none if that's in doubt.
   claim every hold: Hold {
     if moves
         and is_same_day
@@ -204,7 +204,7 @@ pub fn Monitor.record(edit self, take arrival: Arrival) {
         @is_on_present_run(hold)
           == (hold.trip == record.trip
             and not @is_in_doubt(record.bus)
-            and not @has_left_behind(hold))
+            and not @is_on_earlier_run(hold))
       } else if @route.is_one_run(last.stop, hold.stop) or @route.is_one_run(hold.stop, last.stop) {
         if (old self).is_on_present_run(hold) and (old self).has_record_for(hold) {
           @is_on_present_run(hold)
@@ -319,7 +319,7 @@ fn Monitor.place_after(self, known: Place?, take arrival: Arrival) -> Place {
   before = known else return Place {
     latest: arrival,
     reported: arrival.time,
-    has_finished_trip: false,
+    is_between_trips: false,
     former_trips: [],
     earlier_ids: [],
     joined: if @route.starts_trip(arrival.stop) { none } else { arrival.time },
@@ -328,7 +328,7 @@ fn Monitor.place_after(self, known: Place?, take arrival: Arrival) -> Place {
 
   is_same_trip = arrival.trip == before.latest.trip
   var former_trips = List<Name>()
-  if not before.is_left_behind_by(arrival) { former_trips.extend(before.former_trips) }
+  if not before.is_moved_on_by(arrival) { former_trips.extend(before.former_trips) }
   if not is_same_trip { former_trips.push(before.latest.trip) }
   var earlier_ids = List<Name>(), joined: Time? = none
   if @keeps_holds(before, arrival) {
@@ -341,7 +341,7 @@ fn Monitor.place_after(self, known: Place?, take arrival: Arrival) -> Place {
   Place {
     latest: arrival,
     reported: arrival.time,
-    has_finished_trip: is_same_trip and @route.is_far_end(arrival.stop),
+    is_between_trips: is_same_trip and @route.is_far_end(arrival.stop),
     former_trips,
     earlier_ids,
     joined,
@@ -354,7 +354,7 @@ fn Monitor.place_after(self, known: Place?, take arrival: Arrival) -> Place {
 fn Monitor.is_a_lap_on(self, before: Place, arrival: Arrival) -> Bool {
   arrival.stop == before.latest.stop
     and arrival.trip != before.latest.trip
-    and not before.has_finished_trip
+    and not before.is_between_trips
     and arrival.time - before.reported >= @route.lap_seconds()
 }
 
@@ -395,7 +395,7 @@ pub fn Monitor.is_on_present_run(self, hold: Hold) -> Bool {
   if place.doubt is not none { return false }
   has_its_id = hold.trip == place.latest.trip
     or (place.earlier_ids.has(hold.trip) and @route.share_a_run(hold.stop, place.latest.stop))
-  has_its_id and not @has_left_behind(hold)
+  has_its_id and not @is_on_earlier_run(hold)
 }
 
 // Returns the seconds of a bus's other holds that may be on its present run, because the records
@@ -408,7 +408,7 @@ pub fn Monitor.guessed_charge(self, bus: Str, holds: [Hold]) -> Size {
       and @route.share_a_run(hold.stop, place.latest.stop)
       and not (hold.given_at is some(given_at) and joined - given_at > look_back)
       and not @is_on_present_run(hold)
-      and not @has_left_behind(hold)
+      and not @is_on_earlier_run(hold)
   })
 
   Size(unplaced.sum(hold => hold.charged()))
@@ -419,13 +419,13 @@ pub spec fn Monitor.has_finished(self, hold: Hold) -> Bool {
   @tracks.get(hold.bus) is some(track) and track.has_finished(hold)
 }
 
-fn Monitor.has_left_behind(self, hold: Hold) -> Bool {
-  @tracks.get(hold.bus) is some(track) and track.has_left_behind(@route, hold)
+fn Monitor.is_on_earlier_run(self, hold: Hold) -> Bool {
+  @tracks.get(hold.bus) is some(track) and track.is_on_earlier_run(@route, hold)
 }
 
 // Returns whether a bus has reached a far end, and its next trip has yet to be reported.
-pub fn Monitor.has_finished_trip(self, bus: Str) -> Bool {
-  @buses.get(bus) is some(place) and place.has_finished_trip
+pub fn Monitor.is_between_trips(self, bus: Str) -> Bool {
+  @buses.get(bus) is some(place) and place.is_between_trips
 }
 
 fn Monitor.is_too_old(self, arrival: Arrival) -> Bool {

@@ -49,9 +49,9 @@ test "a new trip at the same stop isn't a second visit" {
 
 test "a bus that turns at the far end has called there once" {
   var monitor = watching(out_and_back(), [arrival(0, "A", 1), arrival(100, "A", 2)])
-  expect monitor.has_finished_trip("A") and monitor.calls_at(2) == "A@100"
+  expect monitor.is_between_trips("A") and monitor.calls_at(2) == "A@100"
   monitor.record(arrival(140, "A", 2, lap: 2))
-  expect not monitor.has_finished_trip("A") and monitor.calls_at(2) == "A@100"
+  expect not monitor.is_between_trips("A") and monitor.calls_at(2) == "A@100"
 }
 
 test "a bus that's waiting at the far end just turns, however long that takes" {
@@ -88,7 +88,7 @@ test "a record that's skipped doesn't end the wait at the far end" {
   var monitor = watching(out_and_back(), [arrival(0, "A", 1), arrival(100, "A", 2)])
   expect monitor.record(arrival(110, "A", 2)) fails :repeated
   expect monitor.record(arrival(90, "A", 2, lap: 2)) fails :superseded
-  expect monitor.has_finished_trip("A")
+  expect monitor.is_between_trips("A")
 }
 
 test "a bus that has turned can't go back to the trip that brought it" {
@@ -131,7 +131,7 @@ test "a bus can go back to a trip at a later stop, as when its id is corrected" 
 }
 
 test "a trip is finished at the far end even if its bus had left service" {
-  expect watching(out_and_back(), [arrival(0, "A", 1), arrival(900, "A", 2)]).has_finished_trip("A")
+  expect watching(out_and_back(), [arrival(0, "A", 1), arrival(900, "A", 2)]).is_between_trips("A")
 }
 
 test "the first stop takes only the new trip, even if it's marked" {
@@ -140,7 +140,7 @@ test "the first stop takes only the new trip, even if it's marked" {
   var monitor = watching(line, [arrival(0, "A", 3)])
   expect monitor.record(arrival(100, "A", 0)) fails :repeated
   monitor.record(arrival(105, "A", 0, lap: 2))
-  expect not monitor.has_finished_trip("A") and monitor.calls_at(0) == "A@105"
+  expect not monitor.is_between_trips("A") and monitor.calls_at(0) == "A@105"
 }
 
 test "a hold is left behind when its bus starts a trip, or may have gone around unheard" {
@@ -493,5 +493,5 @@ test "a late record replaces the guess from its own lap" {
 test "a late record for the far end counts once, under both of its trips" {
   var monitor = watching(out_and_back(), [arrival(0, "A", 1), arrival(200, "A", 3, lap: 2)])
   expect monitor.uses([arrival(90, "A", 2), arrival(120, "A", 2, lap: 2)]) == [true, false]
-  expect monitor.calls_at(2) == "A@90" and not monitor.has_finished_trip("A")
+  expect monitor.calls_at(2) == "A@90" and not monitor.is_between_trips("A")
 }

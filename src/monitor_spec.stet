@@ -20,7 +20,7 @@ spec fn Monitor.comes_round(self, record: Arrival) -> Bool {
   @buses.get(record.bus) is some(place)
     and record.stop == place.latest.stop
     and record.trip != place.latest.trip
-    and not place.has_finished_trip
+    and not place.is_between_trips
     and record.time >= place.reported + @route.stops.sum(stop => stop.run_seconds)
 }
 

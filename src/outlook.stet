@@ -34,7 +34,7 @@ pub fn Outlook.of(monitor: Monitor, ledger: Ledger, now: Time) -> Outlook {
   claim if result.recent_score is some(waits) { waits.even <= waits.actual }
   claim advice.misses_nothing(result.offers, ledger, result.situation)
   claim advice.are_due(result.marks, ledger.route, result.situation)
-  claim every offer in result.offers { not monitor.has_finished_trip(offer.hold.bus) }
+  claim every offer in result.offers { not monitor.is_between_trips(offer.hold.bus) }
   claim every offer in result.offers { not monitor.is_in_doubt(offer.hold.bus) }
   claim every offer in result.offers {
     monitor.running(offer.hold.bus, now) is some(last) and last.aboard is not none

@@ -12,7 +12,7 @@ pub data Bus {
   name: Name,
   trip: Name,
   // Whether that trip ended at the stop that it last reached. If so, its next has no id yet.
-  has_finished_trip: Bool,
+  is_between_trips: Bool,
   // Whether it was picked up again under an id that may be wrong. If so, it has no `holds`.
   is_in_doubt: Bool,
   // The stop that it last reached, and its gap there.
@@ -50,7 +50,7 @@ spec fn Bus.follows_from(self, last: Arrival, monitor: Monitor, now: Time) -> Bo
   @name == last.bus
     and @trip == last.trip
     and @stop == last.stop
-    and @has_finished_trip == monitor.has_finished_trip(last.bus)
+    and @is_between_trips == monitor.is_between_trips(last.bus)
     and @is_in_doubt == monitor.is_in_doubt(last.bus)
     and @has_count == (last.aboard is not none)
     and @gap == monitor.visits[last.stop].latest_gap(last.bus)
@@ -136,7 +136,7 @@ fn estimate(monitor: Monitor, ledger: Ledger, last: Arrival, began: Time, now: T
   Bus {
     name: last.bus,
     trip: last.trip,
-    has_finished_trip: monitor.has_finished_trip(last.bus),
+    is_between_trips: monitor.is_between_trips(last.bus),
     is_in_doubt: monitor.is_in_doubt(last.bus),
     stop: last.stop,
     gap,
@@ -224,7 +224,7 @@ pub fn Bus.due(self, route: Route) -> F64 { @leaves() + F64(route.stops[@stop].r
 
 pub fn Bus.is_overdue(self, route: Route) -> Bool { @due(route) < -overdue_after }
 
-spec fn Bus.has_yet_to_finish(self, hold: Hold) -> Bool {
+spec fn Bus.has_yet_to_serve(self, hold: Hold) -> Bool {
   (hold.served else hold.seconds) > 0
     and (hold.stop > @stop or (hold.stop == @stop and @ready + @held_at(@stop) > 0.0))
 }
@@ -243,9 +243,9 @@ fn Bus.is_open(self, hold: Hold) -> Bool {
 
 // Returns its open hold. If it has several, one that stands comes before one that's cancelled.
 pub fn Bus.open_hold(self) -> read Hold? {
-  claim if result is some(hold) { @holds.has(hold) and @has_yet_to_finish(hold) }
+  claim if result is some(hold) { @holds.has(hold) and @has_yet_to_serve(hold) }
   claim every hold in @holds {
-    if @has_yet_to_finish(hold) {
+    if @has_yet_to_serve(hold) {
       result is some(found) and (found.served is none or hold.served is not none)
     }
   }

@@ -92,7 +92,7 @@ pub fn Track.has_finished(self, hold: Hold) -> Bool {
   lap < @lap or (lap == @lap and hold.stop < @stop)
 }
 
-// Returns whether they show it on a later run, too.
-pub fn Track.has_left_behind(self, route: Route, hold: Hold) -> Bool {
+// Returns whether a hold is finished, and its bus has begun another run since.
+pub fn Track.is_on_earlier_run(self, route: Route, hold: Hold) -> Bool {
   @has_finished(hold) and not (@lap_of(hold) == @lap and route.is_one_run(hold.stop, @stop))
 }
