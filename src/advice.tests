@@ -1,4 +1,4 @@
-import ./monitor { Arrival, Riders }
+import ./arrivals { Arrival, Riders }
 import ./route { Stop }
 import ./samples {
   arrival, bunched, even, ring, scattered, situation_of, square, steady, uncounted,

@@ -1,7 +1,7 @@
 // Checks the holds against the trips that the buses really ran, however the feed told of them.
 import system { FakeDisk }
+import ./arrivals { Arrival }
 import ./live_files { add_records, log_file, open_desk, start_afresh, write_records }
-import ./monitor { Arrival }
 import ./route { Stop }
 import ./samples { ring }
 

@@ -3,7 +3,8 @@
 // One bad record mustn't take the screen from a controller, so it's skipped, counted and reported.
 import csv
 import time
-import ./monitor { Arrival, Monitor, Riders }
+import ./arrivals { Arrival, Riders }
+import ./monitor { Monitor }
 import ./route { Name, Route }
 import ./visits { Time }
 

@@ -1,7 +1,8 @@
 import system { FakeDisk }
+import ./arrivals { Arrival }
 import ./holds { Hold }
 import ./live_files { add_records, log_file, records_file, write_records }
-import ./monitor { Arrival, Monitor }
+import ./monitor { Monitor }
 import ./samples { arrival, as_csv, ring }
 
 with Fs, Disk, FileInfo, FileControl = FakeDisk.new()

@@ -1,8 +1,8 @@
 // The two files of a live route, for tests that have a fake disk.
 import io
+import ./arrivals { Arrival }
 import ./desk { Desk }
 import ./live { Live }
-import ./monitor { Arrival }
 import ./route { Route }
 import ./samples { as_csv, as_lines }
 import ./visits { Time }

@@ -2,6 +2,7 @@
 // stop.
 part monitor_spec
 
+import ./arrivals { Arrival, Skip }
 import ./holds { Hold }
 import ./route { Name, Route }
 import ./score { Score }
@@ -16,22 +17,6 @@ const patience = 600
 
 // A run that was joined partway isn't charged for holds from longer than this before.
 const look_back = 3600
-
-pub type Riders = Int where 0 <= it <= 1000
-
-// `aboard` counts the riders as the bus pulls in, and is none if they weren't counted.
-pub data Arrival { time: Time, bus: Name, trip: Name, stop: Size, aboard: Riders? }
-
-// Records that differ only in their counts are the same record, so they're compared in this form.
-pub fn Arrival.without_count(self) -> Arrival { Arrival { ..self, aboard: none } }
-
-// Why a record was left out.
-pub table Skip | message: Str {
-  superseded   | "that bus has a later record"
-  repeated     | "that trip has already reached that stop"
-  turned       | "that bus has already started its next trip"
-  too_old      | "it's more than an hour old"
-}
 
 // The times of a service's first and latest records.
 pub data Span { first: Time, latest: Time }

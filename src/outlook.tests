@@ -1,4 +1,4 @@
-import ./monitor { Arrival }
+import ./arrivals { Arrival }
 import ./samples { arrival, bunched, even, ring, scattered, steady, watching }
 
 fn outlook_of(arrivals: [Arrival], route: Route = ring(), now: Time = 0) -> Outlook {

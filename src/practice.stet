@@ -1,8 +1,8 @@
 // A simulated service, which makes arrival records and obeys holds. Its riders and its traffic are
 // random, and the monitor sees only its records, so forecasts miss as they would on the street.
 import random { Rng }
+import ./arrivals { Arrival, Riders }
 import ./holds { Ledger }
-import ./monitor { Arrival, Riders }
 import ./route { Route }
 import ./visits { Time }
 

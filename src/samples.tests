@@ -1,7 +1,8 @@
 // Small routes and records for the other tests.
 import time
+import ./arrivals { Arrival, Riders }
 import ./holds { Hold, Ledger }
-import ./monitor { Arrival, Monitor, Riders }
+import ./monitor { Monitor }
 import ./route { Route, Stop }
 import ./situation { Situation }
 import ./visits { Time }

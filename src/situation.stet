@@ -1,7 +1,8 @@
 // The route at one moment, as far as the records and the holds show it. Projections start from
 // here. Times are in seconds from that moment, so those in the past are negative.
+import ./arrivals { Arrival }
 import ./holds { Hold, Ledger }
-import ./monitor { Arrival, Monitor }
+import ./monitor { Monitor }
 import ./route { Name, Route, Seconds }
 import ./visits { Gap, Time }
 

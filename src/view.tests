@@ -3,8 +3,8 @@
 import clock as clocks
 import io
 import system { FakeDisk }
+import ./arrivals { Arrival }
 import ./live_files { add_records, log_file, open_desk, write_records }
-import ./monitor { Arrival }
 import ./route { Route }
 import ./samples { as_csv, ring, square }
 import ./screens/timetables { c_closes_up, c_reaches_y, calls, time_at }

@@ -2,8 +2,8 @@
 import clock as clocks
 import io
 import system { FakeDisk }
+import ../arrivals { Arrival }
 import ../live_files { records_file }
-import ../monitor { Arrival }
 import ../samples { as_csv, square, uncounted }
 import ../view { follow, logged_holds, open_live, replay }
 import ./timetables {

@@ -1,7 +1,7 @@
 // A bus whose record was too far along is picked up again, with its trip in doubt.
 import clock as clocks
 import system { FakeDisk }
-import ../monitor { Arrival }
+import ../arrivals { Arrival }
 import ../samples { square }
 import ../view { follow }
 import ./timetables { calls, evenly_spaced, replacing, short_line }

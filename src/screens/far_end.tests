@@ -1,7 +1,7 @@
 // A bus that turns at the end of a line is held on its new trip, and keeps its holds.
 import clock as clocks
 import system { FakeDisk }
-import ../monitor { Arrival }
+import ../arrivals { Arrival }
 import ../route { Route }
 import ../samples { out_and_back }
 import ../view { Screen, follow, logged_holds }

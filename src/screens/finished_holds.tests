@@ -2,8 +2,8 @@
 import clock as clocks
 import io
 import system { FakeDisk }
+import ../arrivals { Arrival }
 import ../live_files { log_file }
-import ../monitor { Arrival }
 import ../samples { square }
 import ../view { follow, open_live }
 import ./timetables { calls, evenly_spaced, replacing }

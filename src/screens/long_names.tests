@@ -2,8 +2,8 @@
 import clock as clocks
 import system { FakeDisk }
 import unicode
+import ../arrivals { Arrival }
 import ../diagram
-import ../monitor { Arrival }
 import ../route { Route }
 import ../samples { ring, square }
 import ../view { follow, logged_holds, replay }

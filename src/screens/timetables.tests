@@ -1,7 +1,7 @@
 // The records that the screen's tests share. They're all from one morning, and unless a test says
 // otherwise, they're for the stops W, X, Y and Z.
 import time
-import ../monitor { Arrival, Riders }
+import ../arrivals { Arrival, Riders }
 import ../route { Route }
 import ../samples { square }
 import ../visits { Time }
