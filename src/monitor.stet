@@ -4,6 +4,7 @@ part monitor_spec
 
 import ./arrivals { Arrival, Skip }
 import ./holds { Hold }
+import ./place { Place }
 import ./route { Name, Route }
 import ./score { Score }
 import ./track { Track, predates }
@@ -12,59 +13,11 @@ import ./visits { Time, Visit, Visits }
 // A longer silence than this ends the day's service, so that the night doesn't count as a gap.
 pub const service_break = 3600
 
-// A bus is out of service once it's been silent for this much longer than its run and a full hold.
-const patience = 600
-
 // A run that was joined partway isn't charged for holds from longer than this before.
 const look_back = 3600
 
 // The times of a service's first and latest records.
 pub data Span { first: Time, latest: Time }
-
-// A bus that's been picked up again has an id whose holds may belong to another lap.
-data Doubt {
-  // The ids that it has had on the run where it was picked up.
-  ids: List<Name>,
-  is_run_over: Bool,
-}
-
-// What's known of one bus.
-data Place {
-  // Its latest record, with the time at which it reached that stop.
-  latest: Arrival,
-  // The latest time on any of its records, which is later than that if it turned as it stood there.
-  reported: Time,
-  is_between_trips: Bool,
-  // The trips that it has left since it last moved on, including the one that brought it.
-  former_trips: List<Name>,
-  // The ids that it has had before on its present run, which began at a stop that starts a trip.
-  earlier_ids: List<Name>,
-  // The time of its first record, if that was partway along its present run.
-  joined: Time?,
-  doubt: Doubt?,
-}
-
-// A record at the same stop, or in the same second, may be an old one that has come again.
-fn Place.is_moved_on_by(self, arrival: Arrival) -> Bool {
-  arrival.stop != @latest.stop and arrival.time > @reported
-}
-
-// A stray is a newer record that puts its bus further back on its trip. Either it's wrong, or the
-// bus's latest record was too far along.
-fn Place.is_stray(self, arrival: Arrival) -> Bool {
-  arrival.trip == @latest.trip and arrival.stop < @latest.stop and arrival.time > @reported
-}
-
-// `previous` is the bus's record before this one. Two strays in a row pick the bus up again.
-fn Place.reason_to_skip(self, arrival: Arrival, previous: Arrival?) -> Skip? {
-  if not @is_moved_on_by(arrival) and @former_trips.has(arrival.trip) { return :turned }
-  if arrival.time < @reported { return :superseded }
-  if previous is some(first) and @is_stray(first) and @is_stray(arrival) {
-    if arrival.time > first.time and arrival.stop > first.stop { return none }
-  }
-
-  if arrival.trip == @latest.trip and arrival.stop <= @latest.stop { :repeated } else { none }
-}
 
 // The way between two records of one bus, on which stops were filled in.
 data Stretch {
@@ -281,92 +234,26 @@ pub fn Monitor.record(edit self, take arrival: Arrival) {
     fail reason
   }
 
+  @move_bus(arrival, stray)
+}
+
+// Takes in a record that isn't late, and that there's no reason to skip.
+fn Monitor.move_bus(edit self, take arrival: Arrival, stray: Arrival?) {
   span = @span else Span { first: arrival.time, latest: arrival.time }
   @span = Span { first: min(span.first, arrival.time), latest: max(span.latest, arrival.time) }
-  place = @place_after(@buses.get(arrival.bus), arrival)
-  is_a_lap_on = @buses.get(arrival.bus) is some(last) and @is_a_lap_on(last, arrival)
+  before = copy @buses.get(arrival.bus)
+  move = before?.move_to(@route, arrival)
   edit track = @tracks.get_or_insert(arrival.bus, Track.new())
-  track.add(@route, arrival.time, arrival.trip, arrival.stop, is_a_lap_on)
-  if @buses.put(arrival.bus, place) is some(before) and @is_in_service(before, arrival.time) {
-    // A bus that starts a new trip where it stands hasn't come again.
-    if before.latest.stop == arrival.stop and not is_a_lap_on {
-      @buses[arrival.bus].latest.time = before.latest.time
-      return
-    }
-
-    @fill_in_missed_stops(before, arrival, stray)
+  track.add(@route, arrival.time, arrival.trip, arrival.stop, move == :lap)
+  if before is some(start) and move is some(kind) {
+    @buses[arrival.bus] = start.after(@route, kind, arrival)
+    if kind is :turn { return }
+    if start.is_in_service(@route, arrival.time) { @fill_in_missed_stops(start, arrival, stray) }
+  } else {
+    @buses[arrival.bus] = Place.first(@route, arrival)
   }
 
   @visits[arrival.stop].add(Visit { time: arrival.time, bus: arrival.bus })
-}
-
-fn Monitor.place_after(self, known: Place?, take arrival: Arrival) -> Place {
-  before = known else return Place {
-    latest: arrival,
-    reported: arrival.time,
-    is_between_trips: false,
-    former_trips: [],
-    earlier_ids: [],
-    joined: if @route.starts_trip(arrival.stop) { none } else { arrival.time },
-    doubt: none,
-  }
-
-  is_same_trip = arrival.trip == before.latest.trip
-  var former_trips = List<Name>()
-  if not before.is_moved_on_by(arrival) { former_trips.extend(before.former_trips) }
-  if not is_same_trip { former_trips.push(before.latest.trip) }
-  var earlier_ids = List<Name>(), joined: Time? = none
-  if @keeps_holds(before, arrival) {
-    earlier_ids.extend(before.earlier_ids)
-    if not is_same_trip { earlier_ids.push_unique(before.latest.trip) }
-    joined = before.joined
-  }
-
-  doubt = @doubt_after(before, arrival)
-  Place {
-    latest: arrival,
-    reported: arrival.time,
-    is_between_trips: is_same_trip and @route.is_far_end(arrival.stop),
-    former_trips,
-    earlier_ids,
-    joined,
-    doubt,
-  }
-}
-
-// A new id at the same stop is a turn, unless there's been time to go all the way around. A bus
-// that's waiting there for its next trip may wait for any time.
-fn Monitor.is_a_lap_on(self, before: Place, arrival: Arrival) -> Bool {
-  arrival.stop == before.latest.stop
-    and arrival.trip != before.latest.trip
-    and not before.is_between_trips
-    and arrival.time - before.reported >= @route.lap_seconds()
-}
-
-fn Monitor.stays_on_run(self, before: Place, arrival: Arrival) -> Bool {
-  @route.is_one_run(before.latest.stop, arrival.stop) and not @is_a_lap_on(before, arrival)
-}
-
-// A bus that comes back into service under a new id may have gone all the way around. An id that's
-// in doubt has no holds from this run, since none is offered.
-fn Monitor.keeps_holds(self, before: Place, arrival: Arrival) -> Bool {
-  before.doubt is none
-    and @stays_on_run(before, arrival)
-    and (arrival.trip == before.latest.trip or @is_in_service(before, arrival.time))
-}
-
-// The doubt lasts until the bus is on a later run, under an id that it didn't have on this one.
-fn Monitor.doubt_after(self, before: Place, arrival: Arrival) -> Doubt? {
-  var doubt = if before.is_stray(arrival) {
-    Doubt { ids: before.doubt?.ids else [], is_run_over: false }
-  } else {
-    lasting = try before.doubt
-    has_moved_on = not @stays_on_run(before, arrival)
-    Doubt { ids: lasting.ids, is_run_over: lasting.is_run_over or has_moved_on }
-  }
-
-  if not doubt.is_run_over { doubt.ids.push_unique(arrival.trip) }
-  if doubt.ids.has(arrival.trip) { doubt } else { none }
 }
 
 pub fn Monitor.is_in_doubt(self, bus: Str) -> Bool {
@@ -530,16 +417,14 @@ fn Monitor.would_have_used(self, stretch: Stretch, late: Arrival) -> Bool {
   var place = copy stretch.start, previous: Arrival? = none
   earlier = stretch.heard.filter(record => record.time < late.time)
   for record in earlier.sorted_by(record => record.time) {
-    if place.reason_to_skip(record, previous) is none { place = @place_after(place, record) }
+    if place.reason_to_skip(record, previous) is none {
+      place = place.after(@route, place.move_to(@route, record), record)
+    }
+
     previous = record
   }
 
   place.reason_to_skip(late, previous) is none
-}
-
-fn Monitor.is_in_service(self, place: Place, now: Time) -> Bool {
-  run = @route.stops[place.latest.stop].run_seconds
-  now - place.reported <= run + @route.hold_limit_seconds + patience
 }
 
 // Returns a bus's latest record, if it's still running.
@@ -557,7 +442,7 @@ pub fn Monitor.buses_in_service(self, now: Time) -> List<Arrival> {
     if @running(bus, now) is some(last) { last.bus == bus and result.has(last) }
   }
 
-  @buses.values().filter(place => @is_in_service(place, now)).map(place => place.latest)
+  @buses.values().filter(place => place.is_in_service(@route, now)).map(place => place.latest)
 }
 
 pub fn Monitor.score(self, since: Time = Int.min_value()) -> Score? {
