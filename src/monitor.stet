@@ -7,6 +7,7 @@ import ./holds { Hold }
 import ./place { Place }
 import ./route { Name, Route }
 import ./score { Score }
+import ./stretch { Stretch, adds_none_before, keeps_visits, replaces_guess }
 import ./track { Track, predates }
 import ./visits { Time, Visit, Visits }
 
@@ -18,25 +19,6 @@ const look_back = 3600
 
 // The times of a service's first and latest records.
 pub data Span { first: Time, latest: Time }
-
-// The way between two records of one bus, on which stops were filled in.
-data Stretch {
-  // What was known of the bus at the first record, and the time of the second.
-  start: Place,
-  end: Time,
-  // The time that was last filled in for each stop.
-  guesses: Map<Size, Time> = Map(),
-  // The late records that it has had, whether or not they were used, and any stray before its end.
-  // They're kept without their counts.
-  heard: List<Arrival> = [],
-}
-
-// Returns whether a record is for one of its stops, and belongs between its two records.
-fn Stretch.covers(self, arrival: Arrival) -> Bool {
-  arrival.time <= @end
-    and @guesses.has(arrival.stop)
-    and (arrival.time > @start.reported or @start.reason_to_skip(arrival, none) is none)
-}
 
 pub type Monitor {
   pub readonly route: Route,
@@ -248,7 +230,9 @@ fn Monitor.move_bus(edit self, take arrival: Arrival, stray: Arrival?) {
   if before is some(start) and move is some(kind) {
     @buses[arrival.bus] = start.after(@route, kind, arrival)
     if kind is :turn { return }
-    if start.is_in_service(@route, arrival.time) { @fill_in_missed_stops(start, arrival, stray) }
+    if Stretch.fill_in(edit @visits, @route, start, arrival, stray) is some(stretch) {
+      @stretches.get_or_insert(arrival.bus, []).push(stretch)
+    }
   } else {
     @buses[arrival.bus] = Place.first(@route, arrival)
   }
@@ -310,51 +294,6 @@ fn Monitor.reason_to_skip(self, arrival: Arrival, stray: Arrival?) -> Skip? {
   place.reason_to_skip(arrival, stray)
 }
 
-// A stop with no record was most likely passed, and leaving it out would double a gap there. But a
-// bus that came in under half the usual time took a shortcut, and served none of them.
-fn Monitor.fill_in_missed_stops(edit self, start: Place, to: Arrival, stray: Arrival?) {
-  proved require @buses.get(to.bus)?.reported == to.time
-  claim keeps_visits(old @visits, @visits)
-  claim adds_none_before(start.reported, old @visits, @visits)
-
-  // A stretch that's added covers neither of its two records, nor any from before them.
-  claim every bus: Text {
-    before = (old self).stretches_of(bus)
-    after = @stretches_of(bus)
-    before.size <= after.size
-      and (every i in 0..before.size { identical(after[i], before[i]) })
-      and every i in before.size..after.size {
-        bus == to.bus and after[i].start == start and not after[i].guesses.has(to.stop)
-      }
-  }
-
-  from = start.latest
-  var missed = List<(Size, Int)>(), usual: Int = @route.stops[from.stop].run_seconds
-  var stop = @route.stop_after(from.stop)
-  while stop != to.stop {
-    invariant every passed in missed { passed.0 != to.stop }
-
-    missed.push((stop, usual))
-    usual += @route.stops[stop].run_seconds
-    stop = @route.stop_after(stop)
-  }
-
-  elapsed = to.time - from.time
-  if missed.is_empty() or 2 * elapsed < usual { return }
-  var stretch = Stretch { start, end: to.time }
-  if stray is some(record) { stretch.heard.push(record.without_count()) }
-  for (position, usual_so_far) in missed {
-    invariant not stretch.guesses.has(to.stop)
-
-    // If it turned before it set out, it was still there then.
-    time = max(from.time + elapsed * usual_so_far / usual, start.reported)
-    @visits[position].add(Visit { time, bus: to.bus, is_guess: true })
-    stretch.guesses[position] = time
-  }
-
-  @stretches.get_or_insert(to.bus, []).push(stretch)
-}
-
 fn Monitor.stretches_of(self, bus: Str) -> [Stretch] { @stretches.get(bus) else [] }
 
 // Returns which of its bus's stretches a late record belongs to. Such a record never moves its bus.
@@ -378,53 +317,7 @@ fn Monitor.replace_guess(edit self, position: Size, late: Arrival) -> Bool {
     if (old self).is_spent(earlier) { @is_spent(earlier) }
   }
 
-  stretch = @stretches[late.bus][position]
-  if @is_too_old(late) or stretch.heard.has(late.without_count()) { return false }
-  is_usable = @would_have_used(stretch, late)
-  guessed = stretch.guesses[late.stop]
-  @stretches[late.bus][position].heard.push(late.without_count())
-  reported = Visit { time: late.time, bus: late.bus }
-  if not (is_usable and @visits[late.stop].replace_guess(guessed, reported)) { return false }
-  put_off_guesses(edit @visits, edit @stretches[late.bus][position], late)
-  true
-}
-
-// The bus can't have reached the stops after a late record's before that record's time.
-fn put_off_guesses(edit visits: List<Visits>, edit stretch: Stretch, late: Arrival) {
-  claim visits.size == (old visits).size and every stop in 0..visits.size {
-    visits[stop] == (old visits)[stop]
-      or (stop != late.stop and puts_off_guess((old visits)[stop], visits[stop], late))
-  }
-
-  claim identical(stretch, Stretch { ..old stretch, guesses: stretch.guesses })
-  claim every stop: Size { stretch.guesses.has(stop) == (old stretch).guesses.has(stop) }
-
-  from = stretch.start.latest.stop
-  later = Visit { time: late.time, bus: late.bus, is_guess: true }
-  for stop in 0..visits.size {
-    guessed = stretch.guesses.get(stop) else continue
-
-    // The stretch may go past the end of the loop.
-    is_further_on = (stop < from, stop) > (late.stop < from, late.stop)
-    if is_further_on and guessed < late.time and visits[stop].replace_guess(guessed, later) {
-      stretch.guesses[stop] = late.time
-    }
-  }
-}
-
-// Goes over the stretch again, as if its records had come in order of time.
-fn Monitor.would_have_used(self, stretch: Stretch, late: Arrival) -> Bool {
-  var place = copy stretch.start, previous: Arrival? = none
-  earlier = stretch.heard.filter(record => record.time < late.time)
-  for record in earlier.sorted_by(record => record.time) {
-    if place.reason_to_skip(record, previous) is none {
-      place = place.after(@route, place.move_to(@route, record), record)
-    }
-
-    previous = record
-  }
-
-  place.reason_to_skip(late, previous) is none
+  not @is_too_old(late) and @stretches[late.bus][position].take_late(edit @visits, @route, late)
 }
 
 // Returns a bus's latest record, if it's still running.
