@@ -4,41 +4,41 @@ part monitor_spec
 
 import ./arrivals { Arrival, Skip }
 import ./holds { Hold }
+import ./laps { predates }
 import ./place { Place }
 import ./route { Name, Route }
 import ./score { Score }
 import ./stretch { Stretch, adds_none_before, keeps_visits, replaces_guess }
-import ./track { Track, predates }
+import ./track { Certainty, Track }
 import ./visits { Time, Visit, Visits }
 
 // A longer silence than this ends the day's service, so that the night doesn't count as a gap.
 pub const service_break = 3600
-
-// A run that was joined partway isn't charged for holds from longer than this before.
-const look_back = 3600
 
 // The times of a service's first and latest records.
 pub data Span { first: Time, latest: Time }
 
 pub type Monitor {
   pub readonly route: Route,
-  buses: Map<Text, Place> = Map(),
+  // These outlast the day, since a hold stays finished.
+  tracks: Map<Text, Track> = Map(),
+  seen_today: Set<Text> = Set(),
   // The last record to come from each bus, if that was skipped as a stray.
   strays: Map<Text, Arrival> = Map(),
   stretches: Map<Text, List<Stretch>> = Map(),
-  // These outlast the day, since a hold stays finished.
-  tracks: Map<Text, Track> = Map(),
   // One for each of the route's stops.
   pub readonly visits: List<Visits>,
   pub readonly span: Span? = none,
 }
   claim @visits.size == @route.stops.size
-  claim every bus, place in @buses {
-    place.latest.bus == bus and place.latest.time <= place.reported
+  claim every bus, track in @tracks {
+    track.place.latest.bus == bus and track.place.latest.time <= track.place.reported
   }
-  claim every bus, place in @buses { @tracks.get(bus)?.stop == place.latest.stop }
+  claim every bus in @seen_today { @tracks.has(bus) }
   claim every bus, stretches in @stretches {
-    @buses.get(bus) is some(place) and every stretch in stretches { stretch.end <= place.reported }
+    @seen_today.has(bus)
+      and @tracks.get(bus) is some(track)
+      and every stretch in stretches { stretch.end <= track.place.reported }
   }
 
 pub fn Monitor.new(take route: Route) -> Monitor {
@@ -50,7 +50,7 @@ pub fn Monitor.record(edit self, take arrival: Arrival) {
 
   spec record = old arrival
   spec is_same_day = (old self).is_same_day(record.time)
-  spec known = (old @buses).get(record.bus)
+  spec known = (old self).place_of(record.bus)
 
   // A record that's used either replaces a guess, or moves its bus.
   spec is_late = is_same_day and (old self).find_stretch(record) is not none
@@ -65,18 +65,20 @@ pub fn Monitor.record(edit self, take arrival: Arrival) {
 
   // One that moves its bus gives its trip, and says whether that's finished.
   claim if moves {
-    @buses.get(record.bus)?.latest.trip == record.trip
+    @place_of(record.bus)?.latest.trip == record.trip
       and @is_between_trips(record.bus) == (old self).finishes_trip(record)
   }
 
   // It gives its count too, or its lack of one.
   claim if moves {
-    @buses.get(record.bus) is some(place) and place.latest.aboard == record.aboard
+    @place_of(record.bus) is some(place) and place.latest.aboard == record.aboard
   }
 
   // Nothing else changes those, or its place or its holds, until the day ends.
   claim every bus: Text {
-    if is_same_day and (not moves or bus != record.bus) { @buses.get(bus) == (old @buses).get(bus) }
+    if is_same_day and (not moves or bus != record.bus) {
+      @track_of(bus) == (old self).track_of(bus)
+    }
   }
 
   // Together, these say that no record is used twice in a day, whatever comes between.
@@ -98,7 +100,7 @@ pub fn Monitor.record(edit self, take arrival: Arrival) {
   claim if is_same_day and (old self).has_turned_from(record) { not moves }
 
   // A record that moves its bus is its latest, and an older one never moves it after that.
-  claim if moves { @buses.get(record.bus)?.reported == record.time }
+  claim if moves { @place_of(record.bus)?.reported == record.time }
   claim if is_same_day and known is some(place) and record.time < place.reported { not moves }
 
   // It keeps its bus in service for ten minutes at least, and the day going for an hour.
@@ -139,8 +141,9 @@ pub fn Monitor.record(edit self, take arrival: Arrival) {
       @joined(record.bus) == if @route.starts_trip(record.stop) { none } else { some(record.time) }
     } else if not is_same_run {
       @joined(record.bus) is none
-    } else if (old self).running(record.bus, record.time) is not none and known?.doubt is none {
-      @joined(record.bus) == known?.joined
+    } else if (old self).running(record.bus, record.time) is not none
+        and not (old self).is_in_doubt(record.bus) {
+      @joined(record.bus) == (old self).joined(record.bus)
     }
   }
 
@@ -155,24 +158,22 @@ pub fn Monitor.record(edit self, take arrival: Arrival) {
   }
 
   claim if goes_back and not (old self).is_too_old(record) { moves == (old self).picks_up(record) }
-  claim if goes_back and moves {
-    @buses.get(record.bus)?.doubt is some(doubt) and not doubt.is_run_over
-  }
+  claim if goes_back and moves { @certainty(record.bus) == :in_doubt(false) }
 
   // Nothing else does, and the doubt ends just on a later run, under an id that it hasn't had.
   claim if moves and not goes_back {
-    if is_same_day and known is some(place) and place.doubt is some(doubt) {
-      is_later_run = doubt.is_run_over or not is_same_run
-      @is_in_doubt(record.bus) == (not is_later_run or doubt.ids.has(record.trip))
-        and if @buses.get(record.bus)?.doubt is some(now) { now.is_run_over == is_later_run }
+    if is_same_day and (old self).certainty(record.bus) is some(:in_doubt(was_over)) {
+      is_later_run = was_over or not is_same_run
+      @is_in_doubt(record.bus) == (not is_later_run or (old self).doubts(record.bus, record.trip))
+        and if @certainty(record.bus) is some(:in_doubt(is_over)) { is_over == is_later_run }
     } else {
       not @is_in_doubt(record.bus)
     }
   }
 
   claim every id: Name {
-    if moves and is_same_day and @buses.get(record.bus)?.doubt is some(doubt) {
-      doubt.ids.has(id) == (id == record.trip or (known?.doubt is some(had) and had.ids.has(id)))
+    if moves and is_same_day and @is_in_doubt(record.bus) {
+      @doubts(record.bus, id) == (id == record.trip or (old self).doubts(record.bus, id))
     }
   }
 
@@ -209,7 +210,7 @@ pub fn Monitor.record(edit self, take arrival: Arrival) {
   }
 
   if @reason_to_skip(arrival, stray) is some(reason) {
-    if @buses.get(arrival.bus) is some(place) and place.is_stray(arrival) {
+    if @place_of(arrival.bus) is some(place) and place.is_stray(arrival) {
       @strays[arrival.bus] = arrival
     }
 
@@ -221,53 +222,57 @@ pub fn Monitor.record(edit self, take arrival: Arrival) {
 
 // Takes in a record that isn't late, and that there's no reason to skip.
 fn Monitor.move_bus(edit self, take arrival: Arrival, stray: Arrival?) {
+  proved require if @place_of(arrival.bus) is some(place) { place.reported <= arrival.time }
+
   span = @span else Span { first: arrival.time, latest: arrival.time }
   @span = Span { first: min(span.first, arrival.time), latest: max(span.latest, arrival.time) }
-  before = copy @buses.get(arrival.bus)
-  move = before?.move_to(@route, arrival)
-  edit track = @tracks.get_or_insert(arrival.bus, Track.new())
-  track.add(@route, arrival.time, arrival.trip, arrival.stop, move == :lap)
-  if before is some(start) and move is some(kind) {
-    @buses[arrival.bus] = start.after(@route, kind, arrival)
-    if kind is :turn { return }
-    if Stretch.fill_in(edit @visits, @route, start, arrival, stray) is some(stretch) {
+  if @seen_today.has(arrival.bus) {
+    edit track = @tracks[arrival.bus]
+    move = track.place.move_to(@route, arrival)
+
+    // A bus that takes a new id where it stands hasn't come again.
+    if move is :turn { return track.follow(@route, move, arrival) }
+    if Stretch.fill_in(edit @visits, @route, track.place, arrival, stray) is some(stretch) {
       @stretches.get_or_insert(arrival.bus, []).push(stretch)
     }
+
+    track.follow(@route, move, arrival)
   } else {
-    @buses[arrival.bus] = Place.first(@route, arrival)
+    @start_following(arrival)
   }
 
   @visits[arrival.stop].add(Visit { time: arrival.time, bus: arrival.bus })
 }
 
+// Takes in a bus's first record of the day.
+fn Monitor.start_following(edit self, take arrival: Arrival) {
+  proved require not @seen_today.has(arrival.bus)
+
+  @seen_today.add(arrival.bus)
+  if edit @tracks.get(arrival.bus) is some(track) {
+    track.start_day(@route, arrival)
+  } else {
+    @tracks[arrival.bus] = Track.new(@route, arrival)
+  }
+}
+
+// Returns none if the bus hasn't been seen today.
+fn Monitor.track_of(self, bus: Str) -> read Track? {
+  if @seen_today.has(bus) { @tracks.get(bus) } else { none }
+}
+
+fn Monitor.place_of(self, bus: Str) -> read Place? { @track_of(bus)?.place }
+
 pub fn Monitor.is_in_doubt(self, bus: Str) -> Bool {
-  @buses.get(bus) is some(place) and place.doubt is not none
+  @track_of(bus) is some(track) and track.is_in_doubt()
 }
 
-// Returns whether a hold is known to be on its bus's present run, even if the trip's id has changed
-// since.
 pub fn Monitor.is_on_present_run(self, hold: Hold) -> Bool {
-  place = @buses.get(hold.bus) else return false
-  if place.doubt is not none { return false }
-  has_its_id = hold.trip == place.latest.trip
-    or (place.earlier_ids.has(hold.trip) and @route.share_a_run(hold.stop, place.latest.stop))
-  has_its_id and not @is_on_earlier_run(hold)
+  @track_of(hold.bus) is some(track) and track.is_on_present_run(@route, hold)
 }
 
-// Returns the seconds of a bus's other holds that may be on its present run, because the records
-// joined that partway, and so missed the ids that it had before.
 pub fn Monitor.guessed_charge(self, bus: Str, holds: [Hold]) -> Size {
-  place = @buses.get(bus) else return 0
-  joined = place.joined else return 0
-  unplaced = holds.filter(hold => {
-    hold.bus == bus
-      and @route.share_a_run(hold.stop, place.latest.stop)
-      and not (hold.given_at is some(given_at) and joined - given_at > look_back)
-      and not @is_on_present_run(hold)
-      and not @is_on_earlier_run(hold)
-  })
-
-  Size(unplaced.sum(hold => hold.charged()))
+  @track_of(bus)?.guessed_charge(@route, holds) else 0
 }
 
 // The records have shown the hold's bus past its stop.
@@ -275,13 +280,13 @@ pub spec fn Monitor.has_finished(self, hold: Hold) -> Bool {
   @tracks.get(hold.bus) is some(track) and track.has_finished(hold)
 }
 
-fn Monitor.is_on_earlier_run(self, hold: Hold) -> Bool {
+spec fn Monitor.is_on_earlier_run(self, hold: Hold) -> Bool {
   @tracks.get(hold.bus) is some(track) and track.is_on_earlier_run(@route, hold)
 }
 
 // Returns whether a bus has reached a far end, and its next trip has yet to be reported.
 pub fn Monitor.is_between_trips(self, bus: Str) -> Bool {
-  @buses.get(bus) is some(place) and place.is_between_trips
+  @place_of(bus) is some(place) and place.is_between_trips
 }
 
 fn Monitor.is_too_old(self, arrival: Arrival) -> Bool {
@@ -290,7 +295,7 @@ fn Monitor.is_too_old(self, arrival: Arrival) -> Bool {
 
 fn Monitor.reason_to_skip(self, arrival: Arrival, stray: Arrival?) -> Skip? {
   if @is_too_old(arrival) { return :too_old }
-  place = try @buses.get(arrival.bus)
+  place = try @place_of(arrival.bus)
   place.reason_to_skip(arrival, stray)
 }
 
@@ -304,7 +309,7 @@ fn Monitor.find_stretch(self, arrival: Arrival) -> Size? {
     every stretch in @stretches_of(arrival.bus) { not stretch.covers(arrival) }
   }
 
-  place = try @buses.get(arrival.bus)
+  place = try @place_of(arrival.bus)
   if arrival.time > place.reported { return none }
   @stretches_of(arrival.bus).find_where(stretch => stretch.covers(arrival))
 }
@@ -322,7 +327,7 @@ fn Monitor.replace_guess(edit self, position: Size, late: Arrival) -> Bool {
 
 // Returns a bus's latest record, if it's still running.
 pub spec fn Monitor.running(self, bus: Str, now: Time) -> Arrival? {
-  place = try @buses.get(bus)
+  place = try @place_of(bus)
   stop = try @route.stops.get(place.latest.stop)
   silence = now - place.reported
   if silence <= stop.run_seconds + @route.hold_limit_seconds + 600 { place.latest } else { none }
@@ -335,7 +340,8 @@ pub fn Monitor.buses_in_service(self, now: Time) -> List<Arrival> {
     if @running(bus, now) is some(last) { last.bus == bus and result.has(last) }
   }
 
-  @buses.values().filter(place => place.is_in_service(@route, now)).map(place => place.latest)
+  places = @seen_today.keys().map(bus => @tracks[bus].place)
+  places.filter(place => place.is_in_service(@route, now)).map(place => place.latest)
 }
 
 pub fn Monitor.score(self, since: Time = Int.min_value()) -> Score? {

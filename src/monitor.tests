@@ -354,7 +354,7 @@ test "a bus that keeps time has every call and no other, if it's heard from once
     run = 2 * (step / size) + (if has_far_end and stop > 0 { 1 } else { 0 })
     hold = Hold {
       bus: "A",
-      trip: monitor.buses["A"].latest.trip,
+      trip: monitor.tracks["A"].place.latest.trip,
       stop: before % size,
       seconds: 30,
       given_at: 100 * before,
@@ -419,7 +419,7 @@ test "a late record replaces its guess at any time between the two records, unde
   expect monitor.uses([late, late, arrival(260, "A", 3)]) == [true, false, false]
   expect [2, 3, 4].map(stop => monitor.calls_at(stop))
     == ["A@200", "A@{late.time}", "A@{max(late.time, 400)}"]
-  expect monitor.buses == after_silence().buses
+  expect monitor.tracks == after_silence().tracks
 }
 
 test "a late record puts off the guesses further on that would be earlier than it" {

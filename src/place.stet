@@ -6,13 +6,6 @@ import ./visits { Time }
 // A bus is out of service once it's been silent for this much longer than its run and a full hold.
 const patience = 600
 
-// A bus that's been picked up again has an id whose holds may belong to another lap.
-pub data Doubt {
-  // The ids that it has had on the run where it was picked up.
-  ids: List<Name>,
-  is_run_over: Bool,
-}
-
 pub data Place {
   // Its latest record, with the time at which it reached that stop.
   latest: Arrival,
@@ -20,13 +13,9 @@ pub data Place {
   reported: Time,
   // It has reached a far end, and its next trip has yet to be reported.
   is_between_trips: Bool,
-  // The trips that it has left since it last moved on, including the one that brought it.
+  // The trips that it has left since it last moved on, including the one that brought it. A
+  // stretch tries records on a copy of its place, so these can't be read from the bus's laps.
   former_trips: List<Name>,
-  // The ids that it has had before on its present run, which began at a stop that starts a trip.
-  earlier_ids: List<Name>,
-  // The time of its first record, if that was partway along its present run.
-  joined: Time?,
-  doubt: Doubt?,
 }
 
 // What a record that's used does to a bus that has a place.
@@ -38,16 +27,8 @@ pub type Move =
   | lap       // it's at the same stop, a whole lap later
   | pick_up   // it's further back on its trip, so its last record was too far along
 
-pub fn Place.first(route: Route, take arrival: Arrival) -> Place {
-  Place {
-    reported: arrival.time,
-    is_between_trips: false,
-    former_trips: [],
-    earlier_ids: [],
-    joined: if route.starts_trip(arrival.stop) { none } else { arrival.time },
-    doubt: none,
-    latest: arrival,
-  }
+pub fn Place.first(take arrival: Arrival) -> Place {
+  Place { reported: arrival.time, is_between_trips: false, former_trips: [], latest: arrival }
 }
 
 pub fn Place.is_in_service(self, route: Route, now: Time) -> Bool {
@@ -99,37 +80,11 @@ pub fn Place.after(self, route: Route, move: Move, take arrival: Arrival) -> Pla
   var former_trips = List<Name>()
   if not @is_moved_on_by(arrival) { former_trips.extend(@former_trips) }
   if not is_same_trip { former_trips.push(@latest.trip) }
-
-  // A bus that comes back into service under a new id may have gone all the way around. An id
-  // that's in doubt has no holds from this run, since none is offered.
-  var earlier_ids = List<Name>(), joined: Time? = none
-  if @doubt is none and move is :turn | :onward {
-    earlier_ids.extend(@earlier_ids)
-    if not is_same_trip { earlier_ids.push_unique(@latest.trip) }
-    joined = @joined
-  }
-
   reached = if move is :turn { @latest.time } else { arrival.time }
   Place {
     reported: arrival.time,
     is_between_trips: is_same_trip and route.is_far_end(arrival.stop),
     former_trips,
-    earlier_ids,
-    joined,
-    doubt: @doubt_after(move, arrival),
     latest: Arrival { ..arrival, time: reached },
   }
-}
-
-// The doubt lasts until the bus is on a later run, under an id that it didn't have on this one.
-fn Place.doubt_after(self, move: Move, arrival: Arrival) -> Doubt? {
-  var doubt = if move is :pick_up {
-    Doubt { ids: @doubt?.ids else [], is_run_over: false }
-  } else {
-    lasting = try @doubt
-    Doubt { ids: lasting.ids, is_run_over: lasting.is_run_over or move is :next_run | :lap }
-  }
-
-  if not doubt.is_run_over { doubt.ids.push_unique(arrival.trip) }
-  if doubt.ids.has(arrival.trip) { doubt } else { none }
 }

@@ -111,6 +111,12 @@ pub fn Situation.of(monitor: Monitor, ledger: Ledger, now: Time) -> Situation {
   // Riders at a stop that has had no bus are taken to have gathered since the first record.
   began = monitor.span?.first else now
   running = monitor.buses_in_service(now).sorted_by(last => last.bus[..])
+  prove every name: Text {
+    if monitor.running(name, now) is not none {
+      any last in running { last.bus == name }
+    }
+  }
+
   served = monitor.visits.map(visits => {
     last = visits.all.last() else return Served { time: F64(began - now), bus: none }
     Served { time: F64(last.time - now), bus: running.find_where(bus => bus.bus == last.bus) }

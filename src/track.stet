@@ -1,98 +1,118 @@
-// How far one bus has come, lap after lap, and the trip ids that it has had on the way. An id can
-// be wrong or come again, so this is what says which lap a hold was for.
+// Follows one bus from run to run, and says which of its holds are on the run that it's on now.
+import ./arrivals { Arrival }
 import ./holds { Hold }
-import ./route { Name, Route }
+import ./laps { Laps }
+import ./place { Move, Place }
+import ./route { Route }
 import ./visits { Time }
 
-// The records in a row that have one id and are on one lap, with the times of the first and last.
-data Spell { trip: Name, lap: Size, since: Time, until: Time, began_run: Bool }
+// A run that was joined partway isn't charged for holds from longer than this before.
+const look_back = 3600
 
-pub type Track {
-  spells: List<Spell> = [],
-  // Where its latest record puts it. A lap begins at the route's first stop.
-  pub readonly lap: Size = 0,
-  pub readonly stop: Size = 0,
-}
-  claim if @spells.last() is some(last) { last.lap == @lap }
-  claim every spell in @spells { spell.lap <= @lap }
+// How much the records say about the ids of a bus's present run.
+pub type Certainty =
+  | known
+  // Its first record, at this time, was partway along the run, so it may have had other ids.
+  | joined(at: Time)
+  // It was picked up again, under an id whose holds may belong to another lap.
+  | in_doubt(is_run_over: Bool)
 
-pub fn Track.new() -> Track { Track {} }
+// The run's ids are those of the spells from `first_spell` on. While the bus is in doubt, they go
+// back to where it was picked up.
+pub data Run { first_spell: Size, certainty: Certainty }
 
-// The bus had had the hold's id by the time that it was given, so its lap isn't a guess.
-pub spec fn Track.has_record_for(self, hold: Hold) -> Bool {
-  any spell in @spells {
-    spell.trip == hold.trip
-      and if hold.given_at is some(given_at) { spell.since <= given_at } else { true }
-  }
-}
+pub type Track { pub readonly place: Place, pub readonly laps: Laps, pub readonly run: Run }
+  claim @run.first_spell < @laps.spells.size
+  claim @laps.spells.last()?.trip == @place.latest.trip
 
-// The hold was there before a record with this time was made, as far as the log says.
-pub spec fn predates(hold: Hold, time: Time) -> Bool {
-  if hold.given_at is some(given_at) { given_at < time } else { true }
+pub fn Track.new(route: Route, take arrival: Arrival) -> Track {
+  var laps = Laps.new()
+  laps.add(route, arrival, is_new_lap: false)
+  Track { laps, run: Run.first(route, arrival, spell: 0), place: Place.first(arrival) }
 }
 
-// Takes in a record that moves or turns the bus, or that has it a whole lap on from its last.
-pub fn Track.add(edit self, route: Route, time: Time, trip: Name, stop: Size, is_lap: Bool) {
-  require stop < route.stops.size
-  claim @stop == stop and @lap == old @lap + if is_lap or stop < old @stop { 1 } else { 0 }
-
-  // Whatever its id, it doesn't bring a hold back.
-  claim every hold: Hold {
-    if predates(hold, time) and (old self).lap_of(hold) is some(before) {
-      @lap_of(hold) is some(after) and after <= before
-    }
-  }
-
-  // Nor does it move a hold to an earlier lap, unless that hold's lap was a guess.
-  claim every hold: Hold {
-    if (old self).has_record_for(hold) {
-      (old self).lap_of(hold) is some(before) and @lap_of(hold) is some(after) and before <= after
-    }
-  }
-
-  // A hold that's given from now on under this id is for this lap, whatever laps had the id before.
-  claim every hold: Hold {
-    if hold.trip == trip and hold.given_at is some(given_at) and given_at >= time {
-      if every spell in old @spells { spell.since <= given_at } { @lap_of(hold) == @lap }
-    }
-  }
-
-  if is_lap or stop < @stop { @lap += 1 }
-  @stop = stop
-  if edit @spells.last() is some(last) and last.trip == trip and last.lap == @lap {
-    last.until = time
-    return
-  }
-
-  began_run = route.starts_trip(stop)
-  @spells.push(Spell { trip, lap: @lap, since: time, until: time, began_run })
+// Takes in the bus's first record of a new day. Only its laps carry on.
+pub fn Track.start_day(edit self, route: Route, take arrival: Arrival) {
+  @laps.add(route, arrival, is_new_lap: arrival.stop < @place.latest.stop)
+  @run = Run.first(route, arrival, spell: @laps.spells.size - 1)
+  @place = Place.first(arrival)
 }
 
-// Returns the lap that a hold was given for, or none if no record says yet.
-fn Track.lap_of(self, hold: Hold) -> Int? {
-  given_at = hold.given_at else return @spells.first_where(spell => spell.trip == hold.trip)?.lap
-
-  // It was given under the id of the latest record that had come, and later ones may have been
-  // late.
-  named = @spells.last_where(spell => spell.trip == hold.trip and spell.since <= given_at)
-  if named is some(spell) { return spell.lap }
-
-  // That record is missing, as after the file is rotated, so the next one stands in for it. If that
-  // began a run, it's of the hold's trip only for as long as the ids agree.
-  position = try @spells.find_where(spell => spell.until >= given_at)
-  next = @spells[position]
-  is_later_run =
-    next.began_run and next.since > given_at and @spells[position..].any(s => s.trip != hold.trip)
-  if is_later_run { next.lap - 1 } else { next.lap }
+pub fn Track.follow(edit self, route: Route, move: Move, take arrival: Arrival) {
+  // A doubt has to know whether the id is new, before the laps have it.
+  is_doubted_id = @is_in_doubt() and @has_had(arrival.trip)
+  @laps.add(route, arrival, is_new_lap: move is :lap or arrival.stop < @place.latest.stop)
+  @run = @run.after(move, is_doubted_id, spell: @laps.spells.size - 1)
+  @place = @place.after(route, move, arrival)
 }
+
+// `spell` is the position of the record's spell.
+fn Run.first(route: Route, arrival: Arrival, spell: Size) -> Run {
+  certainty: Certainty = if route.starts_trip(arrival.stop) {
+    :known
+  } else {
+    :joined(arrival.time)
+  }
+
+  Run { first_spell: spell, certainty }
+}
+
+fn Run.after(self, move: Move, is_doubted_id: Bool, spell: Size) -> Run {
+  fresh = Run { first_spell: spell, certainty: :known }
+  :in_doubt(was_over) = @certainty else return match move {
+    :turn | :onward => self
+    // After a comeback, it may have gone all the way around unheard.
+    :comeback | :next_run | :lap => fresh
+    :pick_up => Run { ..fresh, certainty: :in_doubt(false) }
+  }
+
+  // The doubt lasts until the bus is on a later run, under an id that it didn't have on this one.
+  is_over = match move {
+    :turn | :onward | :comeback => was_over
+    :next_run | :lap => true
+    :pick_up => false
+  }
+
+  if is_over and not is_doubted_id { fresh } else { Run { ..self, certainty: :in_doubt(is_over) } }
+}
+
+pub fn Track.is_in_doubt(self) -> Bool { @run.certainty is :in_doubt(_) }
+
+// Returns whether this is one of the run's ids.
+pub fn Track.has_had(self, trip: Str) -> Bool { @laps.has_had(trip, from: @run.first_spell) }
 
 // Returns whether the records show the bus past a hold's stop.
 pub fn Track.has_finished(self, hold: Hold) -> Bool {
-  lap = @lap_of(hold) else return false
-  lap < @lap or (lap == @lap and hold.stop < @stop)
+  lap = @laps.lap_of(hold) else return false
+  lap < @laps.current or (lap == @laps.current and hold.stop < @place.latest.stop)
 }
 
-// Returns whether a hold is finished, and its bus has begun another run since.
+// Returns whether a hold is finished, and the bus has begun another run since.
 pub fn Track.is_on_earlier_run(self, route: Route, hold: Hold) -> Bool {
-  @has_finished(hold) and not (@lap_of(hold) == @lap and route.is_one_run(hold.stop, @stop))
+  @has_finished(hold)
+    and not (@laps.lap_of(hold) == @laps.current
+      and route.is_one_run(hold.stop, @place.latest.stop))
+}
+
+// Returns whether a hold is known to be on the present run, even if the id has changed since.
+pub fn Track.is_on_present_run(self, route: Route, hold: Hold) -> Bool {
+  if @is_in_doubt() { return false }
+  has_its_id = hold.trip == @place.latest.trip
+    or (@has_had(hold.trip) and route.share_a_run(hold.stop, @place.latest.stop))
+  has_its_id and not @is_on_earlier_run(route, hold)
+}
+
+// Returns the seconds of the bus's other holds that may be on the present run, because the records
+// joined that partway, and so missed the ids that it had before.
+pub fn Track.guessed_charge(self, route: Route, holds: [Hold]) -> Size {
+  :joined(joined_at) = @run.certainty else return 0
+  unplaced = holds.filter(hold => {
+    hold.bus == @place.latest.bus
+      and route.share_a_run(hold.stop, @place.latest.stop)
+      and not (hold.given_at is some(given_at) and joined_at - given_at > look_back)
+      and not @is_on_present_run(route, hold)
+      and not @is_on_earlier_run(route, hold)
+  })
+
+  Size(unplaced.sum(hold => hold.charged()))
 }
