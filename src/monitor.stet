@@ -1,6 +1,6 @@
 // What the arrival records have shown so far: where each bus last was, and who has called at each
 // stop.
-part monitor_spec
+part monitor_rules, monitor_spec
 
 import ./arrivals { Arrival, Skip }
 import ./holds { Hold }
@@ -48,156 +48,28 @@ pub fn Monitor.new(take route: Route) -> Monitor {
 pub fn Monitor.record(edit self, take arrival: Arrival) {
   require arrival.stop < @route.stops.size
 
-  spec record = old arrival
-  spec is_same_day = (old self).is_same_day(record.time)
-  spec known = (old self).place_of(record.bus)
-
-  // A record that's used either replaces a guess, or moves its bus.
-  spec is_late = is_same_day and (old self).find_stretch(record) is not none
-  spec moves = succeeds and not is_late
-  claim if is_late and succeeds { replaces_guess(old @visits, @visits, record) }
-  claim if succeeds and old @span is some(span) { span.latest - record.time <= 3600 }
-
-  // It starts a new run if it's past a stop that starts a trip, or a whole lap on.
-  spec is_lap = is_same_day and (old self).comes_round(record)
-  spec is_same_run =
-    known is some(from) and (old @route).is_one_run(from.latest.stop, record.stop) and not is_lap
-
-  // One that moves its bus gives its trip, and says whether that's finished.
-  claim if moves {
-    @place_of(record.bus)?.latest.trip == record.trip
-      and @is_between_trips(record.bus) == (old self).finishes_trip(record)
-  }
-
-  // It gives its count too, or its lack of one.
-  claim if moves {
-    @place_of(record.bus) is some(place) and place.latest.aboard == record.aboard
-  }
-
-  // Nothing else changes those, or its place or its holds, until the day ends.
-  claim every bus: Text {
-    if is_same_day and (not moves or bus != record.bus) {
-      @track_of(bus) == (old self).track_of(bus)
-    }
-  }
-
-  // Together, these say that no record is used twice in a day, whatever comes between.
-  claim if succeeds { @is_spent(record) }
-  claim every earlier: Arrival {
-    if is_same_day and (old self).is_spent(earlier) { @is_spent(earlier) }
-  }
-
-  claim if is_same_day and (old self).is_spent(record) { fails }
-
-  // And these, that a bus can't go back to a trip at the stop where it left it for another.
-  claim every again: Arrival {
-    is_left_now = known?.latest.trip == again.trip and again.trip != record.trip
-    if moves and is_same_day and again.bus == record.bus and again.stop == record.stop {
-      if is_left_now or (old self).has_turned_from(again) { @has_turned_from(again) }
-    }
-  }
-
-  claim if is_same_day and (old self).has_turned_from(record) { not moves }
-
-  // A record that moves its bus is its latest, and an older one never moves it after that.
-  claim if moves { @place_of(record.bus)?.reported == record.time }
-  claim if is_same_day and known is some(place) and record.time < place.reported { not moves }
-
-  // It keeps its bus in service for ten minutes at least, and the day going for an hour.
-  claim if moves { @running(record.bus, record.time + 600) is not none }
-  claim if moves { @is_same_day(record.time + 3600) }
-
-  // A hold that's finished stays so, and so does one that's on an earlier run.
-  claim every hold: Hold {
-    if predates(hold, record.time) {
-      (if (old self).has_finished(hold) { @has_finished(hold) })
-        and if (old self).is_on_earlier_run(hold) { @is_on_earlier_run(hold) }
-    }
-  }
-
-  // A running bus keeps its run's holds whatever id a record gives it, and its next run has only
-  // those under its new id that aren't on an earlier one, or none if that's in doubt.
-  claim every hold: Hold {
-    if moves
-        and is_same_day
-        and hold.bus == record.bus
-        and (old self).running(record.bus, record.time) is some(last) {
-      if not is_same_run {
-        @is_on_present_run(hold)
-          == (hold.trip == record.trip
-            and not @is_in_doubt(record.bus)
-            and not @is_on_earlier_run(hold))
-      } else if @route.is_one_run(last.stop, hold.stop) or @route.is_one_run(hold.stop, last.stop) {
-        if (old self).is_on_present_run(hold) and (old self).has_record_for(hold) {
-          @is_on_present_run(hold)
-        }
-      }
-    }
-  }
-
-  // A first record joins its run partway unless it's where a trip starts, and that lasts the run.
-  claim if moves {
-    if not is_same_day or known is none {
-      @joined(record.bus) == if @route.starts_trip(record.stop) { none } else { some(record.time) }
-    } else if not is_same_run {
-      @joined(record.bus) is none
-    } else if (old self).running(record.bus, record.time) is not none
-        and not (old self).is_in_doubt(record.bus) {
-      @joined(record.bus) == (old self).joined(record.bus)
-    }
-  }
-
-  // The day's newest record is always used if it takes its bus on to another stop.
-  claim if (old self).is_newest(record) and (old self).moves_bus_on(record) { moves }
-
-  // A record that goes back is used just if it's the second in a row, and puts its bus in doubt.
-  spec goes_back = is_same_day and (old self).goes_back(record)
-  claim @strays.get(record.bus) == if goes_back and fails { some(record) } else { none }
-  claim every bus: Text {
-    if is_same_day and bus != record.bus { @strays.get(bus) == (old @strays).get(bus) }
-  }
-
-  claim if goes_back and not (old self).is_too_old(record) { moves == (old self).picks_up(record) }
-  claim if goes_back and moves { @certainty(record.bus) == :in_doubt(false) }
-
-  // Nothing else does, and the doubt ends just on a later run, under an id that it hasn't had.
-  claim if moves and not goes_back {
-    if is_same_day and (old self).certainty(record.bus) is some(:in_doubt(was_over)) {
-      is_later_run = was_over or not is_same_run
-      @is_in_doubt(record.bus) == (not is_later_run or (old self).doubts(record.bus, record.trip))
-        and if @certainty(record.bus) is some(:in_doubt(is_over)) { is_over == is_later_run }
-    } else {
-      not @is_in_doubt(record.bus)
-    }
-  }
-
-  claim every id: Name {
-    if moves and is_same_day and @is_in_doubt(record.bus) {
-      @doubts(record.bus, id) == (id == record.trip or (old self).doubts(record.bus, id))
-    }
-  }
-
-  // A bus that comes to a stop is among its visits for the rest of the day.
-  claim if succeeds and (known?.latest.stop != record.stop or (moves and is_lap)) {
-    @visits[record.stop].all.has(Visit { time: record.time, bus: record.bus })
-  }
-
-  // No arrival is made up from a record that's skipped, or one that turns a bus where it stands.
-  claim if is_same_day
-      and (fails
-        or (moves
-          and not is_lap
-          and (old self).running(record.bus, record.time)?.stop == record.stop)) {
-    @visits == old @visits
-  }
-
-  // No stop is filled in at a time when the bus's record before still had it further back.
-  claim if is_same_day and moves and known is some(place) {
-    adds_none_before(place.reported, old @visits, @visits)
-  }
-
-  claim if is_same_day and moves { keeps_visits(old @visits, @visits) }
+  spec step = Step { before: old self, record: old arrival, is_used: succeeds }
   claim identical(@route, old @route)
+
+  // Which records are used:
+  claim step.uses_timely_records()
+  claim step.uses_no_record_twice(self)
+  claim step.undoes_no_turn(self)
+  claim step.picks_up_at_second_stray(self)
+
+  // What becomes of the buses:
+  claim step.follows_its_bus(self)
+  claim step.moves_no_other_bus(self)
+  claim step.doubts_a_picked_up_bus(self) and step.doubts_each_id(self)
+
+  // What becomes of their holds:
+  claim step.brings_no_hold_back(self)
+  claim step.keeps_holds_on_their_run(self)
+  claim step.notes_a_joined_run(self)
+
+  // What becomes of the visits to the stops:
+  claim step.loses_no_visit(self)
+  claim step.makes_up_no_visit(self)
 
   if @span is some(span) and arrival.time - span.latest > service_break {
     self = Monitor { ..Monitor.new(@route), tracks: @tracks }

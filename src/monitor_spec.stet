@@ -1,4 +1,4 @@
-// What a record has to do, in the terms that `Monitor.record` claims.
+// The terms that the monitor's rules are stated in.
 part of monitor
 
 spec fn Monitor.is_same_day(self, time: Time) -> Bool {
