@@ -33,17 +33,27 @@ pub fn Track.new(route: Route, take arrival: Arrival) -> Track {
 
 // Takes in the bus's first record of a new day. Only its laps carry on.
 pub fn Track.start_day(edit self, route: Route, take arrival: Arrival) {
+  claim @has_gone_on(old self, (old arrival).stop, is_whole_lap: false)
+
   @laps.add(route, arrival, is_new_lap: arrival.stop < @place.latest.stop)
   @run = Run.first(route, arrival, spell: @laps.spells.size - 1)
   @place = Place.first(arrival)
 }
 
 pub fn Track.follow(edit self, route: Route, move: Move, take arrival: Arrival) {
+  claim @has_gone_on(old self, (old arrival).stop, is_whole_lap: move is :lap)
+
   // A doubt has to know whether the id is new, before the laps have it.
   is_doubted_id = @is_in_doubt() and @has_had(arrival.trip)
   @laps.add(route, arrival, is_new_lap: move is :lap or arrival.stop < @place.latest.stop)
   @run = @run.after(move, is_doubted_id, spell: @laps.spells.size - 1)
   @place = @place.after(route, move, arrival)
+}
+
+// The bus is at this stop, and on its next lap just if it has passed the end of the loop.
+spec fn Track.has_gone_on(self, from: Track, stop: Size, is_whole_lap: Bool) -> Bool {
+  laps_begun = if is_whole_lap or stop < from.place.latest.stop { 1 } else { 0 }
+  @place.latest.stop == stop and @laps.current == from.laps.current + laps_begun
 }
 
 // `spell` is the position of the record's spell.
