@@ -237,8 +237,9 @@ pub fn save(path: Path, route: Route, known: [Hold], change: Change, now: Time) 
     var log = parse(route, had else [])
     if log.ledger.holds != known { fail LogChanged {} }
     log.make(change, now)
+    text = log.encode()
     saved = log.ledger
-    log.encode().into_bytes()
+    text.into_bytes()
   })
 
   saved else panic("an update that succeeds has called its function")

@@ -122,20 +122,31 @@ pub fn Situation.of(monitor: Monitor, ledger: Ledger, now: Time) -> Situation {
     Served { time: F64(last.time - now), bus: running.find_where(bus => bus.bus == last.bus) }
   })
 
+  // The log can be long, so it's searched once for all of the buses.
+  present_holds = ledger.holds.filter(hold => monitor.is_on_present_run(hold))
   Situation {
-    buses: running.map(last => estimate(monitor, ledger, last, began, now)),
+    buses: running.map(last => estimate(monitor, ledger, present_holds, last, began, now)),
     served,
     unseen_stop: monitor.visits.find_where(visits => visits.all.is_empty()),
   }
 }
 
 // A record only says when a bus pulled in, so its boarding is worked out from the gap before it.
-fn estimate(monitor: Monitor, ledger: Ledger, last: Arrival, began: Time, now: Time) -> Bus {
+fn estimate(
+  monitor: Monitor,
+  ledger: Ledger,
+  present_holds: [Hold],
+  last: Arrival,
+  began: Time,
+  now: Time,
+) -> Bus {
+  proved require present_holds == ledger.holds.filter(hold => monitor.is_on_present_run(hold))
   claim result.follows_from(last, monitor, now)
   claim result.holds
     == ledger.holds.filter(hold => hold.bus == result.name and monitor.is_on_present_run(hold))
   claim result.guessed_charge == monitor.guessed_charge(result.name, ledger.holds)
 
+  proof filters_combine(ledger.holds, monitor, last.bus)
   stop = monitor.route.stops[last.stop]
   gap = monitor.visits[last.stop].latest_gap(last.bus)
   boarders = stop.gathered(F64(gap?.seconds else (last.time - began)))
@@ -150,9 +161,16 @@ fn estimate(monitor: Monitor, ledger: Ledger, last: Arrival, began: Time, now: T
     has_count: last.aboard is not none,
     ready: F64(last.time - now) + monitor.route.dwell(boarders),
     aboard: stop.staying(F64(fewest_brought)) + boarders,
-    holds: ledger.holds.filter(hold => hold.bus == last.bus and monitor.is_on_present_run(hold)),
+    holds: present_holds.filter(hold => hold.bus == last.bus),
     guessed_charge: monitor.guessed_charge(last.bus, ledger.holds),
   }
+}
+
+proof fn filters_combine(holds: [Hold], monitor: Monitor, bus: Name) {
+  claim holds.filter(hold => monitor.is_on_present_run(hold)).filter(hold => hold.bus == bus)
+    == holds.filter(hold => hold.bus == bus and monitor.is_on_present_run(hold))
+
+  if holds.size > 0 { filters_combine(holds[..holds.size - 1], monitor, bus) }
 }
 
 // Returns the situation as it would be if this bus were given one more hold.
