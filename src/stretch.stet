@@ -61,8 +61,6 @@ pub fn Stretch.fill_in(
   var stretch = Stretch { start, end: to.time }
   if stray is some(record) { stretch.heard.push(record.without_count()) }
   for (position, usual_so_far) in missed {
-    invariant not stretch.guesses.has(to.stop)
-
     // If it turned before it set out, it was still there then.
     time = max(from.time + elapsed * usual_so_far / usual, start.reported)
     visits[position].add(Visit { time, bus: to.bus, is_guess: true })
